@@ -1,0 +1,117 @@
+// Step numbers, such as 2.a.iv. They come from the nesting alone, never from what the author typed.
+
+// A step's position in its own list, after those of the steps that it's nested in. 2.a is [2, 1].
+pub type Number = List<Int>
+
+// Whether `first` is printed above `second`, in an outline.
+spec fn is_before(first: [Int], second: [Int]) -> Bool {
+  if second.size == 0 { return false }
+  if first.size == 0 { return true }
+  first[0] < second[0] or (first[0] == second[0] and is_before(first[1..], second[1..]))
+}
+
+// Numbers the step that follows `previous`, which is empty for an algorithm's first step. A step at
+// the top has depth 0.
+pub fn next(previous: [Int], depth: Size) -> Number {
+  require depth <= previous.size
+  claim result.size == depth + 1 and result[..depth] == previous[..depth]
+  claim result[depth] == if depth < previous.size { previous[depth] + 1 } else { 1 }
+  claim is_before(previous, result)
+
+  var number = copy previous[..depth]
+  number.push(if depth < previous.size { previous[depth] + 1 } else { 1 })
+  proof ordered_by_first_difference(previous, number, depth)
+  number
+}
+
+proof fn ordered_by_first_difference(first: [Int], second: [Int], at: Int) {
+  require 0 <= at <= first.size and at < second.size and first[..at] == second[..at]
+  require at == first.size or first[at] < second[at]
+  claim is_before(first, second)
+
+  if at > 0 { ordered_by_first_difference(first[1..], second[1..], at - 1) }
+}
+
+// Each number is after the one before it, so by this lemma none ever comes back.
+pub proof fn never_repeats(first: [Int], second: [Int], third: [Int]) {
+  require is_before(first, second) and is_before(second, third)
+  claim is_before(first, third) and first != third
+
+  if first.size > 0 and first[0] == second[0] and second[0] == third[0] {
+    never_repeats(first[1..], second[1..], third[1..])
+  }
+}
+
+// The whole number, as a reference prints it: "2.a.iv".
+pub fn full_text(number: [Int]) -> Text {
+  var parts = List<Text>()
+  for depth, position in number { parts.push(part_text(depth, position)) }
+  parts.join(".")
+}
+
+// The last part, which is printed in front of the step: "iv".
+pub fn marker(number: [Int]) -> Text {
+  require not number.is_empty()
+
+  depth = number.size - 1
+  part_text(depth, number[depth])
+}
+
+fn part_text(depth: Int, position: Int) -> Text {
+  match depth % 3 {
+    0 => "{position}"
+    1 => letters(position)
+    else => roman(position)
+  }
+}
+
+// Counts a to z, and then aa, ab and so on.
+fn letters(position: Int) -> Text {
+  var text = "", left = position
+  while left > 0 {
+    text.insert(0, "{Char(u8('a' + (left - 1) % 26))}")
+    left = (left - 1) / 26
+  }
+
+  text
+}
+
+const roman_digits: List<(Int, Text)> = [
+  (1000, "m"),
+  (900, "cm"),
+  (500, "d"),
+  (400, "cd"),
+  (100, "c"),
+  (90, "xc"),
+  (50, "l"),
+  (40, "xl"),
+  (10, "x"),
+  (9, "ix"),
+  (5, "v"),
+  (4, "iv"),
+  (1, "i"),
+]
+
+fn roman(position: Int) -> Text {
+  var text = "", left = position
+  for (value, digits) in roman_digits {
+    text.add(digits.repeat(left / value))
+    left %= value
+  }
+
+  text
+}
+
+expect next([], 0) == [1]
+expect next([2], 1) == [2, 1]
+expect next([2, 3, 4], 1) == [2, 4]
+expect full_text([2, 1, 4, 10, 2]) == "2.a.iv.10.b"
+expect marker([2, 1, 4]) == "iv"
+expect [1, 26, 27, 52, 702, 703].map(n => letters(n)).join(" ") == "a z aa az zz aaa"
+expect [9, 14, 49, 1994, 4000].map(n => roman(n)).join(" ") == "ix xiv xlix mcmxciv mmmm"
+
+test "no two positions in a list look the same" {
+  depth = each(0..3)
+  var seen = Set<Text>()
+  for position in 1..=5000 { expect seen.add(part_text(depth, position)) }
+}
