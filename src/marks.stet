@@ -1,0 +1,116 @@
+// Splits wording into tokens, and picks out the marks: _variable_, @Operation and [#label].
+import unicode
+
+pub type Kind =
+  | word
+  | space
+  | symbol     // one punctuation character
+  | literal    // punctuation inside "quotes", which has no meaning for the checker
+  | code       // `anything in backticks`, where marks don't count
+  | variable   // _name_
+  | operation  // @Name
+  | reference  // [#label] or [@Name#label]
+  | malformed  // the start of a variable or a reference that's never closed
+
+// `text` is exactly what the author wrote.
+pub data Token { kind: Kind, text: Text, line: Int }
+
+pub fn Token.is_symbol(self, symbol: Str) -> Bool { @kind == :symbol and @text == symbol }
+
+pub fn Token.operation_name(self) -> Str {
+  require @kind == :operation
+
+  @text[1..]
+}
+
+// The algorithm that a reference names, if it names one, and the label.
+pub fn Token.reference_parts(self) -> (Str?, Str) {
+  require @kind == :reference
+
+  (owner, label) = @text[1..@text.size - 1].cut('#')
+  (owner.strip_prefix("@"), label else panic("a reference has a #"))
+}
+
+pub fn tokenize(source: Str, first_line: Int) -> List<Token> {
+  // Every byte is in a token, once and in order.
+  claim result.flat_map(token => token.text.bytes) == source.bytes
+
+  var tokens = List<Token>(), at = 0, line = first_line, is_quoted = false
+  while at < source.size {
+    invariant tokens.flat_map(token => token.text.bytes) == source.bytes[..at]
+
+    (found, size) = next_token(source[at..], tokens.last())
+    text = source[at..at + size]
+    at += size
+    if text == "\"" { is_quoted = not is_quoted and source[at..].has('"') }
+    kind: Kind = if found == :symbol and is_quoted { :literal } else { found }
+    tokens.push(Token { kind, text, line })
+    line += text.count("\n")
+  }
+
+  tokens
+}
+
+// The kind and the size of the token that `rest` begins with.
+fn next_token(rest: Str, previous: read Token?) -> (Kind, Size) {
+  spaces = prefix_size(rest, c => c.is_space() or c == '\u{a0}')
+  if spaces > 0 { return (:space, spaces) }
+
+  word = prefix_size(rest, is_word_char)
+  if word > 0 { return word_or_variable(rest[..word]) }
+
+  if rest.starts_with("`") and rest[1..].find('`') is some(inner) { return (:code, inner + 2) }
+  if reference_size(rest) is some(size) { return (:reference, size) }
+  if rest.starts_with("[#") { return (:malformed, 2) }
+
+  // Neither an e-mail address nor a well-known symbol, such as @@iterator, names an operation.
+  is_attached = previous is some(token) and (token.kind == :word or token.text == "@")
+  if not is_attached and operation_size(rest) is some(size) { return (:operation, size) }
+
+  (:symbol, rest.first_chars(1).size)
+}
+
+// A variable ends at the word's last underscore, so that "_n_th" is the variable _n_ and "th".
+fn word_or_variable(word: Str) -> (Kind, Size) {
+  inner = word.strip_prefix("_") else return (:word, word.size)
+  if not starts_with_letter(inner) { return (:word, word.size) }
+  closing = inner.find_last('_') else return (:malformed, word.size)
+  (:variable, closing + 2)
+}
+
+// A name may have parts, as @Number::add and @Array.from do.
+fn operation_size(text: Str) -> Size? {
+  var rest = try text.strip_prefix("@"), size: Size? = none
+  while starts_with_letter(rest) {
+    rest = rest[prefix_size(rest, is_word_char)..]
+    size = text.size - rest.size
+    rest = rest.strip_prefix("::") else rest.strip_prefix(".") else break
+  }
+
+  size
+}
+
+fn reference_size(text: Str) -> Size? {
+  inside = try text.strip_prefix("[")
+  after_owner = inside[(operation_size(inside) else 0)..]
+  (_, rest) = try cut_label(after_owner, "#", "]")
+  text.size - rest.size
+}
+
+// If `text` begins with a label between `open` and `close`, returns it and the text that follows.
+pub fn cut_label(text: Str, open: Literal, close: Literal) -> (Str, Str)? {
+  inside = try text.strip_prefix(open)
+  (label, rest) = unicode.split_prefix_where(inside, c => is_word_char(c) or c == '-')
+  if label.is_empty() { return none }
+  (label, try rest.strip_prefix(close))
+}
+
+fn is_word_char(c: Char) -> Bool { c == '_' or unicode.is_letter(c) or unicode.is_digit(c) }
+
+fn starts_with_letter(text: Str) -> Bool {
+  prefix_size(text.first_chars(1), c => unicode.is_letter(c)) > 0
+}
+
+fn prefix_size(text: Str, accepts: fn(Char) -> Bool) -> Size {
+  unicode.split_prefix_where(text, accepts).0.size
+}

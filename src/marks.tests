@@ -1,0 +1,27 @@
+fn found(source: Str, kind: Kind) -> Text {
+  tokenize(source, 1).filter(token => token.kind == kind).map(token => token.text).join(" ")
+}
+
+expect found("Let _x_ be _my_list_[_i2_] + _δ_.", :variable) == "_x_ _my_list_ _i2_ _δ_"
+expect found("the _n_th item", :variable) == "_n_"
+expect found("__proto__, snake_case_name, _ and `_x_`", :variable) == ""
+expect found("the text \"_x_\"", :variable) == "_x_"
+
+expect found("@F(@Number::add(1)), then @Array.from.", :operation) == "@F @Number::add @Array.from"
+expect found("ann@example.org, @@iterator, @ and @1", :operation) == ""
+
+expect found("steps [#try-again], [@F#a] and _x_.[[Slot]]", :reference) == "[#try-again] [@F#a]"
+expect found("_x and [#two words]", :malformed) == "_x [#"
+
+expect found("\"(a, b)\", c", :symbol) == "\" ,"
+expect found("5\" wide, `", :symbol) == "\" , `"
+
+expect tokenize("[@F#a]", 1)[0].reference_parts() == ("F", "a")
+expect tokenize("[#a]", 1)[0].reference_parts() == (none, "a")
+expect tokenize("a\n\nb", 7).map(token => token.line) == [7, 7, 9]
+
+test "any text is split into tokens that aren't empty" (source: Text) {
+  tokens = tokenize(source, 1)
+  expect tokens.all(token => not token.text.is_empty())
+  expect tokens.map(token => token.text).join("") == source
+}
