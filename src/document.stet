@@ -1,0 +1,170 @@
+// Reads a proposal into sections, paragraphs and numbered steps.
+import ./marks { Token }
+import ./numbering { Number }
+import ./signature { Signature }
+
+// A heading and all that follows it, up to the next. It's an algorithm if it has a signature, and
+// only then can it have steps.
+pub data Section {
+  level: Size = 0,  // This is 0 for the text above the first heading.
+  heading: List<Token> = [],
+  signature: Signature? = none,
+  number: Size = 0,  // Algorithms are counted from 1, and other sections aren't counted.
+  blocks: List<Block> = [],
+  steps: List<Step> = [],
+}
+
+pub type Block = paragraph(List<Token>) | fenced(Text) | step(index: Size)
+
+// Steps are kept in the order they're written, and not as a tree, so nothing has to recurse.
+pub data Step { number: Number, label: Text?, wording: List<Token>, line: Int }
+
+pub fn Step.depth(self) -> Size { @number.size - 1 }
+
+pub table Problem   | message: Str {
+  bad_parameters    | "can't read these parameters. Write them as in (_a_, _b_ [, _c_], ..._rest_)"
+  bad_indentation   | "this step doesn't line up with any step above it"
+  outside_algorithm | "a step has to be under an algorithm's heading, such as # @Name(_x_)"
+  unclosed_fence    | "this ``` block is never closed"
+}
+
+pub data Unreadable { line: Int, problem: Problem }
+
+pub fn parse(source: Str) -> List<Section> {
+  var reader = Reader { lines: source.trim_prefix("\u{feff}").lines() }
+  while reader.at < reader.lines.size { reader.read_block() }
+  reader.sections
+}
+
+type Reader {
+  lines: List<Str>,
+  at: Size = 0,
+  sections: List<Section> = [Section {}],
+  algorithm_count: Size = 0,
+  indents: List<Str> = [],  // The indentation of the last step, after that of each one it's in.
+}
+
+type LineKind = blank | fence | heading(level: Size) | step(wording: Str) | text
+
+const indentation = ascii_set(" \t")
+const hash = ascii_set("#")
+
+fn indent_of(line: Str) -> Str { line[..line.skip(0, indentation)] }
+
+fn classify(line: Str) -> LineKind {
+  if line.is_blank() { return :blank }
+  if line.trim_start().strip_prefix("```") is some(rest)
+      and not rest.trim_start_chars("`").has('`') {
+    return :fence
+  }
+
+  level = line.skip(0, hash)
+  if level > 0 and not indent_of(line[level..]).is_empty() { return :heading(level) }
+
+  (marker, after) = line.trim_start().cut('.')
+  rest = after else return :text
+  if is_step_marker(marker) and (rest.is_empty() or not indent_of(rest).is_empty()) {
+    return :step(rest.trim())
+  }
+
+  :text
+}
+
+// Digits, one letter or a small Roman numeral.
+fn is_step_marker(marker: Str) -> Bool {
+  if marker.size <= 1 { return marker.get(0) is some('0'..='9' | 'a'..='z') }
+  marker.bytes.all(byte => byte.is_digit()) or marker.bytes.all(byte => byte is 'i' | 'v' | 'x')
+}
+
+fn Reader.section(self) -> edit Section { @sections[@sections.size - 1] }
+
+fn Reader.read_block(edit self) {
+  text = @lines[@at]
+  @at += 1
+  line = @at
+  match classify(text) {
+    :blank => {}
+    :fence => @read_fenced(text, line)
+    :heading(level) => @start_section(level, text[level..].trim(), line)
+    :step(wording) => @read_step(indent_of(text), wording, line)
+    :text => @read_paragraph(text, line)
+  }
+}
+
+fn Reader.start_section(edit self, level: Size, title: Str, line: Int) {
+  heading = marks.tokenize(title, line)
+  found = signature.parse(heading) catch _ { fail Unreadable { line, problem: :bad_parameters } }
+  var section = Section { level, heading, signature: found }
+  if section.signature is not none {
+    @algorithm_count += 1
+    section.number = @algorithm_count
+  }
+
+  @sections.push(section)
+  @indents.clear()
+}
+
+fn Reader.read_fenced(edit self, opening: Str, line: Int) {
+  fence = opening.trim_start()[..opening.trim_start().skip(0, "`")]
+  size = @lines[@at..].find_where(text => text.trim_start().starts_with(fence))
+    else fail Unreadable { line, problem: :unclosed_fence }
+  text = @lines[@at - 1..@at + size + 1].join("\n")
+  @at += size + 1
+  @section().blocks.push(:fenced(text))
+}
+
+fn Reader.read_paragraph(edit self, first: Str, line: Int) {
+  var text: Text = first.trim_end()
+  while @at < @lines.size and classify(@lines[@at]) is :text {
+    text.add("\n{@lines[@at].trim_end()}")
+    @at += 1
+  }
+
+  @section().blocks.push(:paragraph(marks.tokenize(text, line)))
+}
+
+fn Reader.read_step(edit self, indent: Str, first: Str, line: Int) {
+  from indent
+
+  if @section().signature is none { fail Unreadable { line, problem: :outside_algorithm } }
+  depth = @enter(indent) else fail Unreadable { line, problem: :bad_indentation }
+
+  var label: Text? = none, text: Text = first
+  if marks.cut_label(first, "\{#", "}") is some((name, rest)) {
+    label = name
+    text = rest.trim_start()
+  }
+
+  while @next_continuation() is some(found) {
+    text.add("\n".repeat(found + 1 - @at) + @lines[found].trim())
+    @at = found + 1
+  }
+
+  edit section = @section()
+  number = numbering.next(section.steps.last()?.number else [], depth)
+  section.blocks.push(:step(section.steps.size))
+  section.steps.push(Step { number, label, wording: marks.tokenize(text, line), line })
+}
+
+// Returns the depth of a step with this indentation, or none if it fits nowhere. Indentation is
+// compared as text, so the width of a tab never matters.
+fn Reader.enter(edit self, indent: Str) -> Size? {
+  from indent
+
+  if @indents.find(indent) is some(depth) {
+    @indents.truncate(depth + 1)
+    return depth
+  }
+
+  if @indents.last() is some(outer) and not indent.starts_with(outer) { return none }
+  @indents.push(indent)
+  @indents.size - 1
+}
+
+// Finds the line that carries on a step. After a blank line, it has to be indented.
+fn Reader.next_continuation(self) -> Size? {
+  blanks = try @lines[@at..].find_where(line => not line.is_blank())
+  line = @lines[@at + blanks]
+  if classify(line) is not :text or (blanks > 0 and indent_of(line).is_empty()) { return none }
+  @at + blanks
+}

@@ -1,0 +1,48 @@
+fn steps_of(source: Str) -> List<Text> {
+  parse(source).flat_map(section => section.steps).map(step => {
+    "{numbering.full_text(step.number)} {step.wording.map(token => token.text).join("")}"
+  })
+}
+
+test "steps are numbered by their nesting, whatever was typed" {
+  source = """
+    # @F()
+    7. A
+       c. B
+       1. C
+          iv. D
+
+    A paragraph doesn't restart the count.
+
+    7. E
+    # @G()
+      1. F
+    """
+  expect steps_of(source) == ["1 A", "1.a B", "1.b C", "1.b.i D", "2 E", "1 F"]
+  expect parse(source).map(section => section.number) == [0, 1, 2]
+}
+
+test "a step carries on over lines" {
+  expect steps_of("# @F()\n1. A\n   b\nc\n\n   d\n\ne") == ["1 A\nb\nc\n\nd"]
+  expect steps_of("# @F()\n1. A\n  1.5 times\n  e.g. b") == ["1 A\n1.5 times\ne.g. b"]
+}
+
+test "a label is taken off its step" {
+  source = "# @F()\n1. \{#try-again} A"
+  expect parse(source)[1].steps[0].label == "try-again"
+  expect steps_of(source) == ["1 A"]
+}
+
+expect steps_of("\u{feff}# @F()\r\n1. A\r\n\t1. B\r\n") == ["1 A", "1.a B"]
+
+expect parse("````\n# @F()\n```\n1. A\n````")[0].blocks
+  == [:fenced("````\n# @F()\n```\n1. A\n````")]
+
+test "a document whose structure is unclear is refused" {
+  expect parse("# Title\n1. A") fails Unreadable { line: 2, problem: :outside_algorithm }
+  expect parse("\n# @F(x)") fails Unreadable { line: 2, problem: :bad_parameters }
+  expect parse("a\n```\nb") fails Unreadable { line: 2, problem: :unclosed_fence }
+
+  steps = each("1. A\n    1. B\n  1. C", "1. A\n\t1. B\n  1. C", "  1. A\n  1. B\n1. C")
+  expect parse("# @F()\n{steps}") fails Unreadable { line: 4, problem: :bad_indentation }
+}

@@ -1,0 +1,36 @@
+fn parsed(heading: Str) -> Signature? { parse(marks.tokenize(heading, 1)) }
+
+fn counts(heading: Str) -> (Size, Size?) {
+  signature = parsed(heading) else panic("the test gives a signature")
+  (signature.fewest, signature.most)
+}
+
+expect parsed("@F ( _a_ [ , _b_ ] ) gives a Number")
+  == Signature { name: "F", parameters: ["_a_", "_b_"], fewest: 1, most: 2 }
+
+expect counts("@F()") == (0, 0)
+expect counts("@F([_a_ [, _b_]])") == (0, 2)
+expect counts("@F(_a_, [_b_], [_c_])") == (1, 3)
+expect counts("@F(_a_, ..._b_)") == (1, none)
+expect counts("@F(_a_ [, _b_], ..._c_)") == (1, none)
+
+test "other headings aren't signatures" {
+  expect parsed(each("", "Overview", "@F", "@F explained", "About @F(_x_)")) is none
+}
+
+test "parameters that can't be read are refused" {
+  parameters = each(
+    "_a_",
+    "a)",
+    "_a_ _b_)",
+    "_a_,)",
+    ", _a_)",
+    "_a_, _a_)",
+    "[_a_], _b_)",
+    "[_a_)",
+    "_a_])",
+    "..._a_, _b_)",
+    ".._a_)",
+  )
+  expect parsed("@F({parameters}") fails BadParameters {}
+}
