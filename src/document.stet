@@ -21,6 +21,36 @@ pub data Step { number: Number, label: Text?, wording: List<Token>, line: Int }
 
 pub fn Step.depth(self) -> Size { @number.size - 1 }
 
+// A section, or one of its steps, by position.
+pub data Place { section: Size, step: Size? = none }
+
+// A run of wording whose marks are checked.
+pub data Passage { place: Place, tokens: [Token] }
+
+// Lists all of the wording in order, apart from signatures and fenced blocks.
+pub fn passages(sections: [Section]) -> List<Passage> {
+  var found = List<Passage>()
+  for at, section in sections {
+    whole = Place { section: at }
+    start = if section.signature is none { 0 } else { signature.size_in(section.heading) }
+    found.push(Passage { place: whole, tokens: section.heading[start..] })
+    for block in section.blocks {
+      match block {
+        :paragraph(tokens) => found.push(Passage { place: whole, tokens })
+        :step(step) => {
+          found.push(Passage {
+            place: Place { section: at, step },
+            tokens: section.steps[step].wording,
+          })
+        }
+        :fenced(_) => {}
+      }
+    }
+  }
+
+  found
+}
+
 pub table Problem   | message: Str {
   bad_parameters    | "can't read these parameters. Write them as in (_a_, _b_ [, _c_], ..._rest_)"
   bad_indentation   | "this step doesn't line up with any step above it"

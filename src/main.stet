@@ -1,10 +1,12 @@
 // steps [FILE]
 //
-// Reads a proposal, and prints it with its steps numbered.
+// Reads a proposal, and prints it with its steps numbered. Warnings go to standard error.
 import cli
 import io
 import system
+import ./checks
 import ./document
+import ./links { Links }
 import ./plain_text
 
 // Numbers and checks algorithms that are written as nested English steps. Reads standard input if
@@ -13,6 +15,7 @@ data Options { file: cli.FileOrDash? }
 
 Options is cli.Cli { file as "FILE" }
 
+const exit_warnings: u8 = 1
 const exit_bad_input: u8 = 2
 const exit_output_lost: u8 = 3
 
@@ -34,9 +37,13 @@ fn main() -> u8 {
     return report_error(exit_bad_input, "{name}:{e.line}: {e.problem.message}")
   }
 
-  io.with_stdout(add => add(plain_text.render(sections))) catch e {
+  links = Links(sections)
+  warnings = checks.run(links)
+  for warning in warnings { io.print_error("{name}:{warning.text(links)}") }
+
+  io.with_stdout(add => add(plain_text.render(links))) catch e {
     return report_error(exit_output_lost, "the output is incomplete: {e.text()}")
   }
 
-  0
+  if warnings.is_empty() { 0 } else { exit_warnings }
 }

@@ -56,6 +56,36 @@ test "a proposal is printed from a file or from standard input" with scenarios {
   })
 }
 
+test "a reference follows its step when others are added above it" with scenarios {
+  (added, number) = each(("", "1.a"), ("1. New.\n", "2.a"), ("1. New.\n1. New.\n", "3.a"))
+  input = """
+    See step [@F#here].
+    # @F()
+    {added}1. Skip step [#here].
+       1. \{#here} Wait.
+    # @G()
+    1. \{#here} Steps [#here] and [@F#here] differ.
+    """
+  with_tool(() => {
+    outcome = run_command("", input: input)
+    expect outcome.exit_code == 0 and outcome.stderr == ""
+    expect outcome.stdout.starts_with("See step {number}.\n")
+    expect outcome.stdout.contains(". Skip step {number}.\n   a. Wait.\n")
+    expect outcome.stdout.ends_with("1. Steps 1 and {number} differ.\n")
+  })
+}
+
+test "a proposal with warnings is still printed, and exits with 1" with scenarios {
+  with_tool(() => {
+    write_file("broken", "# @F()\n1. See step [#gone].")
+    expect run_command("broken") == CommandResult {
+      exit_code: 1,
+      stdout: "# §1 F()\n\n1. See step [#gone].\n",
+      stderr: "broken:2: F, step 1: no step has the label in [#gone]\n",
+    }
+  })
+}
+
 test "input that can't be read prints nothing, and exits with 2" with scenarios {
   with_tool(() => {
     write_file("binary", [u8(0xff)])

@@ -1,23 +1,27 @@
 // Prints a proposal for a terminal.
-import ./document { Section, Step }
+import ./document { Step }
+import ./links { Links }
 import ./marks { Token }
 import ./numbering
 
-pub fn render(sections: [Section]) -> Text {
+pub fn render(links: Links) -> Text {
   var page = ""
-  for section in sections {
+  for at, section in links.sections {
     if section.level > 0 {
       number = if section.signature is none { "" } else { "§{section.number} " }
-      add_block(edit page, "{"#".repeat(section.level)} {number}{wording(section.heading)}")
+      add_block(
+        edit page,
+        "{"#".repeat(section.level)} {number}{wording(links, at, section.heading)}",
+      )
     }
 
     var follows_step = false
     for block in section.blocks {
       match block {
-        :paragraph(tokens) => add_block(edit page, wording(tokens))
+        :paragraph(tokens) => add_block(edit page, wording(links, at, tokens))
         :fenced(text) => add_block(edit page, text)
-        :step(index) if follows_step => page.add("{step_text(section.steps[index])}\n")
-        :step(index) => add_block(edit page, step_text(section.steps[index]))
+        :step(index) if follows_step => page.add("{step_text(links, at, section.steps[index])}\n")
+        :step(index) => add_block(edit page, step_text(links, at, section.steps[index]))
       }
 
       follows_step = block is :step(_)
@@ -33,10 +37,10 @@ fn add_block(edit page: Text, block: Str) {
 }
 
 // A step's later lines are lined up with the wording of its first.
-fn step_text(step: Step) -> Text {
+fn step_text(links: Links, section: Size, step: Step) -> Text {
   lead = "{"   ".repeat(step.depth())}{numbering.marker(step.number)}. "
   var lines = List<Text>()
-  for line in wording(step.wording).split('\n') {
+  for line in wording(links, section, step.wording).split('\n') {
     margin = if lines.is_empty() { lead } else { " ".repeat(lead.size) }
     lines.push("{margin}{line}".trim_end())
   }
@@ -44,10 +48,16 @@ fn step_text(step: Step) -> Text {
   lines.join("\n")
 }
 
-fn wording(tokens: [Token]) -> Text {
+fn wording(links: Links, section: Size, tokens: [Token]) -> Text {
   var text = ""
   for token in tokens {
-    text.add(if token.kind == :operation { token.operation_name() } else { token.text })
+    if token.kind == :operation {
+      text.add(token.operation_name())
+    } else if token.kind == :reference and links.referent(section, token) is some(target) {
+      text.add(links.step_number(target))
+    } else {
+      text.add(token.text)
+    }
   }
 
   text

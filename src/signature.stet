@@ -15,6 +15,11 @@ pub fn parse(heading: [Token]) -> Signature? {
   parse_parameters(name.operation_name(), tokens[2..close])
 }
 
+// How many of a heading's tokens are its signature. The rest are ordinary wording.
+pub fn size_in(heading: [Token]) -> Size {
+  (heading.find_where(token => token.is_symbol(")")) else panic("the signature was parsed")) + 1
+}
+
 fn parse_parameters(name: Str, tokens: [Token]) -> Signature {
   var parameters = List<Text>(), fewest: Size = 0, has_rest = false
   var open_brackets = 0, is_optional = false

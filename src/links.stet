@@ -1,0 +1,54 @@
+// Finds what the names in a proposal refer to. If a name is declared twice, the first one counts.
+import ./document { Place, Section, Step }
+import ./marks { Token }
+import ./numbering
+
+pub type Links {
+  pub readonly sections: [Section],
+  operations: Map<Text, Size>,
+  labels: List<Map<Text, Size>>,  // Each section has its own labels.
+}
+
+pub fn Links.new(sections: [Section]) -> Links {
+  var operations = Map<Text, Size>()
+  for at, section in sections {
+    if section.signature is some(signature) and not operations.has(signature.name) {
+      operations[signature.name] = at
+    }
+  }
+
+  Links { sections, operations, labels: sections.map(section => label_positions(section.steps)) }
+}
+
+fn label_positions(steps: [Step]) -> Map<Text, Size> {
+  // Every label is found, and leads to a step that has it.
+  claim every step in steps {
+    if step.label is some(label) { result.has(label) }
+  }
+
+  claim every label, at in result { at < steps.size and steps[at].label == label }
+
+  var positions = Map<Text, Size>()
+  for at, step in steps {
+    if step.label is some(label) and not positions.has(label) { positions[label] = at }
+  }
+
+  positions
+}
+
+// The section that declares an operation.
+pub fn Links.operation(self, name: Str) -> Size? { @operations.get(name) }
+
+pub fn Links.labeled_step(self, section: Size, label: Str) -> Size? { @labels[section].get(label) }
+
+// The step that a reference in `section` names.
+pub fn Links.referent(self, section: Size, reference: Token) -> Place? {
+  (owner, label) = reference.reference_parts()
+  target = if owner is some(name) { try @operation(name) } else { section }
+  Place { section: target, step: try @labeled_step(target, label) }
+}
+
+pub fn Links.step_number(self, place: Place) -> Text {
+  step = place.step else panic("the place is a step")
+  numbering.full_text(@sections[place.section].steps[step].number)
+}

@@ -1,0 +1,28 @@
+// What the checker can find, and how it's worded.
+import ./document { Place }
+import ./links { Links }
+
+pub type Finding =
+  | malformed_mark(text: Text)
+  | unknown_label(reference: Text)
+  | repeated_label(label: Text, first: Place)
+  | repeated_operation(first_line: Int)
+
+pub data Warning { line: Int, place: Place, finding: Finding }
+
+// As in "12: Clamp, step 2.a: …".
+pub fn Warning.text(self, links: Links) -> Text {
+  message = @finding.message(links)
+  signature = links.sections[@place.section].signature else return "{@line}: {message}"
+  if @place.step is none { return "{@line}: {signature.name}: {message}" }
+  "{@line}: {signature.name}, step {links.step_number(@place)}: {message}"
+}
+
+fn Finding.message(self, links: Links) -> Text {
+  match self {
+    :malformed_mark(text) => "the mark that begins with {text} isn't closed properly"
+    :unknown_label(reference) => "no step has the label in {reference}"
+    :repeated_label(label, first) => "step {links.step_number(first)} already has the label {label}"
+    :repeated_operation(line) => "this operation is already declared on line {line}"
+  }
+}
