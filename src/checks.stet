@@ -1,6 +1,8 @@
 // Runs every check on a proposal.
+import ./brackets { Brackets }
 import ./document { Passage, Place }
 import ./links { Links }
+import ./marks { Token }
 import ./warnings { Finding, Warning }
 
 // Returns the warnings in the order of their lines.
@@ -33,12 +35,14 @@ fn check_declarations(links: Links, at: Size) -> List<Warning> {
 }
 
 fn check_marks(links: Links, passage: Passage) -> List<Warning> {
+  groups = Brackets(passage.tokens)
   var found = List<Warning>()
-  for token in passage.tokens {
+  for at, token in passage.tokens {
     finding: Finding = match token.kind {
       :malformed => :malformed_mark(token.text)
       :reference if links.referent(passage.place.section, token) is none =>
         :unknown_label(token.text)
+      :operation => check_operation(links, passage.tokens, groups, at) else continue
       else => continue
     }
 
@@ -46,4 +50,13 @@ fn check_marks(links: Links, passage: Passage) -> List<Warning> {
   }
 
   found
+}
+
+// A name is a call only if a parenthesis touches it. Otherwise it's just a mention.
+fn check_operation(links: Links, tokens: [Token], groups: Brackets, at: Size) -> Finding? {
+  name = tokens[at].operation_name()
+  callee = links.operation(name) else return :unknown_operation(name)
+  if not (try tokens.get(at + 1)).is_symbol("(") { return none }
+  given = groups.argument_count(at + 1) else return :unclosed_call(name)
+  if links.signature(callee).accepts(given) { none } else { :wrong_argument_count(callee, given) }
 }

@@ -26,3 +26,36 @@ test "references, labels and names are checked wherever they stand" {
     "9: F: this operation is already declared on line 2",
   ]
 }
+
+test "a call is accepted exactly when its count fits the heading" {
+  (parameters, fits, expectation) = each(
+    ("", "0", "0 arguments"),
+    ("_a_", "1", "1 argument"),
+    ("_a_ [, _b_ [, _c_]]", "123", "1 to 3 arguments"),
+    ("_a_, _b_, ..._c_", "234", "at least 2 arguments"),
+  )
+  given = each(0..=4)
+  arguments = List.filled(given, "(1, 2)").join(", ")
+  warnings = warnings_of("# @F()\n1. Perform ? @G({arguments}).\n# @G({parameters})")
+  if fits.contains("{given}") {
+    expect warnings == []
+  } else {
+    expect warnings == ["2: F, step 1: G takes {expectation}, but is given {given}"]
+  }
+}
+
+test "nested calls, mentions and calls in paragraphs are checked" {
+  source = """
+    Unlike @F (see below), @F() and @Missing are wrong.
+    # @F(_x_)
+    1. Perform @F(@F(_x_,
+       _x_)).
+    1. Perform @F(@F(_x_).
+    """
+  expect warnings_of(source) == [
+    "1: F takes 1 argument, but is given 0",
+    "1: no heading declares the operation Missing",
+    "3: F, step 1: F takes 1 argument, but is given 2",
+    "5: F, step 2: the call of F has no closing parenthesis",
+  ]
+}

@@ -2,6 +2,7 @@
 import ./document { Place, Section, Step }
 import ./marks { Token }
 import ./numbering
+import ./signature { Signature }
 
 pub type Links {
   pub readonly sections: [Section],
@@ -39,6 +40,10 @@ fn label_positions(steps: [Step]) -> Map<Text, Size> {
 // The section that declares an operation.
 pub fn Links.operation(self, name: Str) -> Size? { @operations.get(name) }
 
+pub fn Links.signature(self, section: Size) -> read Signature {
+  @sections[section].signature else panic("the section is an algorithm")
+}
+
 pub fn Links.labeled_step(self, section: Size, label: Str) -> Size? { @labels[section].get(label) }
 
 // The step that a reference in `section` names.
@@ -51,4 +56,23 @@ pub fn Links.referent(self, section: Size, reference: Token) -> Place? {
 pub fn Links.step_number(self, place: Place) -> Text {
   step = place.step else panic("the place is a step")
   numbering.full_text(@sections[place.section].steps[step].number)
+}
+
+// The operations that an algorithm's steps name, and the steps that name it. Each is listed once.
+pub data Usage { callees: Set<Size> = Set(), callers: Set<Place> = Set() }
+
+// Returns a Usage for each section.
+pub fn Links.usage(self) -> List<Usage> {
+  var usage = List.filled(@sections.size, Usage {})
+  for passage in document.passages(@sections) {
+    if passage.place.step is none { continue }
+    for token in passage.tokens {
+      if token.kind == :operation and @operation(token.operation_name()) is some(callee) {
+        usage[passage.place.section].callees.add(callee)
+        usage[callee].callers.add(passage.place)
+      }
+    }
+  }
+
+  usage
 }

@@ -75,6 +75,29 @@ test "a reference follows its step when others are added above it" with scenario
   })
 }
 
+test "each algorithm lists what it uses, and what uses it" with scenarios {
+  input = "# @F()\n1. Do @G() and @G().\n1. Do @F() or @G().\n# Others\n## @G()"
+  stdout = """
+    # §1 F()
+
+    1. Do G() and G().
+    2. Do F() or G().
+
+    Uses: §2 G, §1 F
+    Used by: §1 F step 2
+
+    # Others
+
+    ## §2 G()
+
+    Used by: §1 F step 1, §1 F step 2
+
+    """
+  with_tool(() => {
+    expect run_command("", input: input) == CommandResult { stdout }
+  })
+}
+
 test "a proposal with warnings is still printed, and exits with 1" with scenarios {
   with_tool(() => {
     write_file("broken", "# @F()\n1. See step [#gone].")

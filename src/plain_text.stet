@@ -1,10 +1,11 @@
 // Prints a proposal for a terminal.
 import ./document { Step }
-import ./links { Links }
+import ./links { Links, Usage }
 import ./marks { Token }
 import ./numbering
 
 pub fn render(links: Links) -> Text {
+  usage = links.usage()
   var page = ""
   for at, section in links.sections {
     if section.level > 0 {
@@ -26,9 +27,26 @@ pub fn render(links: Links) -> Text {
 
       follows_step = block is :step(_)
     }
+
+    footer = usage_lines(links, usage[at])
+    if not footer.is_empty() { add_block(edit page, footer.join("\n")) }
   }
 
   page
+}
+
+fn usage_lines(links: Links, usage: Usage) -> List<Text> {
+  callees = usage.callees.map(callee => citation(links, callee))
+  callers =
+    usage.callers.map(place => "{citation(links, place.section)} step {links.step_number(place)}")
+  var lines = List<Text>()
+  if not callees.is_empty() { lines.push("Uses: {callees.join(", ")}") }
+  if not callers.is_empty() { lines.push("Used by: {callers.join(", ")}") }
+  lines
+}
+
+fn citation(links: Links, section: Size) -> Text {
+  "§{links.sections[section].number} {links.signature(section).name}"
 }
 
 fn add_block(edit page: Text, block: Str) {

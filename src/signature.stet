@@ -4,6 +4,20 @@ import ./marks { Token }
 // `most` is none if the last parameter takes any number of arguments.
 pub data Signature { name: Text, parameters: List<Text>, fewest: Size, most: Size? }
 
+pub fn Signature.accepts(self, arguments: Size) -> Bool {
+  @fewest <= arguments and (@most is not some(most) or arguments <= most)
+}
+
+// As in "1 to 3 arguments".
+pub fn Signature.expectation(self) -> Text {
+  most = @most else return "at least {@fewest.with_noun("argument", "arguments")}"
+  if most == @fewest {
+    most.with_noun("argument", "arguments")
+  } else {
+    "{@fewest} to {most} arguments"
+  }
+}
+
 pub type BadParameters {}
 
 // Returns none for an ordinary heading, which doesn't begin with an operation and a parenthesis.

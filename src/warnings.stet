@@ -7,6 +7,9 @@ pub type Finding =
   | unknown_label(reference: Text)
   | repeated_label(label: Text, first: Place)
   | repeated_operation(first_line: Int)
+  | unknown_operation(name: Text)
+  | unclosed_call(name: Text)
+  | wrong_argument_count(callee: Size, given: Size)
 
 pub data Warning { line: Int, place: Place, finding: Finding }
 
@@ -24,5 +27,11 @@ fn Finding.message(self, links: Links) -> Text {
     :unknown_label(reference) => "no step has the label in {reference}"
     :repeated_label(label, first) => "step {links.step_number(first)} already has the label {label}"
     :repeated_operation(line) => "this operation is already declared on line {line}"
+    :unknown_operation(name) => "no heading declares the operation {name}"
+    :unclosed_call(name) => "the call of {name} has no closing parenthesis"
+    :wrong_argument_count(callee, given) => {
+      signature = links.signature(callee)
+      "{signature.name} takes {signature.expectation()}, but is given {given}"
+    }
   }
 }
