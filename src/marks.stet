@@ -5,7 +5,7 @@ pub type Kind =
   | word
   | space
   | symbol     // one punctuation character
-  | literal    // punctuation inside "quotes", which has no meaning for the checker
+  | literal    // a word or a symbol in "quotes", which has no meaning for the checker
   | code       // `anything in backticks`, where marks don't count
   | variable   // _name_
   | operation  // @Name
@@ -43,7 +43,7 @@ pub fn tokenize(source: Str, first_line: Int) -> List<Token> {
     text = source[at..at + size]
     at += size
     if text == "\"" { is_quoted = not is_quoted and source[at..].has('"') }
-    kind: Kind = if found == :symbol and is_quoted { :literal } else { found }
+    kind: Kind = if is_quoted and found is :word | :symbol { :literal } else { found }
     tokens.push(Token { kind, text, line })
     line += text.count("\n")
   }
@@ -64,7 +64,7 @@ fn next_token(rest: Str, previous: read Token?) -> (Kind, Size) {
   if rest.starts_with("[#") { return (:malformed, 2) }
 
   // Neither an e-mail address nor a well-known symbol, such as @@iterator, names an operation.
-  is_attached = previous is some(token) and (token.kind == :word or token.text == "@")
+  is_attached = previous is some(token) and (starts_with_word(token.text) or token.text == "@")
   if not is_attached and operation_size(rest) is some(size) { return (:operation, size) }
 
   (:symbol, rest.first_chars(1).size)
@@ -106,6 +106,8 @@ pub fn cut_label(text: Str, open: Literal, close: Literal) -> (Str, Str)? {
 }
 
 fn is_word_char(c: Char) -> Bool { c == '_' or unicode.is_letter(c) or unicode.is_digit(c) }
+
+fn starts_with_word(text: Str) -> Bool { prefix_size(text.first_chars(1), is_word_char) > 0 }
 
 fn starts_with_letter(text: Str) -> Bool {
   prefix_size(text.first_chars(1), c => unicode.is_letter(c)) > 0

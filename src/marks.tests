@@ -14,6 +14,8 @@ expect found("steps [#try-again], [@F#a] and _x_.[[Slot]]", :reference) == "[#tr
 expect found("_x and [#two words]", :malformed) == "_x [#"
 
 expect found("\"(a, b)\", c", :symbol) == "\" ,"
+expect found("say \"if\" to \"ann@example.org\"", :word) == "say to"
+expect found("\"ann@example.org\"", :operation) == ""
 expect found("5\" wide, `", :symbol) == "\" , `"
 
 expect tokenize("[@F#a]", 1)[0].reference_parts() == ("F", "a")

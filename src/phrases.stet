@@ -1,0 +1,172 @@
+// Recognizes the stock phrases. Whatever isn't recognized here is prose.
+import unicode
+import ./brackets { Brackets }
+import ./marks { Token }
+
+// A token, or a whole group in brackets. `key` is what phrases are matched against.
+pub data Term { key: Text, token: Token, variables: List<Token> }
+
+// A phrase that does one thing, and has no body.
+pub type Action =
+  | define(variables: List<Text>)
+  | leave                    // Return or Throw
+  | jump(reference: Token?)  // This is none if the author typed a step's number.
+  | break_loop
+  | continue_loop
+
+// Splits a step's wording into phrases: at a full stop, at a semicolon and before ", otherwise".
+// None of them is empty.
+pub fn split(wording: [Token]) -> List<List<Term>> {
+  positions = Brackets(wording).outermost(0, wording.size)
+  var phrases = List<List<Term>>(), phrase = List<Term>()
+  for index, at in positions {
+    next = positions.get(index + 1) else wording.size
+
+    // A note is commentary to the end of its step, whatever its sentences begin with.
+    if ends_phrase(wording, at, next) and not begins(phrase, ["note", ":"]) {
+      if not phrase.is_empty() { phrases.push(replace(edit phrase, [])) }
+    } else {
+      variables = wording[at..next].filter(token => token.kind == :variable)
+      phrase.push(Term { key: key_of(wording[at]), token: wording[at], variables })
+    }
+  }
+
+  if not phrase.is_empty() { phrases.push(phrase) }
+  phrases
+}
+
+// What's in quotes has a key that no stock phrase contains.
+fn key_of(token: Token) -> Text {
+  if token.kind == :literal { "\"" } else { token.text.lower_ascii() }
+}
+
+// `next` is the position of the term that follows the one at `at`.
+fn ends_phrase(wording: [Token], at: Size, next: Size) -> Bool {
+  mark = wording[at]
+  if mark.is_symbol(";") { return true }
+  following = wording.get(next) else return mark.is_symbol(".")
+  if mark.is_symbol(",") { return key_of(following) is "otherwise" | "else" }
+
+  // The dots in "_r_.[[Key]]" and "i.e. return" don't end a sentence.
+  is_lowercase = following.text.char_list().first() is some(first) and unicode.is_lower(first)
+  mark.is_symbol(".") and next > at + 1 and not is_lowercase
+}
+
+// The key of a term, or "" past the end.
+pub fn key_at(terms: [Term], at: Size) -> Str { terms.get(at)?.key else "" }
+
+pub fn variables_in(terms: [Term]) -> List<Token> { terms.flat_map(term => term.variables) }
+
+fn begins(terms: [Term], keys: [Str]) -> Bool {
+  keys.size <= terms.size and every at, key in keys { terms[at].key == key }
+}
+
+fn skipping(terms: [Term], keys: [Str]) -> [Term] {
+  from terms
+
+  if begins(terms, keys) { terms[keys.size..] } else { terms }
+}
+
+// If `terms` begin with an action, returns it and the terms whose variables it uses.
+pub fn action(terms: [Term]) -> (Action, [Term])? {
+  rest = try terms.slice(1, terms.size)
+  match terms[0].key {
+    "let" => definition(rest)
+    "go" | "jump" => jump(rest)
+    "return" if key_at(skipping(rest, ["back"]), 0) == "to" => jump(rest)
+    // In "If _c_ is break, return, or throw, …" these words are values.
+    "return" | "throw" if key_at(rest, 0) is not "," | "or" => (:leave, rest)
+    "break" if is_complete(skipping(rest, ["out", "of", "the", "loop"])) => (:break_loop, rest)
+    "continue" if is_complete(rest) => (:continue_loop, rest)
+    else => none
+  }
+}
+
+// Whether nothing follows but a condition, unlike in "Break _text_ into lines".
+fn is_complete(rest: [Term]) -> Bool { key_at(rest, 0) is "" | "if" | "unless" }
+
+fn definition(terms: [Term]) -> (Action, [Term])? {
+  end = try terms.find_where(term => not is_in_name_list(term))
+  names = variables_in(terms[..end]).map(variable => variable.text)
+  if names.is_empty() or terms[end].key != "be" { return none }
+  (:define(names), terms[end..])
+}
+
+// As in "_a_, _b_ and _c_", "(_a_, _b_)" or "_key_ → _value_".
+fn is_in_name_list(term: Term) -> Bool {
+  term.token.kind == :variable or term.key is "," | "and" | "(" | "→"
+}
+
+fn jump(terms: [Term]) -> (Action, [Term])? {
+  place = skipping(terms, ["back"])
+  if key_at(place, 0) != "to" { return none }
+  target = skipping(skipping(place[1..], ["the", "step", "labeled"]), ["step"])
+  if target.first() is some(first) and first.token.kind == :reference {
+    return (:jump(first.token), terms)
+  }
+
+  if key_at(place, 1) == "step" { (:jump(none), terms) } else { none }
+}
+
+// Whether an action has a condition after it, as "Return 0 if _x_ is empty" does. In "Return 0 if
+// _x_ is empty, and 1 otherwise", the condition only chooses the value.
+pub fn is_conditional(terms: [Term]) -> Bool {
+  terms.any(term => term.key is "if" | "unless") and terms.last()?.key != "otherwise"
+}
+
+pub fn begins_branch(terms: [Term]) -> Bool { key_at(terms, 0) is "if" | "unless" }
+
+pub fn begins_for_each(terms: [Term]) -> Bool {
+  key_at(terms, 0) == "for" and key_at(terms, 1) is "each" | "every"
+}
+
+pub fn begins_loop(terms: [Term]) -> Bool {
+  key_at(terms, 0) is "repeat" | "while" or begins_for_each(terms)
+}
+
+pub fn begins_stock_phrase(terms: [Term]) -> Bool {
+  begins_branch(terms) or begins_loop(terms) or action(terms) is not none
+}
+
+// Whether a loop has no condition at all.
+pub fn is_endless(terms: [Term]) -> Bool {
+  rest = skipping(skipping(terms, ["repeat"]), ["forever"])
+  key_at(terms, 0) == "repeat" and rest.all(term => term.key is "," | ":")
+}
+
+// If `terms` begin with Else or Otherwise, returns what follows.
+pub fn after_otherwise(terms: [Term]) -> [Term]? {
+  if key_at(terms, 0) is "else" | "otherwise" { skipping(terms[1..], [","]) } else { none }
+}
+
+// Splits a branch or a loop where a stock phrase begins its body. A condition may have commas of
+// its own, so nothing else can be told apart from it.
+pub fn cut_header(terms: [Term]) -> ([Term], [Term]) {
+  start = if begins(terms, ["repeat", ",", "while"]) { 3 } else { 1 }
+  for at in start..terms.size {
+    if terms[at].key is "," | ":" | "then" | "do" and begins_stock_phrase(terms[at + 1..]) {
+      return (terms[..at], terms[at + 1..])
+    }
+  }
+
+  (terms, terms[terms.size..])
+}
+
+// The header of "For each item _x_ of _list_ such that _x_ > 0". The list is worked out before the
+// names are defined, and the rest afterward.
+pub data ForEach { names: List<Text>, outer_uses: List<Token>, inner_uses: List<Token> }
+
+pub fn for_each(header: [Term]) -> ForEach {
+  keyword = header.find_where(term => term.key is "of" | "in" | "from" | "between" | "such")
+    else return ForEach { names: [], outer_uses: variables_in(header), inner_uses: [] }
+  start = 1 + (header[..keyword].find_last_where(term => not is_in_name_list(term)) else 0)
+  rest = header[keyword..]
+  end = rest.find_where(term => term.key is "," | "such" | "where" | "whose" | "that" | "which")
+    else rest.size
+
+  ForEach {
+    names: variables_in(header[start..keyword]).map(variable => variable.text),
+    outer_uses: variables_in(header[..start]) + variables_in(rest[..end]),
+    inner_uses: variables_in(rest[end..]),
+  }
+}
