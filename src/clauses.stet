@@ -1,0 +1,168 @@
+// Turns an algorithm's steps into an outline of clauses, each of which does one thing. "If _x_ is
+// 0, return 1" is two clauses, one nested in the other, just as if the Return were a substep.
+import ./document { Step }
+import ./marks { Token }
+import ./phrases { Action, Term }
+
+pub type Kind =
+  | prose
+  | action(Action)
+  // The other kinds have a body, which is the deeper clauses that follow.
+  | branch        // If
+  | other_branch  // Else if
+  | otherwise     // Else
+  | maybe         // unfamiliar wording with substeps, which may or may not run
+  | counted_loop  // For each, While or any other loop that may run no times
+  | endless_loop  // Repeat, with no condition
+
+// `uses` are the variables that have to be defined when the clause is reached.
+pub data Clause { step: Size, depth: Size, kind: Kind, uses: List<Token> = [] }
+
+// Each step has at least one clause, and they begin in the order of the steps.
+pub fn outline(steps: [Step]) -> List<Clause> {
+  var clauses = List<Clause>(), parents = List<Parent>()
+  for index, step in steps {
+    close_parents(edit parents, step.depth(), edit clauses)
+    has_substeps = steps.get(index + 1) is some(next) and next.depth() > step.depth()
+    var reader = StepReader {
+      step: index,
+      depth: parents.last()?.substep_depth else 0,
+      has_substeps,
+    }
+
+    for phrase in phrases.split(step.wording) { reader.read_phrase(phrase) }
+    if reader.clauses.is_empty() { reader.add(:prose, []) }
+    if has_substeps { parents.push(reader.open_for_substeps()) }
+    clauses += reader.clauses
+  }
+
+  close_parents(edit parents, 0, edit clauses)
+  clauses
+}
+
+// A step whose substeps are being read. In "Let _x_ be the result of these steps:", the definition
+// is `postponed` until after them.
+type Parent { substep_depth: Size, postponed: Clause? = none }
+
+fn close_parents(edit parents: List<Parent>, kept: Size, edit clauses: List<Clause>) {
+  while parents.size > kept and parents.pop() is some(parent) {
+    if parent.postponed is some(clause) { clauses.push(clause) }
+  }
+}
+
+// A branch or a loop that begins in a step runs to the end of that step, or to an Otherwise in it.
+type StepReader {
+  step: Size,
+  depth: Size,  // where the next clause goes
+  has_substeps: Bool,
+  clauses: List<Clause> = [],
+  open_branches: List<Size> = [],  // the depths of the Ifs that an Otherwise could belong to
+}
+
+fn StepReader.add(edit self, kind: Kind, take uses: List<Token>) {
+  @clauses.push(Clause { step: @step, depth: @depth, kind, uses })
+}
+
+fn StepReader.open(edit self, kind: Kind, take uses: List<Token>) {
+  @add(kind, uses)
+  if kind is :branch | :other_branch { @open_branches.push(@depth) }
+  @depth += 1
+}
+
+// Whether the last clause leaves for somewhere else, so that nothing can follow it.
+fn StepReader.has_left(self) -> Bool {
+  @clauses.last()?.kind is some(:action(action)) and action is not :define(_)
+}
+
+fn StepReader.read_phrase(edit self, phrase: [Term]) {
+  var rest = phrase
+  if phrases.after_otherwise(phrase) is some(alternative) {
+    rest = @read_alternative(alternative)
+  } else if @has_left() and @is_in_branch() and phrases.begins_stock_phrase(phrase) {
+    // In "If _x_, return 1. Return 2.", the second sentence can only mean "otherwise".
+    rest = @read_alternative(phrase)
+  }
+
+  while not rest.is_empty() { rest = @read_clause(rest) }
+}
+
+fn StepReader.is_in_branch(self) -> Bool { @open_branches.last() == @depth - 1 }
+
+// This and the methods below return the terms that they didn't read.
+fn StepReader.read_alternative(edit self, terms: [Term]) -> [Term] {
+  from terms
+
+  if @open_branches.pop() is some(depth) {
+    @depth = depth
+  } else if not @clauses.is_empty() {
+    // The condition was in prose, as in "Wait if _x_ is 0; otherwise, return."
+    @open(:maybe, [])
+    return terms
+  }
+
+  if phrases.begins_branch(terms) { return @read_header(:other_branch, terms) }
+  if phrases.begins_stock_phrase(terms) {
+    @open(:otherwise, [])
+    return terms
+  }
+
+  @open(:otherwise, phrases.variables_in(terms))
+  terms[terms.size..]
+}
+
+fn StepReader.read_clause(edit self, terms: [Term]) -> [Term] {
+  from terms
+
+  if phrases.begins_branch(terms) { return @read_header(:branch, terms) }
+  if phrases.begins_for_each(terms) { return @read_for_each(terms) }
+  if phrases.begins_loop(terms) {
+    is_endless = @has_substeps and phrases.is_endless(terms)
+    return @read_header(if is_endless { :endless_loop } else { :counted_loop }, terms)
+  }
+
+  if phrases.action(terms) is some((action, operands)) {
+    uses = phrases.variables_in(operands)
+    if phrases.is_conditional(terms) {
+      @open(:branch, uses)
+      @add(:action(action), [])
+    } else {
+      @add(:action(action), uses)
+    }
+  } else if @has_left() {
+    // Prose after a Return comments on it, so its variables are checked there.
+    @clauses[@clauses.size - 1].uses += phrases.variables_in(terms)
+  } else {
+    @add(:prose, phrases.variables_in(terms))
+  }
+
+  terms[terms.size..]
+}
+
+fn StepReader.read_header(edit self, kind: Kind, terms: [Term]) -> [Term] {
+  from terms
+
+  (header, body) = phrases.cut_header(terms)
+  @open(kind, phrases.variables_in(header))
+  body
+}
+
+fn StepReader.read_for_each(edit self, terms: [Term]) -> [Term] {
+  from terms
+
+  (header, body) = phrases.cut_header(terms)
+  parts = phrases.for_each(header)
+  @open(:counted_loop, parts.outer_uses)
+  @add(:action(:define(parts.names)), [])
+  @add(:prose, parts.inner_uses)
+  body
+}
+
+// Substeps are the body of the step's last clause. If that has none, they may or may not run.
+fn StepReader.open_for_substeps(edit self) -> Parent {
+  edit last = @clauses[@clauses.size - 1]
+  substep_depth = last.depth + 1
+  var postponed: Clause? = none
+  if last.kind is :action(_) { postponed = Clause { ..last, uses: [] } }
+  if last.kind is :prose | :action(_) { last.kind = :maybe }
+  Parent { substep_depth, postponed }
+}
