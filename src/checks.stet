@@ -1,14 +1,21 @@
 // Runs every check on a proposal.
 import ./brackets { Brackets }
 import ./document { Passage, Place }
+import ./flow { Flow }
 import ./links { Links }
 import ./marks { Token }
+import ./paths
 import ./warnings { Finding, Warning }
 
 // Returns the warnings in the order of their lines.
 pub fn run(links: Links) -> List<Warning> {
   var found = List<Warning>()
-  for section in 0..links.sections.size { found += check_declarations(links, section) }
+  for at, section in links.sections {
+    if section.signature is none { continue }
+    graph = flow.build(links, at)
+    found += check_declarations(links, at) + graph.warnings + check_reachability(links, graph)
+  }
+
   for passage in document.passages(links.sections) { found += check_marks(links, passage) }
   found.sort_by(warning => warning.line)
   found
@@ -16,7 +23,7 @@ pub fn run(links: Links) -> List<Warning> {
 
 fn check_declarations(links: Links, at: Size) -> List<Warning> {
   section = links.sections[at]
-  signature = section.signature else return []
+  signature = links.signature(at)
   var found = List<Warning>()
   if links.operation(signature.name) is some(first) and first != at {
     finding: Finding = :repeated_operation(links.sections[first].heading[0].line)
@@ -27,8 +34,25 @@ fn check_declarations(links: Links, at: Size) -> List<Warning> {
     label = step.label else continue
     if links.labeled_step(at, label) is some(first) and first != index {
       finding: Finding = :repeated_label(label, Place { section: at, step: first })
-      found.push(Warning { line: step.line, place: Place { section: at, step: index }, finding })
+      found.push(Warning.at_step(links, at, index, finding))
     }
+  }
+
+  found
+}
+
+// Gives one warning for each run of steps that can't be reached.
+fn check_reachability(links: Links, graph: Flow) -> List<Warning> {
+  reached = paths.reached(graph.nodes, none)
+  var found = List<Warning>(), first = 0
+  for run in graph.step_starts.chunks_by(start => reached[start]) {
+    if not reached[run[0]] {
+      last = Place { section: graph.section, step: first + run.size - 1 }
+      finding: Finding = :unreachable(if run.size > 1 { last } else { none })
+      found.push(Warning.at_step(links, graph.section, first, finding))
+    }
+
+    first += run.size
   }
 
   found

@@ -10,8 +10,21 @@ pub type Finding =
   | unknown_operation(name: Text)
   | unclosed_call(name: Text)
   | wrong_argument_count(callee: Size, given: Size)
+  | else_without_if
+  | outside_loop
+  | jump_without_label
+  | jump_to_other_algorithm
+  | unreachable(last: Place?)  // `last` ends a run of several steps.
 
 pub data Warning { line: Int, place: Place, finding: Finding }
+
+pub fn Warning.at_step(links: Links, section: Size, step: Size, finding: Finding) -> Warning {
+  Warning {
+    line: links.sections[section].steps[step].line,
+    place: Place { section, step },
+    finding,
+  }
+}
 
 // As in "12: Clamp, step 2.a: …".
 pub fn Warning.text(self, links: Links) -> Text {
@@ -33,5 +46,12 @@ fn Finding.message(self, links: Links) -> Text {
       signature = links.signature(callee)
       "{signature.name} takes {signature.expectation()}, but is given {given}"
     }
+    :else_without_if => "this Else or Otherwise doesn't follow an If"
+    :outside_loop => "this Break or Continue isn't in a loop"
+    :jump_without_label => "a jump has to name its step by a label, as in [#name]"
+    :jump_to_other_algorithm => "a jump can't lead into another algorithm"
+    :unreachable(none) => "this step can never be reached"
+    :unreachable(some(last)) =>
+      "the steps from here to {links.step_number(last)} can never be reached"
   }
 }

@@ -1,0 +1,161 @@
+// Works out where control can go from each clause of an algorithm.
+import ./clauses { Clause, Kind }
+import ./document { Place }
+import ./links { Links }
+import ./marks { Token }
+import ./paths { Node }
+import ./phrases { Action }
+import ./warnings { Finding, Warning }
+
+// There's a node for each clause, at the same position, and one more for the algorithm's end.
+pub data Flow {
+  section: Size,
+  clauses: List<Clause>,
+  step_starts: List<Size>,  // each step's first clause
+  nodes: List<Node> = [],
+  warnings: List<Warning> = [],  // about clauses that make no sense where they stand
+}
+
+pub fn build(links: Links, section: Size) -> Flow {
+  outline = clauses.outline(links.sections[section].steps)
+  var step_starts = List<Size>()
+  for at, clause in outline {
+    if clause.step == step_starts.size { step_starts.push(at) }
+  }
+
+  var flow = Flow { section, clauses: outline, step_starts }
+  for at, around in surroundings(outline) {
+    next = flow.successors(links, at, around)
+    defines: List<Text> = if outline[at].kind is :action(:define(names)) { names } else { [] }
+    flow.nodes.push(Node { next, defines })
+  }
+
+  flow.nodes.push(Node {})
+  flow
+}
+
+fn Flow.successors(edit self, links: Links, at: Size, around: Surroundings) -> List<Size> {
+  clause = @clauses[at]
+  if is_alternative(clause.kind) and not around.follows_branch {
+    // It's checked as an If of its own.
+    @warn(links, at, :else_without_if)
+    return [around.body, around.skipped]
+  }
+
+  match clause.kind {
+    :prose => [around.done]
+    :action(action) => @action_successors(links, at, action, around)
+    :branch | :other_branch | :maybe | :counted_loop => [around.body, around.skipped]
+    :otherwise | :endless_loop => [around.body]
+  }
+}
+
+// A jump that leads nowhere is reported, and is then treated as prose.
+fn Flow.action_successors(
+  edit self,
+  links: Links,
+  at: Size,
+  action: Action,
+  around: Surroundings,
+) -> List<Size> {
+  target: Size? = match action {
+    :define(_) => around.done
+    :leave => return []
+    :jump(reference) => @jump_target(links, at, reference)
+    :break_loop => around.innermost_loop?.exit
+    :continue_loop => around.innermost_loop?.header
+  }
+
+  if target is none and action is :break_loop | :continue_loop { @warn(links, at, :outside_loop) }
+  [target else around.done]
+}
+
+fn Flow.jump_target(edit self, links: Links, at: Size, reference: Token?) -> Size? {
+  token = reference else {
+    @warn(links, at, :jump_without_label)
+    return none
+  }
+
+  // An unknown label is reported along with the other references.
+  target = try links.referent(@section, token)
+  if target.section != @section {
+    @warn(links, at, :jump_to_other_algorithm)
+    return none
+  }
+
+  @step_starts[target.step else panic("a reference names a step")]
+}
+
+fn Flow.warn(edit self, links: Links, at: Size, finding: Finding) {
+  step = @clauses[at].step
+  @warnings.push(Warning.at_step(links, @section, step, finding))
+}
+
+type Loop { header: Size, exit: Size }
+
+// The nodes that a clause may pass control to.
+type Surroundings {
+  body: Size,             // on entering its body, even an empty one
+  body_done: Size,        // at the end of its body
+  skipped: Size,          // when its condition is false
+  done: Size,             // when it has finished, which is past any Else that belongs to it
+  innermost_loop: Loop?,  // This is the clause itself, if it's a loop.
+  follows_branch: Bool,
+}
+
+fn is_alternative(kind: Kind) -> Bool { kind is :other_branch | :otherwise }
+
+fn takes_alternative(kind: Kind) -> Bool { kind is :branch | :other_branch }
+
+fn surroundings(outline: [Clause]) -> List<Surroundings> {
+  siblings = later_siblings(outline)
+  var found = List<Surroundings>()
+  var latest = List<Size>()  // The last clause so far at each depth.
+  for at, clause in outline {
+    follows_branch =
+      latest.get(clause.depth) is some(before) and takes_alternative(outline[before].kind)
+    latest.truncate(clause.depth)
+    parent = latest.last().map(index => found[index])
+    latest.push(at)
+
+    done = siblings[at].past_alternatives else parent?.body_done else outline.size
+    is_loop = clause.kind is :counted_loop | :endless_loop
+    body_done = if is_loop { at } else { done }
+    has_body = outline.get(at + 1) is some(next) and next.depth > clause.depth
+    found.push(Surroundings {
+      body: if has_body { at + 1 } else { body_done },
+      body_done,
+      skipped: siblings[at].next else done,
+      done,
+      innermost_loop: if is_loop {
+        Loop { header: at, exit: done }
+      } else {
+        parent?.innermost_loop
+      },
+      follows_branch,
+    })
+  }
+
+  found
+}
+
+// The clauses after a given one, in the same body.
+type LaterSiblings { next: Size? = none, past_alternatives: Size? = none }
+
+fn later_siblings(outline: [Clause]) -> List<LaterSiblings> {
+  var found = List.filled(outline.size, LaterSiblings {})
+  var below = List<Size>()  // Later clauses that still lack an earlier sibling, deepest last.
+  for at, clause in reverse outline {
+    while below.last() is some(later) and outline[later].depth >= clause.depth {
+      _ = below.pop()
+      if outline[later].depth > clause.depth { continue }
+      is_chained = takes_alternative(clause.kind) and is_alternative(outline[later].kind)
+      past_alternatives: Size? = if is_chained { found[later].past_alternatives } else { later }
+      found[at] = LaterSiblings { next: later, past_alternatives }
+    }
+
+    below.push(at)
+  }
+
+  found
+}
