@@ -5,18 +5,20 @@ import ./flow { Flow }
 import ./links { Links }
 import ./marks { Token }
 import ./paths
+import ./variables
 import ./warnings { Finding, Warning }
 
 // Returns the warnings in the order of their lines.
 pub fn run(links: Links) -> List<Warning> {
   var found = List<Warning>()
   for at, section in links.sections {
+    for passage in section.passages(at) { found += check_marks(links, passage) }
     if section.signature is none { continue }
     graph = flow.build(links, at)
     found += check_declarations(links, at) + graph.warnings + check_reachability(links, graph)
+    found += variables.check(links, graph)
   }
 
-  for passage in document.passages(links.sections) { found += check_marks(links, passage) }
   found.sort_by(warning => warning.line)
   found
 }

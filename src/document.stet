@@ -27,24 +27,18 @@ pub data Place { section: Size, step: Size? = none }
 // A run of wording whose marks are checked.
 pub data Passage { place: Place, tokens: [Token] }
 
-// Lists all of the wording in order, apart from signatures and fenced blocks.
-pub fn passages(sections: [Section]) -> List<Passage> {
-  var found = List<Passage>()
-  for at, section in sections {
-    whole = Place { section: at }
-    start = if section.signature is none { 0 } else { signature.size_in(section.heading) }
-    found.push(Passage { place: whole, tokens: section.heading[start..] })
-    for block in section.blocks {
-      match block {
-        :paragraph(tokens) => found.push(Passage { place: whole, tokens })
-        :step(step) => {
-          found.push(Passage {
-            place: Place { section: at, step },
-            tokens: section.steps[step].wording,
-          })
-        }
-        :fenced(_) => {}
-      }
+// Lists the section's wording in order, apart from its signature and fenced blocks. `at` is the
+// section's own position.
+pub fn Section.passages(self, at: Size) -> List<Passage> {
+  whole = Place { section: at }
+  start = if @signature is none { 0 } else { signature.size_in(@heading) }
+  var found: List<Passage> = [Passage { place: whole, tokens: @heading[start..] }]
+  for block in @blocks {
+    match block {
+      :paragraph(tokens) => found.push(Passage { place: whole, tokens })
+      :step(step) =>
+        found.push(Passage { place: Place { ..whole, step }, tokens: @steps[step].wording })
+      :fenced(_) => {}
     }
   }
 

@@ -64,12 +64,13 @@ pub data Usage { callees: Set<Size> = Set(), callers: Set<Place> = Set() }
 // Returns a Usage for each section.
 pub fn Links.usage(self) -> List<Usage> {
   var usage = List.filled(@sections.size, Usage {})
-  for passage in document.passages(@sections) {
-    if passage.place.step is none { continue }
-    for token in passage.tokens {
-      if token.kind == :operation and @operation(token.operation_name()) is some(callee) {
-        usage[passage.place.section].callees.add(callee)
-        usage[callee].callers.add(passage.place)
+  for at, section in @sections {
+    for index, step in section.steps {
+      for token in step.wording {
+        if token.kind == :operation and @operation(token.operation_name()) is some(callee) {
+          usage[at].callees.add(callee)
+          usage[callee].callers.add(Place { section: at, step: index })
+        }
       }
     }
   }

@@ -10,6 +10,8 @@ pub type Finding =
   | unknown_operation(name: Text)
   | unclosed_call(name: Text)
   | wrong_argument_count(callee: Size, given: Size)
+  | never_defined(variable: Text)
+  | sometimes_undefined(variable: Text)
   | else_without_if
   | outside_loop
   | jump_without_label
@@ -46,6 +48,8 @@ fn Finding.message(self, links: Links) -> Text {
       signature = links.signature(callee)
       "{signature.name} takes {signature.expectation()}, but is given {given}"
     }
+    :never_defined(variable) => "{variable} is never defined"
+    :sometimes_undefined(variable) => "{variable} isn't defined on every path that leads here"
     :else_without_if => "this Else or Otherwise doesn't follow an If"
     :outside_loop => "this Break or Continue isn't in a loop"
     :jump_without_label => "a jump has to name its step by a label, as in [#name]"
