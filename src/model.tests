@@ -1,0 +1,293 @@
+// Compares the checker with a model on random algorithms. The model never sees their text. It runs
+// a tree of statements every way that it can go, and notes what's defined at each step.
+import random
+import ./checks
+import ./document
+import ./links { Links }
+
+type Form =
+  | prose
+  | define
+  | leave
+  | break_loop
+  | continue_loop
+  | jump
+  | branch
+  | other_branch
+  | otherwise
+  | optional
+  | for_each
+  | while_loop
+  | endless_loop
+
+// Variables are numbered, and a set of them is a bit mask. Variable 0 is the parameter.
+const variable_count = 4
+const only_parameter = 1
+
+type Statement {
+  step: Int,  // A statement on its header's line has the same step as the header.
+  form: Form,
+  used: Int,
+  defined: Int,
+  target: Int,  // The step to jump to, modulo the number of steps.
+  body: List<Statement> = [],
+  alternative: List<Statement> = [],  // The Else that follows, if any.
+}
+
+type Generator { rng: random.Rng, numbers: List<List<Int>> = [], defined: Int = only_parameter }
+
+const simple_forms: List<Form> = [:prose, :prose, :define, :define, :define, :define, :leave, :jump]
+const loop_exits: List<Form> = [:break_loop, :continue_loop]
+
+const block_forms: List<Form> = [
+  :branch,
+  :branch,
+  :branch,
+  :optional,
+  :for_each,
+  :while_loop,
+  :endless_loop,
+]
+
+fn Generator.pick(edit self, forms: [Form]) -> Form { forms[@rng.below(forms.size)] }
+
+fn Generator.simple_form(edit self, is_in_loop: Bool) -> Form {
+  @pick(if is_in_loop { simple_forms + loop_exits } else { simple_forms })
+}
+
+fn Generator.bare(edit self, form: Form) -> Statement {
+  defined = 1 + @rng.below(variable_count - 1)
+  if form is :define | :for_each { @defined |= 1 << defined }
+  Statement {
+    step: @numbers.size - 1,
+    form,
+    used: @rng.below(variable_count),
+    defined,
+    target: @rng.below(1000),
+  }
+}
+
+fn Generator.block(edit self, parent: [Int], is_in_loop: Bool) -> List<Statement> {
+  var block = List<Statement>(), position = 0
+  for _ in 0..=@rng.below(if parent.is_empty() { 6 } else { 3 }) {
+    is_block = parent.size < 3 and @rng.below(5) < 2
+    form = if is_block { @pick(block_forms) } else { @simple_form(is_in_loop) }
+    block.push(@statement(form, parent, edit position, is_in_loop))
+  }
+
+  block
+}
+
+fn Generator.statement(
+  edit self,
+  form: Form,
+  parent: [Int],
+  edit position: Int,
+  is_in_loop: Bool,
+) -> Statement {
+  position += 1
+  var number = copy parent
+  number.push(position)
+  @numbers.push(number)
+  var statement = @bare(form)
+  if simple_forms.has(form) or loop_exits.has(form) { return statement }
+
+  is_body_in_loop = is_in_loop or form is :for_each | :while_loop | :endless_loop
+  if form is not :optional | :endless_loop and @rng.below(3) == 0 {
+    inner = @simple_form(is_body_in_loop)
+    statement.body = [@bare(inner)]
+  } else {
+    statement.body = @block(number, is_body_in_loop)
+  }
+
+  if form is :branch | :other_branch and @rng.below(3) > 0 {
+    next = @pick([:other_branch, :otherwise, :otherwise])
+    statement.alternative = [@statement(next, parent, edit position, is_in_loop)]
+  }
+
+  statement
+}
+
+fn wording(statement: Statement, step_count: Int) -> Text {
+  used = "_v{statement.used}_"
+  match statement.form {
+    :prose => "ponder {used}."
+    :define => "let _v{statement.defined}_ be {used}."
+    :leave => "return {used}."
+    :break_loop => "break."
+    :continue_loop => "continue."
+    :jump => "go to step [#s{statement.target % step_count}]."
+    :branch => "If {used} is 0, 1, or 2, then"
+    :other_branch => "Else if {used} is 3,"
+    :otherwise => "Otherwise,"
+    :optional => "Should {used} allow it:"
+    :for_each => "For each item _v{statement.defined}_ of {used},"
+    :while_loop => "Repeat, while {used} is 4,"
+    :endless_loop => "Repeat,"
+  }
+}
+
+fn written(block: [Statement], indent: Str, step_count: Int) -> Text {
+  var text = ""
+  for statement in block {
+    text.add("{indent}1. \{#s{statement.step}} {wording(statement, step_count)}")
+    if statement.body.first() is some(first) and first.step == statement.step {
+      text.add(" {wording(first, step_count)}\n")
+    } else {
+      text.add("\n{written(statement.body, "{indent}  ", step_count)}")
+    }
+
+    text.add(written(statement.alternative, indent, step_count))
+  }
+
+  text
+}
+
+type Ending = finished | broke | continued | jumped(step: Int)
+type Outcome { ending: Ending, defined: Int }
+type Run { step_count: Int, reached: Set<Int> = Set(), undefined: Set<(Int, Int)> = Set() }
+
+fn has_step(block: [Statement], step: Int) -> Bool {
+  block.any(
+    each => each.step == step or has_step(each.body, step) or has_step(each.alternative, step)
+  )
+}
+
+// After a jump, `sought` is the step to start from.
+fn Run.block(edit self, block: [Statement], defined: Int, sought: Int?) -> Set<Outcome> {
+  if block.is_empty() { return Set.of([Outcome { ending: :finished, defined }]) }
+  if sought is some(step) and not has_step(block[..1], step) {
+    return @block(block[1..], defined, sought)
+  }
+
+  var outcomes = Set<Outcome>()
+  for outcome in @statement(
+    block[0],
+    defined,
+    if sought == block[0].step { none } else { sought },
+  ) {
+    if outcome.ending == :finished {
+      outcomes.add_all(@block(block[1..], outcome.defined, none))
+    } else {
+      outcomes.add(outcome)
+    }
+  }
+
+  outcomes
+}
+
+fn Run.visit(edit self, statement: Statement, defined: Int) {
+  @reached.add(statement.step)
+  if has_use(statement) and (defined & (1 << statement.used)) == 0 {
+    @undefined.add((statement.step, statement.used))
+  }
+}
+
+fn has_use(statement: Statement) -> Bool {
+  statement.form is not :break_loop | :continue_loop | :jump | :otherwise | :endless_loop
+}
+
+fn Run.statement(edit self, statement: Statement, defined: Int, sought: Int?) -> Set<Outcome> {
+  if statement.form is :for_each | :while_loop | :endless_loop {
+    return @repeat(statement, defined, sought)
+  }
+
+  if sought is some(step) {
+    part = if has_step(statement.body, step) { statement.body } else { statement.alternative }
+    return @block(part, defined, sought)
+  }
+
+  @visit(statement, defined)
+  match statement.form {
+    :prose => Set.of([Outcome { ending: :finished, defined }])
+    :define => Set.of([Outcome { ending: :finished, defined: defined | (1 << statement.defined) }])
+    :leave => Set()
+    :break_loop => Set.of([Outcome { ending: :broke, defined }])
+    :continue_loop => Set.of([Outcome { ending: :continued, defined }])
+    :jump => Set.of([Outcome { ending: :jumped(statement.target % @step_count), defined }])
+    :otherwise => @block(statement.body, defined, none)
+    else =>
+      @block(statement.body, defined, none).union(@block(statement.alternative, defined, none))
+  }
+}
+
+fn Run.repeat(edit self, statement: Statement, defined: Int, sought: Int?) -> Set<Outcome> {
+  var outcomes = Set<Outcome>(), tried = Set<Int>()
+  var pending: List<Outcome> = if sought is none {
+    [Outcome { ending: :continued, defined }]
+  } else {
+    @block(statement.body, defined, sought).keys()
+  }
+
+  while pending.pop() is some(outcome) {
+    match outcome.ending {
+      :jumped(_) => _ = outcomes.add(outcome)
+      :broke => _ = outcomes.add(Outcome { ..outcome, ending: :finished })
+      :finished | :continued => if tried.add(outcome.defined) {
+        @visit(statement, outcome.defined)
+        if statement.form != :endless_loop {
+          outcomes.add(Outcome { ..outcome, ending: :finished })
+        }
+
+        item = if statement.form == :for_each { 1 << statement.defined } else { 0 }
+        pending += @block(statement.body, outcome.defined | item, none).keys()
+      }
+    }
+  }
+
+  outcomes
+}
+
+// A variable that nothing defines is reported even where it can't be reached.
+fn Run.note_never_defined(edit self, block: [Statement], defined_somewhere: Int) {
+  for statement in block {
+    if has_use(statement) and (defined_somewhere & (1 << statement.used)) == 0 {
+      @undefined.add((statement.step, statement.used))
+    }
+
+    @note_never_defined(statement.body + statement.alternative, defined_somewhere)
+  }
+}
+
+fn run_every_way(algorithm: [Statement], step_count: Int) -> Run {
+  var run = Run { step_count }, tried = Set<Outcome>()
+  var pending: List<Outcome> = [Outcome { ending: :jumped(0), defined: only_parameter }]
+  while pending.pop() is some(outcome) {
+    if outcome.ending is :jumped(step) and tried.add(outcome) {
+      pending += run.block(algorithm, outcome.defined, step).keys()
+    }
+  }
+
+  run
+}
+
+fn compare(seed: u64) {
+  var generator = Generator { rng: random.new(seed) }
+  algorithm = generator.block([], false)
+  step_count = generator.numbers.size
+  var run = run_every_way(algorithm, step_count)
+  run.note_never_defined(algorithm, generator.defined)
+
+  sections = document.parse("# @F(_v0_)\n{written(algorithm, "", step_count)}")
+  expect sections[1].steps.map(step => step.number) == generator.numbers
+
+  var reached = Set.of(List.filled_by(step_count, step => step)), undefined = Set<(Int, Int)>()
+  for warning in checks.run(Links(sections)) {
+    step = warning.place.step else panic("there's no description to warn about")
+    expect warning.line == step + 2
+    match warning.finding {
+      :unreachable(last) => reached.retain(each => not step <= each <= (last?.step else step))
+      :never_defined(name) | :sometimes_undefined(name) => {
+        expect undefined.add((step, Int(name[2] - '0')))
+      }
+      else => panic("unexpected warning: {warning.finding}")
+    }
+  }
+
+  expect reached == run.reached
+  expect undefined == run.undefined
+}
+
+test "the checker warns exactly where running every path goes wrong" { compare(u64(each(0..1500))) }
+
+test "the same holds for other seeds" (seed: u64) { compare(seed) }
