@@ -58,8 +58,20 @@ pub fn Links.step_number(self, place: Place) -> Text {
   numbering.full_text(@sections[place.section].steps[step].number)
 }
 
+// As in "§2 Clamp" or "§2 Clamp step 1.a".
+pub fn Links.citation(self, place: Place) -> Text {
+  algorithm = "§{@sections[place.section].number} {@signature(place.section).name}"
+  if place.step is none { algorithm } else { "{algorithm} step {@step_number(place)}" }
+}
+
 // The operations that an algorithm's steps name, and the steps that name it. Each is listed once.
-pub data Usage { callees: Set<Size> = Set(), callers: Set<Place> = Set() }
+pub data Usage { callees: Set<Place> = Set(), callers: Set<Place> = Set() }
+
+// The lists that aren't empty, each with its title.
+pub fn Usage.lists(self) -> List<(Text, List<Place>)> {
+  lists: List<(Text, List<Place>)> = [("Uses", @callees.keys()), ("Used by", @callers.keys())]
+  lists.filter(((_, places)) => not places.is_empty())
+}
 
 // Returns a Usage for each section.
 pub fn Links.usage(self) -> List<Usage> {
@@ -68,7 +80,7 @@ pub fn Links.usage(self) -> List<Usage> {
     for index, step in section.steps {
       for token in step.wording {
         if token.kind == :operation and @operation(token.operation_name()) is some(callee) {
-          usage[at].callees.add(callee)
+          usage[at].callees.add(Place { section: callee })
           usage[callee].callers.add(Place { section: at, step: index })
         }
       }

@@ -1,4 +1,4 @@
-// steps [FILE]
+// steps [--html | --check] [FILE]
 //
 // Reads a proposal, and prints it with its steps numbered. Warnings go to standard error.
 import cli
@@ -8,10 +8,15 @@ import ./checks
 import ./document
 import ./links { Links }
 import ./plain_text
+import ./web_page
 
 // Numbers and checks algorithms that are written as nested English steps. Reads standard input if
 // there's no FILE.
-data Options { file: cli.FileOrDash? }
+data Options {
+  file: cli.FileOrDash?,
+  html: Bool,   // print a web page with links, in place of plain text
+  check: Bool,  // print only the warnings
+} where not (html and check), "--html and --check can't be used together"
 
 Options is cli.Cli { file as "FILE" }
 
@@ -41,8 +46,11 @@ fn main() -> u8 {
   warnings = checks.run(links)
   for warning in warnings { io.print_error("{name}:{warning.text(links)}") }
 
-  io.with_stdout(add => add(plain_text.render(links))) catch e {
-    return report_error(exit_output_lost, "the output is incomplete: {e.text()}")
+  if not options.check {
+    page = if options.html { web_page.render(links) } else { plain_text.render(links) }
+    io.with_stdout(add => add(page)) catch e {
+      return report_error(exit_output_lost, "the output is incomplete: {e.text()}")
+    }
   }
 
   if warnings.is_empty() { 0 } else { exit_warnings }

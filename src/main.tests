@@ -109,6 +109,19 @@ test "a proposal with warnings is still printed, and exits with 1" with scenario
   })
 }
 
+test "--html prints a page and --check prints nothing, with the same warnings" with scenarios {
+  input = "# @F()\n1. Return _x_."
+  stderr = "<stdin>:2: F, step 1: _x_ is never defined\n"
+  with_tool(() => {
+    expect run_command("--check in") == CommandResult {}
+    expect run_command("--check", input: input) == CommandResult { exit_code: 1, stderr }
+    page = run_command("--html", input: input)
+    expect page.exit_code == 1 and page.stderr == stderr
+    expect page.stdout.starts_with("<!doctype html>") and page.stdout.contains("<var>x</var>")
+    expect run_command("--html --check in").exit_code == 2
+  })
+}
+
 test "input that can't be read prints nothing, and exits with 2" with scenarios {
   with_tool(() => {
     write_file("binary", [u8(0xff)])

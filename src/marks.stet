@@ -23,11 +23,23 @@ pub fn Token.operation_name(self) -> Str {
   @text[1..]
 }
 
+// A token as it's printed, where it isn't replaced. Only an operation loses its mark.
+pub fn Token.shown(self) -> Str {
+  if @kind == :operation { @operation_name() } else { @text }
+}
+
+// What's between the two marks.
+pub fn Token.inner_text(self) -> Str {
+  require @kind is :variable | :code | :reference
+
+  @text[1..@text.size - 1]
+}
+
 // The algorithm that a reference names, if it names one, and the label.
 pub fn Token.reference_parts(self) -> (Str?, Str) {
   require @kind == :reference
 
-  (owner, label) = @text[1..@text.size - 1].cut('#')
+  (owner, label) = @inner_text().cut('#')
   (owner.strip_prefix("@"), label else panic("a reference has a #"))
 }
 

@@ -36,17 +36,8 @@ pub fn render(links: Links) -> Text {
 }
 
 fn usage_lines(links: Links, usage: Usage) -> List<Text> {
-  callees = usage.callees.map(callee => citation(links, callee))
-  callers =
-    usage.callers.map(place => "{citation(links, place.section)} step {links.step_number(place)}")
-  var lines = List<Text>()
-  if not callees.is_empty() { lines.push("Uses: {callees.join(", ")}") }
-  if not callers.is_empty() { lines.push("Used by: {callers.join(", ")}") }
-  lines
-}
-
-fn citation(links: Links, section: Size) -> Text {
-  "§{links.sections[section].number} {links.signature(section).name}"
+  usage.lists()
+    .map(((label, places)) => "{label}: {places.map(place => links.citation(place)).join(", ")}")
 }
 
 fn add_block(edit page: Text, block: Str) {
@@ -69,12 +60,10 @@ fn step_text(links: Links, section: Size, step: Step) -> Text {
 fn wording(links: Links, section: Size, tokens: [Token]) -> Text {
   var text = ""
   for token in tokens {
-    if token.kind == :operation {
-      text.add(token.operation_name())
-    } else if token.kind == :reference and links.referent(section, token) is some(target) {
+    if token.kind == :reference and links.referent(section, token) is some(target) {
       text.add(links.step_number(target))
     } else {
-      text.add(token.text)
+      text.add(token.shown())
     }
   }
 

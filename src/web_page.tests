@@ -1,0 +1,52 @@
+fn page_of(source: Str) -> Text { render(Links(document.parse(source))) }
+
+// The values that follow each `opening`, up to their closing quote.
+fn values(page: Str, opening: Str) -> List<Text> {
+  page.split_text(opening)[1..].map(rest => Text(rest.cut('"').0))
+}
+
+const sample = """
+  # @F(_x_)
+  See step [@Number::δ#a].
+  1. If _x_, then
+     1. \{#a} Return @Number::δ(`_y_`), as step [#a] and @Gone say:
+        * first
+        * second,
+          wrapped
+  ####### @Number::δ(_x_)
+  1. \{#a} Return [#gone].
+  ```text
+  a < b
+  ```
+  # @F()
+  """
+
+test "marks become links, and the rest is kept" {
+  expected = each(
+    "<title>F(_x_)</title>",
+    "<h1><span id=\"algorithm-1\">§1 F(<var>x</var>)</span></h1>",
+    "<p>See step <a href=\"#algorithm-2-step-1\">1</a>.</p>",
+    "id=\"algorithm-1-step-1.a\" style=\"--depth: 1\"",
+    "Return <a href=\"#algorithm-2\">Number::δ</a>(<code>_y_</code>), ",
+    "as step <a href=\"#algorithm-1-step-1.a\">1.a</a> and <span class=\"broken\">Gone</span> say",
+    "<br>\n* first<br>\n* second,\nwrapped",
+    "Return <span class=\"broken\">[#gone]</span>.",
+    "<pre><code>a &lt; b</code></pre>",
+    "Uses: <a href=\"#algorithm-2\">§2 Number::δ</a>",
+    "Used by: <a href=\"#algorithm-1-step-1.a\">§1 F step 1.a</a>",
+  )
+  expect page_of(sample).contains(expected)
+}
+
+test "every link leads to exactly one place" {
+  page = page_of(sample)
+  ids = values(page, " id=\"")
+  expect Set.of(ids).size == ids.size == 6
+  expect values(page, " href=\"#").all(target => ids.has(target))
+}
+
+test "a document can't add markup" {
+  tag = "</title><script>"
+  page = page_of("# {tag}\n{tag}\n# @F() {tag}\n1. {tag} `{tag}` \"{tag}\"\n```\n{tag}\n```")
+  expect not page.contains("<script") and page.count("&lt;script&gt;") == 8
+}
