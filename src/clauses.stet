@@ -2,7 +2,7 @@
 // 0, return 1" is two clauses, one nested in the other, just as if the Return were a substep.
 import ./document { Step }
 import ./marks { Token }
-import ./phrases { Action, Term }
+import ./phrases { Action, Phrase, Term }
 
 pub type Kind =
   | prose
@@ -30,14 +30,21 @@ pub fn outline(steps: [Step]) -> List<Clause> {
       has_substeps,
     }
 
-    for phrase in phrases.split(step.wording) { reader.read_phrase(phrase) }
-    if reader.clauses.is_empty() { reader.add(:prose, []) }
+    reader.read_step(phrases.split(step.wording), is_followed_by_else(steps, index))
     if has_substeps { parents.push(reader.open_for_substeps()) }
     clauses += reader.clauses
   }
 
   close_parents(edit parents, 0, edit clauses)
   clauses
+}
+
+fn is_followed_by_else(steps: [Step], index: Size) -> Bool {
+  depth = steps[index].depth()
+  next = steps[index + 1..].first_where(step => step.depth() <= depth) else return false
+  next.depth() == depth
+    and phrases.split(next.wording).first() is some(first)
+    and first.is_alternative()
 }
 
 // A step whose substeps are being read. In "Let _x_ be the result of these steps:", the definition
@@ -50,7 +57,6 @@ fn close_parents(edit parents: List<Parent>, kept: Size, edit clauses: List<Clau
   }
 }
 
-// A branch or a loop that begins in a step runs to the end of that step, or to an Otherwise in it.
 type StepReader {
   step: Size,
   depth: Size,  // where the next clause goes
@@ -71,7 +77,28 @@ fn StepReader.open(edit self, kind: Kind, take uses: List<Token>) {
 
 // Whether the last clause leaves for somewhere else, so that nothing can follow it.
 fn StepReader.has_left(self) -> Bool {
-  @clauses.last()?.kind is some(:action(action)) and action is not :define(_)
+  last = @clauses.last() else return false
+  last.depth == @depth and last.kind is :action(action) and action is not :define(_)
+}
+
+// A branch or a loop ends with its sentence, unless an Else shows that it goes on: one that's still
+// to come, or one that begins the step.
+fn StepReader.read_step(edit self, wording: [Phrase], is_followed_by_else: Bool) {
+  step_depth = @depth
+  last_alternative = wording.find_last_where(phrase => phrase.is_alternative())
+  for at, phrase in wording {
+    is_held_open = is_followed_by_else
+      or wording[0].is_alternative()
+      or (last_alternative is some(last) and at <= last)
+    if phrase.follows_full_stop and not is_held_open {
+      @depth = step_depth
+      @open_branches.clear()
+    }
+
+    @read_phrase(phrase.terms)
+  }
+
+  if @clauses.is_empty() { @add(:prose, []) }
 }
 
 fn StepReader.read_phrase(edit self, phrase: [Term]) {
@@ -79,7 +106,7 @@ fn StepReader.read_phrase(edit self, phrase: [Term]) {
   if phrases.after_otherwise(phrase) is some(alternative) {
     rest = @read_alternative(alternative)
   } else if @has_left() and @is_in_branch() and phrases.begins_stock_phrase(phrase) {
-    // In "If _x_, return 1. Return 2.", the second sentence can only mean "otherwise".
+    // In "If _x_, return 1; return 2", the second phrase can only mean "otherwise".
     rest = @read_alternative(phrase)
   }
 

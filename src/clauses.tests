@@ -27,7 +27,8 @@ test "a branch means the same on one line as on several" {
 expect shape("1.") == "prose"
 expect shape("1. Let _x_ be _y_. Print _x_.") == "let:_x__y_ prose_x_"
 expect shape("1. If _a_, let _x_ be 1; return _x_.") == "branch_a_ >let:_x_ >leave_x_"
-expect shape("1. If _a_, return. Then _b_ is lost.") == "branch_a_ >leave_b_"
+expect shape("1. If _a_, return; then _b_ is lost.") == "branch_a_ >leave_b_"
+expect shape("1. If _a_, return. Then _b_ is lost.") == "branch_a_ >leave prose_b_"
 
 expect shape("1. If _a_, if _b_, return; otherwise, wait.")
   == "branch_a_ >branch_b_ >>leave >otherwise"
@@ -44,3 +45,14 @@ expect shape("1. When _a_ ends:\n  1. Return.\n1. Wait.") == "maybe_a_ >leave pr
 
 expect shape("1. If _a_, let _f_ be these steps of _b_:\n  1. Return _c_.\n1. Wait.")
   == "branch_a_ >maybe_b_ >>leave_c_ >let:_f_ prose"
+
+test "a full stop ends a branch or a loop, unless an Else holds it open" {
+  expect shape("1. If _a_, let _x_ be 1. Return _x_.") == "branch_a_ >let:_x_ leave_x_"
+  expect shape("1. Let _x_ be 1 if _a_. Return _x_.") == "branch_a_ >let:_x_ leave_x_"
+  expect shape("1. While _a_, if _b_, return. Break.")
+    == "counted_loop_a_ >branch_b_ >>leave break_loop"
+  expect shape("1. If _a_, wait. Return. Otherwise, wait. Break.")
+    == "branch_a_ >leave otherwise break_loop"
+  expect shape("1. If _a_, wait. Return.\n1. Else, wait. Break.")
+    == "branch_a_ >leave otherwise >break_loop"
+}

@@ -14,24 +14,30 @@ pub type Action =
   | break_loop
   | continue_loop
 
+// `terms` is never empty.
+pub data Phrase { terms: List<Term>, follows_full_stop: Bool }
+
 // Splits a step's wording into phrases: at a full stop, at a semicolon and before ", otherwise".
-// None of them is empty.
-pub fn split(wording: [Token]) -> List<List<Term>> {
+pub fn split(wording: [Token]) -> List<Phrase> {
   positions = Brackets(wording).outermost(0, wording.size)
-  var phrases = List<List<Term>>(), phrase = List<Term>()
+  var phrases = List<Phrase>(), terms = List<Term>(), follows_full_stop = false
   for index, at in positions {
     next = positions.get(index + 1) else wording.size
 
     // A note is commentary to the end of its step, whatever its sentences begin with.
-    if ends_phrase(wording, at, next) and not begins(phrase, ["note", ":"]) {
-      if not phrase.is_empty() { phrases.push(replace(edit phrase, [])) }
+    if ends_phrase(wording, at, next) and not begins(terms, ["note", ":"]) {
+      if not terms.is_empty() {
+        phrases.push(Phrase { terms: replace(edit terms, []), follows_full_stop })
+      }
+
+      follows_full_stop = wording[at].is_symbol(".")
     } else {
       variables = wording[at..next].filter(token => token.kind == :variable)
-      phrase.push(Term { key: key_of(wording[at]), token: wording[at], variables })
+      terms.push(Term { key: key_of(wording[at]), token: wording[at], variables })
     }
   }
 
-  if not phrase.is_empty() { phrases.push(phrase) }
+  if not terms.is_empty() { phrases.push(Phrase { terms, follows_full_stop }) }
   phrases
 }
 
@@ -133,6 +139,8 @@ pub fn is_endless(terms: [Term]) -> Bool {
   rest = skipping(skipping(terms, ["repeat"]), ["forever"])
   key_at(terms, 0) == "repeat" and rest.all(term => term.key is "," | ":")
 }
+
+pub fn Phrase.is_alternative(self) -> Bool { after_otherwise(@terms) is not none }
 
 // If `terms` begin with Else or Otherwise, returns what follows.
 pub fn after_otherwise(terms: [Term]) -> [Term]? {

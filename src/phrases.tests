@@ -1,9 +1,9 @@
-fn terms_of(wording: Str) -> List<Term> { split(marks.tokenize(wording, 1))[0] }
+fn terms_of(wording: Str) -> List<Term> { split(marks.tokenize(wording, 1))[0].terms }
 
 fn keys(terms: [Term]) -> Text { terms.map(term => term.key).join(" ") }
 
 fn phrases_of(wording: Str) -> List<Text> {
-  split(marks.tokenize(wording, 1)).map(phrase => keys(phrase))
+  split(marks.tokenize(wording, 1)).map(phrase => keys(phrase.terms))
 }
 
 fn action_of(wording: Str) -> Action? { action(terms_of(wording))?.0 }
