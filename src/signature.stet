@@ -2,7 +2,7 @@
 import ./marks { Token }
 
 // `most` is none if the last parameter takes any number of arguments.
-pub data Signature { name: Text, parameters: List<Text>, fewest: Size, most: Size? }
+pub data Signature { name: Text, parameters: Set<Text>, fewest: Size, most: Size? }
 
 pub fn Signature.accepts(self, arguments: Size) -> Bool {
   @fewest <= arguments and (@most is not some(most) or arguments <= most)
@@ -35,7 +35,7 @@ pub fn size_in(heading: [Token]) -> Size {
 }
 
 fn parse_parameters(name: Str, tokens: [Token]) -> Signature {
-  var parameters = List<Text>(), fewest: Size = 0, has_rest = false
+  var parameters = Set<Text>(), fewest: Size = 0, has_rest = false
   var open_brackets = 0, is_optional = false
   var separator = ""  // The commas and dots since the last parameter.
   for token in tokens {
@@ -53,7 +53,7 @@ fn parse_parameters(name: Str, tokens: [Token]) -> Signature {
       if not has_rest and separator != comma { fail BadParameters {} }
       if not has_rest and is_optional and open_brackets == 0 { fail BadParameters {} }
 
-      parameters.push(token.text)
+      parameters.add(token.text)
       if not has_rest and not is_optional { fewest += 1 }
       separator.clear()
     }

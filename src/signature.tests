@@ -6,7 +6,7 @@ fn counts(heading: Str) -> (Size, Size?) {
 }
 
 expect parsed("@F ( _a_ [ , _b_ ] ) gives a Number")
-  == Signature { name: "F", parameters: ["_a_", "_b_"], fewest: 1, most: 2 }
+  == Signature { name: "F", parameters: Set.of(["_a_", "_b_"]), fewest: 1, most: 2 }
 
 expect counts("@F()") == (0, 0)
 expect counts("@F([_a_ [, _b_]])") == (0, 2)

@@ -11,7 +11,7 @@ type Use { line: Int, node: Size? }
 
 // Warns once for each variable and step.
 pub fn check(links: Links, graph: Flow) -> List<Warning> {
-  parameters = Set.of(links.signature(graph.section).parameters)
+  parameters = links.signature(graph.section).parameters
   defined_somewhere = Set.of(graph.nodes.flat_map(node => node.defines))
   var found = List<Warning>()
   for name, uses in uses_by_name(links, graph) {
