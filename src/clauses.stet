@@ -24,13 +24,9 @@ pub fn outline(steps: [Step]) -> List<Clause> {
   for index, step in steps {
     close_parents(edit parents, step.depth(), edit clauses)
     has_substeps = steps.get(index + 1) is some(next) and next.depth() > step.depth()
-    var reader = StepReader {
-      step: index,
-      depth: parents.last()?.substep_depth else 0,
-      has_substeps,
-    }
+    var reader = StepReader { step: index, depth: parents.last()?.substep_depth else 0 }
 
-    reader.read_step(phrases.split(step.wording), is_followed_by_else(steps, index))
+    reader.read_step(phrases.split(step.wording), has_substeps, is_followed_by_else(steps, index))
     if has_substeps { parents.push(reader.open_for_substeps()) }
     clauses += reader.clauses
   }
@@ -60,7 +56,6 @@ fn close_parents(edit parents: List<Parent>, kept: Size, edit clauses: List<Clau
 type StepReader {
   step: Size,
   depth: Size,  // where the next clause goes
-  has_substeps: Bool,
   clauses: List<Clause> = [],
   open_branches: List<Size> = [],  // the depths of the Ifs that an Otherwise could belong to
 }
@@ -83,7 +78,12 @@ fn StepReader.has_left(self) -> Bool {
 
 // A branch or a loop ends with its sentence, unless an Else shows that it goes on: one that's still
 // to come, or one that begins the step.
-fn StepReader.read_step(edit self, wording: [Phrase], is_followed_by_else: Bool) {
+fn StepReader.read_step(
+  edit self,
+  wording: [Phrase],
+  has_substeps: Bool,
+  is_followed_by_else: Bool,
+) {
   step_depth = @depth
   last_alternative = wording.find_last_where(phrase => phrase.is_alternative())
   for at, phrase in wording {
@@ -95,13 +95,13 @@ fn StepReader.read_step(edit self, wording: [Phrase], is_followed_by_else: Bool)
       @open_branches.clear()
     }
 
-    @read_phrase(phrase.terms)
+    @read_phrase(phrase.terms, has_substeps and at == wording.size - 1)
   }
 
   if @clauses.is_empty() { @add(:prose, []) }
 }
 
-fn StepReader.read_phrase(edit self, phrase: [Term]) {
+fn StepReader.read_phrase(edit self, phrase: [Term], owns_substeps: Bool) {
   var rest = phrase
   if phrases.after_otherwise(phrase) is some(alternative) {
     rest = @read_alternative(alternative)
@@ -110,7 +110,7 @@ fn StepReader.read_phrase(edit self, phrase: [Term]) {
     rest = @read_alternative(phrase)
   }
 
-  while not rest.is_empty() { rest = @read_clause(rest) }
+  while not rest.is_empty() { rest = @read_clause(rest, owns_substeps) }
 }
 
 fn StepReader.is_in_branch(self) -> Bool { @open_branches.last() == @depth - 1 }
@@ -137,13 +137,13 @@ fn StepReader.read_alternative(edit self, terms: [Term]) -> [Term] {
   terms[terms.size..]
 }
 
-fn StepReader.read_clause(edit self, terms: [Term]) -> [Term] {
+fn StepReader.read_clause(edit self, terms: [Term], owns_substeps: Bool) -> [Term] {
   from terms
 
   if phrases.begins_branch(terms) { return @read_header(:branch, terms) }
   if phrases.begins_for_each(terms) { return @read_for_each(terms) }
   if phrases.begins_loop(terms) {
-    is_endless = @has_substeps and phrases.is_endless(terms)
+    is_endless = owns_substeps and phrases.is_endless(terms)
     return @read_header(if is_endless { :endless_loop } else { :counted_loop }, terms)
   }
 

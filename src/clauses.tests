@@ -40,6 +40,7 @@ expect shape("1. Else, unless _a_, return.") == "other_branch_a_ >leave"
 expect shape("1. For each _x_ of _l_, print _x_.") == "counted_loop_l_ >let:_x_ >prose_x_"
 expect shape("1. Repeat,\n  1. Wait.") == "endless_loop >prose"
 expect shape("1. Repeat.") == "counted_loop"
+expect shape("1. Repeat. Afterward:\n  1. Wait.") == "counted_loop maybe >prose"
 
 expect shape("1. When _a_ ends:\n  1. Return.\n1. Wait.") == "maybe_a_ >leave prose"
 

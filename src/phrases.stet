@@ -4,7 +4,19 @@ import ./brackets { Brackets }
 import ./marks { Token }
 
 // A token, or a whole group in brackets. `key` is what phrases are matched against.
-pub data Term { key: Text, token: Token, variables: List<Token> }
+pub data Term {
+  key: Text,
+  token: Token,
+  variables: List<Token>,
+  is_names: Bool,  // a variable, or a group with no words, such as (_a_, _b_)
+}
+
+fn Term.new(tokens: [Token]) -> Term {
+  variables = tokens.filter(token => token.kind == :variable)
+  is_names =
+    not variables.is_empty() and tokens.all(token => token.kind is :variable | :space | :symbol)
+  Term { key: key_of(tokens[0]), token: tokens[0], variables, is_names }
+}
 
 // A phrase that does one thing, and has no body.
 pub type Action =
@@ -32,8 +44,7 @@ pub fn split(wording: [Token]) -> List<Phrase> {
 
       follows_full_stop = wording[at].is_symbol(".")
     } else {
-      variables = wording[at..next].filter(token => token.kind == :variable)
-      terms.push(Term { key: key_of(wording[at]), token: wording[at], variables })
+      terms.push(Term(wording[at..next]))
     }
   }
 
@@ -100,7 +111,7 @@ fn definition(terms: [Term]) -> (Action, [Term])? {
 
 // As in "_a_, _b_ and _c_", "(_a_, _b_)" or "_key_ → _value_".
 fn is_in_name_list(term: Term) -> Bool {
-  term.token.kind == :variable or term.key is "," | "and" | "(" | "→"
+  (term.is_names and term.key != "[") or term.key is "," | "and" | "→"
 }
 
 fn jump(terms: [Term]) -> (Action, [Term])? {

@@ -41,6 +41,8 @@ test "wording that only resembles a stock phrase is prose" {
     "Let _x_ run.",
     "Let _r_.[[Key]] be 1.",
     "Let be.",
+    "Let _list_[_i_] be 1.",
+    "Let (the _x_ value) be 1.",
     "Break _text_ into lines.",
     "Continue reading _file_.",
     "Go to the next page.",
@@ -70,3 +72,4 @@ expect loop_of("For each _k_ → _v_ in _map_ whose _v_ is 0") == "_map_ | _k_ _
 expect loop_of("For each integer _i_ such that _i_ < _n_") == "| _i_ | _i_ _n_"
 expect loop_of("For each element of _list_") == "_list_ |  |"
 expect loop_of("For each line after _start_") == "_start_ |  |"
+expect loop_of("For each item (see _kind_) of _list_") == "_kind_ _list_ |  |"

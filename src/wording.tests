@@ -1,0 +1,46 @@
+// Jumbles stock phrases and punctuation into steps that nobody would write. Whatever the checker
+// makes of them, it has to print them as they are, and to check the variables in them.
+import random
+import ./checks
+import ./document
+import ./links { Links }
+import ./plain_text
+import ./web_page
+
+const fragments: List<Text> = [
+  "If", "Else", "otherwise", "unless", "then", "Let", "be", "let _x_ be", "For each", "of", "such",
+  "Repeat", "while", "Return", "break", "continue", "go to step", "[#a]", "NOTE:", "_x_", "_p_",
+  "@F(", "(", ")", "[", ",", ",", ";", ".", ".", "\"", "é", "the _typo_ value", "the _typo_ value",
+  "(the _typo_ value)",
+]
+
+fn check_jumble(seed: u64) {
+  var rng = random.new(seed), source = "# @F(_p_)\n", wordings = List<Text>(), depth = 0
+  for _ in 0..8 {
+    wording = List.filled_by(rng.below(9), _ => fragments[rng.below(fragments.size)]).join(" ")
+    source.add("{"  ".repeat(depth)}1. {wording}\n")
+    wordings.push(wording)
+    depth = rng.below(depth + 2)
+  }
+
+  sections = document.parse(source)
+  links = Links(sections)
+  warnings = checks.run(links)
+  printed = plain_text.render(links).lines()
+  for step, wording in wordings {
+    expect printed[step + 2].cut('.').1?.trim() == wording.replace("@", "")
+    is_reported = warnings.any(
+      warning => warning.place.step == step and warning.finding == :never_defined("_typo_")
+    )
+    expect is_reported == wording.contains("_typo_")
+  }
+
+  expect web_page.render(links).count("<var>typo</var>") == source.count("_typo_")
+}
+
+test "jumbled wording is kept, and its variables are checked" {
+  batch = each(0..100)
+  for seed in 0..100 { check_jumble(u64(batch * 100 + seed)) }
+}
+
+test "the same holds for other seeds" (seed: u64) { check_jumble(seed) }
