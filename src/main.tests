@@ -122,6 +122,19 @@ test "--html prints a page and --check prints nothing, with the same warnings" w
   })
 }
 
+const example: [u8] = embed "../examples/find.md"
+
+test "the example has no warnings, and its references are filled in" with scenarios {
+  with_tool(() => {
+    write_file("find.md", example)
+    outcome = run_command("find.md")
+    expect outcome.exit_code == 0 and outcome.stderr == ""
+    expect outcome.stdout.contains("decided in step 6.b.")
+    expect outcome.stdout.contains("\n8. Go to step 4.\n")
+    expect run_command("--html find.md").stdout.contains("<a href=\"#algorithm-1-step-4\">4</a>")
+  })
+}
+
 test "input that can't be read prints nothing, and exits with 2" with scenarios {
   with_tool(() => {
     write_file("binary", [u8(0xff)])

@@ -23,6 +23,11 @@ printf '# §1 F(_x_)\n\n1. Look at _x_.\n2. Return.\n' > expected
 expect_exit 0 "$PROGRAM" in
 diff expected out
 
+printf '# @F()\n1. Return _x_.\n' > broken
+expect_exit 1 "$PROGRAM" --html < broken
+expect_text out '<var>x</var>'
+expect_text err '<stdin>:2: F, step 1: _x_ is never defined'
+
 expect_exit 2 "$PROGRAM" missing
 expect_text err 'no such file or folder'
 

@@ -1,0 +1,43 @@
+#!/bin/sh
+# Runs the built program, $PROGRAM, on documents that are far larger or deeper than a real one.
+set -eu
+
+# Makes a document with an awk program, and expects no warnings and this last line.
+expect_last_line() {
+  awk "BEGIN { $1 }" > in
+  "$PROGRAM" --html in > page
+  "$PROGRAM" in > out
+  last=$(tail -n 1 out)
+  [ "$last" = "$2" ] || { echo "expected '$2', but got '$last'"; exit 1; }
+}
+
+# 5,000 algorithms of 40 steps each.
+expect_last_line '
+  for (a = 1; a <= 5000; a++) {
+    print "# @A" a "(_p_)"
+    for (s = 0; s < 20; s++) {
+      print "1. {#s" s "} If _p_, let _v" s "_ be @A" a % 5000 + 1 "(_p_); else, go to step [#s0]."
+      print "1. Print _v" s "_."
+    }
+  }
+  print "# End"; print "See step [@A5000#s19]."' 'See step 39.'
+
+# One algorithm with 5,000 variables, each of which takes a search.
+expect_last_line '
+  print "# @F()"
+  for (s = 0; s < 5000; s++) { print "1. Let _v" s "_ be 0."; print "1. Print _v" s "_." }' \
+  '10000. Print _v4999_.'
+
+# Steps nested 3,000 deep.
+expect_last_line '
+  print "# @F(_p_)"
+  for (s = 0; s < 3000; s++) { print indent "1. If _p_, then"; indent = indent " " }
+  print "1. Return."' '2. Return.'
+
+# 100,000 parameters, and as many nested branches and calls in one step.
+expect_last_line '
+  printf "# @F(_p_"; for (n = 0; n < 100000; n++) printf " [, _v%d_]", n; print ")"
+  printf "1. "; for (n = 0; n < 100000; n++) printf "If _p_, "
+  for (n = 0; n < 100000; n++) printf "@F("
+  printf "0"; for (n = 0; n < 100000; n++) printf ")"
+  print ""' 'Used by: §1 F step 1'
