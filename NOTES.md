@@ -6,6 +6,7 @@ SPEC.md is a brief, so these were decided here. README.md gives the notation and
 - **Which marks does the team use?** We chose `_x_`, `@Operation`, `{#label}` and `[#label]`.
 - **Do the substeps of an unfamiliar step always run?** We assume that they may or may not. So what they define doesn't count afterward, and a Return among them doesn't make later steps unreachable.
 - **Can unfamiliar wording define a variable,** as in "there exists an integer `_i_`"? No: each variable in it counts as a use.
+- **Are closures stock phrases?** No, so a closure's parameters are reported unless a Let defines them.
 - **Is an optional parameter defined?** Yes. Whether it's present isn't tracked.
 - **Should warnings fail a build?** The document is still printed, and the exit code is 1.
 
@@ -16,3 +17,24 @@ SPEC.md is a brief, so these were decided here. README.md gives the notation and
 4. My wording is never lost or changed, and the variables in it are checked even when it's unfamiliar.
 5. A call with too few or too many arguments is reported, and a correct one isn't.
 6. No document crashes or hangs the command, or puts its own markup in the web page.
+
+## Other rules
+- Conditions are never evaluated. Any branch may go either way, and any loop but a bare `Repeat,` may run no times.
+- Variables have no block scope. One that every path defines stays defined after its branch or loop, and a second Let is allowed.
+- A stock phrase counts at the start of a step or a sentence, after a semicolon, straight after Else, or after a comma, a colon, "then" or "do" in a branch or a loop. So "Close it and return" is prose. It never counts in quotes or brackets.
+- A branch or a loop on one line runs past semicolons to its full stop. It runs on if an Else is still to come, or if the step begins with Else.
+- An Otherwise inside a step belongs to the nearest If in that step. One that begins a step belongs to the step above it at the same depth, and is reported if that doesn't end with an If.
+- A Let, a return or a jump with a later "if" or "unless" is conditional, unless its last word is "otherwise", as in "Let `_x_` be 1 if `_c_`, and 2 otherwise".
+- "NOTE:" makes the rest of its step prose.
+- The substeps of a Let or a Return are checked before it takes effect.
+- In an unreachable step, and in an algorithm's paragraphs, a variable is reported only if the algorithm never defines it. Outside algorithms, variables aren't checked.
+- A variable is reported once for each step, and a run of unreachable steps once. Only whole steps are called unreachable.
+- A jump to a typed number, an unknown label or another algorithm is reported, and so is a Break or a Continue outside a loop. Each is then treated as prose.
+- A reference to an unknown label is reported, and printed as it was written.
+- If a label or an operation is declared twice, the second is reported and the first counts.
+- A name is a call only if its parenthesis touches it. Commas in brackets or quotes don't separate arguments, but the one in 1,000 does.
+- An operation that no heading declares is reported, and so is a mark that isn't closed, such as `_x`.
+- Steps count 1, a, i, and then start again with 1 at the fourth level. A paragraph between steps doesn't restart the count.
+- A line that isn't a step, a heading or a fence carries on the step above it. After a blank line it has to be indented. Bullets aren't steps.
+- Nothing is printed, and the exit code is 2, for a step outside an algorithm, a step that lines up with none above it, parameters that can't be read, a fence that's never closed, or text that isn't UTF-8.
+- Markdown's emphasis, links and tables are printed as they were typed, on the web page too.
