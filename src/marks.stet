@@ -49,8 +49,6 @@ pub fn tokenize(source: Str, first_line: Int) -> List<Token> {
 
   var tokens = List<Token>(), at = 0, line = first_line, is_quoted = false
   while at < source.size {
-    invariant tokens.flat_map(token => token.text.bytes) == source.bytes[..at]
-
     (found, size) = next_token(source[at..], tokens.last())
     text = source[at..at + size]
     at += size

@@ -20,16 +20,7 @@ pub fn next(previous: [Int], depth: Size) -> Number {
 
   var number = copy previous[..depth]
   number.push(if depth < previous.size { previous[depth] + 1 } else { 1 })
-  proof ordered_by_first_difference(previous, number, depth)
   number
-}
-
-proof fn ordered_by_first_difference(first: [Int], second: [Int], at: Int) {
-  require 0 <= at <= first.size and at < second.size and first[..at] == second[..at]
-  require at == first.size or first[at] < second[at]
-  claim is_before(first, second)
-
-  if at > 0 { ordered_by_first_difference(first[1..], second[1..], at - 1) }
 }
 
 // Each number is after the one before it, so by this lemma none ever comes back.

@@ -86,6 +86,7 @@ pub fn reached(nodes: [Node], avoided: Text?) -> List<Bool> {
   prove every end in 0..nodes.size, walk: Walk {
     if leads_to(nodes, avoided, walk, end) { seen[end] }
   } by {
+    // With the queue empty, every move from a seen node leads to a seen node.
     stays_inside(nodes, avoided, seen, walk, end)
   }
 
