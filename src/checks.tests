@@ -171,3 +171,39 @@ test "descriptions and unreachable steps are checked for names that are never de
     "5: F, step 2: _y_ is never defined",
   ]
 }
+
+test "a Let that chooses its value always defines its variable" {
+  value = each(
+    "*true* if _p_ is 0; otherwise *false*",
+    "1 if _p_ is *true*, else 2",
+    "the first element of _p_, or *undefined* if _p_ is empty",
+    "the last element of _p_, if any",
+    "the value of _p_, as if by a getter",
+  )
+  expect about("1. Let _x_ be {value}.\n1. Return _x_.") == []
+}
+
+test "the other value is checked before the Let defines anything" {
+  expect about("1. Let _x_ be 1 if _p_ is 0; otherwise _x_ + 1.\n1. Return _p_.")
+    == ["1: _x_ isn't defined on every path that leads here"]
+}
+
+test "a Let whose condition has no other value may define nothing" {
+  step = each(
+    "Let _x_ be 1 if _p_ is 0.",
+    "Let _x_ be 1 if _p_ is 0; otherwise, let _y_ be 2.",
+    "Let _x_ be 1 if _p_ is 0. Otherwise, log _p_.",
+    "Let _x_ be 1 if _p_ is 0, or if _p_ is 1.",
+    "Let _x_ be 1 if any element of _p_ is empty.",
+    "Let _x_ be 1 if _p_ is 0; otherwise:\n  1. Wait.",
+  )
+  expect about("1. {step}\n1. Return _x_.")
+    == ["2: _x_ isn't defined on every path that leads here"]
+}
+
+test "a Return that chooses its value always returns" {
+  expect about("1. Return the first element of _p_, or 0 if _p_ is empty.\n1. Return _p_.")
+    == ["2: this step can never be reached"]
+  expect about("1. Return 0 if any element of _p_ is empty.\n1. Return _p_.") == []
+  expect about("1. Return 1 if _p_ is 0; otherwise, log _p_.\n1. Return _p_.") == []
+}
