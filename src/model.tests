@@ -12,6 +12,7 @@ type Form =
   | break_loop
   | continue_loop
   | jump
+  | last_condition  // Its body is one statement, which is written before it.
   | branch
   | other_branch
   | otherwise
@@ -27,7 +28,8 @@ const only_parameter = 1
 type Statement {
   step: Int,  // A statement on its header's line has the same step as the header.
   form: Form,
-  used: Int,
+  wording: Text,  // A jump's target is written as "[#]".
+  used: List<Int>,
   defined: Int,
   target: Int,  // The step to jump to, modulo the number of steps.
   body: List<Statement> = [],
@@ -49,22 +51,99 @@ const block_forms: List<Form> = [
   :endless_loop,
 ]
 
+// In these wordings, each $ is a variable.
+const fixed_values: List<Text> = [
+  "$",
+  "$ and $",
+  "$ or $",
+  "the last element of $, if any",
+  "the last element, if any, of $",
+  "the last element if any (see $)",
+  "$, as if by $",
+  "$ (if $ is 0) or \"if not\"",
+]
+
+const chosen_values: List<Text> = [
+  "$ if $ is 0, and $ otherwise",
+  "$, or $ if $ is 0",
+  "$, or $ unless $ is 0, 1, or 2",
+  "$ as if by a getter, or $ if $ is 0",
+]
+
+// Only a Let can choose its value in these ways.
+const let_values: List<Text> = [
+  "$ if $ is 0; otherwise $",
+  "$ unless $ is 0, else $",
+  "$ if any element of $ is 0, 1, or 2; otherwise, the sum of $ and $",
+  "$ if $ is 0, $ if $ is 1, otherwise $",
+  "$ if $ is 0; $ if $ is 1; else $",
+  "$ if $ is 0; else $ if $ is 1; else $",
+  "$, or $ if $ is 0; otherwise $",
+]
+
+const last_conditions: List<Text> = [
+  "if $ is 0",
+  "unless $ is 0, 1, or 2",
+  "if any element of $ is 0",
+  "if any \"key\" is in $",
+  "if $ is 0, or if $ is 1",
+  "if $ is read as if by a getter",
+]
+
+fn Generator.one_of(edit self, choices: [Text]) -> Text { choices[@rng.below(choices.size)] }
+
+fn Generator.value(edit self, choices: [Text], may_choose: Bool) -> Text {
+  if may_choose and @rng.below(2) == 0 { @one_of(choices) } else { @one_of(fixed_values) }
+}
+
+fn Generator.template(edit self, form: Form, defined: Int, may_choose: Bool) -> Text {
+  match form {
+    :prose => @one_of(["ponder $", "ponder $, if any", "ponder $ if $ is 0"])
+    :define => "let _v{defined}_ be {@value(chosen_values + let_values, may_choose)}"
+    :leave => @one_of(["return ", "throw "]) + @value(chosen_values, may_choose)
+    :break_loop => "break"
+    :continue_loop => "continue"
+    :jump => "go to step [#]"
+    :last_condition => @one_of(last_conditions)
+    :branch => @one_of(["If $ is 0, 1, or 2, then", "If the first element of $, if any, is 0,"])
+    :other_branch => "Else if $ is 3,"
+    :otherwise => "Otherwise,"
+    :optional => "Should $ allow it:"
+    :for_each => "For each item _v{defined}_ of $,"
+    :while_loop => "Repeat, while $ is 4,"
+    :endless_loop => "Repeat,"
+  }
+}
+
 fn Generator.pick(edit self, forms: [Form]) -> Form { forms[@rng.below(forms.size)] }
 
 fn Generator.simple_form(edit self, is_in_loop: Bool) -> Form {
   @pick(if is_in_loop { simple_forms + loop_exits } else { simple_forms })
 }
 
-fn Generator.bare(edit self, form: Form) -> Statement {
+fn Generator.bare(edit self, form: Form, may_choose: Bool = true) -> Statement {
   defined = 1 + @rng.below(variable_count - 1)
   if form is :define | :for_each { @defined |= 1 << defined }
-  Statement {
-    step: @numbers.size - 1,
-    form,
-    used: @rng.below(variable_count),
-    defined,
-    target: @rng.below(1000),
+  template = @template(form, defined, may_choose)
+  var wording = "", used = List<Int>()
+  for at, piece in template.split('$').list() {
+    if at > 0 {
+      variable = @rng.below(variable_count)
+      used.push(variable)
+      wording.add("_v{variable}_")
+    }
+
+    wording.add(piece)
   }
+
+  Statement { step: @numbers.size - 1, form, wording, used, defined, target: @rng.below(1000) }
+}
+
+// A statement with no substeps. Some of those that do something are given a condition.
+fn Generator.simple(edit self, form: Form) -> Statement {
+  if form == :prose or @rng.below(4) > 0 { return @bare(form) }
+  body: List<Statement> = [@bare(form, may_choose: false)]
+  Statement { ..@bare(:last_condition), body }
 }
 
 fn Generator.block(edit self, parent: [Int], is_in_loop: Bool) -> List<Statement> {
@@ -89,13 +168,13 @@ fn Generator.statement(
   var number = copy parent
   number.push(position)
   @numbers.push(number)
-  var statement = @bare(form)
-  if simple_forms.has(form) or loop_exits.has(form) { return statement }
+  if simple_forms.has(form) or loop_exits.has(form) { return @simple(form) }
 
+  var statement = @bare(form)
   is_body_in_loop = is_in_loop or form is :for_each | :while_loop | :endless_loop
   if form is not :optional | :endless_loop and @rng.below(3) == 0 {
     inner = @simple_form(is_body_in_loop)
-    statement.body = [@bare(inner)]
+    statement.body = [@simple(inner)]
   } else {
     statement.body = @block(number, is_body_in_loop)
   }
@@ -109,21 +188,11 @@ fn Generator.statement(
 }
 
 fn wording(statement: Statement, step_count: Int) -> Text {
-  used = "_v{statement.used}_"
-  match statement.form {
-    :prose => "ponder {used}."
-    :define => "let _v{statement.defined}_ be {used}."
-    :leave => "return {used}."
-    :break_loop => "break."
-    :continue_loop => "continue."
-    :jump => "go to step [#s{statement.target % step_count}]."
-    :branch => "If {used} is 0, 1, or 2, then"
-    :other_branch => "Else if {used} is 3,"
-    :otherwise => "Otherwise,"
-    :optional => "Should {used} allow it:"
-    :for_each => "For each item _v{statement.defined}_ of {used},"
-    :while_loop => "Repeat, while {used} is 4,"
-    :endless_loop => "Repeat,"
+  own = statement.wording.replace("[#]", "[#s{statement.target % step_count}]")
+  if statement.form == :last_condition {
+    "{wording(statement.body[0], step_count)} {own}"
+  } else {
+    own
   }
 }
 
@@ -131,8 +200,10 @@ fn written(block: [Statement], indent: Str, step_count: Int) -> Text {
   var text = ""
   for statement in block {
     text.add("{indent}1. \{#s{statement.step}} {wording(statement, step_count)}")
-    if statement.body.first() is some(first) and first.step == statement.step {
-      text.add(" {wording(first, step_count)}\n")
+    if statement.body.is_empty() or statement.form == :last_condition {
+      text.add(".\n")
+    } else if statement.body[0].step == statement.step {
+      text.add(" {wording(statement.body[0], step_count)}.\n")
     } else {
       text.add("\n{written(statement.body, "{indent}  ", step_count)}")
     }
@@ -178,13 +249,13 @@ fn Run.block(edit self, block: [Statement], defined: Int, sought: Int?) -> Set<O
 
 fn Run.visit(edit self, statement: Statement, defined: Int) {
   @reached.add(statement.step)
-  if has_use(statement) and (defined & (1 << statement.used)) == 0 {
-    @undefined.add((statement.step, statement.used))
-  }
+  @note_undefined(statement, defined)
 }
 
-fn has_use(statement: Statement) -> Bool {
-  statement.form is not :break_loop | :continue_loop | :jump | :otherwise | :endless_loop
+fn Run.note_undefined(edit self, statement: Statement, defined: Int) {
+  for variable in statement.used {
+    if (defined & (1 << variable)) == 0 { @undefined.add((statement.step, variable)) }
+  }
 }
 
 fn Run.statement(edit self, statement: Statement, defined: Int, sought: Int?) -> Set<Outcome> {
@@ -241,10 +312,7 @@ fn Run.repeat(edit self, statement: Statement, defined: Int, sought: Int?) -> Se
 // A variable that nothing defines is reported even where it can't be reached.
 fn Run.note_never_defined(edit self, block: [Statement], defined_somewhere: Int) {
   for statement in block {
-    if has_use(statement) and (defined_somewhere & (1 << statement.used)) == 0 {
-      @undefined.add((statement.step, statement.used))
-    }
-
+    @note_undefined(statement, defined_somewhere)
     @note_never_defined(statement.body + statement.alternative, defined_somewhere)
   }
 }
