@@ -7,6 +7,7 @@ SPEC.md is a brief, so these were decided here. README.md gives the notation and
 - **Do the substeps of an unfamiliar step always run?** We assume that they may or may not. So what they define doesn't count afterward, and a Return among them doesn't make later steps unreachable.
 - **Can unfamiliar wording define a variable,** as in "there exists an integer `_i_`"? No: each variable in it counts as a use.
 - **Are closures stock phrases?** No, so a closure's parameters are reported unless a Let defines them.
+- **Does ", or" make a Throw always happen, as it does a Return?** We assume so, as in "Throw a TypeError, or a RangeError if `_a_` is 0".
 - **Is an optional parameter defined?** Yes. Whether it's present isn't tracked.
 - **Should warnings fail a build?** The document is still printed, and the exit code is 1.
 
@@ -24,7 +25,8 @@ SPEC.md is a brief, so these were decided here. README.md gives the notation and
 - A stock phrase counts at the start of a step or a sentence, after a semicolon, straight after Else, or after a comma, a colon, "then" or "do" in a branch or a loop. So "Close it and return" is prose. It never counts in quotes or brackets.
 - A branch or a loop on one line runs past semicolons to its full stop. It runs on if an Else is still to come, or if the step begins with Else.
 - An Otherwise inside a step belongs to the nearest If in that step. One that begins a step belongs to the step above it at the same depth, and is reported if that doesn't end with an If.
-- A Let, a return or a jump with a later "if" or "unless" is conditional, unless its last word is "otherwise", as in "Let `_x_` be 1 if `_c_`, and 2 otherwise".
+- A Let may have several other values, as in "1 if `_a_`; 2 if `_b_`; otherwise 3". Their "otherwise" doesn't belong to any If.
+- After "if any", a remark in parentheses is passed over, and a quote or an asterisk isn't punctuation. A phrase that begins with "If any," is still a branch.
 - "NOTE:" makes the rest of its step prose.
 - The substeps of a Let or a Return are checked before it takes effect.
 - In an unreachable step, and in an algorithm's paragraphs, a variable is reported only if the algorithm never defines it. Outside algorithms, variables aren't checked.

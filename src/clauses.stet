@@ -95,22 +95,24 @@ fn StepReader.read_step(
       @open_branches.clear()
     }
 
-    @read_phrase(phrase.terms, has_substeps and at == wording.size - 1)
+    @read_phrase(phrase, has_substeps and at == wording.size - 1)
   }
 
   if @clauses.is_empty() { @add(:prose, []) }
 }
 
-fn StepReader.read_phrase(edit self, phrase: [Term], owns_substeps: Bool) {
-  var rest = phrase
-  if phrases.after_otherwise(phrase) is some(alternative) {
+fn StepReader.read_phrase(edit self, phrase: Phrase, owns_substeps: Bool) {
+  var rest = phrase.terms[..]
+  if phrases.after_otherwise(phrase.terms) is some(alternative) {
     rest = @read_alternative(alternative)
-  } else if @has_left() and @is_in_branch() and phrases.begins_stock_phrase(phrase) {
+  } else if @has_left() and @is_in_branch() and phrases.begins_stock_phrase(phrase.terms) {
     // In "If _x_, return 1; return 2", the second phrase can only mean "otherwise".
-    rest = @read_alternative(phrase)
+    rest = @read_alternative(phrase.terms)
   }
 
-  while not rest.is_empty() { rest = @read_clause(rest, owns_substeps) }
+  while not rest.is_empty() {
+    rest = @read_clause(rest, phrase.other_values, owns_substeps)
+  }
 }
 
 fn StepReader.is_in_branch(self) -> Bool { @open_branches.last() == @depth - 1 }
@@ -137,7 +139,12 @@ fn StepReader.read_alternative(edit self, terms: [Term]) -> [Term] {
   terms[terms.size..]
 }
 
-fn StepReader.read_clause(edit self, terms: [Term], owns_substeps: Bool) -> [Term] {
+fn StepReader.read_clause(
+  edit self,
+  terms: [Term],
+  other_values: [Term],
+  owns_substeps: Bool,
+) -> [Term] {
   from terms
 
   if phrases.begins_branch(terms) { return @read_header(:branch, terms) }
@@ -148,8 +155,8 @@ fn StepReader.read_clause(edit self, terms: [Term], owns_substeps: Bool) -> [Ter
   }
 
   if phrases.action(terms) is some((action, operands)) {
-    uses = phrases.variables_in(operands)
-    if phrases.is_conditional(terms) {
+    uses = phrases.variables_in(operands) + phrases.variables_in(other_values)
+    if other_values.is_empty() and phrases.is_conditional(action, terms) {
       @open(:branch, uses)
       @add(:action(action), [])
     } else {

@@ -57,3 +57,13 @@ test "a full stop ends a branch or a loop, unless an Else holds it open" {
   expect shape("1. If _a_, wait. Return.\n1. Else, wait. Break.")
     == "branch_a_ >leave otherwise >break_loop"
 }
+
+test "a Let's other value isn't an Else" {
+  expect shape("1. Let _x_ be 1 if _a_; otherwise _b_.") == "let:_x__a__b_"
+  expect shape("1. If _c_, let _x_ be 1 if _a_; else 2; else, return.")
+    == "branch_c_ >let:_x__a_ otherwise >leave"
+  expect shape("1. If _c_, wait. Let _x_ be 1 if _a_; otherwise 2.") == "branch_c_ let:_x__a_"
+  expect shape("1. If _c_, let _x_ be 1; otherwise, log _b_.") == "branch_c_ >let:_x_ otherwise_b_"
+  expect shape("1. If _c_, let _x_ be the last, if any; otherwise, log _b_.")
+    == "branch_c_ >let:_x_ otherwise_b_"
+}

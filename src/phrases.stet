@@ -26,11 +26,56 @@ pub type Action =
   | break_loop
   | continue_loop
 
-// `terms` is never empty.
-pub data Phrase { terms: List<Term>, follows_full_stop: Bool }
+pub data Phrase {
+  terms: List<Term>,  // This is never empty.
+  follows_full_stop: Bool,
+  // If the phrase ends with "let _x_ be 1 if _a_", this is the "otherwise 2" that followed it.
+  other_values: List<Term> = [],
+}
 
-// Splits a step's wording into phrases: at a full stop, at a semicolon and before ", otherwise".
+// Splits a step's wording into phrases: at a full stop, at a semicolon and before ", otherwise". A
+// Let keeps its other values.
 pub fn split(wording: [Token]) -> List<Phrase> {
+  var phrases = split_at_punctuation(wording), kept = 0, at = 0
+  while at < phrases.size {
+    count = other_value_count(phrases[at], phrases[at + 1..])
+    phrases[at].other_values = phrases[at + 1..at + 1 + count].flat_map(value => value.terms)
+    phrases.swap(kept, at)
+    kept += 1
+    at += 1 + count
+  }
+
+  phrases.truncate(kept)
+  phrases
+}
+
+// How many of the `later` phrases give other values to a Let that ends `phrase`. That's two in "Let
+// _x_ be 1 if _a_; 2 if _b_; otherwise 3", and none without the "otherwise 3".
+fn other_value_count(phrase: Phrase, later: [Phrase]) -> Size {
+  if later.is_empty() or not ends_with_unfinished_choice(phrase.terms) { return 0 }
+  var count = 0
+  for at, next in later {
+    if next.follows_full_stop or not is_value(after_otherwise(next.terms) else next.terms) { break }
+    if next.is_alternative() { count = at + 1 }
+    if open_condition(next.terms) is none { break }
+  }
+
+  count
+}
+
+fn ends_with_unfinished_choice(phrase: [Term]) -> Bool {
+  var last = after_otherwise(phrase) else phrase
+  while begins_branch(last) or begins_loop(last) { last = cut_header(last).1 }
+  action(last) is some((:define(_), _)) and open_condition(last) is not none
+}
+
+// An "otherwise:" or an "otherwise, do" that leads to substeps or a stock phrase has no value.
+fn is_value(terms: [Term]) -> Bool {
+  start = terms.find_where(term => not can_end_header(term)) else return false
+  not begins_stock_phrase(terms[start..])
+}
+
+fn split_at_punctuation(wording: [Token]) -> List<Phrase> {
   positions = Brackets(wording).outermost(0, wording.size)
   var phrases = List<Phrase>(), terms = List<Term>(), follows_full_stop = false
   for index, at in positions {
@@ -125,10 +170,35 @@ fn jump(terms: [Term]) -> (Action, [Term])? {
   if key_at(place, 1) == "step" { (:jump(none), terms) } else { none }
 }
 
-// Whether an action has a condition after it, as "Return 0 if _x_ is empty" does. In "Return 0 if
-// _x_ is empty, and 1 otherwise", the condition only chooses the value.
-pub fn is_conditional(terms: [Term]) -> Bool {
-  terms.any(term => term.key is "if" | "unless") and terms.last()?.key != "otherwise"
+// Whether a condition decides if an action happens at all, as in "Return 0 if _x_ is empty". In
+// "Return 1, or 0 if _x_ is empty", it only chooses the value.
+pub fn is_conditional(action: Action, terms: [Term]) -> Bool {
+  condition = open_condition(terms) else return false
+  is_choice = any at in 0..condition { begins(terms[at..], [",", "or"]) }
+  not (is_choice and action is :define(_) | :leave)
+}
+
+// Where the first condition begins. It's none if the wording also says what happens when that's
+// false, as "0 if _x_ is empty, and 1 otherwise" does.
+fn open_condition(terms: [Term]) -> Size? {
+  if terms.last()?.key == "otherwise" { return none }
+  for at in 0..terms.size {
+    if is_condition_at(terms, at) { return at }
+  }
+
+  none
+}
+
+// "As if by a getter" isn't a condition, and nor is the end of "its last element, if any".
+fn is_condition_at(terms: [Term], at: Size) -> Bool {
+  if key_at(terms, at) != "if" { return key_at(terms, at) == "unless" }
+  if at > 0 and terms[at - 1].key == "as" { return false }
+  not (key_at(terms, at + 1) == "any" and begins_with_punctuation(terms[at + 2..]))
+}
+
+// The end counts as punctuation, and a remark in parentheses is passed over.
+fn begins_with_punctuation(terms: [Term]) -> Bool {
+  key_at(skipping(terms, ["("]), 0) is "" | "," | "." | ":" | "!" | "?" | "…" | "-" | "–" | "—"
 }
 
 pub fn begins_branch(terms: [Term]) -> Bool { key_at(terms, 0) is "if" | "unless" }
@@ -163,13 +233,17 @@ pub fn after_otherwise(terms: [Term]) -> [Term]? {
 pub fn cut_header(terms: [Term]) -> ([Term], [Term]) {
   start = if begins(terms, ["repeat", ",", "while"]) { 3 } else { 1 }
   for at in start..terms.size {
-    if terms[at].key is "," | ":" | "then" | "do" and begins_stock_phrase(terms[at + 1..]) {
-      return (terms[..at], terms[at + 1..])
+    if not can_end_header(terms[at]) { continue }
+    body = terms[at + 1..]
+    if is_condition_at(body, 0) or begins_loop(body) or action(body) is not none {
+      return (terms[..at], body)
     }
   }
 
   (terms, terms[terms.size..])
 }
+
+fn can_end_header(term: Term) -> Bool { term.key is "," | ":" | "then" | "do" }
 
 // The header of "For each item _x_ of _list_ such that _x_ > 0". The list is worked out before the
 // names are defined, and the rest afterward.

@@ -54,9 +54,19 @@ test "wording that only resembles a stock phrase is prose" {
   expect action_of(wording) is none
 }
 
-expect is_conditional(terms_of("Throw an error unless _x_ is 0."))
-expect not is_conditional(terms_of("Return 1 if _x_ is 0, and 2 otherwise."))
-expect not is_conditional(terms_of("Return \"if\" (if you like)."))
+fn may_not_happen(wording: Str) -> Bool {
+  is_conditional(action_of(wording) else panic("not an action"), terms_of(wording))
+}
+
+expect may_not_happen("Throw an error unless _x_ is 0.")
+expect may_not_happen("Return 0 if any *true* value is left.")
+expect may_not_happen("Return 0 if any (nonzero) value is left.")
+expect may_not_happen("Return 1 or 2 if _x_ is 0.")
+expect may_not_happen("Go to step [#a], or wait if _x_ is 0.")
+expect not may_not_happen("Return 1 if _x_ is 0, and 2 otherwise.")
+expect not may_not_happen("Return \"if\" (if you like).")
+expect not may_not_happen("Return the last — if any — of _x_.")
+expect not may_not_happen("Break if any.")
 
 expect body_of("If _a_, _b_, or _c_ is 0, return 1.") == "return 1"
 expect body_of("If _a_, set _b_ to 1, and then break.") == "break"
