@@ -207,3 +207,47 @@ test "a Return that chooses its value always returns" {
   expect about("1. Return 0 if any element of _p_ is empty.\n1. Return _p_.") == []
   expect about("1. Return 1 if _p_ is 0; otherwise, log _p_.\n1. Return _p_.") == []
 }
+
+test "a definition counts after \"and\", in the same branch" {
+  steps = """
+    1. Let _x_ be 1 and let _y_ be _x_.
+    1. If _p_ is 0, set _x_ to 2 and return _x_.
+    1. Else, let _z_ be _y_.
+    1. Return _z_.
+    """
+  expect about(steps) == []
+}
+
+test "a return counts after \"and\" or \"then\", but not in a condition" {
+  steps = """
+    1. If _p_ is 0 and return is allowed, then
+       1. Log _p_.
+    1. Else, log _p_, then throw an error.
+    1. Close _p_ and return.
+    1. Log _p_.
+    """
+  expect about(steps) == ["4: this step can never be reached"]
+}
+
+test "a condition that comes last governs only the action before it" {
+  expect about("1. Let _x_ be 1, and let _y_ be 2 if _x_ is _p_.\n1. Return _y_ + _x_.")
+    == ["2: _y_ isn't defined on every path that leads here"]
+
+  joint = each(", and", ", then", " then", ";", "; and", ". Then")
+  expect about("1. Let _y_ be 1 if _p_{joint} let _x_ be 2.\n1. Return _y_ + _x_.")
+    == ["2: _y_ isn't defined on every path that leads here"]
+}
+
+test "wording that only seems to join on a return doesn't end the algorithm" {
+  step = each(
+    "Log \"open and return\".",
+    "Log _p_ (close it and return).",
+    "NOTE: Callers close _p_ and return.",
+    "Log _p_, NOTE: callers close it and return.",
+    "Log _p_ if it's open and return is allowed.",
+    "Finally, if _p_ is open, close it and return.",
+    "Log _p_, and if it's open, then return.",
+    "Log _p_ and continue reading it.",
+  )
+  expect about("1. {step}\n1. Wait.") == []
+}
