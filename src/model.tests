@@ -26,9 +26,10 @@ const variable_count = 4
 const only_parameter = 1
 
 type Statement {
-  step: Int,  // A statement on its header's line has the same step as the header.
+  step: Int,  // The statements on one line, with any header, have the same step.
   form: Form,
-  wording: Text,  // A jump's target is written as "[#]".
+  wording: Text,     // A jump's target is written as "[#]".
+  joint: Text = "",  // What joins it to the statement before it on its line.
   used: List<Int>,
   defined: Int,
   target: Int,  // The step to jump to, modulo the number of steps.
@@ -88,6 +89,30 @@ const last_conditions: List<Text> = [
   "if any \"key\" is in $",
   "if $ is 0, or if $ is 1",
   "if $ is read as if by a getter",
+  "if $ is 0 and return is allowed",
+  "unless $ is 0 and throw is allowed, or $ is 1",
+]
+
+const branches: List<Text> = [
+  "If $ is 0, 1, or 2, then",
+  "If the first element of $, if any, is 0,",
+  "If $ is 0 and return is allowed,",
+  "Unless $ is 0 and return is allowed then",
+  "If $ is 0:",
+]
+
+const while_loops: List<Text> = [
+  "Repeat, while $ is 4,",
+  "Repeat, until $ is 4 and return is allowed,",
+  "While $ is 4 and return is allowed do",
+]
+
+const prose: List<Text> = [
+  "ponder $",
+  "ponder $, if any",
+  "ponder $ if $ is 0",
+  "ponder $ if it's 0 and return is allowed",
+  "ponder \"this and return\" (and return $)",
 ]
 
 fn Generator.one_of(edit self, choices: [Text]) -> Text { choices[@rng.below(choices.size)] }
@@ -98,19 +123,19 @@ fn Generator.value(edit self, choices: [Text], may_choose: Bool) -> Text {
 
 fn Generator.template(edit self, form: Form, defined: Int, may_choose: Bool) -> Text {
   match form {
-    :prose => @one_of(["ponder $", "ponder $, if any", "ponder $ if $ is 0"])
+    :prose => @one_of(prose)
     :define => "let _v{defined}_ be {@value(chosen_values + let_values, may_choose)}"
     :leave => @one_of(["return ", "throw "]) + @value(chosen_values, may_choose)
     :break_loop => "break"
     :continue_loop => "continue"
     :jump => "go to step [#]"
     :last_condition => @one_of(last_conditions)
-    :branch => @one_of(["If $ is 0, 1, or 2, then", "If the first element of $, if any, is 0,"])
+    :branch => @one_of(branches)
     :other_branch => "Else if $ is 3,"
     :otherwise => "Otherwise,"
     :optional => "Should $ allow it:"
-    :for_each => "For each item _v{defined}_ of $,"
-    :while_loop => "Repeat, while $ is 4,"
+    :for_each => "For each item _v{defined}_ of $" + @one_of([",", " and return values,"])
+    :while_loop => @one_of(while_loops)
     :endless_loop => "Repeat,"
   }
 }
@@ -146,45 +171,75 @@ fn Generator.simple(edit self, form: Form) -> Statement {
   Statement { ..@bare(:last_condition), body }
 }
 
+// One statement with no substeps, or several that are joined. Break and Continue have to end
+// theirs.
+fn Generator.line(edit self, first: Form, is_in_loop: Bool) -> List<Statement> {
+  var line: List<Statement> = [@simple(first)]
+  while not loop_exits.has(line[line.size - 1].form) and @rng.below(3) == 0 {
+    form = @simple_form(is_in_loop)
+    joints = joints_between(line[line.size - 1], form)
+    if not joints.is_empty() {
+      line.push(Statement { ..@simple(form), joint: @one_of(joints) })
+    }
+  }
+
+  line
+}
+
+fn joints_between(previous: Statement, next: Form) -> List<Text> {
+  // After a return or a jump, a semicolon would begin a comment or an alternative.
+  var joints: List<Text> = if previous.form is :leave | :jump { [] } else { [";"] }
+  if next == :prose { return joints }
+  joints += [", and", ", then", ", and then", "; and", "; then"]
+
+  // Without a comma, the next word could be part of a condition.
+  if not previous.wording.contains("if any") { joints += [" then", " and then"] }
+  if not previous.wording.contains("if ") and not previous.wording.contains("unless ") {
+    joints += [" and", " and"]
+  }
+
+  joints
+}
+
 fn Generator.block(edit self, parent: [Int], is_in_loop: Bool) -> List<Statement> {
   var block = List<Statement>(), position = 0
   for _ in 0..=@rng.below(if parent.is_empty() { 6 } else { 3 }) {
     is_block = parent.size < 3 and @rng.below(5) < 2
     form = if is_block { @pick(block_forms) } else { @simple_form(is_in_loop) }
-    block.push(@statement(form, parent, edit position, is_in_loop))
+    block += @step(form, parent, edit position, is_in_loop)
   }
 
   block
 }
 
-fn Generator.statement(
+fn Generator.step(
   edit self,
   form: Form,
   parent: [Int],
   edit position: Int,
   is_in_loop: Bool,
-) -> Statement {
+) -> List<Statement> {
   position += 1
   var number = copy parent
   number.push(position)
   @numbers.push(number)
-  if simple_forms.has(form) or loop_exits.has(form) { return @simple(form) }
+  if simple_forms.has(form) or loop_exits.has(form) { return @line(form, is_in_loop) }
 
   var statement = @bare(form)
   is_body_in_loop = is_in_loop or form is :for_each | :while_loop | :endless_loop
   if form is not :optional | :endless_loop and @rng.below(3) == 0 {
     inner = @simple_form(is_body_in_loop)
-    statement.body = [@simple(inner)]
+    statement.body = @line(inner, is_body_in_loop)
   } else {
     statement.body = @block(number, is_body_in_loop)
   }
 
   if form is :branch | :other_branch and @rng.below(3) > 0 {
     next = @pick([:other_branch, :otherwise, :otherwise])
-    statement.alternative = [@statement(next, parent, edit position, is_in_loop)]
+    statement.alternative = @step(next, parent, edit position, is_in_loop)
   }
 
-  statement
+  [statement]
 }
 
 fn wording(statement: Statement, step_count: Int) -> Text {
@@ -196,14 +251,19 @@ fn wording(statement: Statement, step_count: Int) -> Text {
   }
 }
 
+fn line_wording(line: [Statement], step_count: Int) -> Text {
+  line.map(statement => "{statement.joint} {wording(statement, step_count)}").join("")
+}
+
 fn written(block: [Statement], indent: Str, step_count: Int) -> Text {
   var text = ""
-  for statement in block {
-    text.add("{indent}1. \{#s{statement.step}} {wording(statement, step_count)}")
+  for line in block.chunks_by(statement => statement.step) {
+    statement = line[0]
+    text.add("{indent}1. \{#s{statement.step}}{line_wording(line, step_count)}")
     if statement.body.is_empty() or statement.form == :last_condition {
       text.add(".\n")
     } else if statement.body[0].step == statement.step {
-      text.add(" {wording(statement.body[0], step_count)}.\n")
+      text.add("{line_wording(statement.body, step_count)}.\n")
     } else {
       text.add("\n{written(statement.body, "{indent}  ", step_count)}")
     }
