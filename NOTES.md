@@ -8,6 +8,8 @@ SPEC.md is a brief, so these were decided here. README.md gives the notation and
 - **Can unfamiliar wording define a variable,** as in "there exists an integer `_i_`"? No: each variable in it counts as a use.
 - **Are closures stock phrases?** No, so a closure's parameters are reported unless a Let defines them.
 - **Does ", or" make a Throw always happen, as it does a Return?** We assume so, as in "Throw a TypeError, or a RangeError if `_a_` is 0".
+- **Is an If in the middle of a sentence a condition that comes last?** In "Finally, if `_a_` is open, close it and return", we assume that it governs the return. So does an If or a loop after "and" or "then", or after a comma or a colon in prose, unless an If is followed at once by ", and", as in "Close `_a_`, if it's open, and return".
+- **Does a condition that comes last reach past a semicolon?** We assume not, so "Let `_x_` be 1 if `_a_`; log `_x_`" is warned about. Prose between the condition and its own Else is still part of the branch.
 - **Is an optional parameter defined?** Yes. Whether it's present isn't tracked.
 - **Should warnings fail a build?** The document is still printed, and the exit code is 1.
 
@@ -22,12 +24,14 @@ SPEC.md is a brief, so these were decided here. README.md gives the notation and
 ## Other rules
 - Conditions are never evaluated. Any branch may go either way, and any loop but a bare `Repeat,` may run no times.
 - Variables have no block scope. One that every path defines stays defined after its branch or loop, and a second Let is allowed.
-- A stock phrase counts at the start of a step or a sentence, after a semicolon, straight after Else, or after a comma, a colon, "then" or "do" in a branch or a loop. So "Close it and return" is prose. It never counts in quotes or brackets.
+- A stock phrase counts at the start of a step or a sentence, after a semicolon, straight after Else, or as the first one after a comma, a colon, "then" or "do" in a branch or a loop. README.md has the rules for "and" and "then".
+- A Break or a Continue has to end its phrase, or have a condition. So in "Break out of the loop and return", only the return counts.
+- The comma in "Repeat, while" or "Repeat, until", and those between a For each's names, don't end the condition.
 - A branch or a loop on one line runs past semicolons to its full stop. It runs on if an Else is still to come, or if the step begins with Else.
 - An Otherwise inside a step belongs to the nearest If in that step. One that begins a step belongs to the step above it at the same depth, and is reported if that doesn't end with an If.
 - A Let may have several other values, as in "1 if `_a_`; 2 if `_b_`; otherwise 3". Their "otherwise" doesn't belong to any If.
 - After "if any", a remark in parentheses is passed over, and a quote or an asterisk isn't punctuation. A phrase that begins with "If any," is still a branch.
-- "NOTE:" makes the rest of its step prose.
+- "NOTE:" makes the rest of its step prose. Straight after another word, it has to be in capitals.
 - The substeps of a Let or a Return are checked before it takes effect.
 - In an unreachable step, and in an algorithm's paragraphs, a variable is reported only if the algorithm never defines it. Outside algorithms, variables aren't checked.
 - A variable is reported once for each step, and a run of unreachable steps once. Only whole steps are called unreachable.

@@ -57,7 +57,8 @@ type StepReader {
   step: Size,
   depth: Size,  // where the next clause goes
   clauses: List<Clause> = [],
-  open_branches: List<Size> = [],  // the depths of the Ifs that an Otherwise could belong to
+  open_branches: List<Size> = [],      // the depths of the Ifs that an Otherwise could belong to
+  is_in_last_condition: Bool = false,  // whether the innermost of those was written last
 }
 
 fn StepReader.add(edit self, kind: Kind, take uses: List<Token>) {
@@ -68,6 +69,13 @@ fn StepReader.open(edit self, kind: Kind, take uses: List<Token>) {
   @add(kind, uses)
   if kind is :branch | :other_branch { @open_branches.push(@depth) }
   @depth += 1
+}
+
+// A condition that comes last governs one action, so whatever comes next is outside it.
+fn StepReader.close_last_condition(edit self) {
+  if not @is_in_last_condition { return }
+  @depth = @open_branches.pop() else panic("a last condition is an open branch")
+  @is_in_last_condition = false
 }
 
 // Whether the last clause leaves for somewhere else, so that nothing can follow it.
@@ -87,32 +95,36 @@ fn StepReader.read_step(
   step_depth = @depth
   last_alternative = wording.find_last_where(phrase => phrase.is_alternative())
   for at, phrase in wording {
-    is_held_open = is_followed_by_else
-      or wording[0].is_alternative()
-      or (last_alternative is some(last) and at <= last)
+    has_later_alternative = last_alternative is some(last) and at <= last
+    is_held_open = is_followed_by_else or wording[0].is_alternative() or has_later_alternative
+
+    // Only prose can stand between a condition that comes last and its own Else.
+    awaits_else = has_later_alternative or (is_followed_by_else and @depth == step_depth + 1)
+    if not (awaits_else and (phrase.is_alternative() or phrases.is_all_prose(phrase.terms))) {
+      @close_last_condition()
+    }
+
     if phrase.follows_full_stop and not is_held_open {
       @depth = step_depth
       @open_branches.clear()
     }
 
-    @read_phrase(phrase, has_substeps and at == wording.size - 1)
+    @read_phrase(phrase.terms, has_substeps and at == wording.size - 1)
   }
 
   if @clauses.is_empty() { @add(:prose, []) }
 }
 
-fn StepReader.read_phrase(edit self, phrase: Phrase, owns_substeps: Bool) {
-  var rest = phrase.terms[..]
-  if phrases.after_otherwise(phrase.terms) is some(alternative) {
+fn StepReader.read_phrase(edit self, phrase: [Term], owns_substeps: Bool) {
+  var rest = phrase
+  if phrases.after_otherwise(phrase) is some(alternative) {
     rest = @read_alternative(alternative)
-  } else if @has_left() and @is_in_branch() and phrases.begins_stock_phrase(phrase.terms) {
+  } else if @has_left() and @is_in_branch() and phrases.begins_stock_phrase(phrase) {
     // In "If _x_, return 1; return 2", the second phrase can only mean "otherwise".
-    rest = @read_alternative(phrase.terms)
+    rest = @read_alternative(phrase)
   }
 
-  while not rest.is_empty() {
-    rest = @read_clause(rest, phrase.other_values, owns_substeps)
-  }
+  while not rest.is_empty() { rest = @read_clause(rest, owns_substeps) }
 }
 
 fn StepReader.is_in_branch(self) -> Bool { @open_branches.last() == @depth - 1 }
@@ -121,6 +133,7 @@ fn StepReader.is_in_branch(self) -> Bool { @open_branches.last() == @depth - 1 }
 fn StepReader.read_alternative(edit self, terms: [Term]) -> [Term] {
   from terms
 
+  @is_in_last_condition = false
   if @open_branches.pop() is some(depth) {
     @depth = depth
   } else if not @clauses.is_empty() {
@@ -130,7 +143,7 @@ fn StepReader.read_alternative(edit self, terms: [Term]) -> [Term] {
   }
 
   if phrases.begins_branch(terms) { return @read_header(:other_branch, terms) }
-  if phrases.begins_stock_phrase(terms) {
+  if not phrases.is_all_prose(terms) {
     @open(:otherwise, [])
     return terms
   }
@@ -139,12 +152,7 @@ fn StepReader.read_alternative(edit self, terms: [Term]) -> [Term] {
   terms[terms.size..]
 }
 
-fn StepReader.read_clause(
-  edit self,
-  terms: [Term],
-  other_values: [Term],
-  owns_substeps: Bool,
-) -> [Term] {
+fn StepReader.read_clause(edit self, terms: [Term], owns_substeps: Bool) -> [Term] {
   from terms
 
   if phrases.begins_branch(terms) { return @read_header(:branch, terms) }
@@ -154,22 +162,26 @@ fn StepReader.read_clause(
     return @read_header(if is_endless { :endless_loop } else { :counted_loop }, terms)
   }
 
+  joined = phrases.cut_joined(terms)
   if phrases.action(terms) is some((action, operands)) {
-    uses = phrases.variables_in(operands) + phrases.variables_in(other_values)
-    if other_values.is_empty() and phrases.is_conditional(action, terms) {
+    uses = phrases.variables_in(operands[..operands.size - joined.rest.size])
+    if phrases.is_conditional(action, joined.own) {
       @open(:branch, uses)
       @add(:action(action), [])
+      @is_in_last_condition = true
     } else {
       @add(:action(action), uses)
     }
   } else if @has_left() {
     // Prose after a Return comments on it, so its variables are checked there.
-    @clauses[@clauses.size - 1].uses += phrases.variables_in(terms)
+    @clauses[@clauses.size - 1].uses += phrases.variables_in(joined.own)
   } else {
-    @add(:prose, phrases.variables_in(terms))
+    @add(:prose, phrases.variables_in(joined.own))
   }
 
-  terms[terms.size..]
+  if not joined.rest.is_empty() { @close_last_condition() }
+  if joined.is_rest_conditional { @open(:branch, []) }
+  joined.rest
 }
 
 fn StepReader.read_header(edit self, kind: Kind, terms: [Term]) -> [Term] {

@@ -67,3 +67,38 @@ test "a Let's other value isn't an Else" {
   expect shape("1. If _c_, let _x_ be the last, if any; otherwise, log _b_.")
     == "branch_c_ >let:_x_ otherwise_b_"
 }
+
+test "a joined action follows what precedes it, in the same branch or loop" {
+  expect shape("1. Log _a_ and then return _b_.") == "prose_a_ leave_b_"
+  expect shape("1. Let _x_ and _y_ be _a_ and _b_ and return.") == "let:_x__y__a__b_ leave"
+  expect shape("1. Let _x_ be _a_ as if by a getter and return.") == "let:_x__a_ leave"
+  expect shape("1. If _a_, log _b_ and return; else log _c_ and break.")
+    == "branch_a_ >prose_b_ >leave otherwise >prose_c_ >break_loop"
+  expect shape("1. For each _k_, _v_ in _m_ do log _v_ and continue.")
+    == "counted_loop_m_ >let:_k__v_ >prose >prose_v_ >continue_loop"
+  expect shape("1. Let _x_ be 1 if _a_; otherwise 2 and return _x_.") == "let:_x__a_ leave_x_"
+  expect shape("1. Let _x_ be 1 if _a_; otherwise, then return.")
+    == "branch_a_ >let:_x_ otherwise >prose >leave"
+  expect shape("1. Break out of the loop and return _x_.") == "prose leave_x_"
+  expect shape("1. If _c_ is break, continue, and return, then break.") == "branch_c_ >break_loop"
+  expect shape("1. If _a_, NOTE: close it and return, then break.") == "branch_a_"
+}
+
+test "an If in the middle of prose governs what's joined to its body" {
+  expect shape("1. Finally, if _a_, close it and return; otherwise, break.")
+    == "prose_a_ branch >leave otherwise >break_loop"
+  expect shape("1. Close _a_, if it's open, and return.") == "prose_a_ leave"
+  expect shape("1. If _b_, close _a_, if it's open, and return.") == "branch_b_ >prose_a_ >leave"
+  expect shape("1. Close _a_ if it's open, then return.") == "prose_a_ leave"
+  expect shape("1. Let _x_ be 1, if _a_, then return.") == "branch_a_ >let:_x_ leave"
+}
+
+test "a condition that comes last ends with its action, but an Else still finds it" {
+  expect shape("1. Let _x_ be 1 if _a_; log _x_.") == "branch_a_ >let:_x_ prose_x_"
+  expect shape("1. If _c_, return if _a_. Let _x_ be 1.\n1. Else, wait.")
+    == "branch_c_ >branch_a_ >>leave >let:_x_ otherwise"
+  expect shape("1. Return if _a_. That's rare. Otherwise, break.")
+    == "branch_a_ >leave otherwise >break_loop"
+  expect shape("1. Return if _a_. NOTE: That's rare.\n1. Else, break.")
+    == "branch_a_ >leave otherwise >break_loop"
+}

@@ -122,6 +122,17 @@ test "--html prints a page and --check prints nothing, with the same warnings" w
   })
 }
 
+test "steps that choose a value or join two actions are printed as written" with scenarios {
+  steps = [
+    "Let _x_ be *true* if _a_ is 0; otherwise *false*.",
+    "Let _y_ be 1 if _x_ is *true*, else 2, and return _x_ + _y_.",
+  ]
+  with_tool(() => {
+    expect run_command("", input: "# @A(_a_)\n1. {steps[0]}\n1. {steps[1]}\n")
+      == CommandResult { stdout: "# §1 A(_a_)\n\n1. {steps[0]}\n2. {steps[1]}\n" }
+  })
+}
+
 const example: [u8] = embed "../examples/find.md"
 
 test "the example has no warnings, and its references are filled in" with scenarios {

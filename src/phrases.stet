@@ -3,7 +3,7 @@ import unicode
 import ./brackets { Brackets }
 import ./marks { Token }
 
-// A token, or a whole group in brackets. `key` is what phrases are matched against.
+// A token, a whole group in brackets or a whole note. `key` is what phrases are matched against.
 pub data Term {
   key: Text,
   token: Token,
@@ -26,46 +26,62 @@ pub type Action =
   | break_loop
   | continue_loop
 
-pub data Phrase {
-  terms: List<Term>,  // This is never empty.
-  follows_full_stop: Bool,
-  // If the phrase ends with "let _x_ be 1 if _a_", this is the "otherwise 2" that followed it.
-  other_values: List<Term> = [],
-}
+// `terms` is never empty.
+pub data Phrase { terms: List<Term>, follows_full_stop: Bool }
 
-// Splits a step's wording into phrases: at a full stop, at a semicolon and before ", otherwise". A
-// Let keeps its other values.
+// Splits a step's wording into phrases: at a full stop, at a semicolon and before ", otherwise".
+// But a Let keeps its other values, each after a semicolon. No other phrase has one.
 pub fn split(wording: [Token]) -> List<Phrase> {
-  var phrases = split_at_punctuation(wording), kept = 0, at = 0
-  while at < phrases.size {
-    count = other_value_count(phrases[at], phrases[at + 1..])
-    phrases[at].other_values = phrases[at + 1..at + 1 + count].flat_map(value => value.terms)
-    phrases.swap(kept, at)
-    kept += 1
-    at += 1 + count
+  pieces = split_at_punctuation(wording)
+  is_other_value = find_other_values(pieces)
+  var phrases = List<Phrase>()
+  for at, piece in take pieces {
+    if is_other_value[at] {
+      semicolon = Token { kind: :symbol, text: ";", line: piece.terms[0].token.line }
+      edit terms = phrases[phrases.size - 1].terms
+      terms.push(Term([semicolon]))
+      terms += piece.terms
+    } else {
+      phrases.push(piece)
+    }
   }
 
-  phrases.truncate(kept)
   phrases
 }
 
-// How many of the `later` phrases give other values to a Let that ends `phrase`. That's two in "Let
-// _x_ be 1 if _a_; 2 if _b_; otherwise 3", and none without the "otherwise 3".
-fn other_value_count(phrase: Phrase, later: [Phrase]) -> Size {
-  if later.is_empty() or not ends_with_unfinished_choice(phrase.terms) { return 0 }
-  var count = 0
-  for at, next in later {
-    if next.follows_full_stop or not is_value(after_otherwise(next.terms) else next.terms) { break }
-    if next.is_alternative() { count = at + 1 }
-    if open_condition(next.terms) is none { break }
+// Says for each piece whether it's another value for a Let. In "Let _x_ be 1 if _a_; 2 if _b_;
+// otherwise 3", the last two are. Without the "otherwise 3", neither would be.
+fn find_other_values(pieces: [Phrase]) -> List<Bool> {
+  var found = List.filled(pieces.size, false)
+  for first in 1..pieces.size {
+    if not ends_with_unfinished_choice(pieces[first - 1].terms) { continue }
+    var unmarked = first
+    for at in first..pieces.size {
+      piece = pieces[at]
+      value = cut_joined(after_otherwise(piece.terms) else piece.terms)
+      if piece.follows_full_stop or not is_value(value.own) { break }
+      if piece.is_alternative() {
+        for value_at in unmarked..=at { found[value_at] = true }
+        unmarked = at + 1
+      }
+
+      if not value.rest.is_empty() or open_condition(value.own) is none { break }
+    }
   }
 
-  count
+  found
 }
 
-fn ends_with_unfinished_choice(phrase: [Term]) -> Bool {
-  var last = after_otherwise(phrase) else phrase
+// Whether the last thing that a piece does is a Let with a condition.
+fn ends_with_unfinished_choice(piece: [Term]) -> Bool {
+  var last = after_otherwise(piece) else piece
   while begins_branch(last) or begins_loop(last) { last = cut_header(last).1 }
+  loop {
+    rest = cut_joined(last).rest
+    if rest.is_empty() { break }
+    last = rest
+  }
+
   action(last) is some((:define(_), _)) and open_condition(last) is not none
 }
 
@@ -81,8 +97,13 @@ fn split_at_punctuation(wording: [Token]) -> List<Phrase> {
   for index, at in positions {
     next = positions.get(index + 1) else wording.size
 
-    // A note is commentary to the end of its step, whatever its sentences begin with.
-    if ends_phrase(wording, at, next) and not begins(terms, ["note", ":"]) {
+    if begins_note(wording[at], wording.get(next), terms) {
+      // A note is commentary to the end of its step, so it's all one term.
+      terms.push(Term(wording[at..]))
+      break
+    }
+
+    if ends_phrase(wording, at, next) {
       if not terms.is_empty() {
         phrases.push(Phrase { terms: replace(edit terms, []), follows_full_stop })
       }
@@ -100,6 +121,14 @@ fn split_at_punctuation(wording: [Token]) -> List<Phrase> {
 // What's in quotes has a key that no stock phrase contains.
 fn key_of(token: Token) -> Text {
   if token.kind == :literal { "\"" } else { token.text.lower_ascii() }
+}
+
+// After other words it takes capitals, since "If _a_ has a note: return" isn't commentary.
+fn begins_note(word: Token, following: read Token?, before: [Term]) -> Bool {
+  following is some(mark)
+    and mark.is_symbol(":")
+    and key_of(word) == "note"
+    and (word.text == "NOTE" or before.last()?.token.kind is none | some(:symbol))
 }
 
 // `next` is the position of the term that follows the one at `at`.
@@ -179,9 +208,9 @@ pub fn is_conditional(action: Action, terms: [Term]) -> Bool {
 }
 
 // Where the first condition begins. It's none if the wording also says what happens when that's
-// false, as "0 if _x_ is empty, and 1 otherwise" does.
+// false, as "0 if _x_ is empty, and 1 otherwise" does, or a Let with other values.
 fn open_condition(terms: [Term]) -> Size? {
-  if terms.last()?.key == "otherwise" { return none }
+  if terms.last()?.key == "otherwise" or terms.any(term => term.key == ";") { return none }
   for at in 0..terms.size {
     if is_condition_at(terms, at) { return at }
   }
@@ -198,7 +227,8 @@ fn is_condition_at(terms: [Term], at: Size) -> Bool {
 
 // The end counts as punctuation, and a remark in parentheses is passed over.
 fn begins_with_punctuation(terms: [Term]) -> Bool {
-  key_at(skipping(terms, ["("]), 0) is "" | "," | "." | ":" | "!" | "?" | "…" | "-" | "–" | "—"
+  key_at(skipping(terms, ["("]), 0) is "" | "," | ";" | "." | ":" | "!" | "?" | "…" | "-" | "–"
+    | "—"
 }
 
 pub fn begins_branch(terms: [Term]) -> Bool { key_at(terms, 0) is "if" | "unless" }
@@ -215,6 +245,11 @@ pub fn begins_stock_phrase(terms: [Term]) -> Bool {
   begins_branch(terms) or begins_loop(terms) or action(terms) is not none
 }
 
+// Whether wording neither begins with a stock phrase nor has one joined on.
+pub fn is_all_prose(terms: [Term]) -> Bool {
+  not begins_stock_phrase(terms) and cut_joined(terms).rest.is_empty()
+}
+
 // Whether a loop has no condition at all.
 pub fn is_endless(terms: [Term]) -> Bool {
   rest = skipping(skipping(terms, ["repeat"]), ["forever"])
@@ -228,20 +263,84 @@ pub fn after_otherwise(terms: [Term]) -> [Term]? {
   if key_at(terms, 0) is "else" | "otherwise" { skipping(terms[1..], [","]) } else { none }
 }
 
-// Splits a branch or a loop where a stock phrase begins its body. A condition may have commas of
-// its own, so nothing else can be told apart from it.
-pub fn cut_header(terms: [Term]) -> ([Term], [Term]) {
-  start = if begins(terms, ["repeat", ",", "while"]) { 3 } else { 1 }
-  for at in start..terms.size {
-    if not can_end_header(terms[at]) { continue }
-    body = terms[at + 1..]
-    if is_condition_at(body, 0) or begins_loop(body) or action(body) is not none {
-      return (terms[..at], body)
+// Wording that's cut before the first action to follow "and" or "then". If none does, it's all
+// `own`.
+pub data Joined {
+  own: [Term],
+  rest: [Term],
+  is_rest_conditional: Bool = false,  // as in "Finally, if _a_ is open, close it and return"
+}
+
+// `terms` are an action or prose, and not the header of a branch or a loop.
+pub fn cut_joined(terms: [Term]) -> Joined {
+  is_prose = action(terms) is none
+  var is_in_condition = false, is_rest_conditional = false
+  for at, term in terms {
+    if is_condition_at(terms, at) { is_in_condition = true }
+    if term.key is "," | ";" { is_in_condition = false }
+
+    rest = terms[at + 1..]
+    is_joint = term.key == "then" or (term.key == "and" and not is_in_condition)
+    if is_joint and action(rest) is not none {
+      var end = at
+      while end > 0 and terms[end - 1].key is "," | "and" { end -= 1 }
+      return Joined { own: terms[..end], rest, is_rest_conditional }
+    }
+
+    if (is_joint or (is_prose and term.key is "," | ":")) and begins_header(rest) {
+      is_rest_conditional = true
     }
   }
 
-  (terms, terms[terms.size..])
+  Joined { own: terms, rest: terms[terms.size..] }
 }
+
+// Whether a loop or an If with a body begins here, in the middle of a phrase.
+fn begins_header(terms: [Term]) -> Bool {
+  begins_loop(terms) or (is_condition_at(terms, 0) and not is_aside(terms))
+}
+
+// In "Close _a_, if it's open, and return", the If has no body.
+fn is_aside(condition: [Term]) -> Bool {
+  end = condition.find_where(term => can_end_header(term) or term.key == ";") else return false
+  begins(condition[end..], [",", "and"])
+    and action(skipping(condition[end + 2..], ["then"])) is not none
+}
+
+// Splits a branch or a loop into its header and its body. A condition may have commas of its own,
+// so prose can't be told apart from it unless an action is joined on, as in "close _a_ and return".
+pub fn cut_header(terms: [Term]) -> ([Term], [Term]) {
+  is_repeat_with_condition =
+    begins(terms, ["repeat", ","]) and key_at(terms, 2) is "while" | "until"
+  start = if is_repeat_with_condition { 3 } else { 1 }
+  stock = find_stock_body(terms, start)
+  lead = terms[..stock else terms.size]
+
+  // The commas in "For each _k_, _v_ in _map_" don't end the header.
+  keyword = if begins_for_each(terms) { lead.find_where(ends_loop_names) } else { none }
+  after_names = keyword else start
+  if lead[after_names..].find_where(can_end_header) is some(offset) {
+    end = after_names + offset
+    if not cut_joined(lead[end..]).rest.is_empty() { return (terms[..end], terms[end..]) }
+  }
+
+  body = stock else return (terms, terms[terms.size..])
+  (terms[..body - 1], terms[body..])
+}
+
+// Where a stock phrase first follows a comma, a colon, "then" or "do".
+fn find_stock_body(terms: [Term], start: Size) -> Size? {
+  for at in start..terms.size {
+    body = terms[at + 1..]
+    if can_end_header(terms[at]) and (begins_header(body) or action(body) is not none) {
+      return at + 1
+    }
+  }
+
+  none
+}
+
+fn ends_loop_names(term: Term) -> Bool { term.key is "of" | "in" | "from" | "between" | "such" }
 
 fn can_end_header(term: Term) -> Bool { term.key is "," | ":" | "then" | "do" }
 
@@ -250,7 +349,7 @@ fn can_end_header(term: Term) -> Bool { term.key is "," | ":" | "then" | "do" }
 pub data ForEach { names: List<Text>, outer_uses: List<Token>, inner_uses: List<Token> }
 
 pub fn for_each(header: [Term]) -> ForEach {
-  keyword = header.find_where(term => term.key is "of" | "in" | "from" | "between" | "such")
+  keyword = header.find_where(ends_loop_names)
     else return ForEach { names: [], outer_uses: variables_in(header), inner_uses: [] }
   start = 1 + (header[..keyword].find_last_where(term => not is_in_name_list(term)) else 0)
   rest = header[keyword..]

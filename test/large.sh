@@ -41,3 +41,11 @@ expect_last_line '
   for (n = 0; n < 100000; n++) printf "@F("
   printf "0"; for (n = 0; n < 100000; n++) printf ")"
   print ""' 'Used by: §1 F step 1'
+
+# 50,000 each of joined actions, joined branches and other values, in one step apiece.
+expect_last_line '
+  print "# @F(_p_)"
+  printf "1. Log _p_"; for (n = 0; n < 50000; n++) printf ", and let _x_ be 1 if _p_; else 2"
+  printf "\n1. Log _p_"; for (n = 0; n < 50000; n++) printf " and if _p_, log it and let _y_ be 1"
+  printf "\n1. Let _z_ be 1 if _p_"; for (n = 0; n < 50000; n++) printf "; 2 and if _p_; else 3 if _p_"
+  print "\n1. Return _x_ + _z_."' '4. Return _x_ + _z_.'
