@@ -251,3 +251,7 @@ test "wording that only seems to join on a return doesn't end the algorithm" {
   )
   expect about("1. {step}\n1. Wait.") == []
 }
+
+test "a loop's variable is defined in the prose that follows its header" {
+  expect about("1. For each _x_ of _p_{each(",", ":", " do")} log _x_.") == []
+}
