@@ -107,6 +107,8 @@ const while_loops: List<Text> = [
   "While $ is 4 and return is allowed do",
 ]
 
+const header_ends: List<Text> = [",", ":", " do", ", do", " then"]
+
 const prose: List<Text> = [
   "ponder $",
   "ponder $, if any",
@@ -134,7 +136,8 @@ fn Generator.template(edit self, form: Form, defined: Int, may_choose: Bool) -> 
     :other_branch => "Else if $ is 3,"
     :otherwise => "Otherwise,"
     :optional => "Should $ allow it:"
-    :for_each => "For each item _v{defined}_ of $" + @one_of([",", " and return values,"])
+    :for_each =>
+      "For each item _v{defined}_ of {@one_of(["$", "$ and return values"])}{@one_of(header_ends)}"
     :while_loop => @one_of(while_loops)
     :endless_loop => "Repeat,"
   }
