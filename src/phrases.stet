@@ -353,8 +353,9 @@ pub fn for_each(header: [Term]) -> ForEach {
     else return ForEach { names: [], outer_uses: variables_in(header), inner_uses: [] }
   start = 1 + (header[..keyword].find_last_where(term => not is_in_name_list(term)) else 0)
   rest = header[keyword..]
-  end = rest.find_where(term => term.key is "," | "such" | "where" | "whose" | "that" | "which")
-    else rest.size
+  end = rest.find_where(
+    term => can_end_header(term) or term.key is "such" | "where" | "whose" | "that" | "which"
+  ) else rest.size
 
   ForEach {
     names: variables_in(header[start..keyword]).map(variable => variable.text),
