@@ -54,12 +54,12 @@ pub fn split(wording: [Token]) -> List<Phrase> {
 fn find_other_values(pieces: [Phrase]) -> List<Bool> {
   var found = List.filled(pieces.size, false)
   for first in 1..pieces.size {
-    if not ends_with_unfinished_choice(pieces[first - 1].terms) { continue }
     var unmarked = first
     for at in first..pieces.size {
       piece = pieces[at]
       value = cut_joined(after_otherwise(piece.terms) else piece.terms)
       if piece.follows_full_stop or not is_value(value.own) { break }
+      if at == first and not ends_with_unfinished_choice(pieces[first - 1].terms) { break }
       if piece.is_alternative() {
         for value_at in unmarked..=at { found[value_at] = true }
         unmarked = at + 1
