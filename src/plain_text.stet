@@ -57,7 +57,7 @@ fn step_text(links: Links, section: Size, step: Step) -> Text {
   lines.join("\n")
 }
 
-fn wording(links: Links, section: Size, tokens: [Token]) -> Text {
+pub fn wording(links: Links, section: Size, tokens: [Token]) -> Text {
   var text = ""
   for token in tokens {
     if token.kind == :reference and links.referent(section, token) is some(target) {

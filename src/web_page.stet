@@ -1,9 +1,10 @@
 // Prints a proposal as one web page, where operations and references are links.
 import markup
-import ./document { Place, Section }
+import ./document { Place }
 import ./links { Links, Usage }
 import ./marks { Token }
 import ./numbering
+import ./plain_text
 
 const style: Html = embed "style.html"
 
@@ -28,16 +29,16 @@ pub fn render(links: Links) -> Text {
     <html lang="en">
     <meta charset="utf-8">
     <meta name="viewport" content="width=device-width, initial-scale=1">
-    <title>{title(links.sections)}</title>
+    <title>{title(links)}</title>
     {style}{body}</html>
 
     """
   page.into_text()
 }
 
-fn title(sections: [Section]) -> Text {
-  first = sections.first_where(section => section.level > 0) else return "Algorithms"
-  first.heading.map(token => token.shown()).join("")
+fn title(links: Links) -> Text {
+  first = links.sections.find_where(section => section.level > 0) else return "Algorithms"
+  plain_text.wording(links, first, links.sections[first].heading)
 }
 
 fn inside_fence(text: Str) -> Text {

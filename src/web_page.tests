@@ -50,3 +50,9 @@ test "a document can't add markup" {
   page = page_of("# {tag}\n{tag}\n# @F() {tag}\n1. {tag} `{tag}` \"{tag}\"\n```\n{tag}\n```")
   expect not page.contains("<script") and page.count("&lt;script&gt;") == 8
 }
+
+test "a reference in the title prints its number" {
+  page = page_of("# Changes to step [@F#a]\n# @F()\n1. Wait.\n1. \{#a} Return.")
+  expect page.contains("<title>Changes to step 2</title>")
+  expect page_of("No headings.").contains("<title>Algorithms</title>")
+}
