@@ -41,10 +41,17 @@ fn title(links: Links) -> Text {
   plain_text.wording(links, first, links.sections[first].heading)
 }
 
+// Leaves out the fences and the name of a language, but keeps any other words on their lines.
 fn inside_fence(text: Str) -> Text {
-  lines = text.lines()
-  lines[1..lines.size - 1].join("\n")
+  var lines = text.lines()
+  last = lines.size - 1
+  (opening, closing) = (after_fence(lines[0]), after_fence(lines[last]))
+  if closing.is_empty() { lines.truncate(last) } else { lines[last] = closing }
+  if opening.words().count() <= 1 { lines.remove(0) } else { lines[0] = opening }
+  lines.join("\n")
 }
+
+fn after_fence(line: Str) -> Str { line.trim_start().trim_start_chars("`").trim() }
 
 fn anchor(links: Links, place: Place) -> Text {
   algorithm = "algorithm-{links.sections[place.section].number}"
@@ -60,7 +67,11 @@ fn heading(links: Links, at: Size) -> Html {
   var text = wording(links, at, section.heading)
   if section.signature is some(signature) {
     id = anchor(links, Place { section: at })
-    rest = wording(links, at, section.heading[1..])
+
+    // A space that isn't ASCII may stand before the name.
+    name_at = section.heading.find_where(token => token.kind == :operation)
+      else panic("a signature has a name")
+    rest = wording(links, at, section.heading[name_at + 1..])
     text = "<span id=\"{id}\">§{section.number} {signature.name}{rest}</span>"
   }
 

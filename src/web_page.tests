@@ -56,3 +56,17 @@ test "a reference in the title prints its number" {
   expect page.contains("<title>Changes to step 2</title>")
   expect page_of("No headings.").contains("<title>Algorithms</title>")
 }
+
+test "words beside a fence are kept" {
+  (source, code) = each(
+    ("```js\n```", ""),
+    ("``` see below\na\n```", "see below\na"),
+    ("```\na\n  ```` and so on", "a\nand so on"),
+    ("```\n``` done", "done"),
+  )
+  expect page_of(source).contains("<pre><code>{code}</code></pre>")
+}
+
+test "a no-break space before an algorithm's name doesn't repeat the name" {
+  expect page_of("# \u{a0}@F()").contains("<span id=\"algorithm-1\">§1 F()</span>")
+}
