@@ -8,12 +8,8 @@ pub type Brackets { tokens: [Token], closers: List<Size?> }
 pub fn Brackets.new(tokens: [Token]) -> Brackets {
   var closers = List<Size?>.filled(tokens.size, none), open = List<Size>()
   for at, token in tokens {
-    if token.kind != :symbol { continue }
-    match token.text {
-      "(" | "[" | "\{" | "«" | "“" => open.push(at)
-      ")" | "]" | "}" | "»" | "”" => if open.pop() is some(opener) { closers[opener] = at }
-      else => {}
-    }
+    if token.opens_group() { open.push(at) }
+    if token.closes_group() and open.pop() is some(opener) { closers[opener] = at }
   }
 
   Brackets { tokens, closers }

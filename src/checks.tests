@@ -60,6 +60,14 @@ test "nested calls, mentions and calls in paragraphs are checked" {
   ]
 }
 
+test "a bracket in curly quotes doesn't open or close a call" {
+  arguments =
+    each("“(”, 2, “)”", "“a)”, “[b”, 3", "5”, 2, 3", "“a “(” b, c”, 2, 3", "“@G(1, 2, 3))”, 2, 3")
+  expect warnings_of("Perform @G({arguments}).\n# @G(_a_, _b_, _c_)") == []
+  expect warnings_of("Perform @G({arguments}, 4).\n# @G(_a_, _b_, _c_)")
+    == ["1: G takes 3 arguments, but is given 4"]
+}
+
 // The warnings about an algorithm with these steps, without their lines.
 fn about(steps: Str) -> List<Text> {
   warnings_of("# @F(_p_)\n{steps}").map(text => Text(text.cut_text("F, step ").1 else text))

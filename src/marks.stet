@@ -17,6 +17,14 @@ pub data Token { kind: Kind, text: Text, line: Int }
 
 pub fn Token.is_symbol(self, symbol: Str) -> Bool { @kind == :symbol and @text == symbol }
 
+pub fn Token.opens_group(self) -> Bool {
+  @kind == :symbol and @text is "(" | "[" | "\{" | "«" | "“"
+}
+
+pub fn Token.closes_group(self) -> Bool {
+  @kind == :symbol and @text is ")" | "]" | "}" | "»" | "”"
+}
+
 pub fn Token.operation_name(self) -> Str {
   require @kind == :operation
 
@@ -58,7 +66,31 @@ pub fn tokenize(source: Str, first_line: Int) -> List<Token> {
     line += text.count("\n")
   }
 
+  if source.contains("”") {
+    for stray in stray_brackets(tokens) { tokens[stray].kind = :literal }
+  }
+
   tokens
+}
+
+// Finds each bracket in curly quotes that has no partner in them, as in “(”, and each ” that closes
+// nothing, as in 5”. They'd otherwise pair up with the parentheses of a call around them.
+fn stray_brackets(tokens: [Token]) -> List<Size> {
+  var strays = List<Size>()
+  var quotes = List<List<Size>>()  // For each open quote, the brackets that are open in it.
+  for at, token in tokens {
+    if token.is_symbol("“") {
+      quotes.push([])
+    } else if token.is_symbol("”") {
+      if quotes.pop() is some(open) { strays += open } else { strays.push(at) }
+    } else if not quotes.is_empty() {
+      edit open = quotes[quotes.size - 1]
+      if token.opens_group() { open.push(at) }
+      if token.closes_group() and open.pop() is none { strays.push(at) }
+    }
+  }
+
+  strays
 }
 
 // The kind and the size of the token that `rest` begins with.
