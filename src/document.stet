@@ -5,13 +5,47 @@ import ./signature { Signature }
 
 // A heading and all that follows it, up to the next. It's an algorithm if it has a signature, and
 // only then can it have steps.
-pub data Section {
-  level: Size = 0,  // This is 0 for the text above the first heading.
-  heading: List<Token> = [],
-  signature: Signature? = none,
-  number: Size = 0,  // Algorithms are counted from 1, and other sections aren't counted.
-  blocks: List<Block> = [],
-  steps: List<Step> = [],
+pub type Section {
+  pub readonly level: Size = 0,  // This is 0 for the text above the first heading.
+  pub readonly heading: List<Token> = [],
+  pub readonly signature: Signature? = none,
+  pub readonly number: Size = 0,  // Algorithms are counted from 1, and other sections aren't.
+  pub readonly blocks: List<Block> = [],
+  pub readonly steps: List<Step> = [],
+}
+  // The steps count up from 1, and skip no number.
+  claim every at in 0..@steps.size {
+    numbering.follows(if at == 0 { [] } else { @steps[at - 1].number }, @steps[at].number)
+  }
+
+  // No two steps share a number.
+  claim every later in 0..@steps.size, earlier in 0..later {
+    numbering.is_before(@steps[earlier].number, @steps[later].number)
+      and @steps[earlier].number != @steps[later].number
+  }
+
+  // Every step has its place among the blocks, which are what's printed and checked.
+  claim every at in 0..@steps.size {
+    any block in @blocks { block is :step(index) and index == at }
+  }
+
+fn Section.add_step(
+  edit self,
+  depth: Size,
+  take label: Text?,
+  take wording: List<Token>,
+  line: Int,
+) {
+  previous: [Int] = @steps.last()?.number else []
+  number = numbering.next(previous, depth)
+  prove every step in @steps {
+    numbering.is_before(step.number, number) and step.number != number
+  } by {
+    if step.number != previous { numbering.never_repeats(step.number, previous, number) }
+  }
+
+  @blocks.push(:step(@steps.size))
+  @steps.push(Step { number, label, wording, line })
 }
 
 pub type Block = paragraph(List<Token>) | fenced(Text) | step(index: Size)
@@ -164,10 +198,7 @@ fn Reader.read_step(edit self, indent: Str, first: Str, line: Int) {
     @at = found + 1
   }
 
-  edit section = @section()
-  number = numbering.next(section.steps.last()?.number else [], depth)
-  section.blocks.push(:step(section.steps.size))
-  section.steps.push(Step { number, label, wording: marks.tokenize(text, line), line })
+  @section().add_step(depth, label, marks.tokenize(text, line), line)
 }
 
 // Returns the depth of a step with this indentation, or none if it fits nowhere. Indentation is

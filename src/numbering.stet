@@ -4,18 +4,26 @@
 pub type Number = List<Int>
 
 // Whether `first` is printed above `second`, in an outline.
-spec fn is_before(first: [Int], second: [Int]) -> Bool {
+pub spec fn is_before(first: [Int], second: [Int]) -> Bool {
   if second.size == 0 { return false }
   if first.size == 0 { return true }
   first[0] < second[0] or (first[0] == second[0] and is_before(first[1..], second[1..]))
+}
+
+// Whether `number` can come straight after `previous`: as its first substep, as the next step in
+// its list, or as the next in a list that it's nested in.
+pub spec fn follows(previous: [Int], number: [Int]) -> Bool {
+  depth = number.size - 1
+  0 <= depth <= previous.size
+    and number[..depth] == previous[..depth]
+    and number[depth] == if depth < previous.size { previous[depth] + 1 } else { 1 }
 }
 
 // Numbers the step that follows `previous`, which is empty for an algorithm's first step. A step at
 // the top has depth 0.
 pub fn next(previous: [Int], depth: Size) -> Number {
   require depth <= previous.size
-  claim result.size == depth + 1 and result[..depth] == previous[..depth]
-  claim result[depth] == if depth < previous.size { previous[depth] + 1 } else { 1 }
+  claim result.size == depth + 1 and follows(previous, result)
   claim is_before(previous, result)
 
   var number = copy previous[..depth]
