@@ -18,6 +18,10 @@ pub type Section {
     numbering.follows(if at == 0 { [] } else { @steps[at - 1].number }, @steps[at].number)
   }
 
+  claim every step in @steps {
+    every position in step.number { position >= 1 }
+  }
+
   // No two steps share a number.
   claim every later in 0..@steps.size, earlier in 0..later {
     numbering.is_before(@steps[earlier].number, @steps[later].number)
@@ -28,6 +32,15 @@ pub type Section {
   claim every at in 0..@steps.size {
     any block in @blocks { block is :step(index) and index == at }
   }
+
+// No two steps of an algorithm look the same in a reference, a warning or a link.
+pub proof fn steps_print_differently(section: Section, earlier: Size, later: Size) {
+  require earlier < later < section.steps.size
+  claim numbering.written(section.steps[earlier].number)
+    != numbering.written(section.steps[later].number)
+
+  numbering.prints_differently(section.steps[earlier].number, section.steps[later].number)
+}
 
 fn Section.add_step(
   edit self,

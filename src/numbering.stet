@@ -1,4 +1,5 @@
 // Step numbers, such as 2.a.iv. They come from the nesting alone, never from what the author typed.
+part proofs/numbering
 
 // A step's position in its own list, after those of the steps that it's nested in. 2.a is [2, 1].
 pub type Number = List<Int>
@@ -41,22 +42,65 @@ pub proof fn never_repeats(first: [Int], second: [Int], third: [Int]) {
   }
 }
 
+// How a whole number is written: that of the step it's in, a dot and its own part.
+pub spec fn written(number: [Int]) -> [u8] {
+  if number.size == 0 { return [] }
+  depth = number.size - 1
+  own = written_part(depth, number[depth])
+  if depth == 0 { own } else { written(number[..depth]) + ['.'] + own }
+}
+
+pub spec fn written_part(depth: Int, position: Int) -> [u8] {
+  match depth % 3 {
+    0 => signed_decimal(position)
+    1 => in_letters(position)
+    else => in_roman(position)
+  }
+}
+
+spec fn in_letters(position: Int) -> [u8] {
+  if position <= 0 {
+    []
+  } else {
+    in_letters((position - 1) / 26) + [u8('a' + (position - 1) % 26)]
+  }
+}
+
+spec fn in_roman(position: Int) -> [u8] {
+  if position < 0 {
+    []
+  } else {
+    repeated_byte('m', position / 1000) + small_romans[position % 1000].bytes
+  }
+}
+
 // The whole number, as a reference prints it: "2.a.iv".
 pub fn full_text(number: [Int]) -> Text {
-  var parts = List<Text>()
-  for depth, position in number { parts.push(part_text(depth, position)) }
-  parts.join(".")
+  claim result.bytes == written(number)
+
+  var text = ""
+  for depth, position in number {
+    invariant text.bytes == written(number[..depth])
+
+    if depth > 0 { text.add(".") }
+    text.add(part_text(depth, position))
+  }
+
+  text
 }
 
 // The last part, which is printed in front of the step: "iv".
 pub fn marker(number: [Int]) -> Text {
   require not number.is_empty()
+  claim result.bytes == written_part(number.size - 1, number[number.size - 1])
 
   depth = number.size - 1
   part_text(depth, number[depth])
 }
 
 fn part_text(depth: Int, position: Int) -> Text {
+  claim result.bytes == written_part(depth, position)
+
   match depth % 3 {
     0 => "{position}"
     1 => letters(position)
@@ -66,8 +110,12 @@ fn part_text(depth: Int, position: Int) -> Text {
 
 // Counts a to z, and then aa, ab and so on.
 fn letters(position: Int) -> Text {
+  claim result.bytes == in_letters(position)
+
   var text = "", left = position
   while left > 0 {
+    invariant in_letters(left) + text.bytes == in_letters(position)
+
     text.insert(0, "{Char(u8('a' + (left - 1) % 26))}")
     left = (left - 1) / 26
   }
@@ -76,7 +124,6 @@ fn letters(position: Int) -> Text {
 }
 
 const roman_digits: List<(Int, Text)> = [
-  (1000, "m"),
   (900, "cm"),
   (500, "d"),
   (400, "cd"),
@@ -91,7 +138,25 @@ const roman_digits: List<(Int, Text)> = [
   (1, "i"),
 ]
 
+// The numerals for 0 to 999. There are few enough for the build to compare them all.
+type SmallRomans = List<Text>
+  where it.size == 1000 and every at, numeral in it {
+    (at == 0 or numeral.size > 0)
+      and (numeral.size == 0 or numeral[0] != 'm')
+      and not numeral.bytes.has('.')
+      and every earlier in 0..at { it[earlier] != numeral }
+  }
+
+const small_romans: SmallRomans = List.filled_by(1000, small_roman)
+
 fn roman(position: Int) -> Text {
+  require position >= 0
+  claim result.bytes == in_roman(position)
+
+  "m".repeat(position / 1000) + small_romans[position % 1000]
+}
+
+fn small_roman(position: Int) -> Text {
   var text = "", left = position
   for (value, digits) in roman_digits {
     text.add(digits.repeat(left / value))
