@@ -4,15 +4,46 @@ import ./marks { Token }
 import ./numbering
 import ./signature { Signature }
 
+// The first section whose heading declares an operation.
+pub spec fn first_declaring(sections: [Section], name: Str) -> Int? {
+  sections.find_where(section => section.signature is some(signature) and signature.name == name)
+}
+
+// The first step that carries a label.
+pub spec fn first_labeled(steps: [Step], label: Str) -> Int? {
+  steps.find_where(step => step.label is some(own) and own == label)
+}
+
+// The positions of the section and the step that a reference in `section` names.
+pub spec fn named_step(sections: [Section], section: Int, reference: Token) -> (Int, Int)? {
+  if reference.kind != :reference { return none }
+  (owner, label) = reference.reference_parts()
+  target = if owner is some(name) { try first_declaring(sections, name) } else { section }
+  (target, try first_labeled((try sections.get(target)).steps, label))
+}
+
 pub type Links {
   pub readonly sections: [Section],
   operations: Map<Text, Size>,
   labels: List<Map<Text, Size>>,  // Each section has its own labels.
 }
+  // The tables give the same answers as a search of the document.
+  claim every name: Text { @operations.get(name) == first_declaring(@sections, name) }
+  claim @labels.size == @sections.size and every at, section in @sections {
+    every label: Text {
+      @labels[at].get(label) == first_labeled(section.steps, label)
+    }
+  }
 
 pub fn Links.new(sections: [Section]) -> Links {
+  claim identical(result.sections, sections)
+
   var operations = Map<Text, Size>()
   for at, section in sections {
+    invariant every name: Text {
+      operations.get(name) == first_declaring(sections[..at], name)
+    }
+
     if section.signature is some(signature) and not operations.has(signature.name) {
       operations[signature.name] = at
     }
@@ -28,9 +59,12 @@ fn label_positions(steps: [Step]) -> Map<Text, Size> {
   }
 
   claim every label, at in result { at < steps.size and steps[at].label == label }
+  claim every label: Text { result.get(label) == first_labeled(steps, label) }
 
   var positions = Map<Text, Size>()
   for at, step in steps {
+    invariant every label: Text { positions.get(label) == first_labeled(steps[..at], label) }
+
     if step.label is some(label) and not positions.has(label) { positions[label] = at }
   }
 
@@ -38,7 +72,11 @@ fn label_positions(steps: [Step]) -> Map<Text, Size> {
 }
 
 // The section that declares an operation.
-pub fn Links.operation(self, name: Str) -> Size? { @operations.get(name) }
+pub fn Links.operation(self, name: Str) -> Size? {
+  claim result == first_declaring(@sections, name)
+
+  @operations.get(name)
+}
 
 pub fn Links.signature(self, section: Size) -> read Signature {
   @sections[section].signature else panic("the section is an algorithm")
@@ -48,6 +86,11 @@ pub fn Links.labeled_step(self, section: Size, label: Str) -> Size? { @labels[se
 
 // The step that a reference in `section` names.
 pub fn Links.referent(self, section: Size, reference: Token) -> Place? {
+  claim match named_step(@sections, section, reference) {
+    some((target, step)) => result is some(place) and place.section == target and place.step == step
+    none => result is none
+  }
+
   (owner, label) = reference.reference_parts()
   target = if owner is some(name) { try @operation(name) } else { section }
   Place { section: target, step: try @labeled_step(target, label) }

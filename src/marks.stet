@@ -46,6 +46,15 @@ pub fn Token.inner_text(self) -> Str {
 // The algorithm that a reference names, if it names one, and the label.
 pub fn Token.reference_parts(self) -> (Str?, Str) {
   require @kind == :reference
+  claim every label: Text {
+    if @text.bytes == "[#" + label.bytes + "]" { result.0 is none and result.1 == label }
+  }
+
+  claim every name: Text, label: Text {
+    if @text.bytes == "[@" + name.bytes + "#" + label.bytes + "]" and not name.bytes.has('#') {
+      result.0 == name and result.1 == label
+    }
+  }
 
   (owner, label) = @inner_text().cut('#')
   (owner.strip_prefix("@"), label else panic("a reference has a #"))

@@ -1,6 +1,6 @@
 // Prints a proposal for a terminal.
-import ./document { Step }
-import ./links { Links, Usage }
+import ./document { Section, Step }
+import ./links { Links, Usage, named_step }
 import ./marks { Token }
 import ./numbering
 
@@ -57,9 +57,27 @@ fn step_text(links: Links, section: Size, step: Step) -> Text {
   lines.join("\n")
 }
 
+// A reference prints the number that its step has now, and an operation loses its mark. All else is
+// printed as it was written, even a reference that leads nowhere.
+spec fn printed(sections: [Section], section: Int, token: Token) -> [u8] {
+  if named_step(sections, section, token) is some((target, step)) {
+    return numbering.written(sections[target].steps[step].number)
+  }
+
+  if token.kind == :operation and token.text.size > 0 {
+    token.text.bytes[1..]
+  } else {
+    token.text.bytes
+  }
+}
+
 pub fn wording(links: Links, section: Size, tokens: [Token]) -> Text {
+  claim result.bytes == tokens.flat_map(token => printed(links.sections, section, token))
+
   var text = ""
-  for token in tokens {
+  for at, token in tokens {
+    invariant text.bytes == tokens[..at].flat_map(each => printed(links.sections, section, each))
+
     if token.kind == :reference and links.referent(section, token) is some(target) {
       text.add(links.step_number(target))
     } else {
