@@ -13,6 +13,8 @@ pub type Section {
   pub readonly blocks: List<Block> = [],
   pub readonly steps: List<Step> = [],
 }
+  claim if @signature is some(declared) { signature.is_read_from(declared, @heading) }
+
   // The steps count up from 1, and skip no number.
   claim every at in 0..@steps.size {
     numbering.follows(if at == 0 { [] } else { @steps[at - 1].number }, @steps[at].number)

@@ -18,10 +18,47 @@ pub fn Signature.expectation(self) -> Text {
   }
 }
 
+spec fn variable_count(tokens: [Token]) -> Int { tokens.count(token => token.kind == :variable) }
+
+spec fn has_variable(tokens: [Token], name: Str) -> Bool {
+  any token in tokens { token.kind == :variable and token.text == name }
+}
+
+spec fn required_size(tokens: [Token]) -> Int {
+  tokens.find_where(token => token.is_symbol("[") or token.is_symbol(".")) else tokens.size
+}
+
+// The variables in `tokens` are the parameters. Those before the first "[" or "..." are required,
+// and without a "..." there can't be more arguments than parameters.
+spec fn has_parameters(signature: Signature, tokens: [Token]) -> Bool {
+  (every name: Text { signature.parameters.has(name) == has_variable(tokens, name) })
+    and signature.fewest == variable_count(tokens[..required_size(tokens)])
+    and if tokens.any(token => token.is_symbol(".")) {
+      signature.most is none
+    } else {
+      signature.most == variable_count(tokens)
+    }
+}
+
+// Whether a signature says what a heading does.
+pub spec fn is_read_from(signature: Signature, heading: [Token]) -> Bool {
+  opaque
+
+  tokens = heading.filter(token => token.kind != :space)
+  tokens.find_where(token => token.is_symbol(")")) is some(close)
+    and close >= 2
+    and tokens[0].kind == :operation
+    and tokens[0].text.size > 0
+    and tokens[0].text.bytes[1..] == signature.name.bytes
+    and has_parameters(signature, tokens[2..close])
+}
+
 pub type BadParameters {}
 
 // Returns none for an ordinary heading, which doesn't begin with an operation and a parenthesis.
 pub fn parse(heading: [Token]) -> Signature? {
+  claim if succeeds and result is some(signature) { is_read_from(signature, heading) }
+
   tokens = heading.filter(token => token.kind != :space)
   [name, open, ..] = tokens else return none
   if name.kind != :operation or not open.is_symbol("(") { return none }
@@ -35,10 +72,22 @@ pub fn size_in(heading: [Token]) -> Size {
 }
 
 fn parse_parameters(name: Str, tokens: [Token]) -> Signature {
+  claim if succeeds { result.name == name and has_parameters(result, tokens) }
+
   var parameters = Set<Text>(), fewest: Size = 0, has_rest = false
   var open_brackets = 0, is_optional = false
   var separator = ""  // The commas and dots since the last parameter.
-  for token in tokens {
+  for at, token in tokens {
+    invariant every parameter: Text {
+      parameters.has(parameter) == has_variable(tokens[..at], parameter)
+    }
+
+    invariant parameters.size == variable_count(tokens[..at])
+    invariant fewest == variable_count(tokens[..min(at, required_size(tokens))])
+    invariant (has_rest or separator.bytes.has('.'))
+      == tokens[..at].any(each => each.is_symbol("."))
+    invariant is_optional == tokens[..at].any(each => each.is_symbol("["))
+
     if token.is_symbol("[") {
       open_brackets += 1
       is_optional = true
