@@ -1,26 +1,121 @@
 // Runs every check on a proposal.
 import ./brackets { Brackets }
-import ./document { Passage, Place }
+import ./document { Passage, Place, Section }
 import ./flow { Flow }
-import ./links { Links }
+import ./links { Links, first_declaring }
 import ./marks { Token }
 import ./paths
 import ./variables
 import ./warnings { Finding, Warning }
 
+// Whether the token at `at` calls `callee` with `given` arguments, which its heading doesn't allow.
+spec fn is_wrong_call(
+  sections: [Section],
+  tokens: [Token],
+  at: Int,
+  callee: Int,
+  given: Int,
+) -> Bool {
+  opaque
+
+  0 <= at < tokens.size - 1
+    and tokens[at].kind == :operation
+    and tokens[at + 1].is_symbol("(")
+    and tokens[at].text.size > 0
+    and first_declaring(sections, tokens[at].text.bytes[1..]) == callee
+    and sections[callee].signature is some(signature)
+    and (given < signature.fewest or (signature.most is some(most) and given > most))
+    and any close in 0..tokens.size {
+      brackets.is_pair(tokens, at + 1, close)
+        and given == brackets.arguments_between(tokens, at + 1, close)
+    }
+}
+
+// Whether a warning gives the line, the operation and the count of a wrong call in `tokens`.
+spec fn fits_call(sections: [Section], tokens: [Token], warning: Warning) -> Bool {
+  opaque
+
+  warning.finding is :wrong_argument_count(callee, given) and any at, token in tokens {
+    warning.line == token.line and is_wrong_call(sections, tokens, at, callee, given)
+  }
+}
+
+// Whether there's such a call in the step that a warning names, or else in its section's prose.
+spec fn has_wrong_call(sections: [Section], warning: Warning) -> Bool {
+  opaque
+
+  section = sections.get(warning.place.section) else return false
+  if warning.place.step is some(index) {
+    return index < section.steps.size and fits_call(sections, section.steps[index].wording, warning)
+  }
+
+  fits_call(sections, section.after_signature(), warning) or any block in section.blocks {
+    block is :paragraph(tokens) and fits_call(sections, tokens, warning)
+  }
+}
+
 // Returns the warnings in the order of their lines.
 pub fn run(links: Links) -> List<Warning> {
+  // A call with too few or too many arguments is reported, and a correct one isn't.
+  claim every warning: Warning {
+    if warning.finding is :wrong_argument_count(_, _) {
+      result.has(warning) == has_wrong_call(links.sections, warning)
+    }
+  }
+
   var found = List<Warning>()
   for at, section in links.sections {
-    for passage in section.passages(at) { found += check_marks(links, passage) }
-    if section.signature is none { continue }
-    graph = flow.build(links, at)
-    found += check_declarations(links, at) + graph.warnings + check_reachability(links, graph)
-    found += variables.check(links, graph)
+    invariant every warning: Warning {
+      if warning.finding is :wrong_argument_count(_, _) {
+        found.has(warning)
+          == (warning.place.section < at and has_wrong_call(links.sections, warning))
+      }
+    }
+
+    found += check_wording(links, at)
+    if section.signature is not none { found += check_algorithm(links, at) }
   }
 
   found.sort_by(warning => warning.line)
   found
+}
+
+fn check_wording(links: Links, at: Size) -> List<Warning> {
+  claim every warning in result { warning.place.section == at }
+  claim every warning: Warning {
+    if warning.finding is :wrong_argument_count(_, _) {
+      result.has(warning)
+        == (warning.place.section == at and has_wrong_call(links.sections, warning))
+    }
+  }
+
+  var found = List<Warning>()
+  passages = links.sections[at].passages(at)
+  for done, passage in passages {
+    invariant every warning in found { warning.place.section == at }
+    invariant every warning: Warning {
+      if warning.finding is :wrong_argument_count(_, _) {
+        found.has(warning) == any each in 0..done {
+          warning.place == passages[each].place
+            and fits_call(links.sections, passages[each].tokens, warning)
+        }
+      }
+    }
+
+    found += check_marks(links, passage)
+  }
+
+  found
+}
+
+fn check_algorithm(links: Links, at: Size) -> List<Warning> {
+  claim every warning in result { warning.finding is not :wrong_argument_count(_, _) }
+
+  graph = flow.build(links, at)
+  check_declarations(links, at)
+    + graph.warnings
+    + check_reachability(links, graph)
+    + variables.check(links, graph)
 }
 
 fn check_declarations(links: Links, at: Size) -> List<Warning> {
@@ -61,14 +156,32 @@ fn check_reachability(links: Links, graph: Flow) -> List<Warning> {
 }
 
 fn check_marks(links: Links, passage: Passage) -> List<Warning> {
+  claim every warning in result { warning.place == passage.place }
+  claim every warning: Warning {
+    if warning.finding is :wrong_argument_count(_, _) {
+      result.has(warning)
+        == (warning.place == passage.place and fits_call(links.sections, passage.tokens, warning))
+    }
+  }
+
   groups = Brackets(passage.tokens)
   var found = List<Warning>()
   for at, token in passage.tokens {
+    invariant every warning: Warning {
+      if warning.finding is :wrong_argument_count(callee, given) {
+        found.has(warning)
+          == (warning.place == passage.place and any each in 0..at {
+            warning.line == passage.tokens[each].line
+              and is_wrong_call(links.sections, passage.tokens, each, callee, given)
+          })
+      }
+    }
+
     finding: Finding = match token.kind {
       :malformed => :malformed_mark(token.text)
       :reference if links.referent(passage.place.section, token) is none =>
         :unknown_label(token.text)
-      :operation => check_operation(links, passage.tokens, groups, at) else continue
+      :operation => check_operation(links, groups, at) else continue
       else => continue
     }
 
@@ -79,7 +192,13 @@ fn check_marks(links: Links, passage: Passage) -> List<Warning> {
 }
 
 // A name is a call only if a parenthesis touches it. Otherwise it's just a mention.
-fn check_operation(links: Links, tokens: [Token], groups: Brackets, at: Size) -> Finding? {
+fn check_operation(links: Links, groups: Brackets, at: Size) -> Finding? {
+  claim every callee: Size, given: Size {
+    (result == :wrong_argument_count(callee, given))
+      == is_wrong_call(links.sections, groups.tokens, at, callee, given)
+  }
+
+  tokens = groups.tokens
   name = tokens[at].operation_name()
   callee = links.operation(name) else return :unknown_operation(name)
   if not (try tokens.get(at + 1)).is_symbol("(") { return none }

@@ -76,13 +76,54 @@ pub data Place { section: Size, step: Size? = none }
 // A run of wording whose marks are checked.
 pub data Passage { place: Place, tokens: [Token] }
 
+pub spec fn Section.after_signature(self) -> [Token] {
+  if @signature is none { return @heading }
+  @heading[(@heading.find_where(token => token.is_symbol(")")) else -1) + 1..]
+}
+
+// Whether `tokens` are a step's wording, or with no step, a paragraph or the rest of the heading.
+pub spec fn Section.has_wording(self, step: Size?, tokens: [Token]) -> Bool {
+  if step is some(index) {
+    return index < @steps.size and tokens == @steps[index].wording
+  }
+
+  tokens == @after_signature()
+    or any block in @blocks { block is :paragraph(own) and own == tokens }
+}
+
 // Lists the section's wording in order, apart from its signature and fenced blocks. `at` is the
 // section's own position.
 pub fn Section.passages(self, at: Size) -> List<Passage> {
+  claim every passage in result {
+    passage.place.section == at and @has_wording(passage.place.step, passage.tokens)
+  }
+
+  // Nothing is left out.
+  claim result.size > 0 and result[0].place.step is none and result[0].tokens == @after_signature()
+  claim every index, step in @steps {
+    any passage in result {
+      passage.place.step == index and passage.tokens == step.wording
+    }
+  }
+
+  claim every block in @blocks {
+    if block is :paragraph(tokens) {
+      any passage in result { passage.place.step is none and passage.tokens == tokens }
+    }
+  }
+
   whole = Place { section: at }
   start = if @signature is none { 0 } else { signature.size_in(@heading) }
   var found: List<Passage> = [Passage { place: whole, tokens: @heading[start..] }]
-  for block in @blocks {
+  for done, block in @blocks {
+    invariant every each in 0..done {
+      if @blocks[each] is :step(index) {
+        index < @steps.size and any passage in found {
+          passage.place.step == index and passage.tokens == @steps[index].wording
+        }
+      }
+    }
+
     match block {
       :paragraph(tokens) => found.push(Passage { place: whole, tokens })
       :step(step) =>

@@ -16,7 +16,14 @@ pub data Flow {
   warnings: List<Warning> = [],  // about clauses that make no sense where they stand
 }
 
+pub spec fn is_about_structure(finding: Finding) -> Bool {
+  finding is :else_without_if | :outside_loop | :jump_without_label | :jump_to_other_algorithm
+}
+
 pub fn build(links: Links, section: Size) -> Flow {
+  claim result.section == section
+  claim every warning in result.warnings { is_about_structure(warning.finding) }
+
   outline = clauses.outline(links.sections[section].steps)
   var step_starts = List<Size>()
   for at, clause in outline {

@@ -5,8 +5,10 @@ import ./numbering
 import ./signature { Signature }
 
 // The first section whose heading declares an operation.
-pub spec fn first_declaring(sections: [Section], name: Str) -> Int? {
-  sections.find_where(section => section.signature is some(signature) and signature.name == name)
+pub spec fn first_declaring(sections: [Section], name: [u8]) -> Int? {
+  sections.find_where(
+    section => section.signature is some(signature) and signature.name.bytes == name
+  )
 }
 
 // The first step that carries a label.
