@@ -54,6 +54,22 @@ spec fn has_wrong_call(sections: [Section], warning: Warning) -> Bool {
   }
 }
 
+// Whether a warning calls a step unreachable, alone or in a run of steps.
+spec fn calls_unreachable(warning: Warning, section: Int, step: Int) -> Bool {
+  warning.finding is :unreachable(last)
+    and warning.place.section == section
+    and warning.place.step is some(first)
+    and first <= step <= (last?.step else first)
+}
+
+// A step is called unreachable exactly when no path leads to its first clause.
+spec fn reports_unreachable(warnings: [Warning], graph: Flow) -> Bool {
+  every step, start in graph.step_starts {
+    (any warning in warnings { calls_unreachable(warning, graph.section, step) })
+      == not paths.has_path(graph.nodes, none, start)
+  }
+}
+
 // Returns the warnings in the order of their lines.
 pub fn run(links: Links) -> List<Warning> {
   // A call with too few or too many arguments is reported, and a correct one isn't.
@@ -63,8 +79,21 @@ pub fn run(links: Links) -> List<Warning> {
     }
   }
 
+  claim every at, section in links.sections {
+    if section.signature is not none {
+      if flow.build(links, at) returns graph { reports_unreachable(result, graph) }
+    }
+  }
+
   var found = List<Warning>()
   for at, section in links.sections {
+    invariant every warning in found { warning.place.section < at }
+    invariant every done in 0..at {
+      if links.sections[done].signature is not none {
+        if flow.build(links, done) returns graph { reports_unreachable(found, graph) }
+      }
+    }
+
     invariant every warning: Warning {
       if warning.finding is :wrong_argument_count(_, _) {
         found.has(warning)
@@ -80,8 +109,19 @@ pub fn run(links: Links) -> List<Warning> {
   found
 }
 
+spec fn is_about_marks(finding: Finding) -> Bool {
+  finding is :malformed_mark(_)
+    | :unknown_label(_)
+    | :unknown_operation(_)
+    | :unclosed_call(_)
+    | :wrong_argument_count(_, _)
+}
+
 fn check_wording(links: Links, at: Size) -> List<Warning> {
-  claim every warning in result { warning.place.section == at }
+  claim every warning in result {
+    warning.place.section == at and is_about_marks(warning.finding)
+  }
+
   claim every warning: Warning {
     if warning.finding is :wrong_argument_count(_, _) {
       result.has(warning)
@@ -92,7 +132,10 @@ fn check_wording(links: Links, at: Size) -> List<Warning> {
   var found = List<Warning>()
   passages = links.sections[at].passages(at)
   for done, passage in passages {
-    invariant every warning in found { warning.place.section == at }
+    invariant every warning in found {
+      warning.place.section == at and is_about_marks(warning.finding)
+    }
+
     invariant every warning: Warning {
       if warning.finding is :wrong_argument_count(_, _) {
         found.has(warning) == any each in 0..done {
@@ -109,7 +152,11 @@ fn check_wording(links: Links, at: Size) -> List<Warning> {
 }
 
 fn check_algorithm(links: Links, at: Size) -> List<Warning> {
-  claim every warning in result { warning.finding is not :wrong_argument_count(_, _) }
+  claim every warning in result {
+    warning.place.section == at and not is_about_marks(warning.finding)
+  }
+
+  claim if flow.build(links, at) returns built { reports_unreachable(result, built) }
 
   graph = flow.build(links, at)
   check_declarations(links, at)
@@ -119,6 +166,11 @@ fn check_algorithm(links: Links, at: Size) -> List<Warning> {
 }
 
 fn check_declarations(links: Links, at: Size) -> List<Warning> {
+  claim every warning in result {
+    warning.place.section == at
+      and warning.finding is :repeated_operation(_) | :repeated_label(_, _)
+  }
+
   section = links.sections[at]
   signature = links.signature(at)
   var found = List<Warning>()
@@ -140,23 +192,46 @@ fn check_declarations(links: Links, at: Size) -> List<Warning> {
 
 // Gives one warning for each run of steps that can't be reached.
 fn check_reachability(links: Links, graph: Flow) -> List<Warning> {
+  claim every warning in result {
+    warning.place.section == graph.section and warning.finding is :unreachable(_)
+  }
+
+  claim reports_unreachable(result, graph)
+
   reached = paths.reached(graph.nodes, none)
-  var found = List<Warning>(), first = 0
-  for run in graph.step_starts.chunks_by(start => reached[start]) {
-    if not reached[run[0]] {
-      last = Place { section: graph.section, step: first + run.size - 1 }
-      finding: Finding = :unreachable(if run.size > 1 { last } else { none })
+  starts = graph.step_starts
+  var found = List<Warning>(), first: Size = 0
+  while first < starts.size {
+    invariant first <= starts.size
+    invariant every step in 0..starts.size {
+      (any warning in found { calls_unreachable(warning, graph.section, step) })
+        == (step < first and not paths.has_path(graph.nodes, none, starts[step]))
+    }
+
+    var end = first
+    while end < starts.size and not reached[starts[end]] {
+      invariant every step in first..end { not paths.has_path(graph.nodes, none, starts[step]) }
+
+      end += 1
+    }
+
+    if end > first {
+      last = Place { section: graph.section, step: end - 1 }
+      finding: Finding = :unreachable(if end - first > 1 { last } else { none })
       found.push(Warning.at_step(links, graph.section, first, finding))
     }
 
-    first += run.size
+    first = max(end, first + 1)
   }
 
   found
 }
 
 fn check_marks(links: Links, passage: Passage) -> List<Warning> {
-  claim every warning in result { warning.place == passage.place }
+  claim every warning in result {
+    warning.place == passage.place and is_about_marks(warning.finding)
+  }
+
   claim every warning: Warning {
     if warning.finding is :wrong_argument_count(_, _) {
       result.has(warning)

@@ -22,7 +22,9 @@ pub spec fn is_about_structure(finding: Finding) -> Bool {
 
 pub fn build(links: Links, section: Size) -> Flow {
   claim result.section == section
-  claim every warning in result.warnings { is_about_structure(warning.finding) }
+  claim every warning in result.warnings {
+    warning.place.section == section and is_about_structure(warning.finding)
+  }
 
   outline = clauses.outline(links.sections[section].steps)
   var step_starts = List<Size>()

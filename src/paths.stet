@@ -23,6 +23,13 @@ spec fn leads_to(nodes: [Node], avoided: Text?, walk: Walk, end: Int) -> Bool {
     }
 }
 
+// Whether any walk does, of any length.
+pub spec fn has_path(nodes: [Node], avoided: Text?, end: Int) -> Bool {
+  opaque
+
+  any walk: Walk { leads_to(nodes, avoided, walk, end) }
+}
+
 // Says for each node whether some path leads to it. If `avoided` names a variable, only the paths
 // that leave it undefined count.
 pub fn reached(nodes: [Node], avoided: Text?) -> List<Bool> {
@@ -42,6 +49,8 @@ pub fn reached(nodes: [Node], avoided: Text?) -> List<Bool> {
       any walk: Walk { leads_to(nodes, avoided, walk, end) }
     }
   }
+
+  claim every end in 0..nodes.size { result[end] == has_path(nodes, avoided, end) }
 
   var seen = List.filled(nodes.size, false), queue: List<Size> = [0], done = 0
   seen[0] = true

@@ -11,6 +11,11 @@ type Use { line: Int, node: Size? }
 
 // Warns once for each variable and step.
 pub fn check(links: Links, graph: Flow) -> List<Warning> {
+  claim every warning in result {
+    warning.place.section == graph.section
+      and warning.finding is :never_defined(_) | :sometimes_undefined(_)
+  }
+
   parameters = links.signature(graph.section).parameters
   defined_somewhere = Set.of(graph.nodes.flat_map(node => node.defines))
   var found = List<Warning>()
