@@ -5,6 +5,7 @@ import ./flow { Flow }
 import ./links { Links, first_declaring }
 import ./marks { Token }
 import ./paths
+import ./signature { Signature }
 import ./variables
 import ./warnings { Finding, Warning }
 
@@ -70,6 +71,12 @@ spec fn reports_unreachable(warnings: [Warning], graph: Flow) -> Bool {
   }
 }
 
+// Whether the warnings about an algorithm's steps are just those that its flow graph calls for.
+spec fn fit_graph(warnings: [Warning], graph: Flow, signature: Signature) -> Bool {
+  reports_unreachable(warnings, graph)
+    and variables.reports_undefined(warnings, graph, signature.parameters)
+}
+
 // Returns the warnings in the order of their lines.
 pub fn run(links: Links) -> List<Warning> {
   // A call with too few or too many arguments is reported, and a correct one isn't.
@@ -80,8 +87,8 @@ pub fn run(links: Links) -> List<Warning> {
   }
 
   claim every at, section in links.sections {
-    if section.signature is not none {
-      if flow.build(links, at) returns graph { reports_unreachable(result, graph) }
+    if section.signature is some(signature) {
+      if flow.build(links, at) returns graph { fit_graph(result, graph, signature) }
     }
   }
 
@@ -89,8 +96,8 @@ pub fn run(links: Links) -> List<Warning> {
   for at, section in links.sections {
     invariant every warning in found { warning.place.section < at }
     invariant every done in 0..at {
-      if links.sections[done].signature is not none {
-        if flow.build(links, done) returns graph { reports_unreachable(found, graph) }
+      if links.sections[done].signature is some(signature) {
+        if flow.build(links, done) returns graph { fit_graph(found, graph, signature) }
       }
     }
 
@@ -156,7 +163,9 @@ fn check_algorithm(links: Links, at: Size) -> List<Warning> {
     warning.place.section == at and not is_about_marks(warning.finding)
   }
 
-  claim if flow.build(links, at) returns built { reports_unreachable(result, built) }
+  claim if links.sections[at].signature is some(signature) {
+    if flow.build(links, at) returns built { fit_graph(result, built, signature) }
+  }
 
   graph = flow.build(links, at)
   check_declarations(links, at)
