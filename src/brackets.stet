@@ -88,6 +88,14 @@ pub fn Brackets.outermost(self, from: Size, to: Size) -> List<Size> {
     result == at_depth(@tokens, depth(@tokens, from - 1) + 1, from, to)
   }
 
+  // Only spaces and the insides of groups are passed over.
+  claim every at in from..(result.first() else to) { @tokens[at].kind == :space }
+  claim every index, start in result {
+    start < (result.get(index + 1) else to) <= to
+      and (@tokens[start].opens_group()
+        or every at in start + 1..(result.get(index + 1) else to) { @tokens[at].kind == :space })
+  }
+
   spec level = depth(@tokens, from - 1) + 1
   var positions = List<Size>(), at = from
   while at < to {
@@ -95,6 +103,20 @@ pub fn Brackets.outermost(self, from: Size, to: Size) -> List<Size> {
       from <= at <= to
         and depth(@tokens, at) == level
         and positions == at_depth(@tokens, level, from, at)
+    }
+
+    invariant every each in from..(positions.first() else at) {
+      each < @tokens.size and @tokens[each].kind == :space
+    }
+
+    invariant every index, start in positions {
+      start < to
+        and start < @tokens.size
+        and start < (positions.get(index + 1) else at)
+        and (@tokens[start].opens_group()
+          or every each in start + 1..(positions.get(index + 1) else at) {
+            each < @tokens.size and @tokens[each].kind == :space
+          })
     }
 
     if @tokens[at].kind != :space { positions.push(at) }

@@ -1,8 +1,8 @@
 // Turns an algorithm's steps into an outline of clauses, each of which does one thing. "If _x_ is
 // 0, return 1" is two clauses, one nested in the other, just as if the Return were a substep.
 import ./document { Step }
-import ./marks { Token }
-import ./phrases { Action, Phrase, Term }
+import ./marks { Token, has_variable }
+import ./phrases { Action, Phrase, Term, any_holds, holds }
 
 pub type Kind =
   | prose
@@ -18,10 +18,36 @@ pub type Kind =
 // `uses` are the variables that have to be defined when the clause is reached.
 pub data Clause { step: Size, depth: Size, kind: Kind, uses: List<Token> = [] }
 
+pub spec fn Clause.defines(self, name: Text) -> Bool {
+  @kind is :action(:define(names)) and names.has(name)
+}
+
+// Whether one of a step's clauses uses or defines a variable.
+pub spec fn accounts_for(clauses: [Clause], step: Int, name: Text) -> Bool {
+  any clause in clauses {
+    clause.step == step and (has_variable(clause.uses, name) or clause.defines(name))
+  }
+}
+
 // Each step has at least one clause, and they begin in the order of the steps.
 pub fn outline(steps: [Step]) -> List<Clause> {
+  // No marked variable is lost, however the step is worded.
+  claim every index, step in steps {
+    every name: Text {
+      if has_variable(step.wording, name) { accounts_for(result, index, name) }
+    }
+  }
+
   var clauses = List<Clause>(), parents = List<Parent>()
   for index, step in steps {
+    invariant every done in 0..index {
+      every name: Text {
+        if has_variable(steps[done].wording, name) {
+          accounts_for(clauses, done, name) or postpones(parents, done, name)
+        }
+      }
+    }
+
     close_parents(edit parents, step.depth(), edit clauses)
     has_substeps = steps.get(index + 1) is some(next) and next.depth() > step.depth()
     var reader = StepReader { step: index, depth: parents.last()?.substep_depth else 0 }
@@ -47,8 +73,29 @@ fn is_followed_by_else(steps: [Step], index: Size) -> Bool {
 // is `postponed` until after them.
 type Parent { substep_depth: Size, postponed: Clause? = none }
 
+spec fn Parent.postpones(self, step: Int, name: Text) -> Bool {
+  @postponed is some(clause) and clause.step == step and clause.defines(name)
+}
+
+spec fn postpones(parents: [Parent], step: Int, name: Text) -> Bool {
+  any parent in parents { parent.postpones(step, name) }
+}
+
 fn close_parents(edit parents: List<Parent>, kept: Size, edit clauses: List<Clause>) {
+  claim parents.size <= kept
+  claim every step: Size, name: Text {
+    if accounts_for(old clauses, step, name) or postpones(old parents, step, name) {
+      accounts_for(clauses, step, name) or postpones(parents, step, name)
+    }
+  }
+
   while parents.size > kept and parents.pop() is some(parent) {
+    invariant every step: Size, name: Text {
+      if accounts_for(old clauses, step, name) or postpones(old parents, step, name) {
+        accounts_for(clauses, step, name) or postpones(parents, step, name)
+      }
+    }
+
     if parent.postponed is some(clause) { clauses.push(clause) }
   }
 }
@@ -59,6 +106,19 @@ type StepReader {
   clauses: List<Clause> = [],
   open_branches: List<Size> = [],      // the depths of the Ifs that an Otherwise could belong to
   is_in_last_condition: Bool = false,  // whether the innermost of those was written last
+}
+  claim every clause in @clauses { clause.step == @step }
+
+// Whether a variable is in one of the clauses so far, or in the terms that are still to be read.
+spec fn StepReader.has(self, name: Text, unread: [Term]) -> Bool {
+  accounts_for(@clauses, @step, name) or holds(unread, name)
+}
+
+// Whether reading some of `terms`, and leaving `unread`, lost none of the variables.
+spec fn StepReader.has_kept(self, before: StepReader, terms: [Term], unread: [Term]) -> Bool {
+  @step == before.step and every name: Text {
+    if before.has(name, terms) { @has(name, unread) }
+  }
 }
 
 fn StepReader.add(edit self, kind: Kind, take uses: List<Token>) {
@@ -92,9 +152,18 @@ fn StepReader.read_step(
   has_substeps: Bool,
   is_followed_by_else: Bool,
 ) {
+  claim @step == old @step and not @clauses.is_empty()
+  claim every name: Text {
+    if any_holds(wording, name) { accounts_for(@clauses, @step, name) }
+  }
+
   step_depth = @depth
   last_alternative = wording.find_last_where(phrase => phrase.is_alternative())
   for at, phrase in wording {
+    invariant @step == old @step and every name: Text {
+      if any_holds(wording[..at], name) { accounts_for(@clauses, @step, name) }
+    }
+
     has_later_alternative = last_alternative is some(last) and at <= last
     is_held_open = is_followed_by_else or wording[0].is_alternative() or has_later_alternative
 
@@ -116,6 +185,8 @@ fn StepReader.read_step(
 }
 
 fn StepReader.read_phrase(edit self, phrase: [Term], owns_substeps: Bool) {
+  claim @has_kept(old self, phrase, [])
+
   var rest = phrase
   if phrases.after_otherwise(phrase) is some(alternative) {
     rest = @read_alternative(alternative)
@@ -124,7 +195,11 @@ fn StepReader.read_phrase(edit self, phrase: [Term], owns_substeps: Bool) {
     rest = @read_alternative(phrase)
   }
 
-  while not rest.is_empty() { rest = @read_clause(rest, owns_substeps) }
+  while not rest.is_empty() {
+    invariant @has_kept(old self, phrase, rest)
+
+    rest = @read_clause(rest, owns_substeps)
+  }
 }
 
 fn StepReader.is_in_branch(self) -> Bool { @open_branches.last() == @depth - 1 }
@@ -132,6 +207,7 @@ fn StepReader.is_in_branch(self) -> Bool { @open_branches.last() == @depth - 1 }
 // This and the methods below return the terms that they didn't read.
 fn StepReader.read_alternative(edit self, terms: [Term]) -> [Term] {
   from terms
+  claim @has_kept(old self, terms, result)
 
   @is_in_last_condition = false
   if @open_branches.pop() is some(depth) {
@@ -154,6 +230,7 @@ fn StepReader.read_alternative(edit self, terms: [Term]) -> [Term] {
 
 fn StepReader.read_clause(edit self, terms: [Term], owns_substeps: Bool) -> [Term] {
   from terms
+  claim @has_kept(old self, terms, result)
 
   if phrases.begins_branch(terms) { return @read_header(:branch, terms) }
   if phrases.begins_for_each(terms) { return @read_for_each(terms) }
@@ -186,6 +263,7 @@ fn StepReader.read_clause(edit self, terms: [Term], owns_substeps: Bool) -> [Ter
 
 fn StepReader.read_header(edit self, kind: Kind, terms: [Term]) -> [Term] {
   from terms
+  claim @has_kept(old self, terms, result)
 
   (header, body) = phrases.cut_header(terms)
   @open(kind, phrases.variables_in(header))
@@ -194,6 +272,7 @@ fn StepReader.read_header(edit self, kind: Kind, terms: [Term]) -> [Term] {
 
 fn StepReader.read_for_each(edit self, terms: [Term]) -> [Term] {
   from terms
+  claim @has_kept(old self, terms, result)
 
   (header, body) = phrases.cut_header(terms)
   parts = phrases.for_each(header)
@@ -205,6 +284,12 @@ fn StepReader.read_for_each(edit self, terms: [Term]) -> [Term] {
 
 // Substeps are the body of the step's last clause. If that has none, they may or may not run.
 fn StepReader.open_for_substeps(edit self) -> Parent {
+  claim every name: Text {
+    if accounts_for(old @clauses, old @step, name) {
+      accounts_for(@clauses, old @step, name) or result.postpones(old @step, name)
+    }
+  }
+
   edit last = @clauses[@clauses.size - 1]
   substep_depth = last.depth + 1
   var postponed: Clause? = none

@@ -13,7 +13,7 @@ pub type Kind =
   | malformed  // the start of a variable or a reference that's never closed
 
 // `text` is exactly what the author wrote.
-pub data Token { kind: Kind, text: Text, line: Int }
+pub data Token { kind: Kind, text: Text, line: Int } where kind != :variable or text.get(0) == '_'
 
 pub fn Token.is_symbol(self, symbol: Str) -> Bool { @kind == :symbol and @text == symbol }
 
@@ -58,6 +58,10 @@ pub fn Token.reference_parts(self) -> (Str?, Str) {
 
   (owner, label) = @inner_text().cut('#')
   (owner.strip_prefix("@"), label else panic("a reference has a #"))
+}
+
+pub spec fn has_variable(tokens: [Token], name: Text) -> Bool {
+  any token in tokens { token.kind == :variable and token.text == name }
 }
 
 pub fn tokenize(source: Str, first_line: Int) -> List<Token> {

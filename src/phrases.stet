@@ -1,17 +1,37 @@
 // Recognizes the stock phrases. Whatever isn't recognized here is prose.
 import unicode
 import ./brackets { Brackets }
-import ./marks { Token }
+import ./marks { Token, has_variable }
 
 // A token, a whole group in brackets or a whole note. `key` is what phrases are matched against.
-pub data Term {
-  key: Text,
+pub type Term {
+  pub readonly key: Text,
   token: Token,
-  variables: List<Token>,
+  pub readonly variables: List<Token>,
   is_names: Bool,  // a variable, or a group with no words, such as (_a_, _b_)
+}
+  // So the words and the punctuation of a stock phrase can be dropped once they're matched.
+  claim @variables.is_empty() or may_hold_variables(@key)
+
+spec fn may_hold_variables(key: Text) -> Bool {
+  key.get(0) == '_' or key is "note" | "(" | "[" | "\{" | "«" | "“"
+}
+
+pub spec fn holds(terms: [Term], name: Text) -> Bool {
+  any term in terms { has_variable(term.variables, name) }
+}
+
+pub spec fn any_holds(phrases: [Phrase], name: Text) -> Bool {
+  any phrase in phrases { holds(phrase.terms, name) }
 }
 
 fn Term.new(tokens: [Token]) -> Term {
+  proved require tokens.size > 0
+    and (may_hold_variables(key_of(tokens[0])) or every token in tokens { token.kind != :variable })
+  claim every name: Text {
+    has_variable(result.variables, name) == has_variable(tokens, name)
+  }
+
   variables = tokens.filter(token => token.kind == :variable)
   is_names =
     not variables.is_empty() and tokens.all(token => token.kind is :variable | :space | :symbol)
@@ -32,10 +52,19 @@ pub data Phrase { terms: List<Term>, follows_full_stop: Bool }
 // Splits a step's wording into phrases: at a full stop, at a semicolon and before ", otherwise".
 // But a Let keeps its other values, each after a semicolon. No other phrase has one.
 pub fn split(wording: [Token]) -> List<Phrase> {
+  claim every name: Text {
+    if has_variable(wording, name) { any_holds(result, name) }
+  }
+
   pieces = split_at_punctuation(wording)
   is_other_value = find_other_values(pieces)
+  spec all = pieces
   var phrases = List<Phrase>()
   for at, piece in take pieces {
+    invariant every name: Text {
+      if any_holds(all[..at], name) { any_holds(phrases, name) }
+    }
+
     if is_other_value[at] {
       semicolon = Token { kind: :symbol, text: ";", line: piece.terms[0].token.line }
       edit terms = phrases[phrases.size - 1].terms
@@ -92,9 +121,19 @@ fn is_value(terms: [Term]) -> Bool {
 }
 
 fn split_at_punctuation(wording: [Token]) -> List<Phrase> {
+  claim every name: Text {
+    if has_variable(wording, name) { any_holds(result, name) }
+  }
+
   positions = Brackets(wording).outermost(0, wording.size)
   var phrases = List<Phrase>(), terms = List<Term>(), follows_full_stop = false
   for index, at in positions {
+    invariant every name: Text {
+      if has_variable(wording[..positions.get(index) else wording.size], name) {
+        any_holds(phrases, name) or holds(terms, name)
+      }
+    }
+
     next = positions.get(index + 1) else wording.size
 
     if begins_note(wording[at], wording.get(next), terms) {
@@ -146,7 +185,15 @@ fn ends_phrase(wording: [Token], at: Size, next: Size) -> Bool {
 // The key of a term, or "" past the end.
 pub fn key_at(terms: [Term], at: Size) -> Str { terms.get(at)?.key else "" }
 
-pub fn variables_in(terms: [Term]) -> List<Token> { terms.flat_map(term => term.variables) }
+pub fn variables_in(terms: [Term]) -> List<Token> {
+  claim every name: Text { has_variable(result, name) == holds(terms, name) }
+
+  terms.flat_map(term => term.variables)
+}
+
+pub spec fn is_tail(tail: [Term], terms: [Term]) -> Bool {
+  tail.size <= terms.size and tail == terms[terms.size - tail.size..]
+}
 
 fn begins(terms: [Term], keys: [Str]) -> Bool {
   keys.size <= terms.size and every at, key in keys { terms[at].key == key }
@@ -160,6 +207,14 @@ fn skipping(terms: [Term], keys: [Str]) -> [Term] {
 
 // If `terms` begin with an action, returns it and the terms whose variables it uses.
 pub fn action(terms: [Term]) -> (Action, [Term])? {
+  claim if result is some((found, operands)) {
+    is_tail(operands, terms) and every name: Text {
+      if holds(terms, name) {
+        holds(operands, name) or (found is :define(names) and names.has(name))
+      }
+    }
+  }
+
   rest = try terms.slice(1, terms.size)
   match terms[0].key {
     "let" => definition(rest)
@@ -177,6 +232,14 @@ pub fn action(terms: [Term]) -> (Action, [Term])? {
 fn is_complete(rest: [Term]) -> Bool { key_at(rest, 0) is "" | "if" | "unless" }
 
 fn definition(terms: [Term]) -> (Action, [Term])? {
+  claim if result is some((found, operands)) {
+    is_tail(operands, terms) and every name: Text {
+      if holds(terms, name) {
+        holds(operands, name) or (found is :define(defined) and defined.has(name))
+      }
+    }
+  }
+
   end = try terms.find_where(term => not is_in_name_list(term))
   names = variables_in(terms[..end]).map(variable => variable.text)
   if names.is_empty() or terms[end].key != "be" { return none }
@@ -260,6 +323,12 @@ pub fn Phrase.is_alternative(self) -> Bool { after_otherwise(@terms) is not none
 
 // If `terms` begin with Else or Otherwise, returns what follows.
 pub fn after_otherwise(terms: [Term]) -> [Term]? {
+  claim if result is some(rest) {
+    every name: Text {
+      if holds(terms, name) { holds(rest, name) }
+    }
+  }
+
   if key_at(terms, 0) is "else" | "otherwise" { skipping(terms[1..], [","]) } else { none }
 }
 
@@ -273,6 +342,11 @@ pub data Joined {
 
 // `terms` are an action or prose, and not the header of a branch or a loop.
 pub fn cut_joined(terms: [Term]) -> Joined {
+  claim is_tail(result.rest, terms)
+  claim every name: Text {
+    if holds(terms, name) { holds(result.own, name) or holds(result.rest, name) }
+  }
+
   is_prose = action(terms) is none
   var is_in_condition = false, is_rest_conditional = false
   for at, term in terms {
@@ -283,7 +357,13 @@ pub fn cut_joined(terms: [Term]) -> Joined {
     is_joint = term.key == "then" or (term.key == "and" and not is_in_condition)
     if is_joint and action(rest) is not none {
       var end = at
-      while end > 0 and terms[end - 1].key is "," | "and" { end -= 1 }
+      while end > 0 and terms[end - 1].key is "," | "and" {
+        invariant 0 <= end <= at
+          and every dropped in end..at + 1 { terms[dropped].variables.is_empty() }
+
+        end -= 1
+      }
+
       return Joined { own: terms[..end], rest, is_rest_conditional }
     }
 
@@ -310,6 +390,10 @@ fn is_aside(condition: [Term]) -> Bool {
 // Splits a branch or a loop into its header and its body. A condition may have commas of its own,
 // so prose can't be told apart from it unless an action is joined on, as in "close _a_ and return".
 pub fn cut_header(terms: [Term]) -> ([Term], [Term]) {
+  claim every name: Text {
+    if holds(terms, name) { holds(result.0, name) or holds(result.1, name) }
+  }
+
   is_repeat_with_condition =
     begins(terms, ["repeat", ","]) and key_at(terms, 2) is "while" | "until"
   start = if is_repeat_with_condition { 3 } else { 1 }
@@ -330,6 +414,10 @@ pub fn cut_header(terms: [Term]) -> ([Term], [Term]) {
 
 // Where a stock phrase first follows a comma, a colon, "then" or "do".
 fn find_stock_body(terms: [Term], start: Size) -> Size? {
+  claim if result is some(found) {
+    start < found <= terms.size and can_end_header(terms[found - 1])
+  }
+
   for at in start..terms.size {
     body = terms[at + 1..]
     if can_end_header(terms[at]) and (begins_header(body) or action(body) is not none) {
@@ -349,6 +437,14 @@ fn can_end_header(term: Term) -> Bool { term.key is "," | ":" | "then" | "do" }
 pub data ForEach { names: List<Text>, outer_uses: List<Token>, inner_uses: List<Token> }
 
 pub fn for_each(header: [Term]) -> ForEach {
+  claim every name: Text {
+    if holds(header, name) {
+      result.names.has(name)
+        or has_variable(result.outer_uses, name)
+        or has_variable(result.inner_uses, name)
+    }
+  }
+
   keyword = header.find_where(ends_loop_names)
     else return ForEach { names: [], outer_uses: variables_in(header), inner_uses: [] }
   start = 1 + (header[..keyword].find_last_where(term => not is_in_name_list(term)) else 0)

@@ -1,5 +1,5 @@
 // An algorithm's heading, such as @Clamp(_x_, _low_ [, _high_]) or @Max(_first_, ..._others_).
-import ./marks { Token }
+import ./marks { Token, has_variable }
 
 // `most` is none if the last parameter takes any number of arguments.
 pub data Signature { name: Text, parameters: Set<Text>, fewest: Size, most: Size? }
@@ -19,10 +19,6 @@ pub fn Signature.expectation(self) -> Text {
 }
 
 spec fn variable_count(tokens: [Token]) -> Int { tokens.count(token => token.kind == :variable) }
-
-spec fn has_variable(tokens: [Token], name: Str) -> Bool {
-  any token in tokens { token.kind == :variable and token.text == name }
-}
 
 spec fn required_size(tokens: [Token]) -> Int {
   tokens.find_where(token => token.is_symbol("[") or token.is_symbol(".")) else tokens.size

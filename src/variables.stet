@@ -2,7 +2,7 @@
 import ./document { Place }
 import ./flow { Flow }
 import ./links { Links }
-import ./marks { Token }
+import ./marks { Token, has_variable }
 import ./paths
 import ./warnings { Finding, Warning }
 
@@ -11,10 +11,6 @@ type Use { line: Int, node: Size? }
 
 pub spec fn is_never_defined(graph: Flow, name: Text) -> Bool {
   every node in graph.nodes { not node.defines.has(name) }
-}
-
-spec fn has_variable(tokens: [Token], name: Text) -> Bool {
-  any token in tokens { token.kind == :variable and token.text == name }
 }
 
 // Whether a clause uses a variable that some path to it leaves undefined, or that nothing defines.
