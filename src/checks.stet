@@ -3,7 +3,7 @@ import ./brackets { Brackets }
 import ./document { Passage, Place, Section }
 import ./flow { Flow }
 import ./links { Links, first_declaring }
-import ./marks { Token }
+import ./marks { Token, has_variable }
 import ./paths
 import ./signature { Signature }
 import ./variables
@@ -77,6 +77,15 @@ spec fn fit_graph(warnings: [Warning], graph: Flow, signature: Signature) -> Boo
     and variables.reports_undefined(warnings, graph, signature.parameters)
 }
 
+// Whether one of a step's clauses defines a variable, or uses it where it has to be defined.
+spec fn is_settled(graph: Flow, step: Int, name: Text) -> Bool {
+  not variables.is_never_defined(graph, name) and any at, clause in graph.clauses {
+    clause.step == step
+      and (clause.defines(name)
+        or (has_variable(clause.uses, name) and not paths.has_path(graph.nodes, name, at)))
+  }
+}
+
 // Returns the warnings in the order of their lines.
 pub fn run(links: Links) -> List<Warning> {
   // A call with too few or too many arguments is reported, and a correct one isn't.
@@ -89,6 +98,24 @@ pub fn run(links: Links) -> List<Warning> {
   claim every at, section in links.sections {
     if section.signature is some(signature) {
       if flow.build(links, at) returns graph { fit_graph(result, graph, signature) }
+    }
+  }
+
+  // No marked variable escapes: it's a parameter, or its step defines it, or every path to one of
+  // the step's clauses does, or the step is warned about it.
+  claim every at, section in links.sections {
+    if section.signature is some(signature) {
+      if flow.build(links, at) returns graph {
+        every index, step in section.steps {
+          every token in step.wording {
+            if token.kind == :variable {
+              signature.parameters.has(token.text)
+                or is_settled(graph, index, token.text)
+                or any warning in result { variables.warns_of(warning, at, index, token.text) }
+            }
+          }
+        }
+      }
     }
   }
 

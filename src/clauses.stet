@@ -29,8 +29,20 @@ pub spec fn accounts_for(clauses: [Clause], step: Int, name: Text) -> Bool {
   }
 }
 
-// Each step has at least one clause, and they begin in the order of the steps.
+// Whether each of `count` steps has at least one clause, and they begin in the order of the steps.
+pub spec fn begin_in_order(clauses: [Clause], count: Int) -> Bool {
+  (every step in 0..count {
+    any clause in clauses { clause.step == step }
+  })
+    and every at, clause in clauses {
+      clause.step < count
+        and (clause.step == 0 or any earlier in 0..at { clauses[earlier].step == clause.step - 1 })
+    }
+}
+
 pub fn outline(steps: [Step]) -> List<Clause> {
+  claim begin_in_order(result, steps.size)
+
   // No marked variable is lost, however the step is worded.
   claim every index, step in steps {
     every name: Text {
@@ -40,6 +52,7 @@ pub fn outline(steps: [Step]) -> List<Clause> {
 
   var clauses = List<Clause>(), parents = List<Parent>()
   for index, step in steps {
+    invariant begin_in_order(clauses, index) and have_begun(parents, index)
     invariant every done in 0..index {
       every name: Text {
         if has_variable(steps[done].wording, name) {
@@ -81,8 +94,20 @@ spec fn postpones(parents: [Parent], step: Int, name: Text) -> Bool {
   any parent in parents { parent.postpones(step, name) }
 }
 
+spec fn have_begun(parents: [Parent], count: Int) -> Bool {
+  every parent in parents {
+    if parent.postponed is some(clause) { clause.step < count }
+  }
+}
+
 fn close_parents(edit parents: List<Parent>, kept: Size, edit clauses: List<Clause>) {
   claim parents.size <= kept
+  claim every count: Size {
+    if begin_in_order(old clauses, count) and have_begun(old parents, count) {
+      begin_in_order(clauses, count) and have_begun(parents, count)
+    }
+  }
+
   claim every step: Size, name: Text {
     if accounts_for(old clauses, step, name) or postpones(old parents, step, name) {
       accounts_for(clauses, step, name) or postpones(parents, step, name)
@@ -90,6 +115,12 @@ fn close_parents(edit parents: List<Parent>, kept: Size, edit clauses: List<Clau
   }
 
   while parents.size > kept and parents.pop() is some(parent) {
+    invariant every count: Size {
+      if begin_in_order(old clauses, count) and have_begun(old parents, count) {
+        begin_in_order(clauses, count) and have_begun(parents, count)
+      }
+    }
+
     invariant every step: Size, name: Text {
       if accounts_for(old clauses, step, name) or postpones(old parents, step, name) {
         accounts_for(clauses, step, name) or postpones(parents, step, name)
@@ -284,6 +315,8 @@ fn StepReader.read_for_each(edit self, terms: [Term]) -> [Term] {
 
 // Substeps are the body of the step's last clause. If that has none, they may or may not run.
 fn StepReader.open_for_substeps(edit self) -> Parent {
+  claim @step == old @step and @clauses.size == old @clauses.size
+  claim if result.postponed is some(clause) { clause.step == @step }
   claim every name: Text {
     if accounts_for(old @clauses, old @step, name) {
       accounts_for(@clauses, old @step, name) or result.postpones(old @step, name)

@@ -1,8 +1,8 @@
 // Works out where control can go from each clause of an algorithm.
 import ./clauses { Clause, Kind }
-import ./document { Place }
+import ./document { Place, Step }
 import ./links { Links }
-import ./marks { Token }
+import ./marks { Token, has_variable }
 import ./paths { Node }
 import ./phrases { Action }
 import ./warnings { Finding, Warning }
@@ -20,8 +20,33 @@ pub spec fn is_about_structure(finding: Finding) -> Bool {
   finding is :else_without_if | :outside_loop | :jump_without_label | :jump_to_other_algorithm
 }
 
+// Whether a graph has every step and every marked variable, and defines just what its clauses do.
+// This says nothing of where its edges lead.
+pub spec fn Flow.is_graph_of(self, steps: [Step]) -> Bool {
+  @step_starts.size == steps.size
+    and (every step, start in @step_starts { is_first_clause(@clauses, step, start) })
+    and (every index, step in steps {
+      every name: Text {
+        if has_variable(step.wording, name) { clauses.accounts_for(@clauses, index, name) }
+      }
+    })
+    and @nodes.size == @clauses.size + 1
+    and every at, node in @nodes {
+      every name: Text {
+        node.defines.has(name) == (at < @clauses.size and @clauses[at].defines(name))
+      }
+    }
+}
+
+spec fn is_first_clause(outline: [Clause], step: Int, at: Int) -> Bool {
+  0 <= at < outline.size
+    and outline[at].step == step
+    and every earlier in 0..at { outline[earlier].step < step }
+}
+
 pub fn build(links: Links, section: Size) -> Flow {
   claim result.section == section
+  claim result.is_graph_of(links.sections[section].steps)
   claim every warning in result.warnings {
     warning.place.section == section and is_about_structure(warning.finding)
   }
@@ -29,11 +54,21 @@ pub fn build(links: Links, section: Size) -> Flow {
   outline = clauses.outline(links.sections[section].steps)
   var step_starts = List<Size>()
   for at, clause in outline {
+    invariant every earlier in 0..at { outline[earlier].step < step_starts.size }
+    invariant every step, start in step_starts { is_first_clause(outline, step, start) }
+
     if clause.step == step_starts.size { step_starts.push(at) }
   }
 
   var flow = Flow { section, clauses: outline, step_starts }
   for at, around in surroundings(outline) {
+    invariant flow.nodes.size == at
+    invariant every done, node in flow.nodes {
+      every name: Text {
+        node.defines.has(name) == (done < outline.size and outline[done].defines(name))
+      }
+    }
+
     next = flow.successors(links, at, around)
     defines: List<Text> = if outline[at].kind is :action(:define(names)) { names } else { [] }
     flow.nodes.push(Node { next, defines })
