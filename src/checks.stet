@@ -88,6 +88,8 @@ spec fn is_settled(graph: Flow, step: Int, name: Text) -> Bool {
 
 // Returns the warnings in the order of their lines.
 pub fn run(links: Links) -> List<Warning> {
+  claim terminates
+
   // A call with too few or too many arguments is reported, and a correct one isn't.
   claim every warning: Warning {
     if warning.finding is :wrong_argument_count(_, _) {

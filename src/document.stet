@@ -145,8 +145,15 @@ pub table Problem   | message: Str {
 pub data Unreadable { line: Int, problem: Problem }
 
 pub fn parse(source: Str) -> List<Section> {
+  claim terminates
+
   var reader = Reader { lines: source.trim_prefix("\u{feff}").lines() }
-  while reader.at < reader.lines.size { reader.read_block() }
+  while reader.at < reader.lines.size {
+    decreases reader.lines.size - reader.at
+
+    reader.read_block()
+  }
+
   reader.sections
 }
 
@@ -193,6 +200,8 @@ fn is_step_marker(marker: Str) -> Bool {
 fn Reader.section(self) -> edit Section { @sections[@sections.size - 1] }
 
 fn Reader.read_block(edit self) {
+  claim @lines.size == old @lines.size and @at > old @at
+
   text = @lines[@at]
   @at += 1
   line = @at

@@ -38,6 +38,7 @@ pub type Links {
   }
 
 pub fn Links.new(sections: [Section]) -> Links {
+  claim terminates
   claim identical(result.sections, sections)
 
   var operations = Map<Text, Size>()

@@ -70,6 +70,8 @@ pub fn tokenize(source: Str, first_line: Int) -> List<Token> {
 
   var tokens = List<Token>(), at = 0, line = first_line, is_quoted = false
   while at < source.size {
+    decreases source.size - at
+
     (found, size) = next_token(source[at..], tokens.last())
     text = source[at..at + size]
     at += size
@@ -108,6 +110,8 @@ fn stray_brackets(tokens: [Token]) -> List<Size> {
 
 // The kind and the size of the token that `rest` begins with.
 fn next_token(rest: Str, previous: read Token?) -> (Kind, Size) {
+  claim rest.is_empty() or result.1 > 0
+
   spaces = prefix_size(rest, c => c.is_space() or c == '\u{a0}')
   if spaces > 0 { return (:space, spaces) }
 

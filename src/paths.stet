@@ -56,6 +56,7 @@ pub fn reached(nodes: [Node], avoided: Text?) -> List<Bool> {
   seen[0] = true
   spec var walks: List<Walk> = [Walk { visits: [0] }]
   while done < queue.size {
+    decreases queue.size - done + seen.count(is_seen => not is_seen)
     invariant seen.size == nodes.size and seen[0] and walks.size == queue.size
     invariant every i, node in queue {
       node < nodes.size and leads_to(nodes, avoided, walks[i], node)

@@ -5,6 +5,8 @@ import ./marks { Token }
 import ./numbering
 
 pub fn render(links: Links) -> Text {
+  claim terminates
+
   usage = links.usage()
   var page = ""
   for at, section in links.sections {

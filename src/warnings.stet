@@ -30,6 +30,8 @@ pub fn Warning.at_step(links: Links, section: Size, step: Size, finding: Finding
 
 // As in "12: Clamp, step 2.a: …".
 pub fn Warning.text(self, links: Links) -> Text {
+  claim terminates
+
   message = @finding.message(links)
   signature = links.sections[@place.section].signature else return "{@line}: {message}"
   if @place.step is none { return "{@line}: {signature.name}: {message}" }

@@ -9,6 +9,8 @@ import ./plain_text
 const style: Html = embed "style.html"
 
 pub fn render(links: Links) -> Text {
+  claim terminates
+
   usage = links.usage()
   var body = List<Html>()
   for at, section in links.sections {
