@@ -27,3 +27,10 @@ test "any text is split into tokens that aren't empty" (source: Text) {
   expect tokens.all(token => not token.text.is_empty())
   expect tokens.map(token => token.text).join("") == source
 }
+
+const neighbors = " \n\t\u{a0}!\"#$%&'()*+,-./:;<=>?@[\\]^\{|}~«»“”‘’–—…×≤→"
+
+test "a variable is found between any two punctuation marks" {
+  before = each(neighbors.char_list())
+  for after in neighbors.chars { expect found("a {before}_x_{after} b", :variable) == "_x_" }
+}

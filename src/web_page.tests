@@ -70,3 +70,12 @@ test "words beside a fence are kept" {
 test "a no-break space before an algorithm's name doesn't repeat the name" {
   expect page_of("# \u{a0}@F()").contains("<span id=\"algorithm-1\">§1 F()</span>")
 }
+
+test "text that looks like an escape is escaped again" {
+  expect page_of("&lt; `&amp;` <").contains("<p>&amp;lt; <code>&amp;amp;</code> &lt;</p>")
+}
+
+test "a heading keeps its level, up to the sixth" {
+  level = each(1..=7)
+  expect page_of("{"#".repeat(level)} A").contains("<h{min(level, 6)}>A</h{min(level, 6)}>")
+}
