@@ -89,6 +89,7 @@ spec fn is_settled(graph: Flow, step: Int, name: Text) -> Bool {
 // Returns the warnings in the order of their lines.
 pub fn run(links: Links) -> List<Warning> {
   claim terminates
+  claim every at in 1..result.size { result[at - 1].line <= result[at].line }
 
   // A call with too few or too many arguments is reported, and a correct one isn't.
   claim every warning: Warning {

@@ -25,10 +25,17 @@ const exit_bad_input: u8 = 2
 const exit_output_lost: u8 = 3
 
 fn report_error(exit_code: u8, message: Str) -> u8 {
+  claim result == exit_code
+
   io.report(exit_code, "steps: {system.unquoted_line(message)}")
 }
 
 fn main() -> u8 {
+  // Each warning is printed, and the exit code is 0 only if there are none.
+  claim every checks.run returned found {
+    io.print_error.calls.size >= found.size and (result != 0 or found.is_empty())
+  }
+
   options = cli.read<Options>("steps") catch e { return cli.report(e) }
   file = options.file?.file()
   name: Text = if file is some(named) { named.text() } else { "<stdin>" }

@@ -109,6 +109,26 @@ test "a proposal with warnings is still printed, and exits with 1" with scenario
   })
 }
 
+test "every kind of fault is printed, in the order of the lines" with scenarios {
+  input = """
+    # @F(_p_)
+    1. If _p_, let _x_ be 1.
+    1. Go home with _x_.
+    1. Return @F().
+    1. Log _y_.
+    """
+  stderr = """
+    <stdin>:3: F, step 2: _x_ isn't defined on every path that leads here
+    <stdin>:4: F, step 3: F takes 1 argument, but is given 0
+    <stdin>:5: F, step 4: this step can never be reached
+    <stdin>:5: F, step 4: _y_ is never defined
+
+    """
+  with_tool(() => {
+    expect run_command("--check", input: input) == CommandResult { exit_code: 1, stderr }
+  })
+}
+
 test "--html prints a page and --check prints nothing, with the same warnings" with scenarios {
   input = "# @F()\n1. Return _x_."
   stderr = "<stdin>:2: F, step 1: _x_ is never defined\n"

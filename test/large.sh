@@ -49,3 +49,10 @@ expect_last_line '
   printf "\n1. Log _p_"; for (n = 0; n < 50000; n++) printf " and if _p_, log it and let _y_ be 1"
   printf "\n1. Let _z_ be 1 if _p_"; for (n = 0; n < 50000; n++) printf "; 2 and if _p_; else 3 if _p_"
   print "\n1. Return _x_ + _z_."' '4. Return _x_ + _z_.'
+
+# 100,000 nested quotes, each with a stray bracket, as one argument.
+expect_last_line '
+  print "# @F(_p_)"
+  printf "1. Log @F("; for (n = 0; n < 100000; n++) printf "“) ("
+  for (n = 0; n < 100000; n++) printf "”"
+  print ")."' 'Used by: §1 F step 1'

@@ -31,5 +31,11 @@ expect_text err '<stdin>:2: F, step 1: _x_ is never defined'
 expect_exit 2 "$PROGRAM" missing
 expect_text err 'no such file or folder'
 
+# Every write to /dev/full fails, on the systems that have one.
+if [ -c /dev/full ]; then
+  expect_exit 3 sh -c '"$PROGRAM" in > /dev/full'
+  expect_text err 'the output is incomplete'
+fi
+
 expect_exit 0 "$PROGRAM" --help
 expect_text out usage
