@@ -77,15 +77,6 @@ spec fn fit_graph(warnings: [Warning], graph: Flow, signature: Signature) -> Boo
     and variables.reports_undefined(warnings, graph, signature.parameters)
 }
 
-// Whether one of a step's clauses defines a variable, or uses it where it has to be defined.
-spec fn is_settled(graph: Flow, step: Int, name: Text) -> Bool {
-  not variables.is_never_defined(graph, name) and any at, clause in graph.clauses {
-    clause.step == step
-      and (clause.defines(name)
-        or (has_variable(clause.uses, name) and not paths.has_path(graph.nodes, name, at)))
-  }
-}
-
 // Returns the warnings in the order of their lines.
 pub fn run(links: Links) -> List<Warning> {
   claim terminates
@@ -98,27 +89,10 @@ pub fn run(links: Links) -> List<Warning> {
     }
   }
 
+  // Unreachable steps and undefined variables are reported, and no others are.
   claim every at, section in links.sections {
     if section.signature is some(signature) {
       if flow.build(links, at) returns graph { fit_graph(result, graph, signature) }
-    }
-  }
-
-  // No marked variable escapes: it's a parameter, or its step defines it, or every path to one of
-  // the step's clauses does, or the step is warned about it.
-  claim every at, section in links.sections {
-    if section.signature is some(signature) {
-      if flow.build(links, at) returns graph {
-        every index, step in section.steps {
-          every token in step.wording {
-            if token.kind == :variable {
-              signature.parameters.has(token.text)
-                or is_settled(graph, index, token.text)
-                or any warning in result { variables.warns_of(warning, at, index, token.text) }
-            }
-          }
-        }
-      }
     }
   }
 
@@ -144,6 +118,33 @@ pub fn run(links: Links) -> List<Warning> {
 
   found.sort_by(warning => warning.line)
   found
+}
+
+// Whether one of a step's clauses defines a variable, or uses it where it has to be defined.
+spec fn is_settled(graph: Flow, step: Int, name: Text) -> Bool {
+  not variables.is_never_defined(graph, name) and any at, clause in graph.clauses {
+    clause.step == step
+      and (clause.defines(name)
+        or (has_variable(clause.uses, name) and not paths.has_path(graph.nodes, name, at)))
+  }
+}
+
+// No marked variable escapes `run`. It's a parameter, or its step defines it, or every path to its
+// use does, or its step is warned about it.
+pub proof fn no_variable_escapes(links: Links, at: Size, index: Size, token: Token) {
+  require at < links.sections.size and index < links.sections[at].steps.size
+  require token.kind == :variable and links.sections[at].steps[index].wording.has(token)
+  claim if links.sections[at].signature is some(signature) {
+    if flow.build(links, at) returns graph {
+      if run(links) returns found {
+        signature.parameters.has(token.text)
+          or is_settled(graph, index, token.text)
+          or any warning in found { variables.warns_of(warning, at, index, token.text) }
+      }
+    }
+  }
+
+  prove has_variable(links.sections[at].steps[index].wording, token.text)
 }
 
 spec fn is_about_marks(finding: Finding) -> Bool {
