@@ -149,9 +149,6 @@ pub fn Brackets.argument_count(self, open: Size) -> Size? {
   claim result is none or any close in 0..@tokens.size { is_pair(@tokens, open, close) }
 
   closer = try @closers[open]
-  prove every close in 0..@tokens.size {
-    if is_pair(@tokens, open, close) { close == closer }
-  }
 
   inside = @outermost(open + 1, closer)
   var count: Size = 0, is_in_argument = false

@@ -170,10 +170,6 @@ fn check_wording(links: Links, at: Size) -> List<Warning> {
   var found = List<Warning>()
   passages = links.sections[at].passages(at)
   for done, passage in passages {
-    invariant every warning in found {
-      warning.place.section == at and is_about_marks(warning.finding)
-    }
-
     invariant every warning: Warning {
       if warning.finding is :wrong_argument_count(_, _) {
         found.has(warning) == any each in 0..done {

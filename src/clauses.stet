@@ -115,18 +115,6 @@ fn close_parents(edit parents: List<Parent>, kept: Size, edit clauses: List<Clau
   }
 
   while parents.size > kept and parents.pop() is some(parent) {
-    invariant every count: Size {
-      if begin_in_order(old clauses, count) and have_begun(old parents, count) {
-        begin_in_order(clauses, count) and have_begun(parents, count)
-      }
-    }
-
-    invariant every step: Size, name: Text {
-      if accounts_for(old clauses, step, name) or postpones(old parents, step, name) {
-        accounts_for(clauses, step, name) or postpones(parents, step, name)
-      }
-    }
-
     if parent.postponed is some(clause) { clauses.push(clause) }
   }
 }

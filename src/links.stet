@@ -43,10 +43,6 @@ pub fn Links.new(sections: [Section]) -> Links {
 
   var operations = Map<Text, Size>()
   for at, section in sections {
-    invariant every name: Text {
-      operations.get(name) == first_declaring(sections[..at], name)
-    }
-
     if section.signature is some(signature) and not operations.has(signature.name) {
       operations[signature.name] = at
     }
@@ -66,8 +62,6 @@ fn label_positions(steps: [Step]) -> Map<Text, Size> {
 
   var positions = Map<Text, Size>()
   for at, step in steps {
-    invariant every label: Text { positions.get(label) == first_labeled(steps[..at], label) }
-
     if step.label is some(label) and not positions.has(label) { positions[label] = at }
   }
 

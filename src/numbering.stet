@@ -80,8 +80,6 @@ pub fn full_text(number: [Int]) -> Text {
 
   var text = ""
   for depth, position in number {
-    invariant text.bytes == written(number[..depth])
-
     if depth > 0 { text.add(".") }
     text.add(part_text(depth, position))
   }

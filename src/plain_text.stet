@@ -77,9 +77,7 @@ pub fn wording(links: Links, section: Size, tokens: [Token]) -> Text {
   claim result.bytes == tokens.flat_map(token => printed(links.sections, section, token))
 
   var text = ""
-  for at, token in tokens {
-    invariant text.bytes == tokens[..at].flat_map(each => printed(links.sections, section, each))
-
+  for token in tokens {
     if token.kind == :reference and links.referent(section, token) is some(target) {
       text.add(links.step_number(target))
     } else {

@@ -117,10 +117,6 @@ fn warn_once_each(graph: Flow, uses: [Use], finding: Finding) -> List<Warning> {
 
   var found = List<Warning>(), warned = Set<Size?>()
   for done, use in uses {
-    invariant every step: Size? {
-      warned.has(step) == any warning in found { warning.place.step == step }
-    }
-
     invariant every step: Size {
       warned.has(step) == any each in 0..done {
         uses[each].node is some(at) and at < graph.clauses.size and graph.clauses[at].step == step
@@ -155,8 +151,6 @@ fn uses_by_name(links: Links, graph: Flow) -> Map<Text, List<Use>> {
 
   var uses = Map<Text, List<Use>>()
   for passage in links.sections[graph.section].passages(graph.section) {
-    invariant every name: Text { lists_uses(uses_of(uses, name), graph, name, 0) }
-
     if passage.place.step is none { add_uses(edit uses, passage.tokens, none) }
   }
 

@@ -16,6 +16,8 @@ pub proof fn prints_differently(first: [Int], second: [Int]) {
     depth = first.size - 1
     if first[depth] != second[depth] { parts_differ(depth, first[depth], second[depth]) }
     if first[..depth] != second[..depth] { prints_differently(first[..depth], second[..depth]) }
+
+    // No part has a dot, so the last dot separates a step's own part from its parent's number.
     if depth > 0 {
       last_dot_splits(
         written(first[..depth]),
@@ -33,6 +35,7 @@ proof fn last_dot_splits(head: [u8], tail: [u8], other_head: [u8], other_tail: [
     head == other_head and tail == other_tail
   }
 
+  // Were one head shorter, the other's dot would fall in its tail.
   prove (head + ['.'] + tail)[head.size] == '.'
   prove (other_head + ['.'] + other_tail)[other_head.size] == '.'
 }
@@ -54,35 +57,20 @@ proof fn dots_give_depth(number: [Int]) {
 proof fn part_is_plain(depth: Int, position: Int) {
   require position >= 1
   claim written_part(depth, position).size > 0 and not written_part(depth, position).has('.')
-
-  letters_are_plain(position)
 }
 
 proof fn parts_differ(depth: Int, first: Int, second: Int) {
   require first >= 1 and second >= 1 and first != second
   claim written_part(depth, first) != written_part(depth, second)
 
-  distinct_ints_print_differently(first, second)
-  letters_differ(first, second)
   romans_differ(first, second)
-}
-
-proof fn letters_are_plain(position: Int) { claim not in_letters(position).has('.') }
-
-proof fn letters_differ(first: Int, second: Int) {
-  require first >= 0 and second >= 0 and first != second
-  claim in_letters(first) != in_letters(second)
-  decreases first
-
-  if first > 0 and second > 0 and (first - 1) / 26 != (second - 1) / 26 {
-    letters_differ((first - 1) / 26, (second - 1) / 26)
-  }
 }
 
 proof fn romans_differ(first: Int, second: Int) {
   require first >= 0 and second >= 0 and first != second
   claim in_roman(first) != in_roman(second)
 
+  // No small numeral begins with "m", so the number of thousands can be read off.
   thousands = min(first, second) / 1000
   prove if first / 1000 != second / 1000 { in_roman(max(first, second))[thousands] == 'm' }
 }
