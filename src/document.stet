@@ -14,6 +14,7 @@ pub type Section {
   pub readonly steps: List<Step> = [],
 }
   claim if @signature is some(declared) { signature.is_read_from(declared, @heading) }
+  claim @signature is not none or @steps.is_empty()
 
   // The steps count up from 1, and skip no number.
   claim every at in 0..@steps.size {
@@ -51,6 +52,8 @@ fn Section.add_step(
   take wording: List<Token>,
   line: Int,
 ) {
+  require @signature is not none
+
   previous: [Int] = @steps.last()?.number else []
   number = numbering.next(previous, depth)
   prove every step in @steps {

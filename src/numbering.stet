@@ -171,6 +171,7 @@ expect full_text([2, 1, 4, 10, 2]) == "2.a.iv.10.b"
 expect marker([2, 1, 4]) == "iv"
 expect [1, 26, 27, 52, 702, 703].map(n => letters(n)).join(" ") == "a z aa az zz aaa"
 expect [9, 14, 49, 1994, 4000].map(n => roman(n)).join(" ") == "ix xiv xlix mcmxciv mmmm"
+expect [444, 888, 999].map(n => roman(n)).join(" ") == "cdxliv dccclxxxviii cmxcix"
 
 test "no two positions in a list look the same" {
   depth = each(0..3)
