@@ -52,15 +52,7 @@ pub fn build(links: Links, section: Size) -> Flow {
   }
 
   outline = clauses.outline(links.sections[section].steps)
-  var step_starts = List<Size>()
-  for at, clause in outline {
-    invariant every earlier in 0..at { outline[earlier].step < step_starts.size }
-    invariant every step, start in step_starts { is_first_clause(outline, step, start) }
-
-    if clause.step == step_starts.size { step_starts.push(at) }
-  }
-
-  var flow = Flow { section, clauses: outline, step_starts }
+  var flow = Flow { section, clauses: outline, step_starts: first_clauses(outline) }
   for at, around in surroundings(outline) {
     invariant flow.nodes.size == at
     invariant every done, node in flow.nodes {
@@ -76,6 +68,29 @@ pub fn build(links: Links, section: Size) -> Flow {
 
   flow.nodes.push(Node {})
   flow
+}
+
+fn first_clauses(outline: [Clause]) -> List<Size> {
+  claim every count: Size {
+    if clauses.begin_in_order(outline, count) {
+      result.size == count and every step, start in result { is_first_clause(outline, step, start) }
+    }
+  }
+
+  var step_starts = List<Size>()
+  for at, clause in outline {
+    invariant every count: Size {
+      if clauses.begin_in_order(outline, count) {
+        step_starts.size <= count
+          and (every earlier in 0..at { outline[earlier].step < step_starts.size })
+          and every step, start in step_starts { is_first_clause(outline, step, start) }
+      }
+    }
+
+    if clause.step == step_starts.size { step_starts.push(at) }
+  }
+
+  step_starts
 }
 
 fn Flow.successors(edit self, links: Links, at: Size, around: Surroundings) -> List<Size> {

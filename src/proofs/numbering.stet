@@ -9,7 +9,8 @@ pub proof fn prints_differently(first: [Int], second: [Int]) {
   decreases first.size
 
   if first.size > 0 { part_is_plain(first.size - 1, first[first.size - 1]) }
-  if second.size > 0 { part_is_plain(second.size - 1, second[second.size - 1]) }
+
+  // Numbers at different depths have different counts of dots.
   dots_give_depth(first)
   dots_give_depth(second)
   if first.size == second.size and first.size > 0 {
@@ -37,7 +38,6 @@ proof fn last_dot_splits(head: [u8], tail: [u8], other_head: [u8], other_tail: [
 
   // Were one head shorter, the other's dot would fall in its tail.
   prove (head + ['.'] + tail)[head.size] == '.'
-  prove (other_head + ['.'] + other_tail)[other_head.size] == '.'
 }
 
 proof fn dots_give_depth(number: [Int]) {
@@ -63,6 +63,7 @@ proof fn parts_differ(depth: Int, first: Int, second: Int) {
   require first >= 1 and second >= 1 and first != second
   claim written_part(depth, first) != written_part(depth, second)
 
+  // Digits and letters need no help.
   romans_differ(first, second)
 }
 
