@@ -263,3 +263,13 @@ test "wording that only seems to join on a return doesn't end the algorithm" {
 test "a loop's variable is defined in the prose that follows its header" {
   expect about("1. For each _x_ of _p_{each(",", ":", " do")} log _x_.") == []
 }
+
+test "an abbreviation in a condition doesn't end its branch" {
+  expect about("1. If _p_ is small, i.e. _p_ < 3, then let _x_ be 1.\n1. Return _x_.")
+    == ["2: _x_ isn't defined on every path that leads here"]
+  expect about("1. If _p_ is small, e.g. 0, then return.\n1. Wait.") == []
+}
+
+test "a stock phrase in lower case can begin a sentence" {
+  expect about("1. let _x_ be 1. return _x_.\n1. wait.") == ["2: this step can never be reached"]
+}
