@@ -102,3 +102,51 @@ test "a condition that comes last ends with its action, but an Else still finds 
   expect shape("1. Return if _a_. NOTE: That's rare.\n1. Else, break.")
     == "branch_a_ >leave otherwise >break_loop"
 }
+
+// Each of these is a whole sentence, with any Else of its own. Each $ ends a value or a condition.
+const sentences: List<Text> = [
+  "Let _x_ be _a_$",
+  "Let _x_ be 1 if _a_$; otherwise _b_",
+  "Throw an error unless _a_$",
+  "If _a_$, return _b_",
+  "If _a_$, then let _x_ be _b_",
+  "Unless _a_$, log it and break",
+  "If _a_$, let _x_ be 1; otherwise, let _y_ be _b_",
+  "If _a_$, wait. Otherwise, continue",
+  "If _a_$, wait. Let _x_ be 1. Else if _b_, wait. Let _y_ be 1. Else, go to step [#a]",
+  "Return if _a_$. That's rare. Otherwise, let _x_ be _b_",
+  "Log it if _a_$; otherwise, let _x_ be _b_",
+  "While _a_$, let _x_ be _b_",
+  "For each _y_ of _a_$, if _y_, break; else, log _b_",
+]
+
+test "a sentence means the same with a remark that has dots in it" {
+  sentence = each(sentences)
+  remark = each(
+    ", e.g. 0",
+    ", e.g. Infinity",
+    ", E.g. *true*",
+    ", i.e., 0",
+    ", i.e. `null`",
+    ", cf. @G",
+    " vs. NaN",
+    " or approx. 3",
+    " in 1 ... 5",
+    " in 1.. 5",
+    " or 1.5",
+    " or 1, 2, etc. (see below)",
+    " or the max. size",
+  )
+  expect shape("1. {sentence.replace("$", remark)}.") == shape("1. {sentence.replace("$", "")}.")
+}
+
+test "a full stop ends a sentence, whatever the case of the stock phrase after it" {
+  first = each("Wait", "If _c_, wait", "Let _z_ be 1", "Let _z_ be _c_", "While _c_, log (it)")
+  second = each("Let _x_ be _a_", "If _a_, break", "Return", "Go to step [#a]", "While _a_, wait")
+  expect shape("1. {first}. {each(second, second.lower_ascii())}.")
+    == shape("1. {first}.\n1. {second}.")
+}
+
+test "a capital begins a sentence after a list that trails off" {
+  expect shape("1. If _a_, log 1, 2, {each("etc.", "...")} Return.") == "branch_a_ leave"
+}
