@@ -4,6 +4,7 @@ fn shape(source: Str) -> Text {
   parts = outline(steps).map(clause => {
     kind = match clause.kind {
       :action(:define(names)) => "let:{names.join("")}"
+      :action(:jump(some(target))) => "jump:{target.text}"
       :action(action) => "{action}"
       else => "{clause.kind}"
     }

@@ -142,7 +142,7 @@ fn split_at_punctuation(wording: [Token]) -> List<Phrase> {
       break
     }
 
-    if ends_phrase(wording, at, next) {
+    if ends_phrase(wording, at, next, terms) {
       if not terms.is_empty() {
         phrases.push(Phrase { terms: replace(edit terms, []), follows_full_stop })
       }
@@ -171,16 +171,31 @@ fn begins_note(word: Token, following: read Token?, before: [Term]) -> Bool {
 }
 
 // `next` is the position of the term that follows the one at `at`.
-fn ends_phrase(wording: [Token], at: Size, next: Size) -> Bool {
+fn ends_phrase(wording: [Token], at: Size, next: Size, before: [Term]) -> Bool {
   mark = wording[at]
   if mark.is_symbol(";") { return true }
   following = wording.get(next) else return mark.is_symbol(".")
   if mark.is_symbol(",") { return key_of(following) is "otherwise" | "else" }
 
-  // The dots in "_r_.[[Key]]" and "i.e. return" don't end a sentence.
-  is_lowercase = following.text.char_list().first() is some(first) and unicode.is_lower(first)
-  mark.is_symbol(".") and next > at + 1 and not is_lowercase
+  // A dot with no space after it, as in "_r_.[[Key]]", never ends a sentence.
+  mark.is_symbol(".") and next > at + 1 and is_full_stop(before, following)
 }
+
+// Whether a dot that has a space after it ends a sentence.
+fn is_full_stop(before: [Term], following: Token) -> Bool {
+  first = following.text.char_list().first() else panic("a token has a character")
+  match before.last_items(3).map(term => term.key) {
+    ["e", ".", "g"] | ["i", ".", "e"] | [.., "cf" | "vs" | "viz" | "resp" | "approx"] => false
+    [.., "etc" | "."] => unicode.is_upper(first)
+    // Any other abbreviation is known by the prose after it, as in "the max. size".
+    else => not unicode.is_lower(first) or stock_openers.has(following.text)
+  }
+}
+
+const stock_openers: List<Text> = [
+  "let", "if", "unless", "else", "otherwise", "for", "while", "repeat", "return", "throw", "go",
+  "jump", "break", "continue",
+]
 
 // The key of a term, or "" past the end.
 pub fn key_at(terms: [Term], at: Size) -> Str { terms.get(at)?.key else "" }
