@@ -273,3 +273,10 @@ test "an abbreviation in a condition doesn't end its branch" {
 test "a stock phrase in lower case can begin a sentence" {
   expect about("1. let _x_ be 1. return _x_.\n1. wait.") == ["2: this step can never be reached"]
 }
+
+test "the Else of a later If doesn't hold an earlier branch or loop open" {
+  expect about("1. If _p_, let _x_ be 1. If _p_ is 2, return _x_; otherwise, return 0.\n1. Wait.")
+    == ["1: _x_ isn't defined on every path that leads here", "2: this step can never be reached"]
+  expect about("1. While _p_, wait. If _p_, let _x_ be 1.\n1. Else, let _x_ be 2.\n1. Return _x_.")
+    == []
+}
