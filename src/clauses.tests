@@ -151,3 +151,16 @@ test "a full stop ends a sentence, whatever the case of the stock phrase after i
 test "a capital begins a sentence after a list that trails off" {
   expect shape("1. If _a_, log 1, 2, {each("etc.", "...")} Return.") == "branch_a_ leave"
 }
+
+test "whole sentences mean the same in one step as in a step each" {
+  (first, second, third) = (each(sentences), each(sentences), each(sentences))
+  expect shape("1. {first}. {second}. {third}.".replace("$", ""))
+    == shape("1. {first}.\n1. {second}.\n1. {third}.".replace("$", ""))
+}
+
+test "an Else step finds the If that ends the step above, past sentences that are finished" {
+  first = each(sentences.filter(text => text.ends_with("_b_") and not text.starts_with("If")))
+  rest = "If _c_, wait.\n1. Else, break."
+  expect shape("1. {first}. {rest}".replace("$", ""))
+    == shape("1. {first}.\n1. {rest}".replace("$", ""))
+}
