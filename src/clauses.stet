@@ -163,8 +163,38 @@ fn StepReader.has_left(self) -> Bool {
   last.depth == @depth and last.kind is :action(action) and action is not :define(_)
 }
 
+// Says for each phrase whether an Else, there or later in the step, needs an If from before it.
+fn find_unmatched_elses(wording: [Phrase]) -> List<Bool> {
+  var found = List.filled(wording.size, false), unmatched = 0, is_else_next = false
+  for at, phrase in reverse wording {
+    if unmatched > 0 {
+      unmatched -= min(count_open_ifs(phrase, wording[at + 1], is_else_next), unmatched)
+    }
+
+    if phrase.is_alternative() { unmatched += 1 }
+    is_else_next = phrase.is_alternative() or (is_else_next and phrases.is_all_prose(phrase.terms))
+    found[at] = unmatched > 0
+  }
+
+  found
+}
+
+// How many Elses a phrase has Ifs for. `is_else_next` says that only prose stands before the first.
+fn count_open_ifs(phrase: Phrase, next: Phrase, is_else_next: Bool) -> Size {
+  if phrases.is_all_prose(phrase.terms) and not phrase.is_alternative() {
+    // A condition in prose takes only the Else of its own sentence.
+    has_own_else = next.is_alternative() and not next.follows_full_stop
+    return if has_own_else and phrases.has_open_condition(phrase.terms) { 1 } else { 0 }
+  }
+
+  var alone = StepReader { step: 0, depth: 0 }
+  alone.read_phrase(phrase.terms, false)
+  if not is_else_next { alone.close_last_condition() }
+  alone.open_branches.size
+}
+
 // A branch or a loop ends with its sentence, unless an Else shows that it goes on: one that's still
-// to come, or one that begins the step.
+// to come for an If that's open, or one that begins the step.
 fn StepReader.read_step(
   edit self,
   wording: [Phrase],
@@ -177,21 +207,21 @@ fn StepReader.read_step(
   }
 
   step_depth = @depth
-  last_alternative = wording.find_last_where(phrase => phrase.is_alternative())
+  has_unmatched_else = find_unmatched_elses(wording)
   for at, phrase in wording {
     invariant @step == old @step and every name: Text {
       if any_holds(wording[..at], name) { accounts_for(@clauses, @step, name) }
     }
 
-    has_later_alternative = last_alternative is some(last) and at <= last
-    is_held_open = is_followed_by_else or wording[0].is_alternative() or has_later_alternative
-
     // Only prose can stand between a condition that comes last and its own Else.
-    awaits_else = has_later_alternative or (is_followed_by_else and @depth == step_depth + 1)
+    awaits_else = has_unmatched_else[at] or (is_followed_by_else and @depth == step_depth + 1)
     if not (awaits_else and (phrase.is_alternative() or phrases.is_all_prose(phrase.terms))) {
       @close_last_condition()
     }
 
+    is_held_open = wording[0].is_alternative()
+      or (has_unmatched_else[at] and not @open_branches.is_empty())
+      or (is_followed_by_else and @open_branches.first() == step_depth)
     if phrase.follows_full_stop and not is_held_open {
       @depth = step_depth
       @open_branches.clear()

@@ -20,7 +20,6 @@ test "a branch means the same on one line as on several" {
     "1. If _a_, then\n  1. Return _b_.\n1. Else if _c_,\n  1. Let _x_ be 1.\n1. Else,\n  1. Break.",
     "1. If _a_, return _b_.\n1. Otherwise, if _c_, let _x_ be 1.\n1. Otherwise, break.",
     "1. If _a_, return _b_; else if _c_, let _x_ be 1, otherwise break.",
-    "1. If _a_, return _b_. If _c_, let _x_ be 1. Otherwise, break.",
   )
   expect shape(source) == "branch_a_ >leave_b_ other_branch_c_ >let:_x_ otherwise >break_loop"
 }
@@ -53,6 +52,10 @@ test "a full stop ends a branch or a loop, unless an Else holds it open" {
   expect shape("1. Let _x_ be 1 if _a_. Return _x_.") == "branch_a_ >let:_x_ leave_x_"
   expect shape("1. While _a_, if _b_, return. Break.")
     == "counted_loop_a_ >branch_b_ >>leave break_loop"
+  expect shape("1. If _a_, return _b_. If _c_, let _x_ be 1. Otherwise, break.")
+    == "branch_a_ >leave_b_ branch_c_ >let:_x_ otherwise >break_loop"
+  expect shape("1. If _a_, wait. Close it if _b_. Otherwise, break.")
+    == "branch_a_ >prose_b_ otherwise >break_loop"
   expect shape("1. If _a_, wait. Return. Otherwise, wait. Break.")
     == "branch_a_ >leave otherwise break_loop"
   expect shape("1. If _a_, wait. Return.\n1. Else, wait. Break.")

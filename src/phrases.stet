@@ -94,7 +94,7 @@ fn find_other_values(pieces: [Phrase]) -> List<Bool> {
         unmarked = at + 1
       }
 
-      if not value.rest.is_empty() or open_condition(value.own) is none { break }
+      if not value.rest.is_empty() or not has_open_condition(value.own) { break }
     }
   }
 
@@ -111,7 +111,7 @@ fn ends_with_unfinished_choice(piece: [Term]) -> Bool {
     last = rest
   }
 
-  action(last) is some((:define(_), _)) and open_condition(last) is not none
+  action(last) is some((:define(_), _)) and has_open_condition(last)
 }
 
 // An "otherwise:" or an "otherwise, do" that leads to substeps or a stock phrase has no value.
@@ -284,6 +284,8 @@ pub fn is_conditional(action: Action, terms: [Term]) -> Bool {
   is_choice = any at in 0..condition { begins(terms[at..], [",", "or"]) }
   not (is_choice and action is :define(_) | :leave)
 }
+
+pub fn has_open_condition(terms: [Term]) -> Bool { open_condition(terms) is not none }
 
 // Where the first condition begins. It's none if the wording also says what happens when that's
 // false, as "0 if _x_ is empty, and 1 otherwise" does, or a Let with other values.
