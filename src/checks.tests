@@ -280,3 +280,9 @@ test "the Else of a later If doesn't hold an earlier branch or loop open" {
   expect about("1. While _p_, wait. If _p_, let _x_ be 1.\n1. Else, let _x_ be 2.\n1. Return _x_.")
     == []
 }
+
+test "a stock phrase counts after an Else and a colon or a remark" {
+  expect about("1. If _p_, let _x_ be 1.\n1. Otherwise: let _x_ be 2.\n1. Return _x_.") == []
+  expect about("1. If _p_, return 1.\n1. Otherwise (it's odd), return 2.\n1. Wait.")
+    == ["3: this step can never be reached"]
+}
