@@ -167,3 +167,12 @@ test "an Else step finds the If that ends the step above, past sentences that ar
   expect shape("1. {first}. {rest}".replace("$", ""))
     == shape("1. {first}.\n1. {rest}".replace("$", ""))
 }
+
+test "an Else leads to the same stock phrase, however it's set off" {
+  before = each("If _c_, wait.\n1. ", "If _c_, wait; ", "Let _z_ be 1 if _c_; ", "Wait if _c_. ")
+  lead = each("", ":", ", do:", " (it's odd)", " (it's odd),", ", (odd; rare):", " (_r_ is odd),")
+  body = each(sentences.filter(text => not text.starts_with("Log"))).replace("$", "")
+  found = shape("1. {before}Otherwise{lead} {body}.")
+  expect found.replace("_r_", "") == shape("1. {before}Otherwise, {body}.")
+  expect found.contains("_r_") == lead.contains("_r_")
+}
