@@ -24,7 +24,7 @@ SPEC.md is a brief, so these were decided here. README.md gives the notation and
 ## Other rules
 - Conditions are never evaluated. Any branch may go either way, and any loop but a bare `Repeat,` may run no times.
 - Variables have no block scope. One that every path defines stays defined after its branch or loop, and a second Let is allowed.
-- A stock phrase counts at the start of a step or a sentence, after a semicolon, straight after Else, or as the first one after a comma, a colon, "then" or "do" in a branch or a loop. README.md has the rules for "and" and "then".
+- A stock phrase counts at the start of a step or a sentence, after a semicolon, or as the first one after a comma, a colon, "then" or "do" in an If or a loop. It also counts after Else, with nothing between but commas, colons, "do" and remarks in parentheses. README.md has the rules for "and" and "then".
 - A dot and a space end a sentence, unless a word in lower case follows that can't begin a stock phrase. But "e.g.", "i.e.", "cf.", "vs.", "viz.", "resp." and "approx." never end one, and "etc." and "..." do so only before a capital.
 - A Break or a Continue has to end its phrase, or have a condition. So in "Break out of the loop and return", only the return counts.
 - The comma in "Repeat, while" or "Repeat, until", and those between a For each's names, don't end the condition.

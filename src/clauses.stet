@@ -239,6 +239,8 @@ fn StepReader.read_phrase(edit self, phrase: [Term], owns_substeps: Bool) {
   var rest = phrase
   if phrases.after_otherwise(phrase) is some(alternative) {
     rest = @read_alternative(alternative)
+    remark = phrase[..phrase.size - alternative.size]
+    @clauses[@clauses.size - 1].uses += phrases.variables_in(remark)
   } else if @has_left() and @is_in_branch() and phrases.begins_stock_phrase(phrase) {
     // In "If _x_, return 1; return 2", the second phrase can only mean "otherwise".
     rest = @read_alternative(phrase)

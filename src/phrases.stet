@@ -338,15 +338,15 @@ pub fn is_endless(terms: [Term]) -> Bool {
 
 pub fn Phrase.is_alternative(self) -> Bool { after_otherwise(@terms) is not none }
 
-// If `terms` begin with Else or Otherwise, returns what follows.
+// If `terms` begin with Else or Otherwise, returns its body. A remark in parentheses may stand
+// before a stock phrase, as in "Otherwise (it's odd): return".
 pub fn after_otherwise(terms: [Term]) -> [Term]? {
-  claim if result is some(rest) {
-    every name: Text {
-      if holds(terms, name) { holds(rest, name) }
-    }
-  }
+  claim if result is some(body) { is_tail(body, terms) }
 
-  if key_at(terms, 0) is "else" | "otherwise" { skipping(terms[1..], [","]) } else { none }
+  if key_at(terms, 0) is not "else" | "otherwise" { return none }
+  rest = skipping(terms[1..], [","])
+  start = rest.find_where(term => term.key is not "(" | "," | ":" | "do") else return rest
+  if begins_stock_phrase(rest[start..]) { rest[start..] } else { rest }
 }
 
 // Wording that's cut before the first action to follow "and" or "then". If none does, it's all
