@@ -286,3 +286,7 @@ test "a stock phrase counts after an Else and a colon or a remark" {
   expect about("1. If _p_, return 1.\n1. Otherwise (it's odd), return 2.\n1. Wait.")
     == ["3: this step can never be reached"]
 }
+
+test "a For each doesn't define a variable in its body" {
+  expect about("1. For each attempt, store _typo_ in _p_.") == ["1: _typo_ is never defined"]
+}
