@@ -176,3 +176,20 @@ test "an Else leads to the same stock phrase, however it's set off" {
   expect found.replace("_r_", "") == shape("1. {before}Otherwise, {body}.")
   expect found.contains("_r_") == lead.contains("_r_")
 }
+
+test "a For each defines the names in its header, whatever prose its body has" {
+  (header, names) = each(
+    ("attempt", ""),
+    ("line after _a_", ""),
+    ("element of _a_", ""),
+    ("_k_ of _a_", "_k_"),
+    ("_k_, _v_ in _a_", "_k__v_"),
+    ("element, _k_, of _a_", "_k_"),
+    ("own, enumerable key _k_ of _a_, do", "_k_"),
+  )
+  body = "copy _x_{each("", " and _y_")} {each("of", "in", "from", "between", "such")} _b_"
+  joined = each("", " and return")
+  found = shape("1. For each {header}{each(",", ":", " do", " then")} {body}{joined}.")
+  expect found.split(' ').filter(part => part.contains("let:")) == [">let:{names}"]
+  expect found.contains("_x_") and found.ends_with(">leave") == not joined.is_empty()
+}
