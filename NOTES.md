@@ -27,7 +27,7 @@ SPEC.md is a brief, so these were decided here. README.md gives the notation and
 - A stock phrase counts at the start of a step or a sentence, after a semicolon, or as the first one after a comma, a colon, "then" or "do" in an If or a loop. It also counts after Else, with nothing between but commas, colons, "do" and remarks in parentheses. README.md has the rules for "and" and "then".
 - A dot and a space end a sentence, unless a word in lower case follows that can't begin a stock phrase. But "e.g.", "i.e.", "cf.", "vs.", "viz.", "resp." and "approx." never end one, and "etc." and "..." do so only before a capital.
 - A Break or a Continue has to end its phrase, or have a condition. So in "Break out of the loop and return", only the return counts.
-- The comma in "Repeat, while" or "Repeat, until", and those between a For each's names, don't end the condition.
+- The comma in "Repeat, while" or "Repeat, until", and those between a For each's names, don't end the condition. Any other comma before the names does, unless ", do" follows them, as in "For each own, enumerable key `_k_` of `_o_`, do".
 - A branch or a loop on one line runs past semicolons to its full stop. It runs on if an Else is still to come for one of its Ifs, or if the step begins with Else.
 - An Otherwise inside a step belongs to the nearest If in that step. One that begins a step belongs to the step above it at the same depth, and there to the first If that has no Else and is in no other branch or loop. It's reported if there's none.
 - A Let may have several other values, as in "1 if `_a_`; 2 if `_b_`; otherwise 3". Their "otherwise" doesn't belong to any If.

@@ -177,6 +177,9 @@ test "an Else leads to the same stock phrase, however it's set off" {
   expect found.contains("_r_") == lead.contains("_r_")
 }
 
+expect shape("1. For each own, open _k_ of _a_, do return _k_.")
+  == "counted_loop_a_ >let:_k_ >prose >leave_k_"
+
 test "a For each defines the names in its header, whatever prose its body has" {
   (header, names) = each(
     ("attempt", ""),

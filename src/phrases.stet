@@ -418,15 +418,16 @@ pub fn cut_header(terms: [Term]) -> ([Term], [Term]) {
   lead = terms[..stock else terms.size]
 
   // The commas in "For each _k_, _v_ in _map_" don't end the header.
-  keyword = if begins_for_each(terms) { lead.find_where(ends_loop_names) } else { none }
+  keyword = if begins_for_each(terms) { find_loop_keyword(lead) } else { none }
   after_names = keyword else start
   if lead[after_names..].find_where(can_end_header) is some(offset) {
-    end = after_names + offset
+    mark = after_names + offset
+    end = if begins(lead[mark..], [",", "do"]) { mark + 2 } else { mark }
     if not cut_joined(lead[end..]).rest.is_empty() { return (terms[..end], terms[end..]) }
   }
 
-  body = stock else return (terms, terms[terms.size..])
-  (terms[..body - 1], terms[body..])
+  body = stock else terms.size
+  (terms[..body], terms[body..])
 }
 
 // Where a stock phrase first follows a comma, a colon, "then" or "do".
@@ -445,7 +446,19 @@ fn find_stock_body(terms: [Term], start: Size) -> Size? {
   none
 }
 
-fn ends_loop_names(term: Term) -> Bool { term.key is "of" | "in" | "from" | "between" | "such" }
+// The word that follows a For each's names. The "in" of "For each attempt, store _x_ in _log_" is
+// in the body, but a ", do" shows that the header of "For each own, open _x_ of _l_, do" goes on.
+fn find_loop_keyword(terms: [Term]) -> Size? {
+  keyword = try terms.find_where(term => term.key is "of" | "in" | "from" | "between" | "such")
+  is_in_header = not terms[..start_of_names(terms[..keyword])].any(can_end_header)
+    or any at in keyword..terms.size { begins(terms[at..], [",", "do"]) }
+  if is_in_header { keyword } else { none }
+}
+
+// Where the list of names begins that `terms` end with.
+fn start_of_names(terms: [Term]) -> Size {
+  1 + (terms.find_last_where(term => not is_in_name_list(term)) else 0)
+}
 
 fn can_end_header(term: Term) -> Bool { term.key is "," | ":" | "then" | "do" }
 
@@ -462,9 +475,9 @@ pub fn for_each(header: [Term]) -> ForEach {
     }
   }
 
-  keyword = header.find_where(ends_loop_names)
+  keyword = find_loop_keyword(header)
     else return ForEach { names: [], outer_uses: variables_in(header), inner_uses: [] }
-  start = 1 + (header[..keyword].find_last_where(term => not is_in_name_list(term)) else 0)
+  start = start_of_names(header[..keyword])
   rest = header[keyword..]
   end = rest.find_where(
     term => can_end_header(term) or term.key is "such" | "where" | "whose" | "that" | "which"
