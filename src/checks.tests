@@ -290,3 +290,8 @@ test "a stock phrase counts after an Else and a colon or a remark" {
 test "a For each doesn't define a variable in its body" {
   expect about("1. For each attempt, store _typo_ in _p_.") == ["1: _typo_ is never defined"]
 }
+
+test "an If after \"and\" or \"then\" isn't the condition of the Let before it" {
+  expect about("1. Let _x_ be 1, and if _p_ is 0, then return.\n1. Return _x_.") == []
+  expect about("1. Let _x_ be 1, then if _x_ is 0, return.\n1. Return _x_.") == []
+}
