@@ -196,3 +196,13 @@ test "a For each defines the names in its header, whatever prose its body has" {
   expect found.split(' ').filter(part => part.contains("let:")) == [">let:{names}"]
   expect found.contains("_x_") and found.ends_with(">leave") == not joined.is_empty()
 }
+
+test "an If means the same when it's joined to an action as in a sentence of its own" {
+  first = each("Let _z_ be _c_", "Let _z_ be the last, if any, of _c_", "Return _c_", "Go to [#a]")
+  joint = each(" and", ", and", " then", ", then", ", and then")
+  second = each(
+    sentences.filter(text => text.starts_with("If") or text.starts_with("Unless"))
+      + ["If _a_, let _x_ be 1 if _b_; otherwise 2", "If _a_, let _x_ be 1, and if _x_, break"]
+  ).replace("$", "")
+  expect shape("1. {first}{joint} {second}.") == shape("1. {first}. {second}.")
+}
