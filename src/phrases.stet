@@ -104,8 +104,8 @@ fn find_other_values(pieces: [Phrase]) -> List<Bool> {
 // Whether the last thing that a piece does is a Let with a condition.
 fn ends_with_unfinished_choice(piece: [Term]) -> Bool {
   var last = after_otherwise(piece) else piece
-  while begins_branch(last) or begins_loop(last) { last = cut_header(last).1 }
   loop {
+    while begins_branch(last) or begins_loop(last) { last = cut_header(last).1 }
     rest = cut_joined(last).rest
     if rest.is_empty() { break }
     last = rest
@@ -349,8 +349,8 @@ pub fn after_otherwise(terms: [Term]) -> [Term]? {
   if begins_stock_phrase(rest[start..]) { rest[start..] } else { rest }
 }
 
-// Wording that's cut before the first action to follow "and" or "then". If none does, it's all
-// `own`.
+// Wording that's cut before the first action to follow "and" or "then", or before an If that
+// follows an action in that way. If there's neither, it's all `own`.
 pub data Joined {
   own: [Term],
   rest: [Term],
@@ -365,14 +365,21 @@ pub fn cut_joined(terms: [Term]) -> Joined {
   }
 
   is_prose = action(terms) is none
-  var is_in_condition = false, is_rest_conditional = false
+  var has_condition = false, is_in_condition = false, is_rest_conditional = false
   for at, term in terms {
-    if is_condition_at(terms, at) { is_in_condition = true }
+    if is_condition_at(terms, at) {
+      has_condition = true
+      is_in_condition = true
+    }
+
     if term.key is "," | ";" { is_in_condition = false }
 
     rest = terms[at + 1..]
     is_joint = term.key == "then" or (term.key == "and" and not is_in_condition)
-    if is_joint and action(rest) is not none {
+
+    // The second If of "Return if _a_, and if _b_, too" carries on the first.
+    can_branch = not is_prose and not has_condition
+    if is_joint and (action(rest) is not none or (can_branch and begins_if_with_body(rest))) {
       var end = at
       while end > 0 and terms[end - 1].key is "," | "and" {
         invariant 0 <= end <= at
@@ -395,6 +402,10 @@ pub fn cut_joined(terms: [Term]) -> Joined {
 // Whether a loop or an If with a body begins here, in the middle of a phrase.
 fn begins_header(terms: [Term]) -> Bool {
   begins_loop(terms) or (is_condition_at(terms, 0) and not is_aside(terms))
+}
+
+fn begins_if_with_body(terms: [Term]) -> Bool {
+  begins_branch(terms) and begins_header(terms) and terms.any(can_end_header)
 }
 
 // In "Close _a_, if it's open, and return", the If has no body.
