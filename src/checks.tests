@@ -295,3 +295,8 @@ test "an If after \"and\" or \"then\" isn't the condition of the Let before it" 
   expect about("1. Let _x_ be 1, and if _p_ is 0, then return.\n1. Return _x_.") == []
   expect about("1. Let _x_ be 1, then if _x_ is 0, return.\n1. Return _x_.") == []
 }
+
+test "a comma in single quotes or between inch marks is counted rightly" {
+  arguments = each("_s_, ','", "‘(’, 2", "'\"', \"a\"", "5\", 6\"")
+  expect warnings_of("Perform @G({arguments}).\n# @G(_a_, _b_)") == []
+}
