@@ -300,3 +300,25 @@ test "a comma in single quotes or between inch marks is counted rightly" {
   arguments = each("_s_, ','", "‘(’, 2", "'\"', \"a\"", "5\", 6\"")
   expect warnings_of("Perform @G({arguments}).\n# @G(_a_, _b_)") == []
 }
+
+test "a value is one argument, whatever it quotes and whatever is beside it" {
+  var values: List<Text> = ["5\"", "6'", "_p_'s", "*this*'s", "the users' own", "_p_'", "\"it's\""]
+  for (open, close) in [("'", "'"), ("‘", "’"), ("\"", "\""), ("*'", "'*")] {
+    for inside in ["", " ", ",", "a, b", "(", ")", "]", "”", "isn't, is it"] {
+      values.push("{open}{inside}{close}")
+    }
+  }
+
+  first = each(values + ["'\"'", "\"'\""])
+  for second in values {
+    expect about("1. Perform @F({first}, {second}).") == ["1: F takes 1 argument, but is given 2"]
+  }
+}
+
+test "an apostrophe hides no stock phrase, and a quote hides all of them" {
+  owner = each("_p_'s", "*this*'s", "@F(_p_)'s", "`a`'s", "\"a\"'s", "the users'", "it’s", "5\"")
+  expect about("1. Log {owner} size and return the callers' 6\" list.\n1. Wait.")
+    == ["2: this step can never be reached"]
+  quoted = each("'close and return'", "‘it’s shut; return’")
+  expect about("1. Log {owner} {quoted}.\n1. Wait.") == []
+}
