@@ -40,7 +40,8 @@ SPEC.md is a brief, so these were decided here. README.md gives the notation and
 - A reference to an unknown label is reported, and printed as it was written.
 - If a label or an operation is declared twice, the second is reported and the first counts.
 - A name is a call only if its parenthesis touches it. Commas in brackets or quotes don't separate arguments, but the one in 1,000 does.
-- A call in "straight quotes" is only a mention. One in “curly quotes” is checked, and a bracket that has no partner inside them is ordinary text.
+- 'Single' and ‘curly single’ quotes count as "straight" ones do. But a `'` opens a quote only after a space, a comma or an opening bracket, and neither kind closes one if a word touches it on the right. A `"` after a number is an inch mark, unless it closes a quote.
+- A call in any of those quotes is only a mention. One in “curly double quotes” is checked, and a bracket that has no partner inside them is ordinary text.
 - An operation that no heading declares is reported, and so is a mark that isn't closed, such as `_x`.
 - Steps count 1, a, i, and then start again with 1 at the fourth level. A paragraph between steps doesn't restart the count.
 - A line that isn't a step, a heading or a fence carries on the step above it. After a blank line it has to be indented. Bullets aren't steps.

@@ -68,24 +68,78 @@ pub fn tokenize(source: Str, first_line: Int) -> List<Token> {
   // Every byte is in a token, once and in order.
   claim result.flat_map(token => token.text.bytes) == source.bytes
 
-  var tokens = List<Token>(), at = 0, line = first_line, is_quoted = false
+  var tokens = List<Token>(), at = 0, line = first_line
   while at < source.size {
     decreases source.size - at
 
-    (found, size) = next_token(source[at..], tokens.last())
+    (kind, size) = next_token(source[at..], tokens.last())
     text = source[at..at + size]
     at += size
-    if text == "\"" { is_quoted = not is_quoted and source[at..].has('"') }
-    kind: Kind = if is_quoted and found is :word | :symbol { :literal } else { found }
     tokens.push(Token { kind, text, line })
     line += text.count("\n")
   }
 
+  for at_quoted in quoted(tokens) { tokens[at_quoted].kind = :literal }
   if source.contains("”") {
     for stray in stray_brackets(tokens) { tokens[stray].kind = :literal }
   }
 
   tokens
+}
+
+// Finds the words and symbols in "straight", 'single' or ‘curly single’ quotes, with the quote that
+// opens them. One that's never closed is ordinary punctuation.
+fn quoted(tokens: [Token]) -> List<Size> {
+  var found = List<Size>(), at = 0
+  var unclosed = List<Text>()  // These were sought in vain, so there's no need to look again.
+  while at < tokens.size {
+    decreases tokens.size - at
+
+    start = at
+    at += 1
+    closer = closer_of_quote(tokens, start) else continue
+    if unclosed.has(closer) { continue }
+    size = find_closer(tokens[at..], closer) else {
+      unclosed.push(closer)
+      continue
+    }
+
+    for inside in start..at + size {
+      if tokens[inside].kind is :word | :symbol { found.push(inside) }
+    }
+
+    at += size + 1
+  }
+
+  found
+}
+
+// If the token at `at` can open a quote, returns the mark that would close it. The inch mark in 5"
+// can't, and nor can the apostrophe in _x_'s or *this*'s.
+fn closer_of_quote(tokens: [Token], at: Size) -> Text? {
+  before = tokens[..at]
+  match tokens[at].text {
+    "\"" if not (before.last() is some(last) and is_number(last.text)) => "\""
+    "'" if is_start_of_value(before) => "'"
+    "‘" => "’"
+    else => none
+  }
+}
+
+fn is_number(text: Str) -> Bool { text.bytes.all(byte => byte.is_digit()) }
+
+fn is_start_of_value(before: [Token]) -> Bool {
+  last = before.last_where(token => token.text != "*") else return true
+  last.kind == :space or last.text is "," | "(" | "[" | "\{" | "«"
+}
+
+// An apostrophe with a word straight after it, as in "isn't", closes nothing.
+fn find_closer(tokens: [Token], closer: Str) -> Size? {
+  for at, token in tokens {
+    if token.text == closer and (closer == "\"" or tokens.get(at + 1)?.kind != :word) { return at }
+  }
+
+  none
 }
 
 // Finds each bracket in curly quotes that has no partner in them, as in “(”, and each ” that closes
