@@ -322,3 +322,7 @@ test "an apostrophe hides no stock phrase, and a quote hides all of them" {
   quoted = each("'close and return'", "‘it’s shut; return’")
   expect about("1. Log {owner} {quoted}.\n1. Wait.") == []
 }
+
+test "double backticks hide just what's between them" {
+  expect about("1. Log ``_y_`` and `` ` `` with _typo_ and `z`.") == ["1: _typo_ is never defined"]
+}
