@@ -34,3 +34,12 @@ test "a variable is found between any two punctuation marks" {
   before = each(neighbors.char_list())
   for after in neighbors.chars { expect found("a {before}_x_{after} b", :variable) == "_x_" }
 }
+
+test "code runs from its backticks to as many again, and no further" {
+  fence = "`".repeat(each(1..=4))
+  inside = each("_y_", " @G( [#a] \" ", " {fence[1..]} _y_ ")
+  span = "{fence}{inside}{fence}"
+  source = "_a_ {span} _b_ {span} _c_ {each("", "`", "``")}"
+  expect found(source, :code) == "{span} {span}"
+  expect found(source, :variable) == "_a_ _b_ _c_"
+}
