@@ -43,6 +43,7 @@ SPEC.md is a brief, so these were decided here. README.md gives the notation and
 - 'Single' and ‘curly single’ quotes count as "straight" ones do. But a `'` opens a quote only after a space, a comma or an opening bracket, and neither kind closes one if a word touches it on the right. A `"` after a number is an inch mark, unless it closes a quote.
 - A call in any of those quotes is only a mention. One in “curly double quotes” is checked, and a bracket that has no partner inside them is ordinary text.
 - An operation that no heading declares is reported, and so is a mark that isn't closed, such as `_x`.
+- Code ends at as many backticks as it began with. Backticks that are never closed are ordinary text.
 - Steps count 1, a, i, and then start again with 1 at the fourth level. A paragraph between steps doesn't restart the count.
 - A line that isn't a step, a heading or a fence carries on the step above it. After a blank line it has to be indented. Bullets aren't steps.
 - Nothing is printed, and the exit code is 2, for a step outside an algorithm, a step that lines up with none above it, parameters that can't be read, a fence that's never closed, or text that isn't UTF-8.

@@ -4,7 +4,7 @@ import unicode
 pub type Kind =
   | word
   | space
-  | symbol     // one punctuation character
+  | symbol     // one punctuation character, or backticks that are never closed
   | literal    // a word or a symbol in "quotes", which has no meaning for the checker
   | code       // `anything in backticks`, where marks don't count
   | variable   // _name_
@@ -38,9 +38,17 @@ pub fn Token.shown(self) -> Str {
 
 // What's between the two marks.
 pub fn Token.inner_text(self) -> Str {
-  require @kind is :variable | :code | :reference
+  require @kind is :variable | :reference
 
   @text[1..@text.size - 1]
+}
+
+// What's between the backticks.
+pub fn Token.code_text(self) -> Str {
+  require @kind == :code
+
+  fence = @text.skip(0, "`")
+  @text[fence..@text.size - fence]
 }
 
 // The algorithm that a reference names, if it names one, and the label.
@@ -172,7 +180,7 @@ fn next_token(rest: Str, previous: read Token?) -> (Kind, Size) {
   word = prefix_size(rest, is_word_char)
   if word > 0 { return word_or_variable(rest[..word]) }
 
-  if rest.starts_with("`") and rest[1..].find('`') is some(inner) { return (:code, inner + 2) }
+  if rest.starts_with("`") { return code_or_backticks(rest) }
   if reference_size(rest) is some(size) { return (:reference, size) }
   if rest.starts_with("[#") { return (:malformed, 2) }
 
@@ -181,6 +189,13 @@ fn next_token(rest: Str, previous: read Token?) -> (Kind, Size) {
   if not is_attached and operation_size(rest) is some(size) { return (:operation, size) }
 
   (:symbol, rest.first_chars(1).size)
+}
+
+// Code ends at as many backticks as it began with, so that it can hold fewer.
+fn code_or_backticks(rest: Str) -> (Kind, Size) {
+  fence = 1 + rest[1..].skip(0, "`")
+  inner = rest[fence..].bytes.find_bytes(rest[..fence]) else return (:symbol, fence)
+  (:code, inner + 2 * fence)
 }
 
 // A variable ends at the word's last underscore, so that "_n_th" is the variable _n_ and "th".

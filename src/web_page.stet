@@ -116,7 +116,7 @@ fn wording(links: Links, section: Size, tokens: [Token]) -> Html {
   for at, token in tokens {
     html.add(match token.kind {
       :variable => "<var>{token.inner_text()}</var>"
-      :code => "<code>{token.inner_text()}</code>"
+      :code => "<code>{token.code_text()}</code>"
       :operation if links.operation(token.operation_name()) is some(callee) => {
         link(links, Place { section: callee }, token.operation_name())
       }

@@ -79,3 +79,5 @@ test "a heading keeps its level, up to the sixth" {
   level = each(1..=7)
   expect page_of("{"#".repeat(level)} A").contains("<h{min(level, 6)}>A</h{min(level, 6)}>")
 }
+
+expect page_of("A ``a`b`` and ``").contains("<p>A <code>a`b</code> and ``</p>")
