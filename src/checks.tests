@@ -326,3 +326,10 @@ test "an apostrophe hides no stock phrase, and a quote hides all of them" {
 test "double backticks hide just what's between them" {
   expect about("1. Log ``_y_`` and `` ` `` with _typo_ and `z`.") == ["1: _typo_ is never defined"]
 }
+
+test "a label or a reference to another algorithm is reported if it isn't closed" {
+  expect about("1. \{#a Return.\n1. See step [@F#a for more.") == [
+    "1: the mark that begins with \{# isn't closed properly",
+    "2: the mark that begins with [@F# isn't closed properly",
+  ]
+}
