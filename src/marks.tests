@@ -43,3 +43,11 @@ test "code runs from its backticks to as many again, and no further" {
   expect found(source, :code) == "{span} {span}"
   expect found(source, :variable) == "_a_ _b_ _c_"
 }
+
+test "every kind of mark is malformed if its end is lost, and is printed as it was typed" {
+  mark = each("_x_", "[#a]", "[@F#a]", "[@Number::add#try-again]", "\{#a}")
+  source = "{mark[..mark.size - 1]}{each("", ".", ")", " b]", " b}", ".b]")} Return."
+  tokens = tokenize(source, 1)
+  expect tokens[0].kind == :malformed
+  expect tokens.map(token => Text(token.shown())).join("") == source
+}
