@@ -42,7 +42,8 @@ SPEC.md is a brief, so these were decided here. README.md gives the notation and
 - A name is a call only if its parenthesis touches it. Commas in brackets or quotes don't separate arguments, but the one in 1,000 does.
 - 'Single' and ‘curly single’ quotes count as "straight" ones do. But a `'` opens a quote only after a space, a comma or an opening bracket, and neither kind closes one if a word touches it on the right. A `"` after a number is an inch mark, unless it closes a quote.
 - A call in any of those quotes is only a mention. One in “curly double quotes” is checked, and a bracket that has no partner inside them is ordinary text.
-- An operation that no heading declares is reported, and so is a mark that isn't closed, such as `_x`.
+- An operation that no heading declares is reported, and so is a mark that isn't closed, such as `_x`, `[@F#a` or a `{#a` that begins its wording.
+- A step has one label, straight after its number. Anywhere else, `{#a}` is ordinary text.
 - Code ends at as many backticks as it began with. Backticks that are never closed are ordinary text.
 - Steps count 1, a, i, and then start again with 1 at the fourth level. A paragraph between steps doesn't restart the count.
 - A line that isn't a step, a heading or a fence carries on the step above it. After a blank line it has to be indented. Bullets aren't steps.

@@ -10,7 +10,7 @@ pub type Kind =
   | variable   // _name_
   | operation  // @Name
   | reference  // [#label] or [@Name#label]
-  | malformed  // the start of a variable or a reference that's never closed
+  | malformed  // the start of a variable, a label or a reference that's never closed
 
 // `text` is exactly what the author wrote.
 pub data Token { kind: Kind, text: Text, line: Int } where kind != :variable or text.get(0) == '_'
@@ -181,8 +181,10 @@ fn next_token(rest: Str, previous: read Token?) -> (Kind, Size) {
   if word > 0 { return word_or_variable(rest[..word]) }
 
   if rest.starts_with("`") { return code_or_backticks(rest) }
-  if reference_size(rest) is some(size) { return (:reference, size) }
-  if rest.starts_with("[#") { return (:malformed, 2) }
+  if read_reference(rest) is some(found) { return found }
+  if previous is none and rest.starts_with("\{#") and cut_label(rest, "\{#", "}") is none {
+    return (:malformed, 2)
+  }
 
   // Neither an e-mail address nor a well-known symbol, such as @@iterator, names an operation.
   is_attached = previous is some(token) and (starts_with_word(token.text) or token.text == "@")
@@ -218,11 +220,13 @@ fn operation_size(text: Str) -> Size? {
   size
 }
 
-fn reference_size(text: Str) -> Size? {
+// Returns none if `text` doesn't begin as a reference does.
+fn read_reference(text: Str) -> (Kind, Size)? {
   inside = try text.strip_prefix("[")
   after_owner = inside[(operation_size(inside) else 0)..]
-  (_, rest) = try cut_label(after_owner, "#", "]")
-  text.size - rest.size
+  after_hash = try after_owner.strip_prefix("#")
+  (_, rest) = cut_label(after_owner, "#", "]") else return (:malformed, text.size - after_hash.size)
+  (:reference, text.size - rest.size)
 }
 
 // If `text` begins with a label between `open` and `close`, returns it and the text that follows.
