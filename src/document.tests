@@ -46,3 +46,8 @@ test "a document whose structure is unclear is refused" {
   steps = each("1. A\n    1. B\n  1. C", "1. A\n\t1. B\n  1. C", "  1. A\n  1. B\n1. C")
   expect parse("# @F()\n{steps}") fails Unreadable { line: 4, problem: :bad_indentation }
 }
+
+test "a number that ends a wrapped sentence isn't a step" {
+  expect steps_of("# @F()\n1. Let _x_ be\n   0.\n1. Return.") == ["1 Let _x_ be\n0.", "2 Return."]
+  expect steps_of("# @F()\nThe default is\n10.\n\n1. Return.") == ["1 Return."]
+}
