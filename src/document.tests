@@ -51,3 +51,34 @@ test "a number that ends a wrapped sentence isn't a step" {
   expect steps_of("# @F()\n1. Let _x_ be\n   0.\n1. Return.") == ["1 Let _x_ be\n0.", "2 Return."]
   expect steps_of("# @F()\nThe default is\n10.\n\n1. Return.") == ["1 Return."]
 }
+
+// The words of each block, with a step's number before them.
+fn blocks_of(source: Str) -> List<Text> {
+  section = parse("# @F()\n{source}")[1]
+  section.blocks.map(block => {
+    (lead, tokens) = match block {
+      :step(at) => (numbering.full_text(section.steps[at].number), section.steps[at].wording)
+      :paragraph(own) => ("", own)
+      :fenced(_) => panic("the tests have no fence")
+    }
+
+    "{lead} {tokens.map(token => token.text).join("")}".words().list().join(" ")
+  })
+}
+
+test "a sentence is the same wherever it's wrapped" {
+  before = each("", "1. ", "1. Wait.\n   1. ", "1. Wait.\n\n")
+  after = each("", "\n\nA paragraph.", "\n1. Return.", "\n\n1. Return.")
+  words =
+    "Otherwise, use (or log) 2 * _n_ + {each("0", "1", "42", "a", "x", "iv", "it")}.".words().list()
+  cut = each(1..words.size)
+  wrapped = "{words[..cut].join(" ")}\n{each("", "   ", "      ")}{words[cut..].join(" ")}"
+  expect blocks_of("{before}{wrapped}{after}") == blocks_of("{before}{words.join(" ")}{after}")
+}
+
+test "a number alone is still a step after a finished sentence, or with something under it" {
+  expect steps_of("# @F()\n1. A{each(".\n", ":\n", "\n\n")}1.\n1. B")[1..] == ["2 ", "3 B"]
+  expect steps_of("# @F()\n1. A\n  1.\n    1. B") == ["1 A", "1.a ", "1.a.i B"]
+  expect steps_of("# @F()\nA\n1.\n   B") == ["1 \nB"]
+  expect steps_of("# @F()\n1.\n1.") == ["1 ", "2 "]
+}
