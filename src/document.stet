@@ -241,7 +241,7 @@ fn Reader.read_fenced(edit self, opening: Str, line: Int) {
 
 fn Reader.read_paragraph(edit self, first: Str, line: Int) {
   var text: Text = first.trim_end()
-  while @at < @lines.size and classify(@lines[@at]) is :text {
+  while @at < @lines.size and @is_wording(@at) {
     text.add("\n{@lines[@at].trim_end()}")
     @at += 1
   }
@@ -287,7 +287,18 @@ fn Reader.enter(edit self, indent: Str) -> Size? {
 // Finds the line that carries on a step. After a blank line, it has to be indented.
 fn Reader.next_continuation(self) -> Size? {
   blanks = try @lines[@at..].find_where(line => not line.is_blank())
-  line = @lines[@at + blanks]
-  if classify(line) is not :text or (blanks > 0 and indent_of(line).is_empty()) { return none }
-  @at + blanks
+  found = @at + blanks
+  if not @is_wording(found) or (blanks > 0 and indent_of(@lines[found]).is_empty()) { return none }
+  found
+}
+
+// Whether a line can carry on a step or a paragraph. A "0." alone is the end of a wrapped sentence
+// if the line above is unfinished and nothing is indented under it, and otherwise an empty step.
+fn Reader.is_wording(self, at: Size) -> Bool {
+  kind = classify(@lines[at])
+  if kind is not :step("") { return kind is :text }
+  is_unfinished = @lines[at - 1].trim().bytes.last() is some(last) and last is not '.' | ':'
+  has_body = @lines[at + 1..].first_where(line => not line.is_blank()) is some(below)
+    and indent_of(below).size > indent_of(@lines[at]).size
+  is_unfinished and not has_body
 }

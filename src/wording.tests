@@ -19,7 +19,7 @@ fn check_jumble(seed: u64) {
   var rng = random.new(seed), source = "# @F(_p_)\n", wordings = List<Text>(), depth = 0
   for _ in 0..8 {
     wording = List.filled_by(rng.below(9), _ => fragments[rng.below(fragments.size)]).join(" ")
-    source.add("{"  ".repeat(depth)}1. {wording}\n")
+    source.add("{"  ".repeat(depth)}1. {if wording.is_empty() { "\{#empty}" } else { wording }}\n")
     wordings.push(wording)
     depth = rng.below(depth + 2)
   }
