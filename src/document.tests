@@ -82,3 +82,7 @@ test "a number alone is still a step after a finished sentence, or with somethin
   expect steps_of("# @F()\nA\n1.\n   B") == ["1 \nB"]
   expect steps_of("# @F()\n1.\n1.") == ["1 ", "2 "]
 }
+
+test "a no-break space doesn't hide a step" {
+  expect steps_of("# @F()\n1. A\n1.\u{a0}B\n\u{a0}\u{a0}1. C") == ["1 A", "2 B", "2.a C"]
+}
