@@ -86,3 +86,12 @@ test "a number alone is still a step after a finished sentence, or with somethin
 test "a no-break space doesn't hide a step" {
   expect steps_of("# @F()\n1. A\n1.\u{a0}B\n\u{a0}\u{a0}1. C") == ["1 A", "2 B", "2.a C"]
 }
+
+test "any kind of space lays out a document as a plain one does" {
+  source = "#~@F()\n1.~\{#a}~A.\n~~a.~B\n\n~~~~c.\n~~~~d.~D\n~\n~~~~e\n1.~E"
+  (spaced, plain) = (source.replace("~", each(spaces)), source.replace("~", " "))
+  expect parse(spaced) == parse(plain)
+  expect steps_of(plain) == ["1 A.", "1.a B", "1.a.i ", "1.a.ii D\n\ne", "2 E"]
+}
+
+const spaces: List<Text> = ["\t", "\u{a0}", "\u{2003}", "\u{202f}", "\u{3000}"]
