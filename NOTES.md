@@ -46,6 +46,7 @@ SPEC.md is a brief, so these were decided here. README.md gives the notation and
 - A step has one label, straight after its number. Anywhere else, `{#a}` is ordinary text.
 - Code ends at as many backticks as it began with. Backticks that are never closed are ordinary text.
 - Steps count 1, a, i, and then start again with 1 at the fourth level. A paragraph between steps doesn't restart the count.
+- A no-break space, or any other kind, can indent a line or follow its number or its `#`.
 - A line that isn't a step, a heading or a fence carries on the step above it. After a blank line it has to be indented. Bullets aren't steps.
 - A number that's alone on its line, as in "0.", ends the sentence above it, unless that line is blank or ends in a full stop or a colon, or something is indented under the number. Then it's an empty step.
 - Nothing is printed, and the exit code is 2, for a step outside an algorithm, a step that lines up with none above it, parameters that can't be read, a fence that's never closed, or text that isn't UTF-8.

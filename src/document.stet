@@ -1,4 +1,5 @@
 // Reads a proposal into sections, paragraphs and numbered steps.
+import unicode
 import ./marks { Token }
 import ./numbering { Number }
 import ./signature { Signature }
@@ -170,25 +171,25 @@ type Reader {
 
 type LineKind = blank | fence | heading(level: Size) | step(wording: Str) | text
 
-const indentation = ascii_set(" \t")
 const hash = ascii_set("#")
 
-fn indent_of(line: Str) -> Str { line[..line.skip(0, indentation)] }
+// Any kind of space counts, since text from a web page often has no-break spaces.
+fn indent_of(line: Str) -> Str { unicode.split_prefix_where(line, c => c.is_space()).0 }
 
 fn classify(line: Str) -> LineKind {
   if line.is_blank() { return :blank }
-  if line.trim_start().strip_prefix("```") is some(rest)
-      and not rest.trim_start_chars("`").has('`') {
+  text = unicode.trim(line)
+  if text.strip_prefix("```") is some(rest) and not rest.trim_start_chars("`").has('`') {
     return :fence
   }
 
   level = line.skip(0, hash)
   if level > 0 and not indent_of(line[level..]).is_empty() { return :heading(level) }
 
-  (marker, after) = line.trim_start().cut('.')
+  (marker, after) = text.cut('.')
   rest = after else return :text
   if is_step_marker(marker) and (rest.is_empty() or not indent_of(rest).is_empty()) {
-    return :step(rest.trim())
+    return :step(unicode.trim(rest))
   }
 
   :text
@@ -211,7 +212,7 @@ fn Reader.read_block(edit self) {
   match classify(text) {
     :blank => {}
     :fence => @read_fenced(text, line)
-    :heading(level) => @start_section(level, text[level..].trim(), line)
+    :heading(level) => @start_section(level, unicode.trim(text[level..]), line)
     :step(wording) => @read_step(indent_of(text), wording, line)
     :text => @read_paragraph(text, line)
   }
@@ -231,8 +232,8 @@ fn Reader.start_section(edit self, level: Size, title: Str, line: Int) {
 }
 
 fn Reader.read_fenced(edit self, opening: Str, line: Int) {
-  fence = opening.trim_start()[..opening.trim_start().skip(0, "`")]
-  size = @lines[@at..].find_where(text => text.trim_start().starts_with(fence))
+  fence = unicode.split_prefix_where(unicode.trim(opening), c => c == '`').0
+  size = @lines[@at..].find_where(text => unicode.trim(text).starts_with(fence))
     else fail Unreadable { line, problem: :unclosed_fence }
   text = @lines[@at - 1..@at + size + 1].join("\n")
   @at += size + 1
@@ -258,11 +259,11 @@ fn Reader.read_step(edit self, indent: Str, first: Str, line: Int) {
   var label: Text? = none, text: Text = first
   if marks.cut_label(first, "\{#", "}") is some((name, rest)) {
     label = name
-    text = rest.trim_start()
+    text = unicode.trim(rest)
   }
 
   while @next_continuation() is some(found) {
-    text.add("\n".repeat(found + 1 - @at) + @lines[found].trim())
+    text.add("\n".repeat(found + 1 - @at) + unicode.trim(@lines[found]))
     @at = found + 1
   }
 
@@ -297,7 +298,7 @@ fn Reader.next_continuation(self) -> Size? {
 fn Reader.is_wording(self, at: Size) -> Bool {
   kind = classify(@lines[at])
   if kind is not :step("") { return kind is :text }
-  is_unfinished = @lines[at - 1].trim().bytes.last() is some(last) and last is not '.' | ':'
+  is_unfinished = unicode.trim(@lines[at - 1]).bytes.last() is some(last) and last is not '.' | ':'
   has_body = @lines[at + 1..].first_where(line => not line.is_blank()) is some(below)
     and indent_of(below).size > indent_of(@lines[at]).size
   is_unfinished and not has_body

@@ -1,5 +1,6 @@
 // Prints a proposal as one web page, where operations and references are links.
 import markup
+import unicode
 import ./document { Place }
 import ./links { Links, Usage }
 import ./marks { Token }
@@ -53,7 +54,7 @@ fn inside_fence(text: Str) -> Text {
   lines.join("\n")
 }
 
-fn after_fence(line: Str) -> Str { line.trim_start().trim_start_chars("`").trim() }
+fn after_fence(line: Str) -> Str { unicode.trim(unicode.trim(line).trim_start_chars("`")) }
 
 fn anchor(links: Links, place: Place) -> Text {
   algorithm = "algorithm-{links.sections[place.section].number}"
@@ -69,11 +70,7 @@ fn heading(links: Links, at: Size) -> Html {
   var text = wording(links, at, section.heading)
   if section.signature is some(signature) {
     id = anchor(links, Place { section: at })
-
-    // A space that isn't ASCII may stand before the name.
-    name_at = section.heading.find_where(token => token.kind == :operation)
-      else panic("a signature has a name")
-    rest = wording(links, at, section.heading[name_at + 1..])
+    rest = wording(links, at, section.heading[1..])
     text = "<span id=\"{id}\">§{section.number} {signature.name}{rest}</span>"
   }
 

@@ -63,6 +63,7 @@ test "words beside a fence are kept" {
     ("``` see below\na\n```", "see below\na"),
     ("```\na\n  ```` and so on", "a\nand so on"),
     ("```\n``` done", "done"),
+    ("\u{a0}```js\n1. a\n\u{a0}```", "1. a"),
   )
   expect page_of(source).contains("<pre><code>{code}</code></pre>")
 }
