@@ -82,3 +82,7 @@ test "a heading keeps its level, up to the sixth" {
 }
 
 expect page_of("A ``a`b`` and ``").contains("<p>A <code>a`b</code> and ``</p>")
+
+test "the line under a table's header keeps its own row" {
+  expect page_of("| a | b |\n|-|-|\n| 1 | 2 |").contains("| a | b |<br>\n|-|-|<br>\n| 1 | 2 |")
+}
