@@ -86,3 +86,11 @@ expect page_of("A ``a`b`` and ``").contains("<p>A <code>a`b</code> and ``</p>")
 test "the line under a table's header keeps its own row" {
   expect page_of("| a | b |\n|-|-|\n| 1 | 2 |").contains("| a | b |<br>\n|-|-|<br>\n| 1 | 2 |")
 }
+
+const rows: List<Text> = ["| a | b |", "|a|b|", "|:-:|--|", "  |`a`| b |  ", "||", "| a | b"]
+
+test "each row of a table has a line, and a sentence is left to wrap" {
+  page = page_of("{each("", "# @F()\n1. ")}See:\n{each(rows)}\n{each(rows)}")
+  expect page.count("<br>\n|") == 2
+  expect not page_of("Parse the\n|Expression| of it,\nand the\n|Statement|.").contains("<br>")
+}
