@@ -132,6 +132,10 @@ fn wording(links: Links, section: Size, tokens: [Token]) -> Html {
 // Lines are wrapped by the browser, but a bullet or a table's row keeps its own, and so does the
 // text after a blank line.
 fn starts_new_line(space: Token, rest: [Token]) -> Bool {
-  is_item = rest is [first, second, ..] and first.text is "-" | "*" | "|" and second.kind == :space
-  space.text.count("\n") >= if is_item { 1 } else { 2 }
+  breaks = space.text.count("\n")
+  if breaks != 1 { return breaks > 1 }
+  line = rest[..rest.find_where(token => token.text.has('\n')) else rest.size]
+  [first, second, ..] = line else return false
+  (first.text is "-" | "*" | "|" and second.kind == :space)
+    or (first.text == "|" and line.last()?.text == "|")
 }
