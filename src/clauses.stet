@@ -248,6 +248,7 @@ fn StepReader.read_phrase(edit self, phrase: [Term], owns_substeps: Bool) {
 
   while not rest.is_empty() {
     invariant @has_kept(old self, phrase, rest)
+    decreases rest.size
 
     rest = @read_clause(rest, owns_substeps)
   }
@@ -281,6 +282,7 @@ fn StepReader.read_alternative(edit self, terms: [Term]) -> [Term] {
 
 fn StepReader.read_clause(edit self, terms: [Term], owns_substeps: Bool) -> [Term] {
   from terms
+  claim result.is_empty() or result.size < terms.size
   claim @has_kept(old self, terms, result)
 
   if phrases.begins_branch(terms) { return @read_header(:branch, terms) }
@@ -314,6 +316,7 @@ fn StepReader.read_clause(edit self, terms: [Term], owns_substeps: Bool) -> [Ter
 
 fn StepReader.read_header(edit self, kind: Kind, terms: [Term]) -> [Term] {
   from terms
+  claim result.is_empty() or result.size < terms.size
   claim @has_kept(old self, terms, result)
 
   (header, body) = phrases.cut_header(terms)
@@ -323,6 +326,7 @@ fn StepReader.read_header(edit self, kind: Kind, terms: [Term]) -> [Term] {
 
 fn StepReader.read_for_each(edit self, terms: [Term]) -> [Term] {
   from terms
+  claim result.is_empty() or result.size < terms.size
   claim @has_kept(old self, terms, result)
 
   (header, body) = phrases.cut_header(terms)

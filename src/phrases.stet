@@ -105,8 +105,10 @@ fn find_other_values(pieces: [Phrase]) -> List<Bool> {
 fn ends_with_unfinished_choice(piece: [Term]) -> Bool {
   var last = after_otherwise(piece) else piece
   loop {
-    while begins_branch(last) or begins_loop(last) { last = cut_header(last).1 }
-    rest = cut_joined(last).rest
+    decreases last.size
+
+    is_header = begins_branch(last) or begins_loop(last)
+    rest = if is_header { cut_header(last).1 } else { cut_joined(last).rest }
     if rest.is_empty() { break }
     last = rest
   }
@@ -359,7 +361,7 @@ pub data Joined {
 
 // `terms` are an action or prose, and not the header of a branch or a loop.
 pub fn cut_joined(terms: [Term]) -> Joined {
-  claim is_tail(result.rest, terms)
+  claim is_tail(result.rest, terms) and (result.rest.is_empty() or result.rest.size < terms.size)
   claim every name: Text {
     if holds(terms, name) { holds(result.own, name) or holds(result.rest, name) }
   }
@@ -418,6 +420,7 @@ fn is_aside(condition: [Term]) -> Bool {
 // Splits a branch or a loop into its header and its body. A condition may have commas of its own,
 // so prose can't be told apart from it unless an action is joined on, as in "close _a_ and return".
 pub fn cut_header(terms: [Term]) -> ([Term], [Term]) {
+  claim result.1.is_empty() or result.1.size < terms.size
   claim every name: Text {
     if holds(terms, name) { holds(result.0, name) or holds(result.1, name) }
   }
