@@ -36,6 +36,9 @@ fn main() -> u8 {
     io.print_error.calls.size >= found.size and (result != 0 or found.is_empty())
   }
 
+  // Short of printing its help, it never succeeds without having run the checks.
+  claim result != 0 or checks.run returned _ or cli.report called
+
   options = cli.read<Options>("steps") catch e { return cli.report(e) }
   file = options.file?.file()
   name: Text = if file is some(named) { named.text() } else { "<stdin>" }
