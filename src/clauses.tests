@@ -206,3 +206,8 @@ test "an If means the same when it's joined to an action as in a sentence of its
   ).replace("$", "")
   expect shape("1. {first}{joint} {second}.") == shape("1. {first}. {second}.")
 }
+
+test "a Let's other value may be in parentheses, and have a condition of its own" {
+  expect shape("1. Let _x_ be 1 if _a_; otherwise (_b_ + 1) if _c_; otherwise 3.")
+    == "let:_x__a__b__c_"
+}

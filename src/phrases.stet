@@ -348,7 +348,11 @@ pub fn after_otherwise(terms: [Term]) -> [Term]? {
   if key_at(terms, 0) is not "else" | "otherwise" { return none }
   rest = skipping(terms[1..], [","])
   start = rest.find_where(term => term.key is not "(" | "," | ":" | "do") else return rest
-  if begins_stock_phrase(rest[start..]) { rest[start..] } else { rest }
+  body = rest[start..]
+
+  // In "otherwise (_a_ + 1) if _b_", the parentheses are a value.
+  is_stock = if begins_branch(body) { begins_if_with_body(body) } else { begins_stock_phrase(body) }
+  if is_stock { body } else { rest }
 }
 
 // Wording that's cut before the first action to follow "and" or "then", or before an If that
