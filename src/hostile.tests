@@ -43,6 +43,9 @@ const fragments: List<Text> = [
   "&#60;",
   "\"",
   "`",
+  "``",
+  "‘",
+  "’",
   "“",
   "”",
   "(",
@@ -65,6 +68,8 @@ const fragments: List<Text> = [
   "[#a]",
   "[@F#b]",
   "[#",
+  "[@F#",
+  "\{#",
   "\{#a}",
   "If ",
   "Else ",

@@ -12,7 +12,7 @@ const fragments: List<Text> = [
   "Repeat", "while", "Return", "break", "continue", "go to step", "[#a]", "NOTE:", "_x_", "_p_",
   "@F(", "(", ")", "[", ",", ",", ";", ".", ".", "\"", "é", "the _typo_ value", "the _typo_ value",
   "(the _typo_ value)", "as if", "if any", ", or", "let _x_ be 1 if", "; otherwise", "and",
-  "and return", "until",
+  "and return", "until", "and if", "do", ", do", ":", "e.g.", "...", "'", "else (see _typo_)",
 ]
 
 fn check_jumble(seed: u64) {

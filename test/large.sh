@@ -56,3 +56,12 @@ expect_last_line '
   printf "1. Log @F("; for (n = 0; n < 100000; n++) printf "“) ("
   for (n = 0; n < 100000; n++) printf "”"
   print ")."' 'Used by: §1 F step 1'
+
+# 50,000 each of quotes that are never closed, Elses that wait for their Ifs, and Ifs joined to Lets.
+expect_last_line '
+  print "# @F(_p_)"
+  printf "1. Log"; for (n = 0; n < 50000; n++) printf " \047a ‘b"
+  printf "\n1. "; for (n = 0; n < 50000; n++) printf "If _p_, wait. "
+  for (n = 0; n < 50000; n++) printf "Otherwise, wait. "
+  printf "\n1. "; for (n = 0; n < 50000; n++) printf "Let _x_ be 1, and if _x_, "
+  print "return.\n1. Return _x_."' '4. Return _x_.'
