@@ -364,7 +364,7 @@ pub data Joined {
 }
 
 // `terms` are an action or prose, and not the header of a branch or a loop.
-pub fn cut_joined(terms: [Term]) -> Joined {
+pub fn cut_joined(terms: [Term], stops_at_stock_body: Bool = false) -> Joined {
   claim is_tail(result.rest, terms) and (result.rest.is_empty() or result.rest.size < terms.size)
   claim every name: Text {
     if holds(terms, name) { holds(result.own, name) or holds(result.rest, name) }
@@ -373,6 +373,7 @@ pub fn cut_joined(terms: [Term]) -> Joined {
   is_prose = action(terms) is none
   var has_condition = false, is_in_condition = false, is_rest_conditional = false
   for at, term in terms {
+    if stops_at_stock_body and leads_to_stock_body(terms, at) { break }
     if is_condition_at(terms, at) {
       has_condition = true
       is_in_condition = true
@@ -411,7 +412,10 @@ fn begins_header(terms: [Term]) -> Bool {
 }
 
 fn begins_if_with_body(terms: [Term]) -> Bool {
-  begins_branch(terms) and begins_header(terms) and terms.any(can_end_header)
+  begins_branch(terms)
+    and begins_header(terms)
+    and terms.first_where(term => can_end_header(term) or term.key == ";") is some(end)
+    and end.key != ";"
 }
 
 // In "Close _a_, if it's open, and return", the If has no body.
@@ -432,19 +436,24 @@ pub fn cut_header(terms: [Term]) -> ([Term], [Term]) {
   is_repeat_with_condition =
     begins(terms, ["repeat", ","]) and key_at(terms, 2) is "while" | "until"
   start = if is_repeat_with_condition { 3 } else { 1 }
-  stock = find_stock_body(terms, start)
-  lead = terms[..stock else terms.size]
 
   // The commas in "For each _k_, _v_ in _map_" don't end the header.
-  keyword = if begins_for_each(terms) { find_loop_keyword(lead) } else { none }
-  after_names = keyword else start
-  if lead[after_names..].find_where(can_end_header) is some(offset) {
-    mark = after_names + offset
-    end = if begins(lead[mark..], [",", "do"]) { mark + 2 } else { mark }
-    if not cut_joined(lead[end..]).rest.is_empty() { return (terms[..end], terms[end..]) }
+  keyword = if begins_for_each(terms) {
+    find_loop_keyword(terms[..find_stock_body(terms, start) else terms.size])
+  } else {
+    none
   }
 
-  body = stock else terms.size
+  // Neither search goes past the start of the next clause, or a long step would take minutes.
+  after_names = keyword else start
+  if terms[after_names..].find_where(can_end_header) is some(offset) {
+    mark = after_names + offset
+    end = if begins(terms[mark..], [",", "do"]) { mark + 2 } else { mark }
+    joined = cut_joined(terms[mark..], stops_at_stock_body: true)
+    if not joined.rest.is_empty() { return (terms[..end], terms[end..]) }
+  }
+
+  body = find_stock_body(terms, start) else terms.size
   (terms[..body], terms[body..])
 }
 
@@ -455,13 +464,15 @@ fn find_stock_body(terms: [Term], start: Size) -> Size? {
   }
 
   for at in start..terms.size {
-    body = terms[at + 1..]
-    if can_end_header(terms[at]) and (begins_header(body) or action(body) is not none) {
-      return at + 1
-    }
+    if leads_to_stock_body(terms, at) { return at + 1 }
   }
 
   none
+}
+
+fn leads_to_stock_body(terms: [Term], at: Size) -> Bool {
+  body = terms[at + 1..]
+  can_end_header(terms[at]) and (begins_header(body) or action(body) is not none)
 }
 
 // The word that follows a For each's names. The "in" of "For each attempt, store _x_ in _log_" is

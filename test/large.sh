@@ -64,4 +64,6 @@ expect_last_line '
   printf "\n1. "; for (n = 0; n < 50000; n++) printf "If _p_, wait. "
   for (n = 0; n < 50000; n++) printf "Otherwise, wait. "
   printf "\n1. "; for (n = 0; n < 50000; n++) printf "Let _x_ be 1, and if _x_, "
-  print "return.\n1. Return _x_."' '4. Return _x_.'
+  printf "return.\n1. Let _x_ be 1 if _p_"
+  for (n = 0; n < 50000; n++) printf "; else 2 and let _x_ be 1 and if _p_"
+  print "\n1. Return _x_."' '5. Return _x_.'
