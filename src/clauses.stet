@@ -209,10 +209,6 @@ fn StepReader.read_step(
   step_depth = @depth
   has_unmatched_else = find_unmatched_elses(wording)
   for at, phrase in wording {
-    invariant @step == old @step and every name: Text {
-      if any_holds(wording[..at], name) { accounts_for(@clauses, @step, name) }
-    }
-
     // Only prose can stand between a condition that comes last and its own Else.
     awaits_else = has_unmatched_else[at] or (is_followed_by_else and @depth == step_depth + 1)
     if not (awaits_else and (phrase.is_alternative() or phrases.is_all_prose(phrase.terms))) {

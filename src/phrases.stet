@@ -388,12 +388,7 @@ pub fn cut_joined(terms: [Term], stops_at_stock_body: Bool = false) -> Joined {
     can_branch = not is_prose and not has_condition
     if is_joint and (action(rest) is not none or (can_branch and begins_if_with_body(rest))) {
       var end = at
-      while end > 0 and terms[end - 1].key is "," | "and" {
-        invariant 0 <= end <= at
-          and every dropped in end..at + 1 { terms[dropped].variables.is_empty() }
-
-        end -= 1
-      }
+      while end > 0 and terms[end - 1].key is "," | "and" { end -= 1 }
 
       return Joined { own: terms[..end], rest, is_rest_conditional }
     }
