@@ -183,3 +183,46 @@ test "a reader that goes away ends the tool with 141" with scenarios {
     expect process.wait_for_exit(1m) == 141
   })
 }
+
+test "a wrapped line that begins with a number is kept, and warned about" with scenarios {
+  input = "# @A(_a_)\n1. Let _x_ be\n   0. Then log it.\n1. Return _x_.\n"
+  with_tool(() => {
+    expect run_command("", input: input) == CommandResult {
+      exit_code: 1,
+      stdout: "# §1 A(_a_)\n\n1. Let _x_ be\n   0. Then log it.\n2. Return _x_.\n",
+      stderr: "<stdin>:3: A, step 1: this line looks like a step, but is read as wording\n",
+    }
+  })
+}
+
+test "a lone number, a real substep and a wrapped call aren't warned about" with scenarios {
+  input = """
+    # @A(_a_)
+    1. Let _x_ be
+       0.
+    1. If _a_ is 0, then
+       b. Log _a_.
+    1. While _a_ is open
+       1. Log _a_.
+    1. Repeat,
+       3. Return max(_x_,
+          0) + 1.
+    """
+  stdout = """
+    # §1 A(_a_)
+
+    1. Let _x_ be
+       0.
+    2. If _a_ is 0, then
+       a. Log _a_.
+    3. While _a_ is open
+       a. Log _a_.
+    4. Repeat,
+       a. Return max(_x_,
+          0) + 1.
+
+    """
+  with_tool(() => {
+    expect run_command("", input: input) == CommandResult { stdout }
+  })
+}
