@@ -195,10 +195,22 @@ fn check_algorithm(links: Links, at: Size) -> List<Warning> {
   }
 
   graph = flow.build(links, at)
-  check_declarations(links, at)
+  check_lookalikes(links, at)
+    + check_declarations(links, at)
     + graph.warnings
     + check_reachability(links, graph)
     + variables.check(links, graph)
+}
+
+fn check_lookalikes(links: Links, at: Size) -> List<Warning> {
+  claim every warning in result {
+    warning.place.section == at and warning.finding is :looks_like_step
+  }
+
+  links.sections[at].lookalikes.map(lookalike => {
+    place = Place { section: at, step: lookalike.step }
+    Warning { line: lookalike.line, place, finding: :looks_like_step }
+  })
 }
 
 fn check_declarations(links: Links, at: Size) -> List<Warning> {

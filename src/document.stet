@@ -13,6 +13,7 @@ pub type Section {
   pub readonly number: Size = 0,  // Algorithms are counted from 1, and other sections aren't.
   pub readonly blocks: List<Block> = [],
   pub readonly steps: List<Step> = [],
+  pub readonly lookalikes: List<Lookalike> = [],
 }
   claim if @signature is some(declared) { signature.is_read_from(declared, @heading) }
   claim @signature is not none or @steps.is_empty()
@@ -73,6 +74,9 @@ pub type Block = paragraph(List<Token>) | fenced(Text) | step(index: Size)
 pub data Step { number: Number, label: Text?, wording: List<Token>, line: Int }
 
 pub fn Step.depth(self) -> Size { @number.size - 1 }
+
+// A line that looks like a step, but is part of a step's wording or of a paragraph.
+pub data Lookalike { line: Int, step: Size? }
 
 // A section, or one of its steps, by position.
 pub data Place { section: Size, step: Size? = none }
@@ -169,7 +173,7 @@ type Reader {
   indents: List<Str> = [],  // The indentation of the last step, after that of each one it's in.
 }
 
-type LineKind = blank | fence | heading(level: Size) | step(wording: Str) | text
+type LineKind = blank | fence | heading(level: Size) | step(marker: Str, wording: Str) | text
 
 const hash = ascii_set("#")
 
@@ -189,7 +193,7 @@ fn classify(line: Str) -> LineKind {
   (marker, after) = text.cut('.')
   rest = after else return :text
   if is_step_marker(marker) and (rest.is_empty() or not indent_of(rest).is_empty()) {
-    return :step(unicode.trim(rest))
+    return :step(marker, unicode.trim(rest))
   }
 
   :text
@@ -213,8 +217,9 @@ fn Reader.read_block(edit self) {
     :blank => {}
     :fence => @read_fenced(text, line)
     :heading(level) => @start_section(level, unicode.trim(text[level..]), line)
-    :step(wording) => @read_step(indent_of(text), wording, line)
-    :text => @read_paragraph(text, line)
+    :step(_, wording) if not @is_wrapped_number(line - 1) =>
+      @read_step(indent_of(text), wording, line)
+    :step(_, _) | :text => @read_paragraph(text, line)
   }
 }
 
@@ -247,6 +252,7 @@ fn Reader.read_paragraph(edit self, first: Str, line: Int) {
     @at += 1
   }
 
+  @note_lookalikes(line - 1, none)
   @section().blocks.push(:paragraph(marks.tokenize(text, line)))
 }
 
@@ -267,7 +273,15 @@ fn Reader.read_step(edit self, indent: Str, first: Str, line: Int) {
     @at = found + 1
   }
 
+  @note_lookalikes(line, @section().steps.size)
   @section().add_step(depth, label, marks.tokenize(text, line), line)
+}
+
+// Looks through the lines that were just read as wording, from the one at `first` on.
+fn Reader.note_lookalikes(edit self, first: Size, step: Size?) {
+  for at in first..@at {
+    if @is_wrapped_number(at) { @section().lookalikes.push(Lookalike { line: at + 1, step }) }
+  }
 }
 
 // Returns the depth of a step with this indentation, or none if it fits nowhere. Indentation is
@@ -297,9 +311,28 @@ fn Reader.next_continuation(self) -> Size? {
 // if the line above is unfinished and nothing is indented under it, and otherwise an empty step.
 fn Reader.is_wording(self, at: Size) -> Bool {
   kind = classify(@lines[at])
-  if kind is not :step("") { return kind is :text }
+  if kind is not :step(_, "") { return kind is :text or @is_wrapped_number(at) }
   is_unfinished = unicode.trim(@lines[at - 1]).bytes.last() is some(last) and last is not '.' | ':'
   has_body = @lines[at + 1..].first_where(line => not line.is_blank()) is some(below)
     and indent_of(below).size > indent_of(@lines[at]).size
   is_unfinished and not has_body
+}
+
+// Whether a line that would be a first substep is more likely the rest of the sentence above it, as
+// "0. Then log it" is under "Let _x_ be".
+fn Reader.is_wrapped_number(self, at: Size) -> Bool {
+  :step(marker, wording) = classify(@lines[at]) else return false
+  outer = @indents.last() else return false
+  indent = indent_of(@lines[at])
+  indent.size > outer.size
+    and indent.starts_with(outer)
+    and not wording.is_empty()
+    and marker is not "1" | "a" | "i"
+    and not can_lead_to_substeps(@lines[at - 1])
+}
+
+fn can_lead_to_substeps(line: Str) -> Bool {
+  tokens = marks.tokenize(unicode.trim(line), 0)
+  last = tokens.last() else return true
+  last.text.lower_ascii() is "." | ":" | "," | "then" | "do" | "else" | "otherwise"
 }

@@ -7,9 +7,9 @@ fn steps_of(source: Str) -> List<Text> {
 test "steps are numbered by their nesting, whatever was typed" {
   source = """
     # @F()
-    7. A
+    7. A:
        c. B
-       1. C
+       1. C.
           iv. D
 
     A paragraph doesn't restart the count.
@@ -18,7 +18,7 @@ test "steps are numbered by their nesting, whatever was typed" {
     # @G()
       1. F
     """
-  expect steps_of(source) == ["1 A", "1.a B", "1.b C", "1.b.i D", "2 E", "1 F"]
+  expect steps_of(source) == ["1 A:", "1.a B", "1.b C.", "1.b.i D", "2 E", "1 F"]
   expect parse(source).map(section => section.number) == [0, 1, 2]
 }
 

@@ -134,7 +134,7 @@ fn Writer.value(edit self, own: Int, nesting: Int) {
 fn Writer.sentence(edit self, own: Int) {
   @keep("Consider ")
   @value(own, 0)
-  @keep("\n")
+  @keep(if @rng.below(2) == 0 { ".\n" } else { "\n" })
 }
 
 fn Writer.algorithm(edit self, own: Int) {
@@ -145,8 +145,12 @@ fn Writer.algorithm(edit self, own: Int) {
   @sentence(own)
   for step in algorithm.steps {
     label = if step.label is some(number) { "\{#s{number}} " } else { "" }
+
+    // Any other number would carry on an unfinished line.
+    is_first_substep = step.depth > 0 and step.parts[step.depth] is "1" | "a" | "i"
+    typed = if is_first_substep and not @source.ends_with(".\n") { 1 } else { @rng.below(20) }
     @add(
-      "{" ".repeat(step.depth)}{@rng.below(20)}. {label}",
+      "{" ".repeat(step.depth)}{typed}. {label}",
       "{"   ".repeat(step.depth)}{step.parts[step.depth]}. ",
     )
     @sentence(own)

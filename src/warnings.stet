@@ -12,6 +12,7 @@ pub type Finding =
   | wrong_argument_count(callee: Size, given: Size)
   | never_defined(variable: Text)
   | sometimes_undefined(variable: Text)
+  | looks_like_step
   | else_without_if
   | outside_loop
   | jump_without_label
@@ -52,6 +53,7 @@ fn Finding.message(self, links: Links) -> Text {
     }
     :never_defined(variable) => "{variable} is never defined"
     :sometimes_undefined(variable) => "{variable} isn't defined on every path that leads here"
+    :looks_like_step => "this line looks like a step, but is read as wording"
     :else_without_if => "this Else or Otherwise doesn't follow an If"
     :outside_loop => "this Break or Continue isn't in a loop"
     :jump_without_label => "a jump has to name its step by a label, as in [#name]"
