@@ -226,3 +226,17 @@ test "a lone number, a real substep and a wrapped call aren't warned about" with
     expect run_command("", input: input) == CommandResult { stdout }
   })
 }
+
+test "steps that are numbered another way are printed as typed, and warned about" with scenarios {
+  message = "this line looks like a step, but is read as wording"
+  with_tool(() => {
+    input = "# @A(_a_)\n1. If _a_ is 0, then\n   A. Let _x_ be 1.\n1. Return _x_.\n"
+    expect run_command("--check", input: input)
+      == CommandResult { exit_code: 1, stderr: "<stdin>:3: A, step 1: {message}\n" }
+    expect run_command("", input: "# @A(_a_)\n1) Return 1.\n2) Return _a_.\n") == CommandResult {
+      exit_code: 1,
+      stdout: "# §1 A(_a_)\n\n1) Return 1.\n2) Return _a_.\n",
+      stderr: "<stdin>:2: A: {message}\n<stdin>:3: A: {message}\n",
+    }
+  })
+}
