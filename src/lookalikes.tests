@@ -90,3 +90,97 @@ test "a wrapped number keeps its place after a paragraph or a fence" {
   expect found.step_count == 1 and found.text.ends_with("\n   0. Then log it.\n")
   expect found.warnings == ["{4 + between.count("\n")}: F: {message}"]
 }
+
+const other_numbers: List<Text> = ["1)", "42)", "a)", "B)", "β)", "A.", "É.", "1.1.", "10.2.33."]
+
+// The lines that are said to look like steps.
+fn lines_warned_of(body: Str) -> List<Int> {
+  reading_of(body).warnings
+    .filter(text => text.ends_with(message))
+    .filter_map(text => text.cut(':').0.to_int())
+}
+
+test "a line that's numbered another way is warned about, printed and checked wherever it is" {
+  (above, place) = each(
+    ("", "F"),
+    ("A paragraph.\n", "F"),
+    ("1. Wait.\n\n", "F"),
+    ("1. Wait.\n```\n(\n```\n  ", "F"),
+    ("1. Wait.\n", "F, step 1"),
+    ("1. Wait.\n\n\t", "F, step 1"),
+    ("1. Wait.\n1. \{#a}\n   ", "F, step 2"),
+    ("1. Wait.\n   1. Log `a\n      b` and (c).\n      ", "F, step 1.a"),
+  )
+  start = "{each(other_numbers)}{each(" ", "\t", "\u{a0}")}Log"
+  found = reading_of("{above}{start} _typo_.")
+  lead = "{2 + above.count("\n")}: {place}"
+  expect found.warnings == ["{lead}: {message}", "{lead}: _typo_ is never defined"]
+  expect found.text.ends_with("{start} _typo_.\n")
+  expect found.page.contains("{start} <var>typo</var>.")
+}
+
+test "such a line is left alone in a fence, in backticks and outside an algorithm" {
+  around = each(
+    "1. Wait.\n```\n$\n```",
+    "1. Log `a\n$` and wait.",
+    "1. Log ``a `\n\n  $\n  b``.",
+    "1. Wait.\n\nSee `a\n$`.",
+    "1. Wait.\n# Notes\n$",
+    "1. $",
+  )
+  expect lines_warned_of(around.replace("$", "{each(other_numbers + ["aa."])} Log it.")) == []
+}
+
+test "a line that only begins a little like a step is left alone" {
+  line = each(
+    "1)",
+    "A. ",
+    "1.1.",
+    "aa.",
+    "1)x y",
+    "A.b c",
+    "1.1 times",
+    "1.1.x y",
+    "1..1. y",
+    ".1. y",
+    "ab) y",
+    "1a) y",
+    ") y",
+    ". y",
+    "(a) y",
+    "+) y",
+    "AB. y",
+    "Mr. y",
+    "abc. y",
+    "e.g. y",
+    "U.S. y",
+    "_p_. y",
+  )
+  expect lines_warned_of("{each("", "1. Wait\n", "1. Wait\n   ")}{line}") == []
+}
+
+test "a parenthesis that closes a bracket doesn't number its line" {
+  (above, lines) = each(
+    ("Log max(_p_,", [4]),
+    ("Log [0,", [4]),
+    ("Log max(min(_p_, (1),", []),
+    ("Log max(_p_)", [3, 4]),
+    ("Log it) and max(_p_,", [4]),
+    ("Log \"(\", `(` and “(”,", [3, 4]),
+    ("Log max(_p_,\n1. Log", [4, 5]),
+    ("Log \"max(_p_,", [4]),
+    ("Log max(\"_p_,", [3, 4]),
+  )
+  number = each("0", "42", "n")
+  closing = if above.count("\"") == 1 { "\"" } else { "" }
+  below = "   {number}) + 1,\n   {number}) + 2{closing}."
+  expect lines_warned_of("{each("", "1. ")}{above}\n{below}") == lines
+}
+
+test "two small letters number a line just if it lines up with the step above or one it's in" {
+  steps = "1. Wait.\n    1. Wait.\n1. Wait.\n  1. Wait.\n     1. Wait.\n{each("", "\n")}"
+  width = each(0..=8)
+  expect lines_warned_of("{steps}{" ".repeat(width)}{each("aa", "it", "αβ")}. Log it.")
+    == if width is 0 | 2 | 5 { [2 + steps.count("\n")] } else { [] }
+  expect lines_warned_of("1. Wait.\n# @G()\nWe log\nit. That's all.") == []
+}
