@@ -10,7 +10,6 @@ SPEC.md is a brief, so these were decided here. README.md gives the notation and
 - **Does ", or" make a Throw always happen, as it does a Return?** We assume so, as in "Throw a TypeError, or a RangeError if `_a_` is 0".
 - **Is an If in the middle of a sentence a condition that comes last?** In "Finally, if `_a_` is open, close it and return", we assume that it governs the return. So does an If or a loop after "and" or "then", or after a comma or a colon in prose, unless an If is followed at once by ", and", as in "Close `_a_`, if it's open, and return".
 - **Does a condition that comes last reach past a semicolon?** We assume not, so "Let `_x_` be 1 if `_a_`; log `_x_`" is warned about. Prose between the condition and its own Else is still part of the branch.
-- **Should other numbers begin a step?** Only digits, one small letter or a numeral of i, v and x do, with a dot. So "1)", "A.", "1.1." and the "aa." that's printed for a 27th substep carry on the step above, with no warning.
 - **Do marks count in quotes?** A variable and an operation's name do, so "@import" is reported and printed without its @. Backticks avoid that. But a call in "straight" or 'single' quotes is only a mention, and its count isn't checked.
 - **Does a backslash escape a quote?** We assume not, since `"\"` may mean a backslash. So a string with an escaped quote in it can make a call's count wrong, unless it's in backticks.
 - **Does a full stop count inside quotes or parentheses?** No. So after "(See below.)" a Return is prose.
@@ -55,6 +54,8 @@ SPEC.md is a brief, so these were decided here. README.md gives the notation and
 - Steps count 1, a, i, and then start again with 1 at the fourth level. A paragraph between steps doesn't restart the count.
 - A no-break space, or any other kind, can indent a line or follow its number or its `#`.
 - A line that isn't a step, a heading or a fence carries on the step above it. After a blank line it has to be indented. Bullets aren't steps. Only backticks make a fence, and wording after one is a paragraph.
+- Only digits, one small letter from a to z or a numeral of i, v and x begin a step, with a dot. So the "aa." that's printed for a 27th substep is wording.
+- For a line that looks like a step, a letter may be of any alphabet. Its ")" can only close a bracket in the same step or paragraph, and if it's in quotes, a "(" in the same quotes. The step above an "aa." is the last one so far, even if a paragraph stands between them.
 - A wrapped number that follows a paragraph or a fence is part of a paragraph, and not of the step above that, so the wording stays in order. It's still warned about.
 - A number that's alone on its line, as in "0.", ends the sentence above it, unless that line is blank or ends in a full stop or a colon, or something is indented under the number. Then it's an empty step.
 - Nothing is printed, and the exit code is 2, for a step outside an algorithm, a step that lines up with none above it, parameters that can't be read, a fence that's never closed, or text that isn't UTF-8.

@@ -252,8 +252,9 @@ fn Reader.read_paragraph(edit self, first: Str, line: Int) {
     @at += 1
   }
 
-  @note_lookalikes(line - 1, none)
-  @section().blocks.push(:paragraph(marks.tokenize(text, line)))
+  wording = marks.tokenize(text, line)
+  if @section().signature is not none { @note_lookalikes(line - 1, wording, none) }
+  @section().blocks.push(:paragraph(wording))
 }
 
 fn Reader.read_step(edit self, indent: Str, first: Str, line: Int) {
@@ -273,14 +274,19 @@ fn Reader.read_step(edit self, indent: Str, first: Str, line: Int) {
     @at = found + 1
   }
 
-  @note_lookalikes(line, @section().steps.size)
-  @section().add_step(depth, label, marks.tokenize(text, line), line)
+  wording = marks.tokenize(text, line)
+  @note_lookalikes(line, wording, @section().steps.size)
+  @section().add_step(depth, label, wording, line)
 }
 
-// Looks through the lines that were just read as wording, from the one at `first` on.
-fn Reader.note_lookalikes(edit self, first: Size, step: Size?) {
+// Looks through the lines that were just read as `wording`, from the one at `first` on.
+fn Reader.note_lookalikes(edit self, first: Size, wording: [Token], step: Size?) {
+  enclosed = enclosed_lines(wording)
   for at in first..@at {
-    if @is_wrapped_number(at) { @section().lookalikes.push(Lookalike { line: at + 1, step }) }
+    line = at + 1
+    if @is_wrapped_number(at) or (@is_numbered_another_way(at) and not enclosed.has(line)) {
+      @section().lookalikes.push(Lookalike { line, step })
+    }
   }
 }
 
@@ -335,4 +341,45 @@ fn can_lead_to_substeps(line: Str) -> Bool {
   tokens = marks.tokenize(unicode.trim(line), 0)
   last = tokens.last() else return true
   last.text.lower_ascii() is "." | ":" | "," | "then" | "do" | "else" | "otherwise"
+}
+
+// Whether a line begins as a step would in another notation, such as "1)", "A.", "1.1." or "aa.".
+fn Reader.is_numbered_another_way(self, at: Size) -> Bool {
+  (marker, rest) = unicode.split_prefix_where(unicode.trim(@lines[at]), c => not c.is_space())
+  if rest.is_empty() { return false }
+  if marker.strip_suffix(")") is some(number) {
+    return marks.is_number(number) or (number.char_list() is [only] and unicode.is_letter(only))
+  }
+
+  number = marker.strip_suffix(".") else return false
+  match number.char_list() {
+    [only] => unicode.is_upper(only)
+    // Anywhere else, this is more likely a short word that ends a wrapped sentence.
+    [first, second] =>
+      unicode.is_lower(first) and unicode.is_lower(second) and @indents.has(indent_of(@lines[at]))
+    else => number.has('.') and number.split('.').all(marks.is_number)
+  }
+}
+
+// The lines that begin in backticks, or with the last word in a bracket, as "0) + 1" does under
+// "max(_x_,". A parenthesis in quotes can only close one in the same quotes.
+fn enclosed_lines(wording: [Token]) -> Set<Int> {
+  var lines = Set<Int>(), open = 0, open_in_quotes = 0
+  for at, token in wording {
+    if token.kind == :code {
+      for later in 1..=token.text.count("\n") { lines.add(token.line + later) }
+    }
+
+    if token.kind == :symbol { open_in_quotes = 0 }
+    edit count = if token.kind == :literal { open_in_quotes } else { open }
+    if token.opens_group() or token.text == "(" { count += 1 }
+    if (token.closes_group() or token.text == ")") and count > 0 {
+      count -= 1
+      if wording.get(at - 2) is some(gap) and gap.kind == :space and gap.text.has('\n') {
+        lines.add(token.line)
+      }
+    }
+  }
+
+  lines
 }

@@ -134,7 +134,9 @@ fn closer_of_quote(tokens: [Token], at: Size) -> Text? {
   }
 }
 
-fn is_number(text: Str) -> Bool { text.bytes.all(byte => byte.is_digit()) }
+pub fn is_number(text: Str) -> Bool {
+  not text.is_empty() and text.bytes.all(byte => byte.is_digit())
+}
 
 fn is_start_of_value(before: [Token]) -> Bool {
   last = before.last_where(token => token.text != "*") else return true
