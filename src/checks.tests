@@ -333,3 +333,22 @@ test "a label or a reference to another algorithm is reported if it isn't closed
     "2: the mark that begins with [@F# isn't closed properly",
   ]
 }
+
+test "a step that begins with When or is optional may not happen" {
+  step =
+    each("When _p_ is 0, close it and let _x_ be 1.", "(Optional) If _p_ is 0, then let _x_ be 1.")
+  expect about("1. {step}\n1. Return _x_.")
+    == ["2: _x_ isn't defined on every path that leads here"]
+}
+
+test "a When takes an Otherwise, and an optional return cuts off nothing" {
+  steps = """
+    1. When _p_ is 0, let _x_ be 1.
+    1. Otherwise, let _x_ be 2.
+    1. Whenever _x_ is 1, close _p_ and return.
+    1. Optionally, log _x_ and return.
+    1. Let _y_ be the time when _p_ was made.
+    1. Return _x_ + _y_.
+    """
+  expect about(steps) == []
+}
