@@ -211,3 +211,52 @@ test "a Let's other value may be in parentheses, and have a condition of its own
   expect shape("1. Let _x_ be 1 if _a_; otherwise (_b_ + 1) if _c_; otherwise 3.")
     == "let:_x__a__b__c_"
 }
+
+const contexts: List<Text> = [
+  "1. $.",
+  "1. \{#a} $.\n1. Else, let _z_ be 2.",
+  "1. Wait. $. Return _x_.",
+  "1. If _c_, let _z_ be 1. $. Otherwise, break.",
+  "1. Let _z_ be 1 if _c_. $.",
+  "1. If _c_, wait.\n1. Else, wait. $.",
+  "1. $:\n  1. Let _z_ be 1.\n1. Otherwise, return.",
+]
+
+fn in_any_case(words: Str) -> Text { each(Text(words), words.lower_ascii(), words.upper_ascii()) }
+
+test "a sentence that begins with When or Whenever means what it does with If" {
+  (context, word) = (each(contexts), in_any_case(each("When", "Whenever")))
+  rest = each(
+    sentences.filter_map(text => text.strip_prefix("If ").map(own => own.replace("$", "")))
+      + ["_a_", "any, return", "_a_ and return is allowed, close it and let _x_ be 1"]
+  )
+  expect shape(context.replace("$", "{word} {rest}")) == shape(context.replace("$", "If {rest}"))
+}
+
+test "an optional sentence means what it does after \"If it's wanted,\"" {
+  context = each(contexts)
+  lead = in_any_case(each("Optionally", "(Optional)")) + each("", ",")
+  rest = each(sentences + ["", "log _a_ and return", "do so and break", "Repeat,"]).replace("$", "")
+  expect shape(context.replace("$", "{lead} {rest}"))
+    == shape(context.replace("$", "If it's wanted, {rest}"))
+}
+
+test "anywhere but at the start of a sentence, those words are prose" {
+  word = each("when", "Whenever", "Optionally,", "(Optional)")
+  step = each(
+    "Let _x_ be the time $ _a_ was made.",
+    "Log it; $ _a_, close it and return.",
+    "Log it, and $ _a_, close it and return.",
+    "If _c_, $ _a_, close it and return.",
+    "If _c_, wait. Otherwise, $ _a_, let _x_ be 1.",
+    "Log it, e.g. $ _a_, and return.",
+    "\"$\" _a_, close it and return.",
+    "NOTE: Wait. $ _a_, return.",
+  )
+  expect shape("1. {step.replace("$", word)}") == shape("1. {step.replace("$", "soon")}")
+}
+
+test "other words and remarks at the start of a sentence are prose" {
+  lead = each("Whence", "Optional", "(Optionally)", "(Optional for some)", "[Optional]", "(See it)")
+  expect shape("1. {lead} close _a_ and return.") == "prose_a_ leave"
+}

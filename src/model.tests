@@ -61,6 +61,7 @@ const fixed_values: List<Text> = [
   "the last element, if any, of $",
   "the last element if any (see $)",
   "$, as if by $",
+  "the time when $ was optionally made",
   "$ (if $ is 0) or \"if not\"",
 ]
 
@@ -99,6 +100,12 @@ const branches: List<Text> = [
   "If $ is 0 and return is allowed,",
   "Unless $ is 0 and return is allowed then",
   "If $ is 0:",
+  "When $ is 0,",
+  "whenever $ is 0 and return is allowed, then",
+  "Optionally,",
+  "optionally",
+  "(Optional)",
+  "(optional),",
 ]
 
 const while_loops: List<Text> = [
