@@ -36,6 +36,7 @@ SPEC.md is a brief, so these were decided here. README.md gives the notation and
 - The comma in "Repeat, while" or "Repeat, until", and those between a For each's names, don't end the condition. Any other comma before the names does, unless ", do" follows them, as in "For each own, enumerable key `_k_` of `_o_`, do".
 - A branch or a loop on one line runs past semicolons to its full stop. It runs on if an Else is still to come for one of its Ifs, or if the step begins with Else.
 - An Otherwise inside a step belongs to the nearest If in that step. One that begins a step belongs to the step above it at the same depth, and there to the first If that has no Else and is in no other branch or loop. It's reported if there's none.
+- "Optionally" and "(Optional)" can take an Else, as an If does. So an Else step under "(Optional) If …" belongs to the "(Optional)".
 - A Let may have several other values, as in "1 if `_a_`; 2 if `_b_`; otherwise 3". Their "otherwise" doesn't belong to any If.
 - After "if any", a remark in parentheses is passed over, and a quote or an asterisk isn't punctuation. A phrase that begins with "If any," is still a branch.
 - "NOTE:" makes the rest of its step prose. Straight after another word, it has to be in capitals.

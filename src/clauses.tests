@@ -42,7 +42,7 @@ expect shape("1. Repeat,\n  1. Wait.") == "endless_loop >prose"
 expect shape("1. Repeat.") == "counted_loop"
 expect shape("1. Repeat. Afterward:\n  1. Wait.") == "counted_loop maybe >prose"
 
-expect shape("1. When _a_ ends:\n  1. Return.\n1. Wait.") == "maybe_a_ >leave prose"
+expect shape("1. Once _a_ ends:\n  1. Return.\n1. Wait.") == "maybe_a_ >leave prose"
 
 expect shape("1. If _a_, let _f_ be these steps of _b_:\n  1. Return _c_.\n1. Wait.")
   == "branch_a_ >maybe_b_ >>leave_c_ >let:_f_ prose"

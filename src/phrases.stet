@@ -150,6 +150,8 @@ fn split_at_punctuation(wording: [Token]) -> List<Phrase> {
       }
 
       follows_full_stop = wording[at].is_symbol(".")
+    } else if index == 0 or (follows_full_stop and terms.is_empty()) {
+      terms += start_of_sentence(Term(wording[at..next]), wording[at..], wording.get(next))
     } else {
       terms.push(Term(wording[at..next]))
     }
@@ -157,6 +159,25 @@ fn split_at_punctuation(wording: [Token]) -> List<Phrase> {
 
   if not terms.is_empty() { phrases.push(Phrase { terms, follows_full_stop }) }
   phrases
+}
+
+// How a sentence's first term is read. "When" stands for "If", and "Optionally" for "If it's
+// wanted,". `wording` begins with that term.
+fn start_of_sentence(take first: Term, wording: [Token], following: read Token?) -> List<Term> {
+  claim every name: Text { holds(result, name) == has_variable(first.variables, name) }
+
+  line = first.token.line
+  is_optional = first.key == "optionally"
+    or (first.key == "(" and wording.first_items(3).map(key_of) is [_, "optional", ")"])
+  if not is_optional and first.key is not "when" | "whenever" { return [first] }
+
+  var terms: List<Term> = [Term([Token { kind: :word, text: "if", line }])]
+  if is_optional {
+    terms.push(first)
+    if following?.text != "," { terms.push(Term([Token { kind: :symbol, text: ",", line }])) }
+  }
+
+  terms
 }
 
 // What's in quotes has a key that no stock phrase contains.
@@ -196,7 +217,7 @@ fn is_full_stop(before: [Term], following: Token) -> Bool {
 
 const stock_openers: List<Text> = [
   "let", "if", "unless", "else", "otherwise", "for", "while", "repeat", "return", "throw", "go",
-  "jump", "break", "continue",
+  "jump", "break", "continue", "when", "whenever", "optionally",
 ]
 
 // The key of a term, or "" past the end.
