@@ -352,3 +352,7 @@ test "a When takes an Otherwise, and an optional return cuts off nothing" {
     """
   expect about(steps) == []
 }
+
+test "an Assert that speaks of returning doesn't return" {
+  expect about("1. Assert: The steps above close _p_ and return normally.\n1. Wait.") == []
+}
