@@ -356,3 +356,13 @@ test "a When takes an Otherwise, and an optional return cuts off nothing" {
 test "an Assert that speaks of returning doesn't return" {
   expect about("1. Assert: The steps above close _p_ and return normally.\n1. Wait.") == []
 }
+
+test "an Assert's variables, calls and references are checked" {
+  expect about("1. If _p_, let _x_ be 1.\n1. Assert: We log @F() and let _x_ be _y_, as in [#a].")
+    == [
+      "2: F takes 1 argument, but is given 0",
+      "2: no step has the label in [#a]",
+      "2: _x_ isn't defined on every path that leads here",
+      "2: _y_ is never defined",
+    ]
+}

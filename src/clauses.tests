@@ -260,3 +260,44 @@ test "other words and remarks at the start of a sentence are prose" {
   lead = each("Whence", "Optional", "(Optionally)", "(Optional for some)", "[Optional]", "(See it)")
   expect shape("1. {lead} close _a_ and return.") == "prose_a_ leave"
 }
+
+test "an Assert only uses its variables, whatever it says and wherever it stands" {
+  context = each(
+    contexts + [
+      "1. $; return _x_.",
+      "1. $; otherwise, break.",
+      "1. If _c_, $; else, break.",
+      "1. If _c_, then $. Return.",
+      "1. If _c_, wait.\n1. Else, $.",
+      "1. For each _k_ of _c_, $.",
+      "1. For each _k_ of _c_ $.",
+      "1. For each attempt, $.",
+      "1. Let _z_ be 1, and $.",
+      "1. Let _z_ be 1 if _c_, and $.",
+      "1. Log _c_ and $. NOTE: Wait; return.",
+    ]
+  )
+  said = each(
+    "we close _a_ and return _b_",
+    "we log _a_, then throw _b_",
+    "we wait and let _a_ be _b_",
+    "let _a_ be _b_",
+    "if _a_, go to step [#a] with _b_",
+    "we log _a_, otherwise return _b_",
+    "for each _a_ of _b_, do break",
+    "it's _a_ (or; not), e.g. \"1; 2\", or the max. size, and return _b_",
+    "it's _a_, or _b_ otherwise",
+  )
+  (found, plain) = ("{in_any_case("Assert")}: {said}", "Check: _a_ is _b_")
+  expect shape(context.replace("$", found)) == shape(context.replace("$", plain))
+}
+
+test "an Assert leaves the rest of its step as it was" {
+  expect shape("1. Assert: _a_ is 0; close it and return.") == "prose_a_ prose leave"
+  expect shape("1. Assert: _a_ is 0. Close it and return.") == "prose_a_ prose leave"
+  expect shape("1. Assert: _a_ is 0 NOTE: or not; return.") == "prose_a_"
+  expect shape("1. Log {each("\"Assert: a\"", "(Assert: a)", "an assert")} and return.")
+    == "prose leave"
+  expect shape("1. If _c_, let _x_ be 1. Assert: _x_ is 1 if _a_; otherwise it's 2.")
+    == "branch_c_ >let:_x_ prose_x__a_ maybe >prose"
+}

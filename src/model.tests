@@ -122,6 +122,8 @@ const prose: List<Text> = [
   "ponder $ if $ is 0",
   "ponder $ if it's 0 and return is allowed",
   "ponder \"this and return\" (and return $)",
+  "Assert: we close $ and return normally",
+  "assert: if $ is 0, let $ be 1, otherwise break",
 ]
 
 fn Generator.one_of(edit self, choices: [Text]) -> Text { choices[@rng.below(choices.size)] }
@@ -200,6 +202,9 @@ fn joints_between(previous: Statement, next: Form) -> List<Text> {
   // After a return or a jump, a semicolon would begin a comment or an alternative.
   var joints: List<Text> = if previous.form is :leave | :jump { [] } else { [";"] }
   if next == :prose { return joints }
+
+  // Anything but a semicolon would carry on the assertion.
+  if previous.wording.lower_ascii().starts_with("assert:") { return joints + ["; and", "; then"] }
   joints += [", and", ", then", ", and then", "; and", "; then"]
 
   // Without a comma, the next word could be part of a condition.
