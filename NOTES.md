@@ -13,7 +13,6 @@ SPEC.md is a brief, so these were decided here. README.md gives the notation and
 - **Do marks count in quotes?** A variable and an operation's name do, so "@import" is reported and printed without its @. Backticks avoid that. But a call in "straight" or 'single' quotes is only a mention, and its count isn't checked.
 - **Does a backslash escape a quote?** We assume not, since `"\"` may mean a backslash. So a string with an escaped quote in it can make a call's count wrong, unless it's in backticks.
 - **Does a full stop count inside quotes or parentheses?** No. So after "(See below.)" a Return is prose.
-- **Can an Assert have a return joined on?** Yes, as any prose can, so the step after "Assert: it will clean up and throw an error" is called unreachable. It could be commentary, as a NOTE is.
 - **Is "Repeat," endless when its body is on the same line?** We assume not, so what that body defines doesn't count afterward.
 - **Is `2_n_` a variable?** No. A variable starts a word and begins with a letter, so neither that nor `_2d_` is checked.
 - **Is an optional parameter defined?** Yes. Whether it's present isn't tracked.
@@ -40,6 +39,7 @@ SPEC.md is a brief, so these were decided here. README.md gives the notation and
 - A Let may have several other values, as in "1 if `_a_`; 2 if `_b_`; otherwise 3". Their "otherwise" doesn't belong to any If.
 - After "if any", a remark in parentheses is passed over, and a quote or an asterisk isn't punctuation. A phrase that begins with "If any," is still a branch.
 - "NOTE:" makes the rest of its step prose. Straight after another word, it has to be in capitals.
+- "Assert:" counts anywhere outside quotes and brackets, in upper or lower case, and runs past ", otherwise". An "; otherwise" after it does count, and answers the assertion's own "if" before that of an earlier sentence.
 - The substeps of a Let or a Return are checked before it takes effect.
 - In an unreachable step, and in an algorithm's paragraphs, a variable is reported only if the algorithm never defines it. Outside algorithms, variables aren't checked.
 - A variable is reported once for each step, and a run of unreachable steps once. Only whole steps are called unreachable.

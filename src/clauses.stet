@@ -184,7 +184,9 @@ fn count_open_ifs(phrase: Phrase, next: Phrase, is_else_next: Bool) -> Size {
   if phrases.is_all_prose(phrase.terms) and not phrase.is_alternative() {
     // A condition in prose takes only the Else of its own sentence.
     has_own_else = next.is_alternative() and not next.follows_full_stop
-    return if has_own_else and phrases.has_open_condition(phrase.terms) { 1 } else { 0 }
+    has_condition =
+      phrases.has_open_condition(phrase.terms) or phrase.terms.any(term => term.asserts_condition)
+    return if has_own_else and has_condition { 1 } else { 0 }
   }
 
   var alone = StepReader { step: 0, depth: 0 }

@@ -288,7 +288,8 @@ test "an Assert only uses its variables, whatever it says and wherever it stands
     "it's _a_ (or; not), e.g. \"1; 2\", or the max. size, and return _b_",
     "it's _a_, or _b_ otherwise",
   )
-  (found, plain) = ("{in_any_case("Assert")}: {said}", "Check: _a_ is _b_")
+  (word, plain_word) = each(("Assert", "Check"), ("assert", "check"), ("ASSERT", "CHECK"))
+  (found, plain) = ("{word}: {said}", "{plain_word}: _a_ is _b_")
   expect shape(context.replace("$", found)) == shape(context.replace("$", plain))
 }
 

@@ -3,18 +3,20 @@ import unicode
 import ./brackets { Brackets }
 import ./marks { Token, has_variable }
 
-// A token, a whole group in brackets or a whole note. `key` is what phrases are matched against.
+// A token, a whole group in brackets, a whole note or all that's asserted. `key` is what phrases
+// are matched against.
 pub type Term {
   pub readonly key: Text,
   token: Token,
   pub readonly variables: List<Token>,
   is_names: Bool,  // a variable, or a group with no words, such as (_a_, _b_)
+  pub readonly asserts_condition: Bool = false,  // as in "Assert: it's 1 if _a_"
 }
   // So the words and the punctuation of a stock phrase can be dropped once they're matched.
   claim @variables.is_empty() or may_hold_variables(@key)
 
 spec fn may_hold_variables(key: Text) -> Bool {
-  key.get(0) == '_' or key is "note" | "(" | "[" | "\{" | "«" | "“"
+  key.get(0) == '_' or key is "note" | "assert" | "(" | "[" | "\{" | "«" | "“"
 }
 
 pub spec fn holds(terms: [Term], name: Text) -> Bool {
@@ -129,6 +131,7 @@ fn split_at_punctuation(wording: [Token]) -> List<Phrase> {
 
   positions = Brackets(wording).outermost(0, wording.size)
   var phrases = List<Phrase>(), terms = List<Term>(), follows_full_stop = false
+  var is_in_assertion = false
   for index, at in positions {
     invariant every name: Text {
       if has_variable(wording[..positions.get(index) else wording.size], name) {
@@ -144,12 +147,15 @@ fn split_at_punctuation(wording: [Token]) -> List<Phrase> {
       break
     }
 
-    if ends_phrase(wording, at, next, terms) {
+    if begins_assertion(terms.last_items(2)) { is_in_assertion = true }
+    if ends_phrase(wording, at, next, terms)
+        and not (is_in_assertion and wording[at].is_symbol(",")) {
       if not terms.is_empty() {
-        phrases.push(Phrase { terms: replace(edit terms, []), follows_full_stop })
+        phrases.push(Phrase { terms: fold_assertion(replace(edit terms, [])), follows_full_stop })
       }
 
       follows_full_stop = wording[at].is_symbol(".")
+      is_in_assertion = false
     } else if index == 0 or (follows_full_stop and terms.is_empty()) {
       terms += start_of_sentence(Term(wording[at..next]), wording[at..], wording.get(next))
     } else {
@@ -157,8 +163,34 @@ fn split_at_punctuation(wording: [Token]) -> List<Phrase> {
     }
   }
 
-  if not terms.is_empty() { phrases.push(Phrase { terms, follows_full_stop }) }
+  if not terms.is_empty() {
+    phrases.push(Phrase { terms: fold_assertion(terms), follows_full_stop })
+  }
+
   phrases
+}
+
+fn begins_assertion(terms: [Term]) -> Bool { begins(terms, ["assert", ":"]) }
+
+// Makes one term of all that follows "Assert:" in a phrase, so that no stock phrase is found there.
+fn fold_assertion(take terms: List<Term>) -> List<Term> {
+  claim every name: Text { holds(result, name) == holds(old terms, name) }
+
+  for start in 2..terms.size {
+    if not begins_assertion(terms[start - 2..]) { continue }
+    asserted = terms.split_off(start)
+    terms.push(Term {
+      key: "assert",
+      token: terms[start - 2].token,
+      variables: variables_in(asserted),
+      is_names: false,
+      asserts_condition: has_open_condition(asserted),
+    })
+
+    break
+  }
+
+  terms
 }
 
 // How a sentence's first term is read. "When" stands for "If", and "Optionally" for "If it's
