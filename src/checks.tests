@@ -366,3 +366,13 @@ test "an Assert's variables, calls and references are checked" {
       "2: _y_ is never defined",
     ]
 }
+
+test "a branch that returns to the caller doesn't have to define anything" {
+  steps = """
+    1. Assert: The steps above close _p_ and return normally. Let _y_ be 0.
+    1. If _p_ is 0, let _x_ be 1.
+    1. Else, return to the caller.
+    1. Return _x_ + _y_.
+    """
+  expect about(steps) == []
+}
