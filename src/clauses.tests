@@ -302,3 +302,41 @@ test "an Assert leaves the rest of its step as it was" {
   expect shape("1. If _c_, let _x_ be 1. Assert: _x_ is 1 if _a_; otherwise it's 2.")
     == "branch_c_ >let:_x_ prose_x__a_ maybe >prose"
 }
+
+test "\"Return to the caller\" means what Return does, wherever it stands" {
+  context = each(contexts)
+  before = each(
+    "",
+    "Log _a_ and ",
+    "Log _a_, then ",
+    "Log _a_; ",
+    "If _a_, ",
+    "If _a_ is 0 and ",
+    "If _a_, wait; otherwise (it's odd): ",
+    "For each _k_ of _a_ do ",
+    "Let _x_ be 1 if _a_; otherwise, ",
+    "Optionally ",
+    "Assert: we wait and ",
+  )
+  after = each("", " if _b_", " with _b_", " - it has _b_", " (see _b_)", " and let _y_ be _b_")
+  step = context.replace("$", "{before}${after}")
+  word = in_any_case("Return")
+  expect shape(step.replace("$", "{word} to the caller")) == shape(step.replace("$", word))
+}
+
+test "any other \"Return to\" is prose, or a jump" {
+  place = each(
+    "the callers",
+    "the caller's loop",
+    "the caller’s loop",
+    "the caller-supplied state",
+    "the top",
+    "the",
+    "caller",
+    "its caller",
+    "the \"caller\"",
+  )
+  expect shape("1. Return to {place}.") == "prose"
+  expect shape("1. Return back to the caller.") == "prose"
+  expect shape("1. Return to step [#caller].") == "jump:[#caller]"
+}

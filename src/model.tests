@@ -136,6 +136,7 @@ fn Generator.template(edit self, form: Form, defined: Int, may_choose: Bool) -> 
   match form {
     :prose => @one_of(prose)
     :define => "let _v{defined}_ be {@value(chosen_values + let_values, may_choose)}"
+    :leave if @rng.below(4) == 0 => "return to the caller"
     :leave => @one_of(["return ", "throw "]) + @value(chosen_values, may_choose)
     :break_loop => "break"
     :continue_loop => "continue"
