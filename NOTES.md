@@ -31,6 +31,7 @@ SPEC.md is a brief, so these were decided here. README.md gives the notation and
 - Variables have no block scope. One that every path defines stays defined after its branch or loop, and a second Let is allowed.
 - A stock phrase counts at the start of a step or a sentence, after a semicolon, or as the first one after a comma, a colon, "then" or "do" in an If or a loop. It also counts after Else, with nothing between but commas, colons, "do" and remarks in parentheses. README.md has the rules for "and" and "then".
 - A dot and a space end a sentence, unless a word in lower case follows that can't begin a stock phrase. But "e.g.", "i.e.", "cf.", "vs.", "viz.", "resp." and "approx." never end one, and "etc." and "..." do so only before a capital.
+- "Return to the caller" is a return even if more follows, as in "with `_x_`". But "the caller's …" and "the caller-…" are other places, so those are prose.
 - A Break or a Continue has to end its phrase, or have a condition. So in "Break out of the loop and return", only the return counts.
 - The comma in "Repeat, while" or "Repeat, until", and those between a For each's names, don't end the condition. Any other comma before the names does, unless ", do" follows them, as in "For each own, enumerable key `_k_` of `_o_`, do".
 - A branch or a loop on one line runs past semicolons to its full stop. It runs on if an Else is still to come for one of its Ifs, or if the step begins with Else.

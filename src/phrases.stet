@@ -10,6 +10,7 @@ pub type Term {
   token: Token,
   pub readonly variables: List<Token>,
   is_names: Bool,  // a variable, or a group with no words, such as (_a_, _b_)
+  touches_next: Bool = false,
   pub readonly asserts_condition: Bool = false,  // as in "Assert: it's 1 if _a_"
 }
   // So the words and the punctuation of a stock phrase can be dropped once they're matched.
@@ -37,7 +38,8 @@ fn Term.new(tokens: [Token]) -> Term {
   variables = tokens.filter(token => token.kind == :variable)
   is_names =
     not variables.is_empty() and tokens.all(token => token.kind is :variable | :space | :symbol)
-  Term { key: key_of(tokens[0]), token: tokens[0], variables, is_names }
+  touches_next = tokens[tokens.size - 1].kind != :space
+  Term { key: key_of(tokens[0]), token: tokens[0], variables, is_names, touches_next }
 }
 
 // A phrase that does one thing, and has no body.
@@ -289,6 +291,7 @@ pub fn action(terms: [Term]) -> (Action, [Term])? {
   match terms[0].key {
     "let" => definition(rest)
     "go" | "jump" => jump(rest)
+    "return" if is_to_the_caller(rest) => (:leave, rest)
     "return" if key_at(skipping(rest, ["back"]), 0) == "to" => jump(rest)
     // In "If _c_ is break, return, or throw, …" these words are values.
     "return" | "throw" if key_at(rest, 0) is not "," | "or" => (:leave, rest)
@@ -296,6 +299,12 @@ pub fn action(terms: [Term]) -> (Action, [Term])? {
     "continue" if is_complete(rest) => (:continue_loop, rest)
     else => none
   }
+}
+
+// "The caller's loop" and "the caller-supplied state" are other places.
+fn is_to_the_caller(rest: [Term]) -> Bool {
+  begins(rest, ["to", "the", "caller"])
+    and not (rest[2].touches_next and key_at(rest, 3) is "'" | "’" | "-")
 }
 
 // Whether nothing follows but a condition, unlike in "Break _text_ into lines".
