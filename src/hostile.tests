@@ -17,6 +17,10 @@ const line_starts: List<Text> = [
   "  a. ",
   "    iv. \{#b}",
   "1.",
+  "  0. ",
+  "1) ",
+  "  A. ",
+  "aa. ",
   "",
   "",
   "  ",

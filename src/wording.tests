@@ -8,11 +8,63 @@ import ./plain_text
 import ./web_page
 
 const fragments: List<Text> = [
-  "If", "Else", "otherwise", "unless", "then", "Let", "be", "let _x_ be", "For each", "of", "such",
-  "Repeat", "while", "Return", "break", "continue", "go to step", "[#a]", "NOTE:", "_x_", "_p_",
-  "@F(", "(", ")", "[", ",", ",", ";", ".", ".", "\"", "é", "the _typo_ value", "the _typo_ value",
-  "(the _typo_ value)", "as if", "if any", ", or", "let _x_ be 1 if", "; otherwise", "and",
-  "and return", "until", "and if", "do", ", do", ":", "e.g.", "...", "'", "else (see _typo_)",
+  "If",
+  "Else",
+  "otherwise",
+  "unless",
+  "then",
+  "Let",
+  "be",
+  "let _x_ be",
+  "For each",
+  "of",
+  "such",
+  "Repeat",
+  "while",
+  "Return",
+  "break",
+  "continue",
+  "go to step",
+  "[#a]",
+  "NOTE:",
+  "_x_",
+  "_p_",
+  "@F(",
+  "(",
+  ")",
+  "[",
+  ",",
+  ",",
+  ";",
+  ".",
+  ".",
+  "\"",
+  "é",
+  "the _typo_ value",
+  "the _typo_ value",
+  "(the _typo_ value)",
+  "as if",
+  "if any",
+  ", or",
+  "let _x_ be 1 if",
+  "; otherwise",
+  "and",
+  "and return",
+  "until",
+  "and if",
+  "do",
+  ", do",
+  ":",
+  "e.g.",
+  "...",
+  "'",
+  "else (see _typo_)",
+  "When",
+  "Optionally",
+  "(Optional)",
+  "(Optional _typo_)",
+  "Assert:",
+  "return to the caller",
 ]
 
 fn check_jumble(seed: u64) {

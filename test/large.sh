@@ -11,6 +11,15 @@ expect_last_line() {
   [ "$last" = "$2" ] || { echo "expected '$2', but got '$last'"; exit 1; }
 }
 
+# The same, but expects this many warnings.
+expect_warnings() {
+  awk "BEGIN { $1 }" > in
+  code=0
+  "$PROGRAM" in > out 2> err || code=$?
+  count=$(wc -l < err)
+  [ "$code" = 1 ] && [ "$count" -eq "$2" ] || { echo "got $count warnings, and code $code"; exit 1; }
+}
+
 # 5,000 algorithms of 40 steps each.
 expect_last_line '
   for (a = 1; a <= 5000; a++) {
@@ -67,3 +76,18 @@ expect_last_line '
   printf "return.\n1. Let _x_ be 1 if _p_"
   for (n = 0; n < 50000; n++) printf "; else 2 and let _x_ be 1 and if _p_"
   print "\n1. Return _x_."' '5. Return _x_.'
+
+# 50,000 each of optional sentences, Elses in one Assert, and Asserts, in one step apiece.
+expect_last_line '
+  print "# @F(_p_)"
+  printf "1. "; for (n = 0; n < 50000; n++) printf "(Optional) Return to the caller. When _p_, wait. "
+  printf "\n1. "; for (n = 0; n < 50000; n++) printf "wait and "
+  printf "Assert: it is 0"; for (n = 0; n < 50000; n++) printf " if _p_, else return"
+  printf "\n1. "; for (n = 0; n < 50000; n++) printf "Assert: we wait and return if _p_; "
+  print "\n1. Return _p_."' '4. Return _p_.'
+
+# 50,000 each of wrapped numbers, other numbers, and lines that close a bracket, in one step.
+expect_warnings '
+  print "# @F()"; print "1. Add"
+  for (n = 0; n < 50000; n++) { print "   2. Add"; print "aa. Add (`a"; print "A. b`"; print "1) add" }' \
+  100000
