@@ -3,38 +3,35 @@
 ## Open questions
 SPEC.md is a brief, so these were decided here. README.md gives the notation and the stock phrases.
 
-- **Which marks does the team use?** We chose `_x_`, `@Operation`, `{#label}` and `[#label]`.
-- **Do the substeps of an unfamiliar step always run?** We assume that they may or may not. So what they define doesn't count afterward, and a Return among them doesn't make later steps unreachable.
 - **Can unfamiliar wording define a variable,** as in "there exists an integer `_i_`"? No: each variable in it counts as a use.
 - **Are closures stock phrases?** No, so a closure's parameters are reported unless a Let defines them.
-- **Does ", or" make a Throw always happen, as it does a Return?** We assume so, as in "Throw a TypeError, or a RangeError if `_a_` is 0".
-- **Is an If in the middle of a sentence a condition that comes last?** In "Finally, if `_a_` is open, close it and return", we assume that it governs the return. So does an If or a loop after "and" or "then", or after a comma or a colon in prose, unless an If is followed at once by ", and", as in "Close `_a_`, if it's open, and return".
-- **Does a condition that comes last reach past a semicolon?** We assume not, so "Let `_x_` be 1 if `_a_`; log `_x_`" is warned about. Prose between the condition and its own Else is still part of the branch.
-- **Do marks count in quotes?** A variable and an operation's name do, so "@import" is reported and printed without its @. Backticks avoid that. But a call in "straight" or 'single' quotes is only a mention, and its count isn't checked.
-- **Does a backslash escape a quote?** We assume not, since `"\"` may mean a backslash. So a string with an escaped quote in it can make a call's count wrong, unless it's in backticks.
-- **Does a full stop count inside quotes or parentheses?** No. So after "(See below.)" a Return is prose.
-- **Is "Repeat," endless when its body is on the same line?** We assume not, so what that body defines doesn't count afterward.
-- **Is `2_n_` a variable?** No. A variable starts a word and begins with a letter, so neither that nor `_2d_` is checked.
-- **Is an optional parameter defined?** Yes. Whether it's present isn't tracked.
-- **Should warnings fail a build?** The document is still printed, and the exit code is 1.
+- **Where does a wrapped number go if a paragraph or a fence stands between it and its step?** It can't carry on the step and stay in order, so we make it part of a paragraph. It's still warned about.
 
 ## Rules that must always hold
 1. If some path reaches a use of a variable without defining it, I'm warned. If every path defines it, I'm not.
 2. A step is called unreachable exactly when no path leads to it.
 3. A reference prints the number that its step has now, and no two steps of an algorithm share a number.
-4. My wording is never lost or changed, and the variables in it are checked even when it's unfamiliar.
+4. My wording is never lost or changed, and the variables in it are checked even when it's unfamiliar, or is on a line that looks like a step.
 5. A call with too few or too many arguments is reported, and a correct one isn't.
 6. No document crashes or hangs the command, or puts its own markup in the web page.
 
 ## Other rules
+- The readings in README.md's table of limits are rules too, and not faults to be mended.
 - Conditions are never evaluated. Any branch may go either way, and any loop but a bare `Repeat,` may run no times.
+- "Repeat," isn't endless when its body is on the same line, so what that body defines doesn't count afterward.
+- The substeps of an unfamiliar step may or may not run. So what they define doesn't count afterward, and a Return among them doesn't make later steps unreachable.
 - Variables have no block scope. One that every path defines stays defined after its branch or loop, and a second Let is allowed.
+- An optional parameter is defined. Whether it's present isn't tracked.
+- A variable starts a word and begins with a letter, so neither `2_n_` nor `_2d_` is checked.
 - A stock phrase counts at the start of a step or a sentence, after a semicolon, or as the first one after a comma, a colon, "then" or "do" in an If or a loop. It also counts after Else, with nothing between but commas, colons, "do" and remarks in parentheses. README.md has the rules for "and" and "then".
 - A dot and a space end a sentence, unless a word in lower case follows that can't begin a stock phrase. But "e.g.", "i.e.", "cf.", "vs.", "viz.", "resp." and "approx." never end one, and "etc." and "..." do so only before a capital.
+- A full stop doesn't count inside quotes or parentheses. So after "(See below.)" a Return is prose.
 - "Return to the caller" is a return even if more follows, as in "with `_x_`". But "the caller's …" and "the caller-…" are other places, so those are prose.
 - A Break or a Continue has to end its phrase, or have a condition. So in "Break out of the loop and return", only the return counts.
 - The comma in "Repeat, while" or "Repeat, until", and those between a For each's names, don't end the condition. Any other comma before the names does, unless ", do" follows them, as in "For each own, enumerable key `_k_` of `_o_`, do".
 - A branch or a loop on one line runs past semicolons to its full stop. It runs on if an Else is still to come for one of its Ifs, or if the step begins with Else.
+- An If or a loop governs what's joined to its body when it follows "and" or "then", or a comma or a colon in prose. But an If that's followed at once by ", and" doesn't, as in "Close `_a_`, if it's open, and return".
+- A condition that comes last doesn't reach past a semicolon, so "Let `_x_` be 1 if `_a_`; log `_x_`" is warned about. Prose between the condition and its own Else is still part of the branch.
 - An Otherwise inside a step belongs to the nearest If in that step. One that begins a step belongs to the step above it at the same depth, and there to the first If that has no Else and is in no other branch or loop. It's reported if there's none.
 - "Optionally" and "(Optional)" can take an Else, as an If does. So an Else step under "(Optional) If …" belongs to the "(Optional)".
 - A Let may have several other values, as in "1 if `_a_`; 2 if `_b_`; otherwise 3". Their "otherwise" doesn't belong to any If.
@@ -49,6 +46,8 @@ SPEC.md is a brief, so these were decided here. README.md gives the notation and
 - If a label or an operation is declared twice, the second is reported and the first counts.
 - A name is a call only if its parenthesis touches it. Commas in brackets or quotes don't separate arguments, but the one in 1,000 does.
 - 'Single' and ‘curly single’ quotes count as "straight" ones do. But a `'` opens a quote only after a space, a comma or an opening bracket, and neither kind closes one if a word touches it on the right. A `"` after a number is an inch mark, unless it closes a quote.
+- A backslash doesn't escape a quote, since `"\"` may mean a backslash. So a string with an escaped quote in it can make a call's count wrong, unless it's in backticks.
+- A variable and an operation's name count in quotes, so "@import" is reported and printed without its @. Backticks avoid that. But a call in "straight" or 'single' quotes is only a mention, and its count isn't checked.
 - A call in “curly double quotes” is checked, and a bracket that has no partner inside them is ordinary text.
 - An operation that no heading declares is reported, and so is a mark that isn't closed, such as `_x`, `[@F#a` or a `{#a` that begins its wording.
 - A step has one label, straight after its number. Anywhere else, `{#a}` is ordinary text.
@@ -58,8 +57,8 @@ SPEC.md is a brief, so these were decided here. README.md gives the notation and
 - A line that isn't a step, a heading or a fence carries on the step above it. After a blank line it has to be indented. Bullets aren't steps. Only backticks make a fence, and wording after one is a paragraph.
 - Only digits, one small letter from a to z or a numeral of i, v and x begin a step, with a dot. So the "aa." that's printed for a 27th substep is wording.
 - For a line that looks like a step, a letter may be of any alphabet. Its ")" can only close a bracket in the same step or paragraph, and if it's in quotes, a "(" in the same quotes. The step above an "aa." is the last one so far, even if a paragraph stands between them.
-- A wrapped number that follows a paragraph or a fence is part of a paragraph, and not of the step above that, so the wording stays in order. It's still warned about.
 - A number that's alone on its line, as in "0.", ends the sentence above it, unless that line is blank or ends in a full stop or a colon, or something is indented under the number. Then it's an empty step.
+- A document with warnings is still printed.
 - Nothing is printed, and the exit code is 2, for a step outside an algorithm, a step that lines up with none above it, parameters that can't be read, a fence that's never closed, or text that isn't UTF-8.
 - The web page leaves out a fence and one word after its opening, which is taken for the name of a language. Other words on those lines are kept.
 - Markdown's emphasis, links and tables are printed as they were typed, on the web page too.
