@@ -281,6 +281,7 @@ fn Reader.read_step(edit self, indent: Str, first: Str, line: Int) {
 
 // Looks through the lines that were just read as `wording`, from the one at `first` on.
 fn Reader.note_lookalikes(edit self, first: Size, wording: [Token], step: Size?) {
+  if first == @at { return }
   enclosed = enclosed_lines(wording)
   for at in first..@at {
     line = at + 1
