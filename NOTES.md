@@ -3,9 +3,11 @@
 ## Open questions
 SPEC.md is a brief, so these were decided here. README.md gives the notation and the stock phrases.
 
-- **Can unfamiliar wording define a variable,** as in "there exists an integer `_i_`"? No: each variable in it counts as a use.
-- **Are closures stock phrases?** No, so a closure's parameters are reported unless a Let defines them.
-- **Where does a wrapped number go if a paragraph or a fence stands between it and its step?** It can't carry on the step and stay in order, so we make it part of a paragraph. It's still warned about.
+- **Which Ifs and Whiles are "leading",** so that they define a sought name? Each one that begins a branch or a loop, including "Whenever", "Repeat, while" and an If in another's body. The If in "Finally, if …" doesn't.
+- **Where does a condition end if it has commas, and prose follows it?** At the first comma that seems to begin an instruction. README.md has the rule.
+- **Does a search count in a For each's header?** Yes, as in a condition that defines nothing. The loop's own names are defined as before.
+- **Can a sought name be used after ", otherwise"?** Only in an Assert. Elsewhere that path never made the search, so rule 1 calls for a warning.
+- **Does a step make a closure if a NOTE is its last sentence?** No. Put the NOTE in a substep.
 
 ## Rules that must always hold
 1. If some path reaches a use of a variable without defining it, I'm warned. If every path defines it, I'm not.
@@ -14,6 +16,7 @@ SPEC.md is a brief, so these were decided here. README.md gives the notation and
 4. My wording is never lost or changed, and the variables in it are checked even when it's unfamiliar, or is on a line that looks like a step.
 5. A call with too few or too many arguments is reported, and a correct one isn't.
 6. No document crashes or hangs the command, or puts its own markup in the web page.
+7. A closure sees only what it takes, captures or defines. Nothing in its steps defines a variable for a step outside it, or changes whether that step can be reached.
 
 ## Other rules
 - The readings in README.md's table of limits are rules too, and not faults to be mended.
@@ -38,10 +41,15 @@ SPEC.md is a brief, so these were decided here. README.md gives the notation and
 - After "if any", a remark in parentheses is passed over, and a quote or an asterisk isn't punctuation. A phrase that begins with "If any," is still a branch.
 - "NOTE:" makes the rest of its step prose. Straight after another word, it has to be in capitals.
 - "Assert:" counts anywhere outside quotes and brackets, in upper or lower case, and runs past ", otherwise". An "; otherwise" after it does count, and answers the assertion's own "if" before that of an earlier sentence.
-- The substeps of a Let or a Return are checked before it takes effect.
-- In an unreachable step, and in an algorithm's paragraphs, a variable is reported only if the algorithm never defines it. Outside algorithms, variables aren't checked.
+- The substeps of a Let or a Return that makes no closure are checked before it takes effect.
+- A step makes one closure at most. If its last sentence has "closure with …" more than once before "following steps", the last counts, and "captures" counts only after it. A closure with no substeps is empty, and none is made in an Assert.
+- A closure is made by the phrase that has "closure with …", even if other phrases follow. Its captures are checked there, even if a semicolon stands before them.
+- An Assert has no conditions, so a sought name in it can be used to its end.
+- A sought name that defines nothing is "never defined" for other steps and for paragraphs. It doesn't undo an earlier definition.
+- A Let's own names can be used after any "such that" in its value or its condition, but not in what's joined on, unless the Let has defined them by then.
+- In an unreachable step, a variable is reported only if its algorithm or closure never defines it. In an algorithm's paragraphs, it's reported only if neither the algorithm nor any of its closures takes or defines it. Outside algorithms, variables aren't checked.
 - A variable is reported once for each step, and a run of unreachable steps once. Only whole steps are called unreachable.
-- A jump to a typed number, an unknown label or another algorithm is reported, and so is a Break or a Continue outside a loop. Each is then treated as prose.
+- A jump to a typed number, an unknown label or another algorithm is reported, as is one into or out of a closure, and a Break or a Continue outside a loop. Each is then treated as prose.
 - A reference to an unknown label is reported, and printed as it was written.
 - If a label or an operation is declared twice, the second is reported and the first counts.
 - A name is a call only if its parenthesis touches it. Commas in brackets or quotes don't separate arguments, but the one in 1,000 does.
@@ -58,6 +66,7 @@ SPEC.md is a brief, so these were decided here. README.md gives the notation and
 - Only digits, one small letter from a to z or a numeral of i, v and x begin a step, with a dot. So the "aa." that's printed for a 27th substep is wording.
 - For a line that looks like a step, a letter may be of any alphabet. Its ")" can only close a bracket in the same step or paragraph, and if it's in quotes, a "(" in the same quotes. The step above an "aa." is the last one so far, even if a paragraph stands between them.
 - A number that's alone on its line, as in "0.", ends the sentence above it, unless that line is blank or ends in a full stop or a colon, or something is indented under the number. Then it's an empty step.
+- A wrapped number that a paragraph or a fence separates from its step becomes part of a paragraph. It's still warned about.
 - A document with warnings is still printed.
 - Nothing is printed, and the exit code is 2, for a step outside an algorithm, a step that lines up with none above it, parameters that can't be read, a fence that's never closed, or text that isn't UTF-8.
 - The web page leaves out a fence and one word after its opening, which is taken for the name of a language. Other words on those lines are kept.
