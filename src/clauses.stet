@@ -1,5 +1,6 @@
 // Turns an algorithm's steps into an outline of clauses, each of which does one thing. "If _x_ is
 // 0, return 1" is two clauses, one nested in the other, just as if the Return were a substep.
+import ./closures { Closure }
 import ./document { Step }
 import ./marks { Token, has_variable }
 import ./phrases { Action, Phrase, Term, any_holds, holds }
@@ -14,12 +15,35 @@ pub type Kind =
   | maybe         // unfamiliar wording with substeps, which may or may not run
   | counted_loop  // For each, While or any other loop that may run no times
   | endless_loop  // Repeat, with no condition
+  // The start of a closure's steps. It comes last in the step that makes the closure, and control
+  // gets here only from the clause that does so.
+  | closure(Closure)
 
-// `uses` are the variables that have to be defined when the clause is reached.
-pub data Clause { step: Size, depth: Size, kind: Kind, uses: List<Token> = [] }
+pub data Clause {
+  step: Size,
+  depth: Size,
+  kind: Kind,
+  uses: List<Token> = [],  // the variables that have to be defined when it's reached
+  closure: Size? = none,   // the step that makes the innermost closure that it's in
+  makes_closure: Bool = false,
+}
 
 pub spec fn Clause.defines(self, name: Text) -> Bool {
-  @kind is :action(:define(names)) and names.has(name)
+  match @kind {
+    :action(:define(names)) => names.has(name)
+    :closure(closure) => closure.parameters.has(name) or closure.captures.has(name)
+    else => false
+  }
+}
+
+pub fn Clause.defined_names(self) -> List<Text> {
+  claim every name: Text { result.has(name) == @defines(name) }
+
+  match @kind {
+    :action(:define(names)) => names
+    :closure(closure) => closure.parameters + closure.captures
+    else => []
+  }
 }
 
 // Whether one of a step's clauses uses or defines a variable.
@@ -63,9 +87,18 @@ pub fn outline(steps: [Step]) -> List<Clause> {
 
     close_parents(edit parents, step.depth(), edit clauses)
     has_substeps = steps.get(index + 1) is some(next) and next.depth() > step.depth()
-    var reader = StepReader { step: index, depth: parents.last()?.substep_depth else 0 }
+    parent: read Parent? = parents.last()
+    var reader = StepReader {
+      step: index,
+      depth: parent?.substep_depth else 0,
+      closure: parent?.closure,
+    }
 
-    reader.read_step(phrases.split(step.wording), has_substeps, is_followed_by_else(steps, index))
+    var wording = phrases.split(step.wording)
+    closure = closures.extract(edit wording)
+
+    reader.read_step(wording, has_substeps and closure is none, is_followed_by_else(steps, index))
+    if closure is some(made) { reader.begin_closure(made) }
     if has_substeps { parents.push(reader.open_for_substeps()) }
     clauses += reader.clauses
   }
@@ -84,7 +117,7 @@ fn is_followed_by_else(steps: [Step], index: Size) -> Bool {
 
 // A step whose substeps are being read. In "Let _x_ be the result of these steps:", the definition
 // is `postponed` until after them.
-type Parent { substep_depth: Size, postponed: Clause? = none }
+type Parent { substep_depth: Size, closure: Size?, postponed: Clause? = none }
 
 spec fn Parent.postpones(self, step: Int, name: Text) -> Bool {
   @postponed is some(clause) and clause.step == step and clause.defines(name)
@@ -122,6 +155,7 @@ fn close_parents(edit parents: List<Parent>, kept: Size, edit clauses: List<Clau
 type StepReader {
   step: Size,
   depth: Size,  // where the next clause goes
+  closure: Size? = none,
   clauses: List<Clause> = [],
   open_branches: List<Size> = [],      // the depths of the Ifs that an Otherwise could belong to
   is_in_last_condition: Bool = false,  // whether the innermost of those was written last
@@ -141,7 +175,7 @@ spec fn StepReader.has_kept(self, before: StepReader, terms: [Term], unread: [Te
 }
 
 fn StepReader.add(edit self, kind: Kind, take uses: List<Token>) {
-  @clauses.push(Clause { step: @step, depth: @depth, kind, uses })
+  @clauses.push(Clause { step: @step, depth: @depth, kind, uses, closure: @closure })
 }
 
 fn StepReader.open(edit self, kind: Kind, take uses: List<Token>) {
@@ -234,7 +268,7 @@ fn StepReader.read_step(
 fn StepReader.read_phrase(edit self, phrase: [Term], owns_substeps: Bool) {
   claim @has_kept(old self, phrase, [])
 
-  var rest = phrase
+  var rest = phrase, first = @clauses.size
   if phrases.after_otherwise(phrase) is some(alternative) {
     rest = @read_alternative(alternative)
     remark = phrase[..phrase.size - alternative.size]
@@ -244,12 +278,31 @@ fn StepReader.read_phrase(edit self, phrase: [Term], owns_substeps: Bool) {
     rest = @read_alternative(phrase)
   }
 
+  @note_closure(phrase[..phrase.size - rest.size], first)
   while not rest.is_empty() {
     invariant @has_kept(old self, phrase, rest)
     decreases rest.size
 
-    rest = @read_clause(rest, owns_substeps)
+    first = @clauses.size
+    unread = @read_clause(rest, owns_substeps)
+    @note_closure(rest[..rest.size - unread.size], first)
+    rest = unread
   }
+}
+
+// `terms` were just read as the clauses from `first` on. If there are none, they were a comment on
+// the clause before.
+fn StepReader.note_closure(edit self, terms: [Term], first: Size) {
+  if terms.any(term => term.makes_closure()) {
+    @clauses[min(first, @clauses.size - 1)].makes_closure = true
+  }
+}
+
+// It's nested in the step's last clause, so that it parts no If from its Else.
+fn StepReader.begin_closure(edit self, take closure: Closure) {
+  @depth = @clauses[@clauses.size - 1].depth + 1
+  @closure = @step
+  @add(:closure(closure), [])
 }
 
 fn StepReader.is_in_branch(self) -> Bool { @open_branches.last() == @depth - 1 }
@@ -350,5 +403,5 @@ fn StepReader.open_for_substeps(edit self) -> Parent {
   var postponed: Clause? = none
   if last.kind is :action(_) { postponed = Clause { ..last, uses: [] } }
   if last.kind is :prose | :action(_) { last.kind = :maybe }
-  Parent { substep_depth, postponed }
+  Parent { substep_depth, closure: @closure, postponed }
 }

@@ -18,6 +18,7 @@ pub data Flow {
 
 pub spec fn is_about_structure(finding: Finding) -> Bool {
   finding is :else_without_if | :outside_loop | :jump_without_label | :jump_to_other_algorithm
+    | :jump_across_closure
 }
 
 // Whether a graph has every step and every marked variable, and defines just what its clauses do.
@@ -61,9 +62,9 @@ pub fn build(links: Links, section: Size) -> Flow {
       }
     }
 
-    next = flow.successors(links, at, around)
-    defines: List<Text> = if outline[at].kind is :action(:define(names)) { names } else { [] }
-    flow.nodes.push(Node { next, defines })
+    var next = flow.successors(links, at, around)
+    if outline[at].makes_closure { next.push(start_of_closure(outline, at)) }
+    flow.nodes.push(Node { next, defines: outline[at].defined_names() })
   }
 
   flow.nodes.push(Node {})
@@ -93,6 +94,12 @@ fn first_clauses(outline: [Clause]) -> List<Size> {
   step_starts
 }
 
+fn start_of_closure(outline: [Clause], maker: Size) -> Size {
+  offset = outline[maker..].find_where(clause => clause.kind is :closure(_))
+    else panic("a closure starts in the step that makes it")
+  maker + offset
+}
+
 fn Flow.successors(edit self, links: Links, at: Size, around: Surroundings) -> List<Size> {
   clause = @clauses[at]
   if is_alternative(clause.kind) and not around.follows_branch {
@@ -105,7 +112,7 @@ fn Flow.successors(edit self, links: Links, at: Size, around: Surroundings) -> L
     :prose => [around.done]
     :action(action) => @action_successors(links, at, action, around)
     :branch | :other_branch | :maybe | :counted_loop => [around.body, around.skipped]
-    :otherwise | :endless_loop => [around.body]
+    :otherwise | :endless_loop | :closure(_) => [around.body]
   }
 }
 
@@ -142,7 +149,13 @@ fn Flow.jump_target(edit self, links: Links, at: Size, reference: Token?) -> Siz
     return none
   }
 
-  @step_starts[target.step else panic("a reference names a step")]
+  start = @step_starts[target.step else panic("a reference names a step")]
+  if @clauses[start].closure != @clauses[at].closure {
+    @warn(links, at, :jump_across_closure)
+    return none
+  }
+
+  start
 }
 
 fn Flow.warn(edit self, links: Links, at: Size, finding: Finding) {
@@ -174,13 +187,22 @@ fn surroundings(outline: [Clause]) -> List<Surroundings> {
     follows_branch =
       latest.get(clause.depth) is some(before) and takes_alternative(outline[before].kind)
     latest.truncate(clause.depth)
-    parent = latest.last().map(index => found[index])
+
+    // A closure's steps end as an algorithm's do, and can't see a loop around them.
+    parent = if clause.kind is :closure(_) {
+      none
+    } else {
+      latest.last().map(index => found[index])
+    }
+
     latest.push(at)
 
     done = siblings[at].past_alternatives else parent?.body_done else outline.size
     is_loop = clause.kind is :counted_loop | :endless_loop
     body_done = if is_loop { at } else { done }
-    has_body = outline.get(at + 1) is some(next) and next.depth > clause.depth
+    has_body = outline.get(at + 1) is some(next)
+      and next.depth > clause.depth
+      and next.kind is not :closure(_)
     found.push(Surroundings {
       body: if has_body { at + 1 } else { body_done },
       body_done,

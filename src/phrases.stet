@@ -3,8 +3,8 @@ import unicode
 import ./brackets { Brackets }
 import ./marks { Token, has_variable }
 
-// A token, a whole group in brackets, a whole note or all that's asserted. `key` is what phrases
-// are matched against.
+// A token, a whole group in brackets, a whole note, all that's asserted or the words that open a
+// closure. `key` is what phrases are matched against.
 pub type Term {
   pub readonly key: Text,
   token: Token,
@@ -17,7 +17,7 @@ pub type Term {
   claim @variables.is_empty() or may_hold_variables(@key)
 
 spec fn may_hold_variables(key: Text) -> Bool {
-  key.get(0) == '_' or key is "note" | "assert" | "(" | "[" | "\{" | "«" | "“"
+  key.get(0) == '_' or key is "note" | "assert" | "closure with" | "(" | "[" | "\{" | "«" | "“"
 }
 
 pub spec fn holds(terms: [Term], name: Text) -> Bool {
@@ -41,6 +41,13 @@ fn Term.new(tokens: [Token]) -> Term {
   touches_next = tokens[tokens.size - 1].kind != :space
   Term { key: key_of(tokens[0]), token: tokens[0], variables, is_names, touches_next }
 }
+
+// Stands for the words that open a closure, of which `first` is the first.
+pub fn Term.for_closure(first: Term, take captures: List<Token>) -> Term {
+  Term { key: "closure with", token: first.token, variables: captures, is_names: false }
+}
+
+pub fn Term.makes_closure(self) -> Bool { @key == "closure with" }
 
 // A phrase that does one thing, and has no body.
 pub type Action =
@@ -263,11 +270,13 @@ pub fn variables_in(terms: [Term]) -> List<Token> {
   terms.flat_map(term => term.variables)
 }
 
+pub fn names_in(terms: [Term]) -> List<Text> { variables_in(terms).map(variable => variable.text) }
+
 pub spec fn is_tail(tail: [Term], terms: [Term]) -> Bool {
   tail.size <= terms.size and tail == terms[terms.size - tail.size..]
 }
 
-fn begins(terms: [Term], keys: [Str]) -> Bool {
+pub fn begins(terms: [Term], keys: [Str]) -> Bool {
   keys.size <= terms.size and every at, key in keys { terms[at].key == key }
 }
 
@@ -320,7 +329,7 @@ fn definition(terms: [Term]) -> (Action, [Term])? {
   }
 
   end = try terms.find_where(term => not is_in_name_list(term))
-  names = variables_in(terms[..end]).map(variable => variable.text)
+  names = names_in(terms[..end])
   if names.is_empty() or terms[end].key != "be" { return none }
   (:define(names), terms[end..])
 }
@@ -570,7 +579,7 @@ pub fn for_each(header: [Term]) -> ForEach {
   ) else rest.size
 
   ForEach {
-    names: variables_in(header[start..keyword]).map(variable => variable.text),
+    names: names_in(header[start..keyword]),
     outer_uses: variables_in(header[..start]) + variables_in(rest[..end]),
     inner_uses: variables_in(rest[end..]),
   }

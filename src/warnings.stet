@@ -17,6 +17,7 @@ pub type Finding =
   | outside_loop
   | jump_without_label
   | jump_to_other_algorithm
+  | jump_across_closure
   | unreachable(last: Place?)  // `last` ends a run of several steps.
 
 pub data Warning { line: Int, place: Place, finding: Finding }
@@ -58,6 +59,7 @@ fn Finding.message(self, links: Links) -> Text {
     :outside_loop => "this Break or Continue isn't in a loop"
     :jump_without_label => "a jump has to name its step by a label, as in [#name]"
     :jump_to_other_algorithm => "a jump can't lead into another algorithm"
+    :jump_across_closure => "a jump can't lead into or out of a closure"
     :unreachable(none) => "this step can never be reached"
     :unreachable(some(last)) =>
       "the steps from here to {links.step_number(last)} can never be reached"

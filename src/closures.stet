@@ -1,0 +1,54 @@
+// Recognizes a step that makes a closure, as "Let _f_ be a closure with parameters (_v_) that
+// captures _a_ and performs the following steps" does.
+import ./phrases { Phrase, Term, any_holds, begins }
+
+pub data Closure { parameters: List<Text>, captures: List<Text> }
+
+// Where "closure with parameters (…)" or "closure with no parameters" stands. Each is four terms.
+type Opening { phrase: Size, start: Size }
+
+const opening_size = 4
+
+// If a step makes a closure, puts one term in place of its opening words and its parameters. That
+// term uses the captures, so they're checked in whichever clause makes the closure.
+pub fn extract(edit wording: List<Phrase>) -> Closure? {
+  claim every name: Text {
+    if any_holds(old wording, name) {
+      any_holds(wording, name) or (result is some(closure) and closure.parameters.has(name))
+    }
+  }
+
+  (opening, captured) = try find(wording)
+  edit terms = wording[opening.phrase].terms
+  after = terms.split_off(opening.start + opening_size)
+  words = terms.split_off(opening.start)
+  terms.push(Term.for_closure(words[0], phrases.variables_in(captured)))
+  terms += after
+  Closure { parameters: phrases.names_in(words), captures: phrases.names_in(captured) }
+}
+
+// Returns the opening, and the terms between "captures" and "following steps".
+fn find(wording: [Phrase]) -> (Opening, List<Term>)? {
+  last_sentence = wording.find_last_where(phrase => phrase.follows_full_stop) else 0
+  var opening: Opening? = none, captured = List<Term>()
+  for phrase in last_sentence..wording.size {
+    terms = wording[phrase].terms
+    for start, term in terms {
+      if is_opening(terms[start..]) {
+        opening = Opening { phrase, start }
+        captured.clear()
+      }
+
+      found = opening else continue
+      if begins(terms[start..], ["following", "steps"]) { return (found, captured) }
+      if term.key == "captures" or not captured.is_empty() { captured.push(term) }
+    }
+  }
+
+  none
+}
+
+fn is_opening(terms: [Term]) -> Bool {
+  begins(terms, ["closure", "with", "parameters", "("])
+    or begins(terms, ["closure", "with", "no", "parameters"])
+}

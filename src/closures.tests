@@ -1,0 +1,146 @@
+import ./checks
+import ./document
+import ./links { Links }
+
+// The warnings about an algorithm with these steps, without their lines. In the steps, <…> stands
+// for a closure that has no parameters and captures what's between the marks.
+fn about(steps: Str) -> List<Text> {
+  written = steps
+    .replace("<", "a new Abstract Closure with no parameters that captures ")
+    .replace(">", " and performs the following steps when called")
+  sections = document.parse("# @F(_p_)\n{written}") catch e { panic("{e.problem.message}") }
+  links = Links(sections)
+  checks.run(links).map(warning => {
+    text = warning.text(links)
+    Text(text.cut_text("F, step ").1 else text)
+  })
+}
+
+// Each of these makes a closure, whose wording goes in place of the $, and then carries on.
+const makers: List<Text> = [
+  "Let _f_ be $",
+  "Queue $",
+  "Wait. Set _p_ to $",
+  "If _p_, return $",
+  "If _p_ is open, queue $",
+  "If _p_, return; otherwise, queue $",
+  "If _p_, wait; else, let _f_ be $",
+  "Let _f_ be 0 if _p_; otherwise $",
+  "Log _p_ and let _f_ be $",
+  "Return $ if _p_",
+  "For each _e_ of _p_, queue $",
+  "Optionally, queue $",
+]
+
+test "a closure's parameters aren't uses, and its steps can use them" {
+  closure = each(
+    "a closure with parameters (_v_, _w_) that performs the following steps",
+    "a CLOSURE With Parameters (_v_ [, ..._w_]) that CAPTURES _p_ and runs the Following Steps",
+    "a closure with parameters (_v_, _w_), which captures nothing, and runs the following steps",
+    "a closure with no parameters as a closure with parameters (_v_, _w_) and the following steps",
+  )
+  expect about("1. {each(makers).replace("$", closure)}:\n  1. Return _v_ + _w_.\n1. Wait.") == []
+}
+
+test "wording that only resembles a closure makes none" {
+  step = each(
+    "Queue a closure with parameters (_v_) and these steps:",
+    "Queue a closure with parameters _v_ and the following steps:",
+    "Use the following steps in a closure with parameters (_v_):",
+    "Queue a closure with parameters (_v_). Give it the following steps:",
+    "Queue a closure with parameters (_v_) and the following steps. Wait:",
+    "Queue \"a closure with parameters (_v_)\" and the following steps:",
+    "Queue “a closure with parameters (_v_)” and the following steps:",
+    "Queue a closure with parameters (_v_) and (the following steps):",
+    "Queue a `closure` with parameters (_v_) and the following steps:",
+    "NOTE: It's a closure with parameters (_v_) and the following steps:",
+    "Assert: It's a closure with parameters (_v_) and the following steps:",
+  )
+  expect about("1. {step}\n  1. Log _p_.") == ["1: _v_ is never defined"]
+}
+
+test "a closure needs no substeps" {
+  expect about("1. Queue a closure with parameters (_v_) and the following steps.\n1. Wait.") == []
+}
+
+test "a capture is warned about only where the closure is made" {
+  step = each(makers).replace("$", "<_p_ and _x_>")
+  expect about("1. If _p_, let _x_ be 1.\n1. {step}:\n  1. Return _x_.")
+    == ["2: _x_ isn't defined on every path that leads here"]
+}
+
+test "a closure is made before its Let takes effect" {
+  closure = each("<_f_>", "a closure with no parameters; it captures _f_ for the following steps")
+  expect about("1. Let _f_ be {closure}:\n  1. Return _f_.\n1. Return _f_.")
+    == ["1: _f_ isn't defined on every path that leads here"]
+}
+
+test "a closure's steps can be reached exactly when it can be made" {
+  expect about("1. Return.\n1. Queue <_p_>:\n  1. Wait.")
+    == ["2: the steps from here to 2.a can never be reached"]
+  expect about("1. Return. Let _f_ be <_p_>:\n  1. Wait.")
+    == ["1.a: this step can never be reached"]
+
+  step = each("Return <_p_>", "Let _f_ be <_p_>, and return _f_", "Return <_p_>; let _x_ be 1")
+  expect about("1. {step}:\n  1. Return.\n  1. Wait.\n1. Wait.")
+    == ["1.b: the steps from here to 2 can never be reached"]
+}
+
+test "however a closure's steps end, the algorithm carries on" {
+  steps = each("Return.", "Throw _p_.", "Repeat,\n    1. Wait.", "\{#a} Go to step [#a].")
+  expect about("1. {each(makers).replace("$", "<_p_>")}:\n  1. {steps}\n1. Wait.") == []
+}
+
+test "the end of a closure leads nowhere" {
+  expect about("1. Return <_p_>:\n  1. Wait.\n1. Wait.") == ["2: this step can never be reached"]
+}
+
+test "a closure doesn't part an If from its Else, or lend it one" {
+  expect about("1. If _p_, let _f_ be <_p_>:\n  1. Wait.\n1. Else, let _f_ be 0.\n1. Log _f_.")
+    == []
+  expect about("1. If _p_, queue <_p_>:\n  1. Else, wait.")
+    == ["1.a: this Else or Otherwise doesn't follow an If"]
+  expect about("1. Queue <_p_>:\n  1. If _p_, wait.\n1. Else, wait.")
+    == ["2: this Else or Otherwise doesn't follow an If"]
+}
+
+test "a Break or a Continue sees only the loops in its own closure" {
+  exit = each("Break", "Continue")
+  expect about("1. Repeat,\n  1. Queue <_p_>:\n    1. {exit}.\n1. Wait.")
+    == ["1.a.i: this Break or Continue isn't in a loop", "2: this step can never be reached"]
+  expect about("1. While _p_, queue <_p_>:\n  1. {exit}.")
+    == ["1.a: this Break or Continue isn't in a loop"]
+  expect about("1. Queue <_p_>:\n  1. While _p_,\n    1. {exit}.") == []
+}
+
+test "a jump has to stay in its closure, and is otherwise prose" {
+  steps = """
+    1. \{#outside} $
+    1. \{#maker} Queue <_p_>:
+       1. \{#inside} $
+       1. \{#inner-maker} Queue <_p_>:
+          1. \{#inner} $
+          1. Wait.
+    1. Queue <_p_>:
+       1. \{#other} $
+       1. Wait.
+    """
+  (place, number, allowed) = each(
+    (0, "1", "outside maker"),
+    (1, "2.a", "inside inner-maker"),
+    (2, "2.b.i", "inner"),
+    (3, "3.a", "other"),
+  )
+  label = each("outside", "maker", "inside", "inner-maker", "inner", "other")
+  var written = ""
+  for at, piece in steps.split('$').list() {
+    written.add(piece + if at == place { "Go to step [#{label}]$" } else { "" })
+  }
+
+  if allowed.words().has(label) {
+    expect about(written.replace("$", " if _p_.")) == []
+  } else {
+    expect about(written.replace("$", "."))
+      == ["{number}: a jump can't lead into or out of a closure"]
+  }
+}
