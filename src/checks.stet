@@ -120,12 +120,16 @@ pub fn run(links: Links) -> List<Warning> {
   found
 }
 
-// Whether one of a step's clauses defines a variable, or uses it where it has to be defined.
-spec fn is_settled(graph: Flow, step: Int, name: Text) -> Bool {
-  not variables.is_never_defined(graph, name) and any at, clause in graph.clauses {
+// Whether one of a step's clauses defines a variable, or uses it where it has to be defined. A
+// parameter of the algorithm is defined everywhere but in a closure.
+spec fn is_settled(graph: Flow, parameters: Set<Text>, step: Int, name: Text) -> Bool {
+  any at, clause in graph.clauses {
+    variable = clause.variable(name)
+    is_defined = (clause.closure is none and parameters.has(name))
+      or not (variables.is_never_defined(graph, variable)
+        or paths.has_path(graph.nodes, variable, at))
     clause.step == step
-      and (clause.defines(name)
-        or (has_variable(clause.uses, name) and not paths.has_path(graph.nodes, name, at)))
+      and (clause.defines(name) or (has_variable(clause.uses, name) and is_defined))
   }
 }
 
@@ -137,8 +141,7 @@ pub proof fn no_variable_escapes(links: Links, at: Size, index: Size, token: Tok
   claim if links.sections[at].signature is some(signature) {
     if flow.build(links, at) returns graph {
       if run(links) returns found {
-        signature.parameters.has(token.text)
-          or is_settled(graph, index, token.text)
+        is_settled(graph, signature.parameters, index, token.text)
           or any warning in found { variables.warns_of(warning, at, index, token.text) }
       }
     }

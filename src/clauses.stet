@@ -3,6 +3,7 @@
 import ./closures { Closure }
 import ./document { Step }
 import ./marks { Token, has_variable }
+import ./paths { Variable }
 import ./phrases { Action, Phrase, Term, any_holds, holds }
 
 pub type Kind =
@@ -27,6 +28,9 @@ pub data Clause {
   closure: Size? = none,   // the step that makes the innermost closure that it's in
   makes_closure: Bool = false,
 }
+
+// What a name stands for in a clause.
+pub fn Clause.variable(self, name: Text) -> Variable { Variable { name, closure: @closure } }
 
 pub spec fn Clause.defines(self, name: Text) -> Bool {
   match @kind {

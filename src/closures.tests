@@ -144,3 +144,64 @@ test "a jump has to stay in its closure, and is otherwise prose" {
       == ["{number}: a jump can't lead into or out of a closure"]
   }
 }
+
+test "a closure has to capture what it uses from outside" {
+  name = each("_p_", "_x_", "_later_")
+  step = each(makers).replace("$", "<nothing>")
+  expect about("1. Let _x_ be 1.\n1. {step}:\n  1. Return {name}.\n1. Let _later_ be 1.")
+    == ["2.a: {name} isn't captured by the closure in step 2"]
+}
+
+test "the warning names the innermost closure around the use" {
+  steps = """
+    1. Return a closure with parameters (_v_) that captures nothing and runs the following steps:
+       1. Let _t_ be 1.
+       1. Return <_v_ and _p_>:
+          1. Return <nothing>:
+             1. Return _v_ + _p_ + _t_.
+    """
+  expect about(steps) == [
+    "1.b: _p_ isn't captured by the closure in step 1",
+    "1.b.i.1: _v_ isn't captured by the closure in step 1.b.i",
+    "1.b.i.1: _p_ isn't captured by the closure in step 1.b.i",
+    "1.b.i.1: _t_ isn't captured by the closure in step 1.b.i",
+  ]
+}
+
+test "a closure's variables don't exist after it, beside it or around it" {
+  steps = """
+    1. Queue <nothing>:
+       1. Queue a closure with parameters (_v_) and the following steps:
+          1. Let _t_ be 1.
+       1. Log $.
+       1. Queue <nothing>:
+          1. Log $.
+    1. Return $.
+    """
+  name = each("_v_", "_t_", "_typo_")
+  expect about(steps.replace("$", name))
+    == ["1.b", "1.c.i", "2"].map(number => "{number}: {name} is never defined")
+}
+
+test "a closure's own variable is apart from one outside that has its name" {
+  expect about("1. Queue <nothing>:\n  1. Let _p_ be _p_ + 1.\n  1. Return _p_.")
+    == ["1.a: _p_ isn't defined on every path that leads here"]
+  expect about("1. Queue <_p_>:\n  1. Let _x_ be 1.\n1. Log _x_.\n1. Let _x_ be 2.")
+    == ["2: _x_ isn't defined on every path that leads here"]
+}
+
+test "a closure that can't be made is still checked for what it doesn't capture" {
+  expect about("1. Return.\n1. Queue <nothing>:\n  1. Let _x_ be _x_ + _p_.") == [
+    "2: the steps from here to 2.a can never be reached",
+    "2.a: _p_ isn't captured by the closure in step 2",
+  ]
+}
+
+test "a paragraph may mention what a closure takes or defines" {
+  steps = """
+    It has _v_, _t_ and _typo_.
+    1. Queue a closure with parameters (_v_) that captures _typo_ for the following steps:
+       1. Let _t_ be _typo_.
+    """
+  expect about(steps) == ["2: F: _typo_ is never defined", "1: _typo_ is never defined"]
+}

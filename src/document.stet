@@ -75,6 +75,11 @@ pub data Step { number: Number, label: Text?, wording: List<Token>, line: Int }
 
 pub fn Step.depth(self) -> Size { @number.size - 1 }
 
+// Whether `other` is one of a step's substeps, at any depth.
+pub fn Step.holds(self, other: Step) -> Bool {
+  other.depth() > @depth() and other.number[..@number.size] == @number
+}
+
 // A line that looks like a step, but is part of a step's wording or of a paragraph.
 pub data Lookalike { line: Int, step: Size? }
 

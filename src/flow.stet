@@ -3,7 +3,7 @@ import ./clauses { Clause, Kind }
 import ./document { Place, Step }
 import ./links { Links }
 import ./marks { Token, has_variable }
-import ./paths { Node }
+import ./paths { Node, Variable }
 import ./phrases { Action }
 import ./warnings { Finding, Warning }
 
@@ -33,10 +33,17 @@ pub spec fn Flow.is_graph_of(self, steps: [Step]) -> Bool {
     })
     and @nodes.size == @clauses.size + 1
     and every at, node in @nodes {
-      every name: Text {
-        node.defines.has(name) == (at < @clauses.size and @clauses[at].defines(name))
+      every variable: Variable {
+        node.defines.has(variable) == defines(@clauses, at, variable)
       }
     }
+}
+
+// A clause defines only variables of its own closure, or of the algorithm if it's in none.
+spec fn defines(outline: [Clause], at: Int, variable: Variable) -> Bool {
+  outline.get(at) is some(clause)
+    and clause.closure == variable.closure
+    and clause.defines(variable.name)
 }
 
 spec fn is_first_clause(outline: [Clause], step: Int, at: Int) -> Bool {
@@ -57,14 +64,18 @@ pub fn build(links: Links, section: Size) -> Flow {
   for at, around in surroundings(outline) {
     invariant flow.nodes.size == at
     invariant every done, node in flow.nodes {
-      every name: Text {
-        node.defines.has(name) == (done < outline.size and outline[done].defines(name))
+      every variable: Variable {
+        node.defines.has(variable) == defines(outline, done, variable)
       }
     }
 
     var next = flow.successors(links, at, around)
-    if outline[at].makes_closure { next.push(start_of_closure(outline, at)) }
-    flow.nodes.push(Node { next, defines: outline[at].defined_names() })
+    clause = outline[at]
+    if clause.makes_closure { next.push(start_of_closure(outline, at)) }
+    flow.nodes.push(Node {
+      next,
+      defines: clause.defined_names().map(name => clause.variable(name)),
+    })
   }
 
   flow.nodes.push(Node {})

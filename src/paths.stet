@@ -1,20 +1,24 @@
 // Follows every path through an algorithm. Both questions about flow are one search: where can
 // control get to, and where can it get to without defining a given variable?
 
+// Each closure has its own variables, even for the names that it captures. `closure` is the step
+// that makes it, or none for a variable of the algorithm itself.
+pub data Variable { name: Text, closure: Size? = none }
+
 // Control starts at node 0. A node's variables are defined as control leaves it.
-pub data Node { next: List<Size> = [], defines: List<Text> = [] }
+pub data Node { next: List<Size> = [], defines: List<Variable> = [] }
 
 spec data Walk { visits: List<Int> }
 
 // Whether control can go straight from one node to the other, without defining `avoided`.
-spec fn can_move(nodes: [Node], avoided: Text?, from: Int, to: Int) -> Bool {
+spec fn can_move(nodes: [Node], avoided: Variable?, from: Int, to: Int) -> Bool {
   0 <= from < nodes.size
     and (any next in nodes[from].next { next == to })
     and not (avoided is some(variable) and nodes[from].defines.has(variable))
 }
 
 // Whether `walk` leads from the start to `end`, without defining `avoided` on the way.
-spec fn leads_to(nodes: [Node], avoided: Text?, walk: Walk, end: Int) -> Bool {
+spec fn leads_to(nodes: [Node], avoided: Variable?, walk: Walk, end: Int) -> Bool {
   walk.visits.size > 0
     and walk.visits[0] == 0
     and walk.visits[walk.visits.size - 1] == end
@@ -24,7 +28,7 @@ spec fn leads_to(nodes: [Node], avoided: Text?, walk: Walk, end: Int) -> Bool {
 }
 
 // Whether any walk does, of any length.
-pub spec fn has_path(nodes: [Node], avoided: Text?, end: Int) -> Bool {
+pub spec fn has_path(nodes: [Node], avoided: Variable?, end: Int) -> Bool {
   opaque
 
   any walk: Walk { leads_to(nodes, avoided, walk, end) }
@@ -32,7 +36,7 @@ pub spec fn has_path(nodes: [Node], avoided: Text?, end: Int) -> Bool {
 
 // Says for each node whether some path leads to it. If `avoided` names a variable, only the paths
 // that leave it undefined count.
-pub fn reached(nodes: [Node], avoided: Text?) -> List<Bool> {
+pub fn reached(nodes: [Node], avoided: Variable?) -> List<Bool> {
   require not nodes.is_empty()
   claim result.size == nodes.size
 
@@ -104,7 +108,7 @@ pub fn reached(nodes: [Node], avoided: Text?) -> List<Bool> {
 }
 
 // A walk can't leave a set of nodes that no single move leaves.
-proof fn stays_inside(nodes: [Node], avoided: Text?, seen: [Bool], walk: Walk, end: Int) {
+proof fn stays_inside(nodes: [Node], avoided: Variable?, seen: [Bool], walk: Walk, end: Int) {
   require seen.size == nodes.size and 0 <= end < nodes.size and seen[0]
   require every from in 0..nodes.size {
     every to in 0..nodes.size {

@@ -3,39 +3,66 @@ import ./document { Place }
 import ./flow { Flow }
 import ./links { Links }
 import ./marks { Token, has_variable }
-import ./paths
+import ./paths { Variable }
 import ./warnings { Finding, Warning }
 
 // `node` is none for a use in the algorithm's description, which is on no path.
 type Use { line: Int, node: Size? }
 
-pub spec fn is_never_defined(graph: Flow, name: Text) -> Bool {
-  every node in graph.nodes { not node.defines.has(name) }
+pub spec fn is_never_defined(graph: Flow, variable: Variable) -> Bool {
+  every node in graph.nodes { not node.defines.has(variable) }
+}
+
+spec fn is_use(graph: Flow, at: Int, variable: Variable) -> Bool {
+  0 <= at < graph.clauses.size
+    and graph.clauses[at].closure == variable.closure
+    and has_variable(graph.clauses[at].uses, variable.name)
 }
 
 // Whether a clause uses a variable that some path to it leaves undefined, or that nothing defines.
-spec fn is_faulty_use(graph: Flow, at: Int, name: Text) -> Bool {
-  0 <= at < graph.clauses.size
-    and has_variable(graph.clauses[at].uses, name)
-    and (is_never_defined(graph, name) or paths.has_path(graph.nodes, name, at))
+spec fn is_faulty_use(graph: Flow, at: Int, variable: Variable) -> Bool {
+  is_use(graph, at, variable)
+    and (is_never_defined(graph, variable) or paths.has_path(graph.nodes, variable, at))
 }
 
 pub spec fn warns_of(warning: Warning, section: Int, step: Int, name: Text) -> Bool {
   warning.place.section == section
     and warning.place.step == step
-    and warning.finding is :never_defined(named) | :sometimes_undefined(named)
+    and is_about(warning.finding, name)
+}
+
+spec fn is_about(finding: Finding, name: Text) -> Bool {
+  finding is :never_defined(named) | :sometimes_undefined(named) | :not_captured(named, _)
     and named == name
 }
 
-// A step is warned about a variable exactly when that isn't a parameter, and one of the step's
-// clauses may use it undefined.
+// A step is warned about a variable exactly when one of its clauses may use it undefined, and it
+// isn't a parameter of the algorithm that's used outside any closure.
 pub spec fn reports_undefined(warnings: [Warning], graph: Flow, parameters: Set<Text>) -> Bool {
   every step: Size, name: Text {
     (any warning in warnings { warns_of(warning, graph.section, step, name) })
-      == (not parameters.has(name) and any at, clause in graph.clauses {
-        clause.step == step and is_faulty_use(graph, at, name)
-      })
+      == any at, clause in graph.clauses {
+        clause.step == step
+          and not (clause.closure is none and parameters.has(name))
+          and is_faulty_use(graph, at, clause.variable(name))
+      }
   }
+}
+
+// Whether a warning says the right thing about a variable that its step or paragraph may use.
+spec fn describes(warning: Warning, graph: Flow, variable: Variable) -> Bool {
+  fits(warning.finding, graph, variable) and match warning.place.step {
+    some(step) => any at, clause in graph.clauses {
+      clause.step == step and is_use(graph, at, variable)
+    }
+    none => variable.closure is none
+  }
+}
+
+spec fn fits(finding: Finding, graph: Flow, variable: Variable) -> Bool {
+  is_about(finding, variable.name)
+    and (finding is :sometimes_undefined(_)) != is_never_defined(graph, variable)
+    and if finding is :not_captured(_, closure) { closure.step == variable.closure }
 }
 
 // Warns once for each variable and step.
@@ -43,65 +70,72 @@ pub fn check(links: Links, graph: Flow) -> List<Warning> {
   claim links.sections[graph.section].signature is some(signature)
     and reports_undefined(result, graph, signature.parameters)
   claim every warning in result {
-    warning.place.section == graph.section and match warning.finding {
-      :never_defined(name) => is_never_defined(graph, name)
-      :sometimes_undefined(name) => not is_never_defined(graph, name)
-      else => false
-    }
+    warning.place.section == graph.section
+      and any variable: Variable { describes(warning, graph, variable) }
   }
 
   parameters = links.signature(graph.section).parameters
-  defined_somewhere = defined_names(graph)
-  all_uses = uses_by_name(links, graph)
+  defined_somewhere = defined_variables(graph)
+  all_uses = uses_by_variable(links, graph)
   var found = List<Warning>()
-  for name, uses in all_uses {
-    invariant every step: Size, other: Text {
-      (any warning in found { warns_of(warning, graph.section, step, other) })
-        == (not _rest.has(other) and not parameters.has(other) and any at, clause in graph.clauses {
-          clause.step == step and is_faulty_use(graph, at, other)
-        })
+  for variable, uses in all_uses {
+    invariant every step: Size, name: Text {
+      (any warning in found { warns_of(warning, graph.section, step, name) })
+        == any at, clause in graph.clauses {
+          clause.step == step
+            and not _rest.has(clause.variable(name))
+            and not (clause.closure is none and parameters.has(name))
+            and is_faulty_use(graph, at, clause.variable(name))
+        }
     }
 
-    if parameters.has(name) { continue }
-    found += check_variable(graph, name, uses, defined_somewhere.has(name))
+    if variable.closure is none and parameters.has(variable.name) { continue }
+    finding = diagnose(links, graph.section, defined_somewhere, variable)
+    found += check_variable(graph, variable, uses, finding)
   }
 
   found
 }
 
-fn defined_names(graph: Flow) -> Set<Text> {
-  claim every name: Text { result.has(name) == not is_never_defined(graph, name) }
+fn defined_variables(graph: Flow) -> Set<Variable> {
+  claim every variable: Variable {
+    result.has(variable) == not is_never_defined(graph, variable)
+  }
 
   Set.of(graph.nodes.flat_map(node => node.defines))
 }
 
-fn check_variable(
-  graph: Flow,
-  name: Text,
-  uses: [Use],
-  is_defined_somewhere: Bool,
-) -> List<Warning> {
-  proved require is_defined_somewhere == not is_never_defined(graph, name)
-  proved require lists_uses(uses, graph, name, graph.clauses.size)
+// What to say if a variable is used where it may not be defined.
+fn diagnose(links: Links, section: Size, defined: Set<Variable>, variable: Variable) -> Finding {
+  name = variable.name
+  if defined.has(variable) { return :sometimes_undefined(name) }
+  step = variable.closure else return :never_defined(name)
+  steps = links.sections[section].steps
+  is_outside = links.signature(section).parameters.has(name) or defined.any(other => {
+    other.name == name and (other.closure is not some(outer) or steps[outer].holds(steps[step]))
+  })
+
+  if is_outside { :not_captured(name, Place { section, step }) } else { :never_defined(name) }
+}
+
+fn check_variable(graph: Flow, variable: Variable, uses: [Use], finding: Finding) -> List<Warning> {
+  proved require fits(finding, graph, variable)
+  proved require lists_uses(uses, graph, variable, graph.clauses.size)
   claim every warning in result {
-    warning.place.section == graph.section
-      and if is_defined_somewhere {
-        warning.finding == :sometimes_undefined(name)
-      } else {
-        warning.finding == :never_defined(name)
-      }
+    warning.place.section == graph.section and describes(warning, graph, variable)
   }
 
   claim every step: Size {
-    (any warning in result { warning.place.step == step })
-      == any at, clause in graph.clauses { clause.step == step and is_faulty_use(graph, at, name) }
+    (any warning in result { warning.place.step == step }) == any at, clause in graph.clauses {
+      clause.step == step and is_faulty_use(graph, at, variable)
+    }
   }
 
   // A name that's never defined is a mistake even in a step that can't be reached.
-  if not is_defined_somewhere { return warn_once_each(graph, uses, :never_defined(name)) }
-  reached = paths.reached(graph.nodes, name)
+  if finding is not :sometimes_undefined(_) { return warn_once_each(graph, uses, finding) }
+  reached = paths.reached(graph.nodes, variable)
   faulty = uses.filter(use => use.node is some(at) and reached[at])
-  warn_once_each(graph, faulty, :sometimes_undefined(name))
+  warn_once_each(graph, faulty, finding)
 }
 
 fn warn_once_each(graph: Flow, uses: [Use], finding: Finding) -> List<Warning> {
@@ -135,48 +169,70 @@ spec fn is_used_at(uses: [Use], at: Int) -> Bool {
 }
 
 // Whether `uses` has just those of the first `size` clauses that use a variable.
-spec fn lists_uses(uses: [Use], graph: Flow, name: Text, size: Int) -> Bool {
+spec fn lists_uses(uses: [Use], graph: Flow, variable: Variable, size: Int) -> Bool {
   every at: Size {
-    is_used_at(uses, at)
-      == (at < size and at < graph.clauses.size and has_variable(graph.clauses[at].uses, name))
+    is_used_at(uses, at) == (at < size and is_use(graph, at, variable))
   }
 }
 
-spec fn uses_of(uses: Map<Text, List<Use>>, name: Text) -> [Use] { uses.get(name) else [] }
+spec fn uses_of(uses: Map<Variable, List<Use>>, variable: Variable) -> [Use] {
+  uses.get(variable) else []
+}
 
-fn uses_by_name(links: Links, graph: Flow) -> Map<Text, List<Use>> {
-  claim every name: Text {
-    lists_uses(uses_of(result, name), graph, name, graph.clauses.size)
+fn uses_by_variable(links: Links, graph: Flow) -> Map<Variable, List<Use>> {
+  claim every variable: Variable {
+    lists_uses(uses_of(result, variable), graph, variable, graph.clauses.size)
   }
 
-  var uses = Map<Text, List<Use>>()
+  var uses = Map<Variable, List<Use>>()
+  in_closures = names_in_closures(graph)
   for passage in links.sections[graph.section].passages(graph.section) {
-    if passage.place.step is none { add_uses(edit uses, passage.tokens, none) }
+    if passage.place.step is not none { continue }
+    mentions =
+      passage.tokens.filter(token => token.kind == :variable and not in_closures.has(token.text))
+    add_uses(edit uses, mentions, none, none)
   }
 
   for at, clause in graph.clauses {
-    invariant every name: Text { lists_uses(uses_of(uses, name), graph, name, at) }
+    invariant every variable: Variable { lists_uses(uses_of(uses, variable), graph, variable, at) }
 
-    add_uses(edit uses, clause.uses, at)
+    add_uses(edit uses, clause.uses, at, clause.closure)
   }
 
   uses
 }
 
-fn add_uses(edit uses: Map<Text, List<Use>>, tokens: [Token], node: Size?) {
-  claim every name: Text, at: Size {
-    is_used_at(uses_of(uses, name), at)
-      == (is_used_at(uses_of(old uses, name), at) or (node == at and has_variable(tokens, name)))
+// The names that closures take or define, which the algorithm's paragraphs may mention.
+fn names_in_closures(graph: Flow) -> Set<Text> {
+  var names = Set<Text>()
+  for clause in graph.clauses {
+    if clause.closure is none { continue }
+    names.extend(
+      if clause.kind is :closure(closure) { closure.parameters } else { clause.defined_names() }
+    )
+  }
+
+  names
+}
+
+fn add_uses(edit uses: Map<Variable, List<Use>>, tokens: [Token], node: Size?, closure: Size?) {
+  claim every variable: Variable, at: Size {
+    is_used_at(uses_of(uses, variable), at)
+      == (is_used_at(uses_of(old uses, variable), at)
+        or (node == at and variable.closure == closure and has_variable(tokens, variable.name)))
   }
 
   for done, token in tokens {
-    invariant every name: Text, at: Size {
-      is_used_at(uses_of(uses, name), at)
-        == (is_used_at(uses_of(old uses, name), at)
-          or (node == at and has_variable(tokens[..done], name)))
+    invariant every variable: Variable, at: Size {
+      is_used_at(uses_of(uses, variable), at)
+        == (is_used_at(uses_of(old uses, variable), at)
+          or (node == at
+            and variable.closure == closure
+            and has_variable(tokens[..done], variable.name)))
     }
 
     if token.kind != :variable { continue }
-    uses.get_or_insert(token.text, []).push(Use { line: token.line, node })
+    uses.get_or_insert(Variable { name: token.text, closure }, [])
+      .push(Use { line: token.line, node })
   }
 }

@@ -12,6 +12,7 @@ pub type Finding =
   | wrong_argument_count(callee: Size, given: Size)
   | never_defined(variable: Text)
   | sometimes_undefined(variable: Text)
+  | not_captured(variable: Text, closure: Place)
   | looks_like_step
   | else_without_if
   | outside_loop
@@ -54,6 +55,8 @@ fn Finding.message(self, links: Links) -> Text {
     }
     :never_defined(variable) => "{variable} is never defined"
     :sometimes_undefined(variable) => "{variable} isn't defined on every path that leads here"
+    :not_captured(variable, closure) =>
+      "{variable} isn't captured by the closure in step {links.step_number(closure)}"
     :looks_like_step => "this line looks like a step, but is read as wording"
     :else_without_if => "this Else or Otherwise doesn't follow an If"
     :outside_loop => "this Break or Continue isn't in a loop"
