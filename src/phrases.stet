@@ -10,7 +10,7 @@ pub type Term {
   token: Token,
   pub readonly variables: List<Token>,
   is_names: Bool,  // a variable, or a group with no words, such as (_a_, _b_)
-  touches_next: Bool = false,
+  pub readonly touches_next: Bool = false,
   pub readonly asserts_condition: Bool = false,  // as in "Assert: it's 1 if _a_"
 }
   // So the words and the punctuation of a stock phrase can be dropped once they're matched.
@@ -46,6 +46,8 @@ fn Term.new(tokens: [Token]) -> Term {
 pub fn Term.for_closure(first: Term, take captures: List<Token>) -> Term {
   Term { key: "closure with", token: first.token, variables: captures, is_names: false }
 }
+
+pub fn Term.is_word(self) -> Bool { @token.kind == :word }
 
 pub fn Term.makes_closure(self) -> Bool { @key == "closure with" }
 
@@ -372,7 +374,7 @@ fn open_condition(terms: [Term]) -> Size? {
 }
 
 // "As if by a getter" isn't a condition, and nor is the end of "its last element, if any".
-fn is_condition_at(terms: [Term], at: Size) -> Bool {
+pub fn is_condition_at(terms: [Term], at: Size) -> Bool {
   if key_at(terms, at) != "if" { return key_at(terms, at) == "unless" }
   if at > 0 and terms[at - 1].key == "as" { return false }
   not (key_at(terms, at + 1) == "any" and begins_with_punctuation(terms[at + 2..]))
@@ -499,19 +501,8 @@ pub fn cut_header(terms: [Term]) -> ([Term], [Term]) {
     if holds(terms, name) { holds(result.0, name) or holds(result.1, name) }
   }
 
-  is_repeat_with_condition =
-    begins(terms, ["repeat", ","]) and key_at(terms, 2) is "while" | "until"
-  start = if is_repeat_with_condition { 3 } else { 1 }
-
-  // The commas in "For each _k_, _v_ in _map_" don't end the header.
-  keyword = if begins_for_each(terms) {
-    find_loop_keyword(terms[..find_stock_body(terms, start) else terms.size])
-  } else {
-    none
-  }
-
   // Neither search goes past the start of the next clause, or a long step would take minutes.
-  after_names = keyword else start
+  after_names = start_of_condition(terms)
   if terms[after_names..].find_where(can_end_header) is some(offset) {
     mark = after_names + offset
     end = if begins(terms[mark..], [",", "do"]) { mark + 2 } else { mark }
@@ -519,8 +510,20 @@ pub fn cut_header(terms: [Term]) -> ([Term], [Term]) {
     if not joined.rest.is_empty() { return (terms[..end], terms[end..]) }
   }
 
-  body = find_stock_body(terms, start) else terms.size
+  body = find_stock_body(terms, after_opening(terms)) else terms.size
   (terms[..body], terms[body..])
+}
+
+// The commas in "For each _k_, _v_ in _map_" don't end the header.
+pub fn start_of_condition(terms: [Term]) -> Size {
+  start = after_opening(terms)
+  if not begins_for_each(terms) { return start }
+  find_loop_keyword(terms[..find_stock_body(terms, start) else terms.size]) else start
+}
+
+// Nor does the one in "Repeat, while".
+fn after_opening(header: [Term]) -> Size {
+  if begins(header, ["repeat", ","]) and key_at(header, 2) is "while" | "until" { 3 } else { 1 }
 }
 
 // Where a stock phrase first follows a comma, a colon, "then" or "do".
