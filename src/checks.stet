@@ -5,6 +5,7 @@ import ./flow { Flow }
 import ./links { Links, first_declaring }
 import ./marks { Token, has_variable }
 import ./paths
+import ./searches
 import ./signature { Signature }
 import ./variables
 import ./warnings { Finding, Warning }
@@ -133,8 +134,8 @@ spec fn is_settled(graph: Flow, parameters: Set<Text>, step: Int, name: Text) ->
   }
 }
 
-// No marked variable escapes `run`. It's a parameter, or its step defines it, or every path to its
-// use does, or its step is warned about it.
+// No marked variable escapes `run`. It's a parameter, or its step defines it or brings it in with
+// "such that", or every path to its use defines it, or its step is warned about it.
 pub proof fn no_variable_escapes(links: Links, at: Size, index: Size, token: Token) {
   require at < links.sections.size and index < links.sections[at].steps.size
   require token.kind == :variable and links.sections[at].steps[index].wording.has(token)
@@ -142,6 +143,7 @@ pub proof fn no_variable_escapes(links: Links, at: Size, index: Size, token: Tok
     if flow.build(links, at) returns graph {
       if run(links) returns found {
         is_settled(graph, signature.parameters, index, token.text)
+          or searches.brings_in(links.sections[at].steps[index].wording, token.text)
           or any warning in found { variables.warns_of(warning, at, index, token.text) }
       }
     }

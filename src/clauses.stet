@@ -5,6 +5,7 @@ import ./document { Step }
 import ./marks { Token, has_variable }
 import ./paths { Variable }
 import ./phrases { Action, Phrase, Term, any_holds, holds }
+import ./searches
 
 pub type Kind =
   | prose
@@ -74,7 +75,9 @@ pub fn outline(steps: [Step]) -> List<Clause> {
   // No marked variable is lost, however the step is worded.
   claim every index, step in steps {
     every name: Text {
-      if has_variable(step.wording, name) { accounts_for(result, index, name) }
+      if has_variable(step.wording, name) and not searches.brings_in(step.wording, name) {
+        accounts_for(result, index, name)
+      }
     }
   }
 
@@ -83,7 +86,8 @@ pub fn outline(steps: [Step]) -> List<Clause> {
     invariant begin_in_order(clauses, index) and have_begun(parents, index)
     invariant every done in 0..index {
       every name: Text {
-        if has_variable(steps[done].wording, name) {
+        if has_variable(steps[done].wording, name)
+            and not searches.brings_in(steps[done].wording, name) {
           accounts_for(clauses, done, name) or postpones(parents, done, name)
         }
       }
@@ -98,7 +102,7 @@ pub fn outline(steps: [Step]) -> List<Clause> {
       closure: parent?.closure,
     }
 
-    var wording = phrases.split(step.wording)
+    var wording = searches.split(step.wording)
     closure = closures.extract(edit wording)
 
     reader.read_step(wording, has_substeps and closure is none, is_followed_by_else(steps, index))

@@ -1,6 +1,4 @@
-import ./checks
-import ./document
-import ./links { Links }
+import ./helpers { warnings_about }
 
 // The warnings about an algorithm with these steps, without their lines. In the steps, <…> stands
 // for a closure that has no parameters and captures what's between the marks.
@@ -8,12 +6,7 @@ fn about(steps: Str) -> List<Text> {
   written = steps
     .replace("<", "a new Abstract Closure with no parameters that captures ")
     .replace(">", " and performs the following steps when called")
-  sections = document.parse("# @F(_p_)\n{written}") catch e { panic("{e.problem.message}") }
-  links = Links(sections)
-  checks.run(links).map(warning => {
-    text = warning.text(links)
-    Text(text.cut_text("F, step ").1 else text)
-  })
+  warnings_about(written)
 }
 
 // Each of these makes a closure, whose wording goes in place of the $, and then carries on.

@@ -5,6 +5,7 @@ import ./links { Links }
 import ./marks { Token, has_variable }
 import ./paths { Node, Variable }
 import ./phrases { Action }
+import ./searches
 import ./warnings { Finding, Warning }
 
 // There's a node for each clause, at the same position, and one more for the algorithm's end.
@@ -28,7 +29,9 @@ pub spec fn Flow.is_graph_of(self, steps: [Step]) -> Bool {
     and (every step, start in @step_starts { is_first_clause(@clauses, step, start) })
     and (every index, step in steps {
       every name: Text {
-        if has_variable(step.wording, name) { clauses.accounts_for(@clauses, index, name) }
+        if has_variable(step.wording, name) and not searches.brings_in(step.wording, name) {
+          clauses.accounts_for(@clauses, index, name)
+        }
       }
     })
     and @nodes.size == @clauses.size + 1

@@ -2,6 +2,7 @@
 import unicode
 import ./brackets { Brackets }
 import ./marks { Token, has_variable }
+import ./searches
 
 // A token, a whole group in brackets, a whole note, all that's asserted or the words that open a
 // closure. `key` is what phrases are matched against.
@@ -9,9 +10,11 @@ pub type Term {
   pub readonly key: Text,
   token: Token,
   pub readonly variables: List<Token>,
+  pub readonly locals: List<Token> = [],  // variables that "such that" keeps from being uses
   is_names: Bool,  // a variable, or a group with no words, such as (_a_, _b_)
   pub readonly touches_next: Bool = false,
   pub readonly asserts_condition: Bool = false,  // as in "Assert: it's 1 if _a_"
+  pub readonly asserts_sought: List<Text> = [],  // as in "Assert: there is an _a_ such that …"
 }
   // So the words and the punctuation of a stock phrase can be dropped once they're matched.
   claim @variables.is_empty() or may_hold_variables(@key)
@@ -46,6 +49,18 @@ fn Term.new(tokens: [Token]) -> Term {
 pub fn Term.for_closure(first: Term, take captures: List<Token>) -> Term {
   Term { key: "closure with", token: first.token, variables: captures, is_names: false }
 }
+
+// Moves the variables that have these names to `locals`.
+pub fn Term.set_apart(edit self, names: Set<Text>) {
+  claim every name: Text {
+    if has_variable(old @variables + old @locals, name) { has_variable(@variables + @locals, name) }
+  }
+
+  @locals += @variables.filter(variable => names.has(variable.text))
+  @variables.retain(variable => not names.has(variable.text))
+}
+
+pub fn Term.is_variable(self) -> Bool { @token.kind == :variable }
 
 pub fn Term.is_word(self) -> Bool { @token.kind == :word }
 
@@ -196,6 +211,7 @@ fn fold_assertion(take terms: List<Term>) -> List<Term> {
       variables: variables_in(asserted),
       is_names: false,
       asserts_condition: has_open_condition(asserted),
+      asserts_sought: searches.sought_in_assertion(asserted),
     })
 
     break
@@ -272,7 +288,10 @@ pub fn variables_in(terms: [Term]) -> List<Token> {
   terms.flat_map(term => term.variables)
 }
 
-pub fn names_in(terms: [Term]) -> List<Text> { variables_in(terms).map(variable => variable.text) }
+// A local counts too, since it can still be defined or captured.
+pub fn names_in(terms: [Term]) -> List<Text> {
+  (variables_in(terms) + terms.flat_map(term => term.locals)).map(variable => variable.text)
+}
 
 pub spec fn is_tail(tail: [Term], terms: [Term]) -> Bool {
   tail.size <= terms.size and tail == terms[terms.size - tail.size..]

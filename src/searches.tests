@@ -1,0 +1,117 @@
+import ./helpers { warnings_about }
+
+const e_is_unknown: List<Text> = ["1: _e_ is never defined"]
+
+test "a sought name isn't a use" {
+  opening = each(
+    "there exists an",
+    "There Does Not Exist any",
+    "there is no",
+    "the smallest",
+    "the LARGEST",
+    "_p_ contains an",
+    "both contain a",
+    "the smallest of _p_ or the largest",
+  )
+  name = each("_e_", "non-negative 32-bit integer _e_", "item _e_ of @F((1, 2)) or \"a, b; c. D\"")
+  step = each(
+    "Ask whether $.",
+    "Let _x_ be 1 when $.",
+    "If $, return.",
+    "If _p_, wait; otherwise (as expected), ask whether $.",
+    "Return unless $.",
+    "For each _x_ of _p_ such that $, log _x_.",
+    "Assert: $.",
+  )
+  search = "{opening} {name} {each("such that", "SUCH THAT")} @F(_e_) > _e_.[[Key]]"
+  expect warnings_about("1. {step.replace("$", search)}") == []
+}
+
+test "wording that only resembles a search leaves its variable a use" {
+  wording = each(
+    "an integer _e_ such that it's 0",
+    "there are integers _e_ such that it's 0",
+    "_p_ contains the item _e_ such that it's 0",
+    "there is a pair _p_ and _e_ such that it's 0",
+    "there is an integer _e_ that's 0",
+    "there is an integer _e_ such as 0",
+    "there is an integer _e_, such that it's 0",
+    "there is an integer _e_; such that it's 0",
+    "there is an integer _e_. Such that it's 0",
+    "there is an integer _e_ (such that it's 0)",
+    "there is an integer _e_ \"such that\" it's 0",
+    "there is an integer _e_ NOTE: such that it's 0",
+    "there is an integer (_e_) such that it's 0",
+    "there is a *new* integer _e_ such that it's 0",
+    "there is a \"new\" integer _e_ such that it's 0",
+    "(there is an integer _e_ such that it's 0)",
+    "\"there is an integer _e_ such that it's 0\"",
+    "“there is” an integer _e_ such that it's 0",
+    "`there is` an integer _e_ such that it's 0",
+    "NOTE: there is an integer _e_ such that it's 0",
+  )
+  expect warnings_about("1. {each("Ask whether", "Assert:")} {wording}.") == e_is_unknown
+}
+
+test "a variable after a preposition isn't sought" {
+  word = each("of", "in", "from", "to", "THAN")
+  expect warnings_about("1. Log the largest item {word} _e_ such that it's 0.") == e_is_unknown
+}
+
+test "the other variables in a search are checked, and so is its name before it" {
+  step = each(
+    "Log the smallest _k_ such that _k_ > _e_.",
+    "Log _e_ and the smallest _e_ such that _e_ > 0.",
+    "Return _e_ if there exists an _e_ such that _e_ > 0.",
+    "Assert: _e_ is the smallest _e_ such that _e_ > 0.",
+    "Assert: There is a _k_ such that _k_ > _e_.",
+  )
+  expect warnings_about("1. {step}") == e_is_unknown
+}
+
+test "outside a condition, a sought name lasts to a semicolon or the end of its sentence" {
+  start = each("Log", "Let _x_ be", "If _p_, log", "If _p_, let _x_ be", "Assert: It's")
+  search = "1. {start} the smallest _e_ such that _e_ > 0"
+  within = each(", 1, or _e_", ", and return _e_", ", then log _e_ if _e_", ", and Assert: _e_")
+  expect warnings_about("{search}{within}.") == []
+  expect warnings_about("{search}{each("; log", "; otherwise, log", ". Log")} _e_.") == e_is_unknown
+  expect warnings_about("{search}.\n1. Log _e_.") == ["2: _e_ is never defined"]
+}
+
+test "a sought name can't be used on a path that made no search" {
+  step = each(
+    "If _p_, log the smallest _e_ such that _e_ > 0, otherwise log _e_.",
+    "Let _x_ be the smallest _e_ such that _e_ > 0 if _p_, otherwise _e_.",
+  )
+  expect warnings_about("1. {step}") == e_is_unknown
+}
+
+test "in a condition, a sought name lasts to the end of that condition" {
+  step = each(
+    "If $, log #.",
+    "If $, return #.",
+    "If $, log # and return.",
+    "If _p_, log it if $, and close #.",
+    "Unless $, then log #.",
+    "Repeat, until $, log #.",
+    "For each _x_ of _p_ such that $, log #.",
+    "Finally, if $, log #.",
+    "Return if $, and let _x_ be #.",
+    "Let _x_ be 1 if $, and # otherwise.",
+    "Let _x_ be 1 if $; otherwise #.",
+  )
+  written = step.replace("$", "there is no _e_ such that _e_ > 0, _e_ < 9, and _e_ is odd")
+  expect warnings_about("1. {written.replace("#", "_p_")}") == []
+  expect warnings_about("1. {written.replace("#", "_e_")}") == e_is_unknown
+}
+
+test "a search undoes no definition, and hides none" {
+  search = "the smallest _e_ such that _e_ > 0"
+  steps = each(
+    "Let _e_ be 1. Log {search}.\n1. Log _e_.",
+    "Let _e_ be {search}.\n1. Log _e_.",
+    "Log {search}, and let (_e_, _f_) be _e_.\n1. Log _e_ and _f_.",
+    "For each list that contains an item _e_ such that _e_ > 0,\n  1. Log _e_.",
+  )
+  expect warnings_about("1. {steps}") == []
+}
