@@ -10,13 +10,14 @@ import ./searches
 pub type Kind =
   | prose
   | action(Action)
+  | found(names: List<Text>)  // begins a body, and defines the names that its condition sought
   // The other kinds have a body, which is the deeper clauses that follow.
-  | branch        // If
-  | other_branch  // Else if
-  | otherwise     // Else
-  | maybe         // unfamiliar wording with substeps, which may or may not run
-  | counted_loop  // For each, While or any other loop that may run no times
-  | endless_loop  // Repeat, with no condition
+  | branch                    // If
+  | other_branch              // Else if
+  | otherwise                 // Else
+  | maybe                     // unfamiliar wording with substeps, which may or may not run
+  | counted_loop              // For each, While or any other loop that may run no times
+  | endless_loop              // Repeat, with no condition
   // The start of a closure's steps. It comes last in the step that makes the closure, and control
   // gets here only from the clause that does so.
   | closure(Closure)
@@ -35,7 +36,7 @@ pub fn Clause.variable(self, name: Text) -> Variable { Variable { name, closure:
 
 pub spec fn Clause.defines(self, name: Text) -> Bool {
   match @kind {
-    :action(:define(names)) => names.has(name)
+    :action(:define(names)) | :found(names) => names.has(name)
     :closure(closure) => closure.parameters.has(name) or closure.captures.has(name)
     else => false
   }
@@ -45,7 +46,7 @@ pub fn Clause.defined_names(self) -> List<Text> {
   claim every name: Text { result.has(name) == @defines(name) }
 
   match @kind {
-    :action(:define(names)) => names
+    :action(:define(names)) | :found(names) => names
     :closure(closure) => closure.parameters + closure.captures
     else => []
   }
@@ -380,6 +381,7 @@ fn StepReader.read_header(edit self, kind: Kind, terms: [Term]) -> [Term] {
 
   (header, body) = phrases.cut_header(terms)
   @open(kind, phrases.variables_in(header))
+  if not terms[0].finds.is_empty() { @add(:found(terms[0].finds), []) }
   body
 }
 
@@ -396,7 +398,8 @@ fn StepReader.read_for_each(edit self, terms: [Term]) -> [Term] {
   body
 }
 
-// Substeps are the body of the step's last clause. If that has none, they may or may not run.
+// Substeps are the body of the step's last clause, or go on with the body that it begins. If it has
+// none, they may or may not run.
 fn StepReader.open_for_substeps(edit self) -> Parent {
   claim @step == old @step and @clauses.size == old @clauses.size
   claim if result.postponed is some(clause) { clause.step == @step }
@@ -407,7 +410,7 @@ fn StepReader.open_for_substeps(edit self) -> Parent {
   }
 
   edit last = @clauses[@clauses.size - 1]
-  substep_depth = last.depth + 1
+  substep_depth = if last.kind is :found(_) { last.depth } else { last.depth + 1 }
   var postponed: Clause? = none
   if last.kind is :action(_) { postponed = Clause { ..last, uses: [] } }
   if last.kind is :prose | :action(_) { last.kind = :maybe }

@@ -123,7 +123,7 @@ fn Flow.successors(edit self, links: Links, at: Size, around: Surroundings) -> L
   }
 
   match clause.kind {
-    :prose => [around.done]
+    :prose | :found(_) => [around.done]
     :action(action) => @action_successors(links, at, action, around)
     :branch | :other_branch | :maybe | :counted_loop => [around.body, around.skipped]
     :otherwise | :endless_loop | :closure(_) => [around.body]

@@ -15,6 +15,7 @@ pub type Term {
   pub readonly touches_next: Bool = false,
   pub readonly asserts_condition: Bool = false,  // as in "Assert: it's 1 if _a_"
   pub readonly asserts_sought: List<Text> = [],  // as in "Assert: there is an _a_ such that …"
+  pub finds: List<Text> = [],  // for an If or a While, the sought names that its condition defines
 }
   // So the words and the punctuation of a stock phrase can be dropped once they're matched.
   claim @variables.is_empty() or may_hold_variables(@key)

@@ -1,6 +1,6 @@
 // Finds the names that "such that" brings in, as in "there exists an integer _i_ such that _i_ >
 // 0". Those are local to a stretch of wording, and aren't uses there.
-import ./conditions
+import ./conditions { Condition }
 import ./marks { Token, has_variable }
 import ./phrases { Phrase, Term, any_holds, begins, key_at }
 
@@ -32,14 +32,19 @@ pub fn split(wording: [Token]) -> List<Phrase> {
   var found = phrases.split(wording)
   if not wording.any(is_such) { return found }
   for edit phrase in found {
-    for at, locals in find_locals(phrase.terms) { phrase.terms[at].set_apart(locals) }
+    for at, reading in read_phrase(phrase.terms) {
+      phrase.terms[at].set_apart(reading.locals)
+      phrase.terms[at].finds = reading.finds
+    }
   }
 
   found
 }
 
-// Says for each term of a phrase which of its variables are locals.
-fn find_locals(terms: [Term]) -> List<Set<Text>> {
+// What the searches in a phrase mean for one of its terms.
+type Reading { locals: Set<Text>, finds: List<Text> = [] }
+
+fn read_phrase(terms: [Term]) -> List<Reading> {
   var finder = Finder { is_sought: find_sought(terms), phrase_size: terms.size }
   var rest = phrases.after_otherwise(terms) else terms
   finder.read_clause(terms[..terms.size - rest.size], rest)
@@ -51,29 +56,34 @@ fn find_locals(terms: [Term]) -> List<Set<Text>> {
     rest = next
   }
 
-  finder.locals
+  finder.readings
 }
 
 // Its positions count from the start of a phrase.
 type Finder {
   is_sought: List<Bool>,
   phrase_size: Size,
-  locals: List<Set<Text>> = [],   // for each term so far
+  readings: List<Reading> = [],   // for each term so far
   ends: Map<Text, Size> = Map(),  // where each sought name can no longer be used
 }
 
 fn Finder.read_clause(edit self, clause: [Term], rest: [Term]) {
-  start = @locals.size
+  start = @readings.size
+  spans = conditions.find(clause, rest)
+  defining_end = end_of_defining(clause, spans)
   var scope_ends = List.filled(clause.size, @phrase_size)
-  for condition in conditions.find(clause, rest) {
-    scope_ends[condition.start..condition.end].fill(start + condition.end)
-  }
+  for span in spans { scope_ends[span.start..span.end].fill(start + span.end) }
+
+  // A name that the condition defines is also defined in any prose that the header takes in.
+  scope_ends[..defining_end].fill(@phrase_size)
 
   for offset, term in clause {
     at = start + offset
     if term.key == ";" { @ends.clear() }
     if @is_sought[at] {
-      edit end = @ends.get_or_insert(term.variables[0].text, 0)
+      name = term.variables[0].text
+      if offset < defining_end { @readings[start].finds.push(name) }
+      edit end = @ends.get_or_insert(name, 0)
       end = max(end, scope_ends[offset])
     }
 
@@ -82,8 +92,18 @@ fn Finder.read_clause(edit self, clause: [Term], rest: [Term]) {
       if @ends.get(variable.text) is some(end) and at < end { locals.add(variable.text) }
     }
 
-    @locals.push(locals)
+    @readings.push(Reading { locals })
   }
+}
+
+// A sought name before this position in a clause is defined on the path where its condition holds.
+fn end_of_defining(clause: [Term], spans: [Condition]) -> Size {
+  is_if_or_while = key_at(clause, 0) is "if" | "while"
+    or begins(clause, ["repeat", "while"])
+    or begins(clause, ["repeat", ",", "while"])
+  if not is_if_or_while { return 0 }
+  end = spans[0].end
+  clause[..end].find_where(term => term.key is "no" | "not" | "or") else end
 }
 
 // The names that an assertion seeks before it uses them. It has no conditions, so each is a local

@@ -23,8 +23,8 @@ test "a sought name isn't a use" {
     "For each _x_ of _p_ such that $, log _x_.",
     "Assert: $.",
   )
-  search = "{opening} {name} {each("such that", "SUCH THAT")} @F(_e_) > _e_.[[Key]]"
-  expect warnings_about("1. {step.replace("$", search)}") == []
+  wording = "{opening} {name} {each("such that", "SUCH THAT")} @F(_e_) > _e_.[[Key]]"
+  expect warnings_about("1. {step.replace("$", wording)}") == []
 }
 
 test "wording that only resembles a search leaves its variable a use" {
@@ -71,11 +71,11 @@ test "the other variables in a search are checked, and so is its name before it"
 
 test "outside a condition, a sought name lasts to a semicolon or the end of its sentence" {
   start = each("Log", "Let _x_ be", "If _p_, log", "If _p_, let _x_ be", "Assert: It's")
-  search = "1. {start} the smallest _e_ such that _e_ > 0"
+  step = "1. {start} the smallest _e_ such that _e_ > 0"
   within = each(", 1, or _e_", ", and return _e_", ", then log _e_ if _e_", ", and Assert: _e_")
-  expect warnings_about("{search}{within}.") == []
-  expect warnings_about("{search}{each("; log", "; otherwise, log", ". Log")} _e_.") == e_is_unknown
-  expect warnings_about("{search}.\n1. Log _e_.") == ["2: _e_ is never defined"]
+  expect warnings_about("{step}{within}.") == []
+  expect warnings_about("{step}{each("; log", "; otherwise, log", ". Log")} _e_.") == e_is_unknown
+  expect warnings_about("{step}.\n1. Log _e_.") == ["2: _e_ is never defined"]
 }
 
 test "a sought name can't be used on a path that made no search" {
@@ -106,12 +106,86 @@ test "in a condition, a sought name lasts to the end of that condition" {
 }
 
 test "a search undoes no definition, and hides none" {
-  search = "the smallest _e_ such that _e_ > 0"
+  value = "the smallest _e_ such that _e_ > 0"
   steps = each(
-    "Let _e_ be 1. Log {search}.\n1. Log _e_.",
-    "Let _e_ be {search}.\n1. Log _e_.",
-    "Log {search}, and let (_e_, _f_) be _e_.\n1. Log _e_ and _f_.",
+    "Let _e_ be 1. Log {value}.\n1. Log _e_.",
+    "Let _e_ be {value}.\n1. Log _e_.",
+    "Log {value}, and let (_e_, _f_) be _e_.\n1. Log _e_ and _f_.",
     "For each list that contains an item _e_ such that _e_ > 0,\n  1. Log _e_.",
   )
   expect warnings_about("1. {steps}") == []
+}
+
+const search = "there exists an item _e_ of _p_ such that _e_ > 0"
+
+test "a leading If or While defines its sought name where the condition holds" {
+  header = each(
+    "If $",
+    "When $",
+    "whenever $",
+    "While $",
+    "Repeat, while $",
+    "If _p_, wait; else if $",
+    "If _p_, wait.\n1. Otherwise, if $",
+    "If _p_, if $",
+    "Optionally, if $",
+    "Let _x_ be 1, and if $",
+    "If _p_ is 0, _p_ is \"not\" (or so), and $",
+    "If $ or _e_ is not 1",
+    "If there is a _k_ such that _k_ > 0 and $ and _k_ > _e_",
+  )
+  body = each(
+    ", then\n  1. Return _e_.",
+    ":\n  1. Log _e_.",
+    ", log it as follows:\n  1. Log _e_.",
+    ", return _e_.",
+    ", log _e_; close _e_.",
+    ", log it and return _e_.",
+    ", queue a closure with no parameters that captures _e_ for the following steps:\n  1. Log _e_.",
+  )
+  steps = "1. {header.replace("$", search)}{body}"
+  expect warnings_about(steps) == []
+  [warning] = warnings_about("{steps}\n1. Log _e_.") else panic("the last step is warned about")
+  expect warning.ends_with(": _e_ isn't defined on every path that leads here")
+}
+
+test "a sought name isn't defined in an Else, or after a jump past its condition" {
+  (steps, number) = each(
+    ("If {search}, wait; otherwise, log _e_.", "1"),
+    ("If {search}, then\n  1. Wait.\n1. Else if _e_, wait.", "2"),
+    ("If _p_, go to step [#a].\n1. If {search}, then\n  1. \{#a} Log _e_.", "2.a"),
+    ("While _e_ and {search}, wait.", "1"),
+  )
+  expect warnings_about("1. {steps}")
+    == ["{number}: _e_ isn't defined on every path that leads here"]
+}
+
+test "a sought name outlasts its branch if every other path leaves" {
+  expect warnings_about("1. If {search}, wait.\n1. Else, return.\n1. Log _e_.") == []
+}
+
+test "the substeps of a search always run when it succeeds" {
+  expect warnings_about("1. If {search}, then\n  1. Return _e_.\n1. Else, return.\n1. Wait.")
+    == ["3: this step can never be reached"]
+}
+
+test "any other search defines nothing" {
+  header = each(
+    "Unless $, then",
+    "If _p_, wait; else, unless $, then",
+    "Repeat, until $,",
+    "For each _x_ of _p_ such that $, do",
+    "Finally, if $, then",
+    "Wait if $:",
+    "If _p_, ask whether $ as follows:",
+    "If _p_ is 0 OR $, then",
+    "If _p_ is red, green, or blue and $, then",
+    "If _p_ is not 0 and $, then",
+    "While no item is left and $,",
+    "If there is no _e_ such that _e_ > 0, then",
+    "If there does not exist an _e_ such that _e_ > 0, then",
+    "If _p_ does not contain an _e_ such that _e_ > 0, then",
+  )
+  expect warnings_about("1. {header.replace("$", search)}\n  1. Log _e_.")
+    == ["1.a: _e_ is never defined"]
 }
