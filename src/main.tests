@@ -153,6 +153,89 @@ test "steps that choose a value or join two actions are printed as written" with
   })
 }
 
+test "a closure is numbered and linked as any substeps are" with scenarios {
+  input = """
+    # @A(_a_)
+    1. Let _b_ be 1.
+    1. Let _f_ be a new Abstract Closure with parameters (_v_, _w_) that captures _a_ and _b_ $:
+       1. If _v_ is 0, throw an error.
+       1. Let _t_ be _a_ + _b_.
+       1. \{#sum} Return _t_ + _w_.
+    1. Return _f_, which ends at step [#sum].
+    """
+  stdout = """
+    # §1 A(_a_)
+
+    1. Let _b_ be 1.
+    2. Let _f_ be a new Abstract Closure with parameters (_v_, _w_) that captures _a_ and _b_ $:
+       a. If _v_ is 0, throw an error.
+       b. Let _t_ be _a_ + _b_.
+       c. Return _t_ + _w_.
+    3. Return _f_, which ends at step 2.c.
+
+    """
+  with_tool(() => {
+    expect run_command("", input: input.replace("$", performs))
+      == CommandResult { stdout: stdout.replace("$", performs) }
+  })
+}
+
+const performs = "and performs the following steps when called"
+
+test "a mistake in a closure or after a search is warned about" with scenarios {
+  closure = "a new Abstract Closure with no parameters that captures"
+  outer = "a new Abstract Closure with parameters (_v_) that captures nothing {performs}"
+  (steps, warning) = each(
+    (
+      "1. Let _b_ be 1.\n1. Return {closure} _a_ {performs}:\n   1. Return _a_ + _b_.",
+      "4: A, step 2.a: _b_ isn't captured by the closure in step 2",
+    ),
+    (
+      "1. Let _f_ be {closure} nothing {performs}:\n   1. Let _t_ be 1.\n1. Return _t_.",
+      "4: A, step 2: _t_ is never defined",
+    ),
+    (
+      "1. Return {outer}:\n   1. Return {closure} _v_ and _a_ {performs}:\n"
+        + "      1. Return _v_ + _a_.",
+      "3: A, step 1.a: _a_ isn't captured by the closure in step 1",
+    ),
+    (
+      "1. Let _f_ be {closure} _a_ {performs}:\n   1. If _a_ is 0, go to step [#end].\n"
+        + "1. \{#end} Return _f_.",
+      "3: A, step 1.a: a jump can't lead into or out of a closure",
+    ),
+    (
+      "1. For each element _e_ of _a_, do\n   1. If _e_ is open, queue {closure} _e_ {performs}:\n"
+        + "      1. If _e_ is 0, break.",
+      "4: A, step 1.a.i: this Break or Continue isn't in a loop",
+    ),
+    (
+      "1. If there exists an integer _j_ such that _j_ < _a_, log _j_.\n1. Return _j_.",
+      "3: A, step 2: _j_ isn't defined on every path that leads here",
+    ),
+  )
+  with_tool(() => {
+    expect run_command("--check", input: "# @A(_a_)\n{steps}\n")
+      == CommandResult { exit_code: 1, stderr: "<stdin>:{warning}\n" }
+  })
+}
+
+test "the names that \"such that\" brings in aren't warned about" with scenarios {
+  input = """
+    # @A(_a_)
+    1. Assert: There is no integer _z_ such that _z_ is _a_.
+    1. If _a_ contains a Record _r_ such that _r_.[[Key]] is 0, then
+       1. Return _r_.
+    1. Let _n_ be an integer such that _n_ > _a_.
+    1. Let _m_ be the smallest non-negative integer _k_ such that _k_ > _n_.
+    1. If there exists an element _e_ of _a_ such that _e_ > _m_, return _e_.
+    1. Return _m_.
+    """
+  with_tool(() => {
+    expect run_command("--check", input: input) == CommandResult {}
+  })
+}
+
 const example: [u8] = embed "../examples/find.md"
 
 test "the example has no warnings, and its references are filled in" with scenarios {

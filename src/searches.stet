@@ -1,5 +1,6 @@
-// Finds the names that "such that" brings in, as in "there exists an integer _i_ such that _i_ >
-// 0". Those are local to a stretch of wording, and aren't uses there.
+// Finds the names that "such that" brings in, as in "there exists an _i_ such that _i_ > 0" and
+// "Let _n_ be an integer such that _n_ > 0". Each is local to a stretch of wording, and isn't a use
+// there.
 import ./conditions { Condition }
 import ./marks { Token, has_variable }
 import ./phrases { Phrase, Term, any_holds, begins, key_at }
@@ -77,9 +78,16 @@ fn Finder.read_clause(edit self, clause: [Term], rest: [Term]) {
   // A name that the condition defines is also defined in any prose that the header takes in.
   scope_ends[..defining_end].fill(@phrase_size)
 
+  own_names = Set.of(names_of_let(clause))
+  var own_end: Size = 0  // where those can no longer be used
   for offset, term in clause {
     at = start + offset
-    if term.key == ";" { @ends.clear() }
+    if term.key == ";" {
+      @ends.clear()
+      own_end = 0
+    }
+
+    if begins(clause[offset..], ["such", "that"]) { own_end = max(own_end, scope_ends[offset]) }
     if @is_sought[at] {
       name = term.variables[0].text
       if offset < defining_end { @readings[start].finds.push(name) }
@@ -89,11 +97,16 @@ fn Finder.read_clause(edit self, clause: [Term], rest: [Term]) {
 
     var locals = Set.of(term.asserts_sought)
     for variable in term.variables {
-      if @ends.get(variable.text) is some(end) and at < end { locals.add(variable.text) }
+      is_sought = @ends.get(variable.text) is some(end) and at < end
+      if is_sought or (at < own_end and own_names.has(variable.text)) { locals.add(variable.text) }
     }
 
     @readings.push(Reading { locals })
   }
+}
+
+fn names_of_let(clause: [Term]) -> List<Text> {
+  if phrases.action(clause) is some((:define(names), _)) { names } else { [] }
 }
 
 // A sought name before this position in a clause is defined on the path where its condition holds.
