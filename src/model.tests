@@ -20,6 +20,7 @@ type Form =
   | for_each
   | while_loop
   | endless_loop
+  | closure  // This becomes prose, a Let or a Return that has a closure.
 
 // Variables are numbered, and a set of them is a bit mask. Variable 0 is the parameter.
 const variable_count = 4
@@ -35,9 +36,20 @@ type Statement {
   target: Int,  // The step to jump to, modulo the number of steps.
   body: List<Statement> = [],
   alternative: List<Statement> = [],  // The Else that follows, if any.
+  closures: List<Routine> = [],       // The one that it makes, if any.
 }
 
-type Generator { rng: random.Rng, numbers: List<List<Int>> = [], defined: Int = only_parameter }
+// The algorithm or a closure. `given` is what it begins with, and `defined` is all that it ever
+// has.
+type Routine { steps: List<Statement>, first_step: Int, given: Int, defined: Int }
+
+type Generator {
+  rng: random.Rng,
+  numbers: List<List<Int>> = [],
+  routines: List<Int> = [],  // For each step, the first step of its routine.
+  routine: Int = 0,
+  defined: Int = only_parameter,
+}
 
 const simple_forms: List<Form> = [:prose, :prose, :define, :define, :define, :define, :leave, :jump]
 const loop_exits: List<Form> = [:break_loop, :continue_loop]
@@ -50,6 +62,7 @@ const block_forms: List<Form> = [
   :for_each,
   :while_loop,
   :endless_loop,
+  :closure,
 ]
 
 // In these wordings, each $ is a variable.
@@ -114,6 +127,13 @@ const while_loops: List<Text> = [
   "While $ is 4 and return is allowed do",
 ]
 
+const closures: List<Text> = [
+  "a closure with no parameters that performs the following steps:",
+  "a closure with no parameters that captures $, $, and $ and performs the following steps:",
+  "a Closure with parameters (%) that captures nothing and performs the following steps:",
+  "a closure with parameters (%) that captures $ and performs the following steps when called:",
+]
+
 const header_ends: List<Text> = [",", ":", " do", ", do", " then"]
 
 const prose: List<Text> = [
@@ -150,6 +170,7 @@ fn Generator.template(edit self, form: Form, defined: Int, may_choose: Bool) -> 
       "For each item _v{defined}_ of {@one_of(["$", "$ and return values"])}{@one_of(header_ends)}"
     :while_loop => @one_of(while_loops)
     :endless_loop => "Repeat,"
+    :closure => @one_of(closures)
   }
 }
 
@@ -199,6 +220,31 @@ fn Generator.line(edit self, first: Form, is_in_loop: Bool) -> List<Statement> {
   line
 }
 
+// A statement that makes a closure, whose steps are the substeps of `number`.
+fn Generator.maker(edit self, number: [Int]) -> Statement {
+  var statement = @bare(:closure)
+  statement.form = @pick([:prose, :define, :define, :leave])
+  if statement.form == :define { @defined |= 1 << statement.defined }
+  parameter = @rng.below(variable_count)
+  var given = if statement.wording.has('%') { 1 << parameter } else { 0 }
+  for captured in statement.used { given |= 1 << captured }
+  verb: Text = match statement.form {
+    :define => "let _v{statement.defined}_ be"
+    :leave => "return"
+    else => "queue"
+  }
+
+  statement.wording = "{verb} {statement.wording.replace("%", "_v{parameter}_")}"
+  first_step = @numbers.size
+  outer_defined = replace(edit @defined, given)
+  outer_routine = replace(edit @routine, first_step)
+  steps = @block(number, false)
+  @routine = outer_routine
+  defined = replace(edit @defined, outer_defined)
+  statement.closures.push(Routine { steps, first_step, given, defined })
+  statement
+}
+
 fn joints_between(previous: Statement, next: Form) -> List<Text> {
   // After a return or a jump, a semicolon would begin a comment or an alternative.
   var joints: List<Text> = if previous.form is :leave | :jump { [] } else { [";"] }
@@ -239,13 +285,19 @@ fn Generator.step(
   var number = copy parent
   number.push(position)
   @numbers.push(number)
+  @routines.push(@routine)
+  if form == :closure { return [@maker(number)] }
   if simple_forms.has(form) or loop_exits.has(form) { return @line(form, is_in_loop) }
 
   var statement = @bare(form)
   is_body_in_loop = is_in_loop or form is :for_each | :while_loop | :endless_loop
   if form is not :optional | :endless_loop and @rng.below(3) == 0 {
     inner = @simple_form(is_body_in_loop)
-    statement.body = @line(inner, is_body_in_loop)
+    statement.body = if number.size < 4 and @rng.below(6) == 0 {
+      [@maker(number)]
+    } else {
+      @line(inner, is_body_in_loop)
+    }
   } else {
     statement.body = @block(number, is_body_in_loop)
   }
@@ -277,9 +329,10 @@ fn written(block: [Statement], indent: Str, step_count: Int) -> Text {
     statement = line[0]
     text.add("{indent}1. \{#s{statement.step}}{line_wording(line, step_count)}")
     if statement.body.is_empty() or statement.form == :last_condition {
-      text.add(".\n")
+      text.add(end_of_line(statement, indent, step_count))
     } else if statement.body[0].step == statement.step {
-      text.add("{line_wording(statement.body, step_count)}.\n")
+      text.add(line_wording(statement.body, step_count))
+      text.add(end_of_line(statement.body[0], indent, step_count))
     } else {
       text.add("\n{written(statement.body, "{indent}  ", step_count)}")
     }
@@ -290,9 +343,28 @@ fn written(block: [Statement], indent: Str, step_count: Int) -> Text {
   text
 }
 
+fn end_of_line(statement: Statement, indent: Str, step_count: Int) -> Text {
+  [closure] = statement.closures else return ".\n"
+  "\n{written(closure.steps, "{indent}  ", step_count)}"
+}
+
 type Ending = finished | broke | continued | jumped(step: Int)
 type Outcome { ending: Ending, defined: Int }
-type Run { step_count: Int, reached: Set<Int> = Set(), undefined: Set<(Int, Int)> = Set() }
+type Fault = sometimes_undefined | never_defined | not_captured(maker: Int)
+
+type Run {
+  routines: List<Int>,
+  reached: Set<Int> = Set(),
+  undefined: Map<(Int, Int), Fault> = Map(),  // by step and variable
+  bad_jumps: Set<Int> = Set(),
+  begun: Set<Int> = Set(),  // the routines that have been run
+}
+
+// Where a jump leads, unless that's in another routine.
+fn Run.target(self, jump: Statement) -> Int? {
+  step = jump.target % @routines.size
+  if @routines[step] == @routines[jump.step] { step } else { none }
+}
 
 fn has_step(block: [Statement], step: Int) -> Bool {
   block.any(
@@ -325,14 +397,16 @@ fn Run.block(edit self, block: [Statement], defined: Int, sought: Int?) -> Set<O
 
 fn Run.visit(edit self, statement: Statement, defined: Int) {
   @reached.add(statement.step)
-  @note_undefined(statement, defined)
+  for variable in statement.used {
+    if not has(defined, variable) {
+      @undefined[(statement.step, variable)] = :sometimes_undefined
+    }
+  }
+
+  for closure in statement.closures { @every_way(closure) }
 }
 
-fn Run.note_undefined(edit self, statement: Statement, defined: Int) {
-  for variable in statement.used {
-    if (defined & (1 << variable)) == 0 { @undefined.add((statement.step, variable)) }
-  }
-}
+fn has(variables: Int, variable: Int) -> Bool { (variables & (1 << variable)) != 0 }
 
 fn Run.statement(edit self, statement: Statement, defined: Int, sought: Int?) -> Set<Outcome> {
   if statement.form is :for_each | :while_loop | :endless_loop {
@@ -351,7 +425,10 @@ fn Run.statement(edit self, statement: Statement, defined: Int, sought: Int?) ->
     :leave => Set()
     :break_loop => Set.of([Outcome { ending: :broke, defined }])
     :continue_loop => Set.of([Outcome { ending: :continued, defined }])
-    :jump => Set.of([Outcome { ending: :jumped(statement.target % @step_count), defined }])
+    :jump => {
+      ending: Ending = if @target(statement) is some(step) { :jumped(step) } else { :finished }
+      Set.of([Outcome { ending, defined }])
+    }
     :otherwise => @block(statement.body, defined, none)
     else =>
       @block(statement.body, defined, none).union(@block(statement.alternative, defined, none))
@@ -385,51 +462,75 @@ fn Run.repeat(edit self, statement: Statement, defined: Int, sought: Int?) -> Se
   outcomes
 }
 
-// A variable that nothing defines is reported even where it can't be reached.
-fn Run.note_never_defined(edit self, block: [Statement], defined_somewhere: Int) {
+// These are reported even where they can't be reached. `outside` is what the routines around have.
+fn Run.note_misplaced(edit self, block: [Statement], routine: Routine, outside: Int) {
   for statement in block {
-    @note_undefined(statement, defined_somewhere)
-    @note_never_defined(statement.body + statement.alternative, defined_somewhere)
+    for variable in statement.used.filter(variable => not has(routine.defined, variable)) {
+      @undefined[(statement.step, variable)] = if has(outside, variable) {
+        :not_captured(routine.first_step - 1)
+      } else {
+        :never_defined
+      }
+    }
+
+    if statement.form == :jump and @target(statement) is none { @bad_jumps.add(statement.step) }
+    @note_misplaced(statement.body + statement.alternative, routine, outside)
+    for closure in statement.closures {
+      @note_misplaced(closure.steps, closure, outside | routine.defined)
+    }
   }
 }
 
-fn run_every_way(algorithm: [Statement], step_count: Int) -> Run {
-  var run = Run { step_count }, tried = Set<Outcome>()
-  var pending: List<Outcome> = [Outcome { ending: :jumped(0), defined: only_parameter }]
+fn Run.every_way(edit self, routine: Routine) {
+  if not @begun.add(routine.first_step) { return }
+  var tried = Set<Outcome>()
+  var pending: List<Outcome> = [
+    Outcome { ending: :jumped(routine.first_step), defined: routine.given },
+  ]
   while pending.pop() is some(outcome) {
     if outcome.ending is :jumped(step) and tried.add(outcome) {
-      pending += run.block(algorithm, outcome.defined, step).keys()
+      pending += @block(routine.steps, outcome.defined, step).keys()
     }
   }
-
-  run
 }
 
 fn compare(seed: u64) {
   var generator = Generator { rng: random.new(seed) }
-  algorithm = generator.block([], false)
+  steps = generator.block([], false)
+  algorithm = Routine { steps, first_step: 0, given: only_parameter, defined: generator.defined }
   step_count = generator.numbers.size
-  var run = run_every_way(algorithm, step_count)
-  run.note_never_defined(algorithm, generator.defined)
+  var run = Run { routines: generator.routines }
+  run.every_way(algorithm)
+  run.note_misplaced(algorithm.steps, algorithm, 0)
 
-  sections = document.parse("# @F(_v0_)\n{written(algorithm, "", step_count)}")
+  sections = document.parse("# @F(_v0_)\n{written(algorithm.steps, "", step_count)}")
   expect sections[1].steps.map(step => step.number) == generator.numbers
 
-  var reached = Set.of(List.filled_by(step_count, step => step)), undefined = Set<(Int, Int)>()
+  var reached = Set.of(List.filled_by(step_count, step => step))
+  var undefined = Map<(Int, Int), Fault>(), bad_jumps = Set<Int>()
   for warning in checks.run(Links(sections)) {
     step = warning.place.step else panic("there's no description to warn about")
     expect warning.line == step + 2
     match warning.finding {
       :unreachable(last) => reached.retain(each => not step <= each <= (last?.step else step))
-      :never_defined(name) | :sometimes_undefined(name) => {
-        expect undefined.add((step, Int(name[2] - '0')))
-      }
+      :jump_across_closure => _ = bad_jumps.add(step)
+      :never_defined(name) => add_fault(edit undefined, step, name, :never_defined)
+      :sometimes_undefined(name) => add_fault(edit undefined, step, name, :sometimes_undefined)
+      :not_captured(name, closure) =>
+        add_fault(edit undefined, step, name, :not_captured(closure.step else panic("it's a step")))
       else => panic("unexpected warning: {warning.finding}")
     }
   }
 
   expect reached == run.reached
   expect undefined == run.undefined
+  expect bad_jumps == run.bad_jumps
+}
+
+fn add_fault(edit faults: Map<(Int, Int), Fault>, step: Int, name: Str, fault: Fault) {
+  key = (step, Int(name[2] - '0'))
+  expect not faults.has(key)
+  faults[key] = fault
 }
 
 test "the checker warns exactly where running every path goes wrong" { compare(u64(each(0..1500))) }
