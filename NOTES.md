@@ -46,7 +46,7 @@ SPEC.md is a brief, so these were decided here. README.md gives the notation and
 - A closure is made by the phrase that has "closure with …", even if other phrases follow. Its captures are checked there, even if a semicolon stands before them.
 - An Assert has no conditions, so a sought name in it can be used to its end.
 - A sought name that defines nothing is "never defined" for other steps and for paragraphs. It doesn't undo an earlier definition.
-- A Let's own names can be used after any "such that" in its value or its condition, but not in what's joined on, unless the Let has defined them by then.
+- A Let's own names can be used after any "such that" in it, except that of a search in its condition. They can't be used in what's joined on, unless the Let has defined them by then.
 - In an unreachable step, a variable is reported only if its algorithm or closure never defines it. In an algorithm's paragraphs, it's reported only if neither the algorithm nor any of its closures takes or defines it. Outside algorithms, variables aren't checked.
 - A variable is reported once for each step, and a run of unreachable steps once. Only whole steps are called unreachable.
 - A jump to a typed number, an unknown label or another algorithm is reported, as is one into or out of a closure, and a Break or a Continue outside a loop. Each is then treated as prose.

@@ -33,7 +33,8 @@ type Statement {
   joint: Text = "",  // What joins it to the statement before it on its line.
   used: List<Int>,
   defined: Int,
-  target: Int,  // The step to jump to, modulo the number of steps.
+  is_found: Bool = false,  // whether `defined` is a sought name that its body begins with
+  target: Int,             // The step to jump to, modulo the number of steps.
   body: List<Statement> = [],
   alternative: List<Statement> = [],  // The Else that follows, if any.
   closures: List<Routine> = [],       // The one that it makes, if any.
@@ -65,7 +66,8 @@ const block_forms: List<Form> = [
   :closure,
 ]
 
-// In these wordings, each $ is a variable.
+// In these wordings, each $ is a variable. A % is one that can be used in the rest of the wording,
+// and a ^ is also defined where the condition holds.
 const fixed_values: List<Text> = [
   "$",
   "$ and $",
@@ -105,6 +107,7 @@ const last_conditions: List<Text> = [
   "if $ is read as if by a getter",
   "if $ is 0 and return is allowed",
   "unless $ is 0 and throw is allowed, or $ is 1",
+  "if $ contains an item % such that $ is 0, or $ is 1",
 ]
 
 const branches: List<Text> = [
@@ -119,19 +122,27 @@ const branches: List<Text> = [
   "optionally",
   "(Optional)",
   "(optional),",
+  "If $ contains an item ^ such that $ is not $,",
+  "When $ is 0, $ is 1, and there exists an item ^ of $ such that $ is 0, then",
+  "If there is no item % such that $ is 0, 1, or $,",
+  "If $ is 0 or there is an item % such that $ is 0, then",
+  "Unless there exists an item % such that $ is 0:",
 ]
 
 const while_loops: List<Text> = [
   "Repeat, while $ is 4,",
   "Repeat, until $ is 4 and return is allowed,",
   "While $ is 4 and return is allowed do",
+  "While there is an item ^ in $ such that $ is 4,",
+  "Repeat, until there is an item % such that $ is 4,",
 ]
 
+// The & is a parameter.
 const closures: List<Text> = [
   "a closure with no parameters that performs the following steps:",
   "a closure with no parameters that captures $, $, and $ and performs the following steps:",
-  "a Closure with parameters (%) that captures nothing and performs the following steps:",
-  "a closure with parameters (%) that captures $ and performs the following steps when called:",
+  "a Closure with parameters (&) that captures nothing and performs the following steps:",
+  "a closure with parameters (&) that captures $ and performs the following steps when called:",
 ]
 
 const header_ends: List<Text> = [",", ":", " do", ", do", " then"]
@@ -144,6 +155,7 @@ const prose: List<Text> = [
   "ponder \"this and return\" (and return $)",
   "Assert: we close $ and return normally",
   "assert: if $ is 0, let $ be 1, otherwise break",
+  "Assert: $ is the largest number % such that $ is 0, otherwise $",
 ]
 
 fn Generator.one_of(edit self, choices: [Text]) -> Text { choices[@rng.below(choices.size)] }
@@ -155,6 +167,7 @@ fn Generator.value(edit self, choices: [Text], may_choose: Bool) -> Text {
 fn Generator.template(edit self, form: Form, defined: Int, may_choose: Bool) -> Text {
   match form {
     :prose => @one_of(prose)
+    :define if may_choose and @rng.below(8) == 0 => "let % be a number such that $ is 0, 1, or $"
     :define => "let _v{defined}_ be {@value(chosen_values + let_values, may_choose)}"
     :leave if @rng.below(4) == 0 => "return to the caller"
     :leave => @one_of(["return ", "throw "]) + @value(chosen_values, may_choose)
@@ -163,7 +176,7 @@ fn Generator.template(edit self, form: Form, defined: Int, may_choose: Bool) -> 
     :jump => "go to step [#]"
     :last_condition => @one_of(last_conditions)
     :branch => @one_of(branches)
-    :other_branch => "Else if $ is 3,"
+    :other_branch => @one_of(["Else if $ is 3,", "Else if there is an item ^ such that $ is 3,"])
     :otherwise => "Otherwise,"
     :optional => "Should $ allow it:"
     :for_each =>
@@ -182,20 +195,30 @@ fn Generator.simple_form(edit self, is_in_loop: Bool) -> Form {
 
 fn Generator.bare(edit self, form: Form, may_choose: Bool = true) -> Statement {
   defined = 1 + @rng.below(variable_count - 1)
-  if form is :define | :for_each { @defined |= 1 << defined }
   template = @template(form, defined, may_choose)
-  var wording = "", used = List<Int>()
+  is_found = template.has('^')
+  if is_found or form is :define | :for_each { @defined |= 1 << defined }
+  var wording = "", used = List<Int>(), is_local = false
   for at, piece in template.split('$').list() {
     if at > 0 {
       variable = @rng.below(variable_count)
-      used.push(variable)
+      if not (is_local and variable == defined) { used.push(variable) }
       wording.add("_v{variable}_")
     }
 
-    wording.add(piece)
+    if piece.has('%') or piece.has('^') { is_local = true }
+    wording.add(piece.replace("%", "_v{defined}_").replace("^", "_v{defined}_"))
   }
 
-  Statement { step: @numbers.size - 1, form, wording, used, defined, target: @rng.below(1000) }
+  Statement {
+    step: @numbers.size - 1,
+    form,
+    wording,
+    used,
+    defined,
+    is_found,
+    target: @rng.below(1000),
+  }
 }
 
 // A statement with no substeps. Some of those that do something are given a condition.
@@ -226,7 +249,7 @@ fn Generator.maker(edit self, number: [Int]) -> Statement {
   statement.form = @pick([:prose, :define, :define, :leave])
   if statement.form == :define { @defined |= 1 << statement.defined }
   parameter = @rng.below(variable_count)
-  var given = if statement.wording.has('%') { 1 << parameter } else { 0 }
+  var given = if statement.wording.has('&') { 1 << parameter } else { 0 }
   for captured in statement.used { given |= 1 << captured }
   verb: Text = match statement.form {
     :define => "let _v{statement.defined}_ be"
@@ -234,7 +257,7 @@ fn Generator.maker(edit self, number: [Int]) -> Statement {
     else => "queue"
   }
 
-  statement.wording = "{verb} {statement.wording.replace("%", "_v{parameter}_")}"
+  statement.wording = "{verb} {statement.wording.replace("&", "_v{parameter}_")}"
   first_step = @numbers.size
   outer_defined = replace(edit @defined, given)
   outer_routine = replace(edit @routine, first_step)
@@ -430,9 +453,13 @@ fn Run.statement(edit self, statement: Statement, defined: Int, sought: Int?) ->
       Set.of([Outcome { ending, defined }])
     }
     :otherwise => @block(statement.body, defined, none)
-    else =>
-      @block(statement.body, defined, none).union(@block(statement.alternative, defined, none))
+    else => @block(statement.body, defined | statement.given_to_body(), none)
+      .union(@block(statement.alternative, defined, none))
   }
+}
+
+fn Statement.given_to_body(self) -> Int {
+  if @form == :for_each or @is_found { 1 << @defined } else { 0 }
 }
 
 fn Run.repeat(edit self, statement: Statement, defined: Int, sought: Int?) -> Set<Outcome> {
@@ -453,8 +480,7 @@ fn Run.repeat(edit self, statement: Statement, defined: Int, sought: Int?) -> Se
           outcomes.add(Outcome { ..outcome, ending: :finished })
         }
 
-        item = if statement.form == :for_each { 1 << statement.defined } else { 0 }
-        pending += @block(statement.body, outcome.defined | item, none).keys()
+        pending += @block(statement.body, outcome.defined | statement.given_to_body(), none).keys()
       }
     }
   }

@@ -72,14 +72,12 @@ fn Finder.read_clause(edit self, clause: [Term], rest: [Term]) {
   start = @readings.size
   spans = conditions.find(clause, rest)
   defining_end = end_of_defining(clause, spans)
-  var scope_ends = List.filled(clause.size, @phrase_size)
-  for span in spans { scope_ends[span.start..span.end].fill(start + span.end) }
-
-  // A name that the condition defines is also defined in any prose that the header takes in.
-  scope_ends[..defining_end].fill(@phrase_size)
+  var condition_ends = List<Size?>.filled(clause.size, none)
+  for span in spans { condition_ends[span.start..span.end].fill(start + span.end) }
 
   own_names = Set.of(names_of_let(clause))
-  var own_end: Size = 0  // where those can no longer be used
+  var own_end: Size = 0     // where those can no longer be used
+  var search_end: Size = 0  // the end of the last condition that has a search
   for offset, term in clause {
     at = start + offset
     if term.key == ";" {
@@ -87,12 +85,21 @@ fn Finder.read_clause(edit self, clause: [Term], rest: [Term]) {
       own_end = 0
     }
 
-    if begins(clause[offset..], ["such", "that"]) { own_end = max(own_end, scope_ends[offset]) }
+    scope_end = condition_ends[offset] else @phrase_size
     if @is_sought[at] {
       name = term.variables[0].text
-      if offset < defining_end { @readings[start].finds.push(name) }
+      is_defined = offset < defining_end
+      if is_defined { @readings[start].finds.push(name) }
+
+      // A name that a condition defines is also defined in any prose that its header takes in.
       edit end = @ends.get_or_insert(name, 0)
-      end = max(end, scope_ends[offset])
+      end = max(end, if is_defined { @phrase_size } else { scope_end })
+      search_end = condition_ends[offset] else search_end
+    }
+
+    // A search in a Let's condition is made before the Let has a value.
+    if at >= search_end and begins(clause[offset..], ["such", "that"]) {
+      own_end = max(own_end, scope_end)
     }
 
     var locals = Set.of(term.asserts_sought)

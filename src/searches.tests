@@ -195,6 +195,8 @@ test "a Let's own names can be used after \"such that\"" {
     "Let _n_ be an integer such that _n_ > 0.",
     "Let _m_ and _n_ be integers SUCH THAT _m_ > 0, _n_ > 0, and @F(_m_) > _n_.",
     "Let (_m_, _n_) be the smallest pair _k_ such that _k_ is _m_ + _n_.",
+    "Let _n_ be the smallest integer above _p_ such that _n_ > 0.",
+    "Let _n_ be an integer if one exists such that _n_ > 0, and 0 otherwise.",
     "Let _n_ be 0 if _p_; otherwise an integer such that _n_ > 0.",
     "If _p_, return; else, log _p_ and let _n_ be an integer such that _n_ > 0, and log _n_.",
   )
@@ -210,6 +212,7 @@ test "anywhere else, they're checked as before" {
     "Let _n_ be an integer such that _n_ > 0 if _p_; otherwise _n_.",
     "Let _n_ be an integer such that _n_ > 0 if _p_, and return _n_.",
     "Let _n_ be 0 if there is an _e_ such that _e_ > 0, and _n_ otherwise.",
+    "Let _n_ be 0 if there is an _e_ such that _e_ > _n_.",
     "Let _m_ be an integer such that _m_ > _n_, and let _n_ be 1.",
     "Let _m_ be an integer such that _m_ > 0, and let _n_ be _n_.",
     "Set _n_ to an integer such that _n_ > 0. Let _n_ be 1.",

@@ -65,12 +65,25 @@ const fragments: List<Text> = [
   "(Optional _typo_)",
   "Assert:",
   "return to the caller",
+  "there is an _x_",
+  "if there exists an _x_ such that",
+  "the smallest _x_",
+  "_x_ such that",
+  "not",
+  "closure with parameters (_x_)",
+  "closure with no parameters that captures _p_",
+  "following steps",
+  "closure with parameters (_x_) that captures _p_ for the following steps",
 ]
 
 fn check_jumble(seed: u64) {
   var rng = random.new(seed), source = "# @F(_p_)\n", wordings = List<Text>(), depth = 0
-  for _ in 0..8 {
-    wording = List.filled_by(rng.below(9), _ => fragments[rng.below(fragments.size)]).join(" ")
+  for step in 0..8 {
+    // Each step has its own typo, since one that a closure captures is defined in its substeps.
+    wording = List
+      .filled_by(rng.below(9), _ => fragments[rng.below(fragments.size)])
+      .join(" ")
+      .replace("_typo_", "_typo{step}_")
     source.add("{"  ".repeat(depth)}1. {if wording.is_empty() { "\{#empty}" } else { wording }}\n")
     wordings.push(wording)
     depth = rng.below(depth + 2)
@@ -83,12 +96,12 @@ fn check_jumble(seed: u64) {
   for step, wording in wordings {
     expect printed[step + 2].cut('.').1?.trim() == wording.replace("@", "")
     is_reported = warnings.any(
-      warning => warning.place.step == step and warning.finding == :never_defined("_typo_")
+      warning => warning.place.step == step and warning.finding == :never_defined("_typo{step}_")
     )
-    expect is_reported == wording.contains("_typo_")
+    expect is_reported == wording.contains("_typo")
   }
 
-  expect web_page.render(links).count("<var>typo</var>") == source.count("_typo_")
+  expect web_page.render(links).count("<var>typo") == source.count("_typo")
 }
 
 test "jumbled wording is kept, and its variables are checked" {
