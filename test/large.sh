@@ -91,3 +91,37 @@ expect_warnings '
   print "# @F()"; print "1. Add"
   for (n = 0; n < 50000; n++) { print "   2. Add"; print "aa. Add (`a"; print "A. b`"; print "1) add" }' \
   100000
+
+# Closures nested 2,000 deep, each of which forgets to capture a variable of the outermost.
+expect_warnings '
+  print "# @F(_p_)"
+  for (s = 0; s < 2000; s++) {
+    print indent "1. Return a closure with parameters (_v" s "_) that captures _p_ for the following steps:"
+    indent = indent " "
+    print indent "1. Log _p_, _v" s "_ and _v0_."
+  }' 1999
+
+# 2,000 closures side by side, and 50,000 each of parameters, captures and openings in one step.
+expect_last_line '
+  print "# @F(_p_)"
+  for (s = 0; s < 2000; s++) {
+    print "1. Let _f_ be a closure with parameters (_v_) that captures _p_ for the following steps:"
+    print "  1. Return _p_ + _v_."
+  }
+  printf "1. Queue"; for (n = 0; n < 50000; n++) printf " a closure with no parameters that captures _p_ as"
+  printf " a closure with parameters (_v_"; for (n = 0; n < 50000; n++) printf ", _v%d_", n
+  printf ") that captures _p_"; for (n = 0; n < 50000; n++) printf "; _f_"
+  print " for the following steps:\n  1. Return _v_ + _f_."' '   a. Return _v_ + _f_.'
+
+# 50,000 each of searches in branches, in one condition, in prose and in an Assert, and of a
+# Let's names and values, in one step apiece.
+expect_last_line '
+  print "# @F(_p_)"
+  printf "1. "; for (n = 0; n < 50000; n++) printf "If there is an _e_ such that _e_, "
+  printf "log _e_.\n1. If _p_"; for (n = 0; n < 50000; n++) printf ", and there is an _e%d_ such that _e%d_", n, n
+  printf ", wait.\n1. Log"; for (n = 0; n < 50000; n++) printf " the smallest smallest _k_"
+  printf " such that _k_"; for (n = 0; n < 50000; n++) printf ", if there is no _j_ such that _j_, and log _k_"
+  printf "\n1. Assert:"; for (n = 0; n < 50000; n++) printf " there is a _z%d_ such that _z%d_", n, n
+  printf "\n1. Let _n_"; for (n = 0; n < 50000; n++) printf ", _n%d_", n
+  printf " be 0 if _p_"; for (n = 0; n < 50000; n++) printf "; else 1 such that _n%d_ if _p_", n
+  print "; else 2.\n1. Return _n_."' '6. Return _n_.'
