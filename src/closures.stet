@@ -34,7 +34,7 @@ fn find(wording: [Phrase]) -> (Opening, List<Term>)? {
   for phrase in last_sentence..wording.size {
     terms = wording[phrase].terms
     for start, term in terms {
-      if is_opening(terms[start..]) {
+      if term.key == "closure" and is_opening(terms[start..]) {
         opening = Opening { phrase, start }
         captured.clear()
       }

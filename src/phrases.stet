@@ -291,7 +291,17 @@ pub fn variables_in(terms: [Term]) -> List<Token> {
 
 // A local counts too, since it can still be defined or captured.
 pub fn names_in(terms: [Term]) -> List<Text> {
-  (variables_in(terms) + terms.flat_map(term => term.locals)).map(variable => variable.text)
+  claim every name: Text {
+    if holds(terms, name) { result.has(name) }
+  }
+
+  var names = List<Text>()
+  for term in terms {
+    for variable in term.variables { names.push(variable.text) }
+    for local in term.locals { names.push(local.text) }
+  }
+
+  names
 }
 
 pub spec fn is_tail(tail: [Term], terms: [Term]) -> Bool {
