@@ -140,7 +140,9 @@ fn check_variable(graph: Flow, variable: Variable, uses: [Use], finding: Finding
 
 fn warn_once_each(graph: Flow, uses: [Use], finding: Finding) -> List<Warning> {
   claim every warning in result {
-    warning.place.section == graph.section and warning.finding == finding
+    warning.place.section == graph.section
+      and warning.finding == finding
+      and (warning.place.step is not none or is_mentioned(uses))
   }
 
   claim every step: Size {
@@ -168,9 +170,14 @@ spec fn is_used_at(uses: [Use], at: Int) -> Bool {
   any use in uses { use.node == at }
 }
 
-// Whether `uses` has just those of the first `size` clauses that use a variable.
+spec fn is_mentioned(uses: [Use]) -> Bool {
+  any use in uses { use.node is none }
+}
+
+// Whether `uses` has just those of the first `size` clauses that use a variable. No paragraph uses
+// a closure's.
 spec fn lists_uses(uses: [Use], graph: Flow, variable: Variable, size: Int) -> Bool {
-  every at: Size {
+  (variable.closure is none or not is_mentioned(uses)) and every at: Size {
     is_used_at(uses, at) == (at < size and is_use(graph, at, variable))
   }
 }
@@ -220,6 +227,12 @@ fn add_uses(edit uses: Map<Variable, List<Use>>, tokens: [Token], node: Size?, c
     is_used_at(uses_of(uses, variable), at)
       == (is_used_at(uses_of(old uses, variable), at)
         or (node == at and variable.closure == closure and has_variable(tokens, variable.name)))
+  }
+
+  claim every variable: Variable {
+    if is_mentioned(uses_of(uses, variable)) {
+      is_mentioned(uses_of(old uses, variable)) or (node is none and variable.closure == closure)
+    }
   }
 
   for done, token in tokens {
