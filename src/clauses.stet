@@ -73,7 +73,7 @@ pub spec fn begin_in_order(clauses: [Clause], count: Int) -> Bool {
 pub fn outline(steps: [Step]) -> List<Clause> {
   claim begin_in_order(result, steps.size)
 
-  // No marked variable is lost, however the step is worded.
+  // No marked variable is lost, however the step is worded, unless "such that" brings it in.
   claim every index, step in steps {
     every name: Text {
       if has_variable(step.wording, name) and not searches.brings_in(step.wording, name) {

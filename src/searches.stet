@@ -1,6 +1,5 @@
-// Finds the names that "such that" brings in, as in "there exists an _i_ such that _i_ > 0" and
-// "Let _n_ be an integer such that _n_ > 0". Each is local to a stretch of wording, and isn't a use
-// there.
+// Finds the names that "such that" brings in, as in "there is an _i_ such that _i_ > 0" and
+// "Let _n_ be one such that _n_ > 0". Each is local to a stretch of wording, and isn't a use there.
 import ./conditions { Condition }
 import ./marks { Token, has_variable }
 import ./phrases { Phrase, Term, any_holds, begins, key_at }
