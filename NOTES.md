@@ -3,11 +3,8 @@
 ## Open questions
 SPEC.md is a brief, so these were decided here. README.md gives the notation and the stock phrases.
 
-- **Which Ifs and Whiles are "leading",** so that they define a sought name? Each one that begins a branch or a loop, including "Whenever", "Repeat, while" and an If in another's body. The If in "Finally, if …" doesn't.
-- **Where does a condition end if it has commas, and prose follows it?** At the first comma that seems to begin an instruction. README.md has the rule.
-- **Does a search count in a For each's header?** Yes, as in a condition that defines nothing. The loop's own names are defined as before.
-- **Can a sought name be used after ", otherwise"?** Only in an Assert. Elsewhere that path never made the search, so rule 1 calls for a warning.
-- **Does a step make a closure if a NOTE is its last sentence?** No. Put the NOTE in a substep.
+- **Which closure is called if a name is defined more than once,** and not always as a closure that takes the same arguments? Each one that some path brings to the call, since rule 5 forbids a warning about a correct call. A call that's wrong for any of them gets one warning. One that no closure reaches, as after "Let `_f_` be `_callback_`", isn't counted.
+- **Does "Set `_f_` to …" change which closure `_f_` calls?** No. It's prose, even if it makes a closure, so later calls are still counted against the Let's. Write a second Let.
 
 ## Rules that must always hold
 1. If some path reaches a use of a variable without defining it, I'm warned. If every path defines it, I'm not.
@@ -17,6 +14,7 @@ SPEC.md is a brief, so these were decided here. README.md gives the notation and
 5. A call with too few or too many arguments is reported, and a correct one isn't.
 6. No document crashes or hangs the command, or puts its own markup in the web page.
 7. A closure sees only what it takes, captures or defines. Nothing in its steps defines a variable for a step outside it, or changes whether that step can be reached.
+8. The same arguments give the same count, whether I pass them to a closure or to an operation.
 
 ## Other rules
 - The readings in README.md's table of limits are rules too, and not faults to be mended.
@@ -43,7 +41,11 @@ SPEC.md is a brief, so these were decided here. README.md gives the notation and
 - "Assert:" counts anywhere outside quotes and brackets, in upper or lower case, and runs past ", otherwise". An "; otherwise" after it does count, and answers the assertion's own "if" before that of an earlier sentence.
 - The substeps of a Let or a Return that makes no closure are checked before it takes effect.
 - A step makes one closure at most. If its last sentence has "closure with …" more than once before "following steps", the last counts, and "captures" counts only after it. A closure with no substeps is empty, and none is made in an Assert.
+- A step whose last sentence is a NOTE makes no closure.
 - A closure is made by the phrase that has "closure with …", even if other phrases follow. Its captures are checked there, even if a semicolon stands before them.
+- An If or a While is "leading", and so defines a sought name, if it begins a branch or a loop. That includes "Whenever", "Repeat, while" and an If in another's body, but not the If in "Finally, if …".
+- A search counts in a For each's header, as in a condition that defines nothing.
+- A sought name can be used after ", otherwise" only in an Assert. Elsewhere that path never made the search.
 - An Assert has no conditions, so a sought name in it can be used to its end.
 - A sought name that defines nothing is "never defined" for other steps and for paragraphs. It doesn't undo an earlier definition.
 - A Let's own names can be used after any "such that" in it, except that of a search in its condition. They can't be used in what's joined on, unless the Let has defined them by then.
@@ -53,6 +55,9 @@ SPEC.md is a brief, so these were decided here. README.md gives the notation and
 - A reference to an unknown label is reported, and printed as it was written.
 - If a label or an operation is declared twice, the second is reported and the first counts.
 - A name is a call only if its parenthesis touches it. Commas in brackets or quotes don't separate arguments, but the one in 1,000 does.
+- A closure's calls are counted only where its variable exists. So they aren't counted in a closure that doesn't capture the name or that has it as a parameter, or outside the closure that holds its Let. Nor is the call of a sought name.
+- If a variable only ever stands for one closure, its calls are counted even before its Let, and in steps that can't be reached.
+- A variable's call that isn't counted is never warned about for having no closing parenthesis.
 - 'Single' and ‘curly single’ quotes count as "straight" ones do. But a `'` opens a quote only after a space, a comma or an opening bracket, and neither kind closes one if a word touches it on the right. A `"` after a number is an inch mark, unless it closes a quote.
 - A backslash doesn't escape a quote, since `"\"` may mean a backslash. So a string with an escaped quote in it can make a call's count wrong, unless it's in backticks.
 - A variable and an operation's name count in quotes, so "@import" is reported and printed without its @. Backticks avoid that. But a call in "straight" or 'single' quotes is only a mention, and its count isn't checked.
