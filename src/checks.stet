@@ -26,7 +26,7 @@ spec fn is_wrong_call(
     and tokens[at].text.size > 0
     and first_declaring(sections, tokens[at].text.bytes[1..]) == callee
     and sections[callee].signature is some(signature)
-    and (given < signature.fewest or (signature.most is some(most) and given > most))
+    and (given < signature.arity.fewest or (signature.arity.most is some(most) and given > most))
     and any close in 0..tokens.size {
       brackets.is_pair(tokens, at + 1, close)
         and given == brackets.arguments_between(tokens, at + 1, close)
@@ -331,5 +331,9 @@ fn check_operation(links: Links, groups: Brackets, at: Size) -> Finding? {
   callee = links.operation(name) else return :unknown_operation(name)
   if not (try tokens.get(at + 1)).is_symbol("(") { return none }
   given = groups.argument_count(at + 1) else return :unclosed_call(name)
-  if links.signature(callee).accepts(given) { none } else { :wrong_argument_count(callee, given) }
+  if links.signature(callee).arity.accepts(given) {
+    none
+  } else {
+    :wrong_argument_count(callee, given)
+  }
 }

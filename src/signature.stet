@@ -1,15 +1,17 @@
 // An algorithm's heading, such as @Clamp(_x_, _low_ [, _high_]) or @Max(_first_, ..._others_).
 import ./marks { Token, has_variable }
 
-// `most` is none if the last parameter takes any number of arguments.
-pub data Signature { name: Text, parameters: Set<Text>, fewest: Size, most: Size? }
+pub data Signature { name: Text, parameters: Set<Text>, arity: Arity }
 
-pub fn Signature.accepts(self, arguments: Size) -> Bool {
+// How many arguments a call may have. `most` is none if the last parameter takes any number.
+pub data Arity { fewest: Size, most: Size? }
+
+pub fn Arity.accepts(self, arguments: Size) -> Bool {
   @fewest <= arguments and (@most is not some(most) or arguments <= most)
 }
 
 // As in "1 to 3 arguments".
-pub fn Signature.expectation(self) -> Text {
+pub fn Arity.expectation(self) -> Text {
   most = @most else return "at least {@fewest.with_noun("argument", "arguments")}"
   if most == @fewest {
     most.with_noun("argument", "arguments")
@@ -28,11 +30,11 @@ spec fn required_size(tokens: [Token]) -> Int {
 // and without a "..." there can't be more arguments than parameters.
 spec fn has_parameters(signature: Signature, tokens: [Token]) -> Bool {
   (every name: Text { signature.parameters.has(name) == has_variable(tokens, name) })
-    and signature.fewest == variable_count(tokens[..required_size(tokens)])
+    and signature.arity.fewest == variable_count(tokens[..required_size(tokens)])
     and if tokens.any(token => token.is_symbol(".")) {
-      signature.most is none
+      signature.arity.most is none
     } else {
-      signature.most == variable_count(tokens)
+      signature.arity.most == variable_count(tokens)
     }
 }
 
@@ -106,5 +108,5 @@ fn parse_parameters(name: Str, tokens: [Token]) -> Signature {
 
   if open_brackets > 0 or not separator.is_empty() { fail BadParameters {} }
   most: Size? = if has_rest { none } else { parameters.size }
-  Signature { name, parameters, fewest, most }
+  Signature { name, parameters, arity: Arity { fewest, most } }
 }

@@ -2,11 +2,14 @@ fn parsed(heading: Str) -> Signature? { parse(marks.tokenize(heading, 1)) }
 
 fn counts(heading: Str) -> (Size, Size?) {
   signature = parsed(heading) else panic("the test gives a signature")
-  (signature.fewest, signature.most)
+  (signature.arity.fewest, signature.arity.most)
 }
 
-expect parsed("@F ( _a_ [ , _b_ ] ) gives a Number")
-  == Signature { name: "F", parameters: Set.of(["_a_", "_b_"]), fewest: 1, most: 2 }
+expect parsed("@F ( _a_ [ , _b_ ] ) gives a Number") == Signature {
+  name: "F",
+  parameters: Set.of(["_a_", "_b_"]),
+  arity: Arity { fewest: 1, most: 2 },
+}
 
 expect counts("@F()") == (0, 0)
 expect counts("@F([_a_ [, _b_]])") == (0, 2)

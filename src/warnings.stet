@@ -51,7 +51,7 @@ fn Finding.message(self, links: Links) -> Text {
     :unclosed_call(name) => "the call of {name} has no closing parenthesis"
     :wrong_argument_count(callee, given) => {
       signature = links.signature(callee)
-      "{signature.name} takes {signature.expectation()}, but is given {given}"
+      "{signature.name} takes {signature.arity.expectation()}, but is given {given}"
     }
     :never_defined(variable) => "{variable} is never defined"
     :sometimes_undefined(variable) => "{variable} isn't defined on every path that leads here"
