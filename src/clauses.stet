@@ -104,7 +104,7 @@ pub fn outline(steps: [Step]) -> List<Clause> {
     }
 
     var wording = searches.split(step.wording)
-    closure = closures.extract(edit wording)
+    closure = closures.extract(edit wording, step.wording)
 
     reader.read_step(wording, has_substeps and closure is none, is_followed_by_else(steps, index))
     if closure is some(made) { reader.begin_closure(made) }

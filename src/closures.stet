@@ -1,8 +1,11 @@
 // Recognizes a step that makes a closure, as "Let _f_ be a closure with parameters (_v_) that
 // captures _a_ and performs the following steps" does.
+import ./marks { Token }
 import ./phrases { Phrase, Term, any_holds, begins }
+import ./signature { Arity }
 
-pub data Closure { parameters: List<Text>, captures: List<Text> }
+// `arity` is none if no heading could have its list of parameters.
+pub data Closure { parameters: List<Text>, captures: List<Text>, arity: Arity? }
 
 // Where "closure with parameters (…)" or "closure with no parameters" stands. Each is four terms.
 type Opening { phrase: Size, start: Size }
@@ -10,8 +13,9 @@ type Opening { phrase: Size, start: Size }
 const opening_size = 4
 
 // If a step makes a closure, puts one term in place of its opening words and its parameters. That
-// term uses the captures, so they're checked in whichever clause makes the closure.
-pub fn extract(edit wording: List<Phrase>) -> Closure? {
+// term uses the captures, so they're checked in whichever clause makes the closure. `wording` was
+// split from `tokens`.
+pub fn extract(edit wording: List<Phrase>, tokens: [Token]) -> Closure? {
   claim every name: Text {
     if any_holds(old wording, name) {
       any_holds(wording, name) or (result is some(closure) and closure.parameters.has(name))
@@ -24,7 +28,17 @@ pub fn extract(edit wording: List<Phrase>) -> Closure? {
   words = terms.split_off(opening.start)
   terms.push(Term.for_closure(words[0], phrases.variables_in(captured)))
   terms += after
-  Closure { parameters: phrases.names_in(words), captures: phrases.names_in(captured) }
+  Closure {
+    parameters: phrases.names_in(words),
+    captures: phrases.names_in(captured),
+    arity: arity_of(words[opening_size - 1], tokens),
+  }
+}
+
+// `last` ends an opening, so it's the list in parentheses or the last word of "no parameters".
+fn arity_of(last: Term, tokens: [Token]) -> Arity? {
+  if last.key != "(" { return Arity { fewest: 0, most: 0 } }
+  signature.parse_arity(tokens[last.position()..])
 }
 
 // Returns the opening, and the terms between "captures" and "following steps".

@@ -198,3 +198,24 @@ test "a paragraph may mention what a closure takes or defines" {
     """
   expect about(steps) == ["2: F: _typo_ is never defined", "1: _typo_ is never defined"]
 }
+
+fn arity_with(parameters: Str) -> Arity? {
+  tokens = marks.tokenize("Queue (it) a closure with {parameters} and the following steps", 1)
+  var wording = phrases.split(tokens)
+  (extract(edit wording, tokens) else panic("the test makes a closure")).arity
+}
+
+expect arity_with("No Parameters (_v_)") == Arity { fewest: 0, most: 0 }
+
+test "a closure's parameters are read as a heading's are" {
+  expect arity_with("parameters ()") == Arity { fewest: 0, most: 0 }
+  expect arity_with("parameters( _v_ ,\n_w_ )") == Arity { fewest: 2, most: 2 }
+  expect arity_with("parameters (_v_ [, _w_])") == Arity { fewest: 1, most: 2 }
+  expect arity_with("parameters (_v_, ..._rest_)") == Arity { fewest: 1, most: none }
+}
+
+test "a list that no heading could have still makes a closure" {
+  list =
+    each("(_v_ and _w_)", "(v)", "(_v_, _v_)", "(_v_,)", "((_v_))", "(_v_ [, _w_)", "(_v_]", "(")
+  expect arity_with("parameters {list}") is none
+}

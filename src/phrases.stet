@@ -61,6 +61,8 @@ pub fn Term.set_apart(edit self, names: Set<Text>) {
   @variables.retain(variable => not names.has(variable.text))
 }
 
+pub fn Term.position(self) -> Size { @token.position }
+
 pub fn Term.is_variable(self) -> Bool { @token.kind == :variable }
 
 pub fn Term.is_word(self) -> Bool { @token.kind == :word }

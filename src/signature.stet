@@ -64,6 +64,15 @@ pub fn parse(heading: [Token]) -> Signature? {
   parse_parameters(name.operation_name(), tokens[2..close])
 }
 
+// Reads the list in parentheses that `wording` begins with. Returns none if no heading could have
+// it.
+pub fn parse_arity(wording: [Token]) -> Arity? {
+  close = try wording.find_where(token => token.is_symbol(")"))
+  tokens = wording[1..close].filter(token => token.kind != :space)
+  unnamed = parse_parameters("", tokens) catch _ { return none }
+  unnamed.arity
+}
+
 // How many of a heading's tokens are its signature. The rest are ordinary wording.
 pub fn size_in(heading: [Token]) -> Size {
   (heading.find_where(token => token.is_symbol(")")) else panic("the signature was parsed")) + 1
