@@ -1,5 +1,7 @@
 // Runs every check on a proposal.
 import ./brackets { Brackets }
+import ./callees
+import ./closure_calls
 import ./document { Passage, Place, Section }
 import ./flow { Flow }
 import ./links { Links, first_declaring }
@@ -200,11 +202,13 @@ fn check_algorithm(links: Links, at: Size) -> List<Warning> {
   }
 
   graph = flow.build(links, at)
+  known = callees.find(graph, links.signature(at).parameters)
   check_lookalikes(links, at)
     + check_declarations(links, at)
     + graph.warnings
     + check_reachability(links, graph)
     + variables.check(links, graph)
+    + closure_calls.check(at, links.sections[at].steps, known)
 }
 
 fn check_lookalikes(links: Links, at: Size) -> List<Warning> {

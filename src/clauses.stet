@@ -29,6 +29,7 @@ pub data Clause {
   uses: List<Token> = [],  // the variables that have to be defined when it's reached
   closure: Size? = none,   // the step that makes the innermost closure that it's in
   makes_closure: Bool = false,
+  names_closure: Bool = false,  // whether it's a Let with one name, and its value has the closure
 }
 
 // What a name stands for in a clause.
@@ -302,9 +303,10 @@ fn StepReader.read_phrase(edit self, phrase: [Term], owns_substeps: Bool) {
 // `terms` were just read as the clauses from `first` on. If there are none, they were a comment on
 // the clause before.
 fn StepReader.note_closure(edit self, terms: [Term], first: Size) {
-  if terms.any(term => term.makes_closure()) {
-    @clauses[min(first, @clauses.size - 1)].makes_closure = true
-  }
+  if not terms.any(term => term.makes_closure()) { return }
+  last = @clauses.size - 1
+  @clauses[min(first, last)].makes_closure = true
+  @clauses[last].names_closure = phrases.action(terms) is some((:define([_]), _))
 }
 
 // It's nested in the step's last clause, so that it parts no If from its Else.

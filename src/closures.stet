@@ -7,6 +7,9 @@ import ./signature { Arity }
 // `arity` is none if no heading could have its list of parameters.
 pub data Closure { parameters: List<Text>, captures: List<Text>, arity: Arity? }
 
+// The names that begin with the values that they have outside. A parameter hides a capture.
+pub fn Closure.inherited(self) -> Set<Text> { Set.of(@captures).difference(Set.of(@parameters)) }
+
 // Where "closure with parameters (…)" or "closure with no parameters" stands. Each is four terms.
 type Opening { phrase: Size, start: Size }
 

@@ -108,7 +108,7 @@ fn first_clauses(outline: [Clause]) -> List<Size> {
   step_starts
 }
 
-fn start_of_closure(outline: [Clause], maker: Size) -> Size {
+pub fn start_of_closure(outline: [Clause], maker: Size) -> Size {
   offset = outline[maker..].find_where(clause => clause.kind is :closure(_))
     else panic("a closure starts in the step that makes it")
   maker + offset

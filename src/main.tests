@@ -323,3 +323,59 @@ test "steps that are numbered another way are printed as typed, and warned about
     }
   })
 }
+
+// A step that makes a closure, with one substep that returns `value`.
+fn let_closure(name: Str, parameters: Str, captures: Str, value: Str) -> Text {
+  "1. Let {name} be a new Abstract Closure with {parameters} that captures {captures} and "
+    + "performs the following steps when called:\n   1. Return {value}.\n"
+}
+
+const let_sum = let_closure("_f_", "parameters (_v_, _w_)", "nothing", "_v_ + _w_")
+
+test "a wrong call of a closure is warned about on the line of its name" with scenarios {
+  cases: List<(Text, Text)> = [
+    (let_sum + "1. Return _f_(1).", "4: A, step 2: _f_ takes 2 arguments, but is given 1"),
+    (let_sum + "1. Return _f_(1, 2.", "4: A, step 2: the call of _f_ has no closing parenthesis"),
+    (
+      let_closure("_f_", "no parameters", "_a_", "_a_")
+        + let_closure("_g_", "parameters (_v_)", "_f_", "_f_(_v_)")
+        + "1. Return _g_(1).",
+      "5: A, step 2.a: _f_ takes 0 arguments, but is given 1",
+    ),
+    (
+      let_closure("_f_", "parameters (_v_ [, _w_])", "nothing", "_v_")
+        + "1. Return the sum of _f_(1), _f_(1, 2) and\n   _f_(1, 2, 3).",
+      "5: A, step 2: _f_ takes 1 to 2 arguments, but is given 3",
+    ),
+    (
+      let_closure("_f_", "parameters (_v_, ..._rest_)", "nothing", "_rest_")
+        + "1. If _a_ is 0, return @A(_f_(1, 2, _f_())).",
+      "4: A, step 2: _f_ takes at least 1 argument, but is given 0",
+    ),
+  ]
+  with_tool(() => {
+    for (steps, warning) in cases {
+      expect run_command("--check", input: "# @A(_a_)\n{steps}\n")
+        == CommandResult { exit_code: 1, stderr: "<stdin>:{warning}\n" }
+    }
+  })
+}
+
+test "a correct call of a closure and its mentions are printed as typed" with scenarios {
+  mentions = "Log _f_ (the sum), \"_f_(1)\" and `_f_()`."
+  call = "Return _f_(« 1, 2 », _a_(\"x, y\", 2, 3))."
+  stdout = "# §1 A(_a_)\n\n{let_sum.replace("   1.", "   a.")}2. {mentions}\n3. {call}\n"
+  with_tool(() => {
+    expect run_command("", input: "# @A(_a_)\n{let_sum}1. {mentions}\n1. {call}\n")
+      == CommandResult { stdout }
+  })
+}
+
+test "calls in prose, of callbacks and of unreadable closures aren't counted" with scenarios {
+  input = "# @A(_a_){each("", " calls _f_()")}\nIt ends by calling _f_().\n\n{let_sum}"
+    + let_closure("_g_", "parameters (_v_ and _w_)", "nothing", "_v_ + _w_")
+    + "1. Return _f_(_g_(1), 2).\n# @B(_f_)\n1. Return _f_(1).\n"
+  with_tool(() => {
+    expect run_command("--check", input: input) == CommandResult {}
+  })
+}

@@ -1,6 +1,7 @@
 // What the checker can find, and how it's worded.
 import ./document { Place }
 import ./links { Links }
+import ./signature { Arity }
 
 pub type Finding =
   | malformed_mark(text: Text)
@@ -10,6 +11,8 @@ pub type Finding =
   | unknown_operation(name: Text)
   | unclosed_call(name: Text)
   | wrong_argument_count(callee: Size, given: Size)
+  | unclosed_closure_call(variable: Text)
+  | wrong_closure_call(variable: Text, arity: Arity, given: Size)
   | never_defined(variable: Text)
   | sometimes_undefined(variable: Text)
   | not_captured(variable: Text, closure: Place)
@@ -48,11 +51,13 @@ fn Finding.message(self, links: Links) -> Text {
     :repeated_label(label, first) => "step {links.step_number(first)} already has the label {label}"
     :repeated_operation(line) => "this operation is already declared on line {line}"
     :unknown_operation(name) => "no heading declares the operation {name}"
-    :unclosed_call(name) => "the call of {name} has no closing parenthesis"
+    :unclosed_call(name) | :unclosed_closure_call(name) =>
+      "the call of {name} has no closing parenthesis"
     :wrong_argument_count(callee, given) => {
-      signature = links.signature(callee)
-      "{signature.name} takes {signature.arity.expectation()}, but is given {given}"
+      declared = links.signature(callee)
+      wrong_count(declared.name, declared.arity, given)
     }
+    :wrong_closure_call(variable, arity, given) => wrong_count(variable, arity, given)
     :never_defined(variable) => "{variable} is never defined"
     :sometimes_undefined(variable) => "{variable} isn't defined on every path that leads here"
     :not_captured(variable, closure) =>
@@ -67,4 +72,8 @@ fn Finding.message(self, links: Links) -> Text {
     :unreachable(some(last)) =>
       "the steps from here to {links.step_number(last)} can never be reached"
   }
+}
+
+fn wrong_count(callee: Str, arity: Arity, given: Size) -> Text {
+  "{callee} takes {arity.expectation()}, but is given {given}"
 }

@@ -1,0 +1,110 @@
+import ./helpers { warnings_about }
+
+// The warnings about an algorithm with these steps, without their lines. In the steps, <_v_|_p_>
+// stands for a closure that takes _v_ and captures _p_.
+fn about(steps: Str) -> List<Text> {
+  written = steps
+    .replace("<", "a new Abstract Closure with parameters (")
+    .replace("|", ") that captures ")
+    .replace(">", " and performs the following steps when called")
+  warnings_about(written)
+}
+
+const given_none = "_f_ takes 1 argument, but is given 0"
+
+// Each $ is the name of a closure or an operation.
+const wordings: List<Text> = [
+  "$",
+  "$ (1)",
+  "$[1]",
+  "$()",
+  "$( )",
+  "$(1)",
+  "$(1, )",
+  "$(1,000)",
+  "$(1, 2, 3, 4)",
+  "$(1, 2",
+  "$((1, 2), « 1, 2 », [0, 1))",
+  "$(\"a, (b\", ',', ‘)’, “(”, `,`)",
+  "$(5\", 6\")",
+  "$(1,\n2)",
+  "\"$(1)\"",
+  "'$(1)'",
+  "“$(1)”",
+  "`$(1)`",
+  "$($(), $(1, 2)) and $()",
+  "$($(1)",
+  "it. NOTE: $()",
+  "it. Assert: $() is 0",
+]
+
+test "a closure's call is warned about just as an operation's is" {
+  parameters = each("", "_v_", "_v_, _w_", "_v_ [, _w_ [, _x_]]", "_v_, _w_, ..._x_")
+  for call in wordings {
+    steps = "1. Let _f_ be <{parameters}|nothing>.\n1. Log {call}.\n# @G({parameters})"
+    expect about(steps.replace("$", "_f_"))
+      == about(steps.replace("$", "@G")).map(text => text.replace("G", "_f_"))
+  }
+}
+
+test "each wrong call gets its own warning, and only one" {
+  expect about("1. Let _f_ be <_v_|>.\n1. If _f_(), log _f_(_f_()) and return _f_(1.")
+    == ["2: {given_none}", "2: {given_none}", "2: the call of _f_ has no closing parenthesis"]
+  expect about("1. Let _f_ be <_v_|>.\n1. Queue <|_f_()>.") == ["2: {given_none}"]
+}
+
+test "a Let with one name names the closure that it makes, wherever it stands" {
+  step = each(
+    "If _p_, let _f_ be $",
+    "If _p_, wait; else, let _f_ be $",
+    "Let _f_ be 0 if _p_; otherwise $",
+    "Let _f_ be $ if _p_",
+    "Let _x_ be 1 and let _f_ be $",
+    "Let _f_ be $, and let _x_ be 1",
+    "For each _e_ of _p_, let _f_ be $",
+  )
+  expect about("1. {step.replace("$", "<_v_|>")}:\n  1. Wait.\n1. Log _f_().").last()
+    == "2: {given_none}"
+}
+
+test "no other definition names a closure" {
+  step = each(
+    "Let _f_ and _g_ be $",
+    "Let _f_ be 1 and let _g_ be $",
+    "Let _g_ be $, and let _f_ be _g_",
+    "Let _f_ be 1. Set _f_ to $",
+    "Let _f_ be 1; queue $",
+    "Let _f_ be 1. For each _f_ of $, wait",
+    "Let _f_ be 1. If _p_ is $, let _f_ be 2",
+  )
+  expect about("1. {step.replace("$", "<_v_|>")}:\n  1. Wait.\n1. Log _f_() and _f_(.") == []
+}
+
+test "the calls of a closure whose parameters can't be read aren't counted" {
+  expect about("1. Let _f_ be <_v_ and _w_|>:\n  1. Log _v_, _w_.\n1. Log _f_() and _f_(.") == []
+}
+
+test "a name is followed into the closures that capture it, however deep" {
+  expect about("1. Let _f_ be <_v_|>.\n1. Queue <|_f_>:\n  1. Queue <|_f_>:\n    1. Log _f_().")
+    == ["2.a.i: {given_none}"]
+}
+
+test "another variable of the same name isn't the closure" {
+  made = "1. Let _f_ be <_v_|>.\n"
+  expect about(made + "1. Queue <_f_|{each("nothing", "_f_")}>:\n  1. Log _f_().") == []
+  expect about(made + "1. Queue <|>:\n  1. Let _f_ be 0.\n  1. Log _f_().") == []
+  expect about(made + "1. Assert: There is an _f_ such that _f_() is 0.") == []
+  expect about(made + "# @G(_f_)\n1. Log _f_().") == []
+  expect about(made + "1. Queue <|>:\n  1. Log _f_().")
+    == ["2.a: _f_ isn't captured by the closure in step 2"]
+  expect about("1. Queue <|>:\n  {made}  1. Log _f_().\n1. Log _f_().")
+    == ["1.b: {given_none}", "2: _f_ is never defined"]
+}
+
+test "a call is counted even if it comes too early, or can't be reached" {
+  undefined = "1: _f_ isn't defined on every path that leads here"
+  expect about("1. Log _f_().\n1. Let _f_ be <_v_|>.") == [undefined, "1: {given_none}"]
+  expect about("1. Let _f_ be <_v_|_f_>:\n  1. Log _f_().") == [undefined, "1.a: {given_none}"]
+  expect about("1. Let _f_ be <_v_|>.\n1. Return.\n1. Log _f_().")
+    == ["3: this step can never be reached", "3: {given_none}"]
+}
