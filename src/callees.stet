@@ -19,11 +19,25 @@ pub fn find(graph: Flow, parameters: Set<Text>) -> Callees {
   if not graph.clauses.any(clause => clause.names_closure) { return callees }
 
   values = possible_values(graph.clauses, parameters)
+  var changing = Set<Text>()  // Where these are used, the value depends on the path.
   for clause in graph.clauses {
     for use in clause.uses {
       possible = values.get(clause.variable(use.text)) else continue
-      if possible.size == 1 and possible.keys() is [:closure(arity)] {
+      if possible.size > 1 {
+        _ = changing.add(use.text)
+      } else if possible.keys() is [:closure(arity)] {
         callees[Site { step: clause.step, position: use.position }] = [arity]
+      }
+    }
+  }
+
+  for (name, arity), lets in reachable_lets(graph, changing) {
+    for at in follow(graph, name, lets) {
+      clause = graph.clauses[at]
+      for use in clause.uses {
+        if use.text != name { continue }
+        site = Site { step: clause.step, position: use.position }
+        callees.get_or_insert(site, []).push(arity)
       }
     }
   }
@@ -71,4 +85,49 @@ fn value_of(outline: [Clause], at: Size) -> Value {
   }
 
   :uncounted
+}
+
+// The Lets that can be reached and make one of `names` a closure, by that name and what it takes.
+fn reachable_lets(graph: Flow, names: Set<Text>) -> Map<(Text, Arity), List<Size>> {
+  var lets = Map<(Text, Arity), List<Size>>()
+  reached = paths.reached(graph.nodes, none)
+  for at, clause in graph.clauses {
+    :closure(arity) = value_of(graph.clauses, at) else continue
+    name = clause.defined_names()[0]
+    if reached[at] and names.has(name) { lets.get_or_insert((name, arity), []).push(at) }
+  }
+
+  lets
+}
+
+// The clauses that can begin while `name` still has the value that one of `lets` gave it.
+fn follow(graph: Flow, name: Text, lets: [Size]) -> List<Size> {
+  // A closure is made before its Let takes effect, so it never captures itself.
+  var pending =
+    lets.flat_map(at => graph.nodes[at].next).filter(next => not is_start_of_closure(graph, next))
+  var seen = List.filled(graph.clauses.size, false), found = List<Size>()
+  while pending.pop() is some(at) {
+    if at == graph.clauses.size or seen[at] { continue }
+    seen[at] = true
+    found.push(at)
+    is_kept = keeps(graph.clauses[at], name)
+    for next in graph.nodes[at].next {
+      if is_kept or is_start_of_closure(graph, next) { pending.push(next) }
+    }
+  }
+
+  found
+}
+
+fn is_start_of_closure(graph: Flow, node: Size) -> Bool {
+  graph.clauses.get(node) is some(clause) and clause.kind is :closure(_)
+}
+
+// Whether a name stands for the same thing after a clause as before it.
+fn keeps(clause: Clause, name: Text) -> Bool {
+  match clause.kind {
+    :closure(closure) => closure.captures.has(name) and not closure.parameters.has(name)
+    :action(:define(names)) | :found(names) => not names.has(name)
+    else => true
+  }
 }

@@ -108,3 +108,53 @@ test "a call is counted even if it comes too early, or can't be reached" {
   expect about("1. Let _f_ be <_v_|>.\n1. Return.\n1. Log _f_().")
     == ["3: this step can never be reached", "3: {given_none}"]
 }
+
+const takes_one = "let _f_ be <_v_|>."
+const takes_two = "let _f_ be <_v_, _w_|>."
+const too_many = "_f_ takes 1 argument, but is given 2"
+const too_few = "_f_ takes 2 arguments, but is given 1"
+const both_calls = "Log _f_(1) and _f_(1, 2)."
+
+test "a second Let changes which closure is called" {
+  expect about("1. {takes_one}\n1. {both_calls}\n1. {takes_two}\n1. {both_calls}")
+    == ["2: {too_many}", "4: {too_few}"]
+  expect about("1. {takes_one}\n1. Log _f_(1). Let _f_ be <_v_, _w_|>, and return _f_(1, 2).") == []
+}
+
+test "each branch calls its own closure" {
+  expect about(
+    "1. {takes_one}\n1. If _p_,\n  1. {takes_two}\n  1. {both_calls}\n1. Else, {both_calls}"
+  ) == ["2.b: {too_few}", "3: {too_many}"]
+}
+
+test "a call that's wrong on any path gets one warning" {
+  expect about("1. If _p_, {takes_one}\n1. Else, {takes_two}\n1. {both_calls} Log _f_().")
+    == ["3: {too_few}", "3: {too_many}", "3: {given_none}"]
+  expect about("1. {takes_one}\n1. While _p_,\n  1. Log _f_(1).\n  1. {takes_two}")
+    == ["2.a: {too_few}"]
+  expect about("1. If _p_ is absent, let _p_ be <|>.\n1. Log _p_(1).")
+    == ["2: _p_ takes 0 arguments, but is given 1"]
+}
+
+test "a name that's given another value no longer calls the closure" {
+  step = each(
+    "Let _f_ be _p_ and return _f_()",
+    "Let _f_ be _f_(1).\n1. Queue <|_f_>:\n  1. Log _f_()",
+    "Let _f_ be <_v_ and _w_|>.\n1. Log _f_(1, 2)",
+    "For each _f_ of _p_, log _f_()",
+    "If there is an _f_ such that _f_(), return _f_()",
+  )
+  expect about("1. {takes_one}\n1. {step}.") == []
+  expect about("1. {takes_one}\n1. Let _f_ be _f_().") == ["2: {given_none}"]
+}
+
+test "a closure captures what a name stands for when it's made" {
+  expect about("1. {takes_one}\n1. Let _f_ be <_v_, _w_|_f_>:\n  1. {both_calls}\n1. {both_calls}")
+    == ["2.a: {too_many}", "3: {too_few}"]
+  expect about("1. Let _p_ be <|_p_>:\n  1. Return _p_(1).\n1. Return _p_().") == []
+}
+
+test "a Let that can't be reached changes no call" {
+  expect about("1. {takes_one}\n1. If _p_,\n  1. Return.\n  1. {takes_two}\n1. {both_calls}")
+    == ["2.b: this step can never be reached", "3: {too_many}"]
+}
