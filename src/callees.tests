@@ -61,6 +61,7 @@ test "a Let with one name names the closure that it makes, wherever it stands" {
     "Let _f_ be $ if _p_",
     "Let _x_ be 1 and let _f_ be $",
     "Let _f_ be $, and let _x_ be 1",
+    "Let _f_ be $, then for each _e_ of _p_, log _e_ and return",
     "For each _e_ of _p_, let _f_ be $",
   )
   expect about("1. {step.replace("$", "<_v_|>")}:\n  1. Wait.\n1. Log _f_().").last()

@@ -304,9 +304,13 @@ fn StepReader.read_phrase(edit self, phrase: [Term], owns_substeps: Bool) {
 // the clause before.
 fn StepReader.note_closure(edit self, terms: [Term], first: Size) {
   if not terms.any(term => term.makes_closure()) { return }
-  last = @clauses.size - 1
-  @clauses[min(first, last)].makes_closure = true
-  @clauses[last].names_closure = phrases.action(terms) is some((:define([_]), _))
+  @clauses[min(first, @clauses.size - 1)].makes_closure = true
+  if phrases.action(terms) is some((:define([_]), _)) {
+    // The Let may have a branch before it for its condition, and one after for what's joined on.
+    offset = @clauses[first..].find_where(clause => clause.kind is :action(_))
+      else panic("a Let has a clause")
+    @clauses[first + offset].names_closure = true
+  }
 }
 
 // It's nested in the step's last clause, so that it parts no If from its Else.

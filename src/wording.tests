@@ -74,6 +74,9 @@ const fragments: List<Text> = [
   "closure with no parameters that captures _p_",
   "following steps",
   "closure with parameters (_x_) that captures _p_ for the following steps",
+  "let _x_ be a closure with no parameters that captures _x_ for the following steps",
+  "_x_(",
+  "_x_(1)",
 ]
 
 fn check_jumble(seed: u64) {
