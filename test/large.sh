@@ -125,3 +125,32 @@ expect_last_line '
   printf "\n1. Let _n_"; for (n = 0; n < 50000; n++) printf ", _n%d_", n
   printf " be 0 if _p_"; for (n = 0; n < 50000; n++) printf "; else 1 such that _n%d_ if _p_", n
   print "; else 2.\n1. Return _n_."' '6. Return _n_.'
+
+# A closure with 50,000 parameters, and 100,000 nested calls of it that each have one argument.
+expect_warnings '
+  print "# @F()"
+  printf "1. Let _f_ be a closure with parameters (_v_"; for (n = 0; n < 50000; n++) printf ", _v%d_", n
+  printf ") and the following steps.\n1. Log "; for (n = 0; n < 100000; n++) printf "_f_("
+  printf "0"; for (n = 0; n < 100000; n++) printf ")"
+  print ""' 100000
+
+# One name with 20,000 Lets that all reach the later calls, and 2,000 names with two values each.
+expect_warnings '
+  print "# @F(_f_)"
+  for (s = 0; s < 20000; s++) {
+    print "1. Optionally, let _f_ be a closure with no parameters and the following steps."
+    print "1. Log _f_() and _f_(1)."
+  }
+  for (s = 0; s < 2000; s++) {
+    print "1. Let _g" s "_ be 0. Let _g" s "_ be a closure with no parameters and the following steps."
+  }
+  for (s = 0; s < 2000; s++) print "1. Log _g" s "_(1)."' 22000
+
+# A closure that's captured 2,000 deep, and called wrongly at each depth.
+expect_warnings '
+  print "# @F()"; print "1. Let _f_ be a closure with no parameters and the following steps."
+  for (s = 0; s < 2000; s++) {
+    print indent "1. Return a closure with no parameters that captures _f_ for the following steps:"
+    indent = indent " "
+    print indent "1. Log _f_(1)."
+  }' 2000
