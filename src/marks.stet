@@ -12,8 +12,9 @@ pub type Kind =
   | reference  // [#label] or [@Name#label]
   | malformed  // the start of a variable, a label or a reference that's never closed
 
-// `text` is exactly what the author wrote, and `position` counts the tokens before it.
-pub data Token { kind: Kind, text: Text, line: Int, position: Size = 0 }
+// `text` is exactly what the author wrote, and `position` counts the tokens before it. As a u32
+// it fits beside `kind`, where a Size would make a document take a quarter more memory.
+pub data Token { kind: Kind, position: u32 = 0, text: Text, line: Int }
   where kind != :variable or text.get(0) == '_'
 
 pub fn Token.is_symbol(self, symbol: Str) -> Bool { @kind == :symbol and @text == symbol }
@@ -84,7 +85,7 @@ pub fn tokenize(source: Str, first_line: Int) -> List<Token> {
     (kind, size) = next_token(source[at..], tokens.last())
     text = source[at..at + size]
     at += size
-    tokens.push(Token { kind, text, line, position: tokens.size })
+    tokens.push(Token { kind, position: u32(tokens.size), text, line })
     line += text.count("\n")
   }
 
