@@ -107,6 +107,8 @@ fn follow(graph: Flow, name: Text, lets: [Size]) -> List<Size> {
     lets.flat_map(at => graph.nodes[at].next).filter(next => not is_start_of_closure(graph, next))
   var seen = List.filled(graph.clauses.size, false), found = List<Size>()
   while pending.pop() is some(at) {
+    decreases (seen.count(is_seen => not is_seen), pending.size)
+
     if at == graph.clauses.size or seen[at] { continue }
     seen[at] = true
     found.push(at)

@@ -92,6 +92,17 @@ pub fn run(links: Links) -> List<Warning> {
     }
   }
 
+  // So is a call of a closure, whose arguments are counted in the same way.
+  claim every at, section in links.sections {
+    if section.signature is some(signature) {
+      if flow.build(links, at) returns graph {
+        if callees.find(graph, signature.parameters) returns known {
+          closure_calls.are_reported(result, at, section.steps, known)
+        }
+      }
+    }
+  }
+
   // Unreachable steps and undefined variables are reported, and no others are.
   claim every at, section in links.sections {
     if section.signature is some(signature) {
@@ -105,6 +116,16 @@ pub fn run(links: Links) -> List<Warning> {
     invariant every done in 0..at {
       if links.sections[done].signature is some(signature) {
         if flow.build(links, done) returns graph { fit_graph(found, graph, signature) }
+      }
+    }
+
+    invariant every done in 0..at {
+      if links.sections[done].signature is some(signature) {
+        if flow.build(links, done) returns graph {
+          if callees.find(graph, signature.parameters) returns known {
+            closure_calls.are_reported(found, done, links.sections[done].steps, known)
+          }
+        }
       }
     }
 
@@ -199,6 +220,14 @@ fn check_algorithm(links: Links, at: Size) -> List<Warning> {
 
   claim if links.sections[at].signature is some(signature) {
     if flow.build(links, at) returns built { fit_graph(result, built, signature) }
+  }
+
+  claim if links.sections[at].signature is some(signature) {
+    if flow.build(links, at) returns built {
+      if callees.find(built, signature.parameters) returns found {
+        closure_calls.are_reported(result, at, links.sections[at].steps, found)
+      }
+    }
   }
 
   graph = flow.build(links, at)
