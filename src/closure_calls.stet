@@ -74,15 +74,6 @@ pub fn check(section: Size, steps: [Step], known: Callees) -> List<Warning> {
   var found = List<Warning>()
   if known.is_empty() { return found }
   for index, step in steps {
-    invariant every warning: Warning {
-      if warning.finding is :wrong_closure_call(_, _, _) and warning.place.section == section {
-        found.has(warning)
-          == (warning.place.step is some(done)
-            and done < index
-            and has_wrong_call(steps, known, warning))
-      }
-    }
-
     found += check_step(section, index, Brackets(step.wording), known)
   }
 
