@@ -159,3 +159,8 @@ test "a Let that can't be reached changes no call" {
   expect about("1. {takes_one}\n1. If _p_,\n  1. Return.\n  1. {takes_two}\n1. {both_calls}")
     == ["2.b: this step can never be reached", "3: {too_many}"]
 }
+
+test "a Set changes nothing, and a Let names any closure in its value" {
+  expect about("1. {takes_one}\n1. Set _f_ to <_v_, _w_|>.\n1. {both_calls}") == ["3: {too_many}"]
+  expect about("1. Let _f_ be a wrapper around <_v_|>.\n1. {both_calls}") == ["2: {too_many}"]
+}
