@@ -379,3 +379,30 @@ test "calls in prose, of callbacks and of unreadable closures aren't counted" wi
     expect run_command("--check", input: input) == CommandResult {}
   })
 }
+
+// Expects these warnings, each with its line, about an algorithm with these steps.
+fn expect_warnings(steps: Str, expected: [Text]) {
+  stderr = expected.map(warning => "<stdin>:{warning}\n").join("")
+  with_tool(() => {
+    expect run_command("--check", input: "# @F(_a_, _b_)\n{steps}\n")
+      == CommandResult { exit_code: if expected.is_empty() { 0 } else { 1 }, stderr }
+  })
+}
+
+const may_be_undefined = "isn't defined on every path that leads here"
+
+test "an inner branch or loop ends at its full stop, though an outer one runs on" with scenarios {
+  steps = """
+    1. If _a_ is 0, log it. If _b_ is 0, let _x_ be 1. Log _x_.
+    1. Otherwise, log _a_. If _b_ is 0, let _y_ be 1. Log _y_.
+    1. If _a_ is a list, let _n_ be 0. For each _e_ of _a_, add _e_ to _n_. Let _z_ be _n_.
+    1. Else, let _z_ be 0.
+    1. Log _z_.
+    1. Return _n_.
+    """
+  expect_warnings(steps, [
+    "2: F, step 1: _x_ {may_be_undefined}",
+    "3: F, step 2: _y_ {may_be_undefined}",
+    "7: F, step 6: _n_ {may_be_undefined}",
+  ])
+}
