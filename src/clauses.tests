@@ -340,3 +340,29 @@ test "any other \"Return to\" is prose, or a jump" {
   expect shape("1. Return back to the caller.") == "prose"
   expect shape("1. Return to step [#caller].") == "jump:[#caller]"
 }
+
+test "whole sentences mean the same in a branch that runs on as in a substep each" {
+  outer = each(
+    "1. If _c_,$\n1. Else, break.",
+    "1. If _c_, wait.\n1. Otherwise,$",
+    "1. If _c_, wait.\n1. Else if _d_,$",
+    "1. If _c_, wait.\n1. Else if _d_,$\n1. Else, break.",
+  )
+
+  // A condition in prose is left out, since the If around it takes its Else (REVIEWS.md).
+  inner = sentences.filter(text => not text.starts_with("Log")).map(text => text.replace("$", ""))
+  body: List<Text> = ["Let _z_ be 1", each(inner), each(inner), "Return _x_"]
+  expect shape(outer.replace("$", " {body.join(". ")}."))
+    == shape(outer.replace("$", "\n  1. {body.join(".\n  1. ")}."))
+}
+
+test "an Else in the same step holds open its own If, and nothing inside that" {
+  inner = each(
+    "While _a_, let _x_ be _b_",
+    "For each _y_ of _a_, if _y_, break; else, log _b_",
+    "If _a_, let _x_ be 1; otherwise, let _y_ be _b_",
+    "If _a_, wait. Otherwise, continue",
+  )
+  expect shape("1. If _c_, wait. {inner}. Let _z_ be 1. Else, break.")
+    == shape("1. If _c_,\n  1. {inner}.\n  1. Let _z_ be 1.\n1. Else, break.")
+}
