@@ -30,7 +30,7 @@ SPEC.md is a brief, so these were decided here. README.md gives the notation and
 - "Return to the caller" is a return even if more follows, as in "with `_x_`". But "the caller's …" and "the caller-…" are other places, so those are prose.
 - A Break or a Continue has to end its phrase, or have a condition. So in "Break out of the loop and return", only the return counts.
 - The comma in "Repeat, while" or "Repeat, until", and those between a For each's names, don't end the condition. Any other comma before the names does, unless ", do" follows them, as in "For each own, enumerable key `_k_` of `_o_`, do".
-- A branch or a loop on one line runs past semicolons to its full stop. It runs on if an Else is still to come for one of its Ifs, or if the step begins with Else.
+- A branch or a loop on one line runs past semicolons to its full stop. It runs on if an Else is still to come for it or for an If inside it, or if it's the Else or Else if that begins its step. A branch or a loop inside one that runs on still ends at its own full stop.
 - An If or a loop governs what's joined to its body when it follows "and" or "then", or a comma or a colon in prose. But an If that's followed at once by ", and" doesn't, as in "Close `_a_`, if it's open, and return".
 - A condition that comes last doesn't reach past a semicolon, so "Let `_x_` be 1 if `_a_`; log `_x_`" is warned about. Prose between the condition and its own Else is still part of the branch.
 - An Otherwise inside a step belongs to the nearest If in that step. One that begins a step belongs to the step above it at the same depth, and there to the first If that has no Else and is in no other branch or loop. It's reported if there's none.

@@ -109,21 +109,6 @@ open, and aren't repeated.
 
 Each example stands under `# @F(_a_, _b_)`. Rules are those of NOTES.md.
 
-**1. When an If has an Else, a branch or a loop inside it runs past its full stop.**
-
-    1. If _a_ is 0, log it. If _b_ is 0, let _x_ be 1. Return _x_.
-    1. Else, return 0.
-
-Step 1 should be warned about `_x_` (rule 1), as it is without step 2. The Else belongs to the first
-If, so the second has none to come, and ends at its full stop. There's no warning, and the exit code
-is 0.
-
-    1. If _a_ is a list, let _n_ be 0. For each _e_ of _a_, add _e_ to _n_. Let _x_ be _n_.
-    1. Else, let _x_ be 0.
-    1. Return _x_.
-
-Both paths define `_x_`, but it "isn't defined on every path that leads here".
-
 **2. A Break, a Continue or a bare Return is ignored if a comma stands before its condition.**
 
     1. Repeat,
@@ -191,8 +176,6 @@ says "F takes 2 arguments, but is given 1". And the wrong call in `“"” + @F(
 These follow README.md or NOTES.md, or neither settles them, but each could hurt. All were tried.
 
 A mistake passes with exit code 0:
-- Bug 1 also happens in a step that begins with Else, where NOTES.md seems to allow it: `Otherwise,
-  log _a_. If _b_ is 0, let _x_ be 1. Return _x_.`
 - A last "otherwise" makes its phrase always happen, even where it means Else. So `Let _x_ be 1 if _a_
   is 0, and let _y_ be 2 otherwise` always defines `_y_`. And the step after `Log _a_ if it's valid,
   and throw an error otherwise` is called unreachable.

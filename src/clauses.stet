@@ -239,8 +239,8 @@ fn count_open_ifs(phrase: Phrase, next: Phrase, is_else_next: Bool) -> Size {
   alone.open_branches.size
 }
 
-// A branch or a loop ends with its sentence, unless an Else shows that it goes on: one that's still
-// to come for an If that's open, or one that begins the step.
+// A branch or a loop ends with its sentence, unless an Else shows that it goes on: its own, if
+// that's still to come, or the one that it begins the step with.
 fn StepReader.read_step(
   edit self,
   wording: [Phrase],
@@ -261,18 +261,28 @@ fn StepReader.read_step(
       @close_last_condition()
     }
 
-    is_held_open = wording[0].is_alternative()
-      or (has_unmatched_else[at] and not @open_branches.is_empty())
-      or (is_followed_by_else and @open_branches.first() == step_depth)
-    if phrase.follows_full_stop and not is_held_open {
-      @depth = step_depth
-      @open_branches.clear()
+    if phrase.follows_full_stop {
+      runs_on = (at > 0 and wording[0].is_alternative())
+        or (is_followed_by_else and @open_branches.first() == step_depth)
+      @end_sentence(step_depth + Int(runs_on), has_unmatched_else[at])
+
+      // In "Else if _a_, return. If _b_, …", the second If would run on if it were an Else if.
+      if runs_on and not is_followed_by_else and @implies_else(phrase.terms) {
+        _ = @read_alternative([])
+      }
     }
 
     @read_phrase(phrase.terms, has_substeps and at == wording.size - 1)
   }
 
   if @clauses.is_empty() { @add(:prose, []) }
+}
+
+// Goes back out to `depth`, but not out of the If that an Else later in the step belongs to.
+fn StepReader.end_sentence(edit self, depth: Size, has_unmatched_else: Bool) {
+  kept = if has_unmatched_else and @open_branches.last() is some(owner) { owner + 1 } else { depth }
+  @depth = kept
+  @open_branches.truncate(@open_branches.partition_point(branch => branch < kept))
 }
 
 fn StepReader.read_phrase(edit self, phrase: [Term], owns_substeps: Bool) {
@@ -283,8 +293,7 @@ fn StepReader.read_phrase(edit self, phrase: [Term], owns_substeps: Bool) {
     rest = @read_alternative(alternative)
     remark = phrase[..phrase.size - alternative.size]
     @clauses[@clauses.size - 1].uses += phrases.variables_in(remark)
-  } else if @has_left() and @is_in_branch() and phrases.begins_stock_phrase(phrase) {
-    // In "If _x_, return 1; return 2", the second phrase can only mean "otherwise".
+  } else if @implies_else(phrase) {
     rest = @read_alternative(phrase)
   }
 
@@ -320,7 +329,10 @@ fn StepReader.begin_closure(edit self, take closure: Closure) {
   @add(:closure(closure), [])
 }
 
-fn StepReader.is_in_branch(self) -> Bool { @open_branches.last() == @depth - 1 }
+// In "If _x_, return 1; return 2", the second phrase can only mean "otherwise".
+fn StepReader.implies_else(self, phrase: [Term]) -> Bool {
+  @has_left() and @open_branches.last() == @depth - 1 and phrases.begins_stock_phrase(phrase)
+}
 
 // This and the methods below return the terms that they didn't read.
 fn StepReader.read_alternative(edit self, terms: [Term]) -> [Term] {

@@ -366,3 +366,8 @@ test "an Else in the same step holds open its own If, and nothing inside that" {
   expect shape("1. If _c_, wait. {inner}. Let _z_ be 1. Else, break.")
     == shape("1. If _c_,\n  1. {inner}.\n  1. Let _z_ be 1.\n1. Else, break.")
 }
+
+test "an If ends at its full stop after an Else if that returns" {
+  expect shape("1. Else if _a_, return. If _b_, let _x_ be 1. Log _x_.")
+    == "other_branch_a_ >leave otherwise >branch_b_ >>let:_x_ >prose_x_"
+}
