@@ -406,3 +406,27 @@ test "an inner branch or loop ends at its full stop, though an outer one runs on
     "7: F, step 6: _n_ {may_be_undefined}",
   ])
 }
+
+test "an If counts after a word, a remark, a quote or a bullet, and in bold" with scenarios {
+  steps = """
+    1. But if _a_ is 0, then let _p_ be 1.
+    1. (Legacy) If _a_ is 0, let _q_ be 1.
+    1. **If** _a_ is 0, then let _r_ be 1.
+    1. Log "done." If _a_ is 0, then let _s_ be 1.
+    1. Do these:
+       - If _a_ is 0, then let _t_ be 1.
+    1. Only if _b_ is 0, then return.
+    1. Log _p_.
+    1. Log _q_.
+    1. Log _r_.
+    1. Log _s_.
+    1. Log _t_.
+    """
+  expect_warnings(steps, [
+    "9: F, step 7: _p_ {may_be_undefined}",
+    "10: F, step 8: _q_ {may_be_undefined}",
+    "11: F, step 9: _r_ {may_be_undefined}",
+    "12: F, step 10: _s_ {may_be_undefined}",
+    "13: F, step 11: _t_ {may_be_undefined}",
+  ])
+}
