@@ -371,3 +371,68 @@ test "an If ends at its full stop after an Else if that returns" {
   expect shape("1. Else if _a_, return. If _b_, let _x_ be 1. Log _x_.")
     == "other_branch_a_ >leave otherwise >branch_b_ >>let:_x_ >prose_x_"
 }
+
+// What may follow the word If in a whole sentence.
+fn rest_of_if() -> Text {
+  each(
+    sentences.filter_map(text => text.strip_prefix("If ").map(own => own.replace("$", "")))
+      + ["_a_", "_a_, then return", "there is an _e_ such that _e_, then log _e_ and break"]
+  )
+}
+
+test "a sentence means the same however its If is led in" {
+  (context, rest) = (each(contexts), rest_of_if())
+  lead = in_any_case(each("But if", "Only if", "**If**"))
+  expect shape(context.replace("$", "{lead} {rest}")) == shape(context.replace("$", "If {rest}"))
+}
+
+test "an If begins a sentence after a remark, a bullet or a full stop that's enclosed" {
+  (context, rest) = (each(contexts), rest_of_if())
+  for (lead, plain) in [
+    ("(See _r_) If", "See _r_. If"),
+    ("(See it.) (Or _r_) if", "See _r_. If"),
+    ("(See _r_.) But if", "See _r_. If"),
+    ("(See _r_) **If**", "See _r_. If"),
+    ("Log \"_r_.\" If", "Log _r_. If"),
+    ("Log 'it.' If", "Log it. If"),
+    ("Log ‘it.’\n  IF", "Log it. If"),
+    ("While _r_, log “it.” If", "While _r_, log it. If"),
+    ("Let _z_ be 1 (or \"one.\") If", "Let _z_ be 1. If"),
+    ("Assert: _r_ is \"it.\" If", "Assert: _r_ is it. If"),
+    ("Do these:\n  - If", "Do these. If"),
+    ("Wait.\n\n  * If", "Wait. If"),
+    ("While _r_, break\n  + If", "While _r_, break. If"),
+    ("Do these:\n  • If _r_, let _z_ be 1;\n  • If", "Do these. If _r_, let _z_ be 1. If"),
+  ] {
+    expect shape(context.replace("$", "{lead} {rest}"))
+      == shape(context.replace("$", "{plain} {rest}"))
+  }
+}
+
+test "bullets stay in the branch or the loop that leads to them, up to its full stop" {
+  header = each("While _c_:", "If _c_, then", "While _c_, do these:\n  - Wait")
+  (rest, end) = (rest_of_if().replace(".", ";"), each("", ";"))
+  expect shape("1. {header}\n  - If _e_, break{end}\n  - If {rest}. Log _x_.")
+    == shape("1. {header}\n  1. If _e_, break.\n  1. If {rest}.\n1. Log _x_.")
+}
+
+test "an If begins no sentence after other wording" {
+  lead = each(
+    "And if",
+    "But only if",
+    "*If*",
+    "**If it,",
+    "[Legacy] If",
+    "Log it; but if",
+    "Log it only if",
+    "Log (it) If",
+    "Log \"it\" If",
+    "Log \"it.\" if",
+    "Log `it.` If",
+    "Log it - If",
+    "Log it\n  - if",
+    "Log it\n  *If*",
+    "Log it\n  - If-Match",
+  )
+  expect shape("1. {lead} _a_, let _x_ be 1.").split(' ').last() == "prose_a__x_"
+}
