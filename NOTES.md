@@ -26,7 +26,10 @@ SPEC.md is a brief, so these were decided here. README.md gives the notation and
 - A variable starts a word and begins with a letter, so neither `2_n_` nor `_2d_` is checked.
 - A stock phrase counts at the start of a step or a sentence, after a semicolon, or as the first one after a comma, a colon, "then" or "do" in an If or a loop. It also counts after Else, with nothing between but commas, colons, "do" and remarks in parentheses. README.md has the rules for "and" and "then".
 - A dot and a space end a sentence, unless a word in lower case follows that can't begin a stock phrase. But "e.g.", "i.e.", "cf.", "vs.", "viz.", "resp." and "approx." never end one, and "etc." and "..." do so only before a capital.
-- A full stop doesn't count inside quotes or parentheses. So after "(See below.)" a Return is prose.
+- A full stop doesn't count inside quotes or parentheses, unless it ends them and a space and a capital If follow. So after "(See below.)" a Return is prose.
+- Any number of remarks in parentheses may stand before a sentence's "If", "But if", "Only if" or `**If**`. Their variables are checked before its condition.
+- A bullet is one of `- * + • ◦ ‣ ▪`, with a space after it. The "If" of "If-Match" begins no sentence after a bullet, or after a full stop in quotes.
+- If a branch or a loop leads to bullets by a comma, a colon, "then" or "do", their Ifs are inside it up to its full stop, since rule 1 would be broken if a bullet ended it.
 - "Return to the caller" is a return even if more follows, as in "with `_x_`". But "the caller's …" and "the caller-…" are other places, so those are prose.
 - A Break or a Continue has to end its phrase, or have a condition. So in "Break out of the loop and return", only the return counts.
 - The comma in "Repeat, while" or "Repeat, until", and those between a For each's names, don't end the condition. Any other comma before the names does, unless ", do" follows them, as in "For each own, enumerable key `_k_` of `_o_`, do".

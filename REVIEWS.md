@@ -12,17 +12,6 @@ closures were counted as the ticket asks, apart from the gaps at the end.
 
 Each example stands under `# @F(_a_, _b_)`. Rules are those of NOTES.md.
 
-**1. An If is ignored after a word, a bullet or a remark, but the Let or Return in it counts.**
-
-    1. But if _a_ is 0, then let _x_ be 1.
-    1. Return _x_.
-
-Step 2 should be warned about `_x_`, by rule 1 and README.md's "An If in the middle of a sentence
-governs what's joined to its body". There's no warning, and the exit code is 0. It's the same with
-`Only if`, `(Legacy) If`, `**If**`, `Log _a_. (See below.) If`, `Log "done." If`, or `- If` on a line
-under `Do these:`. With `Finally, if` it's right. And the step after `Only if _a_ is 0, then return.`
-is wrongly called unreachable.
-
 **2. "For each", "while" or "if" after a comma in a condition changes where the If's body leads.**
 
     1. Repeat,

@@ -227,7 +227,7 @@ fn find_unmatched_elses(wording: [Phrase]) -> List<Bool> {
 fn count_open_ifs(phrase: Phrase, next: Phrase, is_else_next: Bool) -> Size {
   if phrases.is_all_prose(phrase.terms) and not phrase.is_alternative() {
     // A condition in prose takes only the Else of its own sentence.
-    has_own_else = next.is_alternative() and not next.follows_full_stop
+    has_own_else = next.is_alternative() and not next.begins_sentence()
     has_condition =
       phrases.has_open_condition(phrase.terms) or phrase.terms.any(term => term.asserts_condition)
     return if has_own_else and has_condition { 1 } else { 0 }
@@ -254,6 +254,7 @@ fn StepReader.read_step(
 
   step_depth = @depth
   has_unmatched_else = find_unmatched_elses(wording)
+  var list_depth: Size? = none  // where the items go, once a list of bullets has begun
   for at, phrase in wording {
     // Only prose can stand between a condition that comes last and its own Else.
     awaits_else = has_unmatched_else[at] or (is_followed_by_else and @depth == step_depth + 1)
@@ -261,10 +262,11 @@ fn StepReader.read_step(
       @close_last_condition()
     }
 
-    if phrase.follows_full_stop {
+    if phrase.begins_sentence() {
       runs_on = (at > 0 and wording[0].is_alternative())
         or (is_followed_by_else and @open_branches.first() == step_depth)
-      @end_sentence(step_depth + Int(runs_on), has_unmatched_else[at])
+      list_depth = if phrase.start == :list_item { list_depth else @depth } else { none }
+      @end_sentence(max(step_depth + Int(runs_on), list_depth else 0), has_unmatched_else[at])
 
       // In "Else if _a_, return. If _b_, …", the second If would run on if it were an Else if.
       if runs_on and not is_followed_by_else and @implies_else(phrase.terms) {

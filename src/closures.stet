@@ -46,7 +46,7 @@ fn arity_of(last: Term, tokens: [Token]) -> Arity? {
 
 // Returns the opening, and the terms between "captures" and "following steps".
 fn find(wording: [Phrase]) -> (Opening, List<Term>)? {
-  last_sentence = wording.find_last_where(phrase => phrase.follows_full_stop) else 0
+  last_sentence = wording.find_last_where(phrase => phrase.begins_sentence()) else 0
   var opening: Opening? = none, captured = List<Term>()
   for phrase in last_sentence..wording.size {
     terms = wording[phrase].terms

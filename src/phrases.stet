@@ -1,6 +1,7 @@
 // Recognizes the stock phrases. Whatever isn't recognized here is prose.
 import unicode
 import ./brackets { Brackets }
+import ./leading_ifs
 import ./marks { Token, has_variable }
 import ./searches
 
@@ -78,9 +79,18 @@ pub type Action =
   | continue_loop
 
 // `terms` is never empty.
-pub data Phrase { terms: List<Term>, follows_full_stop: Bool }
+pub data Phrase { terms: List<Term>, start: Start }
 
-// Splits a step's wording into phrases: at a full stop, at a semicolon and before ", otherwise".
+pub type Start =
+  | step
+  | mid_sentence
+  | sentence
+  | list_item  // a sentence at a bullet, in a list that a header such as "While _a_:" may lead to
+
+// Whether a sentence ends before it.
+pub fn Phrase.begins_sentence(self) -> Bool { @start is :sentence | :list_item }
+
+// Splits a step's wording into phrases: between sentences, at a semicolon and before ", otherwise".
 // But a Let keeps its other values, each after a semicolon. No other phrase has one.
 pub fn split(wording: [Token]) -> List<Phrase> {
   claim every name: Text {
@@ -118,7 +128,7 @@ fn find_other_values(pieces: [Phrase]) -> List<Bool> {
     for at in first..pieces.size {
       piece = pieces[at]
       value = cut_joined(after_otherwise(piece.terms) else piece.terms)
-      if piece.follows_full_stop or not is_value(value.own) { break }
+      if piece.begins_sentence() or not is_value(value.own) { break }
       if at == first and not ends_with_unfinished_choice(pieces[first - 1].terms) { break }
       if piece.is_alternative() {
         for value_at in unmarked..=at { found[value_at] = true }
@@ -159,8 +169,8 @@ fn split_at_punctuation(wording: [Token]) -> List<Phrase> {
   }
 
   positions = Brackets(wording).outermost(0, wording.size)
-  var phrases = List<Phrase>(), terms = List<Term>(), follows_full_stop = false
-  var is_in_assertion = false
+  var phrases = List<Phrase>(), terms = List<Term>(), start = Start.step
+  var is_in_assertion = false, is_in_list = false
   for index, at in positions {
     invariant every name: Text {
       if has_variable(wording[..positions.get(index) else wording.size], name) {
@@ -177,24 +187,42 @@ fn split_at_punctuation(wording: [Token]) -> List<Phrase> {
     }
 
     if begins_assertion(terms.last_items(2)) { is_in_assertion = true }
-    if ends_phrase(wording, at, next, terms)
-        and not (is_in_assertion and wording[at].is_symbol(",")) {
+    if leading_ifs.is_bullet(wording, at) and terms.last_items(1).any(can_end_header) {
+      is_in_list = true
+    }
+
+    is_bullet = leading_ifs.is_bullet_before_if(wording, at)
+    is_separator = is_bullet
+      or (ends_phrase(wording, at, next, terms)
+        and not (is_in_assertion and wording[at].is_symbol(",")))
+    is_led_in = start != :mid_sentence and leading_ifs.follows_lead_in(wording, at, terms)
+    if is_led_in { terms.retain(term => term.key is not "but" | "only" | "*") }
+    if is_separator or is_led_in or leading_ifs.follows_enclosed_stop(wording, at) {
       if not terms.is_empty() {
-        phrases.push(Phrase { terms: fold_assertion(replace(edit terms, [])), follows_full_stop })
+        phrases.push(Phrase { terms: fold_assertion(replace(edit terms, [])), start })
       }
 
-      follows_full_stop = wording[at].is_symbol(".")
+      start = if wording[at].text is "," | ";" {
+        :mid_sentence
+      } else if is_bullet and is_in_list {
+        :list_item
+      } else {
+        :sentence
+      }
+
       is_in_assertion = false
-    } else if index == 0 or (follows_full_stop and terms.is_empty()) {
+      if start == :sentence { is_in_list = false }
+    }
+
+    if is_separator { continue }
+    if start != :mid_sentence and terms.is_empty() {
       terms += start_of_sentence(Term(wording[at..next]), wording[at..], wording.get(next))
     } else {
       terms.push(Term(wording[at..next]))
     }
   }
 
-  if not terms.is_empty() {
-    phrases.push(Phrase { terms: fold_assertion(terms), follows_full_stop })
-  }
+  if not terms.is_empty() { phrases.push(Phrase { terms: fold_assertion(terms), start }) }
 
   phrases
 }
@@ -263,17 +291,19 @@ fn ends_phrase(wording: [Token], at: Size, next: Size, before: [Term]) -> Bool {
   if mark.is_symbol(",") { return key_of(following) is "otherwise" | "else" }
 
   // A dot with no space after it, as in "_r_.[[Key]]", never ends a sentence.
-  mark.is_symbol(".") and next > at + 1 and is_full_stop(before, following)
+  mark.is_symbol(".") and next > at + 1 and is_full_stop(before, wording[next..])
 }
 
 // Whether a dot that has a space after it ends a sentence.
-fn is_full_stop(before: [Term], following: Token) -> Bool {
-  first = following.text.char_list().first() else panic("a token has a character")
+fn is_full_stop(before: [Term], after: [Token]) -> Bool {
+  first = after[0].text.char_list().first() else panic("a token has a character")
   match before.last_items(3).map(term => term.key) {
     ["e", ".", "g"] | ["i", ".", "e"] | [.., "cf" | "vs" | "viz" | "resp" | "approx"] => false
     [.., "etc" | "."] => unicode.is_upper(first)
     // Any other abbreviation is known by the prose after it, as in "the max. size".
-    else => not unicode.is_lower(first) or stock_openers.has(following.text)
+    else => not unicode.is_lower(first)
+      or stock_openers.has(after[0].text)
+      or leading_ifs.begins_with_word_and_if(after)
   }
 }
 
