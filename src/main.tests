@@ -430,3 +430,37 @@ test "an If counts after a word, a remark, a quote or a bullet, and in bold" wit
     "13: F, step 11: _t_ {may_be_undefined}",
   ])
 }
+
+test "a Break, a Continue or a Return counts with a comma before its condition" with scenarios {
+  steps = """
+    1. Repeat,
+       1. Break, if _a_ is 0.
+       1. Let _x_ be 1.
+       1. If _b_ is 0, break.
+    1. Log _x_.
+    1. Return, if _a_ is 1.
+    1. Otherwise, log _a_.
+    1. Continue, unless _a_ is 2.
+    """
+  expect_warnings(steps, [
+    "6: F, step 2: _x_ {may_be_undefined}",
+    "9: F, step 5: this Break or Continue isn't in a loop",
+  ])
+}
+
+test "reworded Ifs and Breaks are printed as they were typed" with scenarios {
+  stdout = """
+    # §1 F(_a_, _b_)
+
+    1. (Legacy) If _a_ is 0, let _x_ be 1.
+    2. Else, let _x_ be 2.
+    3. Only if _b_ is 0, then return.
+    4. Repeat,
+       a. Break, if _a_ is 1.
+    5. Return _x_.
+
+    """
+  with_tool(() => {
+    expect run_command("", input: stdout.replace("§1 ", "@")) == CommandResult { stdout }
+  })
+}
