@@ -436,3 +436,23 @@ test "an If begins no sentence after other wording" {
   )
   expect shape("1. {lead} _a_, let _x_ be 1.").split(' ').last() == "prose_a__x_"
 }
+
+test "a comma before an action's condition changes nothing" {
+  context = each(contexts)
+  before = each("", "Log _b_ and ", "If _b_, ", "While _b_, log it, then ", "If _b_, wait; else ")
+  action = each(
+    "Break",
+    "Break out of the loop",
+    "Continue",
+    "Return",
+    "Return _b_",
+    "Return to the caller",
+    "Throw _b_",
+    "Go to step [#a]",
+    "Let _x_ be 1",
+  )
+  step = context.replace("$", "{before}{action}$")
+  for condition in ["if _a_", "UNLESS _a_", "if any", "if _a_; else break", "if _a_, and return"] {
+    expect shape(step.replace("$", ", {condition}")) == shape(step.replace("$", " {condition}"))
+  }
+}
