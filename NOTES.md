@@ -31,7 +31,7 @@ SPEC.md is a brief, so these were decided here. README.md gives the notation and
 - A bullet is one of `- * + • ◦ ‣ ▪`, with a space after it. The "If" of "If-Match" begins no sentence after a bullet, or after a full stop in quotes.
 - If a branch or a loop leads to bullets by a comma, a colon, "then" or "do", their Ifs are inside it up to its full stop, since rule 1 would be broken if a bullet ended it.
 - "Return to the caller" is a return even if more follows, as in "with `_x_`". But "the caller's …" and "the caller-…" are other places, so those are prose.
-- A Break or a Continue has to end its phrase, or have a condition. So in "Break out of the loop and return", only the return counts.
+- A Break or a Continue has to end its phrase, or have a condition, with or without a comma. So in "Break out of the loop and return", only the return counts.
 - The comma in "Repeat, while" or "Repeat, until", and those between a For each's names, don't end the condition. Any other comma before the names does, unless ", do" follows them, as in "For each own, enumerable key `_k_` of `_o_`, do".
 - A branch or a loop on one line runs past semicolons to its full stop. It runs on if an Else is still to come for it or for an If inside it, or if it's the Else or Else if that begins its step. A branch or a loop inside one that runs on still ends at its own full stop.
 - An If or a loop governs what's joined to its body when it follows "and" or "then", or a comma or a colon in prose. But an If that's followed at once by ", and" doesn't, as in "Close `_a_`, if it's open, and return".

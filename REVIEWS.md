@@ -98,19 +98,6 @@ open, and aren't repeated.
 
 Each example stands under `# @F(_a_, _b_)`. Rules are those of NOTES.md.
 
-**2. A Break, a Continue or a bare Return is ignored if a comma stands before its condition.**
-
-    1. Repeat,
-       1. Break, if _a_ is 0.
-       1. Let _x_ be 1.
-       1. If _b_ is 0, break.
-    1. Return _x_.
-
-A Break may "have a condition", so step 2 should be warned about `_x_` (rule 1), as it is without the
-comma. There's no warning, and the exit code is 0. If that Break is the loop's only one, the next step
-is wrongly called unreachable. `Continue, unless _a_ is 0.` isn't reported outside a loop. And an
-Otherwise after `Return, if _a_ is 0.` "doesn't follow an If", though it does after `Return 1, if`.
-
 **3. A Return's other value can use a variable that may be undefined.**
 
     1. If _b_ is 0, let _x_ be 1.

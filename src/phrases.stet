@@ -366,6 +366,7 @@ pub fn action(terms: [Term]) -> (Action, [Term])? {
     "go" | "jump" => jump(rest)
     "return" if is_to_the_caller(rest) => (:leave, rest)
     "return" if key_at(skipping(rest, ["back"]), 0) == "to" => jump(rest)
+    "return" if is_complete(rest) => (:leave, rest)
     // In "If _c_ is break, return, or throw, …" these words are values.
     "return" | "throw" if key_at(rest, 0) is not "," | "or" => (:leave, rest)
     "break" if is_complete(skipping(rest, ["out", "of", "the", "loop"])) => (:break_loop, rest)
@@ -381,7 +382,7 @@ fn is_to_the_caller(rest: [Term]) -> Bool {
 }
 
 // Whether nothing follows but a condition, unlike in "Break _text_ into lines".
-fn is_complete(rest: [Term]) -> Bool { key_at(rest, 0) is "" | "if" | "unless" }
+fn is_complete(rest: [Term]) -> Bool { rest.is_empty() or begins_branch(skipping(rest, [","])) }
 
 fn definition(terms: [Term]) -> (Action, [Term])? {
   claim if result is some((found, operands)) {
