@@ -464,3 +464,18 @@ test "reworded Ifs and Breaks are printed as they were typed" with scenarios {
     expect run_command("", input: stdout.replace("§1 ", "@")) == CommandResult { stdout }
   })
 }
+
+test "a Return's other value is checked, and the step always returns" with scenarios {
+  steps = """
+    1. If _b_ is 0, let _x_ be 1.
+    1. If _a_ is a list, then
+       1. Return the first element of _a_, if any; otherwise _x_.
+    1. Return 1 when _a_ is 0; otherwise, return _x_.
+    1. Log _a_.
+    """
+  expect_warnings(steps, [
+    "4: F, step 2.a: _x_ {may_be_undefined}",
+    "5: F, step 3: _x_ {may_be_undefined}",
+    "6: F, step 4: this step can never be reached",
+  ])
+}
