@@ -98,6 +98,16 @@ const let_values: List<Text> = [
   "$, or $ if $ is 0; otherwise $",
 ]
 
+// Only a Return or a Throw that's a whole sentence chooses its value in these ways.
+const returned_values: List<Text> = [
+  "the first element of $, if any; otherwise $",
+  "the first element of $, if any, otherwise $",
+  "the first element of $, if any; otherwise (see $), return $",
+  "$ when $ is 0; else, throw $",
+  "$ when $ is 0; $ when $ is 1; otherwise $ when $ is 2; otherwise $",
+  "$ when $ is 0; otherwise, if $ is 1, return $; otherwise, log $ and return $",
+]
+
 const last_conditions: List<Text> = [
   "if $ is 0",
   "unless $ is 0, 1, or 2",
@@ -195,7 +205,10 @@ fn Generator.simple_form(edit self, is_in_loop: Bool) -> Form {
 
 fn Generator.bare(edit self, form: Form, may_choose: Bool = true) -> Statement {
   defined = 1 + @rng.below(variable_count - 1)
-  template = @template(form, defined, may_choose)
+  @fill(form, @template(form, defined, may_choose), defined)
+}
+
+fn Generator.fill(edit self, form: Form, template: Str, defined: Int) -> Statement {
   is_found = template.has('^')
   if is_found or form is :define | :for_each { @defined |= 1 << defined }
   var wording = "", used = List<Int>(), is_local = false
@@ -310,6 +323,10 @@ fn Generator.step(
   @numbers.push(number)
   @routines.push(@routine)
   if form == :closure { return [@maker(number)] }
+  if form == :leave and @rng.below(3) == 0 {
+    return [@fill(form, @one_of(["return ", "throw "]) + @one_of(returned_values), 0)]
+  }
+
   if simple_forms.has(form) or loop_exits.has(form) { return @line(form, is_in_loop) }
 
   var statement = @bare(form)
