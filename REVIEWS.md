@@ -98,15 +98,6 @@ open, and aren't repeated.
 
 Each example stands under `# @F(_a_, _b_)`. Rules are those of NOTES.md.
 
-**3. A Return's other value can use a variable that may be undefined.**
-
-    1. If _b_ is 0, let _x_ be 1.
-    1. Return the first element of _a_, if any; otherwise _x_.
-
-Step 2 should be warned about `_x_` (rules 1 and 4), as it is with `, or _x_`, or with a Let for the
-Return. There's no warning of any kind, and the exit code is 0. It's the same with `, otherwise _x_`,
-with `; otherwise, return _x_`, and with `Return 1 when _a_ is 0; otherwise _x_`.
-
 **4. A loop or an If loses its substeps if a NOTE or another sentence follows its header.**
 
     1. For each _e_ of _a_, run these steps. NOTE: Order matters.

@@ -376,3 +376,33 @@ test "a branch that returns to the caller doesn't have to define anything" {
     """
   expect about(steps) == []
 }
+
+const x_in_step_2 = "2: _x_ isn't defined on every path that leads here"
+
+test "a Return's other value is checked as its first is, wherever the Return stands" {
+  step = each(
+    "$.",
+    "Log it and $.",
+    "Else, $.",
+    "While _p_, $.",
+    "If _p_, let _x_ be 1. $.",
+    "If _p_, wait. $.\n1. Else, wait.",
+    "Else if _p_, wait. $.",
+  )
+  steps = "1. If _p_, let _x_ be 1.\n1. {step}\n1. Wait."
+  choice =
+    each("_x_, if any; otherwise 0", "0, if any; otherwise _x_", "0 when _p_, else throw _x_")
+  found = about(steps.replace("$", "return {choice}"))
+  expect found.has(x_in_step_2) and found == about(steps.replace("$", "return _x_"))
+}
+
+test "a Return's other value may have stock phrases, and the step still returns" {
+  other = each("let _y_ be _x_ and return _y_", "log _x_ and break", "log _x_ and go to step [#a]")
+  steps = "1. Repeat,\n  1. Return 0 when _p_; else {other}.\n1. \{#a} Let _x_ be 1."
+  expect about(steps)
+    == ["1.a: _x_ isn't defined on every path that leads here", "2: this step can never be reached"]
+}
+
+test "an If in the Return's own sentence keeps its Otherwise" {
+  expect about("1. If _p_, return the first, if any; otherwise, log _p_.\n1. Wait.") == []
+}

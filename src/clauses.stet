@@ -9,7 +9,7 @@ import ./searches
 
 pub type Kind =
   | prose
-  | action(Action)
+  | action(Action)            // A Return's other values are deeper clauses that follow it.
   | found(names: List<Text>)  // begins a body, and defines the names that its condition sought
   // The other kinds have a body, which is the deeper clauses that follow.
   | branch                    // If
@@ -207,6 +207,10 @@ fn StepReader.has_left(self) -> Bool {
   last.depth == @depth and last.kind is :action(action) and action is not :define(_)
 }
 
+fn StepReader.has_returned(self) -> Bool {
+  @has_left() and @clauses[@clauses.size - 1].kind is :action(:leave)
+}
+
 // Says for each phrase whether an Else, there or later in the step, needs an If from before it.
 fn find_unmatched_elses(wording: [Phrase]) -> List<Bool> {
   var found = List.filled(wording.size, false), unmatched = 0, is_else_next = false
@@ -225,6 +229,7 @@ fn find_unmatched_elses(wording: [Phrase]) -> List<Bool> {
 
 // How many Elses a phrase has Ifs for. `is_else_next` says that only prose stands before the first.
 fn count_open_ifs(phrase: Phrase, next: Phrase, is_else_next: Bool) -> Size {
+  if phrase.returns_or_else(next) { return 1 }
   if phrases.is_all_prose(phrase.terms) and not phrase.is_alternative() {
     // A condition in prose takes only the Else of its own sentence.
     has_own_else = next.is_alternative() and not next.begins_sentence()
@@ -272,6 +277,14 @@ fn StepReader.read_step(
       if runs_on and not is_followed_by_else and @implies_else(phrase.terms) {
         _ = @read_alternative([])
       }
+    }
+
+    if phrase.is_alternative()
+        and @has_returned()
+        and (@open_branches.is_empty() or wording[at - 1].returns_or_else(phrase)) {
+      // It's the Return's other value, so it answers a choice that's made inside the Return.
+      @depth += 1
+      @open(:branch, [])
     }
 
     @read_phrase(phrase.terms, has_substeps and at == wording.size - 1)

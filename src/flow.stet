@@ -139,15 +139,15 @@ fn Flow.action_successors(
   around: Surroundings,
 ) -> List<Size> {
   target: Size? = match action {
-    :define(_) => around.done
-    :leave => return []
+    :define(_) => return [around.done]
+    :leave => return [around.body]
     :jump(reference) => @jump_target(links, at, reference)
     :break_loop => around.innermost_loop?.exit
     :continue_loop => around.innermost_loop?.header
   }
 
   if target is none and action is :break_loop | :continue_loop { @warn(links, at, :outside_loop) }
-  [target else around.done]
+  if around.is_returning { [] } else { [target else around.done] }
 }
 
 fn Flow.jump_target(edit self, links: Links, at: Size, reference: Token?) -> Size? {
@@ -187,6 +187,7 @@ type Surroundings {
   done: Size,             // when it has finished, which is past any Else that belongs to it
   innermost_loop: Loop?,  // This is the clause itself, if it's a loop.
   follows_branch: Bool,
+  is_returning: Bool,  // whether it's a Return or in one's other value, which no path leads out of
 }
 
 fn is_alternative(kind: Kind) -> Bool { kind is :other_branch | :otherwise }
@@ -213,7 +214,8 @@ fn surroundings(outline: [Clause]) -> List<Surroundings> {
 
     done = siblings[at].past_alternatives else parent?.body_done else outline.size
     is_loop = clause.kind is :counted_loop | :endless_loop
-    body_done = if is_loop { at } else { done }
+    is_return = clause.kind is :action(:leave)
+    body_done = if is_loop { at } else if is_return { outline.size } else { done }
     has_body = outline.get(at + 1) is some(next)
       and next.depth > clause.depth
       and next.kind is not :closure(_)
@@ -228,6 +230,7 @@ fn surroundings(outline: [Clause]) -> List<Surroundings> {
         parent?.innermost_loop
       },
       follows_branch,
+      is_returning: is_return or parent?.is_returning == true,
     })
   }
 

@@ -476,6 +476,18 @@ pub fn is_endless(terms: [Term]) -> Bool {
 
 pub fn Phrase.is_alternative(self) -> Bool { after_otherwise(@terms) is not none }
 
+// Whether this and the next phrase begin a later sentence such as "Return the first, if any;
+// otherwise _x_", whose Otherwise isn't for an If in an earlier one.
+pub fn Phrase.returns_or_else(self, next: Phrase) -> Bool {
+  other = after_otherwise(next.terms) else return false
+  @begins_sentence()
+    and not next.begins_sentence()
+    and action(@terms) is some((:leave, _))
+    and not has_open_condition(@terms)
+    and (any at, term in @terms { term.key == "when" or begins(@terms[at..], ["if", "any"]) })
+    and (is_value(other) or action(other) is some((:leave, _)))
+}
+
 // If `terms` begin with Else or Otherwise, returns its body. A remark in parentheses may stand
 // before a stock phrase, as in "Otherwise (it's odd): return".
 pub fn after_otherwise(terms: [Term]) -> [Term]? {
