@@ -448,7 +448,7 @@ test "a Break, a Continue or a Return counts with a comma before its condition" 
   ])
 }
 
-test "reworded Ifs and Breaks are printed as they were typed" with scenarios {
+test "reworded Ifs, Breaks and Lets are printed as they were typed" with scenarios {
   stdout = """
     # §1 F(_a_, _b_)
 
@@ -457,7 +457,8 @@ test "reworded Ifs and Breaks are printed as they were typed" with scenarios {
     3. Only if _b_ is 0, then return.
     4. Repeat,
        a. Break, if _a_ is 1.
-    5. Return _x_.
+    5. Let _y_ be *true* if _x_ is 1; *false* otherwise.
+    6. Return _y_.
 
     """
   with_tool(() => {
@@ -477,5 +478,21 @@ test "a Return's other value is checked, and the step always returns" with scena
     "4: F, step 2.a: _x_ {may_be_undefined}",
     "5: F, step 3: _x_ {may_be_undefined}",
     "6: F, step 4: this step can never be reached",
+  ])
+}
+
+test "a last \"otherwise\" counts after a semicolon, and before a remark" with scenarios {
+  steps = """
+    1. If _b_ is 0, let _w_ be 1.
+    1. Log _w_.
+    1. Let _x_ be 1 if _a_ is 0; 2 otherwise.
+    1. Let _y_ be 1 if _a_ is 0, and 2 otherwise (see below).
+    1. Throw an error if _b_ is 1; do nothing otherwise.
+    1. Return _x_ if _b_ is 0; _y_ otherwise.
+    1. Log _a_.
+    """
+  expect_warnings(steps, [
+    "3: F, step 2: _w_ {may_be_undefined}",
+    "8: F, step 7: this step can never be reached",
   ])
 }
