@@ -82,9 +82,18 @@ const fixed_values: List<Text> = [
 
 const chosen_values: List<Text> = [
   "$ if $ is 0, and $ otherwise",
+  "$ if $ is 0, and $ otherwise (see $)",
   "$, or $ if $ is 0",
   "$, or $ unless $ is 0, 1, or 2",
   "$ as if by a getter, or $ if $ is 0",
+]
+
+// A Throw can't choose its value in these ways.
+const listed_values: List<Text> = [
+  "$ if $ is 0; $ otherwise",
+  "$ unless $ is 0, 1, or 2; the sum of $ and $ otherwise (see $)",
+  "$ if $ is 0; $ if $ is 1; and $ otherwise",
+  "$ if $ is 0; $ if $ is 1, and $ otherwise",
 ]
 
 // Only a Let can choose its value in these ways.
@@ -96,6 +105,7 @@ const let_values: List<Text> = [
   "$ if $ is 0; $ if $ is 1; else $",
   "$ if $ is 0; else $ if $ is 1; else $",
   "$, or $ if $ is 0; otherwise $",
+  "$ if $ is 0; else $ if $ is 1; $ otherwise",
 ]
 
 // Only a Return or a Throw that's a whole sentence chooses its value in these ways.
@@ -178,9 +188,11 @@ fn Generator.template(edit self, form: Form, defined: Int, may_choose: Bool) -> 
   match form {
     :prose => @one_of(prose)
     :define if may_choose and @rng.below(8) == 0 => "let % be a number such that $ is 0, 1, or $"
-    :define => "let _v{defined}_ be {@value(chosen_values + let_values, may_choose)}"
+    :define =>
+      "let _v{defined}_ be {@value(chosen_values + listed_values + let_values, may_choose)}"
     :leave if @rng.below(4) == 0 => "return to the caller"
-    :leave => @one_of(["return ", "throw "]) + @value(chosen_values, may_choose)
+    :leave if @rng.below(2) == 0 => "throw {@value(chosen_values, may_choose)}"
+    :leave => "return {@value(chosen_values + listed_values, may_choose)}"
     :break_loop => "break"
     :continue_loop => "continue"
     :jump => "go to step [#]"
