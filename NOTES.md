@@ -38,7 +38,8 @@ SPEC.md is a brief, so these were decided here. README.md gives the notation and
 - A condition that comes last doesn't reach past a semicolon, so "Let `_x_` be 1 if `_a_`; log `_x_`" is warned about. Prose between the condition and its own Else is still part of the branch.
 - An Otherwise inside a step belongs to the nearest If in that step. One that begins a step belongs to the step above it at the same depth, and there to the first If that has no Else and is in no other branch or loop. It's reported if there's none.
 - "Optionally" and "(Optional)" can take an Else, as an If does. So an Else step under "(Optional) If …" belongs to the "(Optional)".
-- A Let may have several other values, as in "1 if `_a_`; 2 if `_b_`; otherwise 3". Their "otherwise" doesn't belong to any If.
+- A Let may have several other values, as in "1 if `_a_`; 2 if `_b_`; otherwise 3". Their "otherwise" doesn't belong to any If. A Let or a Return may also end them with "; 3 otherwise".
+- An "otherwise" with no comma, "and" or "or" between it and a condition, as in "unless told otherwise", doesn't count as a last word if a remark follows it or a semicolon precedes it. Nor does the one in "; continue otherwise" or "; break otherwise".
 - An Otherwise after a Return or a Throw that always happens is its other value if no If is open for it. After "if any" or "when" in a sentence that begins with the Return, an If in an earlier sentence doesn't count. The step returns whatever the other value says, even if that's a jump.
 - After "if any", a remark in parentheses is passed over, and a quote or an asterisk isn't punctuation. A phrase that begins with "If any," is still a branch.
 - "NOTE:" makes the rest of its step prose. Straight after another word, it has to be in capitals.

@@ -31,16 +31,6 @@ Both paths define `_x_` (rule 1), but it "isn't defined on every path that leads
 under `If, for each _e_ of _a_, _e_ is 0, then` and `If _a_ is 0, if _b_ is 0, or if _b_ is 1, then`.
 NOTES.md lets a stock phrase count after a comma in an If, but these are still in the condition.
 
-**3. A last "otherwise" doesn't count after a semicolon.**
-
-    1. Let _x_ be 1 if _a_ is 0; 2 otherwise.
-    1. Return _x_.
-
-README.md says that wording whose last word is "otherwise" always happens, so there should be no
-warning. `_x_` "isn't defined on every path that leads here". It's the same after `Let _x_ be 1 if
-_a_ is 0, and 2 otherwise (see below).` And the step after `Return 1 if _a_ is 0; 2 otherwise.` should
-be called unreachable, and isn't.
-
 **4. An Else inside a step is missed unless punctuation stands straight before it.**
 
     1. If _a_, let _x_ be 1, and otherwise let _x_ be 2.

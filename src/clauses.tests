@@ -456,3 +456,18 @@ test "a comma before an action's condition changes nothing" {
     expect shape(step.replace("$", ", {condition}")) == shape(step.replace("$", " {condition}"))
   }
 }
+
+test "only a value can be chosen by a last \"otherwise\" after a semicolon" {
+  (first, second) = each(
+    (
+      each("Throw _b_", "Go to step [#a]", "Break", "Return", "Return,", "Return to the caller"),
+      "2",
+    ),
+    (each("Let _x_ be 1", "Return 1"), each("return 2", "let _y_ be 2", "log it unless told")),
+  )
+  expect shape("1. {first} if _a_; {second} otherwise.").starts_with("branch")
+}
+
+expect shape("1. Return 1 if _a_; continue otherwise.") == "branch_a_ >leave prose"
+expect shape("1. Return 1 if _a_. Wait otherwise.") == "branch_a_ >leave prose"
+expect shape("1. Throw _a_ unless told otherwise (see below).") == "branch_a_ >leave"

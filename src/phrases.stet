@@ -91,7 +91,7 @@ pub type Start =
 pub fn Phrase.begins_sentence(self) -> Bool { @start is :sentence | :list_item }
 
 // Splits a step's wording into phrases: between sentences, at a semicolon and before ", otherwise".
-// But a Let keeps its other values, each after a semicolon. No other phrase has one.
+// But a Let or a Return keeps its other values, each after a semicolon. No other phrase has one.
 pub fn split(wording: [Token]) -> List<Phrase> {
   claim every name: Text {
     if has_variable(wording, name) { any_holds(result, name) }
@@ -119,18 +119,21 @@ pub fn split(wording: [Token]) -> List<Phrase> {
   phrases
 }
 
-// Says for each piece whether it's another value for a Let. In "Let _x_ be 1 if _a_; 2 if _b_;
-// otherwise 3", the last two are. Without the "otherwise 3", neither would be.
+// Says for each piece whether it's another value for a Let or a Return. In "Let _x_ be 1 if _a_; 2
+// if _b_; 3 otherwise", the last two are. Without the "3 otherwise", neither would be. Only a Let
+// may have "otherwise 3" instead.
 fn find_other_values(pieces: [Phrase]) -> List<Bool> {
   var found = List.filled(pieces.size, false)
   for first in 1..pieces.size {
+    if pieces[first].begins_sentence() { continue }
+    chooser = unfinished_choice(pieces[first - 1].terms) else continue
     var unmarked = first
     for at in first..pieces.size {
       piece = pieces[at]
       value = cut_joined(after_otherwise(piece.terms) else piece.terms)
       if piece.begins_sentence() or not is_value(value.own) { break }
-      if at == first and not ends_with_unfinished_choice(pieces[first - 1].terms) { break }
-      if piece.is_alternative() {
+      if piece.is_alternative() and chooser is :leave { break }
+      if piece.is_alternative() or is_last_value(value.own) {
         for value_at in unmarked..=at { found[value_at] = true }
         unmarked = at + 1
       }
@@ -142,8 +145,8 @@ fn find_other_values(pieces: [Phrase]) -> List<Bool> {
   found
 }
 
-// Whether the last thing that a piece does is a Let with a condition.
-fn ends_with_unfinished_choice(piece: [Term]) -> Bool {
+// The last thing that a piece does, if it's a Let or a Return that has a value and a condition.
+fn unfinished_choice(piece: [Term]) -> Action? {
   var last = after_otherwise(piece) else piece
   loop {
     decreases last.size
@@ -154,7 +157,25 @@ fn ends_with_unfinished_choice(piece: [Term]) -> Bool {
     last = rest
   }
 
-  action(last) is some((:define(_), _)) and has_open_condition(last)
+  (found, _) = try action(last)
+  has_value = found is :define(_)
+    or (found is :leave
+      and last[0].key == "return"
+      and not is_complete(skipping(last[1..], ["to", "the", "caller"])))
+  if has_value and has_open_condition(last) { found } else { none }
+}
+
+// As "2 otherwise" is, and "continue otherwise" isn't.
+fn is_last_value(terms: [Term]) -> Bool {
+  find_last_otherwise(terms) is some(end) and is_all_prose(terms[..end])
+}
+
+// An "otherwise" that only remarks follow. In "unless told otherwise", it's part of a condition.
+fn find_last_otherwise(terms: [Term]) -> Size? {
+  last = try terms.find_last_where(term => term.key != "(")
+  if terms[last].key != "otherwise" { return none }
+  start = terms[..last].find_last_where(term => term.key is "," | "and" | "or") else 0
+  if any at in start..last { is_condition_at(terms, at) } { none } else { last }
 }
 
 // An "otherwise:" or an "otherwise, do" that leads to substeps or a stock phrase has no value.
@@ -426,9 +447,10 @@ pub fn is_conditional(action: Action, terms: [Term]) -> Bool {
 pub fn has_open_condition(terms: [Term]) -> Bool { open_condition(terms) is not none }
 
 // Where the first condition begins. It's none if the wording also says what happens when that's
-// false, as "0 if _x_ is empty, and 1 otherwise" does, or a Let with other values.
+// false, as "0 if _x_ is empty, and 1 otherwise" does, or if it has other values.
 fn open_condition(terms: [Term]) -> Size? {
   if terms.last()?.key == "otherwise" or terms.any(term => term.key == ";") { return none }
+  if find_last_otherwise(terms) is not none { return none }
   for at in 0..terms.size {
     if is_condition_at(terms, at) { return at }
   }
