@@ -496,3 +496,22 @@ test "a last \"otherwise\" counts after a semicolon, and before a remark" with s
     "8: F, step 7: this step can never be reached",
   ])
 }
+
+test "a Set changes which closure is called, and defines nothing" with scenarios {
+  steps = let_closure("_f_", "parameters (_v_)", "nothing", "_v_") + """
+    1. Set _f_.[[Name]] to "f".
+    1. Perform _f_(1, 2).
+    1. Set _f_ to _b_.
+    1. Perform _f_(1, 2, 3).
+    1. Set _f_ to a new Abstract Closure with parameters (_v_, _w_) that captures nothing {performs}:
+       1. Return _v_ + _w_.
+    1. Perform _f_(1, 2).
+    1. Perform _f_(1).
+    1. Set _g_ to _f_.
+    """
+  expect_warnings(steps, [
+    "5: F, step 3: _f_ takes 1 argument, but is given 2",
+    "11: F, step 8: _f_ takes 2 arguments, but is given 1",
+    "12: F, step 9: _g_ is never defined",
+  ])
+}
