@@ -5,21 +5,35 @@ import ./checks
 import ./document
 import ./links { Links }
 
-type Form = call | let_other | leave | branch | while_loop | let_closure | queue_closure
+type Form = call | let_other | set_part | leave | branch | while_loop | let_closure | queue_closure
 
 type Statement {
   line: Int,
   form: Form,
-  count: Int,      // of a call's arguments or a closure's parameters
-  captures: Bool,  // Otherwise a closure has _f_ as a parameter.
+  count: Int,        // of a call's arguments or a closure's parameters
+  captures: Bool,    // Otherwise a closure has _f_ as a parameter.
+  is_set: Bool,      // whether _f_ is given its value by a Set, and not by a Let
+  context: Context,  // of that Set or Let in its step
   body: List<Statement> = [],
   alternative: List<Statement> = [],
 }
 
+type Context { wording: Text, may_be_skipped: Bool }
+
+const contexts: List<Context> = [
+  Context { wording: "$", may_be_skipped: false },
+  Context { wording: "Wait and $", may_be_skipped: false },
+  Context { wording: "If it's wanted, wait; otherwise, wait. $", may_be_skipped: false },
+  Context { wording: "If it's wanted, $", may_be_skipped: true },
+  Context { wording: "If it's wanted, wait; otherwise, $", may_be_skipped: true },
+  Context { wording: "While it's wanted, wait, then $", may_be_skipped: true },
+  Context { wording: "$ if it's wanted", may_be_skipped: true },
+]
+
 // The value of _f_ is the number of parameters that it has, or this.
 const not_a_closure = 0
 
-const simple_forms: List<Form> = [:call, :call, :call, :call, :call, :let_other, :leave]
+const simple_forms: List<Form> = [:call, :call, :call, :call, :call, :let_other, :set_part, :leave]
 const block_forms: List<Form> = [:branch, :while_loop, :let_closure, :let_closure, :queue_closure]
 
 type Writer { rng: random.Rng, lines: List<Text> = ["# @F(_f_)"] }
@@ -38,6 +52,8 @@ fn Writer.statement(edit self, depth: Int) -> Statement {
     form: forms[@rng.below(forms.size)],
     count: 1 + @rng.below(3),
     captures: @rng.below(4) > 0,
+    is_set: @rng.below(2) == 0,
+    context: contexts[if @rng.below(2) == 0 { 0 } else { @rng.below(contexts.size) }],
   }
 
   @lines.push("{" ".repeat(depth)}1. {statement.wording()}")
@@ -53,15 +69,17 @@ fn Writer.statement(edit self, depth: Int) -> Statement {
 fn Statement.wording(self) -> Text {
   others = List.filled_by(@count - 1, at => ", _v{at}_").join("")
   opening = if @captures { "(_v_{others}) that captures _f_" } else { "(_f_{others})" }
-  closure = "a closure with parameters {opening} and performs the following steps:"
+  closure = "a closure with parameters {opening} and performs the following steps"
+  verb = if @is_set { "Set _f_ to" } else { "Let _f_ be" }
   match @form {
     :call => "Log _f_({List.filled(@count, "0").join(", ")})."
-    :let_other => "Let _f_ be a callback."
+    :let_other => @context.wording.replace("$", "{verb} a callback") + "."
+    :set_part => "Set _f_.[[Name]] to 0, and set _f_'s length to 0."
     :leave => "Return."
     :branch => "If it's wanted, then"
     :while_loop => "While it's wanted,"
-    :let_closure => "Let _f_ be {closure}"
-    :queue_closure => "Queue {closure}"
+    :let_closure => @context.wording.replace("$", "{verb} {closure}") + ":"
+    :queue_closure => "Queue {closure}:"
   }
 }
 
@@ -72,7 +90,12 @@ type Run { wrong: Map<Int, Set<Int>> = Map() }
 fn Run.block(edit self, block: [Statement], start: Int) -> Set<Int> {
   var values = Set.of([start])
   for statement in block {
-    for value in replace(edit values, Set()) { values.add_all(@statement(statement, value)) }
+    may_be_skipped =
+      statement.form is :let_other | :let_closure and statement.context.may_be_skipped
+    for value in replace(edit values, Set()) {
+      values.add_all(@statement(statement, value))
+      if may_be_skipped { _ = values.add(value) }
+    }
   }
 
   values
@@ -88,6 +111,7 @@ fn Run.statement(edit self, statement: Statement, value: Int) -> Set<Int> {
       Set.of([value])
     }
     :let_other => Set.of([not_a_closure])
+    :set_part => Set.of([value])
     :leave => Set()
     :branch => @block(statement.body, value).union(@block(statement.alternative, value))
     :while_loop => {
