@@ -1,10 +1,7 @@
 # Notes
 
 ## Open questions
-SPEC.md is a brief, so these were decided here. README.md gives the notation and the stock phrases.
-
-- **Which closure is called if a name is defined more than once,** and not always as a closure that takes the same arguments? Each one that some path brings to the call, since rule 5 forbids a warning about a correct call. A call that's wrong for any of them gets one warning. One that no closure reaches, as after "Let `_f_` be `_callback_`", isn't counted.
-- **Does "Set `_f_` to …" change which closure `_f_` calls?** No. It's prose, even if it makes a closure, so later calls are still counted against the Let's. Write a second Let.
+None. README.md gives the notation and the stock phrases.
 
 ## Rules that must always hold
 1. If some path reaches a use of a variable without defining it, I'm warned. If every path defines it, I'm not.
@@ -15,6 +12,7 @@ SPEC.md is a brief, so these were decided here. README.md gives the notation and
 6. No document crashes or hangs the command, or puts its own markup in the web page.
 7. A closure sees only what it takes, captures or defines. Nothing in its steps defines a variable for a step outside it, or changes whether that step can be reached.
 8. The same arguments give the same count, whether I pass them to a closure or to an operation.
+9. A call is never counted against a closure that its name can no longer stand for.
 
 ## Other rules
 - The readings in README.md's table of limits are rules too, and not faults to be mended.
@@ -61,6 +59,7 @@ SPEC.md is a brief, so these were decided here. README.md gives the notation and
 - If a label or an operation is declared twice, the second is reported and the first counts.
 - A name is a call only if its parenthesis touches it. Commas in brackets or quotes don't separate arguments, but the one in 1,000 does.
 - A closure's calls are counted only where its variable exists. So they aren't counted in a closure that doesn't capture the name or that has it as a parameter, or outside the closure that holds its Let. Nor is the call of a sought name.
+- When calls are counted, "Set `_f_` and `_g_` to" acts as that Let would, so neither name's are counted afterward. A Set in a closure changes no count outside it.
 - If a variable only ever stands for one closure, its calls are counted even before its Let, and in steps that can't be reached.
 - A variable's call that isn't counted is never warned about for having no closing parenthesis.
 - 'Single' and ‘curly single’ quotes count as "straight" ones do. But a `'` opens a quote only after a space, a comma or an opening bracket, and neither kind closes one if a word touches it on the right. A `"` after a number is an inch mark, unless it closes a quote.

@@ -65,8 +65,6 @@ A mistake passes with exit code 0:
   it may use what only that branch defines.
 
 A correct proposal is warned about, or refused:
-- After `Set _f_ to a closure …` with other parameters, the right call is reported and the wrong one
-  passes.
 - `Let _g_ be _a_, and register a closure with …` has `_g_`'s calls counted against that closure.
 - `_f_(..._a_)` is given 1 argument and `_f_(⟨1, 2⟩, 3)` is given 3, as an operation would be.
 - `Throw an error when _a_ is 0` and `Throw a TypeError, RangeError, or SyntaxError if _a_ is bad`

@@ -1,6 +1,8 @@
 // Works out which closure a variable stands for, at each of its uses in an algorithm's steps.
+import ./assignments
 import ./clauses { Clause }
 import ./flow { Flow }
+import ./links { Links }
 import ./paths { Variable }
 import ./signature { Arity }
 
@@ -13,8 +15,17 @@ pub type Callees = Map<Site, List<Arity>>
 // What a definition gives a variable. A closure whose parameters can't be read is `uncounted` too.
 type Value = closure(Arity) | uncounted
 
+// A Set counts as a Let would in its place, so an algorithm that has one gets a second graph here.
+pub fn find(links: Links, graph: Flow) -> Callees {
+  if not graph.clauses.any(clause => clause.makes_closure) { return Map() }
+  parameters = links.signature(graph.section).parameters
+  reworded = assignments.as_lets(links.sections[graph.section].steps)
+    else return find_by_lets(graph, parameters)
+  find_by_lets(flow.build_from(links, graph.section, reworded), parameters)
+}
+
 // `parameters` are the algorithm's.
-pub fn find(graph: Flow, parameters: Set<Text>) -> Callees {
+fn find_by_lets(graph: Flow, parameters: Set<Text>) -> Callees {
   var callees: Callees = Map()
   if not graph.clauses.any(clause => clause.names_closure) { return callees }
 

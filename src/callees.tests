@@ -73,7 +73,7 @@ test "no other definition names a closure" {
     "Let _f_ and _g_ be $",
     "Let _f_ be 1 and let _g_ be $",
     "Let _g_ be $, and let _f_ be _g_",
-    "Let _f_ be 1. Set _f_ to $",
+    "Let _f_ be 1. Set _f_.[[Call]] to $",
     "Let _f_ be 1; queue $",
     "Let _f_ be 1. For each _f_ of $, wait",
     "Let _f_ be 1. If _p_ is $, let _f_ be 2",
@@ -160,7 +160,34 @@ test "a Let that can't be reached changes no call" {
     == ["2.b: this step can never be reached", "3: {too_many}"]
 }
 
-test "a Set changes nothing, and a Let names any closure in its value" {
-  expect about("1. {takes_one}\n1. Set _f_ to <_v_, _w_|>.\n1. {both_calls}") == ["3: {too_many}"]
+test "a Let or a Set names any closure in its value" {
+  expect about("1. {takes_one}\n1. Set _f_ to <_v_, _w_|>.\n1. {both_calls}") == ["3: {too_few}"]
   expect about("1. Let _f_ be a wrapper around <_v_|>.\n1. {both_calls}") == ["2: {too_many}"]
 }
+
+test "a Set changes the counts as a Let would, and is prose for every other check" {
+  step = each(
+    "$ _p_.",
+    "$ _f_(1, 2).",
+    "$ _p_ and return _f_().",
+    "$ _p_ if _p_; otherwise <_v_, _w_|>.",
+    "$ _p_ if _p_; 0 otherwise.",
+    "$ _p_ if _p_.\n1. Otherwise, log _f_().",
+    "$ the result of these steps:\n  1. Log _f_().",
+    "But if _p_, $ _p_.\n1. Else, $ 0.",
+    "If _p_, return; $ _p_.",
+    "Let _x_ be 1 if _p_; otherwise, $ _p_.\n1. Log _x_.",
+    "Queue <|{each("_f_", "")}>:\n  1. $ 0.\n  1. Log _f_().",
+    "Log \"$ _p_\" ($ _p_). NOTE: $ _p_.",
+  )
+  steps = "1. {takes_one}\n1. {step}\n1. {both_calls}"
+  found = about(steps.replace("$", each("Set _f_ to", "SET\n  _f_ TO")))
+  expect found.filter(is_count) == about(steps.replace("$", "Let _f_ be")).filter(is_count)
+  expect found.filter(text => not is_count(text))
+    == about(steps.replace("$", "Tie _f_ to")).filter(text => not is_count(text))
+}
+
+fn is_count(warning: Text) -> Bool { warning.contains(" takes ") }
+
+expect about("1. {takes_one}\n1. Set _p_ and _f_ to 0.\n1. {both_calls}") == []
+expect about("1. {takes_one}\n1. Set _f_(_p_) to 0.\n1. {both_calls}") == ["3: {too_many}"]

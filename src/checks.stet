@@ -94,9 +94,9 @@ pub fn run(links: Links) -> List<Warning> {
 
   // So is a call of a closure, whose arguments are counted in the same way.
   claim every at, section in links.sections {
-    if section.signature is some(signature) {
+    if section.signature is not none {
       if flow.build(links, at) returns graph {
-        if callees.find(graph, signature.parameters) returns known {
+        if callees.find(links, graph) returns known {
           closure_calls.are_reported(result, at, section.steps, known)
         }
       }
@@ -120,9 +120,9 @@ pub fn run(links: Links) -> List<Warning> {
     }
 
     invariant every done in 0..at {
-      if links.sections[done].signature is some(signature) {
+      if links.sections[done].signature is not none {
         if flow.build(links, done) returns graph {
-          if callees.find(graph, signature.parameters) returns known {
+          if callees.find(links, graph) returns known {
             closure_calls.are_reported(found, done, links.sections[done].steps, known)
           }
         }
@@ -222,16 +222,16 @@ fn check_algorithm(links: Links, at: Size) -> List<Warning> {
     if flow.build(links, at) returns built { fit_graph(result, built, signature) }
   }
 
-  claim if links.sections[at].signature is some(signature) {
+  claim if links.sections[at].signature is not none {
     if flow.build(links, at) returns built {
-      if callees.find(built, signature.parameters) returns found {
+      if callees.find(links, built) returns found {
         closure_calls.are_reported(result, at, links.sections[at].steps, found)
       }
     }
   }
 
   graph = flow.build(links, at)
-  known = callees.find(graph, links.signature(at).parameters)
+  known = callees.find(links, graph)
   check_lookalikes(links, at)
     + check_declarations(links, at)
     + graph.warnings

@@ -18,7 +18,7 @@ type Statement {
   alternative: List<Statement> = [],
 }
 
-type Context { wording: Text, may_be_skipped: Bool }
+type Context { wording: Text, may_be_skipped: Bool, may_repeat: Bool = false }
 
 const contexts: List<Context> = [
   Context { wording: "$", may_be_skipped: false },
@@ -26,7 +26,7 @@ const contexts: List<Context> = [
   Context { wording: "If it's wanted, wait; otherwise, wait. $", may_be_skipped: false },
   Context { wording: "If it's wanted, $", may_be_skipped: true },
   Context { wording: "If it's wanted, wait; otherwise, $", may_be_skipped: true },
-  Context { wording: "While it's wanted, wait, then $", may_be_skipped: true },
+  Context { wording: "While it's wanted, wait, then $", may_be_skipped: true, may_repeat: true },
   Context { wording: "$ if it's wanted", may_be_skipped: true },
 ]
 
@@ -124,6 +124,12 @@ fn Run.statement(edit self, statement: Statement, value: Int) -> Set<Int> {
     }
     :let_closure | :queue_closure => {
       _ = @block(statement.body, if statement.captures { value } else { not_a_closure })
+
+      // The second time around a one-line loop, a closure captures the one from the first.
+      if statement.form == :let_closure and statement.context.may_repeat and statement.captures {
+        _ = @block(statement.body, statement.count)
+      }
+
       Set.of([if statement.form == :let_closure { statement.count } else { value }])
     }
   }

@@ -62,7 +62,17 @@ pub fn build(links: Links, section: Size) -> Flow {
     warning.place.section == section and is_about_structure(warning.finding)
   }
 
-  outline = clauses.outline(links.sections[section].steps)
+  build_from(links, section, links.sections[section].steps)
+}
+
+// `steps` are the section's, though they may have been reworded.
+pub fn build_from(links: Links, section: Size, steps: [Step]) -> Flow {
+  claim result.section == section and result.is_graph_of(steps)
+  claim every warning in result.warnings {
+    warning.place.section == section and is_about_structure(warning.finding)
+  }
+
+  outline = clauses.outline(steps)
   var flow = Flow { section, clauses: outline, step_starts: first_clauses(outline) }
   for at, around in surroundings(outline) {
     invariant flow.nodes.size == at

@@ -5,7 +5,7 @@ import ./phrases { Term }
 // Whether the token at `at` is an If that only "But", "Only", bold marks or remarks in parentheses
 // keep from being first. `before` is its sentence so far.
 pub fn follows_lead_in(wording: [Token], at: Size, before: [Term]) -> Bool {
-  if before.is_empty() or not is_word(wording[at], "if") { return false }
+  if before.is_empty() or not wording[at].is_word("if") { return false }
   size = if at >= 2 and begins_bold_if(wording[at - 2..]) {
     2
   } else {
@@ -18,7 +18,7 @@ pub fn follows_lead_in(wording: [Token], at: Size, before: [Term]) -> Bool {
 // "But if" or "Only if".
 pub fn begins_with_word_and_if(wording: [Token]) -> Bool {
   [first, gap, second, ..] = wording else return false
-  (is_word(first, "but") or is_word(first, "only")) and gap.kind == :space and is_word(second, "if")
+  (first.is_word("but") or first.is_word("only")) and gap.kind == :space and second.is_word("if")
 }
 
 fn begins_bold_if(wording: [Token]) -> Bool {
@@ -54,8 +54,4 @@ fn begins_capital_if(wording: [Token]) -> Bool {
     and first.kind == :word
     and first.text is "If" | "IF"
     and wording.get(1)?.text != "-"
-}
-
-fn is_word(token: Token, word: Str) -> Bool {
-  token.kind == :word and token.text.equals_no_case_ascii(word)
 }

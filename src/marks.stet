@@ -19,6 +19,11 @@ pub data Token { kind: Kind, position: u32 = 0, text: Text, line: Int }
 
 pub fn Token.is_symbol(self, symbol: Str) -> Bool { @kind == :symbol and @text == symbol }
 
+// In upper or lower case.
+pub fn Token.is_word(self, word: Str) -> Bool {
+  @kind == :word and @text.equals_no_case_ascii(word)
+}
+
 pub fn Token.opens_group(self) -> Bool {
   @kind == :symbol and @text is "(" | "[" | "\{" | "«" | "“"
 }
