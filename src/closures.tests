@@ -219,3 +219,12 @@ test "a list that no heading could have still makes a closure" {
     each("(_v_ and _w_)", "(v)", "(_v_, _v_)", "(_v_,)", "((_v_))", "(_v_ [, _w_)", "(_v_]", "(")
   expect arity_with("parameters {list}") is none
 }
+
+test "a MatcherContinuation that captures is a closure" {
+  steps = """
+    1. Let _d_ be a new MatcherContinuation with parameters (_y_) that captures _p_ and performs the
+       following steps when called:
+       1. Return _y_ + _p_.
+    """
+  expect about(steps) == []
+}
