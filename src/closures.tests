@@ -228,3 +228,14 @@ test "a MatcherContinuation that captures is a closure" {
     """
   expect about(steps) == []
 }
+
+test "any word stands for \"closure\", but only if \"captures\" follows" {
+  word = each("Matcher", "job", "read-modify-write function", "procédure")
+  list = each("parameters (_v_)", "no parameters")
+  captures =
+    each("that captures _p_", "that CAPTURES nothing", "; it captures _x_", "(captures)", "")
+  made = "a % with {list} {captures} for a method with no parameters, with the following steps"
+  steps = "1. {each(makers).replace("$", made)}:\n  1. Return _v_ + _p_.\n1. Log _f_(1, 2)."
+  alike = if captures is "" | "(captures)" { "closure made" } else { "closure" }
+  expect about(steps.replace("%", word)) == about(steps.replace("%", alike))
+}
