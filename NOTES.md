@@ -43,7 +43,7 @@ None. README.md gives the notation and the stock phrases.
 - "NOTE:" makes the rest of its step prose. Straight after another word, it has to be in capitals.
 - "Assert:" counts anywhere outside quotes and brackets, in upper or lower case, and runs past ", otherwise". An "; otherwise" after it does count, and answers the assertion's own "if" before that of an earlier sentence.
 - The substeps of a Let or a Return that makes no closure are checked before it takes effect.
-- A step makes one closure at most. If its last sentence has "closure with …" more than once before "following steps", the last counts, and "captures" counts only after it. A closure with no substeps is empty, and none is made in an Assert.
+- A step makes one closure at most. If its last sentence has "closure with …" more than once before "following steps", the last counts, and "captures" counts only after it. Another word stands for "closure" only if "captures" comes after its parameters and before "following steps". A closure with no substeps is empty, and none is made in an Assert.
 - A step whose last sentence is a NOTE makes no closure.
 - A closure is made by the phrase that has "closure with …", even if other phrases follow. Its captures are checked there, even if a semicolon stands before them.
 - An If or a While is "leading", and so defines a sought name, if it begins a branch or a loop. That includes "Whenever", "Repeat, while" and an If in another's body, but not the If in "Finally, if …".

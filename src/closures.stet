@@ -10,10 +10,10 @@ pub data Closure { parameters: List<Text>, captures: List<Text>, arity: Arity? }
 // The names that begin with the values that they have outside. A parameter hides a capture.
 pub fn Closure.inherited(self) -> Set<Text> { Set.of(@captures).difference(Set.of(@parameters)) }
 
-// Where "closure with parameters (…)" or "closure with no parameters" stands. Each is four terms.
+// Where a closure's "with parameters (…)" or "with no parameters" stands. Each is three terms.
 type Opening { phrase: Size, start: Size }
 
-const opening_size = 4
+const opening_size = 3
 
 // If a step makes a closure, puts one term in place of its opening words and its parameters. That
 // term uses the captures, so they're checked in whichever clause makes the closure. `wording` was
@@ -48,11 +48,15 @@ fn arity_of(last: Term, tokens: [Token]) -> Arity? {
 fn find(wording: [Phrase]) -> (Opening, List<Term>)? {
   last_sentence = wording.find_last_where(phrase => phrase.begins_sentence()) else 0
   var opening: Opening? = none, captured = List<Term>()
+  var pending: Opening? = none  // After any word but "closure", an opening waits for "captures".
   for phrase in last_sentence..wording.size {
     terms = wording[phrase].terms
     for start, term in terms {
-      if term.key == "closure" and is_opening(terms[start..]) {
-        opening = Opening { phrase, start }
+      has_opening = term.is_word() and is_opening(terms[start + 1..])
+      if has_opening { pending = Opening { phrase, start: start + 1 } }
+      if (term.key == "captures" or (has_opening and term.key == "closure"))
+          and pending.take() is some(latest) {
+        opening = latest
         captured.clear()
       }
 
@@ -66,6 +70,5 @@ fn find(wording: [Phrase]) -> (Opening, List<Term>)? {
 }
 
 fn is_opening(terms: [Term]) -> Bool {
-  begins(terms, ["closure", "with", "parameters", "("])
-    or begins(terms, ["closure", "with", "no", "parameters"])
+  begins(terms, ["with", "parameters", "("]) or begins(terms, ["with", "no", "parameters"])
 }
