@@ -406,3 +406,8 @@ test "a Return's other value may have stock phrases, and the step still returns"
 test "an If in the Return's own sentence keeps its Otherwise" {
   expect about("1. If _p_, return the first, if any; otherwise, log _p_.\n1. Wait.") == []
 }
+
+test "a NOTE step doesn't part an If from its Else" {
+  expect about("1. If _p_, let _x_ be 1.\n1. NOTE: It's rare.\n1. Else, let _x_ be 2.\n1. Log _x_.")
+    == []
+}
