@@ -7,6 +7,7 @@ import ./links { Links }
 
 type Form =
   | prose
+  | note  // This only stands before an Else, and begins its path.
   | define
   | leave
   | break_loop
@@ -36,7 +37,7 @@ type Statement {
   is_found: Bool = false,  // whether `defined` is a sought name that its body begins with
   target: Int,             // The step to jump to, modulo the number of steps.
   body: List<Statement> = [],
-  alternative: List<Statement> = [],  // The Else that follows, if any.
+  alternative: List<Statement> = [],  // The Else that follows, if any, after its NOTEs.
   closures: List<Routine> = [],       // The one that it makes, if any.
 }
 
@@ -187,6 +188,7 @@ fn Generator.value(edit self, choices: [Text], may_choose: Bool) -> Text {
 fn Generator.template(edit self, form: Form, defined: Int, may_choose: Bool) -> Text {
   match form {
     :prose => @one_of(prose)
+    :note => @one_of(["NOTE: $ is rare", "Note: If $ is 0, return. Let $ be 1"])
     :define if may_choose and @rng.below(8) == 0 => "let % be a number such that $ is 0, 1, or $"
     :define =>
       "let _v{defined}_ be {@value(chosen_values + listed_values + let_values, may_choose)}"
@@ -334,6 +336,7 @@ fn Generator.step(
   number.push(position)
   @numbers.push(number)
   @routines.push(@routine)
+  if form == :note { return [@bare(form)] }
   if form == :closure { return [@maker(number)] }
   if form == :leave and @rng.below(3) == 0 {
     return [@fill(form, @one_of(["return ", "throw "]) + @one_of(returned_values), 0)]
@@ -356,7 +359,11 @@ fn Generator.step(
 
   if form is :branch | :other_branch and @rng.below(3) > 0 {
     next = @pick([:other_branch, :otherwise, :otherwise])
-    statement.alternative = @step(next, parent, edit position, is_in_loop)
+    while @rng.below(4) == 0 {
+      statement.alternative += @step(:note, parent, edit position, is_in_loop)
+    }
+
+    statement.alternative += @step(next, parent, edit position, is_in_loop)
   }
 
   [statement]
@@ -472,7 +479,7 @@ fn Run.statement(edit self, statement: Statement, defined: Int, sought: Int?) ->
 
   @visit(statement, defined)
   match statement.form {
-    :prose => Set.of([Outcome { ending: :finished, defined }])
+    :prose | :note => Set.of([Outcome { ending: :finished, defined }])
     :define => Set.of([Outcome { ending: :finished, defined: defined | (1 << statement.defined) }])
     :leave => Set()
     :break_loop => Set.of([Outcome { ending: :broke, defined }])
