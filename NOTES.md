@@ -35,6 +35,7 @@ None. README.md gives the notation and the stock phrases.
 - An If or a loop governs what's joined to its body when it follows "and" or "then", or a comma or a colon in prose. But an If that's followed at once by ", and" doesn't, as in "Close `_a_`, if it's open, and return".
 - A condition that comes last doesn't reach past a semicolon, so "Let `_x_` be 1 if `_a_`; log `_x_`" is warned about. Prose between the condition and its own Else is still part of the branch.
 - An Otherwise inside a step belongs to the nearest If in that step. One that begins a step belongs to the step above it at the same depth, and there to the first If that has no Else and is in no other branch or loop. It's reported if there's none.
+- Steps that are only a NOTE, with no substeps, are passed over between an If and its Else. They come before an Else if's condition, and a jump to one carries on to the Else.
 - "Optionally" and "(Optional)" can take an Else, as an If does. So an Else step under "(Optional) If …" belongs to the "(Optional)".
 - A Let may have several other values, as in "1 if `_a_`; 2 if `_b_`; otherwise 3". Their "otherwise" doesn't belong to any If. A Let or a Return may also end them with "; 3 otherwise".
 - An "otherwise" with no comma, "and" or "or" between it and a condition, as in "unless told otherwise", doesn't count as a last word if a remark follows it or a semicolon precedes it. Nor does the one in "; continue otherwise" or "; break otherwise".

@@ -157,6 +157,5 @@ A correct proposal is warned about, or refused:
   undefined, though with three Returns it always returns.
 - `Throw away _a_.` throws, and `Note that we may close _a_ and return early` returns, as it does
   after `**NOTE**:` or `NOTE 1:`.
-- An Else "doesn't follow an If" when a NOTE step stands between them.
 - `_x₁_` and `_x′_` are marks that aren't "closed properly".
 - Steps whose numbers are lined up on the right, as ` 9.` above `10.`, get the document refused.

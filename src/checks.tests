@@ -411,3 +411,20 @@ test "a NOTE step doesn't part an If from its Else" {
   expect about("1. If _p_, let _x_ be 1.\n1. NOTE: It's rare.\n1. Else, let _x_ be 2.\n1. Log _x_.")
     == []
 }
+
+test "an If runs on to an Else that's past a NOTE" {
+  expect about("1. If _p_, let _x_ be 1. Log _x_.\n1. NOTE: Not _x_.\n1. Else, wait.")
+    == [x_in_step_2]
+}
+
+test "only steps that are all NOTE are passed over, and the Else still needs an If" {
+  steps = each(
+    "1. Wait.\n1. NOTE: It's rare.",
+    "1. NOTE: Wait.\n1. NOTE: It's rare.",
+    "1. If _p_, wait; else, wait.\n1. NOTE: It's rare.",
+    "1. If _p_, wait.\n1. Wait. NOTE: It's rare.",
+    "1. If _p_, wait.\n1. Note.",
+    "1. If _p_, wait.\n1. NOTE: Do this:\n  1. Wait.",
+  )
+  expect about("{steps}\n1. Else, wait.") == ["3: this Else or Otherwise doesn't follow an If"]
+}

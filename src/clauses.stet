@@ -11,6 +11,7 @@ pub type Kind =
   | prose
   | action(Action)            // A Return's other values are deeper clauses that follow it.
   | found(names: List<Text>)  // begins a body, and defines the names that its condition sought
+  | note                      // a step that's only a NOTE, and begins the path of an Else after it
   // The other kinds have a body, which is the deeper clauses that follow.
   | branch                    // If
   | other_branch              // Else if
@@ -84,6 +85,7 @@ pub fn outline(steps: [Step]) -> List<Clause> {
   }
 
   var clauses = List<Clause>(), parents = List<Parent>()
+  begins_else = find_else_paths(steps)
   for index, step in steps {
     invariant begin_in_order(clauses, index) and have_begun(parents, index)
     invariant every done in 0..index {
@@ -107,7 +109,9 @@ pub fn outline(steps: [Step]) -> List<Clause> {
     var wording = searches.split(step.wording)
     closure = closures.extract(edit wording, step.wording)
 
-    reader.read_step(wording, has_substeps and closure is none, is_followed_by_else(steps, index))
+    is_followed_by_else = next_sibling(steps, index) is some(next) and begins_else[next]
+    reader.read_step(wording, has_substeps and closure is none, is_followed_by_else)
+    if begins_else[index] and phrases.is_note(step.wording) { reader.clauses[0].kind = :note }
     if closure is some(made) { reader.begin_closure(made) }
     if has_substeps { parents.push(reader.open_for_substeps()) }
     clauses += reader.clauses
@@ -117,12 +121,24 @@ pub fn outline(steps: [Step]) -> List<Clause> {
   clauses
 }
 
-fn is_followed_by_else(steps: [Step], index: Size) -> Bool {
+// Says for each step whether it's an Else, or one of the NOTEs straight before an Else.
+fn find_else_paths(steps: [Step]) -> List<Bool> {
+  var found = List.filled(steps.size, false)
+  for index, step in reverse steps {
+    found[index] = if phrases.is_note(step.wording) {
+      next_sibling(steps, index) == index + 1 and found[index + 1]
+    } else {
+      phrases.split(step.wording).first() is some(first) and first.is_alternative()
+    }
+  }
+
+  found
+}
+
+fn next_sibling(steps: [Step], index: Size) -> Size? {
   depth = steps[index].depth()
-  next = steps[index + 1..].first_where(step => step.depth() <= depth) else return false
-  next.depth() == depth
-    and phrases.split(next.wording).first() is some(first)
-    and first.is_alternative()
+  offset = try steps[index + 1..].find_where(step => step.depth() <= depth)
+  if steps[index + 1 + offset].depth() == depth { index + 1 + offset } else { none }
 }
 
 // A step whose substeps are being read. In "Let _x_ be the result of these steps:", the definition

@@ -126,7 +126,7 @@ pub fn start_of_closure(outline: [Clause], maker: Size) -> Size {
 
 fn Flow.successors(edit self, links: Links, at: Size, around: Surroundings) -> List<Size> {
   clause = @clauses[at]
-  if is_alternative(clause.kind) and not around.follows_branch {
+  if clause.kind is :other_branch | :otherwise and not around.follows_branch {
     // It's checked as an If of its own.
     @warn(links, at, :else_without_if)
     return [around.body, around.skipped]
@@ -134,6 +134,7 @@ fn Flow.successors(edit self, links: Links, at: Size, around: Surroundings) -> L
 
   match clause.kind {
     :prose | :found(_) => [around.done]
+    :note => [around.skipped]
     :action(action) => @action_successors(links, at, action, around)
     :branch | :other_branch | :maybe | :counted_loop => [around.body, around.skipped]
     :otherwise | :endless_loop | :closure(_) => [around.body]
@@ -200,17 +201,19 @@ type Surroundings {
   is_returning: Bool,  // whether it's a Return or in one's other value, which no path leads out of
 }
 
-fn is_alternative(kind: Kind) -> Bool { kind is :other_branch | :otherwise }
+// A NOTE is linked between an If and its Else, like an Else if whose condition never holds.
+fn is_alternative(kind: Kind) -> Bool { kind is :other_branch | :otherwise | :note }
 
-fn takes_alternative(kind: Kind) -> Bool { kind is :branch | :other_branch }
+fn takes_alternative(kind: Kind) -> Bool { kind is :branch | :other_branch | :note }
 
 fn surroundings(outline: [Clause]) -> List<Surroundings> {
   siblings = later_siblings(outline)
   var found = List<Surroundings>()
   var latest = List<Size>()  // The last clause so far at each depth.
   for at, clause in outline {
-    follows_branch =
-      latest.get(clause.depth) is some(before) and takes_alternative(outline[before].kind)
+    follows_branch = latest.get(clause.depth) is some(before)
+      and takes_alternative(outline[before].kind)
+      and (outline[before].kind is not :note or found[before].follows_branch)
     latest.truncate(clause.depth)
 
     // A closure's steps end as an algorithm's do, and can't see a loop around them.

@@ -296,6 +296,12 @@ fn key_of(token: Token) -> Text {
   if token.kind == :literal { "\"" } else { token.text.lower_ascii() }
 }
 
+// Whether a step is all one NOTE.
+pub fn is_note(wording: [Token]) -> Bool {
+  first = wording.find_where(token => token.kind != :space) else return false
+  begins_note(wording[first], wording[first + 1..].first_where(token => token.kind != :space), [])
+}
+
 // After other words it takes capitals, since "If _a_ has a note: return" isn't commentary.
 fn begins_note(word: Token, following: read Token?, before: [Term]) -> Bool {
   following is some(mark)
