@@ -428,3 +428,8 @@ test "only steps that are all NOTE are passed over, and the Else still needs an 
   )
   expect about("{steps}\n1. Else, wait.") == ["3: this Else or Otherwise doesn't follow an If"]
 }
+
+test "\"Repeat the following steps:\" runs at least once" {
+  steps = "1. Repeat the following steps:\n  1. Let _n_ be 1.\n  1. If _p_, break.\n1. Return _n_."
+  expect about(steps) == []
+}
