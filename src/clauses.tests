@@ -471,3 +471,11 @@ test "only a value can be chosen by a last \"otherwise\" after a semicolon" {
 expect shape("1. Return 1 if _a_; continue otherwise.") == "branch_a_ >leave prose"
 expect shape("1. Return 1 if _a_. Wait otherwise.") == "branch_a_ >leave prose"
 expect shape("1. Throw _a_ unless told otherwise (see below).") == "branch_a_ >leave"
+
+test "\"Repeat the following steps\" means what Repeat does, whatever is around it" {
+  before = each("", "Wait. ", "If _a_, ", "Otherwise, ", "Optionally ", "Assert: We ")
+  after = each(":", ",", " until _a_:", " 3 times:", ", while _a_:", ": let _x_ be 1.")
+  step = "1. {before}${after}{each("", "\n  1. Break.")}"
+  expect shape(step.replace("$", in_any_case("Repeat the following steps")))
+    == shape(step.replace("$", "Repeat"))
+}
