@@ -16,7 +16,7 @@ None. README.md gives the notation and the stock phrases.
 
 ## Other rules
 - The readings in README.md's table of limits are rules too, and not faults to be mended.
-- Conditions are never evaluated. Any branch may go either way, and any loop but a bare `Repeat,` may run no times.
+- Conditions are never evaluated. Any branch may go either way, and any loop but a bare `Repeat,` or `Repeat the following steps:` may run no times.
 - "Repeat," isn't endless when its body is on the same line, so what that body defines doesn't count afterward.
 - The substeps of an unfamiliar step may or may not run. So what they define doesn't count afterward, and a Return among them doesn't make later steps unreachable.
 - Variables have no block scope. One that every path defines stays defined after its branch or loop, and a second Let is allowed.

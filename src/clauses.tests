@@ -474,8 +474,11 @@ expect shape("1. Throw _a_ unless told otherwise (see below).") == "branch_a_ >l
 
 test "\"Repeat the following steps\" means what Repeat does, whatever is around it" {
   before = each("", "Wait. ", "If _a_, ", "Otherwise, ", "Optionally ", "Assert: We ")
-  after = each(":", ",", " until _a_:", " 3 times:", ", while _a_:", ": let _x_ be 1.")
+  after = each(":", ",", " until _a_:", " 3 times:", " while _a_:", ": let _x_ be 1.")
   step = "1. {before}${after}{each("", "\n  1. Break.")}"
   expect shape(step.replace("$", in_any_case("Repeat the following steps")))
     == shape(step.replace("$", "Repeat"))
 }
+
+expect shape("1. Repeat the following steps, while _a_:\n  1. Wait.")
+  == "counted_loop >counted_loop_a_ >>prose"

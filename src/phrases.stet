@@ -498,7 +498,13 @@ pub fn is_all_prose(terms: [Term]) -> Bool {
 
 // Whether a loop has no condition at all.
 pub fn is_endless(terms: [Term]) -> Bool {
-  rest = skipping(skipping(terms, ["repeat"]), ["forever"])
+  words = skipping(terms, ["repeat"])
+  rest = if begins(words, ["forever"]) {
+    words[1..]
+  } else {
+    skipping(words, ["the", "following", "steps"])
+  }
+
   key_at(terms, 0) == "repeat" and rest.all(term => term.key is "," | ":")
 }
 
