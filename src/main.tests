@@ -515,3 +515,19 @@ test "a Set changes which closure is called, and defines nothing" with scenarios
     "12: F, step 9: _g_ is never defined",
   ])
 }
+
+test "rarer wordings get no false warnings" with scenarios {
+  steps = """
+    1. Let _d_ be a new MatcherContinuation with parameters (_y_) that captures _a_ {performs}:
+       1. Return _y_ + _a_.
+    1. If _a_ is 0, let _x_ be 1.
+    1. NOTE: That is rare.
+    1. Else, let _x_ be 2.
+    1. Repeat the following steps:
+       1. Let _n_ be _d_(_x_).
+       1. If _n_ > 0, break.
+    1. Throw away _b_.
+    1. Return _n_.
+    """
+  expect_warnings(steps, [])
+}
