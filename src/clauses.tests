@@ -482,3 +482,12 @@ test "\"Repeat the following steps\" means what Repeat does, whatever is around 
 
 expect shape("1. Repeat the following steps, while _a_:\n  1. Wait.")
   == "counted_loop >counted_loop_a_ >>prose"
+
+test "\"Throw away\" is prose, wherever it stands" {
+  before = each("", "Log _b_ and ", "If _b_, ", "If _b_, return; ", "Let _x_ be 1 if _b_; else ")
+  after = each("", " _a_", " _a_ if _b_", " _a_ and return", " _a_, if any; otherwise _b_")
+  step = each(contexts).replace("$", "{before}${after}")
+  expect shape(step.replace("$", in_any_case("Throw away"))) == shape(step.replace("$", "Discard"))
+}
+
+expect shape("1. Throw \"away\".") == "leave"
