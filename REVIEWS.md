@@ -155,7 +155,6 @@ A correct proposal is warned about, or refused:
 - `Let _x_ be 1 and _y_ be 2` doesn't define `_y_`, and `Let _x_ (a Number) be 1` doesn't define `_x_`.
 - `If _a_ is 0, let _x_ be 1; if _a_ is 1, let _x_ be 2; otherwise let _x_ be 3` may leave `_x_`
   undefined, though with three Returns it always returns.
-- `Throw away _a_.` throws, and `Note that we may close _a_ and return early` returns, as it does
-  after `**NOTE**:` or `NOTE 1:`.
+- `Note that we may close _a_ and return early` returns, as it does after `**NOTE**:` or `NOTE 1:`.
 - `_x₁_` and `_x′_` are marks that aren't "closed properly".
 - Steps whose numbers are lined up on the right, as ` 9.` above `10.`, get the document refused.

@@ -394,6 +394,7 @@ pub fn action(terms: [Term]) -> (Action, [Term])? {
     "return" if is_to_the_caller(rest) => (:leave, rest)
     "return" if key_at(skipping(rest, ["back"]), 0) == "to" => jump(rest)
     "return" if is_complete(rest) => (:leave, rest)
+    "throw" if key_at(rest, 0) == "away" => none
     // In "If _c_ is break, return, or throw, …" these words are values.
     "return" | "throw" if key_at(rest, 0) is not "," | "or" => (:leave, rest)
     "break" if is_complete(skipping(rest, ["out", "of", "the", "loop"])) => (:break_loop, rest)
