@@ -77,6 +77,17 @@ const fragments: List<Text> = [
   "let _x_ be a closure with no parameters that captures _x_ for the following steps",
   "_x_(",
   "_x_(1)",
+  "But if",
+  "only",
+  "**If**",
+  "\"done.\" If",
+  "(see _typo_.) If",
+  "2 otherwise",
+  "return 1 when",
+  "set _x_ to",
+  "with parameters (_x_) that captures _p_ for the following steps",
+  "Repeat the following steps:",
+  "throw away",
 ]
 
 fn check_jumble(seed: u64) {

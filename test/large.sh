@@ -154,3 +154,18 @@ expect_warnings '
     indent = indent " "
     print indent "1. Log _f_(1)."
   }' 2000
+
+# 50,000 each of remarks before an If, reworded Ifs, bullets, NOTE steps, Sets and other values.
+expect_last_line '
+  print "# @F(_p_)"
+  printf "1. "; for (n = 0; n < 50000; n++) printf "(_p_) "
+  for (n = 0; n < 50000; n++) printf "but if **if** "
+  printf "\n1. "; for (n = 0; n < 50000; n++) printf "Only if _p_, log (\"it.\") If _p_, wait. "
+  print "\n1. While _p_:"; for (n = 0; n < 50000; n++) print "   - If _p_, break, if _p_"
+  print "1. If _p_, wait."; for (n = 0; n < 50000; n++) print "1. NOTE: See _p_."
+  print "1. Else, let _p_ be a job with no parameters that captures _p_ for the following steps."
+  printf "1. Wait"; for (n = 0; n < 50000; n++) printf " and set _p_ to _p_()"
+  printf "\n1. If _p_, return 1 if _p_"; for (n = 0; n < 50000; n++) printf "; 2 if _p_"
+  printf "; 3 otherwise"; for (n = 0; n < 50000; n++) printf " (_p_)"
+  printf "\n1. Return 1"; for (n = 0; n < 50000; n++) printf " when _p_; otherwise, return _p_"
+  print "\n# End"' '# End'
