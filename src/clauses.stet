@@ -109,9 +109,13 @@ pub fn outline(steps: [Step]) -> List<Clause> {
     var wording = searches.split(step.wording)
     closure = closures.extract(edit wording, step.wording)
 
-    is_followed_by_else = next_sibling(steps, index) is some(next) and begins_else[next]
-    reader.read_step(wording, has_substeps and closure is none, is_followed_by_else)
-    if begins_else[index] and phrases.is_note(step.wording) { reader.clauses[0].kind = :note }
+    if begins_else[index] and phrases.is_note(step.wording) {
+      reader.add(:note, step.wording.filter(token => token.kind == :variable))
+    } else {
+      is_followed_by_else = next_sibling(steps, index) is some(next) and begins_else[next]
+      reader.read_step(wording, has_substeps and closure is none, is_followed_by_else)
+    }
+
     if closure is some(made) { reader.begin_closure(made) }
     if has_substeps { parents.push(reader.open_for_substeps()) }
     clauses += reader.clauses
