@@ -132,7 +132,7 @@ fn find_else_paths(steps: [Step]) -> List<Bool> {
     found[index] = if phrases.is_note(step.wording) {
       next_sibling(steps, index) == index + 1 and found[index + 1]
     } else {
-      phrases.split(step.wording).first() is some(first) and first.is_alternative()
+      phrases.begins_with_else(step.wording)
     }
   }
 

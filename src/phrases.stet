@@ -296,6 +296,13 @@ fn key_of(token: Token) -> Text {
   if token.kind == :literal { "\"" } else { token.text.lower_ascii() }
 }
 
+// Its first word rules out most steps, which then needn't be split.
+pub fn begins_with_else(wording: [Token]) -> Bool {
+  wording.first_where(token => token.kind == :word) is some(word)
+    and key_of(word) is "else" | "otherwise"
+    and split(wording)[0].is_alternative()
+}
+
 // Whether a step is all one NOTE.
 pub fn is_note(wording: [Token]) -> Bool {
   first = wording.find_where(token => token.kind != :space) else return false
