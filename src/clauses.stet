@@ -290,7 +290,12 @@ fn StepReader.read_step(
     if phrase.begins_sentence() {
       runs_on = (at > 0 and wording[0].is_alternative())
         or (is_followed_by_else and @open_branches.first() == step_depth)
-      list_depth = if phrase.start == :list_item { list_depth else @depth } else { none }
+      list_depth = if phrase.start == :list_item {
+        min(list_depth else @depth, @depth)
+      } else {
+        none
+      }
+
       @end_sentence(max(step_depth + Int(runs_on), list_depth else 0), has_unmatched_else[at])
 
       // In "Else if _a_, return. If _b_, …", the second If would run on if it were an Else if.
@@ -315,7 +320,8 @@ fn StepReader.read_step(
 
 // Goes back out to `depth`, but not out of the If that an Else later in the step belongs to.
 fn StepReader.end_sentence(edit self, depth: Size, has_unmatched_else: Bool) {
-  kept = if has_unmatched_else and @open_branches.last() is some(owner) { owner + 1 } else { depth }
+  var kept = depth
+  if has_unmatched_else and @open_branches.last() is some(owner) { kept = max(kept, owner + 1) }
   @depth = kept
   @open_branches.truncate(@open_branches.partition_point(branch => branch < kept))
 }

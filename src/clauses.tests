@@ -491,3 +491,8 @@ test "\"Throw away\" is prose, wherever it stands" {
 }
 
 expect shape("1. Throw \"away\".") == "leave"
+
+test "a bullet doesn't go back into a loop that an Else has ended" {
+  expect shape("1. If _c_, while _d_:\n  - If _a_, wait; else, wait; else, wait\n  - If _b_, wait.")
+    == "branch_c_ >counted_loop_d_ >>branch_a_ >>otherwise otherwise >branch_b_"
+}
