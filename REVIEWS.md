@@ -1,5 +1,7 @@
 # Reviews
 
+What has been fixed is taken out, and the other bugs keep their numbers.
+
 ## 2027-01-07, at a5cfb6b
 
 Tried about 140 small documents through the built command: calls of closures in each kind of phrase,
@@ -102,8 +104,8 @@ doesn't count afterward, even if the Else has the same Let.
     1. Return _x_.
 
 That's none of README.md's loops, so there should be no warning, and there's none with "Redo". Both
-steps are told that `_x_` "is never defined". And with `If _a_ is 0, repeat the lookup and break.` as
-step 1.a of bug 2, that broken algorithm exits with 0.
+steps are told that `_x_` "is never defined". And the Break in `If _a_ is 0, repeat the lookup and
+break.` doesn't leave the loop around it, so a Let that it skips still counts.
 
     1. Let _x_ be the If-Match header of _a_.
     1. Return _x_.
