@@ -46,6 +46,38 @@ fn refused(message: Str) -> CommandResult {
   CommandResult { exit_code: 2, stderr: "steps: {message}\n" }
 }
 
+// Expects `--check` to give just these warnings, each with its line.
+fn expect_warnings(source: Str, expected: [Text]) {
+  stderr = expected.map(warning => "<stdin>:{warning}\n").join("")
+  with_tool(() => {
+    expect run_command("--check", input: "{source}\n")
+      == CommandResult { exit_code: if expected.is_empty() { 0 } else { 1 }, stderr }
+  })
+}
+
+// Expects a document to be printed in this way, with no warnings.
+fn expect_printed(input: Str, stdout: Str) {
+  with_tool(() => {
+    expect run_command("", input: input) == CommandResult { stdout }
+  })
+}
+
+const may_be_undefined = "isn't defined on every path that leads here"
+const looks_like_step = "this line looks like a step, but is read as wording"
+
+const performs = "and performs the following steps when called"
+
+fn closure(parameters: Str, captures: Str) -> Text {
+  "a new Abstract Closure with {parameters} that captures {captures} {performs}"
+}
+
+// A step that makes a closure, with one substep that returns `value`.
+fn let_closure(name: Str, parameters: Str, captures: Str, value: Str) -> Text {
+  "1. Let {name} be {closure(parameters, captures)}:\n   1. Return {value}.\n"
+}
+
+const let_sum = let_closure("_f_", "parameters (_v_, _w_)", "nothing", "_v_ + _w_")
+
 test "a proposal is printed from a file or from standard input" with scenarios {
   with_tool(() => {
     expect run_command("in") == CommandResult { stdout: printed }
@@ -93,9 +125,7 @@ test "each algorithm lists what it uses, and what uses it" with scenarios {
     Used by: §1 F step 1, §1 F step 2
 
     """
-  with_tool(() => {
-    expect run_command("", input: input) == CommandResult { stdout }
-  })
+  expect_printed(input, stdout)
 }
 
 test "a proposal with warnings is still printed, and exits with 1" with scenarios {
@@ -117,16 +147,12 @@ test "every kind of fault is printed, in the order of the lines" with scenarios 
     1. Return @F().
     1. Log _y_.
     """
-  stderr = """
-    <stdin>:3: F, step 2: _x_ isn't defined on every path that leads here
-    <stdin>:4: F, step 3: F takes 1 argument, but is given 0
-    <stdin>:5: F, step 4: this step can never be reached
-    <stdin>:5: F, step 4: _y_ is never defined
-
-    """
-  with_tool(() => {
-    expect run_command("--check", input: input) == CommandResult { exit_code: 1, stderr }
-  })
+  expect_warnings(input, [
+    "3: F, step 2: _x_ {may_be_undefined}",
+    "4: F, step 3: F takes 1 argument, but is given 0",
+    "5: F, step 4: this step can never be reached",
+    "5: F, step 4: _y_ is never defined",
+  ])
 }
 
 test "--html prints a page and --check prints nothing, with the same warnings" with scenarios {
@@ -147,17 +173,17 @@ test "steps that choose a value or join two actions are printed as written" with
     "Let _x_ be *true* if _a_ is 0; otherwise *false*.",
     "Let _y_ be 1 if _x_ is *true*, else 2, and return _x_ + _y_.",
   ]
-  with_tool(() => {
-    expect run_command("", input: "# @A(_a_)\n1. {steps[0]}\n1. {steps[1]}\n")
-      == CommandResult { stdout: "# §1 A(_a_)\n\n1. {steps[0]}\n2. {steps[1]}\n" }
-  })
+  expect_printed(
+    "# @A(_a_)\n1. {steps[0]}\n1. {steps[1]}\n",
+    "# §1 A(_a_)\n\n1. {steps[0]}\n2. {steps[1]}\n",
+  )
 }
 
 test "a closure is numbered and linked as any substeps are" with scenarios {
   input = """
     # @A(_a_)
     1. Let _b_ be 1.
-    1. Let _f_ be a new Abstract Closure with parameters (_v_, _w_) that captures _a_ and _b_ $:
+    1. Let _f_ be {closure("parameters (_v_, _w_)", "_a_ and _b_")}:
        1. If _v_ is 0, throw an error.
        1. Let _t_ be _a_ + _b_.
        1. \{#sum} Return _t_ + _w_.
@@ -167,57 +193,48 @@ test "a closure is numbered and linked as any substeps are" with scenarios {
     # §1 A(_a_)
 
     1. Let _b_ be 1.
-    2. Let _f_ be a new Abstract Closure with parameters (_v_, _w_) that captures _a_ and _b_ $:
+    2. Let _f_ be {closure("parameters (_v_, _w_)", "_a_ and _b_")}:
        a. If _v_ is 0, throw an error.
        b. Let _t_ be _a_ + _b_.
        c. Return _t_ + _w_.
     3. Return _f_, which ends at step 2.c.
 
     """
-  with_tool(() => {
-    expect run_command("", input: input.replace("$", performs))
-      == CommandResult { stdout: stdout.replace("$", performs) }
-  })
+  expect_printed(input, stdout)
 }
 
-const performs = "and performs the following steps when called"
-
 test "a mistake in a closure or after a search is warned about" with scenarios {
-  closure = "a new Abstract Closure with no parameters that captures"
-  outer = "a new Abstract Closure with parameters (_v_) that captures nothing {performs}"
   (steps, warning) = each(
     (
-      "1. Let _b_ be 1.\n1. Return {closure} _a_ {performs}:\n   1. Return _a_ + _b_.",
+      "1. Let _b_ be 1.\n1. Return {closure("no parameters", "_a_")}:\n   1. Return _a_ + _b_.",
       "4: A, step 2.a: _b_ isn't captured by the closure in step 2",
     ),
     (
-      "1. Let _f_ be {closure} nothing {performs}:\n   1. Let _t_ be 1.\n1. Return _t_.",
+      "1. Let _f_ be {closure("no parameters", "nothing")}:\n   1. Let _t_ be 1.\n1. Return _t_.",
       "4: A, step 2: _t_ is never defined",
     ),
     (
-      "1. Return {outer}:\n   1. Return {closure} _v_ and _a_ {performs}:\n"
-        + "      1. Return _v_ + _a_.",
+      "1. Return {closure("parameters (_v_)", "nothing")}:\n"
+        + "   1. Return {closure("no parameters", "_v_ and _a_")}:\n      1. Return _v_ + _a_.",
       "3: A, step 1.a: _a_ isn't captured by the closure in step 1",
     ),
     (
-      "1. Let _f_ be {closure} _a_ {performs}:\n   1. If _a_ is 0, go to step [#end].\n"
+      "1. Let _f_ be {closure("no parameters", "_a_")}:\n   1. If _a_ is 0, go to step [#end].\n"
         + "1. \{#end} Return _f_.",
       "3: A, step 1.a: a jump can't lead into or out of a closure",
     ),
     (
-      "1. For each element _e_ of _a_, do\n   1. If _e_ is open, queue {closure} _e_ {performs}:\n"
+      "1. For each element _e_ of _a_, do\n"
+        + "   1. If _e_ is open, queue {closure("no parameters", "_e_")}:\n"
         + "      1. If _e_ is 0, break.",
       "4: A, step 1.a.i: this Break or Continue isn't in a loop",
     ),
     (
       "1. If there exists an integer _j_ such that _j_ < _a_, log _j_.\n1. Return _j_.",
-      "3: A, step 2: _j_ isn't defined on every path that leads here",
+      "3: A, step 2: _j_ {may_be_undefined}",
     ),
   )
-  with_tool(() => {
-    expect run_command("--check", input: "# @A(_a_)\n{steps}\n")
-      == CommandResult { exit_code: 1, stderr: "<stdin>:{warning}\n" }
-  })
+  expect_warnings("# @A(_a_)\n{steps}", [warning])
 }
 
 test "the names that \"such that\" brings in aren't warned about" with scenarios {
@@ -231,9 +248,7 @@ test "the names that \"such that\" brings in aren't warned about" with scenarios
     1. If there exists an element _e_ of _a_ such that _e_ > _m_, return _e_.
     1. Return _m_.
     """
-  with_tool(() => {
-    expect run_command("--check", input: input) == CommandResult {}
-  })
+  expect_warnings(input, [])
 }
 
 const example: [u8] = embed "../examples/find.md"
@@ -273,7 +288,7 @@ test "a wrapped line that begins with a number is kept, and warned about" with s
     expect run_command("", input: input) == CommandResult {
       exit_code: 1,
       stdout: "# §1 A(_a_)\n\n1. Let _x_ be\n   0. Then log it.\n2. Return _x_.\n",
-      stderr: "<stdin>:3: A, step 1: this line looks like a step, but is read as wording\n",
+      stderr: "<stdin>:3: A, step 1: {looks_like_step}\n",
     }
   })
 }
@@ -305,35 +320,23 @@ test "a lone number, a real substep and a wrapped call aren't warned about" with
           0) + 1.
 
     """
-  with_tool(() => {
-    expect run_command("", input: input) == CommandResult { stdout }
-  })
+  expect_printed(input, stdout)
 }
 
 test "steps that are numbered another way are printed as typed, and warned about" with scenarios {
-  message = "this line looks like a step, but is read as wording"
+  input = "# @A(_a_)\n1. If _a_ is 0, then\n   A. Let _x_ be 1.\n1. Return _x_."
+  expect_warnings(input, ["3: A, step 1: {looks_like_step}"])
   with_tool(() => {
-    input = "# @A(_a_)\n1. If _a_ is 0, then\n   A. Let _x_ be 1.\n1. Return _x_.\n"
-    expect run_command("--check", input: input)
-      == CommandResult { exit_code: 1, stderr: "<stdin>:3: A, step 1: {message}\n" }
     expect run_command("", input: "# @A(_a_)\n1) Return 1.\n2) Return _a_.\n") == CommandResult {
       exit_code: 1,
       stdout: "# §1 A(_a_)\n\n1) Return 1.\n2) Return _a_.\n",
-      stderr: "<stdin>:2: A: {message}\n<stdin>:3: A: {message}\n",
+      stderr: "<stdin>:2: A: {looks_like_step}\n<stdin>:3: A: {looks_like_step}\n",
     }
   })
 }
 
-// A step that makes a closure, with one substep that returns `value`.
-fn let_closure(name: Str, parameters: Str, captures: Str, value: Str) -> Text {
-  "1. Let {name} be a new Abstract Closure with {parameters} that captures {captures} and "
-    + "performs the following steps when called:\n   1. Return {value}.\n"
-}
-
-const let_sum = let_closure("_f_", "parameters (_v_, _w_)", "nothing", "_v_ + _w_")
-
 test "a wrong call of a closure is warned about on the line of its name" with scenarios {
-  cases: List<(Text, Text)> = [
+  (steps, warning) = each(
     (let_sum + "1. Return _f_(1).", "4: A, step 2: _f_ takes 2 arguments, but is given 1"),
     (let_sum + "1. Return _f_(1, 2.", "4: A, step 2: the call of _f_ has no closing parenthesis"),
     (
@@ -352,47 +355,27 @@ test "a wrong call of a closure is warned about on the line of its name" with sc
         + "1. If _a_ is 0, return @A(_f_(1, 2, _f_())).",
       "4: A, step 2: _f_ takes at least 1 argument, but is given 0",
     ),
-  ]
-  with_tool(() => {
-    for (steps, warning) in cases {
-      expect run_command("--check", input: "# @A(_a_)\n{steps}\n")
-        == CommandResult { exit_code: 1, stderr: "<stdin>:{warning}\n" }
-    }
-  })
+  )
+  expect_warnings("# @A(_a_)\n{steps}", [warning])
 }
 
 test "a correct call of a closure and its mentions are printed as typed" with scenarios {
   mentions = "Log _f_ (the sum), \"_f_(1)\" and `_f_()`."
   call = "Return _f_(« 1, 2 », _a_(\"x, y\", 2, 3))."
   stdout = "# §1 A(_a_)\n\n{let_sum.replace("   1.", "   a.")}2. {mentions}\n3. {call}\n"
-  with_tool(() => {
-    expect run_command("", input: "# @A(_a_)\n{let_sum}1. {mentions}\n1. {call}\n")
-      == CommandResult { stdout }
-  })
+  expect_printed("# @A(_a_)\n{let_sum}1. {mentions}\n1. {call}\n", stdout)
 }
 
 test "calls in prose, of callbacks and of unreadable closures aren't counted" with scenarios {
   input = "# @A(_a_){each("", " calls _f_()")}\nIt ends by calling _f_().\n\n{let_sum}"
     + let_closure("_g_", "parameters (_v_ and _w_)", "nothing", "_v_ + _w_")
-    + "1. Return _f_(_g_(1), 2).\n# @B(_f_)\n1. Return _f_(1).\n"
-  with_tool(() => {
-    expect run_command("--check", input: input) == CommandResult {}
-  })
+    + "1. Return _f_(_g_(1), 2).\n# @B(_f_)\n1. Return _f_(1)."
+  expect_warnings(input, [])
 }
-
-// Expects these warnings, each with its line, about an algorithm with these steps.
-fn expect_warnings(steps: Str, expected: [Text]) {
-  stderr = expected.map(warning => "<stdin>:{warning}\n").join("")
-  with_tool(() => {
-    expect run_command("--check", input: "# @F(_a_, _b_)\n{steps}\n")
-      == CommandResult { exit_code: if expected.is_empty() { 0 } else { 1 }, stderr }
-  })
-}
-
-const may_be_undefined = "isn't defined on every path that leads here"
 
 test "an inner branch or loop ends at its full stop, though an outer one runs on" with scenarios {
-  steps = """
+  input = """
+    # @F(_a_, _b_)
     1. If _a_ is 0, log it. If _b_ is 0, let _x_ be 1. Log _x_.
     1. Otherwise, log _a_. If _b_ is 0, let _y_ be 1. Log _y_.
     1. If _a_ is a list, let _n_ be 0. For each _e_ of _a_, add _e_ to _n_. Let _z_ be _n_.
@@ -400,7 +383,7 @@ test "an inner branch or loop ends at its full stop, though an outer one runs on
     1. Log _z_.
     1. Return _n_.
     """
-  expect_warnings(steps, [
+  expect_warnings(input, [
     "2: F, step 1: _x_ {may_be_undefined}",
     "3: F, step 2: _y_ {may_be_undefined}",
     "7: F, step 6: _n_ {may_be_undefined}",
@@ -408,7 +391,8 @@ test "an inner branch or loop ends at its full stop, though an outer one runs on
 }
 
 test "an If counts after a word, a remark, a quote or a bullet, and in bold" with scenarios {
-  steps = """
+  input = """
+    # @F(_a_, _b_)
     1. But if _a_ is 0, then let _p_ be 1.
     1. (Legacy) If _a_ is 0, let _q_ be 1.
     1. **If** _a_ is 0, then let _r_ be 1.
@@ -422,7 +406,7 @@ test "an If counts after a word, a remark, a quote or a bullet, and in bold" wit
     1. Log _s_.
     1. Log _t_.
     """
-  expect_warnings(steps, [
+  expect_warnings(input, [
     "9: F, step 7: _p_ {may_be_undefined}",
     "10: F, step 8: _q_ {may_be_undefined}",
     "11: F, step 9: _r_ {may_be_undefined}",
@@ -432,7 +416,8 @@ test "an If counts after a word, a remark, a quote or a bullet, and in bold" wit
 }
 
 test "a Break, a Continue or a Return counts with a comma before its condition" with scenarios {
-  steps = """
+  input = """
+    # @F(_a_, _b_)
     1. Repeat,
        1. Break, if _a_ is 0.
        1. Let _x_ be 1.
@@ -442,7 +427,7 @@ test "a Break, a Continue or a Return counts with a comma before its condition" 
     1. Otherwise, log _a_.
     1. Continue, unless _a_ is 2.
     """
-  expect_warnings(steps, [
+  expect_warnings(input, [
     "6: F, step 2: _x_ {may_be_undefined}",
     "9: F, step 5: this Break or Continue isn't in a loop",
   ])
@@ -461,20 +446,19 @@ test "reworded Ifs, Breaks and Lets are printed as they were typed" with scenari
     6. Return _y_.
 
     """
-  with_tool(() => {
-    expect run_command("", input: stdout.replace("§1 ", "@")) == CommandResult { stdout }
-  })
+  expect_printed(stdout.replace("§1 ", "@"), stdout)
 }
 
 test "a Return's other value is checked, and the step always returns" with scenarios {
-  steps = """
+  input = """
+    # @F(_a_, _b_)
     1. If _b_ is 0, let _x_ be 1.
     1. If _a_ is a list, then
        1. Return the first element of _a_, if any; otherwise _x_.
     1. Return 1 when _a_ is 0; otherwise, return _x_.
     1. Log _a_.
     """
-  expect_warnings(steps, [
+  expect_warnings(input, [
     "4: F, step 2.a: _x_ {may_be_undefined}",
     "5: F, step 3: _x_ {may_be_undefined}",
     "6: F, step 4: this step can never be reached",
@@ -482,7 +466,8 @@ test "a Return's other value is checked, and the step always returns" with scena
 }
 
 test "a last \"otherwise\" counts after a semicolon, and before a remark" with scenarios {
-  steps = """
+  input = """
+    # @F(_a_, _b_)
     1. If _b_ is 0, let _w_ be 1.
     1. Log _w_.
     1. Let _x_ be 1 if _a_ is 0; 2 otherwise.
@@ -491,43 +476,63 @@ test "a last \"otherwise\" counts after a semicolon, and before a remark" with s
     1. Return _x_ if _b_ is 0; _y_ otherwise.
     1. Log _a_.
     """
-  expect_warnings(steps, [
+  expect_warnings(input, [
     "3: F, step 2: _w_ {may_be_undefined}",
     "8: F, step 7: this step can never be reached",
   ])
 }
 
 test "a Set changes which closure is called, and defines nothing" with scenarios {
-  steps = let_closure("_f_", "parameters (_v_)", "nothing", "_v_") + """
+  input = "# @F(_a_, _b_)\n" + let_closure("_f_", "parameters (_v_)", "nothing", "_v_") + """
     1. Set _f_.[[Name]] to "f".
     1. Perform _f_(1, 2).
     1. Set _f_ to _b_.
     1. Perform _f_(1, 2, 3).
-    1. Set _f_ to a new Abstract Closure with parameters (_v_, _w_) that captures nothing {performs}:
+    1. Set _f_ to {closure("parameters (_v_, _w_)", "nothing")}:
        1. Return _v_ + _w_.
     1. Perform _f_(1, 2).
     1. Perform _f_(1).
     1. Set _g_ to _f_.
     """
-  expect_warnings(steps, [
+  expect_warnings(input, [
     "5: F, step 3: _f_ takes 1 argument, but is given 2",
     "11: F, step 8: _f_ takes 2 arguments, but is given 1",
     "12: F, step 9: _g_ is never defined",
   ])
 }
 
-test "rarer wordings get no false warnings" with scenarios {
-  steps = """
+test "a MatcherContinuation that captures is a closure, which can be called" with scenarios {
+  input = """
+    # @F(_a_)
     1. Let _d_ be a new MatcherContinuation with parameters (_y_) that captures _a_ {performs}:
        1. Return _y_ + _a_.
+    1. Return _d_(_a_).
+    """
+  expect_warnings(input, [])
+}
+
+test "a NOTE may stand between an If and its Else" with scenarios {
+  input = """
+    # @F(_a_)
     1. If _a_ is 0, let _x_ be 1.
     1. NOTE: That is rare.
     1. Else, let _x_ be 2.
+    1. Return _x_.
+    """
+  expect_warnings(input, [])
+}
+
+test "only a Break leaves \"Repeat the following steps:\"" with scenarios {
+  input = """
+    # @F(_a_)
     1. Repeat the following steps:
-       1. Let _n_ be _d_(_x_).
+       1. Let _n_ be _a_.
        1. If _n_ > 0, break.
-    1. Throw away _b_.
     1. Return _n_.
     """
-  expect_warnings(steps, [])
+  expect_warnings(input, [])
+}
+
+test "\"Throw away\" doesn't end the algorithm" with scenarios {
+  expect_warnings("# @F(_a_, _b_)\n1. Throw away _b_.\n1. Return _a_.", [])
 }
