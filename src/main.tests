@@ -271,6 +271,8 @@ test "input that can't be read prints nothing, and exits with 2" with scenarios 
     expect run_command("x") == refused("\"x\": no such file or folder")
     expect run_command("", input: "# @F()\n  1. A\n1. B")
       == refused("<stdin>:3: this step doesn't line up with any step above it")
+    expect run_command("", input: "# @F(_a_)\n1. Log _a_.\n```\n1. Return.\n")
+      == refused("<stdin>:3: this ``` block is never closed")
   })
 }
 
@@ -535,4 +537,127 @@ test "only a Break leaves \"Repeat the following steps:\"" with scenarios {
 
 test "\"Throw away\" doesn't end the algorithm" with scenarios {
   expect_warnings("# @F(_a_, _b_)\n1. Throw away _b_.\n1. Return _a_.", [])
+}
+
+test "steps are numbered four deep, and linked across algorithms" with scenarios {
+  input = """
+    See step [@G#deep].
+
+    # @F(_a_)
+    7. Log @G(_a_).
+    7. Return @G(1), as in step [@G#deep].
+
+    # @G(_b_ [, _c_])
+    1. While _b_ is open,
+       1. If _c_ is 0, then
+          1. Wait.
+          1. If _b_ is 1, then
+             1. \{#deep} Return @F(_c_).
+
+    """
+  stdout = """
+    See step 1.a.ii.1.
+
+    # §1 F(_a_)
+
+    1. Log G(_a_).
+    2. Return G(1), as in step 1.a.ii.1.
+
+    Uses: §2 G
+    Used by: §2 G step 1.a.ii.1
+
+    # §2 G(_b_ [, _c_])
+
+    1. While _b_ is open,
+       a. If _c_ is 0, then
+          i. Wait.
+          ii. If _b_ is 1, then
+             1. Return F(_c_).
+
+    Uses: §1 F
+    Used by: §1 F step 1, §1 F step 2
+
+    """
+  with_tool(() => {
+    write_file("docs/p.md", input)
+    expect run_command("docs/p.md") == CommandResult { stdout }
+  })
+}
+
+test "a stock phrase after an If's Return and a semicolon is its Else" with scenarios {
+  input = """
+    # @F(_a_, _b_)
+    1. If _a_ is 0, return 1; let _x_ be 2.
+    1. Log _x_.
+    1. If _b_ is 0, return 1; return 2.
+    1. Log _a_.
+    """
+  expect_warnings(input, ["5: F, step 4: this step can never be reached"])
+}
+
+test "\"For every\", \"Repeat forever\" and \"the step labeled\" are stock wordings"
+    with scenarios {
+  input = """
+    # @F(_a_)
+    1. For every _k_ → _v_ in _a_, log _k_ and _v_.
+    1. Repeat forever:
+       1. Let (_p_, _q_) be _a_.
+       1. Break out of the loop if _p_ is 0.
+    1. If _q_ is 0, jump to the step labeled [#end].
+    1. Let _x_ be _p_.
+    1. \{#end} Return _x_.
+    """
+  expect_warnings(input, ["8: F, step 5: _x_ {may_be_undefined}"])
+}
+
+test "a Let's substeps are checked before it, and prose after a Return at it" with scenarios {
+  input = """
+    # @F(_a_)
+    1. If _a_ is 0, let _x_ be 1.
+    1. Let _y_ be the result of these steps:
+       1. Log _y_.
+    1. Return _y_. The caller also gets _x_.
+    """
+  expect_warnings(input, [
+    "4: F, step 2.a: _y_ {may_be_undefined}",
+    "5: F, step 3: _x_ {may_be_undefined}",
+  ])
+}
+
+test "names, labels, jumps and calls that lead nowhere are warned about" with scenarios {
+  input = """
+    # @F(_a_)
+    1. \{#one} Log @H(_a_).
+    1. \{#one} Go to step 1.
+    1. Go to step [@G#two].
+    1. See step [#three].
+    # @G()
+    1. \{#two} Return @F(1.
+    # @G()
+    """
+  expect_warnings(input, [
+    "2: F, step 1: no heading declares the operation H",
+    "3: F, step 2: step 1 already has the label one",
+    "3: F, step 2: a jump has to name its step by a label, as in [#name]",
+    "4: F, step 3: a jump can't lead into another algorithm",
+    "5: F, step 4: no step has the label in [#three]",
+    "7: G, step 1: the call of F has no closing parenthesis",
+    "8: G: this operation is already declared on line 6",
+  ])
+}
+
+test "a Set in a closure changes no count outside it, and a Set of two names does" with scenarios {
+  input = "# @F(_a_)\n" + let_closure("_f_", "parameters (_v_)", "nothing", "_v_") + """
+    1. Queue {closure("no parameters", "_f_")}:
+       1. Set _f_ to 0.
+       1. Return _f_(1, 2).
+    1. Log _f_(1, 2).
+    1. Set _a_ and _f_ to 0.
+    1. Log _f_(1, 2).
+    1. Return _z_.
+    """
+  expect_warnings(input, [
+    "7: F, step 3: _f_ takes 1 argument, but is given 2",
+    "10: F, step 6: _z_ is never defined",
+  ])
 }
