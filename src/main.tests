@@ -78,6 +78,8 @@ fn let_closure(name: Str, parameters: Str, captures: Str, value: Str) -> Text {
 
 const let_sum = let_closure("_f_", "parameters (_v_, _w_)", "nothing", "_v_ + _w_")
 
+// Input, options and exit codes.
+
 test "a proposal is printed from a file or from standard input" with scenarios {
   with_tool(() => {
     expect run_command("in") == CommandResult { stdout: printed }
@@ -86,46 +88,6 @@ test "a proposal is printed from a file or from standard input" with scenarios {
     expect run_command("", input: "") == CommandResult {}
     expect run_command("--help").stdout.contains("usage")
   })
-}
-
-test "a reference follows its step when others are added above it" with scenarios {
-  (added, number) = each(("", "1.a"), ("1. New.\n", "2.a"), ("1. New.\n1. New.\n", "3.a"))
-  input = """
-    See step [@F#here].
-    # @F()
-    {added}1. Skip step [#here].
-       1. \{#here} Wait.
-    # @G()
-    1. \{#here} Steps [#here] and [@F#here] differ.
-    """
-  with_tool(() => {
-    outcome = run_command("", input: input)
-    expect outcome.exit_code == 0 and outcome.stderr == ""
-    expect outcome.stdout.starts_with("See step {number}.\n")
-    expect outcome.stdout.contains(". Skip step {number}.\n   a. Wait.\n")
-    expect outcome.stdout.ends_with("1. Steps 1 and {number} differ.\n")
-  })
-}
-
-test "each algorithm lists what it uses, and what uses it" with scenarios {
-  input = "# @F()\n1. Do @G() and @G().\n1. Do @F() or @G().\n# Others\n## @G()"
-  stdout = """
-    # §1 F()
-
-    1. Do G() and G().
-    2. Do F() or G().
-
-    Uses: §2 G, §1 F
-    Used by: §1 F step 2
-
-    # Others
-
-    ## §2 G()
-
-    Used by: §1 F step 1, §1 F step 2
-
-    """
-  expect_printed(input, stdout)
 }
 
 test "a proposal with warnings is still printed, and exits with 1" with scenarios {
@@ -168,89 +130,6 @@ test "--html prints a page and --check prints nothing, with the same warnings" w
   })
 }
 
-test "steps that choose a value or join two actions are printed as written" with scenarios {
-  steps = [
-    "Let _x_ be *true* if _a_ is 0; otherwise *false*.",
-    "Let _y_ be 1 if _x_ is *true*, else 2, and return _x_ + _y_.",
-  ]
-  expect_printed(
-    "# @A(_a_)\n1. {steps[0]}\n1. {steps[1]}\n",
-    "# §1 A(_a_)\n\n1. {steps[0]}\n2. {steps[1]}\n",
-  )
-}
-
-test "a closure is numbered and linked as any substeps are" with scenarios {
-  input = """
-    # @A(_a_)
-    1. Let _b_ be 1.
-    1. Let _f_ be {closure("parameters (_v_, _w_)", "_a_ and _b_")}:
-       1. If _v_ is 0, throw an error.
-       1. Let _t_ be _a_ + _b_.
-       1. \{#sum} Return _t_ + _w_.
-    1. Return _f_, which ends at step [#sum].
-    """
-  stdout = """
-    # §1 A(_a_)
-
-    1. Let _b_ be 1.
-    2. Let _f_ be {closure("parameters (_v_, _w_)", "_a_ and _b_")}:
-       a. If _v_ is 0, throw an error.
-       b. Let _t_ be _a_ + _b_.
-       c. Return _t_ + _w_.
-    3. Return _f_, which ends at step 2.c.
-
-    """
-  expect_printed(input, stdout)
-}
-
-test "a mistake in a closure or after a search is warned about" with scenarios {
-  (steps, warning) = each(
-    (
-      "1. Let _b_ be 1.\n1. Return {closure("no parameters", "_a_")}:\n   1. Return _a_ + _b_.",
-      "4: A, step 2.a: _b_ isn't captured by the closure in step 2",
-    ),
-    (
-      "1. Let _f_ be {closure("no parameters", "nothing")}:\n   1. Let _t_ be 1.\n1. Return _t_.",
-      "4: A, step 2: _t_ is never defined",
-    ),
-    (
-      "1. Return {closure("parameters (_v_)", "nothing")}:\n"
-        + "   1. Return {closure("no parameters", "_v_ and _a_")}:\n      1. Return _v_ + _a_.",
-      "3: A, step 1.a: _a_ isn't captured by the closure in step 1",
-    ),
-    (
-      "1. Let _f_ be {closure("no parameters", "_a_")}:\n   1. If _a_ is 0, go to step [#end].\n"
-        + "1. \{#end} Return _f_.",
-      "3: A, step 1.a: a jump can't lead into or out of a closure",
-    ),
-    (
-      "1. For each element _e_ of _a_, do\n"
-        + "   1. If _e_ is open, queue {closure("no parameters", "_e_")}:\n"
-        + "      1. If _e_ is 0, break.",
-      "4: A, step 1.a.i: this Break or Continue isn't in a loop",
-    ),
-    (
-      "1. If there exists an integer _j_ such that _j_ < _a_, log _j_.\n1. Return _j_.",
-      "3: A, step 2: _j_ {may_be_undefined}",
-    ),
-  )
-  expect_warnings("# @A(_a_)\n{steps}", [warning])
-}
-
-test "the names that \"such that\" brings in aren't warned about" with scenarios {
-  input = """
-    # @A(_a_)
-    1. Assert: There is no integer _z_ such that _z_ is _a_.
-    1. If _a_ contains a Record _r_ such that _r_.[[Key]] is 0, then
-       1. Return _r_.
-    1. Let _n_ be an integer such that _n_ > _a_.
-    1. Let _m_ be the smallest non-negative integer _k_ such that _k_ > _n_.
-    1. If there exists an element _e_ of _a_ such that _e_ > _m_, return _e_.
-    1. Return _m_.
-    """
-  expect_warnings(input, [])
-}
-
 const example: [u8] = embed "../examples/find.md"
 
 test "the example has no warnings, and its references are filled in" with scenarios {
@@ -283,6 +162,117 @@ test "a reader that goes away ends the tool with 141" with scenarios {
     expect process.wait_for_exit(1m) == 141
   })
 }
+
+// Numbers, references and links.
+
+test "a reference follows its step when others are added above it" with scenarios {
+  (added, number) = each(("", "1.a"), ("1. New.\n", "2.a"), ("1. New.\n1. New.\n", "3.a"))
+  input = """
+    See step [@F#here].
+    # @F()
+    {added}1. Skip step [#here].
+       1. \{#here} Wait.
+    # @G()
+    1. \{#here} Steps [#here] and [@F#here] differ.
+    """
+  with_tool(() => {
+    outcome = run_command("", input: input)
+    expect outcome.exit_code == 0 and outcome.stderr == ""
+    expect outcome.stdout.starts_with("See step {number}.\n")
+    expect outcome.stdout.contains(". Skip step {number}.\n   a. Wait.\n")
+    expect outcome.stdout.ends_with("1. Steps 1 and {number} differ.\n")
+  })
+}
+
+test "each algorithm lists what it uses, and what uses it" with scenarios {
+  input = "# @F()\n1. Do @G() and @G().\n1. Do @F() or @G().\n# Others\n## @G()"
+  stdout = """
+    # §1 F()
+
+    1. Do G() and G().
+    2. Do F() or G().
+
+    Uses: §2 G, §1 F
+    Used by: §1 F step 2
+
+    # Others
+
+    ## §2 G()
+
+    Used by: §1 F step 1, §1 F step 2
+
+    """
+  expect_printed(input, stdout)
+}
+
+test "steps are numbered four deep, and linked across algorithms" with scenarios {
+  input = """
+    See step [@G#deep].
+
+    # @F(_a_)
+    7. Log @G(_a_).
+    7. Return @G(1), as in step [@G#deep].
+
+    # @G(_b_ [, _c_])
+    1. While _b_ is open,
+       1. If _c_ is 0, then
+          1. Wait.
+          1. If _b_ is 1, then
+             1. \{#deep} Return @F(_c_).
+
+    """
+  stdout = """
+    See step 1.a.ii.1.
+
+    # §1 F(_a_)
+
+    1. Log G(_a_).
+    2. Return G(1), as in step 1.a.ii.1.
+
+    Uses: §2 G
+    Used by: §2 G step 1.a.ii.1
+
+    # §2 G(_b_ [, _c_])
+
+    1. While _b_ is open,
+       a. If _c_ is 0, then
+          i. Wait.
+          ii. If _b_ is 1, then
+             1. Return F(_c_).
+
+    Uses: §1 F
+    Used by: §1 F step 1, §1 F step 2
+
+    """
+  with_tool(() => {
+    write_file("docs/p.md", input)
+    expect run_command("docs/p.md") == CommandResult { stdout }
+  })
+}
+
+test "names, labels, jumps and calls that lead nowhere are warned about" with scenarios {
+  input = """
+    # @F(_a_)
+    1. \{#one} Log @H(_a_).
+    1. \{#one} Go to step 1.
+    1. Go to step [@G#two].
+    1. See step [#three].
+    # @G()
+    1. \{#two} Return @F(1.
+    # @G()
+    """
+  expect_warnings(input, [
+    "2: F, step 1: no heading declares the operation H",
+    "3: F, step 2: step 1 already has the label one",
+    "3: F, step 2: a jump has to name its step by a label, as in [#name]",
+    "4: F, step 3: a jump can't lead into another algorithm",
+    "5: F, step 4: no step has the label in [#three]",
+    "7: G, step 1: the call of F has no closing parenthesis",
+    "8: G: this operation is already declared on line 6",
+  ])
+}
+
+// Lines that look like steps.
 
 test "a wrapped line that begins with a number is kept, and warned about" with scenarios {
   input = "# @A(_a_)\n1. Let _x_ be\n   0. Then log it.\n1. Return _x_.\n"
@@ -337,42 +327,21 @@ test "steps that are numbered another way are printed as typed, and warned about
   })
 }
 
-test "a wrong call of a closure is warned about on the line of its name" with scenarios {
-  (steps, warning) = each(
-    (let_sum + "1. Return _f_(1).", "4: A, step 2: _f_ takes 2 arguments, but is given 1"),
-    (let_sum + "1. Return _f_(1, 2.", "4: A, step 2: the call of _f_ has no closing parenthesis"),
-    (
-      let_closure("_f_", "no parameters", "_a_", "_a_")
-        + let_closure("_g_", "parameters (_v_)", "_f_", "_f_(_v_)")
-        + "1. Return _g_(1).",
-      "5: A, step 2.a: _f_ takes 0 arguments, but is given 1",
-    ),
-    (
-      let_closure("_f_", "parameters (_v_ [, _w_])", "nothing", "_v_")
-        + "1. Return the sum of _f_(1), _f_(1, 2) and\n   _f_(1, 2, 3).",
-      "5: A, step 2: _f_ takes 1 to 2 arguments, but is given 3",
-    ),
-    (
-      let_closure("_f_", "parameters (_v_, ..._rest_)", "nothing", "_rest_")
-        + "1. If _a_ is 0, return @A(_f_(1, 2, _f_())).",
-      "4: A, step 2: _f_ takes at least 1 argument, but is given 0",
-    ),
-  )
-  expect_warnings("# @A(_a_)\n{steps}", [warning])
-}
+// Branches, loops and jumps.
 
-test "a correct call of a closure and its mentions are printed as typed" with scenarios {
-  mentions = "Log _f_ (the sum), \"_f_(1)\" and `_f_()`."
-  call = "Return _f_(« 1, 2 », _a_(\"x, y\", 2, 3))."
-  stdout = "# §1 A(_a_)\n\n{let_sum.replace("   1.", "   a.")}2. {mentions}\n3. {call}\n"
-  expect_printed("# @A(_a_)\n{let_sum}1. {mentions}\n1. {call}\n", stdout)
-}
-
-test "calls in prose, of callbacks and of unreadable closures aren't counted" with scenarios {
-  input = "# @A(_a_){each("", " calls _f_()")}\nIt ends by calling _f_().\n\n{let_sum}"
-    + let_closure("_g_", "parameters (_v_ and _w_)", "nothing", "_v_ + _w_")
-    + "1. Return _f_(_g_(1), 2).\n# @B(_f_)\n1. Return _f_(1)."
-  expect_warnings(input, [])
+test "\"For every\", \"Repeat forever\" and \"the step labeled\" are stock wordings"
+    with scenarios {
+  input = """
+    # @F(_a_)
+    1. For every _k_ → _v_ in _a_, log _k_ and _v_.
+    1. Repeat forever:
+       1. Let (_p_, _q_) be _a_.
+       1. Break out of the loop if _p_ is 0.
+    1. If _q_ is 0, jump to the step labeled [#end].
+    1. Let _x_ be _p_.
+    1. \{#end} Return _x_.
+    """
+  expect_warnings(input, ["8: F, step 5: _x_ {may_be_undefined}"])
 }
 
 test "an inner branch or loop ends at its full stop, though an outer one runs on" with scenarios {
@@ -451,66 +420,15 @@ test "reworded Ifs, Breaks and Lets are printed as they were typed" with scenari
   expect_printed(stdout.replace("§1 ", "@"), stdout)
 }
 
-test "a Return's other value is checked, and the step always returns" with scenarios {
+test "a stock phrase after an If's Return and a semicolon is its Else" with scenarios {
   input = """
     # @F(_a_, _b_)
-    1. If _b_ is 0, let _x_ be 1.
-    1. If _a_ is a list, then
-       1. Return the first element of _a_, if any; otherwise _x_.
-    1. Return 1 when _a_ is 0; otherwise, return _x_.
+    1. If _a_ is 0, return 1; let _x_ be 2.
+    1. Log _x_.
+    1. If _b_ is 0, return 1; return 2.
     1. Log _a_.
     """
-  expect_warnings(input, [
-    "4: F, step 2.a: _x_ {may_be_undefined}",
-    "5: F, step 3: _x_ {may_be_undefined}",
-    "6: F, step 4: this step can never be reached",
-  ])
-}
-
-test "a last \"otherwise\" counts after a semicolon, and before a remark" with scenarios {
-  input = """
-    # @F(_a_, _b_)
-    1. If _b_ is 0, let _w_ be 1.
-    1. Log _w_.
-    1. Let _x_ be 1 if _a_ is 0; 2 otherwise.
-    1. Let _y_ be 1 if _a_ is 0, and 2 otherwise (see below).
-    1. Throw an error if _b_ is 1; do nothing otherwise.
-    1. Return _x_ if _b_ is 0; _y_ otherwise.
-    1. Log _a_.
-    """
-  expect_warnings(input, [
-    "3: F, step 2: _w_ {may_be_undefined}",
-    "8: F, step 7: this step can never be reached",
-  ])
-}
-
-test "a Set changes which closure is called, and defines nothing" with scenarios {
-  input = "# @F(_a_, _b_)\n" + let_closure("_f_", "parameters (_v_)", "nothing", "_v_") + """
-    1. Set _f_.[[Name]] to "f".
-    1. Perform _f_(1, 2).
-    1. Set _f_ to _b_.
-    1. Perform _f_(1, 2, 3).
-    1. Set _f_ to {closure("parameters (_v_, _w_)", "nothing")}:
-       1. Return _v_ + _w_.
-    1. Perform _f_(1, 2).
-    1. Perform _f_(1).
-    1. Set _g_ to _f_.
-    """
-  expect_warnings(input, [
-    "5: F, step 3: _f_ takes 1 argument, but is given 2",
-    "11: F, step 8: _f_ takes 2 arguments, but is given 1",
-    "12: F, step 9: _g_ is never defined",
-  ])
-}
-
-test "a MatcherContinuation that captures is a closure, which can be called" with scenarios {
-  input = """
-    # @F(_a_)
-    1. Let _d_ be a new MatcherContinuation with parameters (_y_) that captures _a_ {performs}:
-       1. Return _y_ + _a_.
-    1. Return _d_(_a_).
-    """
-  expect_warnings(input, [])
+  expect_warnings(input, ["5: F, step 4: this step can never be reached"])
 }
 
 test "a NOTE may stand between an If and its Else" with scenarios {
@@ -539,75 +457,50 @@ test "\"Throw away\" doesn't end the algorithm" with scenarios {
   expect_warnings("# @F(_a_, _b_)\n1. Throw away _b_.\n1. Return _a_.", [])
 }
 
-test "steps are numbered four deep, and linked across algorithms" with scenarios {
-  input = """
-    See step [@G#deep].
+// Lets and Returns.
 
-    # @F(_a_)
-    7. Log @G(_a_).
-    7. Return @G(1), as in step [@G#deep].
-
-    # @G(_b_ [, _c_])
-    1. While _b_ is open,
-       1. If _c_ is 0, then
-          1. Wait.
-          1. If _b_ is 1, then
-             1. \{#deep} Return @F(_c_).
-
-    """
-  stdout = """
-    See step 1.a.ii.1.
-
-    # §1 F(_a_)
-
-    1. Log G(_a_).
-    2. Return G(1), as in step 1.a.ii.1.
-
-    Uses: §2 G
-    Used by: §2 G step 1.a.ii.1
-
-    # §2 G(_b_ [, _c_])
-
-    1. While _b_ is open,
-       a. If _c_ is 0, then
-          i. Wait.
-          ii. If _b_ is 1, then
-             1. Return F(_c_).
-
-    Uses: §1 F
-    Used by: §1 F step 1, §1 F step 2
-
-    """
-  with_tool(() => {
-    write_file("docs/p.md", input)
-    expect run_command("docs/p.md") == CommandResult { stdout }
-  })
+test "steps that choose a value or join two actions are printed as written" with scenarios {
+  steps = [
+    "Let _x_ be *true* if _a_ is 0; otherwise *false*.",
+    "Let _y_ be 1 if _x_ is *true*, else 2, and return _x_ + _y_.",
+  ]
+  expect_printed(
+    "# @A(_a_)\n1. {steps[0]}\n1. {steps[1]}\n",
+    "# §1 A(_a_)\n\n1. {steps[0]}\n2. {steps[1]}\n",
+  )
 }
 
-test "a stock phrase after an If's Return and a semicolon is its Else" with scenarios {
+test "a last \"otherwise\" counts after a semicolon, and before a remark" with scenarios {
   input = """
     # @F(_a_, _b_)
-    1. If _a_ is 0, return 1; let _x_ be 2.
-    1. Log _x_.
-    1. If _b_ is 0, return 1; return 2.
+    1. If _b_ is 0, let _w_ be 1.
+    1. Log _w_.
+    1. Let _x_ be 1 if _a_ is 0; 2 otherwise.
+    1. Let _y_ be 1 if _a_ is 0, and 2 otherwise (see below).
+    1. Throw an error if _b_ is 1; do nothing otherwise.
+    1. Return _x_ if _b_ is 0; _y_ otherwise.
     1. Log _a_.
     """
-  expect_warnings(input, ["5: F, step 4: this step can never be reached"])
+  expect_warnings(input, [
+    "3: F, step 2: _w_ {may_be_undefined}",
+    "8: F, step 7: this step can never be reached",
+  ])
 }
 
-test "\"For every\", \"Repeat forever\" and \"the step labeled\" are stock wordings"
-    with scenarios {
+test "a Return's other value is checked, and the step always returns" with scenarios {
   input = """
-    # @F(_a_)
-    1. For every _k_ → _v_ in _a_, log _k_ and _v_.
-    1. Repeat forever:
-       1. Let (_p_, _q_) be _a_.
-       1. Break out of the loop if _p_ is 0.
-    1. If _q_ is 0, jump to the step labeled [#end].
-    1. Let _x_ be _p_.
-    1. \{#end} Return _x_.
+    # @F(_a_, _b_)
+    1. If _b_ is 0, let _x_ be 1.
+    1. If _a_ is a list, then
+       1. Return the first element of _a_, if any; otherwise _x_.
+    1. Return 1 when _a_ is 0; otherwise, return _x_.
+    1. Log _a_.
     """
-  expect_warnings(input, ["8: F, step 5: _x_ {may_be_undefined}"])
+  expect_warnings(input, [
+    "4: F, step 2.a: _x_ {may_be_undefined}",
+    "5: F, step 3: _x_ {may_be_undefined}",
+    "6: F, step 4: this step can never be reached",
+  ])
 }
 
 test "a Let's substeps are checked before it, and prose after a Return at it" with scenarios {
@@ -624,25 +517,146 @@ test "a Let's substeps are checked before it, and prose after a Return at it" wi
   ])
 }
 
-test "names, labels, jumps and calls that lead nowhere are warned about" with scenarios {
+// Closures and searches.
+
+test "a closure is numbered and linked as any substeps are" with scenarios {
+  input = """
+    # @A(_a_)
+    1. Let _b_ be 1.
+    1. Let _f_ be {closure("parameters (_v_, _w_)", "_a_ and _b_")}:
+       1. If _v_ is 0, throw an error.
+       1. Let _t_ be _a_ + _b_.
+       1. \{#sum} Return _t_ + _w_.
+    1. Return _f_, which ends at step [#sum].
+    """
+  stdout = """
+    # §1 A(_a_)
+
+    1. Let _b_ be 1.
+    2. Let _f_ be {closure("parameters (_v_, _w_)", "_a_ and _b_")}:
+       a. If _v_ is 0, throw an error.
+       b. Let _t_ be _a_ + _b_.
+       c. Return _t_ + _w_.
+    3. Return _f_, which ends at step 2.c.
+
+    """
+  expect_printed(input, stdout)
+}
+
+test "a MatcherContinuation that captures is a closure, which can be called" with scenarios {
   input = """
     # @F(_a_)
-    1. \{#one} Log @H(_a_).
-    1. \{#one} Go to step 1.
-    1. Go to step [@G#two].
-    1. See step [#three].
-    # @G()
-    1. \{#two} Return @F(1.
-    # @G()
+    1. Let _d_ be a new MatcherContinuation with parameters (_y_) that captures _a_ {performs}:
+       1. Return _y_ + _a_.
+    1. Return _d_(_a_).
+    """
+  expect_warnings(input, [])
+}
+
+test "a mistake in a closure or after a search is warned about" with scenarios {
+  (steps, warning) = each(
+    (
+      "1. Let _b_ be 1.\n1. Return {closure("no parameters", "_a_")}:\n   1. Return _a_ + _b_.",
+      "4: A, step 2.a: _b_ isn't captured by the closure in step 2",
+    ),
+    (
+      "1. Let _f_ be {closure("no parameters", "nothing")}:\n   1. Let _t_ be 1.\n1. Return _t_.",
+      "4: A, step 2: _t_ is never defined",
+    ),
+    (
+      "1. Return {closure("parameters (_v_)", "nothing")}:\n"
+        + "   1. Return {closure("no parameters", "_v_ and _a_")}:\n      1. Return _v_ + _a_.",
+      "3: A, step 1.a: _a_ isn't captured by the closure in step 1",
+    ),
+    (
+      "1. Let _f_ be {closure("no parameters", "_a_")}:\n   1. If _a_ is 0, go to step [#end].\n"
+        + "1. \{#end} Return _f_.",
+      "3: A, step 1.a: a jump can't lead into or out of a closure",
+    ),
+    (
+      "1. For each element _e_ of _a_, do\n"
+        + "   1. If _e_ is open, queue {closure("no parameters", "_e_")}:\n"
+        + "      1. If _e_ is 0, break.",
+      "4: A, step 1.a.i: this Break or Continue isn't in a loop",
+    ),
+    (
+      "1. If there exists an integer _j_ such that _j_ < _a_, log _j_.\n1. Return _j_.",
+      "3: A, step 2: _j_ {may_be_undefined}",
+    ),
+  )
+  expect_warnings("# @A(_a_)\n{steps}", [warning])
+}
+
+test "the names that \"such that\" brings in aren't warned about" with scenarios {
+  input = """
+    # @A(_a_)
+    1. Assert: There is no integer _z_ such that _z_ is _a_.
+    1. If _a_ contains a Record _r_ such that _r_.[[Key]] is 0, then
+       1. Return _r_.
+    1. Let _n_ be an integer such that _n_ > _a_.
+    1. Let _m_ be the smallest non-negative integer _k_ such that _k_ > _n_.
+    1. If there exists an element _e_ of _a_ such that _e_ > _m_, return _e_.
+    1. Return _m_.
+    """
+  expect_warnings(input, [])
+}
+
+// Calls of closures.
+
+test "a wrong call of a closure is warned about on the line of its name" with scenarios {
+  (steps, warning) = each(
+    (let_sum + "1. Return _f_(1).", "4: A, step 2: _f_ takes 2 arguments, but is given 1"),
+    (let_sum + "1. Return _f_(1, 2.", "4: A, step 2: the call of _f_ has no closing parenthesis"),
+    (
+      let_closure("_f_", "no parameters", "_a_", "_a_")
+        + let_closure("_g_", "parameters (_v_)", "_f_", "_f_(_v_)")
+        + "1. Return _g_(1).",
+      "5: A, step 2.a: _f_ takes 0 arguments, but is given 1",
+    ),
+    (
+      let_closure("_f_", "parameters (_v_ [, _w_])", "nothing", "_v_")
+        + "1. Return the sum of _f_(1), _f_(1, 2) and\n   _f_(1, 2, 3).",
+      "5: A, step 2: _f_ takes 1 to 2 arguments, but is given 3",
+    ),
+    (
+      let_closure("_f_", "parameters (_v_, ..._rest_)", "nothing", "_rest_")
+        + "1. If _a_ is 0, return @A(_f_(1, 2, _f_())).",
+      "4: A, step 2: _f_ takes at least 1 argument, but is given 0",
+    ),
+  )
+  expect_warnings("# @A(_a_)\n{steps}", [warning])
+}
+
+test "a correct call of a closure and its mentions are printed as typed" with scenarios {
+  mentions = "Log _f_ (the sum), \"_f_(1)\" and `_f_()`."
+  call = "Return _f_(« 1, 2 », _a_(\"x, y\", 2, 3))."
+  stdout = "# §1 A(_a_)\n\n{let_sum.replace("   1.", "   a.")}2. {mentions}\n3. {call}\n"
+  expect_printed("# @A(_a_)\n{let_sum}1. {mentions}\n1. {call}\n", stdout)
+}
+
+test "calls in prose, of callbacks and of unreadable closures aren't counted" with scenarios {
+  input = "# @A(_a_){each("", " calls _f_()")}\nIt ends by calling _f_().\n\n{let_sum}"
+    + let_closure("_g_", "parameters (_v_ and _w_)", "nothing", "_v_ + _w_")
+    + "1. Return _f_(_g_(1), 2).\n# @B(_f_)\n1. Return _f_(1)."
+  expect_warnings(input, [])
+}
+
+test "a Set changes which closure is called, and defines nothing" with scenarios {
+  input = "# @F(_a_, _b_)\n" + let_closure("_f_", "parameters (_v_)", "nothing", "_v_") + """
+    1. Set _f_.[[Name]] to "f".
+    1. Perform _f_(1, 2).
+    1. Set _f_ to _b_.
+    1. Perform _f_(1, 2, 3).
+    1. Set _f_ to {closure("parameters (_v_, _w_)", "nothing")}:
+       1. Return _v_ + _w_.
+    1. Perform _f_(1, 2).
+    1. Perform _f_(1).
+    1. Set _g_ to _f_.
     """
   expect_warnings(input, [
-    "2: F, step 1: no heading declares the operation H",
-    "3: F, step 2: step 1 already has the label one",
-    "3: F, step 2: a jump has to name its step by a label, as in [#name]",
-    "4: F, step 3: a jump can't lead into another algorithm",
-    "5: F, step 4: no step has the label in [#three]",
-    "7: G, step 1: the call of F has no closing parenthesis",
-    "8: G: this operation is already declared on line 6",
+    "5: F, step 3: _f_ takes 1 argument, but is given 2",
+    "11: F, step 8: _f_ takes 2 arguments, but is given 1",
+    "12: F, step 9: _g_ is never defined",
   ])
 }
 
