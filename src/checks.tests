@@ -1,8 +1,4 @@
-fn warnings_of(source: Str) -> List<Text> {
-  sections = document.parse(source) catch e { panic("line {e.line}: {e.problem.message}") }
-  links = Links(sections)
-  run(links).map(warning => warning.text(links))
-}
+import ./helpers { warnings_about, warnings_of }
 
 test "references, labels and names are checked wherever they stand" {
   source = """
@@ -68,34 +64,29 @@ test "a bracket in curly quotes doesn't open or close a call" {
     == ["1: G takes 3 arguments, but is given 4"]
 }
 
-// The warnings about an algorithm with these steps, without their lines.
-fn about(steps: Str) -> List<Text> {
-  warnings_of("# @F(_p_)\n{steps}").map(text => Text(text.cut_text("F, step ").1 else text))
-}
-
 test "steps after a Return, or after branches that all leave, can't be reached" {
-  expect about("1. Return.\n1. Wait.") == ["2: this step can never be reached"]
-  expect about("1. If _p_, return.\n1. Else, throw _p_.\n1. If _p_, then\n  1. Wait.")
+  expect warnings_about("1. Return.\n1. Wait.") == ["2: this step can never be reached"]
+  expect warnings_about("1. If _p_, return.\n1. Else, throw _p_.\n1. If _p_, then\n  1. Wait.")
     == ["3: the steps from here to 3.a can never be reached"]
-  expect about("1. If _p_, return.\n1. Else if _p_, return.\n1. Wait.") == []
-  expect about("1. Return if _p_.\n1. Wait.") == []
-  expect about("1. Let _f_ be a closure with these steps:\n  1. Return.\n1. Wait.") == []
+  expect warnings_about("1. If _p_, return.\n1. Else if _p_, return.\n1. Wait.") == []
+  expect warnings_about("1. Return if _p_.\n1. Wait.") == []
+  expect warnings_about("1. Let _f_ be a closure with these steps:\n  1. Return.\n1. Wait.") == []
 }
 
 test "only a Break or a jump gets past a loop that has no condition" {
-  expect about("1. Repeat,\n  1. If _p_, return.\n1. Wait.")
+  expect warnings_about("1. Repeat,\n  1. If _p_, return.\n1. Wait.")
     == ["2: this step can never be reached"]
-  expect about("1. Repeat,\n  1. While _p_, break.\n1. Wait.")
+  expect warnings_about("1. Repeat,\n  1. While _p_, break.\n1. Wait.")
     == ["2: this step can never be reached"]
-  expect about("1. Repeat,\n  1. If _p_, break.\n1. Wait.") == []
-  expect about("1. Repeat,\n  1. Go to step [#out].\n1. \{#out} Wait.") == []
-  expect about("1. Repeat, while _p_,\n  1. Return.\n1. Wait.") == []
+  expect warnings_about("1. Repeat,\n  1. If _p_, break.\n1. Wait.") == []
+  expect warnings_about("1. Repeat,\n  1. Go to step [#out].\n1. \{#out} Wait.") == []
+  expect warnings_about("1. Repeat, while _p_,\n  1. Return.\n1. Wait.") == []
 }
 
 test "a jump only makes its target reachable if it can be reached itself" {
-  expect about("1. Go to step [#a].\n1. Wait.\n1. \{#a} Return.")
+  expect warnings_about("1. Go to step [#a].\n1. Wait.\n1. \{#a} Return.")
     == ["2: this step can never be reached"]
-  expect about("1. Return.\n1. \{#a} Wait.\n1. Go to step [#a].")
+  expect warnings_about("1. Return.\n1. \{#a} Wait.\n1. Go to step [#a].")
     == ["2: the steps from here to 3 can never be reached"]
 }
 
@@ -108,7 +99,7 @@ test "a misplaced phrase is reported, and doesn't cut off the steps after it" {
     ("Go to step [#gone].", "no step has the label in [#gone]"),
     ("Go to step [@G#a].", "a jump can't lead into another algorithm"),
   )
-  expect about("1. {step}\n1. Wait.\n# @G()\n1. \{#a} Wait.") == ["1: {message}"]
+  expect warnings_about("1. {step}\n1. Wait.\n# @G()\n1. \{#a} Wait.") == ["1: {message}"]
 }
 
 test "a variable is defined when every path that continues defines it" {
@@ -121,7 +112,7 @@ test "a variable is defined when every path that continues defines it" {
     "1. Let _x_ be _p_ if _p_ is even, and 0 otherwise.",
     "1. Go to step [#b].\n1. \{#a} Go to step [#use].\n1. \{#b} Let _x_ be 1. Go to step [#a].",
   )
-  expect about("{steps}\n1. \{#use} Return _x_.") == []
+  expect warnings_about("{steps}\n1. \{#use} Return _x_.") == []
 }
 
 test "one path that doesn't define a variable is enough for a warning" {
@@ -135,7 +126,7 @@ test "one path that doesn't define a variable is enough for a warning" {
     ("1. If _p_, go to step [#use].\n1. Let _x_ be 1.", 3),
     ("1. Optionally:\n  1. Let _x_ be 1.", 2),
   )
-  expect about("{steps}\n1. \{#use} Return _x_ + _x_.")
+  expect warnings_about("{steps}\n1. \{#use} Return _x_ + _x_.")
     == ["{number}: _x_ isn't defined on every path that leads here"]
 }
 
@@ -145,7 +136,7 @@ test "a definition doesn't cover its own value" {
     ("1. For each _x_ of @F(_x_), wait.", "1"),
     ("1. Let _x_ be the result of these steps:\n  1. Return _x_.", "1.a"),
   )
-  expect about(steps) == ["{number}: _x_ isn't defined on every path that leads here"]
+  expect warnings_about(steps) == ["{number}: _x_ isn't defined on every path that leads here"]
 }
 
 test "a variable is checked wherever it stands" {
@@ -161,7 +152,7 @@ test "a variable is checked wherever it stands" {
     "Return _p_. It's never _typo_.",
     "Go to step [#a] with _typo_.",
   )
-  expect about("1. \{#a} {step}") == ["1: _typo_ is never defined"]
+  expect warnings_about("1. \{#a} {step}") == ["1: _typo_ is never defined"]
 }
 
 test "descriptions and unreachable steps are checked for names that are never defined" {
@@ -188,11 +179,11 @@ test "a Let that chooses its value always defines its variable" {
     "the last element of _p_, if any",
     "the value of _p_, as if by a getter",
   )
-  expect about("1. Let _x_ be {value}.\n1. Return _x_.") == []
+  expect warnings_about("1. Let _x_ be {value}.\n1. Return _x_.") == []
 }
 
 test "the other value is checked before the Let defines anything" {
-  expect about("1. Let _x_ be 1 if _p_ is 0; otherwise _x_ + 1.\n1. Return _p_.")
+  expect warnings_about("1. Let _x_ be 1 if _p_ is 0; otherwise _x_ + 1.\n1. Return _p_.")
     == ["1: _x_ isn't defined on every path that leads here"]
 }
 
@@ -205,15 +196,15 @@ test "a Let whose condition has no other value may define nothing" {
     "Let _x_ be 1 if any element of _p_ is empty.",
     "Let _x_ be 1 if _p_ is 0; otherwise:\n  1. Wait.",
   )
-  expect about("1. {step}\n1. Return _x_.")
+  expect warnings_about("1. {step}\n1. Return _x_.")
     == ["2: _x_ isn't defined on every path that leads here"]
 }
 
 test "a Return that chooses its value always returns" {
-  expect about("1. Return the first element of _p_, or 0 if _p_ is empty.\n1. Return _p_.")
+  expect warnings_about("1. Return the first element of _p_, or 0 if _p_ is empty.\n1. Return _p_.")
     == ["2: this step can never be reached"]
-  expect about("1. Return 0 if any element of _p_ is empty.\n1. Return _p_.") == []
-  expect about("1. Return 1 if _p_ is 0; otherwise, log _p_.\n1. Return _p_.") == []
+  expect warnings_about("1. Return 0 if any element of _p_ is empty.\n1. Return _p_.") == []
+  expect warnings_about("1. Return 1 if _p_ is 0; otherwise, log _p_.\n1. Return _p_.") == []
 }
 
 test "a definition counts after \"and\", in the same branch" {
@@ -223,7 +214,7 @@ test "a definition counts after \"and\", in the same branch" {
     1. Else, let _z_ be _y_.
     1. Return _z_.
     """
-  expect about(steps) == []
+  expect warnings_about(steps) == []
 }
 
 test "a return counts after \"and\" or \"then\", but not in a condition" {
@@ -234,15 +225,15 @@ test "a return counts after \"and\" or \"then\", but not in a condition" {
     1. Close _p_ and return.
     1. Log _p_.
     """
-  expect about(steps) == ["4: this step can never be reached"]
+  expect warnings_about(steps) == ["4: this step can never be reached"]
 }
 
 test "a condition that comes last governs only the action before it" {
-  expect about("1. Let _x_ be 1, and let _y_ be 2 if _x_ is _p_.\n1. Return _y_ + _x_.")
+  expect warnings_about("1. Let _x_ be 1, and let _y_ be 2 if _x_ is _p_.\n1. Return _y_ + _x_.")
     == ["2: _y_ isn't defined on every path that leads here"]
 
   joint = each(", and", ", then", " then", ";", "; and", ". Then")
-  expect about("1. Let _y_ be 1 if _p_{joint} let _x_ be 2.\n1. Return _y_ + _x_.")
+  expect warnings_about("1. Let _y_ be 1 if _p_{joint} let _x_ be 2.\n1. Return _y_ + _x_.")
     == ["2: _y_ isn't defined on every path that leads here"]
 }
 
@@ -257,43 +248,48 @@ test "wording that only seems to join on a return doesn't end the algorithm" {
     "Log _p_, and if it's open, then return.",
     "Log _p_ and continue reading it.",
   )
-  expect about("1. {step}\n1. Wait.") == []
+  expect warnings_about("1. {step}\n1. Wait.") == []
 }
 
 test "a loop's variable is defined in the prose that follows its header" {
-  expect about("1. For each _x_ of _p_{each(",", ":", " do")} log _x_.") == []
+  expect warnings_about("1. For each _x_ of _p_{each(",", ":", " do")} log _x_.") == []
 }
 
 test "an abbreviation in a condition doesn't end its branch" {
-  expect about("1. If _p_ is small, i.e. _p_ < 3, then let _x_ be 1.\n1. Return _x_.")
+  expect warnings_about("1. If _p_ is small, i.e. _p_ < 3, then let _x_ be 1.\n1. Return _x_.")
     == ["2: _x_ isn't defined on every path that leads here"]
-  expect about("1. If _p_ is small, e.g. 0, then return.\n1. Wait.") == []
+  expect warnings_about("1. If _p_ is small, e.g. 0, then return.\n1. Wait.") == []
 }
 
 test "a stock phrase in lower case can begin a sentence" {
-  expect about("1. let _x_ be 1. return _x_.\n1. wait.") == ["2: this step can never be reached"]
+  expect warnings_about("1. let _x_ be 1. return _x_.\n1. wait.")
+    == ["2: this step can never be reached"]
 }
 
 test "the Else of a later If doesn't hold an earlier branch or loop open" {
-  expect about("1. If _p_, let _x_ be 1. If _p_ is 2, return _x_; otherwise, return 0.\n1. Wait.")
-    == ["1: _x_ isn't defined on every path that leads here", "2: this step can never be reached"]
-  expect about("1. While _p_, wait. If _p_, let _x_ be 1.\n1. Else, let _x_ be 2.\n1. Return _x_.")
-    == []
+  expect warnings_about(
+    "1. If _p_, let _x_ be 1. If _p_ is 2, return _x_; otherwise, return 0.\n1. Wait."
+  ) == ["1: _x_ isn't defined on every path that leads here", "2: this step can never be reached"]
+  expect warnings_about(
+    "1. While _p_, wait. If _p_, let _x_ be 1.\n1. Else, let _x_ be 2.\n1. Return _x_."
+  ) == []
 }
 
 test "a stock phrase counts after an Else and a colon or a remark" {
-  expect about("1. If _p_, let _x_ be 1.\n1. Otherwise: let _x_ be 2.\n1. Return _x_.") == []
-  expect about("1. If _p_, return 1.\n1. Otherwise (it's odd), return 2.\n1. Wait.")
+  expect warnings_about("1. If _p_, let _x_ be 1.\n1. Otherwise: let _x_ be 2.\n1. Return _x_.")
+    == []
+  expect warnings_about("1. If _p_, return 1.\n1. Otherwise (it's odd), return 2.\n1. Wait.")
     == ["3: this step can never be reached"]
 }
 
 test "a For each doesn't define a variable in its body" {
-  expect about("1. For each attempt, store _typo_ in _p_.") == ["1: _typo_ is never defined"]
+  expect warnings_about("1. For each attempt, store _typo_ in _p_.")
+    == ["1: _typo_ is never defined"]
 }
 
 test "an If after \"and\" or \"then\" isn't the condition of the Let before it" {
-  expect about("1. Let _x_ be 1, and if _p_ is 0, then return.\n1. Return _x_.") == []
-  expect about("1. Let _x_ be 1, then if _x_ is 0, return.\n1. Return _x_.") == []
+  expect warnings_about("1. Let _x_ be 1, and if _p_ is 0, then return.\n1. Return _x_.") == []
+  expect warnings_about("1. Let _x_ be 1, then if _x_ is 0, return.\n1. Return _x_.") == []
 }
 
 test "a comma in single quotes or between inch marks is counted rightly" {
@@ -311,24 +307,26 @@ test "a value is one argument, whatever it quotes and whatever is beside it" {
 
   first = each(values + ["'\"'", "\"'\""])
   for second in values {
-    expect about("1. Perform @F({first}, {second}).") == ["1: F takes 1 argument, but is given 2"]
+    expect warnings_about("1. Perform @F({first}, {second}).")
+      == ["1: F takes 1 argument, but is given 2"]
   }
 }
 
 test "an apostrophe hides no stock phrase, and a quote hides all of them" {
   owner = each("_p_'s", "*this*'s", "@F(_p_)'s", "`a`'s", "\"a\"'s", "the users'", "it’s", "5\"")
-  expect about("1. Log {owner} size and return the callers' 6\" list.\n1. Wait.")
+  expect warnings_about("1. Log {owner} size and return the callers' 6\" list.\n1. Wait.")
     == ["2: this step can never be reached"]
   quoted = each("'close and return'", "‘it’s shut; return’")
-  expect about("1. Log {owner} {quoted}.\n1. Wait.") == []
+  expect warnings_about("1. Log {owner} {quoted}.\n1. Wait.") == []
 }
 
 test "double backticks hide just what's between them" {
-  expect about("1. Log ``_y_`` and `` ` `` with _typo_ and `z`.") == ["1: _typo_ is never defined"]
+  expect warnings_about("1. Log ``_y_`` and `` ` `` with _typo_ and `z`.")
+    == ["1: _typo_ is never defined"]
 }
 
 test "a label or a reference to another algorithm is reported if it isn't closed" {
-  expect about("1. \{#a Return.\n1. See step [@F#a for more.") == [
+  expect warnings_about("1. \{#a Return.\n1. See step [@F#a for more.") == [
     "1: the mark that begins with \{# isn't closed properly",
     "2: the mark that begins with [@F# isn't closed properly",
   ]
@@ -337,7 +335,7 @@ test "a label or a reference to another algorithm is reported if it isn't closed
 test "a step that begins with When or is optional may not happen" {
   step =
     each("When _p_ is 0, close it and let _x_ be 1.", "(Optional) If _p_ is 0, then let _x_ be 1.")
-  expect about("1. {step}\n1. Return _x_.")
+  expect warnings_about("1. {step}\n1. Return _x_.")
     == ["2: _x_ isn't defined on every path that leads here"]
 }
 
@@ -350,15 +348,17 @@ test "a When takes an Otherwise, and an optional return cuts off nothing" {
     1. Let _y_ be the time when _p_ was made.
     1. Return _x_ + _y_.
     """
-  expect about(steps) == []
+  expect warnings_about(steps) == []
 }
 
 test "an Assert that speaks of returning doesn't return" {
-  expect about("1. Assert: The steps above close _p_ and return normally.\n1. Wait.") == []
+  expect warnings_about("1. Assert: The steps above close _p_ and return normally.\n1. Wait.") == []
 }
 
 test "an Assert's variables, calls and references are checked" {
-  expect about("1. If _p_, let _x_ be 1.\n1. Assert: We log @F() and let _x_ be _y_, as in [#a].")
+  expect warnings_about(
+    "1. If _p_, let _x_ be 1.\n1. Assert: We log @F() and let _x_ be _y_, as in [#a]."
+  )
     == [
       "2: F takes 1 argument, but is given 0",
       "2: no step has the label in [#a]",
@@ -374,7 +374,7 @@ test "a branch that returns to the caller doesn't have to define anything" {
     1. Else, return to the caller.
     1. Return _x_ + _y_.
     """
-  expect about(steps) == []
+  expect warnings_about(steps) == []
 }
 
 const x_in_step_2 = "2: _x_ isn't defined on every path that leads here"
@@ -392,28 +392,29 @@ test "a Return's other value is checked as its first is, wherever the Return sta
   steps = "1. If _p_, let _x_ be 1.\n1. {step}\n1. Wait."
   choice =
     each("_x_, if any; otherwise 0", "0, if any; otherwise _x_", "0 when _p_, else throw _x_")
-  found = about(steps.replace("$", "return {choice}"))
-  expect found.has(x_in_step_2) and found == about(steps.replace("$", "return _x_"))
+  found = warnings_about(steps.replace("$", "return {choice}"))
+  expect found.has(x_in_step_2) and found == warnings_about(steps.replace("$", "return _x_"))
 }
 
 test "a Return's other value may have stock phrases, and the step still returns" {
   other = each("let _y_ be _x_ and return _y_", "log _x_ and break", "log _x_ and go to step [#a]")
   steps = "1. Repeat,\n  1. Return 0 when _p_; else {other}.\n1. \{#a} Let _x_ be 1."
-  expect about(steps)
+  expect warnings_about(steps)
     == ["1.a: _x_ isn't defined on every path that leads here", "2: this step can never be reached"]
 }
 
 test "an If in the Return's own sentence keeps its Otherwise" {
-  expect about("1. If _p_, return the first, if any; otherwise, log _p_.\n1. Wait.") == []
+  expect warnings_about("1. If _p_, return the first, if any; otherwise, log _p_.\n1. Wait.") == []
 }
 
 test "a NOTE step doesn't part an If from its Else" {
-  expect about("1. If _p_, let _x_ be 1.\n1. NOTE: It's rare.\n1. Else, let _x_ be 2.\n1. Log _x_.")
-    == []
+  expect warnings_about(
+    "1. If _p_, let _x_ be 1.\n1. NOTE: It's rare.\n1. Else, let _x_ be 2.\n1. Log _x_."
+  ) == []
 }
 
 test "an If runs on to an Else that's past a NOTE" {
-  expect about("1. If _p_, let _x_ be 1. Log _x_.\n1. NOTE: Not _x_.\n1. Else, wait.")
+  expect warnings_about("1. If _p_, let _x_ be 1. Log _x_.\n1. NOTE: Not _x_.\n1. Else, wait.")
     == [x_in_step_2]
 }
 
@@ -426,10 +427,11 @@ test "only steps that are all NOTE are passed over, and the Else still needs an 
     "1. If _p_, wait.\n1. Note.",
     "1. If _p_, wait.\n1. NOTE: Do this:\n  1. Wait.",
   )
-  expect about("{steps}\n1. Else, wait.") == ["3: this Else or Otherwise doesn't follow an If"]
+  expect warnings_about("{steps}\n1. Else, wait.")
+    == ["3: this Else or Otherwise doesn't follow an If"]
 }
 
 test "\"Repeat the following steps:\" runs at least once" {
   steps = "1. Repeat the following steps:\n  1. Let _n_ be 1.\n  1. If _p_, break.\n1. Return _n_."
-  expect about(steps) == []
+  expect warnings_about(steps) == []
 }

@@ -1,13 +1,4 @@
-import ./helpers { warnings_about }
-
-// The warnings about an algorithm with these steps, without their lines. In the steps, <…> stands
-// for a closure that has no parameters and captures what's between the marks.
-fn about(steps: Str) -> List<Text> {
-  written = steps
-    .replace("<", "a new Abstract Closure with no parameters that captures ")
-    .replace(">", " and performs the following steps when called")
-  warnings_about(written)
-}
+import ./helpers { closure_warnings }
 
 // Each of these makes a closure, whose wording goes in place of the $, and then carries on.
 const makers: List<Text> = [
@@ -32,7 +23,9 @@ test "a closure's parameters aren't uses, and its steps can use them" {
     "a closure with parameters (_v_, _w_), which captures nothing, and runs the following steps",
     "a closure with no parameters as a closure with parameters (_v_, _w_) and the following steps",
   )
-  expect about("1. {each(makers).replace("$", closure)}:\n  1. Return _v_ + _w_.\n1. Wait.") == []
+  expect closure_warnings(
+    "1. {each(makers).replace("$", closure)}:\n  1. Return _v_ + _w_.\n1. Wait."
+  ) == []
 }
 
 test "wording that only resembles a closure makes none" {
@@ -49,72 +42,76 @@ test "wording that only resembles a closure makes none" {
     "NOTE: It's a closure with parameters (_v_) and the following steps:",
     "Assert: It's a closure with parameters (_v_) and the following steps:",
   )
-  expect about("1. {step}\n  1. Log _p_.") == ["1: _v_ is never defined"]
+  expect closure_warnings("1. {step}\n  1. Log _p_.") == ["1: _v_ is never defined"]
 }
 
 test "a closure needs no substeps" {
-  expect about("1. Queue a closure with parameters (_v_) and the following steps.\n1. Wait.") == []
+  expect closure_warnings(
+    "1. Queue a closure with parameters (_v_) and the following steps.\n1. Wait."
+  ) == []
 }
 
 test "a capture is warned about only where the closure is made" {
-  step = each(makers).replace("$", "<_p_ and _x_>")
-  expect about("1. If _p_, let _x_ be 1.\n1. {step}:\n  1. Return _x_.")
+  step = each(makers).replace("$", "<|_p_ and _x_>")
+  expect closure_warnings("1. If _p_, let _x_ be 1.\n1. {step}:\n  1. Return _x_.")
     == ["2: _x_ isn't defined on every path that leads here"]
 }
 
 test "a closure is made before its Let takes effect" {
-  closure = each("<_f_>", "a closure with no parameters; it captures _f_ for the following steps")
-  expect about("1. Let _f_ be {closure}:\n  1. Return _f_.\n1. Return _f_.")
+  closure = each("<|_f_>", "a closure with no parameters; it captures _f_ for the following steps")
+  expect closure_warnings("1. Let _f_ be {closure}:\n  1. Return _f_.\n1. Return _f_.")
     == ["1: _f_ isn't defined on every path that leads here"]
 }
 
 test "a closure's steps can be reached exactly when it can be made" {
-  expect about("1. Return.\n1. Queue <_p_>:\n  1. Wait.")
+  expect closure_warnings("1. Return.\n1. Queue <|_p_>:\n  1. Wait.")
     == ["2: the steps from here to 2.a can never be reached"]
-  expect about("1. Return. Let _f_ be <_p_>:\n  1. Wait.")
+  expect closure_warnings("1. Return. Let _f_ be <|_p_>:\n  1. Wait.")
     == ["1.a: this step can never be reached"]
 
-  step = each("Return <_p_>", "Let _f_ be <_p_>, and return _f_", "Return <_p_>; let _x_ be 1")
-  expect about("1. {step}:\n  1. Return.\n  1. Wait.\n1. Wait.")
+  step = each("Return <|_p_>", "Let _f_ be <|_p_>, and return _f_", "Return <|_p_>; let _x_ be 1")
+  expect closure_warnings("1. {step}:\n  1. Return.\n  1. Wait.\n1. Wait.")
     == ["1.b: the steps from here to 2 can never be reached"]
 }
 
 test "however a closure's steps end, the algorithm carries on" {
   steps = each("Return.", "Throw _p_.", "Repeat,\n    1. Wait.", "\{#a} Go to step [#a].")
-  expect about("1. {each(makers).replace("$", "<_p_>")}:\n  1. {steps}\n1. Wait.") == []
+  expect closure_warnings("1. {each(makers).replace("$", "<|_p_>")}:\n  1. {steps}\n1. Wait.") == []
 }
 
 test "the end of a closure leads nowhere" {
-  expect about("1. Return <_p_>:\n  1. Wait.\n1. Wait.") == ["2: this step can never be reached"]
+  expect closure_warnings("1. Return <|_p_>:\n  1. Wait.\n1. Wait.")
+    == ["2: this step can never be reached"]
 }
 
 test "a closure doesn't part an If from its Else, or lend it one" {
-  expect about("1. If _p_, let _f_ be <_p_>:\n  1. Wait.\n1. Else, let _f_ be 0.\n1. Log _f_.")
-    == []
-  expect about("1. If _p_, queue <_p_>:\n  1. Else, wait.")
+  expect closure_warnings(
+    "1. If _p_, let _f_ be <|_p_>:\n  1. Wait.\n1. Else, let _f_ be 0.\n1. Log _f_."
+  ) == []
+  expect closure_warnings("1. If _p_, queue <|_p_>:\n  1. Else, wait.")
     == ["1.a: this Else or Otherwise doesn't follow an If"]
-  expect about("1. Queue <_p_>:\n  1. If _p_, wait.\n1. Else, wait.")
+  expect closure_warnings("1. Queue <|_p_>:\n  1. If _p_, wait.\n1. Else, wait.")
     == ["2: this Else or Otherwise doesn't follow an If"]
 }
 
 test "a Break or a Continue sees only the loops in its own closure" {
   exit = each("Break", "Continue")
-  expect about("1. Repeat,\n  1. Queue <_p_>:\n    1. {exit}.\n1. Wait.")
+  expect closure_warnings("1. Repeat,\n  1. Queue <|_p_>:\n    1. {exit}.\n1. Wait.")
     == ["1.a.i: this Break or Continue isn't in a loop", "2: this step can never be reached"]
-  expect about("1. While _p_, queue <_p_>:\n  1. {exit}.")
+  expect closure_warnings("1. While _p_, queue <|_p_>:\n  1. {exit}.")
     == ["1.a: this Break or Continue isn't in a loop"]
-  expect about("1. Queue <_p_>:\n  1. While _p_,\n    1. {exit}.") == []
+  expect closure_warnings("1. Queue <|_p_>:\n  1. While _p_,\n    1. {exit}.") == []
 }
 
 test "a jump has to stay in its closure, and is otherwise prose" {
   steps = """
     1. \{#outside} $
-    1. \{#maker} Queue <_p_>:
+    1. \{#maker} Queue <|_p_>:
        1. \{#inside} $
-       1. \{#inner-maker} Queue <_p_>:
+       1. \{#inner-maker} Queue <|_p_>:
           1. \{#inner} $
           1. Wait.
-    1. Queue <_p_>:
+    1. Queue <|_p_>:
        1. \{#other} $
        1. Wait.
     """
@@ -131,17 +128,17 @@ test "a jump has to stay in its closure, and is otherwise prose" {
   }
 
   if allowed.words().has(label) {
-    expect about(written.replace("$", " if _p_.")) == []
+    expect closure_warnings(written.replace("$", " if _p_.")) == []
   } else {
-    expect about(written.replace("$", "."))
+    expect closure_warnings(written.replace("$", "."))
       == ["{number}: a jump can't lead into or out of a closure"]
   }
 }
 
 test "a closure has to capture what it uses from outside" {
   name = each("_p_", "_x_", "_later_")
-  step = each(makers).replace("$", "<nothing>")
-  expect about("1. Let _x_ be 1.\n1. {step}:\n  1. Return {name}.\n1. Let _later_ be 1.")
+  step = each(makers).replace("$", "<|nothing>")
+  expect closure_warnings("1. Let _x_ be 1.\n1. {step}:\n  1. Return {name}.\n1. Let _later_ be 1.")
     == ["2.a: {name} isn't captured by the closure in step 2"]
 }
 
@@ -149,11 +146,11 @@ test "the warning names the innermost closure around the use" {
   steps = """
     1. Return a closure with parameters (_v_) that captures nothing and runs the following steps:
        1. Let _t_ be 1.
-       1. Return <_v_ and _p_>:
-          1. Return <nothing>:
+       1. Return <|_v_ and _p_>:
+          1. Return <|nothing>:
              1. Return _v_ + _p_ + _t_.
     """
-  expect about(steps) == [
+  expect closure_warnings(steps) == [
     "1.b: _p_ isn't captured by the closure in step 1",
     "1.b.i.1: _v_ isn't captured by the closure in step 1.b.i",
     "1.b.i.1: _p_ isn't captured by the closure in step 1.b.i",
@@ -163,28 +160,28 @@ test "the warning names the innermost closure around the use" {
 
 test "a closure's variables don't exist after it, beside it or around it" {
   steps = """
-    1. Queue <nothing>:
+    1. Queue <|nothing>:
        1. Queue a closure with parameters (_v_) and the following steps:
           1. Let _t_ be 1.
        1. Log $.
-       1. Queue <nothing>:
+       1. Queue <|nothing>:
           1. Log $.
     1. Return $.
     """
   name = each("_v_", "_t_", "_typo_")
-  expect about(steps.replace("$", name))
+  expect closure_warnings(steps.replace("$", name))
     == ["1.b", "1.c.i", "2"].map(number => "{number}: {name} is never defined")
 }
 
 test "a closure's own variable is apart from one outside that has its name" {
-  expect about("1. Queue <nothing>:\n  1. Let _p_ be _p_ + 1.\n  1. Return _p_.")
+  expect closure_warnings("1. Queue <|nothing>:\n  1. Let _p_ be _p_ + 1.\n  1. Return _p_.")
     == ["1.a: _p_ isn't defined on every path that leads here"]
-  expect about("1. Queue <_p_>:\n  1. Let _x_ be 1.\n1. Log _x_.\n1. Let _x_ be 2.")
+  expect closure_warnings("1. Queue <|_p_>:\n  1. Let _x_ be 1.\n1. Log _x_.\n1. Let _x_ be 2.")
     == ["2: _x_ isn't defined on every path that leads here"]
 }
 
 test "a closure that can't be made is still checked for what it doesn't capture" {
-  expect about("1. Return.\n1. Queue <nothing>:\n  1. Let _x_ be _x_ + _p_.") == [
+  expect closure_warnings("1. Return.\n1. Queue <|nothing>:\n  1. Let _x_ be _x_ + _p_.") == [
     "2: the steps from here to 2.a can never be reached",
     "2.a: _p_ isn't captured by the closure in step 2",
   ]
@@ -196,7 +193,7 @@ test "a paragraph may mention what a closure takes or defines" {
     1. Queue a closure with parameters (_v_) that captures _typo_ for the following steps:
        1. Let _t_ be _typo_.
     """
-  expect about(steps) == ["2: F: _typo_ is never defined", "1: _typo_ is never defined"]
+  expect closure_warnings(steps) == ["2: F: _typo_ is never defined", "1: _typo_ is never defined"]
 }
 
 fn arity_with(parameters: Str) -> Arity? {
@@ -226,7 +223,7 @@ test "a MatcherContinuation that captures is a closure" {
        following steps when called:
        1. Return _y_ + _p_.
     """
-  expect about(steps) == []
+  expect closure_warnings(steps) == []
 }
 
 test "any word stands for \"closure\", but only if \"captures\" follows" {
@@ -237,5 +234,5 @@ test "any word stands for \"closure\", but only if \"captures\" follows" {
   made = "a % with {list} {captures} for a method with no parameters, with the following steps"
   steps = "1. {each(makers).replace("$", made)}:\n  1. Return _v_ + _p_.\n1. Log _f_(1, 2)."
   alike = if captures is "" | "(captures)" { "closure made" } else { "closure" }
-  expect about(steps.replace("%", word)) == about(steps.replace("%", alike))
+  expect closure_warnings(steps.replace("%", word)) == closure_warnings(steps.replace("%", alike))
 }

@@ -2,12 +2,25 @@ import ./checks
 import ./document
 import ./links { Links }
 
+// The warnings about a document, each with its line.
+pub fn warnings_of(source: Str) -> List<Text> {
+  sections = document.parse(source) catch e { panic("line {e.line}: {e.problem.message}") }
+  links = Links(sections)
+  checks.run(links).map(warning => warning.text(links))
+}
+
 // The warnings about an algorithm with these steps, without their lines.
 pub fn warnings_about(steps: Str) -> List<Text> {
-  sections = document.parse("# @F(_p_)\n{steps}") catch e { panic("{e.problem.message}") }
-  links = Links(sections)
-  checks.run(links).map(warning => {
-    text = warning.text(links)
-    Text(text.cut_text("F, step ").1 else text)
-  })
+  warnings_of("# @F(_p_)\n{steps}").map(text => Text(text.cut_text("F, step ").1 else text))
+}
+
+// The same, for steps with closures in shorthand. <(_v_)|_p_> stands for a closure that takes _v_
+// and captures _p_, and <|_p_> for one "with no parameters".
+pub fn closure_warnings(steps: Str) -> List<Text> {
+  written = steps
+    .replace("<|", "a new Abstract Closure with no parameters|")
+    .replace("<", "a new Abstract Closure with parameters ")
+    .replace("|", " that captures ")
+    .replace(">", " and performs the following steps when called")
+  warnings_about(written)
 }
