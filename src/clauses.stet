@@ -4,8 +4,9 @@ import ./closures { Closure }
 import ./document { Step }
 import ./marks { Token, has_variable }
 import ./paths { Variable }
-import ./phrases { Action, Phrase, Term, any_holds, holds }
+import ./phrases { Action, Phrase, any_holds }
 import ./searches
+import ./terms { Term, holds, variables_in }
 
 pub type Kind =
   | prose
@@ -333,7 +334,7 @@ fn StepReader.read_phrase(edit self, phrase: [Term], owns_substeps: Bool) {
   if phrases.after_otherwise(phrase) is some(alternative) {
     rest = @read_alternative(alternative)
     remark = phrase[..phrase.size - alternative.size]
-    @clauses[@clauses.size - 1].uses += phrases.variables_in(remark)
+    @clauses[@clauses.size - 1].uses += variables_in(remark)
   } else if @implies_else(phrase) {
     rest = @read_alternative(phrase)
   }
@@ -395,7 +396,7 @@ fn StepReader.read_alternative(edit self, terms: [Term]) -> [Term] {
     return terms
   }
 
-  @open(:otherwise, phrases.variables_in(terms))
+  @open(:otherwise, variables_in(terms))
   terms[terms.size..]
 }
 
@@ -413,7 +414,7 @@ fn StepReader.read_clause(edit self, terms: [Term], owns_substeps: Bool) -> [Ter
 
   joined = phrases.cut_joined(terms)
   if phrases.action(terms) is some((action, operands)) {
-    uses = phrases.variables_in(operands[..operands.size - joined.rest.size])
+    uses = variables_in(operands[..operands.size - joined.rest.size])
     if phrases.is_conditional(action, joined.own) {
       @open(:branch, uses)
       @add(:action(action), [])
@@ -423,9 +424,9 @@ fn StepReader.read_clause(edit self, terms: [Term], owns_substeps: Bool) -> [Ter
     }
   } else if @has_left() {
     // Prose after a Return comments on it, so its variables are checked there.
-    @clauses[@clauses.size - 1].uses += phrases.variables_in(joined.own)
+    @clauses[@clauses.size - 1].uses += variables_in(joined.own)
   } else {
-    @add(:prose, phrases.variables_in(joined.own))
+    @add(:prose, variables_in(joined.own))
   }
 
   if not joined.rest.is_empty() { @close_last_condition() }
@@ -439,7 +440,7 @@ fn StepReader.read_header(edit self, kind: Kind, terms: [Term]) -> [Term] {
   claim @has_kept(old self, terms, result)
 
   (header, body) = phrases.cut_header(terms)
-  @open(kind, phrases.variables_in(header))
+  @open(kind, variables_in(header))
   if not terms[0].finds.is_empty() { @add(:found(terms[0].finds), []) }
   body
 }

@@ -1,8 +1,9 @@
 // Recognizes a step that makes a closure, as "Let _f_ be a closure with parameters (_v_) that
 // captures _a_ and performs the following steps" does.
 import ./marks { Token }
-import ./phrases { Phrase, Term, any_holds, begins }
+import ./phrases { Phrase, any_holds }
 import ./signature { Arity }
+import ./terms { Term, begins, names_in, variables_in }
 
 // `arity` is none if no heading could have its list of parameters.
 pub data Closure { parameters: List<Text>, captures: List<Text>, arity: Arity? }
@@ -29,11 +30,11 @@ pub fn extract(edit wording: List<Phrase>, tokens: [Token]) -> Closure? {
   edit terms = wording[opening.phrase].terms
   after = terms.split_off(opening.start + opening_size)
   words = terms.split_off(opening.start)
-  terms.push(Term.for_closure(words[0], phrases.variables_in(captured)))
+  terms.push(Term.for_closure(words[0], variables_in(captured)))
   terms += after
   Closure {
-    parameters: phrases.names_in(words),
-    captures: phrases.names_in(captured),
+    parameters: names_in(words),
+    captures: names_in(captured),
     arity: arity_of(words[opening_size - 1], tokens),
   }
 }

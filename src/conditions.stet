@@ -1,7 +1,8 @@
 // Finds where the conditions in a phrase end. A header won't do for that, since it takes in any
 // prose after its condition, as in "If _a_ is 0, log _a_".
 import ./marks
-import ./phrases { Term, key_at }
+import ./phrases
+import ./terms { Term, key_at }
 
 // `start` is the position of its If, Unless or loop word.
 pub data Condition { start: Size, end: Size }

@@ -1,6 +1,6 @@
 // Finds the Ifs that begin a sentence, though they don't come straight after a full stop.
 import ./marks { Token }
-import ./phrases { Term }
+import ./terms { Term }
 
 // Whether the token at `at` is an If that only "But", "Only", bold marks or remarks in parentheses
 // keep from being first. `before` is its sentence so far.

@@ -2,7 +2,8 @@
 // "Let _n_ be one such that _n_ > 0". Each is local to a stretch of wording, and isn't a use there.
 import ./conditions { Condition }
 import ./marks { Token, has_variable }
-import ./phrases { Phrase, Term, any_holds, begins, key_at }
+import ./phrases { Phrase, any_holds }
+import ./terms { Term, begins, key_at }
 
 // Whether a step has the word "such", and is read as having a local of this name.
 pub spec fn brings_in(wording: [Token], name: Text) -> Bool {
