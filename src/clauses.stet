@@ -1,10 +1,11 @@
 // Turns an algorithm's steps into an outline of clauses, each of which does one thing. "If _x_ is
 // 0, return 1" is two clauses, one nested in the other, just as if the Return were a substep.
+import ./actions { Action }
 import ./closures { Closure }
 import ./document { Step }
 import ./marks { Token, has_variable }
 import ./paths { Variable }
-import ./phrases { Action, Phrase, any_holds }
+import ./phrases { Phrase, any_holds }
 import ./searches
 import ./terms { Term, holds, variables_in }
 
@@ -356,7 +357,7 @@ fn StepReader.read_phrase(edit self, phrase: [Term], owns_substeps: Bool) {
 fn StepReader.note_closure(edit self, terms: [Term], first: Size) {
   if not terms.any(term => term.makes_closure()) { return }
   @clauses[min(first, @clauses.size - 1)].makes_closure = true
-  if phrases.action(terms) is some((:define([_]), _)) {
+  if actions.parse(terms) is some((:define([_]), _)) {
     // The Let may have a branch before it for its condition, and one after for what's joined on.
     offset = @clauses[first..].find_where(clause => clause.kind is :action(_))
       else panic("a Let has a clause")
@@ -413,7 +414,7 @@ fn StepReader.read_clause(edit self, terms: [Term], owns_substeps: Bool) -> [Ter
   }
 
   joined = phrases.cut_joined(terms)
-  if phrases.action(terms) is some((action, operands)) {
+  if actions.parse(terms) is some((action, operands)) {
     uses = variables_in(operands[..operands.size - joined.rest.size])
     if phrases.is_conditional(action, joined.own) {
       @open(:branch, uses)

@@ -1,5 +1,6 @@
 // Finds where the conditions in a phrase end. A header won't do for that, since it takes in any
 // prose after its condition, as in "If _a_ is 0, log _a_".
+import ./actions
 import ./marks
 import ./phrases
 import ./terms { Term, key_at }
@@ -41,7 +42,7 @@ fn has_no_prose(header: [Term], rest: [Term]) -> Bool {
   leads_on = if rest.is_empty() {
     last is "," | "then" | "do"
   } else {
-    last == "," and phrases.action(rest) is not none
+    last == "," and actions.parse(rest) is not none
   }
 
   leads_on and not phrases.has_open_condition(header[1..])

@@ -1,10 +1,10 @@
 // Works out where control can go from each clause of an algorithm.
+import ./actions { Action }
 import ./clauses { Clause, Kind }
 import ./document { Place, Step }
 import ./links { Links }
 import ./marks { Token, has_variable }
 import ./paths { Node, Variable }
-import ./phrases { Action }
 import ./searches
 import ./warnings { Finding, Warning }
 

@@ -1,6 +1,9 @@
 import ./checks
 import ./document
 import ./links { Links }
+import ./marks
+import ./phrases
+import ./terms { Term }
 
 // The warnings about a document, each with its line.
 pub fn warnings_of(source: Str) -> List<Text> {
@@ -24,3 +27,8 @@ pub fn closure_warnings(steps: Str) -> List<Text> {
     .replace(">", " and performs the following steps when called")
   warnings_about(written)
 }
+
+// The terms of the first phrase in some wording.
+pub fn terms_of(wording: Str) -> List<Term> { phrases.split(marks.tokenize(wording, 1))[0].terms }
+
+pub fn keys(terms: [Term]) -> Text { terms.map(term => term.key).join(" ") }

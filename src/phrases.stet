@@ -1,5 +1,6 @@
 // Recognizes the stock phrases. Whatever isn't recognized here is prose.
 import unicode
+import ./actions { Action }
 import ./brackets { Brackets }
 import ./leading_ifs
 import ./marks { Token, has_variable }
@@ -8,14 +9,6 @@ import ./terms { Term, begins, holds, is_tail, key_at, key_of, names_in, skippin
 pub spec fn any_holds(phrases: [Phrase], name: Text) -> Bool {
   any phrase in phrases { holds(phrase.terms, name) }
 }
-
-// A phrase that does one thing, and has no body.
-pub type Action =
-  | define(variables: List<Text>)
-  | leave                    // Return or Throw
-  | jump(reference: Token?)  // This is none if the author typed a step's number.
-  | break_loop
-  | continue_loop
 
 // `terms` is never empty.
 pub data Phrase { terms: List<Term>, start: Start }
@@ -95,11 +88,11 @@ fn unfinished_choice(piece: [Term]) -> Action? {
     last = rest
   }
 
-  (found, _) = try action(last)
+  (found, _) = try actions.parse(last)
   has_value = found is :define(_)
     or (found is :leave
       and last[0].key == "return"
-      and not is_complete(skipping(last[1..], ["to", "the", "caller"])))
+      and not actions.is_complete(skipping(last[1..], ["to", "the", "caller"])))
   if has_value and has_open_condition(last) { found } else { none }
 }
 
@@ -271,72 +264,6 @@ const stock_openers: List<Text> = [
   "jump", "break", "continue", "when", "whenever", "optionally",
 ]
 
-// If `terms` begin with an action, returns it and the terms whose variables it uses.
-pub fn action(terms: [Term]) -> (Action, [Term])? {
-  claim if result is some((found, operands)) {
-    is_tail(operands, terms) and every name: Text {
-      if holds(terms, name) {
-        holds(operands, name) or (found is :define(names) and names.has(name))
-      }
-    }
-  }
-
-  rest = try terms.slice(1, terms.size)
-  match terms[0].key {
-    "let" => definition(rest)
-    "go" | "jump" => jump(rest)
-    "return" if is_to_the_caller(rest) => (:leave, rest)
-    "return" if key_at(skipping(rest, ["back"]), 0) == "to" => jump(rest)
-    "return" if is_complete(rest) => (:leave, rest)
-    "throw" if key_at(rest, 0) == "away" => none
-    // In "If _c_ is break, return, or throw, …" these words are values.
-    "return" | "throw" if key_at(rest, 0) is not "," | "or" => (:leave, rest)
-    "break" if is_complete(skipping(rest, ["out", "of", "the", "loop"])) => (:break_loop, rest)
-    "continue" if is_complete(rest) => (:continue_loop, rest)
-    else => none
-  }
-}
-
-// "The caller's loop" and "the caller-supplied state" are other places.
-fn is_to_the_caller(rest: [Term]) -> Bool {
-  begins(rest, ["to", "the", "caller"])
-    and not (rest[2].touches_next and key_at(rest, 3) is "'" | "’" | "-")
-}
-
-// Whether nothing follows but a condition, unlike in "Break _text_ into lines".
-fn is_complete(rest: [Term]) -> Bool { rest.is_empty() or begins_branch(skipping(rest, [","])) }
-
-fn definition(terms: [Term]) -> (Action, [Term])? {
-  claim if result is some((found, operands)) {
-    is_tail(operands, terms) and every name: Text {
-      if holds(terms, name) {
-        holds(operands, name) or (found is :define(defined) and defined.has(name))
-      }
-    }
-  }
-
-  end = try terms.find_where(term => not is_in_name_list(term))
-  names = names_in(terms[..end])
-  if names.is_empty() or terms[end].key != "be" { return none }
-  (:define(names), terms[end..])
-}
-
-// As in "_a_, _b_ and _c_", "(_a_, _b_)" or "_key_ → _value_".
-fn is_in_name_list(term: Term) -> Bool {
-  (term.is_names and term.key != "[") or term.key is "," | "and" | "→"
-}
-
-fn jump(terms: [Term]) -> (Action, [Term])? {
-  place = skipping(terms, ["back"])
-  if key_at(place, 0) != "to" { return none }
-  target = skipping(skipping(place[1..], ["the", "step", "labeled"]), ["step"])
-  if target.first() is some(first) and first.token.kind == :reference {
-    return (:jump(first.token), terms)
-  }
-
-  if key_at(place, 1) == "step" { (:jump(none), terms) } else { none }
-}
-
 // Whether a condition decides if an action happens at all, as in "Return 0 if _x_ is empty". In
 // "Return 1, or 0 if _x_ is empty", it only chooses the value.
 pub fn is_conditional(action: Action, terms: [Term]) -> Bool {
@@ -383,7 +310,7 @@ pub fn begins_loop(terms: [Term]) -> Bool {
 }
 
 pub fn begins_stock_phrase(terms: [Term]) -> Bool {
-  begins_branch(terms) or begins_loop(terms) or action(terms) is not none
+  begins_branch(terms) or begins_loop(terms) or actions.parse(terms) is not none
 }
 
 // Whether wording neither begins with a stock phrase nor has one joined on.
@@ -411,10 +338,10 @@ pub fn Phrase.returns_or_else(self, next: Phrase) -> Bool {
   other = after_otherwise(next.terms) else return false
   @begins_sentence()
     and not next.begins_sentence()
-    and action(@terms) is some((:leave, _))
+    and actions.parse(@terms) is some((:leave, _))
     and not has_open_condition(@terms)
     and (any at, term in @terms { term.key == "when" or begins(@terms[at..], ["if", "any"]) })
-    and (is_value(other) or action(other) is some((:leave, _)))
+    and (is_value(other) or actions.parse(other) is some((:leave, _)))
 }
 
 // If `terms` begin with Else or Otherwise, returns its body. A remark in parentheses may stand
@@ -447,7 +374,7 @@ pub fn cut_joined(terms: [Term], stops_at_stock_body: Bool = false) -> Joined {
     if holds(terms, name) { holds(result.own, name) or holds(result.rest, name) }
   }
 
-  is_prose = action(terms) is none
+  is_prose = actions.parse(terms) is none
   var has_condition = false, is_in_condition = false, is_rest_conditional = false
   for at, term in terms {
     if stops_at_stock_body and leads_to_stock_body(terms, at) { break }
@@ -463,7 +390,8 @@ pub fn cut_joined(terms: [Term], stops_at_stock_body: Bool = false) -> Joined {
 
     // The second If of "Return if _a_, and if _b_, too" carries on the first.
     can_branch = not is_prose and not has_condition
-    if is_joint and (action(rest) is not none or (can_branch and begins_if_with_body(rest))) {
+    if is_joint
+        and (actions.parse(rest) is not none or (can_branch and begins_if_with_body(rest))) {
       var end = at
       while end > 0 and terms[end - 1].key is "," | "and" { end -= 1 }
 
@@ -494,7 +422,7 @@ fn begins_if_with_body(terms: [Term]) -> Bool {
 fn is_aside(condition: [Term]) -> Bool {
   end = condition.find_where(term => can_end_header(term) or term.key == ";") else return false
   begins(condition[end..], [",", "and"])
-    and action(skipping(condition[end + 2..], ["then"])) is not none
+    and actions.parse(skipping(condition[end + 2..], ["then"])) is not none
 }
 
 // Splits a branch or a loop into its header and its body. A condition may have commas of its own,
@@ -545,7 +473,7 @@ fn find_stock_body(terms: [Term], start: Size) -> Size? {
 
 fn leads_to_stock_body(terms: [Term], at: Size) -> Bool {
   body = terms[at + 1..]
-  can_end_header(terms[at]) and (begins_header(body) or action(body) is not none)
+  can_end_header(terms[at]) and (begins_header(body) or actions.parse(body) is not none)
 }
 
 // The word that follows a For each's names. The "in" of "For each attempt, store _x_ in _log_" is
@@ -559,7 +487,7 @@ fn find_loop_keyword(terms: [Term]) -> Size? {
 
 // Where the list of names begins that `terms` end with.
 fn start_of_names(terms: [Term]) -> Size {
-  1 + (terms.find_last_where(term => not is_in_name_list(term)) else 0)
+  1 + (terms.find_last_where(term => not actions.is_in_name_list(term)) else 0)
 }
 
 fn can_end_header(term: Term) -> Bool { term.key is "," | ":" | "then" | "do" }

@@ -1,5 +1,6 @@
 // Finds the names that "such that" brings in, as in "there is an _i_ such that _i_ > 0" and
 // "Let _n_ be one such that _n_ > 0". Each is local to a stretch of wording, and isn't a use there.
+import ./actions
 import ./conditions { Condition }
 import ./marks { Token, has_variable }
 import ./phrases { Phrase, any_holds }
@@ -113,7 +114,7 @@ fn Finder.read_clause(edit self, clause: [Term], rest: [Term]) {
 }
 
 fn names_of_let(clause: [Term]) -> List<Text> {
-  if phrases.action(clause) is some((:define(names), _)) { names } else { [] }
+  if actions.parse(clause) is some((:define(names), _)) { names } else { [] }
 }
 
 // A sought name before this position in a clause is defined on the path where its condition holds.
