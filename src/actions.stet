@@ -1,6 +1,6 @@
 // Recognizes the stock phrases that do one thing: definitions, returns and jumps.
+import ./headers
 import ./marks { Token }
-import ./phrases
 import ./terms { Term, begins, holds, is_tail, key_at, names_in, skipping }
 
 // A phrase that does one thing, and has no body.
@@ -45,7 +45,7 @@ fn is_to_the_caller(rest: [Term]) -> Bool {
 
 // Whether nothing follows but a condition, unlike in "Break _text_ into lines".
 pub fn is_complete(rest: [Term]) -> Bool {
-  rest.is_empty() or phrases.begins_branch(skipping(rest, [","]))
+  rest.is_empty() or headers.begins_branch(skipping(rest, [","]))
 }
 
 fn definition(terms: [Term]) -> (Action, [Term])? {

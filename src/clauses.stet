@@ -3,6 +3,8 @@
 import ./actions { Action }
 import ./closures { Closure }
 import ./document { Step }
+import ./for_each
+import ./headers
 import ./marks { Token, has_variable }
 import ./paths { Variable }
 import ./phrases { Phrase, any_holds }
@@ -391,7 +393,7 @@ fn StepReader.read_alternative(edit self, terms: [Term]) -> [Term] {
     return terms
   }
 
-  if phrases.begins_branch(terms) { return @read_header(:other_branch, terms) }
+  if headers.begins_branch(terms) { return @read_header(:other_branch, terms) }
   if not phrases.is_all_prose(terms) {
     @open(:otherwise, [])
     return terms
@@ -406,10 +408,10 @@ fn StepReader.read_clause(edit self, terms: [Term], owns_substeps: Bool) -> [Ter
   claim result.is_empty() or result.size < terms.size
   claim @has_kept(old self, terms, result)
 
-  if phrases.begins_branch(terms) { return @read_header(:branch, terms) }
-  if phrases.begins_for_each(terms) { return @read_for_each(terms) }
-  if phrases.begins_loop(terms) {
-    is_endless = owns_substeps and phrases.is_endless(terms)
+  if headers.begins_branch(terms) { return @read_header(:branch, terms) }
+  if headers.begins_for_each(terms) { return @read_for_each(terms) }
+  if headers.begins_loop(terms) {
+    is_endless = owns_substeps and headers.is_endless(terms)
     return @read_header(if is_endless { :endless_loop } else { :counted_loop }, terms)
   }
 
@@ -440,7 +442,7 @@ fn StepReader.read_header(edit self, kind: Kind, terms: [Term]) -> [Term] {
   claim result.is_empty() or result.size < terms.size
   claim @has_kept(old self, terms, result)
 
-  (header, body) = phrases.cut_header(terms)
+  (header, body) = headers.cut(terms)
   @open(kind, variables_in(header))
   if not terms[0].finds.is_empty() { @add(:found(terms[0].finds), []) }
   body
@@ -451,8 +453,8 @@ fn StepReader.read_for_each(edit self, terms: [Term]) -> [Term] {
   claim result.is_empty() or result.size < terms.size
   claim @has_kept(old self, terms, result)
 
-  (header, body) = phrases.cut_header(terms)
-  parts = phrases.for_each(header)
+  (header, body) = headers.cut(terms)
+  parts = for_each.parse(header)
   @open(:counted_loop, parts.outer_uses)
   @add(:action(:define(parts.names)), [])
   @add(:prose, parts.inner_uses)

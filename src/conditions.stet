@@ -1,6 +1,7 @@
 // Finds where the conditions in a phrase end. A header won't do for that, since it takes in any
 // prose after its condition, as in "If _a_ is 0, log _a_".
 import ./actions
+import ./headers
 import ./marks
 import ./phrases
 import ./terms { Term, key_at }
@@ -13,17 +14,17 @@ pub fn after_clause(terms: [Term]) -> [Term] {
   claim result.is_empty() or result.size < terms.size
 
   if not has_header(terms) { return phrases.cut_joined(terms).rest }
-  body = phrases.cut_header(terms).1
+  body = headers.cut(terms).1
   if phrases.begins_stock_phrase(body) { body } else { phrases.cut_joined(body).rest }
 }
 
-fn has_header(terms: [Term]) -> Bool { phrases.begins_branch(terms) or phrases.begins_loop(terms) }
+fn has_header(terms: [Term]) -> Bool { headers.begins_branch(terms) or headers.begins_loop(terms) }
 
 // Lists the conditions in a clause, in order. `rest` is what follows it in its phrase.
 pub fn find(clause: [Term], rest: [Term]) -> List<Condition> {
   var found = List<Condition>()
   if has_header(clause) {
-    end = find_end(clause, phrases.start_of_condition(clause), has_no_prose(clause, rest))
+    end = find_end(clause, headers.start_of_condition(clause), has_no_prose(clause, rest))
     found.push(Condition { start: 0, end })
   }
 

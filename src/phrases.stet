@@ -2,9 +2,10 @@
 import unicode
 import ./actions { Action }
 import ./brackets { Brackets }
+import ./headers
 import ./leading_ifs
 import ./marks { Token, has_variable }
-import ./terms { Term, begins, holds, is_tail, key_at, key_of, names_in, skipping, variables_in }
+import ./terms { Term, begins, holds, is_tail, key_at, key_of, skipping }
 
 pub spec fn any_holds(phrases: [Phrase], name: Text) -> Bool {
   any phrase in phrases { holds(phrase.terms, name) }
@@ -82,8 +83,8 @@ fn unfinished_choice(piece: [Term]) -> Action? {
   loop {
     decreases last.size
 
-    is_header = begins_branch(last) or begins_loop(last)
-    rest = if is_header { cut_header(last).1 } else { cut_joined(last).rest }
+    is_header = headers.begins_branch(last) or headers.begins_loop(last)
+    rest = if is_header { headers.cut(last).1 } else { cut_joined(last).rest }
     if rest.is_empty() { break }
     last = rest
   }
@@ -111,7 +112,7 @@ fn find_last_otherwise(terms: [Term]) -> Size? {
 
 // An "otherwise:" or an "otherwise, do" that leads to substeps or a stock phrase has no value.
 fn is_value(terms: [Term]) -> Bool {
-  start = terms.find_where(term => not can_end_header(term)) else return false
+  start = terms.find_where(term => not headers.can_end_header(term)) else return false
   not begins_stock_phrase(terms[start..])
 }
 
@@ -139,7 +140,7 @@ fn split_at_punctuation(wording: [Token]) -> List<Phrase> {
     }
 
     if begins_assertion(terms.last_items(2)) { is_in_assertion = true }
-    if leading_ifs.is_bullet(wording, at) and terms.last_items(1).any(can_end_header) {
+    if leading_ifs.is_bullet(wording, at) and terms.last_items(1).any(headers.can_end_header) {
       is_in_list = true
     }
 
@@ -299,35 +300,13 @@ fn begins_with_punctuation(terms: [Term]) -> Bool {
     | "—"
 }
 
-pub fn begins_branch(terms: [Term]) -> Bool { key_at(terms, 0) is "if" | "unless" }
-
-pub fn begins_for_each(terms: [Term]) -> Bool {
-  key_at(terms, 0) == "for" and key_at(terms, 1) is "each" | "every"
-}
-
-pub fn begins_loop(terms: [Term]) -> Bool {
-  key_at(terms, 0) is "repeat" | "while" or begins_for_each(terms)
-}
-
 pub fn begins_stock_phrase(terms: [Term]) -> Bool {
-  begins_branch(terms) or begins_loop(terms) or actions.parse(terms) is not none
+  headers.begins_branch(terms) or headers.begins_loop(terms) or actions.parse(terms) is not none
 }
 
 // Whether wording neither begins with a stock phrase nor has one joined on.
 pub fn is_all_prose(terms: [Term]) -> Bool {
   not begins_stock_phrase(terms) and cut_joined(terms).rest.is_empty()
-}
-
-// Whether a loop has no condition at all.
-pub fn is_endless(terms: [Term]) -> Bool {
-  words = skipping(terms, ["repeat"])
-  rest = if begins(words, ["forever"]) {
-    words[1..]
-  } else {
-    skipping(words, ["the", "following", "steps"])
-  }
-
-  key_at(terms, 0) == "repeat" and rest.all(term => term.key is "," | ":")
 }
 
 pub fn Phrase.is_alternative(self) -> Bool { after_otherwise(@terms) is not none }
@@ -355,7 +334,12 @@ pub fn after_otherwise(terms: [Term]) -> [Term]? {
   body = rest[start..]
 
   // In "otherwise (_a_ + 1) if _b_", the parentheses are a value.
-  is_stock = if begins_branch(body) { begins_if_with_body(body) } else { begins_stock_phrase(body) }
+  is_stock = if headers.begins_branch(body) {
+    headers.begins_if_with_body(body)
+  } else {
+    begins_stock_phrase(body)
+  }
+
   if is_stock { body } else { rest }
 }
 
@@ -377,7 +361,7 @@ pub fn cut_joined(terms: [Term], stops_at_stock_body: Bool = false) -> Joined {
   is_prose = actions.parse(terms) is none
   var has_condition = false, is_in_condition = false, is_rest_conditional = false
   for at, term in terms {
-    if stops_at_stock_body and leads_to_stock_body(terms, at) { break }
+    if stops_at_stock_body and headers.leads_to_stock_body(terms, at) { break }
     if is_condition_at(terms, at) {
       has_condition = true
       is_in_condition = true
@@ -391,131 +375,18 @@ pub fn cut_joined(terms: [Term], stops_at_stock_body: Bool = false) -> Joined {
     // The second If of "Return if _a_, and if _b_, too" carries on the first.
     can_branch = not is_prose and not has_condition
     if is_joint
-        and (actions.parse(rest) is not none or (can_branch and begins_if_with_body(rest))) {
+        and (actions.parse(rest) is not none
+          or (can_branch and headers.begins_if_with_body(rest))) {
       var end = at
       while end > 0 and terms[end - 1].key is "," | "and" { end -= 1 }
 
       return Joined { own: terms[..end], rest, is_rest_conditional }
     }
 
-    if (is_joint or (is_prose and term.key is "," | ":")) and begins_header(rest) {
+    if (is_joint or (is_prose and term.key is "," | ":")) and headers.begins_header(rest) {
       is_rest_conditional = true
     }
   }
 
   Joined { own: terms, rest: terms[terms.size..] }
-}
-
-// Whether a loop or an If with a body begins here, in the middle of a phrase.
-fn begins_header(terms: [Term]) -> Bool {
-  begins_loop(terms) or (is_condition_at(terms, 0) and not is_aside(terms))
-}
-
-fn begins_if_with_body(terms: [Term]) -> Bool {
-  begins_branch(terms)
-    and begins_header(terms)
-    and terms.first_where(term => can_end_header(term) or term.key == ";") is some(end)
-    and end.key != ";"
-}
-
-// In "Close _a_, if it's open, and return", the If has no body.
-fn is_aside(condition: [Term]) -> Bool {
-  end = condition.find_where(term => can_end_header(term) or term.key == ";") else return false
-  begins(condition[end..], [",", "and"])
-    and actions.parse(skipping(condition[end + 2..], ["then"])) is not none
-}
-
-// Splits a branch or a loop into its header and its body. A condition may have commas of its own,
-// so prose can't be told apart from it unless an action is joined on, as in "close _a_ and return".
-pub fn cut_header(terms: [Term]) -> ([Term], [Term]) {
-  claim result.1.is_empty() or result.1.size < terms.size
-  claim every name: Text {
-    if holds(terms, name) { holds(result.0, name) or holds(result.1, name) }
-  }
-
-  // Neither search goes past the start of the next clause, or a long step would take minutes.
-  after_names = start_of_condition(terms)
-  if terms[after_names..].find_where(can_end_header) is some(offset) {
-    mark = after_names + offset
-    end = if begins(terms[mark..], [",", "do"]) { mark + 2 } else { mark }
-    joined = cut_joined(terms[mark..], stops_at_stock_body: true)
-    if not joined.rest.is_empty() { return (terms[..end], terms[end..]) }
-  }
-
-  body = find_stock_body(terms, after_opening(terms)) else terms.size
-  (terms[..body], terms[body..])
-}
-
-// The commas in "For each _k_, _v_ in _map_" don't end the header.
-pub fn start_of_condition(terms: [Term]) -> Size {
-  start = after_opening(terms)
-  if not begins_for_each(terms) { return start }
-  find_loop_keyword(terms[..find_stock_body(terms, start) else terms.size]) else start
-}
-
-// Nor does the one in "Repeat, while".
-fn after_opening(header: [Term]) -> Size {
-  if begins(header, ["repeat", ","]) and key_at(header, 2) is "while" | "until" { 3 } else { 1 }
-}
-
-// Where a stock phrase first follows a comma, a colon, "then" or "do".
-fn find_stock_body(terms: [Term], start: Size) -> Size? {
-  claim if result is some(found) {
-    start < found <= terms.size and can_end_header(terms[found - 1])
-  }
-
-  for at in start..terms.size {
-    if leads_to_stock_body(terms, at) { return at + 1 }
-  }
-
-  none
-}
-
-fn leads_to_stock_body(terms: [Term], at: Size) -> Bool {
-  body = terms[at + 1..]
-  can_end_header(terms[at]) and (begins_header(body) or actions.parse(body) is not none)
-}
-
-// The word that follows a For each's names. The "in" of "For each attempt, store _x_ in _log_" is
-// in the body, but a ", do" shows that the header of "For each own, open _x_ of _l_, do" goes on.
-fn find_loop_keyword(terms: [Term]) -> Size? {
-  keyword = try terms.find_where(term => term.key is "of" | "in" | "from" | "between" | "such")
-  is_in_header = not terms[..start_of_names(terms[..keyword])].any(can_end_header)
-    or any at in keyword..terms.size { begins(terms[at..], [",", "do"]) }
-  if is_in_header { keyword } else { none }
-}
-
-// Where the list of names begins that `terms` end with.
-fn start_of_names(terms: [Term]) -> Size {
-  1 + (terms.find_last_where(term => not actions.is_in_name_list(term)) else 0)
-}
-
-fn can_end_header(term: Term) -> Bool { term.key is "," | ":" | "then" | "do" }
-
-// The header of "For each item _x_ of _list_ such that _x_ > 0". The list is worked out before the
-// names are defined, and the rest afterward.
-pub data ForEach { names: List<Text>, outer_uses: List<Token>, inner_uses: List<Token> }
-
-pub fn for_each(header: [Term]) -> ForEach {
-  claim every name: Text {
-    if holds(header, name) {
-      result.names.has(name)
-        or has_variable(result.outer_uses, name)
-        or has_variable(result.inner_uses, name)
-    }
-  }
-
-  keyword = find_loop_keyword(header)
-    else return ForEach { names: [], outer_uses: variables_in(header), inner_uses: [] }
-  start = start_of_names(header[..keyword])
-  rest = header[keyword..]
-  end = rest.find_where(
-    term => can_end_header(term) or term.key is "such" | "where" | "whose" | "that" | "which"
-  ) else rest.size
-
-  ForEach {
-    names: names_in(header[start..keyword]),
-    outer_uses: variables_in(header[..start]) + variables_in(rest[..end]),
-    inner_uses: variables_in(rest[end..]),
-  }
 }
