@@ -2,9 +2,11 @@
 // 0, return 1" is two clauses, one nested in the other, just as if the Return were a substep.
 import ./actions { Action }
 import ./closures { Closure }
+import ./conditions
 import ./document { Step }
 import ./for_each
 import ./headers
+import ./joints
 import ./marks { Token, has_variable }
 import ./paths { Variable }
 import ./phrases { Phrase, any_holds }
@@ -257,8 +259,8 @@ fn count_open_ifs(phrase: Phrase, next: Phrase, is_else_next: Bool) -> Size {
   if phrases.is_all_prose(phrase.terms) and not phrase.is_alternative() {
     // A condition in prose takes only the Else of its own sentence.
     has_own_else = next.is_alternative() and not next.begins_sentence()
-    has_condition =
-      phrases.has_open_condition(phrase.terms) or phrase.terms.any(term => term.asserts_condition)
+    has_condition = conditions.has_open_condition(phrase.terms)
+      or phrase.terms.any(term => term.asserts_condition)
     return if has_own_else and has_condition { 1 } else { 0 }
   }
 
@@ -415,10 +417,10 @@ fn StepReader.read_clause(edit self, terms: [Term], owns_substeps: Bool) -> [Ter
     return @read_header(if is_endless { :endless_loop } else { :counted_loop }, terms)
   }
 
-  joined = phrases.cut_joined(terms)
+  joined = joints.cut(terms)
   if actions.parse(terms) is some((action, operands)) {
     uses = variables_in(operands[..operands.size - joined.rest.size])
-    if phrases.is_conditional(action, joined.own) {
+    if conditions.is_conditional(action, joined.own) {
       @open(:branch, uses)
       @add(:action(action), [])
       @is_in_last_condition = true

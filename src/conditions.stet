@@ -1,10 +1,54 @@
-// Finds where the conditions in a phrase end. A header won't do for that, since it takes in any
-// prose after its condition, as in "If _a_ is 0, log _a_".
-import ./actions
+// Finds the conditions in a phrase: where they begin and end, and whether they can keep an action
+// from happening.
+import ./actions { Action }
 import ./headers
+import ./joints
 import ./marks
 import ./phrases
-import ./terms { Term, key_at }
+import ./terms { Term, begins, key_at, skipping }
+
+// "As if by a getter" isn't a condition, and nor is the end of "its last element, if any".
+pub fn is_condition_at(terms: [Term], at: Size) -> Bool {
+  if key_at(terms, at) != "if" { return key_at(terms, at) == "unless" }
+  if at > 0 and terms[at - 1].key == "as" { return false }
+  not (key_at(terms, at + 1) == "any" and begins_with_punctuation(terms[at + 2..]))
+}
+
+// The end counts as punctuation, and a remark in parentheses is passed over.
+fn begins_with_punctuation(terms: [Term]) -> Bool {
+  key_at(skipping(terms, ["("]), 0) is "" | "," | ";" | "." | ":" | "!" | "?" | "…" | "-" | "–"
+    | "—"
+}
+
+// Whether a condition decides if an action happens at all, as in "Return 0 if _x_ is empty". In
+// "Return 1, or 0 if _x_ is empty", it only chooses the value.
+pub fn is_conditional(action: Action, terms: [Term]) -> Bool {
+  condition = open_condition(terms) else return false
+  is_choice = any at in 0..condition { begins(terms[at..], [",", "or"]) }
+  not (is_choice and action is :define(_) | :leave)
+}
+
+pub fn has_open_condition(terms: [Term]) -> Bool { open_condition(terms) is not none }
+
+// Where the first condition begins. It's none if the wording also says what happens when that's
+// false, as "0 if _x_ is empty, and 1 otherwise" does, or if it has other values.
+fn open_condition(terms: [Term]) -> Size? {
+  if terms.last()?.key == "otherwise" or terms.any(term => term.key == ";") { return none }
+  if find_last_otherwise(terms) is not none { return none }
+  for at in 0..terms.size {
+    if is_condition_at(terms, at) { return at }
+  }
+
+  none
+}
+
+// An "otherwise" that only remarks follow. In "unless told otherwise", it's part of a condition.
+pub fn find_last_otherwise(terms: [Term]) -> Size? {
+  last = try terms.find_last_where(term => term.key != "(")
+  if terms[last].key != "otherwise" { return none }
+  start = terms[..last].find_last_where(term => term.key is "," | "and" | "or") else 0
+  if any at in start..last { is_condition_at(terms, at) } { none } else { last }
+}
 
 // `start` is the position of its If, Unless or loop word.
 pub data Condition { start: Size, end: Size }
@@ -13,23 +57,22 @@ pub data Condition { start: Size, end: Size }
 pub fn after_clause(terms: [Term]) -> [Term] {
   claim result.is_empty() or result.size < terms.size
 
-  if not has_header(terms) { return phrases.cut_joined(terms).rest }
+  if not headers.begins_branch_or_loop(terms) { return joints.cut(terms).rest }
   body = headers.cut(terms).1
-  if phrases.begins_stock_phrase(body) { body } else { phrases.cut_joined(body).rest }
+  if phrases.begins_stock_phrase(body) { body } else { joints.cut(body).rest }
 }
 
-fn has_header(terms: [Term]) -> Bool { headers.begins_branch(terms) or headers.begins_loop(terms) }
-
-// Lists the conditions in a clause, in order. `rest` is what follows it in its phrase.
+// Lists the conditions in a clause, in order. `rest` is what follows it in its phrase. A header can
+// end later than its condition, since it takes in the prose of "If _a_ is 0, log _a_".
 pub fn find(clause: [Term], rest: [Term]) -> List<Condition> {
   var found = List<Condition>()
-  if has_header(clause) {
+  if headers.begins_branch_or_loop(clause) {
     end = find_end(clause, headers.start_of_condition(clause), has_no_prose(clause, rest))
     found.push(Condition { start: 0, end })
   }
 
   for start in 0..clause.size {
-    if start >= (found.last()?.end else 0) and phrases.is_condition_at(clause, start) {
+    if start >= (found.last()?.end else 0) and is_condition_at(clause, start) {
       found.push(Condition { start, end: find_end(clause, start + 1, false) })
     }
   }
@@ -46,7 +89,7 @@ fn has_no_prose(header: [Term], rest: [Term]) -> Bool {
     last == "," and actions.parse(rest) is not none
   }
 
-  leads_on and not phrases.has_open_condition(header[1..])
+  leads_on and not has_open_condition(header[1..])
 }
 
 fn find_end(clause: [Term], start: Size, passes_commas: Bool) -> Size {
@@ -86,8 +129,7 @@ fn carries_on(rest: [Term]) -> Bool {
   if end == rest.size and not is_joined { return false }
   words = rest[Int(is_joined)..end]
   first = words.first() else return false
-  is_value =
-    words.any(term => term.key is "otherwise" | "else") or phrases.has_open_condition(words[1..])
+  is_value = words.any(term => term.key is "otherwise" | "else") or has_open_condition(words[1..])
   not is_value and (rest[0].key == "or" or words.size == 1 or not may_be_verb(first))
 }
 

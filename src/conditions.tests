@@ -1,3 +1,21 @@
+import ./helpers { keys, terms_of }
+
+fn may_not_happen(wording: Str) -> Bool {
+  terms = terms_of(wording)
+  (action, _) = actions.parse(terms) else panic("not an action")
+  is_conditional(action, terms)
+}
+
+expect may_not_happen("Throw an error unless _x_ is 0.")
+expect may_not_happen("Return 0 if any *true* value is left.")
+expect may_not_happen("Return 0 if any (nonzero) value is left.")
+expect may_not_happen("Return 1 or 2 if _x_ is 0.")
+expect may_not_happen("Go to step [#a], or wait if _x_ is 0.")
+expect not may_not_happen("Return 1 if _x_ is 0, and 2 otherwise.")
+expect not may_not_happen("Return \"if\" (if you like).")
+expect not may_not_happen("Return the last — if any — of _x_.")
+expect not may_not_happen("Break if any.")
+
 // In these examples, each condition stands between < and >.
 fn is_found_in(example: Str) -> Bool {
   wording = marks.tokenize(example.replace("<", "").replace(">", ""), 1)
@@ -6,16 +24,15 @@ fn is_found_in(example: Str) -> Bool {
   while not rest.is_empty() {
     next = after_clause(rest)
     found += find(rest[..rest.size - next.size], next)
-      .map(condition => keys(rest[condition.start..condition.end]))
+      .map(condition => without_last_comma(rest[condition.start..condition.end]))
     rest = next
   }
 
-  found == example.split('<')
-    .list()[1..]
-    .map(piece => keys(phrases.split(marks.tokenize(piece.cut('>').0, 1))[0].terms))
+  found
+    == example.split('<').list()[1..].map(piece => without_last_comma(terms_of(piece.cut('>').0)))
 }
 
-fn keys(terms: [Term]) -> Text { terms.map(term => term.key).join(" ").trim_suffix(" ,") }
+fn without_last_comma(terms: [Term]) -> Text { keys(terms).trim_suffix(" ,") }
 
 test "a leading condition ends where its body begins" {
   condition = each(

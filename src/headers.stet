@@ -1,7 +1,8 @@
 // Recognizes the header of a branch or a loop, and finds where its body begins.
 import ./actions
+import ./conditions
 import ./for_each
-import ./phrases
+import ./joints
 import ./terms { Term, begins, holds, key_at, skipping }
 
 pub fn begins_branch(terms: [Term]) -> Bool { key_at(terms, 0) is "if" | "unless" }
@@ -13,6 +14,8 @@ pub fn begins_for_each(terms: [Term]) -> Bool {
 pub fn begins_loop(terms: [Term]) -> Bool {
   key_at(terms, 0) is "repeat" | "while" or begins_for_each(terms)
 }
+
+pub fn begins_branch_or_loop(terms: [Term]) -> Bool { begins_branch(terms) or begins_loop(terms) }
 
 // Whether a loop has no condition at all.
 pub fn is_endless(terms: [Term]) -> Bool {
@@ -30,7 +33,7 @@ pub fn can_end_header(term: Term) -> Bool { term.key is "," | ":" | "then" | "do
 
 // Whether a loop or an If with a body begins here, in the middle of a phrase.
 pub fn begins_header(terms: [Term]) -> Bool {
-  begins_loop(terms) or (phrases.is_condition_at(terms, 0) and not is_aside(terms))
+  begins_loop(terms) or (conditions.is_condition_at(terms, 0) and not is_aside(terms))
 }
 
 pub fn begins_if_with_body(terms: [Term]) -> Bool {
@@ -60,7 +63,7 @@ pub fn cut(terms: [Term]) -> ([Term], [Term]) {
   if terms[after_names..].find_where(can_end_header) is some(offset) {
     mark = after_names + offset
     end = if begins(terms[mark..], [",", "do"]) { mark + 2 } else { mark }
-    joined = phrases.cut_joined(terms[mark..], stops_at_stock_body: true)
+    joined = joints.cut(terms[mark..], stops_at_stock_body: true)
     if not joined.rest.is_empty() { return (terms[..end], terms[end..]) }
   }
 

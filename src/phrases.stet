@@ -2,7 +2,9 @@
 import unicode
 import ./actions { Action }
 import ./brackets { Brackets }
+import ./conditions
 import ./headers
+import ./joints
 import ./leading_ifs
 import ./marks { Token, has_variable }
 import ./terms { Term, begins, holds, is_tail, key_at, key_of, skipping }
@@ -62,7 +64,7 @@ fn find_other_values(pieces: [Phrase]) -> List<Bool> {
     var unmarked = first
     for at in first..pieces.size {
       piece = pieces[at]
-      value = cut_joined(after_otherwise(piece.terms) else piece.terms)
+      value = joints.cut(after_otherwise(piece.terms) else piece.terms)
       if piece.begins_sentence() or not is_value(value.own) { break }
       if piece.is_alternative() and chooser is :leave { break }
       if piece.is_alternative() or is_last_value(value.own) {
@@ -70,7 +72,7 @@ fn find_other_values(pieces: [Phrase]) -> List<Bool> {
         unmarked = at + 1
       }
 
-      if not value.rest.is_empty() or not has_open_condition(value.own) { break }
+      if not value.rest.is_empty() or not conditions.has_open_condition(value.own) { break }
     }
   }
 
@@ -83,8 +85,8 @@ fn unfinished_choice(piece: [Term]) -> Action? {
   loop {
     decreases last.size
 
-    is_header = headers.begins_branch(last) or headers.begins_loop(last)
-    rest = if is_header { headers.cut(last).1 } else { cut_joined(last).rest }
+    is_header = headers.begins_branch_or_loop(last)
+    rest = if is_header { headers.cut(last).1 } else { joints.cut(last).rest }
     if rest.is_empty() { break }
     last = rest
   }
@@ -94,20 +96,12 @@ fn unfinished_choice(piece: [Term]) -> Action? {
     or (found is :leave
       and last[0].key == "return"
       and not actions.is_complete(skipping(last[1..], ["to", "the", "caller"])))
-  if has_value and has_open_condition(last) { found } else { none }
+  if has_value and conditions.has_open_condition(last) { found } else { none }
 }
 
 // As "2 otherwise" is, and "continue otherwise" isn't.
 fn is_last_value(terms: [Term]) -> Bool {
-  find_last_otherwise(terms) is some(end) and is_all_prose(terms[..end])
-}
-
-// An "otherwise" that only remarks follow. In "unless told otherwise", it's part of a condition.
-fn find_last_otherwise(terms: [Term]) -> Size? {
-  last = try terms.find_last_where(term => term.key != "(")
-  if terms[last].key != "otherwise" { return none }
-  start = terms[..last].find_last_where(term => term.key is "," | "and" | "or") else 0
-  if any at in start..last { is_condition_at(terms, at) } { none } else { last }
+  conditions.find_last_otherwise(terms) is some(end) and is_all_prose(terms[..end])
 }
 
 // An "otherwise:" or an "otherwise, do" that leads to substeps or a stock phrase has no value.
@@ -265,48 +259,13 @@ const stock_openers: List<Text> = [
   "jump", "break", "continue", "when", "whenever", "optionally",
 ]
 
-// Whether a condition decides if an action happens at all, as in "Return 0 if _x_ is empty". In
-// "Return 1, or 0 if _x_ is empty", it only chooses the value.
-pub fn is_conditional(action: Action, terms: [Term]) -> Bool {
-  condition = open_condition(terms) else return false
-  is_choice = any at in 0..condition { begins(terms[at..], [",", "or"]) }
-  not (is_choice and action is :define(_) | :leave)
-}
-
-pub fn has_open_condition(terms: [Term]) -> Bool { open_condition(terms) is not none }
-
-// Where the first condition begins. It's none if the wording also says what happens when that's
-// false, as "0 if _x_ is empty, and 1 otherwise" does, or if it has other values.
-fn open_condition(terms: [Term]) -> Size? {
-  if terms.last()?.key == "otherwise" or terms.any(term => term.key == ";") { return none }
-  if find_last_otherwise(terms) is not none { return none }
-  for at in 0..terms.size {
-    if is_condition_at(terms, at) { return at }
-  }
-
-  none
-}
-
-// "As if by a getter" isn't a condition, and nor is the end of "its last element, if any".
-pub fn is_condition_at(terms: [Term], at: Size) -> Bool {
-  if key_at(terms, at) != "if" { return key_at(terms, at) == "unless" }
-  if at > 0 and terms[at - 1].key == "as" { return false }
-  not (key_at(terms, at + 1) == "any" and begins_with_punctuation(terms[at + 2..]))
-}
-
-// The end counts as punctuation, and a remark in parentheses is passed over.
-fn begins_with_punctuation(terms: [Term]) -> Bool {
-  key_at(skipping(terms, ["("]), 0) is "" | "," | ";" | "." | ":" | "!" | "?" | "…" | "-" | "–"
-    | "—"
-}
-
 pub fn begins_stock_phrase(terms: [Term]) -> Bool {
-  headers.begins_branch(terms) or headers.begins_loop(terms) or actions.parse(terms) is not none
+  headers.begins_branch_or_loop(terms) or actions.parse(terms) is not none
 }
 
 // Whether wording neither begins with a stock phrase nor has one joined on.
 pub fn is_all_prose(terms: [Term]) -> Bool {
-  not begins_stock_phrase(terms) and cut_joined(terms).rest.is_empty()
+  not begins_stock_phrase(terms) and joints.cut(terms).rest.is_empty()
 }
 
 pub fn Phrase.is_alternative(self) -> Bool { after_otherwise(@terms) is not none }
@@ -318,7 +277,7 @@ pub fn Phrase.returns_or_else(self, next: Phrase) -> Bool {
   @begins_sentence()
     and not next.begins_sentence()
     and actions.parse(@terms) is some((:leave, _))
-    and not has_open_condition(@terms)
+    and not conditions.has_open_condition(@terms)
     and (any at, term in @terms { term.key == "when" or begins(@terms[at..], ["if", "any"]) })
     and (is_value(other) or actions.parse(other) is some((:leave, _)))
 }
@@ -341,52 +300,4 @@ pub fn after_otherwise(terms: [Term]) -> [Term]? {
   }
 
   if is_stock { body } else { rest }
-}
-
-// Wording that's cut before the first action to follow "and" or "then", or before an If that
-// follows an action in that way. If there's neither, it's all `own`.
-pub data Joined {
-  own: [Term],
-  rest: [Term],
-  is_rest_conditional: Bool = false,  // as in "Finally, if _a_ is open, close it and return"
-}
-
-// `terms` are an action or prose, and not the header of a branch or a loop.
-pub fn cut_joined(terms: [Term], stops_at_stock_body: Bool = false) -> Joined {
-  claim is_tail(result.rest, terms) and (result.rest.is_empty() or result.rest.size < terms.size)
-  claim every name: Text {
-    if holds(terms, name) { holds(result.own, name) or holds(result.rest, name) }
-  }
-
-  is_prose = actions.parse(terms) is none
-  var has_condition = false, is_in_condition = false, is_rest_conditional = false
-  for at, term in terms {
-    if stops_at_stock_body and headers.leads_to_stock_body(terms, at) { break }
-    if is_condition_at(terms, at) {
-      has_condition = true
-      is_in_condition = true
-    }
-
-    if term.key is "," | ";" { is_in_condition = false }
-
-    rest = terms[at + 1..]
-    is_joint = term.key == "then" or (term.key == "and" and not is_in_condition)
-
-    // The second If of "Return if _a_, and if _b_, too" carries on the first.
-    can_branch = not is_prose and not has_condition
-    if is_joint
-        and (actions.parse(rest) is not none
-          or (can_branch and headers.begins_if_with_body(rest))) {
-      var end = at
-      while end > 0 and terms[end - 1].key is "," | "and" { end -= 1 }
-
-      return Joined { own: terms[..end], rest, is_rest_conditional }
-    }
-
-    if (is_joint or (is_prose and term.key is "," | ":")) and headers.begins_header(rest) {
-      is_rest_conditional = true
-    }
-  }
-
-  Joined { own: terms, rest: terms[terms.size..] }
 }

@@ -1,6 +1,6 @@
 // The units that stock phrases are matched against, and the ways to match them.
+import ./conditions
 import ./marks { Kind, Token, has_variable }
-import ./phrases
 import ./searches
 
 // A token, a whole group in brackets, a whole note, all that's asserted or the words that open a
@@ -55,7 +55,7 @@ pub fn Term.for_assertion(word: Term, asserted: [Term]) -> Term {
     token: word.token,
     variables: variables_in(asserted),
     is_names: false,
-    asserts_condition: phrases.has_open_condition(asserted),
+    asserts_condition: conditions.has_open_condition(asserted),
     asserts_sought: searches.sought_in_assertion(asserted),
   }
 }
