@@ -31,10 +31,9 @@ pub fn is_conditional(action: Action, terms: [Term]) -> Bool {
 pub fn has_open_condition(terms: [Term]) -> Bool { open_condition(terms) is not none }
 
 // Where the first condition begins. It's none if the wording also says what happens when that's
-// false, as "0 if _x_ is empty, and 1 otherwise" does, or if it has other values.
+// false, by a last "otherwise" or by other values after a semicolon.
 fn open_condition(terms: [Term]) -> Size? {
-  if terms.last()?.key == "otherwise" or terms.any(term => term.key == ";") { return none }
-  if find_last_otherwise(terms) is not none { return none }
+  if ends_in_otherwise(terms) or terms.any(term => term.key == ";") { return none }
   for at in 0..terms.size {
     if is_condition_at(terms, at) { return at }
   }
@@ -42,12 +41,22 @@ fn open_condition(terms: [Term]) -> Size? {
   none
 }
 
-// An "otherwise" that only remarks follow. In "unless told otherwise", it's part of a condition.
+// As "0 if _x_ is empty, and 1 otherwise (see below)" does. As the very last word, any "otherwise"
+// counts, even that of "unless told otherwise". Before a remark, only one that's a value's does.
+fn ends_in_otherwise(terms: [Term]) -> Bool {
+  find_last_otherwise(terms) is some(at) and (at == terms.size - 1 or follows_value(terms, at))
+}
+
+// An "otherwise" that nothing follows but remarks in parentheses.
 pub fn find_last_otherwise(terms: [Term]) -> Size? {
   last = try terms.find_last_where(term => term.key != "(")
-  if terms[last].key != "otherwise" { return none }
-  start = terms[..last].find_last_where(term => term.key is "," | "and" | "or") else 0
-  if any at in start..last { is_condition_at(terms, at) } { none } else { last }
+  if terms[last].key == "otherwise" { last } else { none }
+}
+
+// Whether the "otherwise" at `at` follows a value, and isn't part of a condition.
+pub fn follows_value(terms: [Term], at: Size) -> Bool {
+  start = terms[..at].find_last_where(term => term.key is "," | "and" | "or") else 0
+  not any before in start..at { is_condition_at(terms, before) }
 }
 
 // `start` is the position of its If, Unless or loop word.

@@ -16,6 +16,12 @@ expect not may_not_happen("Return \"if\" (if you like).")
 expect not may_not_happen("Return the last — if any — of _x_.")
 expect not may_not_happen("Break if any.")
 
+test "an \"otherwise\" in a condition counts only as the very last word" {
+  expect not may_not_happen("Throw an error unless told otherwise.")
+  expect may_not_happen("Throw an error unless told otherwise (see below).")
+  expect not may_not_happen("Throw _a_ unless told to, and _b_ otherwise (see below).")
+}
+
 // In these examples, each condition stands between < and >.
 fn is_found_in(example: Str) -> Bool {
   wording = marks.tokenize(example.replace("<", "").replace(">", ""), 1)

@@ -101,7 +101,9 @@ fn unfinished_choice(piece: [Term]) -> Action? {
 
 // As "2 otherwise" is, and "continue otherwise" isn't.
 fn is_last_value(terms: [Term]) -> Bool {
-  conditions.find_last_otherwise(terms) is some(end) and is_all_prose(terms[..end])
+  conditions.find_last_otherwise(terms) is some(end)
+    and conditions.follows_value(terms, end)
+    and is_all_prose(terms[..end])
 }
 
 // An "otherwise:" or an "otherwise, do" that leads to substeps or a stock phrase has no value.
