@@ -11,6 +11,7 @@ import ./marks { Token, has_variable }
 import ./paths { Variable }
 import ./phrases { Phrase, any_holds }
 import ./searches
+import ./sentences
 import ./terms { Term, holds, variables_in }
 
 pub type Kind =
@@ -115,7 +116,7 @@ pub fn outline(steps: [Step]) -> List<Clause> {
     var wording = searches.split(step.wording)
     closure = closures.extract(edit wording, step.wording)
 
-    if begins_else[index] and phrases.is_note(step.wording) {
+    if begins_else[index] and sentences.is_note(step.wording) {
       reader.add(:note, step.wording.filter(token => token.kind == :variable))
     } else {
       is_followed_by_else = next_sibling(steps, index) is some(next) and begins_else[next]
@@ -135,7 +136,7 @@ pub fn outline(steps: [Step]) -> List<Clause> {
 fn find_else_paths(steps: [Step]) -> List<Bool> {
   var found = List.filled(steps.size, false)
   for index, step in reverse steps {
-    found[index] = if phrases.is_note(step.wording) {
+    found[index] = if sentences.is_note(step.wording) {
       next_sibling(steps, index) == index + 1 and found[index + 1]
     } else {
       phrases.begins_with_else(step.wording)

@@ -108,7 +108,7 @@ test "a condition that comes last ends with its action, but an Else still finds 
 }
 
 // Each of these is a whole sentence, with any Else of its own. Each $ ends a value or a condition.
-const sentences: List<Text> = [
+const whole_sentences: List<Text> = [
   "Let _x_ be _a_$",
   "Let _x_ be 1 if _a_$; otherwise _b_",
   "Throw an error unless _a_$",
@@ -125,7 +125,7 @@ const sentences: List<Text> = [
 ]
 
 test "a sentence means the same with a remark that has dots in it" {
-  sentence = each(sentences)
+  sentence = each(whole_sentences)
   remark = each(
     ", e.g. 0",
     ", e.g. Infinity",
@@ -156,13 +156,13 @@ test "a capital begins a sentence after a list that trails off" {
 }
 
 test "whole sentences mean the same in one step as in a step each" {
-  (first, second, third) = (each(sentences), each(sentences), each(sentences))
+  (first, second, third) = (each(whole_sentences), each(whole_sentences), each(whole_sentences))
   expect shape("1. {first}. {second}. {third}.".replace("$", ""))
     == shape("1. {first}.\n1. {second}.\n1. {third}.".replace("$", ""))
 }
 
 test "an Else step finds the If that ends the step above, past sentences that are finished" {
-  first = each(sentences.filter(text => text.ends_with("_b_") and not text.starts_with("If")))
+  first = each(whole_sentences.filter(text => text.ends_with("_b_") and not text.starts_with("If")))
   rest = "If _c_, wait.\n1. Else, break."
   expect shape("1. {first}. {rest}".replace("$", ""))
     == shape("1. {first}.\n1. {rest}".replace("$", ""))
@@ -171,7 +171,7 @@ test "an Else step finds the If that ends the step above, past sentences that ar
 test "an Else leads to the same stock phrase, however it's set off" {
   before = each("If _c_, wait.\n1. ", "If _c_, wait; ", "Let _z_ be 1 if _c_; ", "Wait if _c_. ")
   lead = each("", ":", ", do:", " (it's odd)", " (it's odd),", ", (odd; rare):", " (_r_ is odd),")
-  body = each(sentences.filter(text => not text.starts_with("Log"))).replace("$", "")
+  body = each(whole_sentences.filter(text => not text.starts_with("Log"))).replace("$", "")
   found = shape("1. {before}Otherwise{lead} {body}.")
   expect found.replace("_r_", "") == shape("1. {before}Otherwise, {body}.")
   expect found.contains("_r_") == lead.contains("_r_")
@@ -201,7 +201,7 @@ test "an If means the same when it's joined to an action as in a sentence of its
   first = each("Let _z_ be _c_", "Let _z_ be the last, if any, of _c_", "Return _c_", "Go to [#a]")
   joint = each(" and", ", and", " then", ", then", ", and then")
   second = each(
-    sentences.filter(text => text.starts_with("If") or text.starts_with("Unless"))
+    whole_sentences.filter(text => text.starts_with("If") or text.starts_with("Unless"))
       + ["If _a_, let _x_ be 1 if _b_; otherwise 2", "If _a_, let _x_ be 1, and if _x_, break"]
   ).replace("$", "")
   expect shape("1. {first}{joint} {second}.") == shape("1. {first}. {second}.")
@@ -227,7 +227,7 @@ fn in_any_case(words: Str) -> Text { each(Text(words), words.lower_ascii(), word
 test "a sentence that begins with When or Whenever means what it does with If" {
   (context, word) = (each(contexts), in_any_case(each("When", "Whenever")))
   rest = each(
-    sentences.filter_map(text => text.strip_prefix("If ").map(own => own.replace("$", "")))
+    whole_sentences.filter_map(text => text.strip_prefix("If ").map(own => own.replace("$", "")))
       + ["_a_", "any, return", "_a_ and return is allowed, close it and let _x_ be 1"]
   )
   expect shape(context.replace("$", "{word} {rest}")) == shape(context.replace("$", "If {rest}"))
@@ -236,7 +236,8 @@ test "a sentence that begins with When or Whenever means what it does with If" {
 test "an optional sentence means what it does after \"If it's wanted,\"" {
   context = each(contexts)
   lead = in_any_case(each("Optionally", "(Optional)")) + each("", ",")
-  rest = each(sentences + ["", "log _a_ and return", "do so and break", "Repeat,"]).replace("$", "")
+  rest = each(whole_sentences + ["", "log _a_ and return", "do so and break", "Repeat,"])
+    .replace("$", "")
   expect shape(context.replace("$", "{lead} {rest}"))
     == shape(context.replace("$", "If it's wanted, {rest}"))
 }
@@ -350,7 +351,8 @@ test "whole sentences mean the same in a branch that runs on as in a substep eac
   )
 
   // A condition in prose is left out, since the If around it takes its Else (REVIEWS.md).
-  inner = sentences.filter(text => not text.starts_with("Log")).map(text => text.replace("$", ""))
+  inner =
+    whole_sentences.filter(text => not text.starts_with("Log")).map(text => text.replace("$", ""))
   body: List<Text> = ["Let _z_ be 1", each(inner), each(inner), "Return _x_"]
   expect shape(outer.replace("$", " {body.join(". ")}."))
     == shape(outer.replace("$", "\n  1. {body.join(".\n  1. ")}."))
@@ -375,7 +377,7 @@ test "an If ends at its full stop after an Else if that returns" {
 // What may follow the word If in a whole sentence.
 fn rest_of_if() -> Text {
   each(
-    sentences.filter_map(text => text.strip_prefix("If ").map(own => own.replace("$", "")))
+    whole_sentences.filter_map(text => text.strip_prefix("If ").map(own => own.replace("$", "")))
       + ["_a_", "_a_, then return", "there is an _e_ such that _e_, then log _e_ and break"]
   )
 }

@@ -1,12 +1,10 @@
 // Recognizes the stock phrases. Whatever isn't recognized here is prose.
-import unicode
 import ./actions { Action }
-import ./brackets { Brackets }
 import ./conditions
 import ./headers
 import ./joints
-import ./leading_ifs
 import ./marks { Token, has_variable }
+import ./sentences
 import ./terms { Term, begins, holds, is_tail, key_at, key_of, skipping }
 
 pub spec fn any_holds(phrases: [Phrase], name: Text) -> Bool {
@@ -32,7 +30,7 @@ pub fn split(wording: [Token]) -> List<Phrase> {
     if has_variable(wording, name) { any_holds(result, name) }
   }
 
-  pieces = split_at_punctuation(wording)
+  pieces = sentences.split(wording)
   is_other_value = find_other_values(pieces)
   spec all = pieces
   var phrases = List<Phrase>()
@@ -112,154 +110,12 @@ fn is_value(terms: [Term]) -> Bool {
   not begins_stock_phrase(terms[start..])
 }
 
-fn split_at_punctuation(wording: [Token]) -> List<Phrase> {
-  claim every name: Text {
-    if has_variable(wording, name) { any_holds(result, name) }
-  }
-
-  positions = Brackets(wording).outermost(0, wording.size)
-  var phrases = List<Phrase>(), terms = List<Term>(), start = Start.step
-  var is_in_assertion = false, is_in_list = false
-  for index, at in positions {
-    invariant every name: Text {
-      if has_variable(wording[..positions.get(index) else wording.size], name) {
-        any_holds(phrases, name) or holds(terms, name)
-      }
-    }
-
-    next = positions.get(index + 1) else wording.size
-
-    if begins_note(wording[at], wording.get(next), terms) {
-      // A note is commentary to the end of its step, so it's all one term.
-      terms.push(Term(wording[at..]))
-      break
-    }
-
-    if begins_assertion(terms.last_items(2)) { is_in_assertion = true }
-    if leading_ifs.is_bullet(wording, at) and terms.last_items(1).any(headers.can_end_header) {
-      is_in_list = true
-    }
-
-    is_bullet = leading_ifs.is_bullet_before_if(wording, at)
-    is_separator = is_bullet
-      or (ends_phrase(wording, at, next, terms)
-        and not (is_in_assertion and wording[at].is_symbol(",")))
-    is_led_in = start != :mid_sentence and leading_ifs.follows_lead_in(wording, at, terms)
-    if is_led_in { terms.retain(term => term.key is not "but" | "only" | "*") }
-    if is_separator or is_led_in or leading_ifs.follows_enclosed_stop(wording, at) {
-      if not terms.is_empty() {
-        phrases.push(Phrase { terms: fold_assertion(replace(edit terms, [])), start })
-      }
-
-      start = if wording[at].text is "," | ";" {
-        :mid_sentence
-      } else if is_bullet and is_in_list {
-        :list_item
-      } else {
-        :sentence
-      }
-
-      is_in_assertion = false
-      if start == :sentence { is_in_list = false }
-    }
-
-    if is_separator { continue }
-    if start != :mid_sentence and terms.is_empty() {
-      terms += start_of_sentence(Term(wording[at..next]), wording[at..], wording.get(next))
-    } else {
-      terms.push(Term(wording[at..next]))
-    }
-  }
-
-  if not terms.is_empty() { phrases.push(Phrase { terms: fold_assertion(terms), start }) }
-
-  phrases
-}
-
-fn begins_assertion(terms: [Term]) -> Bool { begins(terms, ["assert", ":"]) }
-
-// Makes one term of all that follows "Assert:" in a phrase, so that no stock phrase is found there.
-fn fold_assertion(take terms: List<Term>) -> List<Term> {
-  claim every name: Text { holds(result, name) == holds(old terms, name) }
-
-  for start in 2..terms.size {
-    if not begins_assertion(terms[start - 2..]) { continue }
-    asserted = terms.split_off(start)
-    terms.push(Term.for_assertion(terms[start - 2], asserted))
-    break
-  }
-
-  terms
-}
-
-// How a sentence's first term is read. "When" stands for "If", and "Optionally" for "If it's
-// wanted,". `wording` begins with that term.
-fn start_of_sentence(take first: Term, wording: [Token], following: read Token?) -> List<Term> {
-  claim every name: Text { holds(result, name) == has_variable(first.variables, name) }
-
-  line = first.token.line
-  is_optional = first.key == "optionally"
-    or (first.key == "(" and wording.first_items(3).map(key_of) is [_, "optional", ")"])
-  if not is_optional and first.key is not "when" | "whenever" { return [first] }
-
-  var terms: List<Term> = [Term.implied("if", :word, line)]
-  if is_optional {
-    terms.push(first)
-    if following?.text != "," { terms.push(Term.implied(",", :symbol, line)) }
-  }
-
-  terms
-}
-
 // Its first word rules out most steps, which then needn't be split.
 pub fn begins_with_else(wording: [Token]) -> Bool {
   wording.first_where(token => token.kind == :word) is some(word)
     and key_of(word) is "else" | "otherwise"
     and split(wording)[0].is_alternative()
 }
-
-// Whether a step is all one NOTE.
-pub fn is_note(wording: [Token]) -> Bool {
-  first = wording.find_where(token => token.kind != :space) else return false
-  begins_note(wording[first], wording[first + 1..].first_where(token => token.kind != :space), [])
-}
-
-// After other words it takes capitals, since "If _a_ has a note: return" isn't commentary.
-fn begins_note(word: Token, following: read Token?, before: [Term]) -> Bool {
-  following is some(mark)
-    and mark.is_symbol(":")
-    and key_of(word) == "note"
-    and (word.text == "NOTE" or before.last()?.token.kind is none | some(:symbol))
-}
-
-// `next` is the position of the term that follows the one at `at`.
-fn ends_phrase(wording: [Token], at: Size, next: Size, before: [Term]) -> Bool {
-  mark = wording[at]
-  if mark.is_symbol(";") { return true }
-  following = wording.get(next) else return mark.is_symbol(".")
-  if mark.is_symbol(",") { return key_of(following) is "otherwise" | "else" }
-
-  // A dot with no space after it, as in "_r_.[[Key]]", never ends a sentence.
-  mark.is_symbol(".") and next > at + 1 and is_full_stop(before, wording[next..])
-}
-
-// Whether a dot that has a space after it ends a sentence.
-fn is_full_stop(before: [Term], after: [Token]) -> Bool {
-  first = after[0].text.char_list().first() else panic("a token has a character")
-  match before.last_items(3).map(term => term.key) {
-    ["e", ".", "g"] | ["i", ".", "e"] | [.., "cf" | "vs" | "viz" | "resp" | "approx"] => false
-    [.., "etc" | "."] => unicode.is_upper(first)
-    // Any other abbreviation is known by the prose after it, as in "the max. size".
-    else => not unicode.is_lower(first)
-      or stock_openers.has(after[0].text)
-      or leading_ifs.begins_with_word_and_if(after)
-  }
-}
-
-const stock_openers: List<Text> = [
-  "let", "if", "unless", "else", "otherwise", "for", "while", "repeat", "return", "throw", "go",
-  "jump", "break", "continue", "when", "whenever", "optionally",
-]
 
 pub fn begins_stock_phrase(terms: [Term]) -> Bool {
   headers.begins_branch_or_loop(terms) or actions.parse(terms) is not none
