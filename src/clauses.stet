@@ -8,6 +8,7 @@ import ./for_each
 import ./headers
 import ./joints
 import ./marks { Token, has_variable }
+import ./other_values
 import ./paths { Variable }
 import ./phrases { Phrase, any_holds }
 import ./searches
@@ -16,7 +17,7 @@ import ./terms { Term, holds, variables_in }
 
 pub type Kind =
   | prose
-  | action(Action)            // A Return's other values are deeper clauses that follow it.
+  | action(Action)            // A Return's fallback is the deeper clauses that follow it.
   | found(names: List<Text>)  // begins a body, and defines the names that its condition sought
   | note                      // a step that's only a NOTE, and begins the path of an Else after it
   // The other kinds have a body, which is the deeper clauses that follow.
@@ -256,7 +257,7 @@ fn find_unmatched_elses(wording: [Phrase]) -> List<Bool> {
 
 // How many Elses a phrase has Ifs for. `is_else_next` says that only prose stands before the first.
 fn count_open_ifs(phrase: Phrase, next: Phrase, is_else_next: Bool) -> Size {
-  if phrase.returns_or_else(next) { return 1 }
+  if other_values.announces_fallback(phrase, next) { return 1 }
   if phrases.is_all_prose(phrase.terms) and not phrase.is_alternative() {
     // A condition in prose takes only the Else of its own sentence.
     has_own_else = next.is_alternative() and not next.begins_sentence()
@@ -313,8 +314,9 @@ fn StepReader.read_step(
 
     if phrase.is_alternative()
         and @has_returned()
-        and (@open_branches.is_empty() or wording[at - 1].returns_or_else(phrase)) {
-      // It's the Return's other value, so it answers a choice that's made inside the Return.
+        and (@open_branches.is_empty()
+          or other_values.announces_fallback(wording[at - 1], phrase)) {
+      // It's the Return's fallback, so it answers a choice that's made inside the Return.
       @depth += 1
       @open(:branch, [])
     }

@@ -31,7 +31,7 @@ pub fn is_conditional(action: Action, terms: [Term]) -> Bool {
 pub fn has_open_condition(terms: [Term]) -> Bool { open_condition(terms) is not none }
 
 // Where the first condition begins. It's none if the wording also says what happens when that's
-// false, by a last "otherwise" or by other values after a semicolon.
+// false, by a last "otherwise" or by listed values after a semicolon.
 fn open_condition(terms: [Term]) -> Size? {
   if ends_in_otherwise(terms) or terms.any(term => term.key == ";") { return none }
   for at in 0..terms.size {

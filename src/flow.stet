@@ -198,7 +198,7 @@ type Surroundings {
   done: Size,             // when it has finished, which is past any Else that belongs to it
   innermost_loop: Loop?,  // This is the clause itself, if it's a loop.
   follows_branch: Bool,
-  is_returning: Bool,  // whether it's a Return or in one's other value, which no path leads out of
+  is_returning: Bool,  // whether it's a Return or in one's fallback, which no path leads out of
 }
 
 // A NOTE is linked between an If and its Else, like an Else if whose condition never holds.
