@@ -8,6 +8,7 @@ import ./for_each
 import ./headers
 import ./joints
 import ./marks { Token, has_variable }
+import ./nesting { Nesting }
 import ./other_values
 import ./paths { Variable }
 import ./phrases { Phrase, any_holds }
@@ -108,9 +109,10 @@ pub fn outline(steps: [Step]) -> List<Clause> {
     close_parents(edit parents, step.depth(), edit clauses)
     has_substeps = steps.get(index + 1) is some(next) and next.depth() > step.depth()
     parent: read Parent? = parents.last()
+    is_followed_by_else = next_sibling(steps, index) is some(next) and begins_else[next]
     var reader = StepReader {
       step: index,
-      depth: parent?.substep_depth else 0,
+      nesting: Nesting(parent?.substep_depth else 0, is_followed_by_else),
       closure: parent?.closure,
     }
 
@@ -120,8 +122,7 @@ pub fn outline(steps: [Step]) -> List<Clause> {
     if begins_else[index] and sentences.is_note(step.wording) {
       reader.add(:note, step.wording.filter(token => token.kind == :variable))
     } else {
-      is_followed_by_else = next_sibling(steps, index) is some(next) and begins_else[next]
-      reader.read_step(wording, has_substeps and closure is none, is_followed_by_else)
+      reader.read_step(wording, has_substeps and closure is none)
     }
 
     if closure is some(made) { reader.begin_closure(made) }
@@ -190,14 +191,7 @@ fn close_parents(edit parents: List<Parent>, kept: Size, edit clauses: List<Clau
   }
 }
 
-type StepReader {
-  step: Size,
-  depth: Size,  // where the next clause goes
-  closure: Size? = none,
-  clauses: List<Clause> = [],
-  open_branches: List<Size> = [],      // the depths of the Ifs that an Otherwise could belong to
-  is_in_last_condition: Bool = false,  // whether the innermost of those was written last
-}
+type StepReader { step: Size, nesting: Nesting, closure: Size? = none, clauses: List<Clause> = [] }
   claim every clause in @clauses { clause.step == @step }
 
 // Whether a variable is in one of the clauses so far, or in the terms that are still to be read.
@@ -213,26 +207,18 @@ spec fn StepReader.has_kept(self, before: StepReader, terms: [Term], unread: [Te
 }
 
 fn StepReader.add(edit self, kind: Kind, take uses: List<Token>) {
-  @clauses.push(Clause { step: @step, depth: @depth, kind, uses, closure: @closure })
+  @clauses.push(Clause { step: @step, depth: @nesting.depth, kind, uses, closure: @closure })
 }
 
 fn StepReader.open(edit self, kind: Kind, take uses: List<Token>) {
   @add(kind, uses)
-  if kind is :branch | :other_branch { @open_branches.push(@depth) }
-  @depth += 1
-}
-
-// A condition that comes last governs one action, so whatever comes next is outside it.
-fn StepReader.close_last_condition(edit self) {
-  if not @is_in_last_condition { return }
-  @depth = @open_branches.pop() else panic("a last condition is an open branch")
-  @is_in_last_condition = false
+  if kind is :branch | :other_branch { @nesting.enter_if() } else { @nesting.enter_body() }
 }
 
 // Whether the last clause leaves for somewhere else, so that nothing can follow it.
 fn StepReader.has_left(self) -> Bool {
   last = @clauses.last() else return false
-  last.depth == @depth and last.kind is :action(action) and action is not :define(_)
+  last.depth == @nesting.depth and last.kind is :action(action) and action is not :define(_)
 }
 
 fn StepReader.has_returned(self) -> Bool {
@@ -266,90 +252,52 @@ fn count_open_ifs(phrase: Phrase, next: Phrase, is_else_next: Bool) -> Size {
     return if has_own_else and has_condition { 1 } else { 0 }
   }
 
-  var alone = StepReader { step: 0, depth: 0 }
-  alone.read_phrase(phrase.terms, false)
-  if not is_else_next { alone.close_last_condition() }
-  alone.open_branches.size
+  var alone = StepReader { step: 0, nesting: Nesting(0, false) }
+  alone.read_phrase(phrase, false)
+  if not is_else_next { alone.nesting.leave_last_condition() }
+  alone.nesting.open_if_count()
 }
 
-// A branch or a loop ends with its sentence, unless an Else shows that it goes on: its own, if
-// that's still to come, or the one that it begins the step with.
-fn StepReader.read_step(
-  edit self,
-  wording: [Phrase],
-  has_substeps: Bool,
-  is_followed_by_else: Bool,
-) {
+fn StepReader.read_step(edit self, wording: [Phrase], has_substeps: Bool) {
   claim @step == old @step and not @clauses.is_empty()
   claim every name: Text {
     if any_holds(wording, name) { accounts_for(@clauses, @step, name) }
   }
 
-  step_depth = @depth
   has_unmatched_else = find_unmatched_elses(wording)
-  var list_depth: Size? = none  // where the items go, once a list of bullets has begun
   for at, phrase in wording {
-    // Only prose can stand between a condition that comes last and its own Else.
-    awaits_else = has_unmatched_else[at] or (is_followed_by_else and @depth == step_depth + 1)
-    if not (awaits_else and (phrase.is_alternative() or phrases.is_all_prose(phrase.terms))) {
-      @close_last_condition()
-    }
-
-    if phrase.begins_sentence() {
-      runs_on = (at > 0 and wording[0].is_alternative())
-        or (is_followed_by_else and @open_branches.first() == step_depth)
-      list_depth = if phrase.start == :list_item {
-        min(list_depth else @depth, @depth)
-      } else {
-        none
-      }
-
-      @end_sentence(max(step_depth + Int(runs_on), list_depth else 0), has_unmatched_else[at])
-
-      // In "Else if _a_, return. If _b_, …", the second If would run on if it were an Else if.
-      if runs_on and not is_followed_by_else and @implies_else(phrase.terms) {
-        _ = @read_alternative([])
-      }
-    }
-
+    @nesting.advance_to(phrase, has_unmatched_else[at])
     if phrase.is_alternative()
         and @has_returned()
-        and (@open_branches.is_empty()
+        and (@nesting.open_if_count() == 0
           or other_values.announces_fallback(wording[at - 1], phrase)) {
       // It's the Return's fallback, so it answers a choice that's made inside the Return.
-      @depth += 1
+      @nesting.enter_body()
       @open(:branch, [])
     }
 
-    @read_phrase(phrase.terms, has_substeps and at == wording.size - 1)
+    @read_phrase(phrase, has_substeps and at == wording.size - 1)
   }
 
   if @clauses.is_empty() { @add(:prose, []) }
 }
 
-// Goes back out to `depth`, but not out of the If that an Else later in the step belongs to.
-fn StepReader.end_sentence(edit self, depth: Size, has_unmatched_else: Bool) {
-  var kept = depth
-  if has_unmatched_else and @open_branches.last() is some(owner) { kept = max(kept, owner + 1) }
-  @depth = kept
-  @open_branches.truncate(@open_branches.partition_point(branch => branch < kept))
-}
+fn StepReader.read_phrase(edit self, phrase: Phrase, owns_substeps: Bool) {
+  claim @has_kept(old self, phrase.terms, [])
 
-fn StepReader.read_phrase(edit self, phrase: [Term], owns_substeps: Bool) {
-  claim @has_kept(old self, phrase, [])
-
-  var rest = phrase, first = @clauses.size
-  if phrases.after_otherwise(phrase) is some(alternative) {
-    rest = @read_alternative(alternative)
-    remark = phrase[..phrase.size - alternative.size]
+  terms = phrase.terms[..]
+  var rest = terms, first = @clauses.size
+  if phrases.after_otherwise(terms) is some(body) {
+    rest = @read_else(body)
+    remark = terms[..terms.size - body.size]
     @clauses[@clauses.size - 1].uses += variables_in(remark)
-  } else if @implies_else(phrase) {
-    rest = @read_alternative(phrase)
+  } else if @implies_else(terms) {
+    rest = @read_implied_else(terms, phrase.begins_sentence())
   }
 
-  @note_closure(phrase[..phrase.size - rest.size], first)
+  @note_closure(terms[..terms.size - rest.size], first)
   while not rest.is_empty() {
-    invariant @has_kept(old self, phrase, rest)
+    invariant @has_kept(old self, terms, rest)
     decreases rest.size
 
     first = @clauses.size
@@ -374,25 +322,41 @@ fn StepReader.note_closure(edit self, terms: [Term], first: Size) {
 
 // It's nested in the step's last clause, so that it parts no If from its Else.
 fn StepReader.begin_closure(edit self, take closure: Closure) {
-  @depth = @clauses[@clauses.size - 1].depth + 1
+  depth = @clauses[@clauses.size - 1].depth + 1
   @closure = @step
-  @add(:closure(closure), [])
+  @clauses.push(Clause { step: @step, depth, kind: :closure(closure), closure: @closure })
 }
 
 // In "If _x_, return 1; return 2", the second phrase can only mean "otherwise".
-fn StepReader.implies_else(self, phrase: [Term]) -> Bool {
-  @has_left() and @open_branches.last() == @depth - 1 and phrases.begins_stock_phrase(phrase)
+fn StepReader.implies_else(self, terms: [Term]) -> Bool {
+  @has_left() and @nesting.is_in_if() and phrases.begins_stock_phrase(terms)
 }
 
 // This and the methods below return the terms that they didn't read.
-fn StepReader.read_alternative(edit self, terms: [Term]) -> [Term] {
+fn StepReader.read_implied_else(edit self, terms: [Term], begins_sentence: Bool) -> [Term] {
   from terms
   claim @has_kept(old self, terms, result)
 
-  @is_in_last_condition = false
-  if @open_branches.pop() is some(depth) {
-    @depth = depth
-  } else if not @clauses.is_empty() {
+  @nesting.leave_if()
+
+  // In "Else if _a_, return. If _b_, …", the second If has to end at its full stop, so it's nested
+  // in an Else. As an Else if, it would run on.
+  must_nest = begins_sentence and @nesting.is_in_final_else()
+  if headers.begins_branch(terms) and not must_nest { return @read_header(:other_branch, terms) }
+  @open(:otherwise, [])
+  terms
+}
+
+// `terms` follow the word Else or Otherwise.
+fn StepReader.read_else(edit self, terms: [Term]) -> [Term] {
+  from terms
+  claim @has_kept(old self, terms, result)
+
+  if @clauses.is_empty() {
+    @nesting.mark_else_step()
+  } else if @nesting.open_if_count() > 0 {
+    @nesting.leave_if()
+  } else {
     // The condition was in prose, as in "Wait if _x_ is 0; otherwise, return."
     @open(:maybe, [])
     return terms
@@ -426,7 +390,7 @@ fn StepReader.read_clause(edit self, terms: [Term], owns_substeps: Bool) -> [Ter
     if conditions.is_conditional(action, joined.own) {
       @open(:branch, uses)
       @add(:action(action), [])
-      @is_in_last_condition = true
+      @nesting.mark_last_condition()
     } else {
       @add(:action(action), uses)
     }
@@ -437,7 +401,7 @@ fn StepReader.read_clause(edit self, terms: [Term], owns_substeps: Bool) -> [Ter
     @add(:prose, variables_in(joined.own))
   }
 
-  if not joined.rest.is_empty() { @close_last_condition() }
+  if not joined.rest.is_empty() { @nesting.leave_last_condition() }
   if joined.is_rest_conditional { @open(:branch, []) }
   joined.rest
 }
