@@ -21,6 +21,7 @@ pub type Kind =
   | action(Action)            // A Return's fallback is the deeper clauses that follow it.
   | found(names: List<Text>)  // begins a body, and defines the names that its condition sought
   | note                      // a step that's only a NOTE, and begins the path of an Else after it
+  | first_value               // in a Return, the If that its fallback is the Else of
   // The other kinds have a body, which is the deeper clauses that follow.
   | branch                    // If
   | other_branch              // Else if
@@ -212,7 +213,11 @@ fn StepReader.add(edit self, kind: Kind, take uses: List<Token>) {
 
 fn StepReader.open(edit self, kind: Kind, take uses: List<Token>) {
   @add(kind, uses)
-  if kind is :branch | :other_branch { @nesting.enter_if() } else { @nesting.enter_body() }
+  if kind is :branch | :other_branch | :first_value {
+    @nesting.enter_if()
+  } else {
+    @nesting.enter_body()
+  }
 }
 
 // Whether the last clause leaves for somewhere else, so that nothing can follow it.
@@ -267,19 +272,24 @@ fn StepReader.read_step(edit self, wording: [Phrase], has_substeps: Bool) {
   has_unmatched_else = find_unmatched_elses(wording)
   for at, phrase in wording {
     @nesting.advance_to(phrase, has_unmatched_else[at])
-    if phrase.is_alternative()
-        and @has_returned()
-        and (@nesting.open_if_count() == 0
-          or other_values.announces_fallback(wording[at - 1], phrase)) {
-      // It's the Return's fallback, so it answers a choice that's made inside the Return.
-      @nesting.enter_body()
-      @open(:branch, [])
-    }
-
+    if at > 0 and @is_fallback(wording[at - 1], phrase) { @begin_fallback() }
     @read_phrase(phrase, has_substeps and at == wording.size - 1)
   }
 
   if @clauses.is_empty() { @add(:prose, []) }
+}
+
+// An Otherwise after a Return is its fallback, unless it may be the Else of an open If.
+fn StepReader.is_fallback(self, previous: Phrase, phrase: Phrase) -> Bool {
+  phrase.is_alternative()
+    and @has_returned()
+    and (@nesting.open_if_count() == 0 or other_values.announces_fallback(previous, phrase))
+}
+
+// The Return gets a body with two paths, so the fallback can then be read as any Else is.
+fn StepReader.begin_fallback(edit self) {
+  @nesting.enter_body()
+  @open(:first_value, [])
 }
 
 fn StepReader.read_phrase(edit self, phrase: Phrase, owns_substeps: Bool) {
@@ -295,21 +305,21 @@ fn StepReader.read_phrase(edit self, phrase: Phrase, owns_substeps: Bool) {
     rest = @read_implied_else(terms, phrase.begins_sentence())
   }
 
-  @note_closure(terms[..terms.size - rest.size], first)
+  @mark_closure_maker(terms[..terms.size - rest.size], first)
   while not rest.is_empty() {
     invariant @has_kept(old self, terms, rest)
     decreases rest.size
 
     first = @clauses.size
     unread = @read_clause(rest, owns_substeps)
-    @note_closure(rest[..rest.size - unread.size], first)
+    @mark_closure_maker(rest[..rest.size - unread.size], first)
     rest = unread
   }
 }
 
 // `terms` were just read as the clauses from `first` on. If there are none, they were a comment on
 // the clause before.
-fn StepReader.note_closure(edit self, terms: [Term], first: Size) {
+fn StepReader.mark_closure_maker(edit self, terms: [Term], first: Size) {
   if not terms.any(term => term.makes_closure()) { return }
   @clauses[min(first, @clauses.size - 1)].makes_closure = true
   if actions.parse(terms) is some((:define([_]), _)) {

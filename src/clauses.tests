@@ -72,6 +72,13 @@ test "a Let's other value isn't an Else" {
     == "branch_c_ >let:_x_ otherwise_b_"
 }
 
+test "a Return's listed values are in its clause, and its fallback is nested in it" {
+  expect shape("1. Return _a_ if _b_; _c_ otherwise.") == "leave_a__b__c_"
+  expect shape("1. Return _a_, if any; otherwise _c_.") == "leave_a_ >first_value >otherwise_c_"
+  expect shape("1. Return _a_ when _b_; else if _c_, return 1; else, throw _d_.")
+    == "leave_a__b_ >first_value >other_branch_c_ >>leave >otherwise >>leave_d_"
+}
+
 test "a joined action follows what precedes it, in the same branch or loop" {
   expect shape("1. Log _a_ and then return _b_.") == "prose_a_ leave_b_"
   expect shape("1. Let _x_ and _y_ be _a_ and _b_ and return.") == "let:_x__y__a__b_ leave"

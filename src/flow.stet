@@ -135,6 +135,7 @@ fn Flow.successors(edit self, links: Links, at: Size, around: Surroundings) -> L
   match clause.kind {
     :prose | :found(_) => [around.done]
     :note => [around.skipped]
+    :first_value => [around.done, around.skipped]
     :action(action) => @action_successors(links, at, action, around)
     :branch | :other_branch | :maybe | :counted_loop => [around.body, around.skipped]
     :otherwise | :endless_loop | :closure(_) => [around.body]
@@ -204,7 +205,7 @@ type Surroundings {
 // A NOTE is linked between an If and its Else, like an Else if whose condition never holds.
 fn is_alternative(kind: Kind) -> Bool { kind is :other_branch | :otherwise | :note }
 
-fn takes_alternative(kind: Kind) -> Bool { kind is :branch | :other_branch | :note }
+fn takes_alternative(kind: Kind) -> Bool { kind is :branch | :other_branch | :note | :first_value }
 
 fn surroundings(outline: [Clause]) -> List<Surroundings> {
   siblings = later_siblings(outline)
