@@ -51,7 +51,8 @@ pub fn split(wording: [Token]) -> List<Phrase> {
     splitter.track_context(wording, at)
     boundary = splitter.boundary_at(wording, at, next)
     if boundary is some(found) { splitter.cross(found) }
-    if boundary?.is_dropped != true { splitter.add_term(wording, at, next) }
+    if boundary?.is_dropped == true { continue }
+    splitter.add(Term(wording[at..next]), wording[at..], wording.get(next))
   }
 
   splitter.end_phrase()
@@ -110,10 +111,10 @@ fn Splitter.end_phrase(edit self) {
   @phrases.push(Phrase { terms: fold_assertion(replace(edit @terms, [])), start: @start })
 }
 
-fn Splitter.add_term(edit self, wording: [Token], at: Size, next: Size) {
-  term = Term(wording[at..next])
+// `wording` begins with the term, and `following` begins the next one.
+fn Splitter.add(edit self, take term: Term, wording: [Token], following: read Token?) {
   if @start != :mid_sentence and @terms.is_empty() {
-    @terms += spell_out_if(term, wording[at..], wording.get(next))
+    @terms += spell_out_if(term, wording, following)
   } else {
     @terms.push(term)
   }
