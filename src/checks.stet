@@ -1,6 +1,7 @@
 // Runs every check on a proposal.
 import ./brackets { Brackets }
 import ./callees
+import ./calls
 import ./closure_calls
 import ./document { Passage, Place, Section }
 import ./flow { Flow }
@@ -22,17 +23,12 @@ spec fn is_wrong_call(
 ) -> Bool {
   opaque
 
-  0 <= at < tokens.size - 1
+  calls.is_call(tokens, at, given)
     and tokens[at].kind == :operation
-    and tokens[at + 1].is_symbol("(")
     and tokens[at].text.size > 0
     and first_declaring(sections, tokens[at].text.bytes[1..]) == callee
     and sections[callee].signature is some(signature)
-    and (given < signature.arity.fewest or (signature.arity.most is some(most) and given > most))
-    and any close in 0..tokens.size {
-      brackets.is_pair(tokens, at + 1, close)
-        and given == brackets.arguments_between(tokens, at + 1, close)
-    }
+    and calls.is_wrong_count(signature.arity, given)
 }
 
 // Whether a warning gives the line, the operation and the count of a wrong call in `tokens`.
@@ -215,7 +211,8 @@ fn check_wording(links: Links, at: Size) -> List<Warning> {
 
 fn check_algorithm(links: Links, at: Size) -> List<Warning> {
   claim every warning in result {
-    warning.place.section == at and not is_about_marks(warning.finding)
+    warning.place.section == at
+      and (warning.finding is :unclosed_call(_) or not is_about_marks(warning.finding))
   }
 
   claim if links.sections[at].signature is some(signature) {
@@ -352,18 +349,16 @@ fn check_marks(links: Links, passage: Passage) -> List<Warning> {
   found
 }
 
-// A name is a call only if a parenthesis touches it. Otherwise it's just a mention.
 fn check_operation(links: Links, groups: Brackets, at: Size) -> Finding? {
   claim every callee: Size, given: Size {
     (result == :wrong_argument_count(callee, given))
       == is_wrong_call(links.sections, groups.tokens, at, callee, given)
   }
 
-  tokens = groups.tokens
-  name = tokens[at].operation_name()
+  name = groups.tokens[at].operation_name()
   callee = links.operation(name) else return :unknown_operation(name)
-  if not (try tokens.get(at + 1)).is_symbol("(") { return none }
-  given = groups.argument_count(at + 1) else return :unclosed_call(name)
+  call = try calls.parse(groups, at)
+  :closed(given) = call else return :unclosed_call(name)
   if links.signature(callee).arity.accepts(given) {
     none
   } else {

@@ -1,6 +1,7 @@
 // Counts the arguments in the calls of an algorithm's closures.
 import ./brackets { Brackets }
 import ./callees { Callees, Site }
+import ./calls
 import ./document { Place, Step }
 import ./marks { Token }
 import ./signature { Arity }
@@ -12,19 +13,10 @@ spec fn is_wrong_call(tokens: [Token], at: Int, arities: [Arity], finding: Findi
   opaque
 
   finding is :wrong_closure_call(name, arity, given)
-    and 0 <= at < tokens.size - 1
+    and calls.is_call(tokens, at, given)
     and tokens[at].text == name
-    and tokens[at + 1].is_symbol("(")
-    and arities.find_where(each => is_outside(each, given)) is some(first)
+    and arities.find_where(each => calls.is_wrong_count(each, given)) is some(first)
     and arities[first] == arity
-    and any close in 0..tokens.size {
-      brackets.is_pair(tokens, at + 1, close)
-        and given == brackets.arguments_between(tokens, at + 1, close)
-    }
-}
-
-spec fn is_outside(arity: Arity, given: Int) -> Bool {
-  given < arity.fewest or (arity.most is some(most) and given > most)
 }
 
 // Whether a warning describes a wrong call among the first `size` tokens of a step, on its line.
@@ -62,7 +54,7 @@ pub spec fn are_reported(warnings: [Warning], section: Int, steps: [Step], known
 }
 
 pub spec fn is_about_call(finding: Finding) -> Bool {
-  finding is :wrong_closure_call(_, _, _) | :unclosed_closure_call(_)
+  finding is :wrong_closure_call(_, _, _) | :unclosed_call(_)
 }
 
 pub fn check(section: Size, steps: [Step], known: Callees) -> List<Warning> {
@@ -110,7 +102,6 @@ fn check_step(section: Size, step: Size, groups: Brackets, known: Callees) -> Li
   found
 }
 
-// A name is a call only if a parenthesis touches it.
 fn check_use(groups: Brackets, at: Size, arities: [Arity]) -> Finding? {
   claim if result is some(finding) { is_about_call(finding) }
   claim every finding: Finding {
@@ -120,8 +111,8 @@ fn check_use(groups: Brackets, at: Size, arities: [Arity]) -> Finding? {
   }
 
   name = groups.tokens[at].text
-  if not (try groups.tokens.get(at + 1)).is_symbol("(") { return none }
-  given = groups.argument_count(at + 1) else return :unclosed_closure_call(name)
+  call = try calls.parse(groups, at)
+  :closed(given) = call else return :unclosed_call(name)
   arity = try arities.first_where(each => not each.accepts(given))
   :wrong_closure_call(name, arity, given)
 }

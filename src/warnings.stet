@@ -9,9 +9,8 @@ pub type Finding =
   | repeated_label(label: Text, first: Place)
   | repeated_operation(first_line: Int)
   | unknown_operation(name: Text)
-  | unclosed_call(name: Text)
+  | unclosed_call(name: Text)  // of an operation or of a closure
   | wrong_argument_count(callee: Size, given: Size)
-  | unclosed_closure_call(variable: Text)
   | wrong_closure_call(variable: Text, arity: Arity, given: Size)
   | never_defined(variable: Text)
   | sometimes_undefined(variable: Text)
@@ -51,8 +50,7 @@ fn Finding.message(self, links: Links) -> Text {
     :repeated_label(label, first) => "step {links.step_number(first)} already has the label {label}"
     :repeated_operation(line) => "this operation is already declared on line {line}"
     :unknown_operation(name) => "no heading declares the operation {name}"
-    :unclosed_call(name) | :unclosed_closure_call(name) =>
-      "the call of {name} has no closing parenthesis"
+    :unclosed_call(name) => "the call of {name} has no closing parenthesis"
     :wrong_argument_count(callee, given) => {
       declared = links.signature(callee)
       wrong_count(declared.name, declared.arity, given)
