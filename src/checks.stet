@@ -1,58 +1,17 @@
 // Runs every check on a proposal.
-import ./brackets { Brackets }
 import ./callees
-import ./calls
 import ./closure_calls
-import ./document { Passage, Place, Section }
+import ./document { Place }
 import ./flow { Flow }
-import ./links { Links, first_declaring }
+import ./links { Links }
+import ./mark_checks
 import ./marks { Token, has_variable }
+import ./operation_calls { has_wrong_operation_call }
 import ./paths
 import ./searches
 import ./signature { Signature }
 import ./variables
 import ./warnings { Finding, Warning }
-
-// Whether the token at `at` calls `callee` with `given` arguments, which its heading doesn't allow.
-spec fn is_wrong_call(
-  sections: [Section],
-  tokens: [Token],
-  at: Int,
-  callee: Int,
-  given: Int,
-) -> Bool {
-  opaque
-
-  calls.is_call(tokens, at, given)
-    and tokens[at].kind == :operation
-    and tokens[at].text.size > 0
-    and first_declaring(sections, tokens[at].text.bytes[1..]) == callee
-    and sections[callee].signature is some(signature)
-    and calls.is_wrong_count(signature.arity, given)
-}
-
-// Whether a warning gives the line, the operation and the count of a wrong call in `tokens`.
-spec fn fits_call(sections: [Section], tokens: [Token], warning: Warning) -> Bool {
-  opaque
-
-  warning.finding is :wrong_argument_count(callee, given) and any at, token in tokens {
-    warning.line == token.line and is_wrong_call(sections, tokens, at, callee, given)
-  }
-}
-
-// Whether there's such a call in the step that a warning names, or else in its section's prose.
-spec fn has_wrong_call(sections: [Section], warning: Warning) -> Bool {
-  opaque
-
-  section = sections.get(warning.place.section) else return false
-  if warning.place.step is some(index) {
-    return index < section.steps.size and fits_call(sections, section.steps[index].wording, warning)
-  }
-
-  fits_call(sections, section.after_signature(), warning) or any block in section.blocks {
-    block is :paragraph(tokens) and fits_call(sections, tokens, warning)
-  }
-}
 
 // Whether a warning calls a step unreachable, alone or in a run of steps.
 spec fn calls_unreachable(warning: Warning, section: Int, step: Int) -> Bool {
@@ -84,7 +43,7 @@ pub fn run(links: Links) -> List<Warning> {
   // A call with too few or too many arguments is reported, and a correct one isn't.
   claim every warning: Warning {
     if warning.finding is :wrong_argument_count(_, _) {
-      result.has(warning) == has_wrong_call(links.sections, warning)
+      result.has(warning) == has_wrong_operation_call(links.sections, warning)
     }
   }
 
@@ -128,11 +87,11 @@ pub fn run(links: Links) -> List<Warning> {
     invariant every warning: Warning {
       if warning.finding is :wrong_argument_count(_, _) {
         found.has(warning)
-          == (warning.place.section < at and has_wrong_call(links.sections, warning))
+          == (warning.place.section < at and has_wrong_operation_call(links.sections, warning))
       }
     }
 
-    found += check_wording(links, at)
+    found += mark_checks.check(links, at)
     if section.signature is not none { found += check_algorithm(links, at) }
   }
 
@@ -171,48 +130,10 @@ pub proof fn no_variable_escapes(links: Links, at: Size, index: Size, token: Tok
   prove has_variable(links.sections[at].steps[index].wording, token.text)
 }
 
-spec fn is_about_marks(finding: Finding) -> Bool {
-  finding is :malformed_mark(_)
-    | :unknown_label(_)
-    | :unknown_operation(_)
-    | :unclosed_call(_)
-    | :wrong_argument_count(_, _)
-}
-
-fn check_wording(links: Links, at: Size) -> List<Warning> {
-  claim every warning in result {
-    warning.place.section == at and is_about_marks(warning.finding)
-  }
-
-  claim every warning: Warning {
-    if warning.finding is :wrong_argument_count(_, _) {
-      result.has(warning)
-        == (warning.place.section == at and has_wrong_call(links.sections, warning))
-    }
-  }
-
-  var found = List<Warning>()
-  passages = links.sections[at].passages(at)
-  for done, passage in passages {
-    invariant every warning: Warning {
-      if warning.finding is :wrong_argument_count(_, _) {
-        found.has(warning) == any each in 0..done {
-          warning.place == passages[each].place
-            and fits_call(links.sections, passages[each].tokens, warning)
-        }
-      }
-    }
-
-    found += check_marks(links, passage)
-  }
-
-  found
-}
-
 fn check_algorithm(links: Links, at: Size) -> List<Warning> {
   claim every warning in result {
     warning.place.section == at
-      and (warning.finding is :unclosed_call(_) or not is_about_marks(warning.finding))
+      and (warning.finding is :unclosed_call(_) or not mark_checks.is_about_marks(warning.finding))
   }
 
   claim if links.sections[at].signature is some(signature) {
@@ -308,60 +229,4 @@ fn check_reachability(links: Links, graph: Flow) -> List<Warning> {
   }
 
   found
-}
-
-fn check_marks(links: Links, passage: Passage) -> List<Warning> {
-  claim every warning in result {
-    warning.place == passage.place and is_about_marks(warning.finding)
-  }
-
-  claim every warning: Warning {
-    if warning.finding is :wrong_argument_count(_, _) {
-      result.has(warning)
-        == (warning.place == passage.place and fits_call(links.sections, passage.tokens, warning))
-    }
-  }
-
-  groups = Brackets(passage.tokens)
-  var found = List<Warning>()
-  for at, token in passage.tokens {
-    invariant every warning: Warning {
-      if warning.finding is :wrong_argument_count(callee, given) {
-        found.has(warning)
-          == (warning.place == passage.place and any each in 0..at {
-            warning.line == passage.tokens[each].line
-              and is_wrong_call(links.sections, passage.tokens, each, callee, given)
-          })
-      }
-    }
-
-    finding: Finding = match token.kind {
-      :malformed => :malformed_mark(token.text)
-      :reference if links.referent(passage.place.section, token) is none =>
-        :unknown_label(token.text)
-      :operation => check_operation(links, groups, at) else continue
-      else => continue
-    }
-
-    found.push(Warning { line: token.line, place: passage.place, finding })
-  }
-
-  found
-}
-
-fn check_operation(links: Links, groups: Brackets, at: Size) -> Finding? {
-  claim every callee: Size, given: Size {
-    (result == :wrong_argument_count(callee, given))
-      == is_wrong_call(links.sections, groups.tokens, at, callee, given)
-  }
-
-  name = groups.tokens[at].operation_name()
-  callee = links.operation(name) else return :unknown_operation(name)
-  call = try calls.parse(groups, at)
-  :closed(given) = call else return :unclosed_call(name)
-  if links.signature(callee).arity.accepts(given) {
-    none
-  } else {
-    :wrong_argument_count(callee, given)
-  }
 }

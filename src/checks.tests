@@ -1,69 +1,5 @@
 import ./helpers { warnings_about, warnings_of }
 
-test "references, labels and names are checked wherever they stand" {
-  source = """
-    # Changes to step [#a]
-    ## @F()
-    Steps [#a] and [@G#a].
-    1. \{#a} Wait.
-    1. \{#a} Wait for _x,
-       as in step [#b].
-    ## @G()
-    1. Do as in step [#a].
-    ## @F()
-    """
-  expect warnings_of(source) == [
-    "1: no step has the label in [#a]",
-    "3: F: no step has the label in [@G#a]",
-    "5: F, step 2: the mark that begins with _x isn't closed properly",
-    "5: F, step 2: step 1 already has the label a",
-    "6: F, step 2: no step has the label in [#b]",
-    "8: G, step 1: no step has the label in [#a]",
-    "9: F: this operation is already declared on line 2",
-  ]
-}
-
-test "a call is accepted exactly when its count fits the heading" {
-  (parameters, fits, expectation) = each(
-    ("", "0", "0 arguments"),
-    ("_a_", "1", "1 argument"),
-    ("_a_ [, _b_ [, _c_]]", "123", "1 to 3 arguments"),
-    ("_a_, _b_, ..._c_", "234", "at least 2 arguments"),
-  )
-  given = each(0..=4)
-  arguments = List.filled(given, "(1, 2)").join(", ")
-  warnings = warnings_of("# @F()\n1. Perform ? @G({arguments}).\n# @G({parameters})")
-  if fits.contains("{given}") {
-    expect warnings == []
-  } else {
-    expect warnings == ["2: F, step 1: G takes {expectation}, but is given {given}"]
-  }
-}
-
-test "nested calls, mentions and calls in paragraphs are checked" {
-  source = """
-    Unlike @F (see below), @F() and @Missing are wrong.
-    # @F(_x_)
-    1. Perform @F(@F(_x_,
-       _x_)).
-    1. Perform @F(@F(_x_).
-    """
-  expect warnings_of(source) == [
-    "1: F takes 1 argument, but is given 0",
-    "1: no heading declares the operation Missing",
-    "3: F, step 1: F takes 1 argument, but is given 2",
-    "5: F, step 2: the call of F has no closing parenthesis",
-  ]
-}
-
-test "a bracket in curly quotes doesn't open or close a call" {
-  arguments =
-    each("“(”, 2, “)”", "“a)”, “[b”, 3", "5”, 2, 3", "“a “(” b, c”, 2, 3", "“@G(1, 2, 3))”, 2, 3")
-  expect warnings_of("Perform @G({arguments}).\n# @G(_a_, _b_, _c_)") == []
-  expect warnings_of("Perform @G({arguments}, 4).\n# @G(_a_, _b_, _c_)")
-    == ["1: G takes 3 arguments, but is given 4"]
-}
-
 test "steps after a Return, or after branches that all leave, can't be reached" {
   expect warnings_about("1. Return.\n1. Wait.") == ["2: this step can never be reached"]
   expect warnings_about("1. If _p_, return.\n1. Else, throw _p_.\n1. If _p_, then\n  1. Wait.")
@@ -292,26 +228,6 @@ test "an If after \"and\" or \"then\" isn't the condition of the Let before it" 
   expect warnings_about("1. Let _x_ be 1, then if _x_ is 0, return.\n1. Return _x_.") == []
 }
 
-test "a comma in single quotes or between inch marks is counted rightly" {
-  arguments = each("_s_, ','", "‘(’, 2", "'\"', \"a\"", "5\", 6\"")
-  expect warnings_of("Perform @G({arguments}).\n# @G(_a_, _b_)") == []
-}
-
-test "a value is one argument, whatever it quotes and whatever is beside it" {
-  var values: List<Text> = ["5\"", "6'", "_p_'s", "*this*'s", "the users' own", "_p_'", "\"it's\""]
-  for (open, close) in [("'", "'"), ("‘", "’"), ("\"", "\""), ("*'", "'*")] {
-    for inside in ["", " ", ",", "a, b", "(", ")", "]", "”", "isn't, is it"] {
-      values.push("{open}{inside}{close}")
-    }
-  }
-
-  first = each(values + ["'\"'", "\"'\""])
-  for second in values {
-    expect warnings_about("1. Perform @F({first}, {second}).")
-      == ["1: F takes 1 argument, but is given 2"]
-  }
-}
-
 test "an apostrophe hides no stock phrase, and a quote hides all of them" {
   owner = each("_p_'s", "*this*'s", "@F(_p_)'s", "`a`'s", "\"a\"'s", "the users'", "it’s", "5\"")
   expect warnings_about("1. Log {owner} size and return the callers' 6\" list.\n1. Wait.")
@@ -323,13 +239,6 @@ test "an apostrophe hides no stock phrase, and a quote hides all of them" {
 test "double backticks hide just what's between them" {
   expect warnings_about("1. Log ``_y_`` and `` ` `` with _typo_ and `z`.")
     == ["1: _typo_ is never defined"]
-}
-
-test "a label or a reference to another algorithm is reported if it isn't closed" {
-  expect warnings_about("1. \{#a Return.\n1. See step [@F#a for more.") == [
-    "1: the mark that begins with \{# isn't closed properly",
-    "2: the mark that begins with [@F# isn't closed properly",
-  ]
 }
 
 test "a step that begins with When or is optional may not happen" {

@@ -9,7 +9,12 @@ import ./warnings { Finding, Warning }
 
 // Whether the variable at `at` is called with a count that one of `arities` doesn't allow, and
 // `finding` gives the variable, the first such arity and the count.
-spec fn is_wrong_call(tokens: [Token], at: Int, arities: [Arity], finding: Finding) -> Bool {
+spec fn is_wrong_closure_call(
+  tokens: [Token],
+  at: Int,
+  arities: [Arity],
+  finding: Finding,
+) -> Bool {
   opaque
 
   finding is :wrong_closure_call(name, arity, given)
@@ -20,7 +25,7 @@ spec fn is_wrong_call(tokens: [Token], at: Int, arities: [Arity], finding: Findi
 }
 
 // Whether a warning describes a wrong call among the first `size` tokens of a step, on its line.
-spec fn fits_call(
+spec fn fits_closure_call(
   step: Size,
   tokens: [Token],
   size: Int,
@@ -32,15 +37,15 @@ spec fn fits_call(
       and tokens[position].kind == :variable
       and tokens[position].line == warning.line
       and known.get(Site { step, position }) is some(arities)
-      and is_wrong_call(tokens, position, arities, warning.finding)
+      and is_wrong_closure_call(tokens, position, arities, warning.finding)
   }
 }
 
 // Whether there's such a call in the step that a warning names.
-spec fn has_wrong_call(steps: [Step], known: Callees, warning: Warning) -> Bool {
+spec fn has_wrong_closure_call(steps: [Step], known: Callees, warning: Warning) -> Bool {
   warning.place.step is some(step)
     and step < steps.size
-    and fits_call(step, steps[step].wording, steps[step].wording.size, known, warning)
+    and fits_closure_call(step, steps[step].wording, steps[step].wording.size, known, warning)
 }
 
 // A call with too few or too many arguments for a closure that it's known to stand for is
@@ -48,7 +53,7 @@ spec fn has_wrong_call(steps: [Step], known: Callees, warning: Warning) -> Bool 
 pub spec fn are_reported(warnings: [Warning], section: Int, steps: [Step], known: Callees) -> Bool {
   every warning: Warning {
     if warning.finding is :wrong_closure_call(_, _, _) and warning.place.section == section {
-      warnings.has(warning) == has_wrong_call(steps, known, warning)
+      warnings.has(warning) == has_wrong_closure_call(steps, known, warning)
     }
   }
 }
@@ -80,7 +85,8 @@ fn check_step(section: Size, step: Size, groups: Brackets, known: Callees) -> Li
   claim every warning: Warning {
     if warning.finding is :wrong_closure_call(_, _, _)
         and warning.place == Place { section, step } {
-      result.has(warning) == fits_call(step, groups.tokens, groups.tokens.size, known, warning)
+      result.has(warning)
+        == fits_closure_call(step, groups.tokens, groups.tokens.size, known, warning)
     }
   }
 
@@ -89,7 +95,7 @@ fn check_step(section: Size, step: Size, groups: Brackets, known: Callees) -> Li
     invariant every warning: Warning {
       if warning.finding is :wrong_closure_call(_, _, _)
           and warning.place == Place { section, step } {
-        found.has(warning) == fits_call(step, groups.tokens, position, known, warning)
+        found.has(warning) == fits_closure_call(step, groups.tokens, position, known, warning)
       }
     }
 
@@ -106,7 +112,7 @@ fn check_use(groups: Brackets, at: Size, arities: [Arity]) -> Finding? {
   claim if result is some(finding) { is_about_call(finding) }
   claim every finding: Finding {
     if finding is :wrong_closure_call(_, _, _) {
-      (result == finding) == is_wrong_call(groups.tokens, at, arities, finding)
+      (result == finding) == is_wrong_closure_call(groups.tokens, at, arities, finding)
     }
   }
 
