@@ -64,20 +64,14 @@ fn possible_values(outline: [Clause], parameters: Set<Text>) -> Map<Variable, Se
   }
 
   for at, clause in outline {
-    names = if clause.kind is :closure(closure) {
-      closure.parameters
-    } else {
-      clause.defined_names()
-    }
-
-    for name in names {
+    for name in clause.own_names() {
       _ = values.get_or_insert(clause.variable(name), Set()).add(value_of(outline, at))
     }
   }
 
   for at, clause in outline {
     :closure(closure) = clause.kind else continue
-    for name in closure.inherited() {
+    for name in closure.captures {
       // The clause before a closure's start is in the step that makes it.
       outer = copy (values.get(outline[at - 1].variable(name)) else continue)
       values.get_or_insert(clause.variable(name), Set()).add_all(outer)
@@ -104,7 +98,7 @@ fn reachable_lets(graph: Flow, names: Set<Text>) -> Map<(Text, Arity), List<Size
   reached = paths.reached(graph.nodes, none)
   for at, clause in graph.clauses {
     :closure(arity) = value_of(graph.clauses, at) else continue
-    name = clause.defined_names()[0]
+    name = clause.own_names()[0]
     if reached[at] and names.has(name) { lets.get_or_insert((name, arity), []).push(at) }
   }
 
@@ -138,9 +132,6 @@ fn is_start_of_closure(graph: Flow, node: Size) -> Bool {
 
 // Whether a name stands for the same thing after a clause as before it.
 fn keeps(clause: Clause, name: Text) -> Bool {
-  match clause.kind {
-    :closure(closure) => closure.captures.has(name) and not closure.parameters.has(name)
-    :action(:define(names)) | :found(names) => not names.has(name)
-    else => true
-  }
+  if clause.kind is :closure(closure) { return closure.captures.has(name) }
+  not clause.own_names().has(name)
 }

@@ -57,9 +57,14 @@ pub spec fn Clause.defines(self, name: Text) -> Bool {
 pub fn Clause.defined_names(self) -> List<Text> {
   claim every name: Text { result.has(name) == @defines(name) }
 
+  if @kind is :closure(closure) { @own_names() + closure.captures } else { @own_names() }
+}
+
+// The names that a clause gives a new value, which a capture doesn't.
+pub fn Clause.own_names(self) -> [Text] {
   match @kind {
     :action(:define(names)) | :found(names) => names
-    :closure(closure) => closure.parameters + closure.captures
+    :closure(closure) => closure.parameters
     else => []
   }
 }

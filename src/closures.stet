@@ -5,11 +5,11 @@ import ./phrases { Phrase, any_holds }
 import ./signature { Arity }
 import ./terms { Term, begins, names_in, variables_in }
 
-// `arity` is none if no heading could have its list of parameters.
-pub data Closure { parameters: List<Text>, captures: List<Text>, arity: Arity? }
-
-// The names that begin with the values that they have outside. A parameter hides a capture.
-pub fn Closure.inherited(self) -> Set<Text> { Set.of(@captures).difference(Set.of(@parameters)) }
+pub data Closure {
+  parameters: List<Text>,
+  captures: List<Text>,  // These keep their values from outside, so none is also a parameter.
+  arity: Arity?,         // none if no heading could have its list of parameters
+}
 
 // Where a closure's "with parameters (…)" or "with no parameters" stands. Each is three terms.
 type Opening { phrase: Size, start: Size }
@@ -32,11 +32,11 @@ pub fn extract(edit wording: List<Phrase>, tokens: [Token]) -> Closure? {
   words = terms.split_off(opening.start)
   terms.push(Term.for_closure(words[0], variables_in(captured)))
   terms += after
-  Closure {
-    parameters: names_in(words),
-    captures: names_in(captured),
-    arity: arity_of(words[opening_size - 1], tokens),
-  }
+
+  // A parameter hides a capture of the same name.
+  parameters = names_in(words)
+  captures = Set.of(names_in(captured)).difference(Set.of(parameters)).keys()
+  Closure { parameters, captures, arity: arity_of(words[opening_size - 1], tokens) }
 }
 
 // `last` ends an opening, so it's the list in parentheses or the last word of "no parameters".

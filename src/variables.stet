@@ -213,10 +213,7 @@ fn uses_by_variable(links: Links, graph: Flow) -> Map<Variable, List<Use>> {
 fn names_in_closures(graph: Flow) -> Set<Text> {
   var names = Set<Text>()
   for clause in graph.clauses {
-    if clause.closure is none { continue }
-    names.extend(
-      if clause.kind is :closure(closure) { closure.parameters } else { clause.defined_names() }
-    )
+    if clause.closure is not none { names.extend(clause.own_names()) }
   }
 
   names
