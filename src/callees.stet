@@ -19,9 +19,9 @@ type Value = closure(Arity) | uncounted
 pub fn find(links: Links, graph: Flow) -> Callees {
   if not graph.clauses.any(clause => clause.makes_closure) { return Map() }
   parameters = links.signature(graph.section).parameters
-  reworded = assignments.as_lets(links.sections[graph.section].steps)
+  with_lets = assignments.as_lets(links.sections[graph.section].steps)
     else return find_by_lets(graph, parameters)
-  find_by_lets(flow.build_from(links, graph.section, reworded), parameters)
+  find_by_lets(flow.build_from(links, graph.section, with_lets), parameters)
 }
 
 // `parameters` are the algorithm's.

@@ -65,7 +65,7 @@ pub fn build(links: Links, section: Size) -> Flow {
   build_from(links, section, links.sections[section].steps)
 }
 
-// `steps` are the section's, though they may have been reworded.
+// `steps` are the section's, though their Sets may be marked to be read as Lets.
 pub fn build_from(links: Links, section: Size, steps: [Step]) -> Flow {
   claim result.section == section and result.is_graph_of(steps)
   claim every warning in result.warnings {

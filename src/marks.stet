@@ -12,10 +12,18 @@ pub type Kind =
   | reference  // [#label] or [@Name#label]
   | malformed  // the start of a variable, a label or a reference that's never closed
 
+// A word that another can be read as, as the "Set" and the "to" of "Set _f_ to" sometimes are.
+pub type StandIn = let | be
+
 // `text` is exactly what the author wrote, and `position` counts the tokens before it. As a u32
 // it fits beside `kind`, where a Size would make a document take a quarter more memory.
-pub data Token { kind: Kind, position: u32 = 0, text: Text, line: Int }
+pub data Token { kind: Kind, read_as: StandIn? = none, position: u32 = 0, text: Text, line: Int }
   where kind != :variable or text.get(0) == '_'
+
+// The text that stock phrases are matched against.
+pub fn Token.reading(self) -> Str {
+  if @kind == :word and @read_as is some(word) { word.name } else { @text }
+}
 
 pub fn Token.is_symbol(self, symbol: Str) -> Bool { @kind == :symbol and @text == symbol }
 

@@ -131,13 +131,13 @@ fn is_full_stop(wording: [Token], at: Size, next: Size, before: [Term]) -> Bool 
 
   // A dot with no space after it, as in "_r_.[[Key]]", never ends a sentence.
   if next == at + 1 { return false }
-  first = following.text.char_list().first() else panic("a token has a character")
+  first = following.reading().char_list().first() else panic("a token has a character")
   match before.last_items(3).map(term => term.key) {
     ["e", ".", "g"] | ["i", ".", "e"] | [.., "cf" | "vs" | "viz" | "resp" | "approx"] => false
     [.., "etc" | "."] => unicode.is_upper(first)
     // Any other abbreviation is known by the prose after it, as in "the max. size".
     else => not unicode.is_lower(first)
-      or stock_openers.has(following.text)
+      or stock_openers.has(following.reading())
       or begins_with_word_and_if(wording[next..])
   }
 }

@@ -85,7 +85,7 @@ pub fn Term.makes_closure(self) -> Bool { @key == "closure with" }
 
 // What's in quotes has a key that no stock phrase contains.
 pub fn key_of(token: Token) -> Text {
-  if token.kind == :literal { "\"" } else { token.text.lower_ascii() }
+  if token.kind == :literal { "\"" } else { token.reading().lower_ascii() }
 }
 
 // The key of a term, or "" past the end.
