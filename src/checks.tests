@@ -1,111 +1,4 @@
-import ./helpers { warnings_about, warnings_of }
-
-test "steps after a Return, or after branches that all leave, can't be reached" {
-  expect warnings_about("1. Return.\n1. Wait.") == ["2: this step can never be reached"]
-  expect warnings_about("1. If _p_, return.\n1. Else, throw _p_.\n1. If _p_, then\n  1. Wait.")
-    == ["3: the steps from here to 3.a can never be reached"]
-  expect warnings_about("1. If _p_, return.\n1. Else if _p_, return.\n1. Wait.") == []
-  expect warnings_about("1. Return if _p_.\n1. Wait.") == []
-  expect warnings_about("1. Let _f_ be a closure with these steps:\n  1. Return.\n1. Wait.") == []
-}
-
-test "only a Break or a jump gets past a loop that has no condition" {
-  expect warnings_about("1. Repeat,\n  1. If _p_, return.\n1. Wait.")
-    == ["2: this step can never be reached"]
-  expect warnings_about("1. Repeat,\n  1. While _p_, break.\n1. Wait.")
-    == ["2: this step can never be reached"]
-  expect warnings_about("1. Repeat,\n  1. If _p_, break.\n1. Wait.") == []
-  expect warnings_about("1. Repeat,\n  1. Go to step [#out].\n1. \{#out} Wait.") == []
-  expect warnings_about("1. Repeat, while _p_,\n  1. Return.\n1. Wait.") == []
-}
-
-test "a jump only makes its target reachable if it can be reached itself" {
-  expect warnings_about("1. Go to step [#a].\n1. Wait.\n1. \{#a} Return.")
-    == ["2: this step can never be reached"]
-  expect warnings_about("1. Return.\n1. \{#a} Wait.\n1. Go to step [#a].")
-    == ["2: the steps from here to 3 can never be reached"]
-}
-
-test "a misplaced phrase is reported, and doesn't cut off the steps after it" {
-  (step, message) = each(
-    ("Else, return.", "this Else or Otherwise doesn't follow an If"),
-    ("Break.", "this Break or Continue isn't in a loop"),
-    ("Continue.", "this Break or Continue isn't in a loop"),
-    ("Go to step 3.", "a jump has to name its step by a label, as in [#name]"),
-    ("Go to step [#gone].", "no step has the label in [#gone]"),
-    ("Go to step [@G#a].", "a jump can't lead into another algorithm"),
-  )
-  expect warnings_about("1. {step}\n1. Wait.\n# @G()\n1. \{#a} Wait.") == ["1: {message}"]
-}
-
-test "a variable is defined when every path that continues defines it" {
-  steps = each(
-    "1. If _p_, let _x_ be 1.\n1. Else, let _x_ be 2.",
-    "1. If _p_, let _x_ be 1.\n1. Else if _p_, throw _p_.\n1. Else, let _x_ be 2.",
-    "1. If _p_, let _x_ be 1; otherwise, return.",
-    "1. \{#a} If _p_, let _x_ be 1; otherwise, go to step [#a].",
-    "1. Repeat,\n  1. Let _x_ be 1.\n  1. If _x_, break.",
-    "1. Let _x_ be _p_ if _p_ is even, and 0 otherwise.",
-    "1. Go to step [#b].\n1. \{#a} Go to step [#use].\n1. \{#b} Let _x_ be 1. Go to step [#a].",
-  )
-  expect warnings_about("{steps}\n1. \{#use} Return _x_.") == []
-}
-
-test "one path that doesn't define a variable is enough for a warning" {
-  (steps, number) = each(
-    ("1. If _p_, let _x_ be 1.", 2),
-    ("1. If _p_, let _x_ be 1.\n1. Else if _p_, let _x_ be 2.", 3),
-    ("1. Let _x_ be 1 if _p_.", 2),
-    ("1. For each _x_ of _p_, print _x_.", 2),
-    ("1. While _p_,\n  1. Let _x_ be 1.", 2),
-    ("1. Repeat,\n  1. If _p_, break.\n  1. Let _x_ be 1.", 2),
-    ("1. If _p_, go to step [#use].\n1. Let _x_ be 1.", 3),
-    ("1. Optionally:\n  1. Let _x_ be 1.", 2),
-  )
-  expect warnings_about("{steps}\n1. \{#use} Return _x_ + _x_.")
-    == ["{number}: _x_ isn't defined on every path that leads here"]
-}
-
-test "a definition doesn't cover its own value" {
-  (steps, number) = each(
-    ("1. Let _x_ be _x_ + 1.", "1"),
-    ("1. For each _x_ of @F(_x_), wait.", "1"),
-    ("1. Let _x_ be the result of these steps:\n  1. Return _x_.", "1.a"),
-  )
-  expect warnings_about(steps) == ["{number}: _x_ isn't defined on every path that leads here"]
-}
-
-test "a variable is checked wherever it stands" {
-  step = each(
-    "Frobnicate (the \"_typo_\" of [_p_]).",
-    "Set _typo_ to 1.",
-    "NOTE: Return. See _typo_.",
-    "If _p_, mull _typo_ over; otherwise, wait.",
-    "If _p_, wait; otherwise, mull _typo_ over.",
-    "For each line after _typo_, wait.",
-    "For each _x_ of _p_ whose _x_ is _typo_, wait.",
-    "Repeat _typo_ times.",
-    "Return _p_. It's never _typo_.",
-    "Go to step [#a] with _typo_.",
-  )
-  expect warnings_about("1. \{#a} {step}") == ["1: _typo_ is never defined"]
-}
-
-test "descriptions and unreachable steps are checked for names that are never defined" {
-  source = """
-    Outside an algorithm, _anything_ goes.
-    # @F([_p_]) gives _z_
-    Turns _p_ into _x_, not _q_.
-    1. Return.
-    1. Let _x_ be _x_ + _y_.
-    """
-  expect warnings_of(source) == [
-    "2: F: _z_ is never defined",
-    "3: F: _q_ is never defined",
-    "5: F, step 2: this step can never be reached",
-    "5: F, step 2: _y_ is never defined",
-  ]
-}
+import ./helpers { warnings_about }
 
 test "a Let that chooses its value always defines its variable" {
   value = each(
@@ -226,19 +119,6 @@ test "a For each doesn't define a variable in its body" {
 test "an If after \"and\" or \"then\" isn't the condition of the Let before it" {
   expect warnings_about("1. Let _x_ be 1, and if _p_ is 0, then return.\n1. Return _x_.") == []
   expect warnings_about("1. Let _x_ be 1, then if _x_ is 0, return.\n1. Return _x_.") == []
-}
-
-test "an apostrophe hides no stock phrase, and a quote hides all of them" {
-  owner = each("_p_'s", "*this*'s", "@F(_p_)'s", "`a`'s", "\"a\"'s", "the users'", "it’s", "5\"")
-  expect warnings_about("1. Log {owner} size and return the callers' 6\" list.\n1. Wait.")
-    == ["2: this step can never be reached"]
-  quoted = each("'close and return'", "‘it’s shut; return’")
-  expect warnings_about("1. Log {owner} {quoted}.\n1. Wait.") == []
-}
-
-test "double backticks hide just what's between them" {
-  expect warnings_about("1. Log ``_y_`` and `` ` `` with _typo_ and `z`.")
-    == ["1: _typo_ is never defined"]
 }
 
 test "a step that begins with When or is optional may not happen" {

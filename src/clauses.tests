@@ -1,19 +1,4 @@
-// Writes each clause as its kind and its uses, after a > for each level of depth.
-fn shape(source: Str) -> Text {
-  steps = document.parse("# @F()\n{source}")[1].steps
-  parts = outline(steps).map(clause => {
-    kind = match clause.kind {
-      :action(:define(names)) => "let:{names.join("")}"
-      :action(:jump(some(target))) => "jump:{target.text}"
-      :action(action) => "{action}"
-      else => "{clause.kind}"
-    }
-
-    "{">".repeat(clause.depth)}{kind.trim_prefix(":")}{clause.uses.map(use => use.text).join("")}"
-  })
-
-  parts.join(" ")
-}
+import ./helpers { contexts, in_any_case, rest_of_if, shape, whole_sentences }
 
 test "a branch means the same on one line as on several" {
   source = each(
@@ -114,23 +99,6 @@ test "a condition that comes last ends with its action, but an Else still finds 
     == "branch_a_ >leave otherwise >break_loop"
 }
 
-// Each of these is a whole sentence, with any Else of its own. Each $ ends a value or a condition.
-const whole_sentences: List<Text> = [
-  "Let _x_ be _a_$",
-  "Let _x_ be 1 if _a_$; otherwise _b_",
-  "Throw an error unless _a_$",
-  "If _a_$, return _b_",
-  "If _a_$, then let _x_ be _b_",
-  "Unless _a_$, log it and break",
-  "If _a_$, let _x_ be 1; otherwise, let _y_ be _b_",
-  "If _a_$, wait. Otherwise, continue",
-  "If _a_$, wait. Let _x_ be 1. Else if _b_, wait. Let _y_ be 1. Else, go to step [#a]",
-  "Return if _a_$. That's rare. Otherwise, let _x_ be _b_",
-  "Log it if _a_$; otherwise, let _x_ be _b_",
-  "While _a_$, let _x_ be _b_",
-  "For each _y_ of _a_$, if _y_, break; else, log _b_",
-]
-
 test "a sentence means the same with a remark that has dots in it" {
   sentence = each(whole_sentences)
   remark = each(
@@ -218,18 +186,6 @@ test "a Let's other value may be in parentheses, and have a condition of its own
   expect shape("1. Let _x_ be 1 if _a_; otherwise (_b_ + 1) if _c_; otherwise 3.")
     == "let:_x__a__b__c_"
 }
-
-const contexts: List<Text> = [
-  "1. $.",
-  "1. \{#a} $.\n1. Else, let _z_ be 2.",
-  "1. Wait. $. Return _x_.",
-  "1. If _c_, let _z_ be 1. $. Otherwise, break.",
-  "1. Let _z_ be 1 if _c_. $.",
-  "1. If _c_, wait.\n1. Else, wait. $.",
-  "1. $:\n  1. Let _z_ be 1.\n1. Otherwise, return.",
-]
-
-fn in_any_case(words: Str) -> Text { each(Text(words), words.lower_ascii(), words.upper_ascii()) }
 
 test "a sentence that begins with When or Whenever means what it does with If" {
   (context, word) = (each(contexts), in_any_case(each("When", "Whenever")))
@@ -379,14 +335,6 @@ test "an Else in the same step holds open its own If, and nothing inside that" {
 test "an If ends at its full stop after an Else if that returns" {
   expect shape("1. Else if _a_, return. If _b_, let _x_ be 1. Log _x_.")
     == "other_branch_a_ >leave otherwise >branch_b_ >>let:_x_ >prose_x_"
-}
-
-// What may follow the word If in a whole sentence.
-fn rest_of_if() -> Text {
-  each(
-    whole_sentences.filter_map(text => text.strip_prefix("If ").map(own => own.replace("$", "")))
-      + ["_a_", "_a_, then return", "there is an _e_ such that _e_, then log _e_ and break"]
-  )
 }
 
 test "a sentence means the same however its If is led in" {

@@ -1,3 +1,5 @@
+import ./helpers { warnings_about }
+
 fn found(source: Str, kind: Kind) -> Text {
   tokenize(source, 1).filter(token => token.kind == kind).map(token => token.text).join(" ")
 }
@@ -50,4 +52,17 @@ test "every kind of mark is malformed if its end is lost, and is printed as it w
   tokens = tokenize(source, 1)
   expect tokens[0].kind == :malformed
   expect tokens.map(token => Text(token.shown())).join("") == source
+}
+
+test "an apostrophe hides no stock phrase, and a quote hides all of them" {
+  owner = each("_p_'s", "*this*'s", "@F(_p_)'s", "`a`'s", "\"a\"'s", "the users'", "it’s", "5\"")
+  expect warnings_about("1. Log {owner} size and return the callers' 6\" list.\n1. Wait.")
+    == ["2: this step can never be reached"]
+  quoted = each("'close and return'", "‘it’s shut; return’")
+  expect warnings_about("1. Log {owner} {quoted}.\n1. Wait.") == []
+}
+
+test "double backticks hide just what's between them" {
+  expect warnings_about("1. Log ``_y_`` and `` ` `` with _typo_ and `z`.")
+    == ["1: _typo_ is never defined"]
 }
