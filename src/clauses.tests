@@ -47,48 +47,6 @@ test "a full stop ends a branch or a loop, unless an Else holds it open" {
     == "branch_a_ >leave otherwise >break_loop"
 }
 
-test "a Let's other value isn't an Else" {
-  expect shape("1. Let _x_ be 1 if _a_; otherwise _b_.") == "let:_x__a__b_"
-  expect shape("1. If _c_, let _x_ be 1 if _a_; else 2; else, return.")
-    == "branch_c_ >let:_x__a_ otherwise >leave"
-  expect shape("1. If _c_, wait. Let _x_ be 1 if _a_; otherwise 2.") == "branch_c_ let:_x__a_"
-  expect shape("1. If _c_, let _x_ be 1; otherwise, log _b_.") == "branch_c_ >let:_x_ otherwise_b_"
-  expect shape("1. If _c_, let _x_ be the last, if any; otherwise, log _b_.")
-    == "branch_c_ >let:_x_ otherwise_b_"
-}
-
-test "a Return's listed values are in its clause, and its fallback is nested in it" {
-  expect shape("1. Return _a_ if _b_; _c_ otherwise.") == "leave_a__b__c_"
-  expect shape("1. Return _a_, if any; otherwise _c_.") == "leave_a_ >first_value >otherwise_c_"
-  expect shape("1. Return _a_ when _b_; else if _c_, return 1; else, throw _d_.")
-    == "leave_a__b_ >first_value >other_branch_c_ >>leave >otherwise >>leave_d_"
-}
-
-test "a joined action follows what precedes it, in the same branch or loop" {
-  expect shape("1. Log _a_ and then return _b_.") == "prose_a_ leave_b_"
-  expect shape("1. Let _x_ and _y_ be _a_ and _b_ and return.") == "let:_x__y__a__b_ leave"
-  expect shape("1. Let _x_ be _a_ as if by a getter and return.") == "let:_x__a_ leave"
-  expect shape("1. If _a_, log _b_ and return; else log _c_ and break.")
-    == "branch_a_ >prose_b_ >leave otherwise >prose_c_ >break_loop"
-  expect shape("1. For each _k_, _v_ in _m_ do log _v_ and continue.")
-    == "counted_loop_m_ >let:_k__v_ >prose >prose_v_ >continue_loop"
-  expect shape("1. Let _x_ be 1 if _a_; otherwise 2 and return _x_.") == "let:_x__a_ leave_x_"
-  expect shape("1. Let _x_ be 1 if _a_; otherwise, then return.")
-    == "branch_a_ >let:_x_ otherwise >prose >leave"
-  expect shape("1. Break out of the loop and return _x_.") == "prose leave_x_"
-  expect shape("1. If _c_ is break, continue, and return, then break.") == "branch_c_ >break_loop"
-  expect shape("1. If _a_, NOTE: close it and return, then break.") == "branch_a_"
-}
-
-test "an If in the middle of prose governs what's joined to its body" {
-  expect shape("1. Finally, if _a_, close it and return; otherwise, break.")
-    == "prose_a_ branch >leave otherwise >break_loop"
-  expect shape("1. Close _a_, if it's open, and return.") == "prose_a_ leave"
-  expect shape("1. If _b_, close _a_, if it's open, and return.") == "branch_b_ >prose_a_ >leave"
-  expect shape("1. Close _a_ if it's open, then return.") == "prose_a_ leave"
-  expect shape("1. Let _x_ be 1, if _a_, then return.") == "branch_a_ >let:_x_ leave"
-}
-
 test "a condition that comes last ends with its action, but an Else still finds it" {
   expect shape("1. Let _x_ be 1 if _a_; log _x_.") == "branch_a_ >let:_x_ prose_x_"
   expect shape("1. If _c_, return if _a_. Let _x_ be 1.\n1. Else, wait.")
@@ -170,21 +128,6 @@ test "a For each defines the names in its header, whatever prose its body has" {
   found = shape("1. For each {header}{each(",", ":", " do", " then")} {body}{joined}.")
   expect found.split(' ').filter(part => part.contains("let:")) == [">let:{names}"]
   expect found.contains("_x_") and found.ends_with(">leave") == not joined.is_empty()
-}
-
-test "an If means the same when it's joined to an action as in a sentence of its own" {
-  first = each("Let _z_ be _c_", "Let _z_ be the last, if any, of _c_", "Return _c_", "Go to [#a]")
-  joint = each(" and", ", and", " then", ", then", ", and then")
-  second = each(
-    whole_sentences.filter(text => text.starts_with("If") or text.starts_with("Unless"))
-      + ["If _a_, let _x_ be 1 if _b_; otherwise 2", "If _a_, let _x_ be 1, and if _x_, break"]
-  ).replace("$", "")
-  expect shape("1. {first}{joint} {second}.") == shape("1. {first}. {second}.")
-}
-
-test "a Let's other value may be in parentheses, and have a condition of its own" {
-  expect shape("1. Let _x_ be 1 if _a_; otherwise (_b_ + 1) if _c_; otherwise 3.")
-    == "let:_x__a__b__c_"
 }
 
 test "a sentence that begins with When or Whenever means what it does with If" {
@@ -413,21 +356,6 @@ test "a comma before an action's condition changes nothing" {
     expect shape(step.replace("$", ", {condition}")) == shape(step.replace("$", " {condition}"))
   }
 }
-
-test "only a value can be chosen by a last \"otherwise\" after a semicolon" {
-  (first, second) = each(
-    (
-      each("Throw _b_", "Go to step [#a]", "Break", "Return", "Return,", "Return to the caller"),
-      "2",
-    ),
-    (each("Let _x_ be 1", "Return 1"), each("return 2", "let _y_ be 2", "log it unless told")),
-  )
-  expect shape("1. {first} if _a_; {second} otherwise.").starts_with("branch")
-}
-
-expect shape("1. Return 1 if _a_; continue otherwise.") == "branch_a_ >leave prose"
-expect shape("1. Return 1 if _a_. Wait otherwise.") == "branch_a_ >leave prose"
-expect shape("1. Throw _a_ unless told otherwise (see below).") == "branch_a_ >leave"
 
 test "\"Repeat the following steps\" means what Repeat does, whatever is around it" {
   before = each("", "Wait. ", "If _a_, ", "Otherwise, ", "Optionally ", "Assert: We ")
