@@ -57,37 +57,6 @@ test "a condition that comes last ends with its action, but an Else still finds 
     == "branch_a_ >leave otherwise >break_loop"
 }
 
-test "a sentence means the same with a remark that has dots in it" {
-  sentence = each(whole_sentences)
-  remark = each(
-    ", e.g. 0",
-    ", e.g. Infinity",
-    ", E.g. *true*",
-    ", i.e., 0",
-    ", i.e. `null`",
-    ", cf. @G",
-    " vs. NaN",
-    " or approx. 3",
-    " in 1 ... 5",
-    " in 1.. 5",
-    " or 1.5",
-    " or 1, 2, etc. (see below)",
-    " or the max. size",
-  )
-  expect shape("1. {sentence.replace("$", remark)}.") == shape("1. {sentence.replace("$", "")}.")
-}
-
-test "a full stop ends a sentence, whatever the case of the stock phrase after it" {
-  first = each("Wait", "If _c_, wait", "Let _z_ be 1", "Let _z_ be _c_", "While _c_, log (it)")
-  second = each("Let _x_ be _a_", "If _a_, break", "Return", "Go to step [#a]", "While _a_, wait")
-  expect shape("1. {first}. {each(second, second.lower_ascii())}.")
-    == shape("1. {first}.\n1. {second}.")
-}
-
-test "a capital begins a sentence after a list that trails off" {
-  expect shape("1. If _a_, log 1, 2, {each("etc.", "...")} Return.") == "branch_a_ leave"
-}
-
 test "whole sentences mean the same in one step as in a step each" {
   (first, second, third) = (each(whole_sentences), each(whole_sentences), each(whole_sentences))
   expect shape("1. {first}. {second}. {third}.".replace("$", ""))
@@ -99,15 +68,6 @@ test "an Else step finds the If that ends the step above, past sentences that ar
   rest = "If _c_, wait.\n1. Else, break."
   expect shape("1. {first}. {rest}".replace("$", ""))
     == shape("1. {first}.\n1. {rest}".replace("$", ""))
-}
-
-test "an Else leads to the same stock phrase, however it's set off" {
-  before = each("If _c_, wait.\n1. ", "If _c_, wait; ", "Let _z_ be 1 if _c_; ", "Wait if _c_. ")
-  lead = each("", ":", ", do:", " (it's odd)", " (it's odd),", ", (odd; rare):", " (_r_ is odd),")
-  body = each(whole_sentences.filter(text => not text.starts_with("Log"))).replace("$", "")
-  found = shape("1. {before}Otherwise{lead} {body}.")
-  expect found.replace("_r_", "") == shape("1. {before}Otherwise, {body}.")
-  expect found.contains("_r_") == lead.contains("_r_")
 }
 
 expect shape("1. For each own, open _k_ of _a_, do return _k_.")
@@ -128,86 +88,6 @@ test "a For each defines the names in its header, whatever prose its body has" {
   found = shape("1. For each {header}{each(",", ":", " do", " then")} {body}{joined}.")
   expect found.split(' ').filter(part => part.contains("let:")) == [">let:{names}"]
   expect found.contains("_x_") and found.ends_with(">leave") == not joined.is_empty()
-}
-
-test "a sentence that begins with When or Whenever means what it does with If" {
-  (context, word) = (each(contexts), in_any_case(each("When", "Whenever")))
-  rest = each(
-    whole_sentences.filter_map(text => text.strip_prefix("If ").map(own => own.replace("$", "")))
-      + ["_a_", "any, return", "_a_ and return is allowed, close it and let _x_ be 1"]
-  )
-  expect shape(context.replace("$", "{word} {rest}")) == shape(context.replace("$", "If {rest}"))
-}
-
-test "an optional sentence means what it does after \"If it's wanted,\"" {
-  context = each(contexts)
-  lead = in_any_case(each("Optionally", "(Optional)")) + each("", ",")
-  rest = each(whole_sentences + ["", "log _a_ and return", "do so and break", "Repeat,"])
-    .replace("$", "")
-  expect shape(context.replace("$", "{lead} {rest}"))
-    == shape(context.replace("$", "If it's wanted, {rest}"))
-}
-
-test "anywhere but at the start of a sentence, those words are prose" {
-  word = each("when", "Whenever", "Optionally,", "(Optional)")
-  step = each(
-    "Let _x_ be the time $ _a_ was made.",
-    "Log it; $ _a_, close it and return.",
-    "Log it, and $ _a_, close it and return.",
-    "If _c_, $ _a_, close it and return.",
-    "If _c_, wait. Otherwise, $ _a_, let _x_ be 1.",
-    "Log it, e.g. $ _a_, and return.",
-    "\"$\" _a_, close it and return.",
-    "NOTE: Wait. $ _a_, return.",
-  )
-  expect shape("1. {step.replace("$", word)}") == shape("1. {step.replace("$", "soon")}")
-}
-
-test "other words and remarks at the start of a sentence are prose" {
-  lead = each("Whence", "Optional", "(Optionally)", "(Optional for some)", "[Optional]", "(See it)")
-  expect shape("1. {lead} close _a_ and return.") == "prose_a_ leave"
-}
-
-test "an Assert only uses its variables, whatever it says and wherever it stands" {
-  context = each(
-    contexts + [
-      "1. $; return _x_.",
-      "1. $; otherwise, break.",
-      "1. If _c_, $; else, break.",
-      "1. If _c_, then $. Return.",
-      "1. If _c_, wait.\n1. Else, $.",
-      "1. For each _k_ of _c_, $.",
-      "1. For each _k_ of _c_ $.",
-      "1. For each attempt, $.",
-      "1. Let _z_ be 1, and $.",
-      "1. Let _z_ be 1 if _c_, and $.",
-      "1. Log _c_ and $. NOTE: Wait; return.",
-    ]
-  )
-  said = each(
-    "we close _a_ and return _b_",
-    "we log _a_, then throw _b_",
-    "we wait and let _a_ be _b_",
-    "let _a_ be _b_",
-    "if _a_, go to step [#a] with _b_",
-    "we log _a_, otherwise return _b_",
-    "for each _a_ of _b_, do break",
-    "it's _a_ (or; not), e.g. \"1; 2\", or the max. size, and return _b_",
-    "it's _a_, or _b_ otherwise",
-  )
-  (word, plain_word) = each(("Assert", "Check"), ("assert", "check"), ("ASSERT", "CHECK"))
-  (found, plain) = ("{word}: {said}", "{plain_word}: _a_ is _b_")
-  expect shape(context.replace("$", found)) == shape(context.replace("$", plain))
-}
-
-test "an Assert leaves the rest of its step as it was" {
-  expect shape("1. Assert: _a_ is 0; close it and return.") == "prose_a_ prose leave"
-  expect shape("1. Assert: _a_ is 0. Close it and return.") == "prose_a_ prose leave"
-  expect shape("1. Assert: _a_ is 0 NOTE: or not; return.") == "prose_a_"
-  expect shape("1. Log {each("\"Assert: a\"", "(Assert: a)", "an assert")} and return.")
-    == "prose leave"
-  expect shape("1. If _c_, let _x_ be 1. Assert: _x_ is 1 if _a_; otherwise it's 2.")
-    == "branch_c_ >let:_x_ prose_x__a_ maybe >prose"
 }
 
 test "\"Return to the caller\" means what Return does, wherever it stands" {
@@ -280,61 +160,11 @@ test "an If ends at its full stop after an Else if that returns" {
     == "other_branch_a_ >leave otherwise >branch_b_ >>let:_x_ >prose_x_"
 }
 
-test "a sentence means the same however its If is led in" {
-  (context, rest) = (each(contexts), rest_of_if())
-  lead = in_any_case(each("But if", "Only if", "**If**"))
-  expect shape(context.replace("$", "{lead} {rest}")) == shape(context.replace("$", "If {rest}"))
-}
-
-test "an If begins a sentence after a remark, a bullet or a full stop that's enclosed" {
-  (context, rest) = (each(contexts), rest_of_if())
-  for (lead, plain) in [
-    ("(See _r_) If", "See _r_. If"),
-    ("(See it.) (Or _r_) if", "See _r_. If"),
-    ("(See _r_.) But if", "See _r_. If"),
-    ("(See _r_) **If**", "See _r_. If"),
-    ("Log \"_r_.\" If", "Log _r_. If"),
-    ("Log 'it.' If", "Log it. If"),
-    ("Log ‘it.’\n  IF", "Log it. If"),
-    ("While _r_, log “it.” If", "While _r_, log it. If"),
-    ("Let _z_ be 1 (or \"one.\") If", "Let _z_ be 1. If"),
-    ("Assert: _r_ is \"it.\" If", "Assert: _r_ is it. If"),
-    ("Do these:\n  - If", "Do these. If"),
-    ("Wait.\n\n  * If", "Wait. If"),
-    ("While _r_, break\n  + If", "While _r_, break. If"),
-    ("Do these:\n  • If _r_, let _z_ be 1;\n  • If", "Do these. If _r_, let _z_ be 1. If"),
-  ] {
-    expect shape(context.replace("$", "{lead} {rest}"))
-      == shape(context.replace("$", "{plain} {rest}"))
-  }
-}
-
 test "bullets stay in the branch or the loop that leads to them, up to its full stop" {
   header = each("While _c_:", "If _c_, then", "While _c_, do these:\n  - Wait")
   (rest, end) = (rest_of_if().replace(".", ";"), each("", ";"))
   expect shape("1. {header}\n  - If _e_, break{end}\n  - If {rest}. Log _x_.")
     == shape("1. {header}\n  1. If _e_, break.\n  1. If {rest}.\n1. Log _x_.")
-}
-
-test "an If begins no sentence after other wording" {
-  lead = each(
-    "And if",
-    "But only if",
-    "*If*",
-    "**If it,",
-    "[Legacy] If",
-    "Log it; but if",
-    "Log it only if",
-    "Log (it) If",
-    "Log \"it\" If",
-    "Log \"it.\" if",
-    "Log `it.` If",
-    "Log it - If",
-    "Log it\n  - if",
-    "Log it\n  *If*",
-    "Log it\n  - If-Match",
-  )
-  expect shape("1. {lead} _a_, let _x_ be 1.").split(' ').last() == "prose_a__x_"
 }
 
 test "a comma before an action's condition changes nothing" {

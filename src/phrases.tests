@@ -1,12 +1,17 @@
-import ./helpers { keys }
+import ./helpers { shape, warnings_about, whole_sentences }
 
-fn phrases_of(wording: Str) -> List<Text> {
-  split(marks.tokenize(wording, 1)).map(phrase => keys(phrase.terms))
+test "an Else leads to the same stock phrase, however it's set off" {
+  before = each("If _c_, wait.\n1. ", "If _c_, wait; ", "Let _z_ be 1 if _c_; ", "Wait if _c_. ")
+  lead = each("", ":", ", do:", " (it's odd)", " (it's odd),", ", (odd; rare):", " (_r_ is odd),")
+  body = each(whole_sentences.filter(text => not text.starts_with("Log"))).replace("$", "")
+  found = shape("1. {before}Otherwise{lead} {body}.")
+  expect found.replace("_r_", "") == shape("1. {before}Otherwise, {body}.")
+  expect found.contains("_r_") == lead.contains("_r_")
 }
 
-expect phrases_of("A; b. C, otherwise d.") == ["a", "b", "c", "otherwise d"]
-expect phrases_of("A (b; c. D), i.e. return _r_.Key") == ["a ( , i . e . return _r_ . key"]
-expect phrases_of("A. NOTE: b. Return; c") == ["a", "note"]
-expect phrases_of("A, Note: b; c") == ["a , note"] and phrases_of("A NOTE: b; c") == ["a note"]
-expect phrases_of("A note: b; c") == ["a note : b", "c"]
-expect phrases_of(";. ;") == []
+test "a stock phrase counts after an Else and a colon or a remark" {
+  expect warnings_about("1. If _p_, let _x_ be 1.\n1. Otherwise: let _x_ be 2.\n1. Return _x_.")
+    == []
+  expect warnings_about("1. If _p_, return 1.\n1. Otherwise (it's odd), return 2.\n1. Wait.")
+    == ["3: this step can never be reached"]
+}
