@@ -47,7 +47,7 @@ These are the ones that neither SPEC.md nor README.md gives.
 ### Conditions and "otherwise"
 - The comma in "Repeat, while" or "Repeat, until", and those between a For each's names, don't end the condition. Any other comma before the names does, unless ", do" follows them, as in "For each own, enumerable key `_k_` of `_o_`, do".
 - An If or a loop governs what's joined to its body when it follows "and" or "then", or a comma or a colon in prose. But an If that's followed at once by ", and" doesn't, as in "Close `_a_`, if it's open, and return".
-- A condition that comes last doesn't reach past a semicolon, so "Let `_x_` be 1 if `_a_`; log `_x_`" is warned about. Only prose between the condition and its own Else is part of the branch.
+- A condition that comes last doesn't reach past a semicolon, so "Let `_x_` be 1 if `_a_`; log `_x_`" is warned about. But prose between the condition and its own Else is part of the branch.
 - When "if any" is tested for the punctuation after it, a remark in parentheses is passed over, and a quote or an asterisk isn't punctuation.
 - An Else or an Otherwise answers one of these:
   - If it begins a step, the step above at the same depth, and there the first If that has no Else and is in no other branch or loop. It's reported if there's none. "Optionally" and "(Optional)" are Ifs for this, so an Else step under "(Optional) If …" belongs to the "(Optional)".
